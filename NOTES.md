@@ -1,0 +1,48 @@
+# Notes
+
+## Open questions
+- **Is there a wind in which nobody sails?** The brief gives none, so a beginner whose parent allows 40 knots is listed as sailing with an instructor in 40 knots. Calling off a session is left to the instructors.
+- **Does experience wear off?** The brief doesn't say so. An unaided outing counts for good, even if the child has needed help since.
+- **How does the school know that a parent is who they say?** The app can't tell. An instructor sees who registered a child before enrolling them, and has to check. Nothing stops someone, staff included, from registering a second child of the same name, though that never changes the real child's limit.
+- **Should an outing in more wind than the limit be refused?** It's accepted, since the wind can rise while a child is afloat, and the parents should read about it.
+
+## Rules that always hold
+1. A child sails alone only after two unaided outings in their boat type, in today's wind or stronger.
+2. A child stays ashore when the wind is over a parent's limit, whatever their experience.
+3. Any other enrolled child sails with an instructor.
+4. Only a parent sets their own limit. Nobody outside the family can raise a child's limit, not even an admin.
+5. Nobody becomes a child's parent unless the parent who registered the child has invited them.
+6. Parents see only their own children.
+7. Only instructors log outings, enter the wind, enroll children and choose their boats.
+8. An outing says who logged it, and can't be dated in the future.
+9. Yesterday's wind clears nobody for today.
+
+## Other rules
+Who may do what:
+- Anyone may create an account, and is then a parent. A visitor sees only the sign-in screen.
+- Instructors see every child, with their limits, their outings and their parents' names.
+- An admin is an instructor who also gives out roles, and sets the school's boat types and time zone.
+- Staff may register children of their own, and are ordinary parents to those.
+
+Wind:
+- It's in whole knots, from 0 to 60. A wind that equals a limit is allowed.
+- The latest reading counts, until midnight in the school's time zone. That's UTC until an admin chooses one.
+- Nobody is placed until today's wind has been entered.
+- A reading is refused if someone has entered another that the screen hadn't shown yet.
+
+Children:
+- A parent registers a child and chooses a limit in the same step, so no child is without one.
+- A child is placed only once an instructor has enrolled them in a boat type. They have one boat type at a time.
+- A child who is taken off the roll keeps their outings and limits, and can be enrolled again.
+- One account can register up to 12 children, with different names.
+- The parent who registered a child may correct their name. They may also delete the child, with all their outings, unless the child is enrolled.
+
+A second parent:
+- The parent who registered a child may invite one more, by email address. No mail is sent: the invitation shows when that person signs in.
+- Each parent has a limit of their own, and the lower one applies.
+- The second parent may leave, or be removed by the first. Their limit goes with them.
+
+Outings and boats:
+- To log a second outing for a child on one day, the instructor has to confirm that it's a different one. So one outing isn't counted twice by accident.
+- Any instructor may correct or delete an outing. A corrected one says who corrected it.
+- A boat type can't be removed while a child is enrolled in it. Outings in a removed type are kept.
