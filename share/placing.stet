@@ -1,0 +1,91 @@
+// The school's rule for who may sail in what wind.
+import ./report { Report }
+import ./wind { Knots }
+
+pub const outings_to_sail_alone = 2
+
+pub table Placing | label: Str {
+  alone           | "Sailing alone"
+  with_instructor | "Sailing with an instructor"
+  ashore          | "Staying ashore"
+}
+
+// Whether an outing counts toward sailing this boat type alone in this wind.
+pub fn counts(outing: Report, boat: Str, wind: Knots) -> Bool {
+  outing.is_unaided and outing.boat == boat and outing.wind >= wind
+}
+
+// A placing in one wind. `outings_missing` is how many more outings that count the child needs to
+// sail alone, if the limit allows it.
+pub data Verdict { placing: Placing, wind: Knots, outings_missing: Int }
+
+pub fn decide(outings: [Report], boat: Str, limit: Knots, wind: Knots) -> Verdict {
+  claim (result.placing == :ashore) == (wind > limit)
+  claim (result.placing == :alone) == (wind <= limit and experience(outings, boat, wind) >= 2)
+  claim result.outings_missing == max(0, 2 - experience(outings, boat, wind))
+  claim result.wind == wind
+
+  outings_missing =
+    max(0, outings_to_sail_alone - outings.count(outing => counts(outing, boat, wind)))
+  Verdict { placing: placing_for(wind > limit, outings_missing), wind, outings_missing }
+}
+
+table placing_for(is_over_limit: Bool, outings_missing: Int) -> Placing {
+  true  | _ => :ashore
+  false | 0 => :alone
+  false | _ => :with_instructor
+}
+
+// The strongest wind in which the child's experience would let them sail this boat type alone.
+pub fn proven_wind(outings: [Report], boat: Str) -> Knots? {
+  claim every wind: Knots {
+    (experience(outings, boat, wind) >= 2) == (result is some(proven) and wind <= proven)
+  }
+
+  var strongest = -1, second_strongest = -1
+  for done, outing in outings {
+    invariant second_strongest <= strongest <= 60
+    invariant every wind: Knots {
+      (experience(outings[..done], boat, wind) >= 1) == (wind <= strongest)
+        and (experience(outings[..done], boat, wind) >= 2) == (wind <= second_strongest)
+    }
+
+    if not counts(outing, boat, 0) { continue }
+    second_strongest = max(second_strongest, min(strongest, outing.wind))
+    strongest = max(strongest, outing.wind)
+  }
+
+  Knots.of(second_strongest)
+}
+
+// ## What's proved of the rule
+
+// The brief's own words. This doesn't call `counts`, so that a slip there can't change both.
+pub spec fn experience(outings: [Report], boat: Str, wind: Int) -> Int {
+  outings.count(outing => outing.is_unaided and outing.boat == boat and outing.wind >= wind)
+}
+
+spec fn freedom(placing: Placing) -> Int {
+  match placing {
+    :ashore => 0
+    :with_instructor => 1
+    :alone => 2
+  }
+}
+
+pub proof fn more_wind_never_frees_a_child(
+  outings: [Report],
+  boat: Str,
+  limit: Knots,
+  lighter: Knots,
+  stronger: Knots,
+) {
+  require lighter <= stronger
+  claim freedom(decide(outings, boat, limit, stronger).placing)
+    <= freedom(decide(outings, boat, limit, lighter).placing)
+}
+
+pub proof fn one_good_day_is_never_enough(outings: [Report], boat: Str, limit: Knots, wind: Knots) {
+  require outings.count(outing => outing.is_unaided) <= 1
+  claim decide(outings, boat, limit, wind).placing != :alone
+}

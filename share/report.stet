@@ -1,0 +1,10 @@
+// What an instructor writes about one outing.
+import time
+import ./wind { Knots }
+
+pub type BoatType = Text
+  where not it.is_blank() and it.char_count() <= 30, "Enter a boat type of up to 30 characters."
+
+pub type Note = Text where it.char_count() <= 1_000, "Keep the note to 1,000 characters."
+
+pub data Report { day: time.Date, boat: BoatType, wind: Knots, is_unaided: Bool, note: Note = "" }
