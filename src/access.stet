@@ -1,5 +1,6 @@
 // Who may see and do what. Queries and mutations get their rows from these functions, and don't
 // test the user themselves.
+import calls
 import server/backend { User }
 import server/private_rows { Reader }
 import ./roles
@@ -21,9 +22,27 @@ pub fn find(db: State, user: User, id: Str) -> ChildFile? {
 
   reader = private_rows.read_as(id)
   stored = try db.children.get(id)
-  child = try stored.read(reader)
-  is_mine = child.has_parent(user.id)
-  if is_mine or roles.is_staff(user.role) { ChildFile { id, child, is_mine, reader } } else { none }
+  found = try stored.read(reader)
+  is_mine = found.has_parent(user.id)
+  if is_mine or roles.is_staff(user.role) {
+    ChildFile { id, child: found, is_mine, reader }
+  } else {
+    none
+  }
+}
+
+// Someone else's child gets the same answer as one who doesn't exist.
+pub fn child(db: State, user: User, id: Str) -> ChildFile {
+  find(db, user, id) else fail calls.not_found("That child can't be found.")
+}
+
+pub fn own_child(db: State, user: User, id: Str) -> Child {
+  file = child(db, user, id)
+  if not file.is_mine {
+    fail calls.forbidden("Only a parent of {file.child.name} can do that.")
+  }
+
+  file.child
 }
 
 pub fn own_children(db: State, user: User) -> List<ChildFile> {

@@ -1,8 +1,7 @@
 // What parents do for their own children.
-import calls
+import calls { Edit }
 import unicode
 import server/backend { Tx, User }
-import server/private_rows { Private }
 import ../share/wind { Knots }
 import ./access
 import ./state { Child, Parent, State }
@@ -27,8 +26,23 @@ export mutation register(
   check_name_is_free(name, siblings.map(file => file.child.name))
   id = tx.new_id()
   first_parent = Parent { id: tx.user_id, limit, limit_set_at: tx.now }
-  db.children.insert(id, Private(id, Child { name, first_parent }))
+  db.add_child(id, Child { name, first_parent })
   id
+}
+
+// An Edit keeps a form that was left open, or a save that arrives late, from undoing a newer limit.
+export mutation set_limit(
+  user: User,
+  edit db: State,
+  edit tx: Tx,
+  id: Text,
+  change: Edit<Knots>,
+) -> Knots {
+  var child = access.own_child(db, user, id)
+  limit = change.over(child.first_parent.limit)
+  child.first_parent = Parent { id: user.id, limit, limit_set_at: tx.now }
+  db.save_child(id, child)
+  limit
 }
 
 fn check_name_is_free(name: Str, taken: [ChildName]) {

@@ -1,8 +1,9 @@
 import test_tabs { css, open_tab }
-import server/scenarios { kill, start }
-import ./account { join_by_form, joined }
+import server/scenarios { becomes_true, kill, start }
+import ./account { join_by_form, joined, signed_in }
 import ./main { play }
-import ./sailors
+import ./people { invited }
+import ./sailors { sailor }
 
 test "a parent joins, and registers a child with a limit" with scenarios, test_tabs {
   play(() => {
@@ -43,5 +44,50 @@ test "a child is registered once, even if that's sent again after a crash" with 
     start([])
     _ = same_call.send(Server.children.register("Isla", 10))
     expect ann.send(Server.sailors.overview()).sailors.size == 1
+  })
+}
+
+// ## Limits
+
+test "a parent changes their limit, and an instructor's screen follows" with scenarios, test_tabs {
+  play(() => {
+    (ann, (tom, _)) = (joined("ann"), invited("tom", :instructor))
+    isla = ann.send(Server.children.register("Isla", 12))
+    (home, dock) = (ann.open_tab("/children/{isla}"), tom.open_tab("/children/{isla}"))
+    home.click("Change limit")
+    home.type("Strongest wind you allow", "8")
+    home.click("Save limit")
+    expect home.is_visible("You allow 8 knots")
+    expect becomes_true(5s, () => dock.is_visible("ann allows 8 knots"))
+    expect dock.texts(css(".limit-card .figure")) == ["8 knots"]
+    expect not dock.is_visible("Change limit")
+  })
+}
+
+test "staff can't change a limit, except for a child of their own" with scenarios {
+  play(() => {
+    (ann, (tom, _)) = (joined("ann"), invited("tom", :instructor))
+    isla = ann.send(Server.children.register("Isla", 12))
+    raising = Server.children.set_limit(isla, Edit.of(12, 20))
+    for staff in [copy tom, signed_in("admin")] {
+      expect staff.send(raising) fails e and e.message == "Only a parent of Isla can do that."
+    }
+
+    expect joined("bo").send(raising) fails e and e.kind is :not_found
+    expect sailor(ann, isla).limit == 12
+
+    kit = tom.send(Server.children.register("Kit", 12))
+    expect tom.send(Server.children.set_limit(kit, Edit.of(12, 20))) == 20
+  })
+}
+
+test "a raise that arrives late doesn't undo a lower limit that was saved since" with scenarios {
+  play(() => {
+    ann = joined("ann")
+    isla = ann.send(Server.children.register("Isla", 12))
+    _ = ann.send(Server.children.set_limit(isla, Edit.of(12, 8)))
+    expect ann.send(Server.children.set_limit(isla, Edit.of(12, 20))) fails e
+      and e.code == "changed_elsewhere"
+    expect sailor(ann, isla).limit == 8
   })
 }

@@ -44,6 +44,12 @@ pub type State {
 
 pub State is store.Tables
 
+pub fn State.add_child(edit self, id: Str, child: Child) {
+  @children.insert(id, Private(id, child))
+}
+
+pub fn State.save_child(edit self, id: Str, child: Child) { @children.put(id, Private(id, child)) }
+
 pub const database = saved_state.Database<State>.new()
 
 // Users sign in with an email address that they've shown is theirs. Their session is in a cookie.

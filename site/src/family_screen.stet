@@ -38,7 +38,7 @@ view ChildCard(sailor: Sailor) {
   <article class="card stack child-card">
     <header class="row">
       <Avatar name={sailor.name}/>
-      <h2>{sailor.name}</h2>
+      <h2><a href="/children/{sailor.id}">{sailor.name}</a></h2>
     </header>
     <p class="muted">"Limit {in_knots(sailor.limit)}"</p>
   </article>

@@ -1,0 +1,67 @@
+// A child's wind limit, and the form in which a parent changes theirs.
+import editing { Draft }
+import icons { Icon }
+import locale
+import widgets/dialog
+import widgets/toasts
+import ../../share/wind { Knots, force_of, in_knots }
+import ../../src/children
+import ../../src/sailors { ParentLimit, Sailor }
+import ./wind_field { WindField }
+
+pub view LimitCard(sailor: Sailor) {
+  <article class="card stack limit-card">
+    <h2 class="eyebrow"><Icon name={icons.shield_check}/>"Parent's limit"</h2>
+    <div>
+      <p class="figure">{in_knots(sailor.limit)}</p>
+      <p class="muted">{force_of(sailor.limit).label()}</p>
+    </div>
+    <ul class="list">
+      for i, parent in sailor.parents key i { <LimitRow sailor={sailor} parent={parent}/> }
+    </ul>
+    <small class="muted">"The limit overrides any experience, and staff can't change it."</small>
+  </article>
+}
+
+view LimitRow(sailor: Sailor, parent: ParentLimit) {
+  var is_editing = false
+
+  <li>
+    <div>
+      <span>
+        if parent.is_me { "You allow " } else { "{parent.name} allows " }
+        {in_knots(parent.limit)}
+      </span>
+      <small>"Since {locale.date_time(parent.set_at)}"</small>
+    </div>
+    if parent.is_me {
+      <button on.click={@is_editing = true}>"Change limit"</button>
+    }
+    if @is_editing {
+      <LimitDialog sailor={sailor} limit={parent.limit} on.close={@is_editing = false}/>
+    }
+  </li>
+}
+
+view LimitDialog(sailor: Sailor, limit: Knots, on.close) {
+  var draft = Draft.of(limit)
+
+  <dialog.Dialog aria-label="Change your limit" on.close={on.close()}>
+    <form
+      edits={edit @draft}
+      key={sailor.id}
+      on.submit={
+        await Server.children.set_limit(sailor.id, form)
+        toasts.show("Your limit has been saved.", kind: :success)
+        await on.close()
+      }
+    >
+      <h2>"Your limit for {sailor.name}"</h2>
+      <WindField label="Strongest wind you allow" knots={edit @draft} autofocus/>
+      <footer>
+        <button type="button" on.click={on.close()}>"Cancel"</button>
+        <button class="primary">"Save limit"</button>
+      </footer>
+    </form>
+  </dialog.Dialog>
+}

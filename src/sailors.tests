@@ -1,0 +1,28 @@
+import test_tabs { css }
+import server/scenarios { TestClient, anonymous }
+import ./account { joined }
+import ./children
+import ./main { play }
+import ./people { invited }
+
+pub fn sailor(viewer: TestClient, id: Str) -> Sailor {
+  viewer.send(Server.sailors.profile(id)).sailor
+}
+
+pub fn names_seen_by(viewer: TestClient) -> List<Text> {
+  viewer.send(Server.sailors.overview()).sailors.map(it => it.name)
+}
+
+test "parents see only their own children, and instructors see them all" with scenarios, test_tabs {
+  play(() => {
+    (ann, bo, (tom, _)) = (joined("ann"), joined("bo"), invited("tom", :instructor))
+    isla = ann.send(Server.children.register("Isla", 12))
+    _ = bo.send(Server.children.register("Finn", 12))
+    _ = ann.send(Server.children.register("Éamon", 12))
+    expect names_seen_by(ann) == ["Éamon", "Isla"] and names_seen_by(bo) == ["Finn"]
+    expect names_seen_by(tom) == ["Éamon", "Finn", "Isla"]
+
+    expect bo.open_tab("/children/{isla}").texts(css("h1")) == ["That child can't be found."]
+    expect anonymous().send(Server.sailors.profile(isla)) fails e and e.kind is :signed_out
+  })
+}
