@@ -1,9 +1,9 @@
 // Who may see and do what. Queries and mutations get their rows from these functions, and don't
 // test the user themselves.
 import calls
-import server/backend { User }
+import server/backend { Staff, User }
 import server/private_rows { Reader }
-import ./roles
+import ./roles { Role }
 import ./state { Child, State }
 
 // A child whom the user may see. Only this module can make one.
@@ -52,4 +52,8 @@ pub fn own_children(db: State, user: User) -> List<ChildFile> {
 pub fn visible_children(db: State, user: User) -> List<ChildFile> {
   if not roles.is_staff(user.role) { return own_children(db, user) }
   db.children.all().keys().filter_map(id => find(db, user, id))
+}
+
+pub fn check_admin(staff: Staff) {
+  if staff.role < Role.admin.rank() { fail calls.forbidden("Only an admin can do that.") }
 }

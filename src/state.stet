@@ -35,11 +35,16 @@ pub ChildIndexes is store.Indexes<Text, Private<Child>> {
   }
 }
 
+// Nothing is kept about a boat type but its name, which is its key.
+pub data Boat {}
+
 // A private row's owner is the id of the child that it's about. access.stet says who may read it.
 pub type State {
   // By user id. Show these to others, and not email addresses.
   pub names: store.Table<Text, UserName> = store.Table(),
   pub children: store.Table<Text, Private<Child>, store.InMemory, ChildIndexes> = store.Table(),
+  pub boats: store.Table<Text, Boat> = store.Table(),
+  pub time_zone: Text? = none,
 }
 
 pub State is store.Tables
@@ -72,11 +77,18 @@ pub State is saved_state.Stored {
   // nothing is saved. To add a rule, copy one of these, and test it in state.tests.
   fn rules(before: State, after: State, edit tx: saved_state.Tx) {
     // A new table won't compile until it's listed here. Give it a rule, or write `name: _`.
-    State { names, children } = after
+    State { names, children, boats, time_zone } = after
     is_staff = roles.is_staff(tx.role)
 
     only_own_name = names.all_changes(before.names, (member_id, _, _) => member_id == tx.user_id)
     tx.guard_rule("only staff can set someone else's name", only_own_name or is_staff)
+
+    same_settings =
+      boats.all_changes(before.boats, (_, _, _) => false) and time_zone == before.time_zone
+    tx.guard_rule(
+      "only an admin changes the school's settings",
+      same_settings or tx.role >= Role.admin.rank(),
+    )
 
     only_own_limit = children.all_changes(before.children, (_, old_row, new_row) => {
       keeps_others_limits(unsealed(old_row), unsealed(new_row), tx.user_id)

@@ -37,3 +37,10 @@ test "only a parent sets their own limit" {
   expect broken_rule(each("bo", "tom", "admin"), db => save(edit db, raised))
     == "only a parent sets their own limit"
 }
+
+test "only an admin changes the school's settings" {
+  rule = "only an admin changes the school's settings"
+  expect broken_rule("admin", db => db.boats.put("Pico", Boat {})) == ""
+  expect broken_rule("tom", db => db.boats.put("Pico", Boat {})) == rule
+  expect broken_rule("tom", db => { db.time_zone = "UTC" }) == rule
+}

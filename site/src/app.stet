@@ -10,6 +10,7 @@ import ./home_screen
 import ./people_screen
 import ./register_screen
 import ./reset_screens
+import ./school_screen
 import ./sign_in { SignInForm }
 
 // The page's settings, which an ordinary app leaves as they are.

@@ -31,6 +31,7 @@ pub view VisitorLayout(children: view()) in Layout { <main class="flow narrow">c
 pub view Shell(children: view()) in Layout {
   live name = await Server.account.my_name()
   live is_staff = await Server.account.is_staff()
+  live is_admin = await Server.account.is_admin()
 
   // A new wind or a lowered limit has to reach every open screen.
   task live { await Server.follow_changes() }
@@ -38,17 +39,20 @@ pub view Shell(children: view()) in Layout {
   <div class="shell">
     <header>
       <a class="brand" href="/"><Icon name={icons.sailboat}/>"Cleared for This Wind"</a>
-      if @is_staff { <StaffNav/> }
+      if @is_staff { <StaffNav is_admin={@is_admin}/> }
       <AccountMenu name={@name}/>
     </header>
     children()
   </div>
 }
 
-view StaffNav() {
+view StaffNav(is_admin: Bool) {
   <nav>
     <NavLink section="" href="/"><Icon name={icons.wind}/>"Today"</NavLink>
     <NavLink section="people" href="/people"><Icon name={icons.users}/>"People"</NavLink>
+    if is_admin {
+      <NavLink section="school" href="/school"><Icon name={icons.anchor}/>"School"</NavLink>
+    }
   </nav>
 }
 

@@ -1,0 +1,45 @@
+// The school's boat types and its time zone, which admins set.
+import calls
+import tzdata
+import unicode
+import extra/text_order
+import server/backend { Staff }
+import ../share/report { BoatType }
+import ./access
+import ./state { Boat, State }
+
+pub data School { boats: List<Text>, time_zone: Text? }
+
+export query settings(_: Staff, db: State) -> School {
+  var boats = db.boats.all().keys()
+  text_order.sort_by(edit boats, boat => boat)
+  School { boats, time_zone: db.time_zone }
+}
+
+export query time_zones(_: Staff) -> List<Text> { tzdata.names() }
+
+export mutation set_time_zone(staff: Staff, edit db: State, zone: Text) {
+  access.check_admin(staff)
+  if tzdata.load(zone) is none {
+    fail calls.invalid("Choose a time zone from the list.", field: "zone")
+  }
+
+  db.time_zone = zone
+}
+
+// Two spellings of one boat type would split a child's experience between them.
+export mutation add_boat(staff: Staff, edit db: State, boat: BoatType) {
+  access.check_admin(staff)
+  name =
+    BoatType.of(unicode.trim(boat)) else fail calls.invalid("Enter a boat type.", field: "boat")
+  if db.boats.all().keys().any(other => unicode.name_key(other) == unicode.name_key(name)) {
+    fail calls.invalid("The school already has that boat type.", field: "boat")
+  }
+
+  db.boats.put(name, Boat {})
+}
+
+export mutation remove_boat(staff: Staff, edit db: State, boat: Text) {
+  access.check_admin(staff)
+  db.boats.remove(boat)
+}

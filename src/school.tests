@@ -1,0 +1,43 @@
+import test_tabs { css }
+import server/scenarios
+import ./account { signed_in }
+import ./main { play }
+import ./people { invited }
+
+test "an admin lists the boat types, and each can be there only once" with scenarios, test_tabs {
+  play(() => {
+    tab = signed_in("admin").open_tab("/")
+    tab.click("School")
+    for boat in ["Topper", " Optimist ", "Pico", "optimist"] {
+      tab.type("New boat type", boat)
+      tab.click("Add")
+    }
+
+    expect tab.is_visible("The school already has that boat type.")
+    tab.click("Remove Pico")
+    expect tab.texts(css(".boat")) == ["Optimist", "Topper"]
+  })
+}
+
+test "an admin chooses the time zone, which has to exist" with scenarios, test_tabs {
+  play(() => {
+    admin = signed_in("admin")
+    tab = admin.open_tab("/school")
+    tab.type("The school's time zone", "new york")
+    tab.click("America/New York")
+    tab.click("Save time zone")
+    expect admin.send(Server.school.set_time_zone("Atlantis")) fails e and e.kind is :invalid
+    expect admin.send(Server.school.settings()).time_zone == "America/New_York"
+  })
+}
+
+test "an instructor can't change the school's settings" with scenarios, test_tabs {
+  play(() => {
+    (tom, _) = invited("tom", :instructor)
+    expect not tom.open_tab("/").is_visible("School")
+    expect tom.send(Server.school.add_boat("Pico")) fails e
+      and e.message == "Only an admin can do that."
+    expect tom.send(Server.school.remove_boat("Pico")) fails e and e.kind is :forbidden
+    expect tom.send(Server.school.set_time_zone("UTC")) fails e and e.kind is :forbidden
+  })
+}
