@@ -20,7 +20,7 @@
 ## Other rules
 Who may do what:
 - Anyone may create an account, and is then a parent. A visitor sees only the sign-in screen.
-- Instructors see every child, with their limits, their outings and their parents' names.
+- Instructors see every child, with their limits, their outings and their parents' names and email addresses.
 - An admin is an instructor who also gives out roles, and sets the school's boat types and time zone.
 - Staff may register children of their own, and are ordinary parents to those.
 

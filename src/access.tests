@@ -4,8 +4,8 @@ import server/two_worlds
 import ./account { joined, signed_in }
 import ./main { play }
 import ./people { invited }
-import ./children
-import ./school
+import ./roll { enrolled }
+import ./school { choose_zone }
 
 // This fails if a user can see or change what's another's, or use what's only for staff. It finds
 // each export by itself.
@@ -47,13 +47,13 @@ fn set_up_users(name: Str) -> Customer {
   expect signed_out.post("/_calls/sign_out", "").status() == 204
   ((clerk, _), (leaver, leaver_id)) =
     (invited("clerk-{name}", :instructor), invited("left-{name}", :instructor))
-  admin.send(Server.school.set_time_zone("Europe/London"))
+  choose_zone(admin, "Europe/London")
   admin.send(Server.school.add_boat("Boat {name}"))
-  _ = user.send(Server.children.register("Child of {name}", 12))
+  _ = enrolled(clerk, user, "Child of {name}", 12, "Boat {name}")
   Customer {
     people: [user],
     staff: [copy admin, copy clerk],  // They may see every user's data.
-    staff_only: ["/_calls/people/*", "/_calls/school/*"],
+    staff_only: ["/_calls/people/*", "/_calls/school/*", "/_calls/roll/*", "/_calls/sailors/roll"],
     refused: [(signed_out, "/_calls/account/my_name"), (clerk, only_for_admins)],
     leavers: [(leaver, admin.new_call(Server.people.set_disabled(leaver_id, true)))],
   }

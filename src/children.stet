@@ -25,7 +25,7 @@ export mutation register(
 
   check_name_is_free(name, siblings.map(file => file.child.name))
   id = tx.new_id()
-  first_parent = Parent { id: tx.user_id, limit, limit_set_at: tx.now }
+  first_parent = caller_as_parent(tx, limit)
   db.add_child(id, Child { name, first_parent })
   id
 }
@@ -40,9 +40,14 @@ export mutation set_limit(
 ) -> Knots {
   var child = access.own_child(db, user, id)
   limit = change.over(child.first_parent.limit)
-  child.first_parent = Parent { id: user.id, limit, limit_set_at: tx.now }
+  child.first_parent = caller_as_parent(tx, limit)
   db.save_child(id, child)
   limit
+}
+
+pub fn caller_as_parent(tx: Tx, limit: Knots) -> Parent {
+  caller = tx.members.get(tx.user_id) else panic("whoever is signed in has an account")
+  Parent { id: tx.user_id, email: caller.name, limit, limit_set_at: tx.now }
 }
 
 fn check_name_is_free(name: Str, taken: [ChildName]) {

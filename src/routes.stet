@@ -6,6 +6,7 @@ import ./account_mail
 import ./children
 import ./people
 import ./reset
+import ./roll
 import ./sailors
 import ./school
 import ./state { database }
@@ -23,6 +24,7 @@ pub fn add(edit router: backend.Router) {
   children.add_routes(edit router)
   people.add_routes(edit router)
   reset.add_routes(edit router)
+  roll.add_routes(edit router)
   sailors.add_routes(edit router)
   school.add_routes(edit router)
   backend.add_sign_out(edit router, database)

@@ -13,3 +13,8 @@ fn keeps_others_limits(old_child: Child?, new_child: Child?, user_id: Str) -> Bo
   child = new_child else return true
   child.first_parent.id == user_id or old_child?.first_parent == child.first_parent
 }
+
+fn keeps_enrollment(old_child: Child?, new_child: Child?) -> Bool {
+  child = new_child else return old_child?.enrollment is not some(:enrolled(_))
+  child.enrollment == (old_child?.enrollment else :waiting)
+}

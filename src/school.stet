@@ -1,5 +1,5 @@
 // The school's boat types and its time zone, which admins set.
-import calls
+import calls { Edit }
 import tzdata
 import unicode
 import extra/text_order
@@ -18,13 +18,12 @@ export query settings(_: Staff, db: State) -> School {
 
 export query time_zones(_: Staff) -> List<Text> { tzdata.names() }
 
-export mutation set_time_zone(staff: Staff, edit db: State, zone: Text) {
+export mutation set_time_zone(staff: Staff, edit db: State, change: Edit<Text?>) -> Text? {
   access.check_admin(staff)
-  if tzdata.load(zone) is none {
-    fail calls.invalid("Choose a time zone from the list.", field: "zone")
-  }
-
+  zone = change.over(db.time_zone)
+  if tzdata.load(zone else "") is none { fail calls.invalid("Choose a time zone from the list.") }
   db.time_zone = zone
+  zone
 }
 
 // Two spellings of one boat type would split a child's experience between them.
@@ -41,5 +40,15 @@ export mutation add_boat(staff: Staff, edit db: State, boat: BoatType) {
 
 export mutation remove_boat(staff: Staff, edit db: State, boat: Text) {
   access.check_admin(staff)
+  if db.children.count_by(it => it.boat, boat) > 0 {
+    fail calls.invalid("Move the children who sail the {boat} to another boat type first.")
+  }
+
   db.boats.remove(boat)
+}
+
+pub fn check_has_boat(db: State, boat: Str) {
+  if not db.boats.has(boat) {
+    fail calls.invalid("The school has no boat type called {boat}.")
+  }
 }

@@ -1,8 +1,13 @@
 import test_tabs { css }
-import server/scenarios
+import server/scenarios { TestClient }
 import ./account { signed_in }
 import ./main { play }
 import ./people { invited }
+
+pub fn choose_zone(admin: TestClient, zone: Text) {
+  saved = admin.send(Server.school.settings()).time_zone
+  _ = admin.send(Server.school.set_time_zone(Edit.of(saved, some(zone))))
+}
 
 test "an admin lists the boat types, and each can be there only once" with scenarios, test_tabs {
   play(() => {
@@ -26,7 +31,7 @@ test "an admin chooses the time zone, which has to exist" with scenarios, test_t
     tab.type("The school's time zone", "new york")
     tab.click("America/New York")
     tab.click("Save time zone")
-    expect admin.send(Server.school.set_time_zone("Atlantis")) fails e and e.kind is :invalid
+    expect choose_zone(admin, "Atlantis") fails e and e.kind is :invalid
     expect admin.send(Server.school.settings()).time_zone == "America/New_York"
   })
 }
@@ -38,6 +43,6 @@ test "an instructor can't change the school's settings" with scenarios, test_tab
     expect tom.send(Server.school.add_boat("Pico")) fails e
       and e.message == "Only an admin can do that."
     expect tom.send(Server.school.remove_boat("Pico")) fails e and e.kind is :forbidden
-    expect tom.send(Server.school.set_time_zone("UTC")) fails e and e.kind is :forbidden
+    expect choose_zone(tom, "UTC") fails e and e.kind is :forbidden
   })
 }

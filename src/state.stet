@@ -6,6 +6,7 @@ import server/members
 import server/private_rows { Private }
 import server/saved_state
 import server/store
+import ../share/enrollment { Enrollment }
 import ../share/wind { Knots }
 import ./roles { Role }
 
@@ -16,22 +17,24 @@ pub type UserName = Text
 pub type ChildName = Text
   where not it.is_blank() and it.char_count() <= 60, "Enter a name of up to 60 characters."
 
-// One of a child's parents, and the strongest wind that they allow.
-pub data Parent { id: Text, limit: Knots, limit_set_at: Moment }
+// One of a child's parents, and the strongest wind that they allow. Anyone can type any name, so
+// instructors go by the confirmed email address.
+pub data Parent { id: Text, email: Text, limit: Knots, limit_set_at: Moment }
 
 // The first parent is the one who registered the child.
-pub data Child { name: ChildName, first_parent: Parent }
+pub data Child { name: ChildName, first_parent: Parent, enrollment: Enrollment = :waiting }
 
 pub fn Child.has_parent(self, user_id: Str) -> Bool { @first_parent.id == user_id }
 
 pub fn Child.limit(self) -> Knots { @first_parent.limit }
 
-pub data ChildIndexes { parent: store.Index<Text> }
+pub data ChildIndexes { parent: store.Index<Text>, boat: store.Index<Text> }
 
 pub ChildIndexes is store.Indexes<Text, Private<Child>> {
   fn add_keys(edit self, _id: Text, stored: Private<Child>) {
     child = stored.read_for_index(@parent)
     @parent.add(child.first_parent.id)
+    if child.enrollment is :enrolled(boat) { @boat.add(boat) }
   }
 }
 
@@ -96,5 +99,12 @@ pub State is saved_state.Stored {
 
     kept_limits = tx.keeps_rule("only a parent sets their own limit", only_own_limit)
     proved require kept_limits
+
+    staff_enroll = children.all_changes(before.children, (_, old_row, new_row) => {
+      is_staff or keeps_enrollment(unsealed(old_row), unsealed(new_row))
+    })
+
+    kept_roll = tx.keeps_rule("only instructors enroll children", staff_enroll)
+    proved require kept_roll
   }
 }

@@ -1,7 +1,9 @@
 // These tests break each rule in `State.rules` on purpose. The mutations never do, so nothing else
 // would notice if a rule were weakened or removed.
 
-fn parent(id: Str, limit: Knots) -> Parent { Parent { id, limit, limit_set_at: Moment.epoch() } }
+fn parent(id: Str, limit: Knots) -> Parent {
+  Parent { id, email: "{id}@example.com", limit, limit_set_at: Moment.epoch() }
+}
 
 // Ann has registered Isla, and allows 12 knots.
 fn isla() -> Child { Child { name: "Isla", first_parent: parent("ann", 12) } }
@@ -43,4 +45,10 @@ test "only an admin changes the school's settings" {
   expect broken_rule("admin", db => db.boats.put("Pico", Boat {})) == ""
   expect broken_rule("tom", db => db.boats.put("Pico", Boat {})) == rule
   expect broken_rule("tom", db => { db.time_zone = "UTC" }) == rule
+}
+
+test "only instructors enroll children" {
+  enrolled = Child { ..isla(), enrollment: :enrolled("Topper") }
+  expect broken_rule("tom", db => save(edit db, enrolled)) == ""
+  expect broken_rule("ann", db => save(edit db, enrolled)) == "only instructors enroll children"
 }

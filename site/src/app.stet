@@ -10,6 +10,7 @@ import ./home_screen
 import ./people_screen
 import ./register_screen
 import ./reset_screens
+import ./roll_screen
 import ./school_screen
 import ./sign_in { SignInForm }
 

@@ -1,4 +1,5 @@
 // Where an admin lists the boat types and chooses the time zone.
+import editing { Draft }
 import text_search
 import widgets/combobox
 import widgets/toasts
@@ -59,6 +60,7 @@ fn zone_option(name: Str) -> combobox.Option {
 }
 
 view TimeZone(saved: Text?) {
+  var draft = Draft.of(saved)
   var search = ""
   live zones = Server.school.time_zones()
   live matches = (@zones else [])
@@ -67,6 +69,8 @@ view TimeZone(saved: Text?) {
 
   <form
     class="card"
+    edits={edit @draft}
+    key={1}
     on.submit={
       await Server.school.set_time_zone(form)
       toasts.show("The time zone has been saved.", kind: :success)
@@ -78,13 +82,13 @@ view TimeZone(saved: Text?) {
         "Each day's wind stops counting at midnight, {zone_option(saved else "UTC").label} time."
       </p>
     </hgroup>
-    <combobox.SearchableSelect
-      name="zone"
+    <combobox.SelectField
+      value={edit @draft}
       aria-label="The school's time zone"
       placeholder="Type a city, such as London"
       required
       options={@matches[..min(@matches.size, 50)]}
-      initial={saved.map(name => zone_option(name))}
+      saved={saved.map(name => zone_option(name))}
       on.search={@search = value}
     />
     <footer><button>"Save time zone"</button></footer>

@@ -1,0 +1,35 @@
+// The menu from which an instructor enrolls a child, or moves them to another boat type.
+import calls
+import icons { Icon }
+import widgets/menus
+import ../../src/roll
+import ../../src/sailors { Sailor }
+import ../../src/school
+
+pub view BoatMenu(sailor: Sailor) {
+  live settings = Server.school.settings()
+  live boats = @settings?.boats else []
+  live current = sailor.enrollment.current_boat()
+  live decision = calls.deciding_on(sailor.enrollment)
+  live verb = if @current is none { "Enroll" } else { "Change boat" }
+
+  <menus.Menu class="small" aria-label="{@verb}: {sailor.name}">
+    view label() { {@verb} <Icon name={icons.chevron_down}/> }
+    for boat in @boats {
+      <menus.RadioItem
+        checked={@current == boat}
+        on.click={await Server.roll.enroll(sailor.id, @decision.seen, boat)}
+      >
+        {boat}
+      </menus.RadioItem>
+    }
+    if @boats.is_empty() {
+      <menus.MenuItem disabled>"An admin has to add a boat type first"</menus.MenuItem>
+    }
+    if sailor.enrollment is not :off_roll {
+      <menus.MenuItem on.click={await Server.roll.take_off(sailor.id, @decision.seen)}>
+        if @current is none { "Don't enroll" } else { "Take off the roll" }
+      </menus.MenuItem>
+    }
+  </menus.Menu>
+}

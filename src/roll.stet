@@ -1,0 +1,29 @@
+// Instructors enroll children, move them between boat types, and take them off the roll.
+import calls { Seen }
+import server/backend { Staff, User }
+import ../share/enrollment { Enrollment }
+import ./access
+import ./school
+import ./state { State }
+
+export mutation enroll(staff: Staff, edit db: State, id: Text, seen: Seen<Enrollment>, boat: Text) {
+  school.check_has_boat(db, boat)
+  set_enrollment(edit db, staff, id, seen, :enrolled(boat))
+}
+
+export mutation take_off(staff: Staff, edit db: State, id: Text, seen: Seen<Enrollment>) {
+  set_enrollment(edit db, staff, id, seen, :off_roll)
+}
+
+fn set_enrollment(
+  edit db: State,
+  staff: Staff,
+  id: Str,
+  seen: Seen<Enrollment>,
+  chosen: Enrollment,
+) {
+  var child = access.child(db, User.of_staff(staff), id).child
+  seen.check_unchanged(child.enrollment)
+  child.enrollment = chosen
+  db.save_child(id, child)
+}

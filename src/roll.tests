@@ -1,0 +1,81 @@
+import test_tabs { css }
+import server/scenarios { TestClient }
+import ../share/wind { Knots }
+import ./account { joined, signed_in }
+import ./children
+import ./main { play }
+import ./people { invited }
+import ./sailors { sailor }
+
+// Most scenes start from this. Tom is an instructor, and Ann's daughter Isla sails an Optimist.
+pub data Cast { admin: TestClient, tom: TestClient, ann: TestClient, isla: Text }
+
+pub fn open_school(limit: Knots = 15) -> Cast {
+  (admin, (tom, _), ann) = (signed_in("admin"), invited("tom", :instructor), joined("ann"))
+  for boat in ["Optimist", "Topper"] { admin.send(Server.school.add_boat(boat)) }
+  isla = enrolled(tom, ann, "Isla", limit)
+  Cast { admin, tom, ann, isla }
+}
+
+// Registers and enrolls a child, and returns their id.
+pub fn enrolled(
+  instructor: TestClient,
+  parent: TestClient,
+  name: Str,
+  limit: Knots,
+  boat: Str = "Optimist",
+) -> Text {
+  id = parent.send(Server.children.register(name, limit))
+  instructor.send(Server.roll.enroll(id, Seen.of(Enrollment.waiting), boat))
+  id
+}
+
+test "an instructor enrolls a child, moves another, and takes one off the roll"
+    with scenarios, test_tabs {
+  play(() => {
+    Cast { tom, ann, isla, .. } = open_school()
+    _ = ann.send(Server.children.register("Finn", 8))
+    tab = tom.open_tab("/children")
+    expect tab.texts(css("td:nth-child(2)")) == ["Waiting to be enrolled", "Optimist"]
+    tab.click("Enroll: Finn")
+    tab.click(css("[role=menuitemradio]", text: "Optimist"))
+    tab.click("Change boat: Isla")
+    tab.click(css("[role=menuitemradio]", text: "Topper"))
+    expect tab.texts(css("td:nth-child(2)")) == ["Optimist", "Topper"]
+    tab.click("Change boat: Isla")
+    tab.click("Take off the roll")
+    expect sailor(ann, isla).enrollment is :off_roll and sailor(ann, isla).limit == 15
+  })
+}
+
+test "a parent can't open the roll, or choose their child's boat" with scenarios {
+  play(() => {
+    Cast { ann, isla, .. } = open_school()
+    seen = Seen.of(sailor(ann, isla).enrollment)
+    expect ann.send(Server.sailors.roll()) fails e and e.kind is :forbidden
+    expect ann.send(Server.roll.enroll(isla, seen, "Topper")) fails e and e.kind is :forbidden
+    expect ann.send(Server.roll.take_off(isla, seen)) fails e and e.kind is :forbidden
+  })
+}
+
+test "a screen that's behind can't enroll a child who has just been taken off" with scenarios {
+  play(() => {
+    Cast { admin, tom, isla, .. } = open_school()
+    seen = Seen.of(sailor(tom, isla).enrollment)
+    admin.send(Server.roll.take_off(isla, seen))
+    expect tom.send(Server.roll.enroll(isla, seen, "Topper")) fails e
+      and e.code == "changed_elsewhere"
+  })
+}
+
+test "an enrolled child's boat type is always one of the school's" with scenarios {
+  play(() => {
+    Cast { admin, tom, isla, .. } = open_school()
+    expect admin.send(Server.school.remove_boat("Optimist")) fails e
+      and e.message == "Move the children who sail the Optimist to another boat type first."
+    admin.send(Server.school.remove_boat("Topper"))
+    expect tom.send(
+      Server.roll.enroll(isla, Seen.of(sailor(tom, isla).enrollment), "Topper")
+    ) fails e and e.message == "The school has no boat type called Topper."
+  })
+}
