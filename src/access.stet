@@ -3,8 +3,9 @@
 import calls
 import server/backend { Staff, User }
 import server/private_rows { Reader }
+import ../share/report { Report }
 import ./roles { Role }
-import ./state { Child, State }
+import ./state { Child, Outing, State }
 
 // A child whom the user may see. Only this module can make one.
 pub check ChildFile {
@@ -52,6 +53,17 @@ pub fn own_children(db: State, user: User) -> List<ChildFile> {
 pub fn visible_children(db: State, user: User) -> List<ChildFile> {
   if not roles.is_staff(user.role) { return own_children(db, user) }
   db.children.all().keys().filter_map(id => find(db, user, id))
+}
+
+// A child's outings with their ids, in the order that they were logged.
+pub fn outings(db: State, file: ChildFile) -> List<(Text, Outing)> {
+  db.outings.all().under(file.id).to_list().map(((key, stored)) => {
+    (key.1, copy (stored.read(file.reader) else panic("an outing's owner is its child")))
+  })
+}
+
+pub fn reports(db: State, file: ChildFile) -> List<Report> {
+  outings(db, file).map(((_, outing)) => outing.report)
 }
 
 pub fn check_admin(staff: Staff) {

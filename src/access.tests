@@ -1,8 +1,10 @@
 import server/access_test { Customer }
 import server/scenarios { anonymous }
 import server/two_worlds
+import ../share/report { Report }
 import ./account { joined, signed_in }
 import ./main { play }
+import ./outings { log_all, unaided }
 import ./people { invited }
 import ./roll { enrolled }
 import ./school { choose_zone }
@@ -49,11 +51,15 @@ fn set_up_users(name: Str) -> Customer {
     (invited("clerk-{name}", :instructor), invited("left-{name}", :instructor))
   choose_zone(admin, "Europe/London")
   admin.send(Server.school.add_boat("Boat {name}"))
-  _ = enrolled(clerk, user, "Child of {name}", 12, "Boat {name}")
+  child = enrolled(clerk, user, "Child of {name}", 12, "Boat {name}")
+  log_all(clerk, child, [Report { ..unaided(9, boat: "Boat {name}"), note: "A note for {name}" }])
   Customer {
     people: [user],
     staff: [copy admin, copy clerk],  // They may see every user's data.
-    staff_only: ["/_calls/people/*", "/_calls/school/*", "/_calls/roll/*", "/_calls/sailors/roll"],
+    staff_only: [
+      "/_calls/people/*", "/_calls/school/*", "/_calls/roll/*", "/_calls/outings/*",
+      "/_calls/sailors/roll",
+    ],
     refused: [(signed_out, "/_calls/account/my_name"), (clerk, only_for_admins)],
     leavers: [(leaver, admin.new_call(Server.people.set_disabled(leaver_id, true)))],
   }

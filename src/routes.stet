@@ -4,6 +4,7 @@ import server/http
 import ./account
 import ./account_mail
 import ./children
+import ./outings
 import ./people
 import ./reset
 import ./roll
@@ -22,6 +23,7 @@ pub fn config() -> http.Config {
 pub fn add(edit router: backend.Router) {
   account.add_routes(edit router)
   children.add_routes(edit router)
+  outings.add_routes(edit router)
   people.add_routes(edit router)
   reset.add_routes(edit router)
   roll.add_routes(edit router)

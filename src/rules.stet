@@ -18,3 +18,8 @@ fn keeps_enrollment(old_child: Child?, new_child: Child?) -> Bool {
   child = new_child else return old_child?.enrollment is not some(:enrolled(_))
   child.enrollment == (old_child?.enrollment else :waiting)
 }
+
+fn is_signed(old_outing: Outing?, new_outing: Outing?, user_id: Str) -> Bool {
+  outing = new_outing else return true
+  outing.logged_by == (old_outing?.logged_by else user_id)
+}

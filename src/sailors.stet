@@ -1,12 +1,14 @@
 // What the screens show of each child. Parents and instructors call the same queries, so they can't
 // be told different things.
+import time
 import extra/text_order
-import server/backend { Staff, User }
+import server/backend { Now, Staff, User }
 import ../share/enrollment { Enrollment }
+import ../share/report { Report }
 import ../share/wind { Knots }
 import ./access { ChildFile }
 import ./account
-import ./state { State }
+import ./state { Outing, State }
 
 pub data ParentLimit { name: Text, email: Text, is_me: Bool, limit: Knots, set_at: Moment }
 
@@ -52,8 +54,20 @@ export query roll(staff: Staff, db: State) -> List<Sailor> {
   overview(User.of_staff(staff), db).sailors
 }
 
-pub data Profile { sailor: Sailor }
+pub data LogEntry { key id: Text, report: Report, logged_by: Text }
 
-export query profile(user: User, db: State, id: Text) -> Profile {
-  Profile { sailor: describe(db, user, access.child(db, user, id)) }
+pub fn log_entry(db: State, id: Str, outing: Outing) -> LogEntry {
+  LogEntry { id, report: outing.report, logged_by: account.name_of(db, outing.logged_by) }
+}
+
+// The logbook has the latest outing first.
+pub data Profile { today: time.Date, sailor: Sailor, logbook: List<LogEntry> }
+
+export query profile(user: User, db: State, now: Now, id: Text) -> Profile {
+  file = access.child(db, user, id)
+  var logbook =
+    access.outings(db, file).map(((outing_id, outing)) => log_entry(db, outing_id, outing))
+  logbook.sort_by(entry => entry.report.day.day_number())
+  logbook.reverse()
+  Profile { today: db.date_at(now), sailor: describe(db, user, file), logbook }
 }

@@ -2,11 +2,14 @@
 // synced to a log on disk before the reply is sent.
 part rules
 
+import time
+import tzdata
 import server/members
 import server/private_rows { Private }
 import server/saved_state
 import server/store
 import ../share/enrollment { Enrollment }
+import ../share/report { Report }
 import ../share/wind { Knots }
 import ./roles { Role }
 
@@ -38,6 +41,8 @@ pub ChildIndexes is store.Indexes<Text, Private<Child>> {
   }
 }
 
+pub data Outing { report: Report, logged_by: Text }
+
 // Nothing is kept about a boat type but its name, which is its key.
 pub data Boat {}
 
@@ -46,6 +51,8 @@ pub type State {
   // By user id. Show these to others, and not email addresses.
   pub names: store.Table<Text, UserName> = store.Table(),
   pub children: store.Table<Text, Private<Child>, store.InMemory, ChildIndexes> = store.Table(),
+  // By the child's id and the outing's.
+  pub outings: store.Table<(Text, Text), Private<Outing>> = store.Table(),
   pub boats: store.Table<Text, Boat> = store.Table(),
   pub time_zone: Text? = none,
 }
@@ -57,6 +64,16 @@ pub fn State.add_child(edit self, id: Str, child: Child) {
 }
 
 pub fn State.save_child(edit self, id: Str, child: Child) { @children.put(id, Private(id, child)) }
+
+pub fn State.add_outing(edit self, child_id: Str, id: Str, outing: Outing) {
+  @outings.insert((child_id, id), Private(child_id, outing))
+}
+
+// The date at the school.
+pub fn State.date_at(self, moment: Moment) -> time.Date {
+  zone = tzdata.load(@time_zone else "UTC") else panic("a zone is checked before it's saved")
+  zone.to_local(moment).date
+}
 
 pub const database = saved_state.Database<State>.new()
 
@@ -80,7 +97,7 @@ pub State is saved_state.Stored {
   // nothing is saved. To add a rule, copy one of these, and test it in state.tests.
   fn rules(before: State, after: State, edit tx: saved_state.Tx) {
     // A new table won't compile until it's listed here. Give it a rule, or write `name: _`.
-    State { names, children, boats, time_zone } = after
+    State { names, children, outings, boats, time_zone } = after
     is_staff = roles.is_staff(tx.role)
 
     only_own_name = names.all_changes(before.names, (member_id, _, _) => member_id == tx.user_id)
@@ -106,5 +123,24 @@ pub State is saved_state.Stored {
 
     kept_roll = tx.keeps_rule("only instructors enroll children", staff_enroll)
     proved require kept_roll
+
+    staff_log = outings.all_changes(before.outings, (_, _, _) => is_staff)
+    kept_logbook = tx.keeps_rule("only instructors write in a logbook", staff_log)
+    proved require kept_logbook
+
+    are_signed = outings.all_changes(before.outings, (_, old_row, new_row) => {
+      is_signed(unsealed(old_row), unsealed(new_row), tx.user_id)
+    })
+
+    kept_signatures = tx.keeps_rule("an outing says who logged it", are_signed)
+    proved require kept_signatures
+
+    have_happened = outings.all_changes(before.outings, (_, _, new_row) => {
+      outing = unsealed(new_row) else return true
+      outing.report.day <= before.date_at(tx.now)
+    })
+
+    kept_dates = tx.keeps_rule("no outing is dated in the future", have_happened)
+    proved require kept_dates
   }
 }

@@ -20,6 +20,7 @@ table role_of(user_id: Str) -> Role {
 fn broken_rule(user_id: Str, make_edit: fn(edit State)) -> Text {
   var before = State {}
   save(edit before, isla())
+  before.add_outing("isla", "1", outing())
   var after = copy before
   var tx = saved_state.fake_tx(user_id, Moment.epoch(), role_of(user_id).rank())
   make_edit(edit after)
@@ -51,4 +52,27 @@ test "only instructors enroll children" {
   enrolled = Child { ..isla(), enrollment: :enrolled("Topper") }
   expect broken_rule("tom", db => save(edit db, enrolled)) == ""
   expect broken_rule("ann", db => save(edit db, enrolled)) == "only instructors enroll children"
+}
+
+// Tom logged this on the day that these tests' changes are made.
+fn outing() -> Outing {
+  report = Report { day: time.date(Moment.epoch()), boat: "Topper", wind: 9, is_unaided: true }
+  Outing { report, logged_by: "tom" }
+}
+
+test "only instructors write in a logbook, under their own names" {
+  expect broken_rule("tom", db => db.add_outing("isla", "2", outing())) == ""
+  expect broken_rule("ann", db => db.add_outing("isla", "2", outing()))
+    == "only instructors write in a logbook"
+  expect broken_rule("ann", db => db.outings.remove(("isla", "1")))
+    == "only instructors write in a logbook"
+  expect broken_rule("admin", db => db.add_outing("isla", "2", outing()))
+    == "an outing says who logged it"
+}
+
+test "no outing is dated in the future" {
+  var tomorrows = outing()
+  tomorrows.report.day = time.date(Moment.epoch() + 24h)
+  expect broken_rule("tom", db => db.add_outing("isla", "2", tomorrows))
+    == "no outing is dated in the future"
 }

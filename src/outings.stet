@@ -1,0 +1,35 @@
+// Instructors log each child's outings.
+import calls
+import server/backend { Staff, Tx, User }
+import ../share/report { Report }
+import ./access
+import ./school
+import ./state { Outing, State }
+
+// If two instructors both logged one outing, it would clear the child by itself. So the page says
+// how many outings it showed for that day, and the instructor confirms that this isn't one of them.
+export mutation log(
+  staff: Staff,
+  edit db: State,
+  edit tx: Tx,
+  child_id: Text,
+  known_that_day: Int,
+  report: Report,
+) {
+  file = access.child(db, User.of_staff(staff), child_id)
+  school.check_has_boat(db, report.boat)
+  check_has_happened(db, report, tx.now)
+  if access.reports(db, file).count(other => other.day == report.day) > known_that_day {
+    fail calls.invalid(
+      "{file.child.name} already has an outing on that day. Check that this is a different one."
+    )
+  }
+
+  db.add_outing(child_id, tx.new_id(), Outing { report, logged_by: tx.user_id })
+}
+
+fn check_has_happened(db: State, report: Report, now: Moment) {
+  if report.day > db.date_at(now) {
+    fail calls.invalid("An outing can't be dated in the future.", field: "day")
+  }
+}
