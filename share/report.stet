@@ -1,6 +1,6 @@
 // What an instructor writes about one outing.
 import time
-import ./wind { Knots }
+import ./wind { Knots, in_knots }
 
 pub type BoatType = Text
   where not it.is_blank() and it.char_count() <= 30, "Enter a boat type of up to 30 characters."
@@ -8,3 +8,7 @@ pub type BoatType = Text
 pub type Note = Text where it.char_count() <= 1_000, "Keep the note to 1,000 characters."
 
 pub data Report { day: time.Date, boat: BoatType, wind: Knots, is_unaided: Bool, note: Note = "" }
+
+pub fn Report.summary(self) -> Text {
+  "{@boat} in {in_knots(@wind)}, {if @is_unaided { "unaided" } else { "with help" }}"
+}

@@ -6,6 +6,7 @@
 /* A card's small heading, and the large number under it. */
 .eyebrow { display: flex; align-items: center; gap: 0.5rem; font-size: 0.8125rem; font-weight: 600; letter-spacing: 0.04em; text-transform: uppercase; color: var(--muted-foreground) }
 .figure { font-size: 2.25rem; font-weight: 700; line-height: 1.1; letter-spacing: -0.02em }
+.note { white-space: pre-line; overflow-wrap: anywhere }
 
 .sign-in { width: 100%; max-width: 24rem; margin-inline: auto }
 .signed-out { visibility: hidden }

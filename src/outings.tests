@@ -1,6 +1,7 @@
 import tasks
+import test_tabs { css }
 import time
-import server/scenarios { TestClient }
+import server/scenarios { TestClient, becomes_true, wait }
 import ./main { play }
 import ./roll { Cast, open_school }
 import ./sailors { LogEntry }
@@ -63,5 +64,65 @@ test "an outing can't be in an unknown boat, or after today in the school's zone
     choose_zone(admin, "Pacific/Honolulu")
     expect log_all(tom, isla, [unaided(9, 0)]) fails e and e.kind is :invalid
     log_all(tom, isla, [unaided(9, 1)])
+  })
+}
+
+// ## Through the page
+
+test "an instructor logs an outing, and it reaches the parent's open screen"
+    with scenarios, test_tabs {
+  play(() => {
+    Cast { tom, ann, isla, .. } = open_school()
+    (dock, home) = (tom.open_tab("/children/{isla}"), ann.open_tab("/children/{isla}"))
+    expect home.is_visible("No outings have been logged yet.") and not home.is_visible("Log outing")
+    dock.click("Log outing")
+    expect dock.value("Date") == "2027-03-01" and dock.value("Boat type") == "Optimist"
+    expect not dock.is_checked("Yes, unaided")
+    dock.type("Date", "2027-03-02")
+    dock.type("Boat type", "Topper")
+    dock.type("Wind during the outing", "11")
+    dock.click("Yes, unaided")
+    dock.type("Note for the parents", "Tidy tacks.")
+    dock.click("Save outing")
+    expect dock.is_visible("An outing can't be dated in the future.")
+    dock.type("Date", "2027-02-27")
+    dock.click("Save outing")
+    expect becomes_true(5s, () => home.is_visible("Tidy tacks."))
+    expect home.texts(css(".logbook td"))[..4] == ["Feb 27, 2027", "Topper", "11 knots", "Unaided"]
+  })
+}
+
+test "a colleague's entry for the same day has to be acknowledged first" with scenarios, test_tabs {
+  play(() => {
+    Cast { admin, tom, isla, .. } = open_school()
+    tab = tom.open_tab("/children/{isla}")
+    tab.click("Log outing")
+    tab.type("Wind during the outing", "12")
+    tab.click("No, needed help")
+    for count, wind in [12, 13] {
+      log_all(admin, isla, [unaided(wind)])
+      wait(5s)
+      expect tab.is_visible("Admin has logged one for that day: Optimist in {wind} knots, unaided.")
+      tab.click("Save outing")
+      expect logbook(tom, isla).size == count + 1
+      tab.click("This is a different outing")
+    }
+
+    tab.click("Save outing")
+    expect logbook(tom, isla).map(entry => entry.report) == [helped(12), unaided(13), unaided(12)]
+  })
+}
+
+test "an outing is logged once, whatever the network does" with scenarios, test_tabs {
+  play(() => {
+    Cast { tom, isla, .. } = open_school()
+    tab = tom.open_tab("/children/{isla}")
+    tab.click("Log outing")
+    tab.type("Wind during the outing", "12")
+    tab.click("Yes, unaided")
+    tab.set_network(each(:lost_request(1), :lost_reply(1), :repeat(5s)))
+    tab.click("Save outing")
+    wait(45s)
+    expect logbook(tom, isla).size == 1 and not tab.is_visible("Save outing")
   })
 }

@@ -13,7 +13,7 @@ pub view BoatMenu(sailor: Sailor) {
   live decision = calls.deciding_on(sailor.enrollment)
   live verb = if @current is none { "Enroll" } else { "Change boat" }
 
-  <menus.Menu class="small" aria-label="{@verb}: {sailor.name}">
+  <menus.Menu aria-label="{@verb}: {sailor.name}">
     view label() { {@verb} <Icon name={icons.chevron_down}/> }
     for boat in @boats {
       <menus.RadioItem

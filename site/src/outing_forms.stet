@@ -1,0 +1,102 @@
+// The dialog in which an instructor logs an outing.
+import editing { Draft }
+import widgets/dialog
+import widgets/toasts
+import ../../share/report { Report }
+import ../../src/outings
+import ../../src/sailors { LogEntry, Profile, Sailor }
+import ../../src/school
+import ./layout { Field }
+import ./wind_field { WindField }
+
+pub view LogDialog(child_id: Text, on.close) {
+  live profile = Server.sailors.profile(child_id)
+  live settings = Server.school.settings()
+
+  <dialog.AlertDialog aria-label="Log an outing" on.close={on.close()}>
+    if @profile is some(profile) and @settings is some(settings) {
+      <LogForm profile={profile} boats={settings.boats} on.close={on.close()}/>
+    } else {
+      <p class="muted">
+        {(@profile.failure else @settings.failure)?.message else "Opening the logbook…"}
+      </p>
+      <button on.click={on.close()}>"Cancel"</button>
+    }
+  </dialog.AlertDialog>
+}
+
+// Most outings are logged on the day, in the child's usual boat.
+fn suggest(edit draft: Draft<Report>, profile: Profile) {
+  draft.day.set(profile.today)
+  if profile.sailor.enrollment is :enrolled(boat) { draft.boat.set(boat) }
+}
+
+view LogForm(profile: Profile, boats: List<Text>, on.close) {
+  live sailor = profile.sailor
+  var draft = Draft<Report>.blank().preset((edit new) => suggest(edit new, profile))
+  live same_day = profile.logbook.filter(entry => entry.report.day == @draft.day.value())
+
+  <form
+    edits={edit @draft}
+    key={@sailor.id}
+    on.submit={
+      await Server.outings.log(@sailor.id, @same_day.size, form)
+      toasts.show("Logged for {@sailor.name}.", kind: :success)
+      await on.close()
+    }
+  >
+    <h2>"Log an outing for {@sailor.name}"</h2>
+    <ReportFields report={edit @draft} boats={boats}/>
+    // The key clears the tick if a colleague logs yet another meanwhile.
+    if not @same_day.is_empty() {
+      <AlreadyLogged key={@same_day.size} entries={@same_day}/>
+    }
+    <footer>
+      <button type="button" on.click={on.close()}>"Cancel"</button>
+      <button class="primary">"Save outing"</button>
+    </footer>
+  </form>
+}
+
+view AlreadyLogged(entries: List<LogEntry>) {
+  <div class="already-logged stack">
+    for entry in entries {
+      <p>"{entry.logged_by} has logged one for that day: {entry.report.summary()}."</p>
+    }
+    <div><label><input type="checkbox" required/> "This is a different outing"</label></div>
+  </div>
+}
+
+view ReportFields(edit report: Draft<Report>, boats: List<Text>) {
+  <div class="pair">
+    <Field label="Date" type="date" value={edit @report.day} required/>
+    <div>
+      <label>
+        "Boat type"
+        <select value={edit @report.boat} required>
+          <option value="">"Choose…"</option>
+          for boat in boats { <option value={boat}>{boat}</option> }
+        </select>
+      </label>
+    </div>
+  </div>
+  <WindField label="Wind during the outing" knots={edit @report.wind}/>
+  <fieldset>
+    <legend>"Did they manage without help?"</legend>
+    <div class="pair">
+      <label class="choice">
+        <input type="radio" value="true" checked={edit @report.is_unaided}/>
+        "Yes, unaided"
+      </label>
+      <label class="choice">
+        <input type="radio" value="false" checked={edit @report.is_unaided}/>
+        "No, needed help"
+      </label>
+    </div>
+  </fieldset>
+  <div>
+    <label>
+      "Note for the parents" <textarea placeholder="Optional" value={edit @report.note}></textarea>
+    </label>
+  </div>
+}
