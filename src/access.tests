@@ -6,6 +6,7 @@ import ./account { joined, signed_in }
 import ./main { play }
 import ./outings { log_all, unaided }
 import ./people { invited }
+import ./readings { enter_wind }
 import ./roll { enrolled }
 import ./school { choose_zone }
 
@@ -13,7 +14,7 @@ import ./school { choose_zone }
 // each export by itself.
 test "each route keeps users apart" with scenarios {
   set_time_limit(5m)
-  access_test.run(play, set_up_users, [
+  access_test.run(play_on_a_sailing_day, set_up_users, [
     :shared("/_calls/account/join"),
     :shared("/_calls/reset/*"),
   ])
@@ -35,6 +36,15 @@ test "only staff can tell what a member's email address is" with scenarios {
   })
 }
 
+fn play_on_a_sailing_day(scene: fn()) {
+  play(() => {
+    admin = signed_in("admin")
+    choose_zone(admin, "Europe/London")
+    enter_wind(admin, 9)
+    scene()
+  })
+}
+
 // List what a lower role may use after `except`, so that a route that's added later is refused too.
 const only_for_admins = """
   /_calls/people/* /_calls/school/* except /_calls/people/list /_calls/people/invite
@@ -49,7 +59,6 @@ fn set_up_users(name: Str) -> Customer {
   expect signed_out.post("/_calls/sign_out", "").status() == 204
   ((clerk, _), (leaver, leaver_id)) =
     (invited("clerk-{name}", :instructor), invited("left-{name}", :instructor))
-  choose_zone(admin, "Europe/London")
   admin.send(Server.school.add_boat("Boat {name}"))
   child = enrolled(clerk, user, "Child of {name}", 12, "Boat {name}")
   log_all(clerk, child, [Report { ..unaided(9, boat: "Boat {name}"), note: "A note for {name}" }])
@@ -57,8 +66,8 @@ fn set_up_users(name: Str) -> Customer {
     people: [user],
     staff: [copy admin, copy clerk],  // They may see every user's data.
     staff_only: [
-      "/_calls/people/*", "/_calls/school/*", "/_calls/roll/*", "/_calls/outings/*",
-      "/_calls/sailors/roll",
+      "/_calls/people/*", "/_calls/school/*", "/_calls/roll/*", "/_calls/readings/*",
+      "/_calls/outings/*", "/_calls/sailors/roll",
     ],
     refused: [(signed_out, "/_calls/account/my_name"), (clerk, only_for_admins)],
     leavers: [(leaver, admin.new_call(Server.people.set_disabled(leaver_id, true)))],

@@ -6,6 +6,7 @@ import ./account_mail
 import ./children
 import ./outings
 import ./people
+import ./readings
 import ./reset
 import ./roll
 import ./sailors
@@ -25,6 +26,7 @@ pub fn add(edit router: backend.Router) {
   children.add_routes(edit router)
   outings.add_routes(edit router)
   people.add_routes(edit router)
+  readings.add_routes(edit router)
   reset.add_routes(edit router)
   roll.add_routes(edit router)
   sailors.add_routes(edit router)

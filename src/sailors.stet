@@ -1,16 +1,19 @@
 // What the screens show of each child. Parents and instructors call the same queries, so they can't
 // be told different things.
-import time
 import extra/text_order
 import server/backend { Now, Staff, User }
 import ../share/enrollment { Enrollment }
+import ../share/placing { Verdict, decide }
 import ../share/report { Report }
 import ../share/wind { Knots }
 import ./access { ChildFile }
 import ./account
-import ./state { Outing, State }
+import ./readings { Day }
+import ./state { Outing, Parent, State }
 
 pub data ParentLimit { name: Text, email: Text, is_me: Bool, limit: Knots, set_at: Moment }
+
+pub data LogEntry { key id: Text, report: Report, logged_by: Text }
 
 pub data Sailor {
   key id: Text,
@@ -19,55 +22,76 @@ pub data Sailor {
   limit: Knots,
   parents: List<ParentLimit>,
   enrollment: Enrollment,
+  proven_wind: Knots?,     // in the boat type that they're enrolled in
+  verdict: Verdict?,       // none until they're enrolled and today's wind has been entered
+  is_moved_by_wind: Bool,  // whether today's lightest wind would place them differently
+  latest_outing: LogEntry?,
 }
 
-fn describe(db: State, user: User, file: ChildFile) -> Sailor {
-  child = file.child
-  parents = [child.first_parent].map(parent => ParentLimit {
-    name: account.name_of(db, parent.id),
-    email: parent.email,
-    is_me: parent.id == user.id,
-    limit: parent.limit,
-    set_at: parent.limit_set_at,
-  })
+pub data Overview { today: Day, sailors: List<Sailor> }
+pub data Profile { today: Day, sailor: Sailor, logbook: List<LogEntry> }
 
+// Every child whom the user may see, by name.
+export query overview(user: User, db: State, now: Now) -> Overview {
+  today = readings.today(db, now)
+  var sailors = access.visible_children(db, user).map(file => describe(db, user, today, file))
+  text_order.sort_by(edit sailors, sailor => sailor.name)
+  Overview { today, sailors }
+}
+
+export query roll(staff: Staff, db: State, now: Now) -> List<Sailor> {
+  overview(User.of_staff(staff), db, now).sailors
+}
+
+export query profile(user: User, db: State, now: Now, id: Text) -> Profile {
+  (file, today) = (access.child(db, user, id), readings.today(db, now))
+  Profile { sailor: describe(db, user, today, file), today, logbook: logbook_of(db, file) }
+}
+
+fn describe(db: State, user: User, today: Day, file: ChildFile) -> Sailor {
+  child = file.child
+  logbook = logbook_of(db, file)
+  reports = logbook.map(entry => entry.report)
+  winds = today.readings.map(reading => reading.wind)
+  verdict = verdict_in(winds.first(), child, reports)
   Sailor {
     id: file.id,
     name: child.name,
     is_mine: file.is_mine,
     limit: child.limit(),
-    parents,
+    parents: [child.first_parent].map(parent => parent_limit(db, user, parent)),
     enrollment: child.enrollment,
+    proven_wind: if child.enrollment is :enrolled(boat) {
+      placing.proven_wind(reports, boat)
+    } else {
+      none
+    },
+    verdict,
+    is_moved_by_wind: verdict_in(winds.min(), child, reports)?.placing != verdict?.placing,
+    latest_outing: logbook.first(),
   }
 }
 
-pub data Overview { sailors: List<Sailor> }
-
-// Every child whom the user may see, by name.
-export query overview(user: User, db: State) -> Overview {
-  var sailors = access.visible_children(db, user).map(file => describe(db, user, file))
-  text_order.sort_by(edit sailors, sailor => sailor.name)
-  Overview { sailors }
+fn verdict_in(wind: Knots?, child: state.Child, reports: [Report]) -> Verdict? {
+  decide(reports, try child.enrollment.current_boat(), child.limit(), try wind)
 }
 
-export query roll(staff: Staff, db: State) -> List<Sailor> {
-  overview(User.of_staff(staff), db).sailors
+fn parent_limit(db: State, user: User, parent: Parent) -> ParentLimit {
+  ParentLimit {
+    name: account.name_of(db, parent.id),
+    email: parent.email,
+    is_me: parent.id == user.id,
+    limit: parent.limit,
+    set_at: parent.limit_set_at,
+  }
 }
 
-pub data LogEntry { key id: Text, report: Report, logged_by: Text }
+// The latest outing comes first.
+fn logbook_of(db: State, file: ChildFile) -> List<LogEntry> {
+  entries = access.outings(db, file).map(((id, outing)) => log_entry(db, id, outing))
+  entries.sorted_by(entry => entry.report.day.day_number()).reversed()
+}
 
 pub fn log_entry(db: State, id: Str, outing: Outing) -> LogEntry {
   LogEntry { id, report: outing.report, logged_by: account.name_of(db, outing.logged_by) }
-}
-
-// The logbook has the latest outing first.
-pub data Profile { today: time.Date, sailor: Sailor, logbook: List<LogEntry> }
-
-export query profile(user: User, db: State, now: Now, id: Text) -> Profile {
-  file = access.child(db, user, id)
-  var logbook =
-    access.outings(db, file).map(((outing_id, outing)) => log_entry(db, outing_id, outing))
-  logbook.sort_by(entry => entry.report.day.day_number())
-  logbook.reverse()
-  Profile { today: db.date_at(now), sailor: describe(db, user, file), logbook }
 }

@@ -43,6 +43,8 @@ pub ChildIndexes is store.Indexes<Text, Private<Child>> {
 
 pub data Outing { report: Report, logged_by: Text }
 
+pub data Reading { wind: Knots, at: Moment, entered_by: Text }
+
 // Nothing is kept about a boat type but its name, which is its key.
 pub data Boat {}
 
@@ -53,6 +55,7 @@ pub type State {
   pub children: store.Table<Text, Private<Child>, store.InMemory, ChildIndexes> = store.Table(),
   // By the child's id and the outing's.
   pub outings: store.Table<(Text, Text), Private<Outing>> = store.Table(),
+  pub readings: store.Table<Text, Reading> = store.Table(),  // oldest first
   pub boats: store.Table<Text, Boat> = store.Table(),
   pub time_zone: Text? = none,
 }
@@ -97,7 +100,7 @@ pub State is saved_state.Stored {
   // nothing is saved. To add a rule, copy one of these, and test it in state.tests.
   fn rules(before: State, after: State, edit tx: saved_state.Tx) {
     // A new table won't compile until it's listed here. Give it a rule, or write `name: _`.
-    State { names, children, outings, boats, time_zone } = after
+    State { names, children, outings, readings, boats, time_zone } = after
     is_staff = roles.is_staff(tx.role)
 
     only_own_name = names.all_changes(before.names, (member_id, _, _) => member_id == tx.user_id)
@@ -123,6 +126,10 @@ pub State is saved_state.Stored {
 
     kept_roll = tx.keeps_rule("only instructors enroll children", staff_enroll)
     proved require kept_roll
+
+    staff_enter_wind = readings.all_changes(before.readings, (_, _, _) => is_staff)
+    kept_wind = tx.keeps_rule("only instructors enter the wind", staff_enter_wind)
+    proved require kept_wind
 
     staff_log = outings.all_changes(before.outings, (_, _, _) => is_staff)
     kept_logbook = tx.keeps_rule("only instructors write in a logbook", staff_log)

@@ -76,3 +76,10 @@ test "no outing is dated in the future" {
   expect broken_rule("tom", db => db.add_outing("isla", "2", tomorrows))
     == "no outing is dated in the future"
 }
+
+test "only instructors enter the wind" {
+  reading = Reading { wind: 5, at: Moment.epoch(), entered_by: "tom" }
+  expect broken_rule("tom", db => db.readings.put("1", reading)) == ""
+  expect broken_rule("ann", db => db.readings.put("1", reading))
+    == "only instructors enter the wind"
+}

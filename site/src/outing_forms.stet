@@ -27,7 +27,8 @@ pub view LogDialog(child_id: Text, on.close) {
 
 // Most outings are logged on the day, in the child's usual boat.
 fn suggest(edit draft: Draft<Report>, profile: Profile) {
-  draft.day.set(profile.today)
+  draft.day.set(profile.today.date)
+  if profile.today.readings.first() is some(latest) { draft.wind.set(latest.wind) }
   if profile.sailor.enrollment is :enrolled(boat) { draft.boat.set(boat) }
 }
 

@@ -1,0 +1,43 @@
+// Today's wind, which instructors enter as it changes.
+import calls { Seen }
+import time
+import server/backend { Staff, Tx }
+import ../share/wind { Knots }
+import ./account
+import ./state { State }
+
+pub data Reading { key id: Text, wind: Knots, at: Moment, entered_by: Text }
+
+// A day at the school. Its latest reading comes first.
+pub data Day { date: time.Date, readings: List<Reading> }
+
+pub fn today(db: State, now: Moment) -> Day {
+  // Yesterday's wind clears nobody for today.
+  claim every reading in result.readings { db.date_at(reading.at) == db.date_at(now) }
+
+  date = db.date_at(now)
+  var readings = List<Reading>()
+  for row in db.readings.all().reversed() {
+    state.Reading { wind, at, entered_by } = row.value()
+    if db.date_at(at) != date { break }
+    readings.push(Reading { id: row.key(), wind, at, entered_by: account.name_of(db, entered_by) })
+  }
+
+  Day { date, readings }
+}
+
+// `replacing` is the reading that the instructor saw, so one that was held up on its way can't
+// replace a newer one.
+export mutation enter(
+  _: Staff,
+  edit db: State,
+  edit tx: Tx,
+  replacing: Seen<Reading?>,
+  wind: Knots,
+) {
+  replacing.check_unchanged(
+    today(db, tx.now).readings.first(),
+    message: "Today's wind has just changed. Enter yours again if it's newer.",
+  )
+  db.readings.insert(tx.new_id(), state.Reading { wind, at: tx.now, entered_by: tx.user_id })
+}

@@ -1,0 +1,83 @@
+import tasks
+import server/scenarios { TestClient, kill, start, wait }
+import ../share/placing { Placing }
+import ./main { play }
+import ./outings { log_all, unaided }
+import ./roll { Cast, open_school }
+import ./sailors { sailor }
+import ./school { choose_zone }
+import ./children
+
+fn readings_seen_by(viewer: TestClient) -> List<Reading> {
+  viewer.send(Server.sailors.overview()).today.readings
+}
+
+pub fn enter_wind(instructor: TestClient, wind: Knots) {
+  latest: Reading? = readings_seen_by(instructor).first()
+  instructor.send(Server.readings.enter(Seen.of(latest), wind))
+}
+
+pub fn placing_of(viewer: TestClient, child_id: Str) -> Placing? {
+  sailor(viewer, child_id).verdict?.placing
+}
+
+test "a child is placed by the latest wind, which lasts through a restart" with scenarios {
+  play(() => {
+    Cast { tom, ann, isla, .. } = open_school(limit: 15)
+    log_all(tom, isla, [unaided(10, 7), unaided(12, 1)])
+    expect placing_of(ann, isla) is none
+    for (wind, placing) in [
+      (16, Placing.ashore),
+      (10, Placing.alone),
+      (11, Placing.with_instructor),
+    ] {
+      enter_wind(tom, wind)
+      expect placing_of(ann, isla) == placing and placing_of(tom, isla) == placing
+    }
+
+    kill()
+    start([])
+    expect placing_of(ann, isla) == :with_instructor
+  })
+}
+
+test "the wind stops counting at the school's midnight" with scenarios {
+  play(() => {
+    Cast { admin, tom, ann, isla } = open_school()
+    choose_zone(admin, "Pacific/Auckland")  // It's just after 22:00 there.
+    enter_wind(tom, 8)
+    wait(110m)
+    expect placing_of(ann, isla) == :with_instructor
+    wait(10m)
+    expect placing_of(ann, isla) is none and readings_seen_by(ann).is_empty()
+  })
+}
+
+test "a child who isn't enrolled isn't placed" with scenarios {
+  play(() => {
+    Cast { tom, ann, isla, .. } = open_school()
+    finn = ann.send(Server.children.register("Finn", 20))
+    tom.send(Server.roll.take_off(isla, Seen.of(sailor(tom, isla).enrollment)))
+    enter_wind(tom, 8)
+    expect placing_of(ann, isla) is none and placing_of(ann, finn) is none
+  })
+}
+
+test "a parent can't enter the wind" with scenarios {
+  play(() => {
+    expect enter_wind(open_school().ann, 5) fails e and e.kind is :forbidden
+  })
+}
+
+test "of two instructors who enter the wind at once, the second is told" with scenarios {
+  play(() => {
+    Cast { admin, tom, ann, .. } = open_school()
+    (staff, nothing_yet) = ([admin, tom], Seen<Reading?>.of(none))
+    replies = simulate(
+      only: [],
+      () => tasks.map_index(2, i => staff[i].post_call(Server.readings.enter(nothing_yet, 10 + i))),
+    )
+    expect replies.count(reply => reply.contains("wind has just changed")) == 1
+    expect readings_seen_by(ann).size == 1
+  })
+}
