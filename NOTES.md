@@ -28,6 +28,7 @@ Wind:
 - It's in whole knots, from 0 to 60. A wind that equals a limit is allowed.
 - The latest reading counts, until midnight in the school's time zone. That's UTC until an admin chooses one.
 - Nobody is placed until today's wind has been entered.
+- The board flags each child whom today's lightest reading would place differently, and each whose limit was set after the day's first reading, since they may be afloat.
 - A reading is refused if someone has entered another that the screen hadn't shown yet.
 
 Children:

@@ -12,7 +12,7 @@ pub table Placing | label: Str {
 
 // Whether an outing counts toward sailing this boat type alone in this wind.
 pub fn counts(outing: Report, boat: Str, wind: Knots) -> Bool {
-  outing.is_unaided and outing.boat == boat and outing.wind >= wind
+  outing.outcome == :unaided and outing.boat == boat and outing.wind >= wind
 }
 
 // A placing in one wind. `outings_missing` is how many more outings that count the child needs to
@@ -62,7 +62,9 @@ pub fn proven_wind(outings: [Report], boat: Str) -> Knots? {
 
 // The brief's own words. This doesn't call `counts`, so that a slip there can't change both.
 pub spec fn experience(outings: [Report], boat: Str, wind: Int) -> Int {
-  outings.count(outing => outing.is_unaided and outing.boat == boat and outing.wind >= wind)
+  outings.count(
+    outing => outing.outcome == :unaided and outing.boat == boat and outing.wind >= wind
+  )
 }
 
 spec fn freedom(placing: Placing) -> Int {
@@ -86,6 +88,6 @@ pub proof fn more_wind_never_frees_a_child(
 }
 
 pub proof fn one_good_day_is_never_enough(outings: [Report], boat: Str, limit: Knots, wind: Knots) {
-  require outings.count(outing => outing.is_unaided) <= 1
+  require outings.count(outing => outing.outcome == :unaided) <= 1
   claim decide(outings, boat, limit, wind).placing != :alone
 }

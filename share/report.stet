@@ -7,8 +7,13 @@ pub type BoatType = Text
 
 pub type Note = Text where it.char_count() <= 1_000, "Keep the note to 1,000 characters."
 
-pub data Report { day: time.Date, boat: BoatType, wind: Knots, is_unaided: Bool, note: Note = "" }
+pub table Outcome | label: Str {
+  unaided         | "Unaided"
+  helped          | "Needed help"
+}
+
+pub data Report { day: time.Date, boat: BoatType, wind: Knots, outcome: Outcome, note: Note = "" }
 
 pub fn Report.summary(self) -> Text {
-  "{@boat} in {in_knots(@wind)}, {if @is_unaided { "unaided" } else { "with help" }}"
+  "{@boat} in {in_knots(@wind)}, {@outcome.label.lower_ascii()}"
 }

@@ -3,6 +3,20 @@
 /* The build works out the page's colors from this one. `stet doc PAGE-PARTS.look` has the other settings, and the classes. */
 @palette { color: #0b5394 }
 
+:root { --font-size: 0.9375rem }
+
+/* Each placing has one color, wherever it's shown. */
+.placed-alone { --placing: var(--success); --placing-soft: var(--success-soft) }
+.placed-with_instructor { --placing: var(--warning); --placing-soft: var(--warning-soft) }
+.placed-ashore { --placing: var(--destructive); --placing-soft: var(--destructive-soft) }
+.placing-label { display: inline-flex; align-items: center; gap: 0.5rem; font-weight: 700; color: var(--placing) }
+.placing-label svg { flex: none; width: 1.2em; height: 1.2em }
+
+/* Grids and stacks do all of the spacing. */
+main div > p { margin-block: 0 }
+main > :is(.alert, .empty) { max-width: none }
+main.flow > section { border-top: 1px solid var(--border) }
+
 /* A card's small heading, and the large number under it. */
 .eyebrow { display: flex; align-items: center; gap: 0.5rem; font-size: 0.8125rem; font-weight: 600; letter-spacing: 0.04em; text-transform: uppercase; color: var(--muted-foreground) }
 .figure { font-size: 2.25rem; font-weight: 700; line-height: 1.1; letter-spacing: -0.02em }

@@ -13,11 +13,11 @@ pub fn days_ago(days: Int) -> time.Date {
 }
 
 pub fn unaided(wind: Int, age: Int = 0, boat: Str = "Optimist") -> Report {
-  Report { day: days_ago(age), boat, wind, is_unaided: true }
+  Report { day: days_ago(age), boat, wind, outcome: :unaided }
 }
 
 pub fn helped(wind: Int, age: Int = 0) -> Report {
-  Report { ..unaided(wind, age), is_unaided: false }
+  Report { ..unaided(wind, age), outcome: :helped }
 }
 
 pub fn logbook(viewer: TestClient, child_id: Str) -> List<LogEntry> {

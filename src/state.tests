@@ -56,7 +56,7 @@ test "only instructors enroll children" {
 
 // Tom logged this on the day that these tests' changes are made.
 fn outing() -> Outing {
-  report = Report { day: time.date(Moment.epoch()), boat: "Topper", wind: 9, is_unaided: true }
+  report = Report { day: time.date(Moment.epoch()), boat: "Topper", wind: 9, outcome: :unaided }
   Outing { report, logged_by: "tom" }
 }
 

@@ -1,10 +1,13 @@
-// The first screen.
+// The first screen is the day's board for staff, and their own children for everyone else.
+import ../../src/account
 import ../../src/sailors
+import ./board { Board }
 import ./family_screen { Family }
 import ./layout { Shell }
 
 view HomeScreen() at "/" in Shell {
+  live is_staff = await Server.account.is_staff()
   live overview = await Server.sailors.overview()
 
-  <Family overview={@overview}/>
+  if @is_staff { <Board overview={@overview}/> } else { <Family overview={@overview}/> }
 }

@@ -49,10 +49,12 @@ pub view Shell(children: view()) in Layout {
 view StaffNav(is_admin: Bool) {
   <nav>
     <NavLink section="" href="/"><Icon name={icons.wind}/>"Today"</NavLink>
-    <NavLink section="children" href="/children"><Icon name={icons.life_buoy}/>"Sailors"</NavLink>
+    <NavLink section="children" href="/children">
+      <Icon name={icons.clipboard_list}/>"Sailors"
+    </NavLink>
     <NavLink section="people" href="/people"><Icon name={icons.users}/>"People"</NavLink>
     if is_admin {
-      <NavLink section="school" href="/school"><Icon name={icons.anchor}/>"School"</NavLink>
+      <NavLink section="school" href="/school"><Icon name={icons.settings}/>"School"</NavLink>
     }
   </nav>
 }

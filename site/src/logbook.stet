@@ -3,6 +3,7 @@ import fields
 import locale
 import time
 import extra/data_table { column }
+import ../../share/report { Outcome }
 import ../../share/wind { in_knots }
 import ../../src/sailors { LogEntry, Profile }
 
@@ -11,7 +12,7 @@ data LogRow {
   day: time.Date,
   boat: Text,
   wind: Int,
-  is_unaided: Bool,
+  outcome: Outcome,
   note: Text,
   author: Text,
 }
@@ -25,7 +26,7 @@ fn LogRow.new(entry: LogEntry) -> LogRow {
     day: report.day,
     boat: report.boat,
     wind: report.wind,
-    is_unaided: report.is_unaided,
+    outcome: report.outcome,
     note: report.note,
     author: entry.logged_by,
   }
@@ -36,7 +37,7 @@ pub view Logbook(profile: Profile) {
     column("day", "Date"),
     column("boat", "Boat"),
     column("wind", "Wind"),
-    column("is_unaided", "Outcome", cell_class: "card-top"),
+    column("outcome", "Outcome", cell_class: "card-top"),
     column("note", "Report", sortable: false, cell_class: "wrap"),
   ]
   live table =
@@ -56,8 +57,8 @@ view LogCell(row: LogRow, field: Str) {
     "day" => "{locale.date(row.day)}"
     "boat" => "{row.boat}"
     "wind" => "{in_knots(row.wind)}"
-    "is_unaided" => <span class="badge" class.success={row.is_unaided}>
-      if row.is_unaided { "Unaided" } else { "Needed help" }
+    "outcome" => <span class="badge" class.success={row.outcome is :unaided}>
+      {row.outcome.label}
     </span>
     else => {
       if not row.note.is_blank() { <p class="note">{row.note}</p> }

@@ -86,11 +86,11 @@ view ReportFields(edit report: Draft<Report>, boats: List<Text>) {
     <legend>"Did they manage without help?"</legend>
     <div class="pair">
       <label class="choice">
-        <input type="radio" value="true" checked={edit @report.is_unaided}/>
+        <input type="radio" value="unaided" checked={edit @report.outcome}/>
         "Yes, unaided"
       </label>
       <label class="choice">
-        <input type="radio" value="false" checked={edit @report.is_unaided}/>
+        <input type="radio" value="helped" checked={edit @report.outcome}/>
         "No, needed help"
       </label>
     </div>

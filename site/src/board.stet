@@ -1,0 +1,96 @@
+// The instructors' first screen, which lists who sails alone, who sails with an instructor and who
+// stays ashore.
+import icons { Icon }
+import locale
+import ../../share/placing { Placing }
+import ../../share/wind { in_knots }
+import ../../src/readings { Day }
+import ../../src/sailors { Overview, Sailor }
+import ./board_notices { NewChildren, SetUpNotice, WindRiseNotice }
+import ./outing_forms { LogDialog }
+import ./placing_label { PlacingLabel }
+import ./wind_banner { WindBanner, WindForm }
+
+pub view Board(overview: Overview) {
+  live enrolled = overview.sailors.count(sailor => sailor.enrollment is :enrolled(_))
+
+  // The dialog is here and not in the child's row, which a new wind may move to another list.
+  var logging_for: Text? = none
+
+  <title>"Today"</title>
+  <main class="flow">
+    <h1 class="sr-only">"Today"</h1>
+    <SetUpNotice/>
+    <WindBanner today={overview.today}><WindForm today={overview.today}/></WindBanner>
+    <WindRiseNotice overview={overview}/>
+    if @enrolled == 0 {
+      <p class="empty">
+        "Nobody is enrolled yet. Parents register their children, and you then enroll them here."
+      </p>
+    } else if overview.today.readings.is_empty() {
+      <p class="empty">"Enter the wind to place {@enrolled.with_noun("child", "children")}."</p>
+    } else {
+      <div class="board">
+        for placing in Placing.all key placing {
+          <PlacingList placing={placing} overview={overview} on.log={@logging_for = value}/>
+        }
+      </div>
+    }
+    <NewChildren sailors={overview.sailors}/>
+    if @logging_for is some(id) {
+      <LogDialog child_id={id} on.close={@logging_for = none}/>
+    }
+  </main>
+}
+
+view PlacingList(placing: Placing, overview: Overview, on.log: Text) {
+  live placed = overview.sailors.filter(sailor => sailor.verdict?.placing == placing)
+
+  <article class="placing-list placed-{placing.name}">
+    <h2><PlacingLabel placing={placing}/> <span class="count">"{@placed.size}"</span></h2>
+    if @placed.is_empty() { <p class="muted nobody">"Nobody, in this wind."</p> }
+    <ul>
+      for sailor in @placed {
+        <BoardRow sailor={sailor} today={overview.today} on.log={on.log(sailor.id)}/>
+      }
+    </ul>
+  </article>
+}
+
+view BoardRow(sailor: Sailor, today: Day, on.log) {
+  <li>
+    <div class="about">
+      <a href="/children/{sailor.id}">{sailor.name}</a>
+      <small class="muted">"{sailor.enrollment.label()} · {short_reason(sailor)}"</small>
+      <div class="flags">
+        if sailor.is_moved_by_wind { <span class="badge warning">"Moved by the wind"</span> }
+        if limit_set_while_sailing(sailor, today) is some(at) {
+          <span class="badge warning">"Limit set at {locale.moment_time(at)}"</span>
+        }
+        if sailor.latest_outing?.report.day == today.date {
+          <span class="badge">"Logged today"</span>
+        }
+      </div>
+    </div>
+    <button class="ghost" aria-label="Log an outing for {sailor.name}" on.click={on.log()}>
+      <Icon name={icons.notebook_pen}/>
+      "Log"
+    </button>
+  </li>
+}
+
+fn short_reason(sailor: Sailor) -> Text {
+  verdict = sailor.verdict else return ""
+  match verdict.placing {
+    :alone => "cleared up to {in_knots(min(sailor.proven_wind else verdict.wind, sailor.limit))}"
+    :with_instructor =>
+      "{verdict.outings_missing.with_noun("unaided outing", "unaided outings")} to go"
+    :ashore => "parent's limit is {in_knots(sailor.limit)}"
+  }
+}
+
+// If a limit has been set since the day's first reading, the child may already be on the water.
+fn limit_set_while_sailing(sailor: Sailor, today: Day) -> Moment? {
+  first_reading = try today.readings.last()
+  sailor.parents.map(parent => parent.set_at).filter(at => at > first_reading.at).max()
+}

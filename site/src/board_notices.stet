@@ -1,0 +1,65 @@
+// What the board asks instructors to deal with.
+import icons { Icon }
+import locale
+import ../../share/wind { in_knots }
+import ../../src/account
+import ../../src/sailors { Overview, Sailor }
+import ../../src/school
+import ./boat_menu { BoatMenu }
+
+pub view SetUpNotice() {
+  live settings = Server.school.settings()
+  live is_admin = Server.account.is_admin()
+
+  if @settings is some(settings) and (settings.boats.is_empty() or settings.time_zone is none) {
+    <p class="alert primary">
+      <Icon name={icons.info}/>
+      if @is_admin == true {
+        <a href="/school">"Set the school's boat types and time zone"</a>
+      } else {
+        <span>"Ask an admin to set the school's boat types and time zone."</span>
+      }
+    </p>
+  }
+}
+
+// Children who launched in a lighter wind may no longer be cleared for the one that they're in.
+pub view WindRiseNotice(overview: Overview) {
+  live moved = overview.sailors.filter(sailor => sailor.is_moved_by_wind).map(sailor => sailor.name)
+  live lightest = overview.today.readings.map(reading => reading.wind).min()
+
+  if @lightest is some(lightest) and not @moved.is_empty() {
+    <p class="alert warning" role="alert">
+      <Icon name={icons.triangle_alert}/>
+      <span>
+        "The wind has risen from {in_knots(lightest)}, which has moved {locale.list(@moved)}. Check whether they're afloat."
+      </span>
+    </p>
+  }
+}
+
+pub view NewChildren(sailors: List<Sailor>) {
+  live waiting = sailors.filter(sailor => sailor.enrollment is :waiting)
+
+  if not @waiting.is_empty() {
+    <section class="new-children">
+      <hgroup>
+        <h2>"Waiting to be enrolled"</h2>
+        <p>"Anyone can register a child, so check that you know the parent's address."</p>
+      </hgroup>
+      <ul class="list">
+        for sailor in @waiting {
+          <li>
+            <div>
+              <a href="/children/{sailor.id}">{sailor.name}</a>
+              <small>
+                {sailor.parents.map(parent => "{parent.name} ({parent.email})").join(", ")}
+              </small>
+            </div>
+            <BoatMenu sailor={sailor}/>
+          </li>
+        }
+      </ul>
+    </section>
+  }
+}

@@ -1,0 +1,124 @@
+// The instructors' board, read back through the page.
+import calls { Edit }
+import test_tabs { BrowserTab, css }
+import server/scenarios { becomes_true, wait }
+import ./account { joined, signed_in }
+import ./children
+import ./main { play }
+import ./outings { helped, log_all, unaided }
+import ./readings { enter_wind }
+import ./roll { Cast, enrolled, open_school }
+
+// Ann's children are Isla and Finn, and the rest are Bo's. In 12 knots, each is on a different edge
+// of the rule.
+pub fn busy_school() -> Cast {
+  cast = open_school(limit: 15)
+  Cast { tom, ann, isla, .. } = cast
+  bo = joined("bo")
+  log_all(tom, isla, [unaided(18, 21), unaided(13, 14), helped(15, 7)])
+  log_all(tom, enrolled(tom, ann, "Finn", 11), [unaided(14, 14), unaided(14, 7)])
+  log_all(tom, enrolled(tom, bo, "Kit", 12), [unaided(16, 14), unaided(16, 7)])
+  log_all(tom, enrolled(tom, bo, "Maya", 20), [unaided(12, 21), unaided(11, 14), helped(14, 7)])
+  log_all(tom, enrolled(tom, bo, "Noah", 20, "Topper"), [unaided(20, 14), unaided(20, 7)])
+  cast
+}
+
+// The names under sailing alone, sailing with an instructor and staying ashore.
+fn lists(tab: BrowserTab) -> List<Text> {
+  ["alone", "with_instructor", "ashore"].map(name => tab.texts(css(".placed-{name} a")).join(" "))
+}
+
+fn type_wind(tab: BrowserTab, wind: Str) {
+  tab.type("Wind now", wind)
+  tab.click("Enter wind")
+}
+
+test "entering the wind puts each child in one list, with the reason" with scenarios, test_tabs {
+  play(() => {
+    tab = busy_school().tom.open_tab("/")
+    expect tab.is_visible("Enter the wind to place 5 children.")
+    type_wind(tab, "120")
+    expect tab.is_visible("Enter a whole number of knots, from 0 to 60.")
+    type_wind(tab, "12")
+    expect tab.texts(css(".knots")) == ["12 knots"]
+    expect lists(tab) == ["Isla Kit", "Maya Noah", "Finn"]
+    expect tab.texts(css(".placing-label"))
+      == ["Sailing alone", "Sailing with an instructor", "Staying ashore"]
+    expect tab.texts(css(".count")) == ["2", "2", "1"]
+    expect tab.texts(css(".board small")) == [
+      "Optimist · cleared up to 13 knots",
+      "Optimist · cleared up to 12 knots",
+      "Optimist · 1 unaided outing to go",
+      "Topper · 2 unaided outings to go",
+      "Optimist · parent's limit is 11 knots",
+    ]
+    expect tab.count(css(".board .badge")) == 0
+  })
+}
+
+test "a rising wind names the children that it has moved, on every board"
+    with scenarios, test_tabs {
+  play(() => {
+    Cast { admin, tom, .. } = busy_school()
+    tab = tom.open_tab("/")
+    for wind in [12, 13, 14] { enter_wind(admin, wind) }
+    expect becomes_true(5s, () => lists(tab) == ["", "Isla Maya Noah", "Finn Kit"])
+    expect tab.has_text(css(".alert.warning"), "risen from 12 knots, which has moved Isla and Kit.")
+    expect tab.texts(css(".earlier")) == ["Earlier: 13 knots at 9:00 AM, 12 knots at 9:00 AM"]
+
+    type_wind(tab, "11")
+    expect lists(tab) == ["Finn Isla Kit Maya", "Noah", ""]
+    expect tab.count(css(".alert.warning")) == 0
+  })
+}
+
+test "a lowered limit brings a child ashore on an open board, and is flagged"
+    with scenarios, test_tabs {
+  play(() => {
+    Cast { tom, ann, isla, .. } = busy_school()
+    tab = tom.open_tab("/")
+    type_wind(tab, "12")
+    wait(1m)
+    _ = ann.send(Server.children.set_limit(isla, Edit.of(15, 10)))
+    expect becomes_true(5s, () => lists(tab) == ["Kit", "Maya Noah", "Finn Isla"])
+    expect tab.texts(css(".board .badge")) == ["Limit set at 9:01 AM"]
+  })
+}
+
+test "the outing that a child was missing clears them as soon as it's logged"
+    with scenarios, test_tabs {
+  play(() => {
+    tab = busy_school().tom.open_tab("/")
+    type_wind(tab, "12")
+    tab.click("Log an outing for Maya")
+    expect tab.value("Wind during the outing") == "12"
+    tab.click("Save outing")
+    expect tab.count(css(".board .badge")) == 0  // Nothing is saved until the outcome is chosen.
+    tab.click("Yes, unaided")
+    tab.click("Save outing")
+    expect lists(tab) == ["Isla Kit Maya", "Noah", "Finn"]
+    expect tab.texts(css(".board .badge")) == ["Logged today"]
+  })
+}
+
+test "a board that's left open is cleared at midnight" with scenarios, test_tabs {
+  play(() => {
+    tom = open_school().tom
+    enter_wind(tom, 12)
+    wait(14h + 59m)
+    tab = tom.open_tab("/")
+    expect lists(tab) == ["", "Isla", ""]
+    wait(70s)
+    expect lists(tab) == ["", "", ""] and tab.is_visible("Today's wind hasn't been entered yet")
+  })
+}
+
+test "a new school's board says what to do, and who is waiting" with scenarios, test_tabs {
+  play(() => {
+    _ = joined("ann").send(Server.children.register("Isla", 12))
+    tab = signed_in("admin").open_tab("/")
+    expect tab.is_visible("Set the school's boat types and time zone")
+    expect tab.has_text(css(".empty"), "Nobody is enrolled yet.")
+    expect tab.is_visible("ann (ann@example.com)") and tab.is_visible("Enroll: Isla")
+  })
+}
