@@ -58,6 +58,12 @@ pub fn proven_wind(outings: [Report], boat: Str) -> Knots? {
   Knots.of(second_strongest)
 }
 
+// The verdict in the lightest wind that the child's experience doesn't cover, if there is one.
+pub fn next_step(outings: [Report], boat: Str, limit: Knots) -> Verdict? {
+  lightest = try Knots.of((proven_wind(outings, boat) else -1) + 1)
+  decide(outings, boat, limit, lightest)
+}
+
 // ## What's proved of the rule
 
 // The brief's own words. This doesn't call `counts`, so that a slip there can't change both.
@@ -90,4 +96,18 @@ pub proof fn more_wind_never_frees_a_child(
 pub proof fn one_good_day_is_never_enough(outings: [Report], boat: Str, limit: Knots, wind: Knots) {
   require outings.count(outing => outing.outcome == :unaided) <= 1
   claim decide(outings, boat, limit, wind).placing != :alone
+}
+
+// What parents are told is exact: that many more outings clear the child, and fewer don't.
+pub proof fn missing_outings_are_exact(
+  outings: [Report],
+  more: [Report],
+  together: [Report],
+  boat: Str,
+  limit: Knots,
+  wind: Knots,
+) {
+  require together == outings + more and wind <= limit
+  claim (decide(together, boat, limit, wind).placing == :alone)
+    == (experience(more, boat, wind) >= decide(outings, boat, limit, wind).outings_missing)
 }

@@ -3,7 +3,7 @@
 import extra/text_order
 import server/backend { Now, Staff, User }
 import ../share/enrollment { Enrollment }
-import ../share/placing { Verdict, decide }
+import ../share/placing { Verdict, decide, next_step, proven_wind }
 import ../share/report { Report }
 import ../share/wind { Knots }
 import ./access { ChildFile }
@@ -22,8 +22,9 @@ pub data Sailor {
   limit: Knots,
   parents: List<ParentLimit>,
   enrollment: Enrollment,
-  proven_wind: Knots?,     // in the boat type that they're enrolled in
-  verdict: Verdict?,       // none until they're enrolled and today's wind has been entered
+  proven_wind: Knots?,  // in the boat type that they're enrolled in
+  verdict: Verdict?,    // none until they're enrolled and today's wind has been entered
+  next_step: Verdict?,
   is_moved_by_wind: Bool,  // whether today's lightest wind would place them differently
   latest_outing: LogEntry?,
 }
@@ -50,6 +51,7 @@ export query profile(user: User, db: State, now: Now, id: Text) -> Profile {
 
 fn describe(db: State, user: User, today: Day, file: ChildFile) -> Sailor {
   child = file.child
+  boat = child.enrollment.current_boat()
   logbook = logbook_of(db, file)
   reports = logbook.map(entry => entry.report)
   winds = today.readings.map(reading => reading.wind)
@@ -61,12 +63,9 @@ fn describe(db: State, user: User, today: Day, file: ChildFile) -> Sailor {
     limit: child.limit(),
     parents: [child.first_parent].map(parent => parent_limit(db, user, parent)),
     enrollment: child.enrollment,
-    proven_wind: if child.enrollment is :enrolled(boat) {
-      placing.proven_wind(reports, boat)
-    } else {
-      none
-    },
+    proven_wind: if boat is some(name) { proven_wind(reports, name) } else { none },
     verdict,
+    next_step: if boat is some(name) { next_step(reports, name, child.limit()) } else { none },
     is_moved_by_wind: verdict_in(winds.min(), child, reports)?.placing != verdict?.placing,
     latest_outing: logbook.first(),
   }

@@ -1,5 +1,6 @@
 // Everything about one child, for their parents and for instructors.
 import icons { Icon }
+import ../../share/wind { in_knots }
 import ../../src/account
 import ../../src/sailors
 import ./boat_menu { BoatMenu }
@@ -7,6 +8,7 @@ import ./layout { Shell }
 import ./limit_card { LimitCard }
 import ./logbook { Logbook }
 import ./outing_forms { LogDialog }
+import ./verdict { TodaysVerdict }
 
 view ChildScreen(id: Text) at "/children/{id}" in Shell {
   live profile = await Server.sailors.profile(id)
@@ -29,6 +31,17 @@ view ChildScreen(id: Text) at "/children/{id}" in Shell {
       }
     </header>
     <div class="columns">
+      <article class="card stack wide">
+        <h2 class="eyebrow">
+          <Icon name={icons.wind}/>
+          if @profile.today.readings.first() is some(latest) {
+            "Today, in {in_knots(latest.wind)}"
+          } else {
+            "Today"
+          }
+        </h2>
+        <TodaysVerdict sailor={@sailor}/>
+      </article>
       <LimitCard sailor={@sailor}/>
     </div>
     <Logbook profile={@profile}/>

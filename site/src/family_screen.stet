@@ -1,9 +1,12 @@
 // A parent's own children.
 import avatar { Avatar }
 import icons { Icon }
+import locale
 import ../../share/wind { in_knots }
-import ../../src/sailors { Overview, Sailor }
+import ../../src/sailors { LogEntry, Overview, Sailor }
 import ./layout { Shell }
+import ./verdict { TodaysVerdict }
+import ./wind_banner { WindBanner }
 
 view FamilyScreen() at "/family" in Shell {
   live overview = await Server.sailors.overview()
@@ -23,12 +26,13 @@ pub view Family(overview: Overview) {
         "Register a child"
       </a>
     </header>
+    <WindBanner today={overview.today}/>
     if @mine.is_empty() {
       <p class="empty">
         "Register your child and choose the strongest wind that you'll allow. You'll then see here whether they sail each day, and why."
       </p>
     }
-    <div class="columns">
+    <div class="children">
       for sailor in @mine { <ChildCard sailor={sailor}/> }
     </div>
   </main>
@@ -38,8 +42,26 @@ view ChildCard(sailor: Sailor) {
   <article class="card stack child-card">
     <header class="row">
       <Avatar name={sailor.name}/>
-      <h2><a href="/children/{sailor.id}">{sailor.name}</a></h2>
+      <div>
+        <h2>{sailor.name}</h2>
+        <small class="muted">"{sailor.enrollment.label()} · limit {in_knots(sailor.limit)}"</small>
+      </div>
     </header>
-    <p class="muted">"Limit {in_knots(sailor.limit)}"</p>
+    <TodaysVerdict sailor={sailor}/>
+    if sailor.latest_outing is some(entry) { <LatestReport entry={entry}/> }
+    <a class="button" href="/children/{sailor.id}" aria-label="Logbook and limit for {sailor.name}">
+      "Logbook and limit"
+      <Icon name={icons.arrow_right}/>
+    </a>
   </article>
+}
+
+view LatestReport(entry: LogEntry) {
+  <div class="latest">
+    <small class="muted">
+      "Latest report · {locale.date(entry.report.day)} · {entry.logged_by}"
+    </small>
+    <strong>{entry.report.summary()}</strong>
+    if not entry.report.note.is_blank() { <p class="note">{entry.report.note}</p> }
+  </div>
 }

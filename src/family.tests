@@ -1,0 +1,70 @@
+// What a parent is told, read back through the page.
+import test_tabs { css }
+import server/scenarios { wait }
+import ./board { busy_school }
+import ./children
+import ./main { play }
+import ./outings { log_all, unaided }
+import ./readings { enter_wind }
+import ./roll { Cast, open_school }
+
+test "a parent's first screen explains each of their children, and no others"
+    with scenarios, test_tabs {
+  play(() => {
+    Cast { tom, ann, .. } = busy_school()
+    enter_wind(tom, 12)
+    tab = ann.open_tab("/")
+    expect tab.texts(css(".child-card h2")) == ["Finn", "Isla"]
+    expect tab.texts(css(".headline")) == ["Staying ashore", "Sailing alone"]
+    expect tab.texts(css(".verdict dd")) == [
+      "Today's wind of 12 knots is over the parent's limit of 11 knots.",
+      "No experience can override a parent's limit. If it allowed this wind, Finn would sail alone.",
+      "Today's wind is within the limit of 15 knots, and Isla has at least two unaided outings in the Optimist at 12 knots or more.",
+      "Isla is cleared up to 13 knots. One more unaided outing in the Optimist at 14 knots or more would extend that.",
+    ]
+    expect tab.texts(css(".latest strong"))
+      == ["Optimist in 14 knots, unaided", "Optimist in 15 knots, needed help"]
+    expect not tab.is_visible("Enter wind") and not tab.received_text().contains("Maya")
+  })
+}
+
+test "the outings that a parent is told of are just those that change the placing"
+    with scenarios, test_tabs {
+  play(() => {
+    Cast { tom, ann, isla, .. } = open_school(limit: 15)
+    enter_wind(tom, 15)
+    tab = ann.open_tab("/children/{isla}")
+    expect tab.texts(css(".verdict dd")) == [
+      "Today's wind is within the limit of 15 knots, but Isla has no unaided outings in the Optimist at 15 knots or more.",
+      "Two unaided outings in the Optimist at 15 knots or more would clear Isla to sail alone in this wind.",
+    ]
+
+    log_all(tom, isla, [unaided(16, 1)])
+    wait(5s)
+    expect tab.texts(css(".headline")) == ["Sailing with an instructor"]
+    expect tab.texts(css(".verdict dd")) == [
+      "Today's wind is within the limit of 15 knots, but Isla has only one unaided outing in the Optimist at 15 knots or more.",
+      "One more unaided outing in the Optimist at 15 knots or more would clear Isla to sail alone in this wind.",
+    ]
+
+    log_all(tom, isla, [unaided(15)])
+    wait(5s)
+    expect tab.texts(css(".headline")) == ["Sailing alone"]
+    expect tab.has_text(css(".verdict"), "Isla is cleared for every wind that the limit allows")
+
+    enter_wind(tom, 16)
+    wait(5s)
+    expect tab.texts(css(".verdict dd"))[1]
+      == "No experience can override a parent's limit. If it allowed this wind, Isla would sail with an instructor. One more unaided outing in the Optimist at 16 knots or more would then be needed to sail alone."
+  })
+}
+
+test "a parent is told why a child isn't placed" with scenarios, test_tabs {
+  play(() => {
+    ann = open_school().ann
+    _ = ann.send(Server.children.register("Finn", 8))
+    tab = ann.open_tab("/")
+    expect tab.is_visible("Finn is waiting for an instructor to enroll them and choose their boat.")
+    expect tab.is_visible("Isla will be placed as soon as an instructor enters today's wind.")
+  })
+}
