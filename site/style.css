@@ -6,10 +6,10 @@
 :root { --font-size: 0.9375rem }
 
 /* Each placing has one color, wherever it's shown. */
-.placed-alone { --placing: var(--success); --placing-soft: var(--success-soft) }
-.placed-with_instructor { --placing: var(--warning); --placing-soft: var(--warning-soft) }
-.placed-ashore { --placing: var(--destructive); --placing-soft: var(--destructive-soft) }
-.placing-label { display: inline-flex; align-items: center; gap: 0.5rem; font-weight: 700; color: var(--placing) }
+.placed-alone { --placing: var(--success); --placing-soft: var(--success-soft); --placing-fill: #2f9e63 }
+.placed-with_instructor { --placing: var(--warning); --placing-soft: var(--warning-soft); --placing-fill: #f5c451 }
+.placed-ashore { --placing: var(--destructive); --placing-soft: var(--destructive-soft); --placing-fill: #e98a86 }
+.placing-label { display: flex; align-items: center; gap: 0.5rem; font-weight: 700; color: var(--placing) }
 .placing-label svg { flex: none; width: 1.2em; height: 1.2em }
 
 /* Grids and stacks do all of the spacing. */
@@ -20,7 +20,11 @@ main.flow > section { border-top: 1px solid var(--border) }
 /* A card's small heading, and the large number under it. */
 .eyebrow { display: flex; align-items: center; gap: 0.5rem; font-size: 0.8125rem; font-weight: 600; letter-spacing: 0.04em; text-transform: uppercase; color: var(--muted-foreground) }
 .figure { font-size: 2.25rem; font-weight: 700; line-height: 1.1; letter-spacing: -0.02em }
-.note { white-space: pre-line; overflow-wrap: anywhere }
+.note { margin: 0; white-space: pre-line; overflow-wrap: anywhere }
+.list small { white-space: normal }
+
+/* On a phone, a report gets the whole width of its card. */
+td.report { grid-column: 1 / -1; flex-basis: 100% }
 
 .sign-in { width: 100%; max-width: 24rem; margin-inline: auto }
 .signed-out { visibility: hidden }

@@ -68,3 +68,35 @@ test "a parent is told why a child isn't placed" with scenarios, test_tabs {
     expect tab.is_visible("Isla will be placed as soon as an instructor enters today's wind.")
   })
 }
+
+test "the chart shows the placing in every wind, and follows a limit as it's typed"
+    with scenarios, test_tabs {
+  play(() => {
+    Cast { tom, ann, isla, .. } = busy_school()
+    log_all(tom, isla, [unaided(13, 3), unaided(20, 2, "Topper")])
+    enter_wind(tom, 12)
+    tab = ann.open_tab("/children/{isla}")
+    chart = ".charts > .wind-chart"
+    expect tab.texts(css("{chart} .key")) == [
+      "Sailing alone: 0 to 13 knots",
+      "Sailing with an instructor: 14 to 15 knots",
+      "Staying ashore: 16 knots or more",
+    ]
+
+    // The scale starts at 0 knots, so its 14th place is for 13.
+    expect tab.count(css("{chart} .knot.placed-alone")) == 14
+    expect tab.count(css("{chart} .knot.placed-with_instructor")) == 2
+    expect tab.count(css("{chart} .today:nth-child(13)")) == 1
+    expect tab.texts(css("{chart} .knot:nth-child(14) .unaided")) == ["2"]
+    expect tab.count(css("{chart} .knot:nth-child(16) .helped")) == 1
+    expect tab.count(css("{chart} .dot")) == 3
+
+    tab.click("If they sailed the Topper")
+    expect tab.texts(css("details .key"))[0] == "Sailing with an instructor: 0 to 15 knots"
+
+    tab.click("Change limit")
+    tab.type("Strongest wind you allow", "10")
+    expect tab.texts(css("dialog .key"))
+      == ["Sailing alone: 0 to 10 knots", "Staying ashore: 11 knots or more"]
+  })
+}

@@ -9,6 +9,7 @@ import ./limit_card { LimitCard }
 import ./logbook { Logbook }
 import ./outing_forms { LogDialog }
 import ./verdict { TodaysVerdict }
+import ./wind_chart { WindCharts }
 
 view ChildScreen(id: Text) at "/children/{id}" in Shell {
   live profile = await Server.sailors.profile(id)
@@ -18,6 +19,7 @@ view ChildScreen(id: Text) at "/children/{id}" in Shell {
 
   <title>{@sailor.name}</title>
   <main class="flow">
+    if @sailor.is_mine { <a class="back" href="/family"><Icon name={icons.arrow_left}/>"Your children"</a> }
     <header>
       <hgroup>
         <h1>{@sailor.name}</h1>
@@ -31,7 +33,7 @@ view ChildScreen(id: Text) at "/children/{id}" in Shell {
       }
     </header>
     <div class="columns">
-      <article class="card stack wide">
+      <article class="card stack">
         <h2 class="eyebrow">
           <Icon name={icons.wind}/>
           if @profile.today.readings.first() is some(latest) {
@@ -42,8 +44,9 @@ view ChildScreen(id: Text) at "/children/{id}" in Shell {
         </h2>
         <TodaysVerdict sailor={@sailor}/>
       </article>
-      <LimitCard sailor={@sailor}/>
+      <LimitCard profile={@profile}/>
     </div>
+    <WindCharts profile={@profile}/>
     <Logbook profile={@profile}/>
     if @is_logging {
       <LogDialog child_id={id} on.close={@is_logging = false}/>

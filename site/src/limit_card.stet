@@ -6,24 +6,27 @@ import widgets/dialog
 import widgets/toasts
 import ../../share/wind { Knots, force_of, in_knots }
 import ../../src/children
-import ../../src/sailors { ParentLimit, Sailor }
+import ../../src/sailors { ParentLimit, Profile }
+import ./wind_chart { WindChart }
 import ./wind_field { WindField }
 
-pub view LimitCard(sailor: Sailor) {
+pub view LimitCard(profile: Profile) {
+  live sailor = profile.sailor
+
   <article class="card stack limit-card">
     <h2 class="eyebrow"><Icon name={icons.shield_check}/>"Parent's limit"</h2>
     <div>
-      <p class="figure">{in_knots(sailor.limit)}</p>
-      <p class="muted">{force_of(sailor.limit).label()}</p>
+      <p class="figure">{in_knots(@sailor.limit)}</p>
+      <p class="muted">{force_of(@sailor.limit).label()}</p>
     </div>
     <ul class="list">
-      for i, parent in sailor.parents key i { <LimitRow sailor={sailor} parent={parent}/> }
+      for i, parent in @sailor.parents key i { <LimitRow profile={profile} parent={parent}/> }
     </ul>
     <small class="muted">"The limit overrides any experience, and staff can't change it."</small>
   </article>
 }
 
-view LimitRow(sailor: Sailor, parent: ParentLimit) {
+view LimitRow(profile: Profile, parent: ParentLimit) {
   var is_editing = false
 
   <li>
@@ -38,26 +41,33 @@ view LimitRow(sailor: Sailor, parent: ParentLimit) {
       <button on.click={@is_editing = true}>"Change limit"</button>
     }
     if @is_editing {
-      <LimitDialog sailor={sailor} limit={parent.limit} on.close={@is_editing = false}/>
+      <LimitDialog profile={profile} limit={parent.limit} on.close={@is_editing = false}/>
     }
   </li>
 }
 
-view LimitDialog(sailor: Sailor, limit: Knots, on.close) {
+view LimitDialog(profile: Profile, limit: Knots, on.close) {
+  live sailor = profile.sailor
   var draft = Draft.of(limit)
 
   <dialog.Dialog aria-label="Change your limit" on.close={on.close()}>
     <form
       edits={edit @draft}
-      key={sailor.id}
+      key={@sailor.id}
       on.submit={
-        await Server.children.set_limit(sailor.id, form)
+        await Server.children.set_limit(@sailor.id, form)
         toasts.show("Your limit has been saved.", kind: :success)
         await on.close()
       }
     >
-      <h2>"Your limit for {sailor.name}"</h2>
+      <h2>"Your limit for {@sailor.name}"</h2>
       <WindField label="Strongest wind you allow" knots={edit @draft} autofocus/>
+      if @sailor.enrollment is :enrolled(boat) {
+        <WindChart profile={profile} boat={boat} limit={@draft.value() else limit}/>
+        <small class="muted">
+          "It applies at once. If your child may be on the water, call the school too."
+        </small>
+      }
       <footer>
         <button type="button" on.click={on.close()}>"Cancel"</button>
         <button class="primary">"Save limit"</button>

@@ -38,7 +38,7 @@ pub view Logbook(profile: Profile) {
     column("boat", "Boat"),
     column("wind", "Wind"),
     column("outcome", "Outcome", cell_class: "card-top"),
-    column("note", "Report", sortable: false, cell_class: "wrap"),
+    column("note", "Report", sortable: false, cell_class: "wrap report"),
   ]
   live table =
     data_table.table(profile.logbook.map(entry => LogRow(entry)), row => row.id, @columns)

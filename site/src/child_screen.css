@@ -1,0 +1,1 @@
+.back { display: inline-flex; align-items: center; gap: 0.375rem; text-decoration: none }
