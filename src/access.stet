@@ -2,7 +2,7 @@
 // test the user themselves.
 import calls
 import server/backend { Staff, User }
-import server/private_rows { Reader }
+import server/private_rows { Private, Reader }
 import ../share/report { Report }
 import ./roles { Role }
 import ./state { Child, Outing, State }
@@ -57,9 +57,16 @@ pub fn visible_children(db: State, user: User) -> List<ChildFile> {
 
 // A child's outings with their ids, in the order that they were logged.
 pub fn outings(db: State, file: ChildFile) -> List<(Text, Outing)> {
-  db.outings.all().under(file.id).to_list().map(((key, stored)) => {
-    (key.1, copy (stored.read(file.reader) else panic("an outing's owner is its child")))
-  })
+  db.outings.all().under(file.id).to_list().map(((key, stored)) => (key.1, file.unlock(stored)))
+}
+
+pub fn one_outing(db: State, file: ChildFile, id: Str) -> Outing {
+  stored = db.outings.get((file.id, id)) else fail calls.not_found("That outing has been deleted.")
+  file.unlock(stored)
+}
+
+fn ChildFile.unlock(self, stored: Private<Outing>) -> Outing {
+  stored.read(@reader) else panic("an outing's owner is its child")
 }
 
 pub fn reports(db: State, file: ChildFile) -> List<Report> {

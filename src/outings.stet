@@ -1,8 +1,9 @@
-// Instructors log each child's outings.
-import calls
+// Instructors log each child's outings, and mend their mistakes.
+import calls { Edit, Seen }
 import server/backend { Staff, Tx, User }
 import ../share/report { Report }
 import ./access
+import ./sailors { LogEntry }
 import ./school
 import ./state { Outing, State }
 
@@ -26,6 +27,31 @@ export mutation log(
   }
 
   db.add_outing(child_id, tx.new_id(), Outing { report, logged_by: tx.user_id })
+}
+
+export mutation correct(
+  staff: Staff,
+  edit db: State,
+  edit tx: Tx,
+  child_id: Text,
+  id: Text,
+  change: Edit<Report>,
+) -> Report {
+  saved = access.one_outing(db, access.child(db, User.of_staff(staff), child_id), id)
+  report = change.over(saved.report)
+  if report == saved.report { return report }
+
+  if report.boat != saved.report.boat { school.check_has_boat(db, report.boat) }
+  check_has_happened(db, report, tx.now)
+  db.save_outing(child_id, id, Outing { ..saved, report, corrected_by: tx.user_id })
+  report
+}
+
+export mutation delete(staff: Staff, edit db: State, child_id: Text, seen: Seen<LogEntry>) {
+  id = seen.value.id
+  saved = access.one_outing(db, access.child(db, User.of_staff(staff), child_id), id)
+  seen.check_unchanged(sailors.log_entry(db, id, saved))
+  db.outings.remove((child_id, id))
 }
 
 fn check_has_happened(db: State, report: Report, now: Moment) {

@@ -3,6 +3,7 @@ import test_tabs { css }
 import time
 import server/scenarios { TestClient, becomes_true, wait }
 import ./main { play }
+import ./readings { enter_wind, placing_of }
 import ./roll { Cast, open_school }
 import ./sailors { LogEntry }
 import ./school { choose_zone }
@@ -124,5 +125,52 @@ test "an outing is logged once, whatever the network does" with scenarios, test_
     tab.click("Save outing")
     wait(45s)
     expect logbook(tom, isla).size == 1 and not tab.is_visible("Save outing")
+  })
+}
+
+// ## Mending mistakes
+
+test "a correction or a deletion takes back the clearance that a mistake gave"
+    with scenarios, test_tabs {
+  play(() => {
+    Cast { admin, tom, ann, isla } = open_school()
+    log_all(tom, isla, [unaided(12, 3), unaided(12, 2), unaided(12, 1)])
+    enter_wind(tom, 12)
+    tab = admin.open_tab("/children/{isla}")
+    tab.click("Change the outing on Feb 27, 2027")
+    tab.click("Delete")
+    tab.click("Delete outing")
+    expect placing_of(ann, isla) == :alone
+
+    tab.click("Change the outing on Feb 26, 2027")
+    tab.click("Correct")
+    tab.click("No, needed help")
+    tab.click("Save correction")
+    expect tab.is_visible("Logged by tom, corrected by Admin")
+    expect logbook(ann, isla).map(entry => entry.report) == [unaided(12, 1), helped(12, 3)]
+    expect placing_of(ann, isla) == :with_instructor
+    expect not ann.open_tab("/children/{isla}").is_visible("Change the outing on Feb 26, 2027")
+  })
+}
+
+test "an outing can't be changed by a parent, from a stale screen, or into the future"
+    with scenarios {
+  play(() => {
+    Cast { admin, tom, ann, isla } = open_school()
+    log_all(tom, isla, [helped(9)])
+    entry = copy logbook(tom, isla)[0]
+    correcting = Server.outings.correct(isla, entry.id, Edit.of(helped(9), unaided(9)))
+    deleting = Server.outings.delete(isla, Seen.of(entry))
+    expect ann.send(correcting) fails e and e.kind is :forbidden
+    expect ann.send(deleting) fails e and e.kind is :forbidden
+    for wrong in [helped(9, -1), unaided(9, boat: "Yacht")] {
+      expect tom.send(Server.outings.correct(isla, entry.id, Edit.of(helped(9), wrong))) fails e
+        and e.kind is :invalid
+    }
+
+    _ = admin.send(correcting)
+    expect tom.send(deleting) fails e and e.code == "changed_elsewhere"
+    admin.send(Server.outings.delete(isla, Seen.of(logbook(tom, isla)[0])))
+    expect tom.send(correcting) fails e and e.message == "That outing has been deleted."
   })
 }

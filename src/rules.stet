@@ -21,5 +21,6 @@ fn keeps_enrollment(old_child: Child?, new_child: Child?) -> Bool {
 
 fn is_signed(old_outing: Outing?, new_outing: Outing?, user_id: Str) -> Bool {
   outing = new_outing else return true
-  outing.logged_by == (old_outing?.logged_by else user_id)
+  original = old_outing else return outing.logged_by == user_id
+  outing.logged_by == original.logged_by and outing.corrected_by == user_id
 }

@@ -1,5 +1,6 @@
 // What the screens show of each child. Parents and instructors call the same queries, so they can't
 // be told different things.
+import fields
 import extra/text_order
 import server/backend { Now, Staff, User }
 import ../share/enrollment { Enrollment }
@@ -13,7 +14,9 @@ import ./state { Outing, Parent, State }
 
 pub data ParentLimit { name: Text, email: Text, is_me: Bool, limit: Knots, set_at: Moment }
 
-pub data LogEntry { key id: Text, report: Report, logged_by: Text }
+pub data LogEntry { key id: Text, report: Report, logged_by: Text, corrected_by: Text? }
+
+pub LogEntry is fields.Fields
 
 pub data Sailor {
   key id: Text,
@@ -92,5 +95,10 @@ fn logbook_of(db: State, file: ChildFile) -> List<LogEntry> {
 }
 
 pub fn log_entry(db: State, id: Str, outing: Outing) -> LogEntry {
-  LogEntry { id, report: outing.report, logged_by: account.name_of(db, outing.logged_by) }
+  LogEntry {
+    id,
+    report: outing.report,
+    logged_by: account.name_of(db, outing.logged_by),
+    corrected_by: outing.corrected_by.map(user_id => account.name_of(db, user_id)),
+  }
 }

@@ -41,7 +41,7 @@ pub ChildIndexes is store.Indexes<Text, Private<Child>> {
   }
 }
 
-pub data Outing { report: Report, logged_by: Text }
+pub data Outing { report: Report, logged_by: Text, corrected_by: Text? = none }
 
 pub data Reading { wind: Knots, at: Moment, entered_by: Text }
 
@@ -70,6 +70,10 @@ pub fn State.save_child(edit self, id: Str, child: Child) { @children.put(id, Pr
 
 pub fn State.add_outing(edit self, child_id: Str, id: Str, outing: Outing) {
   @outings.insert((child_id, id), Private(child_id, outing))
+}
+
+pub fn State.save_outing(edit self, child_id: Str, id: Str, outing: Outing) {
+  @outings.put((child_id, id), Private(child_id, outing))
 }
 
 // The date at the school.
@@ -139,7 +143,8 @@ pub State is saved_state.Stored {
       is_signed(unsealed(old_row), unsealed(new_row), tx.user_id)
     })
 
-    kept_signatures = tx.keeps_rule("an outing says who logged it", are_signed)
+    kept_signatures =
+      tx.keeps_rule("an outing says who logged it, and who corrected it", are_signed)
     proved require kept_signatures
 
     have_happened = outings.all_changes(before.outings, (_, _, new_row) => {

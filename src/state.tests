@@ -67,7 +67,16 @@ test "only instructors write in a logbook, under their own names" {
   expect broken_rule("ann", db => db.outings.remove(("isla", "1")))
     == "only instructors write in a logbook"
   expect broken_rule("admin", db => db.add_outing("isla", "2", outing()))
-    == "an outing says who logged it"
+    == "an outing says who logged it, and who corrected it"
+}
+
+test "a correction says who made it" {
+  var corrected = outing()
+  corrected.report.wind = 20
+  expect broken_rule("admin", db => db.save_outing("isla", "1", corrected))
+    == "an outing says who logged it, and who corrected it"
+  corrected.corrected_by = "admin"
+  expect broken_rule("admin", db => db.save_outing("isla", "1", corrected)) == ""
 }
 
 test "no outing is dated in the future" {

@@ -19,7 +19,9 @@ view ChildScreen(id: Text) at "/children/{id}" in Shell {
 
   <title>{@sailor.name}</title>
   <main class="flow">
-    if @sailor.is_mine { <a class="back" href="/family"><Icon name={icons.arrow_left}/>"Your children"</a> }
+    if @sailor.is_mine {
+      <a class="back" href="/family"><Icon name={icons.arrow_left}/>"Your children"</a>
+    }
     <header>
       <hgroup>
         <h1>{@sailor.name}</h1>
@@ -47,7 +49,7 @@ view ChildScreen(id: Text) at "/children/{id}" in Shell {
       <LimitCard profile={@profile}/>
     </div>
     <WindCharts profile={@profile}/>
-    <Logbook profile={@profile}/>
+    <Logbook profile={@profile} may_change={@is_staff}/>
     if @is_logging {
       <LogDialog child_id={id} on.close={@is_logging = false}/>
     }

@@ -1,68 +1,63 @@
 // The table of a child's outings.
-import fields
 import locale
-import time
 import extra/data_table { column }
-import ../../share/report { Outcome }
 import ../../share/wind { in_knots }
 import ../../src/sailors { LogEntry, Profile }
+import ./outing_menu { CorrectionDialog, OutingMenu }
 
-data LogRow {
-  id: Text,
-  day: time.Date,
-  boat: Text,
-  wind: Int,
-  outcome: Outcome,
-  note: Text,
-  author: Text,
-}
-
-LogRow is fields.Fields
-
-fn LogRow.new(entry: LogEntry) -> LogRow {
-  report = entry.report
-  LogRow {
-    id: entry.id,
-    day: report.day,
-    boat: report.boat,
-    wind: report.wind,
-    outcome: report.outcome,
-    note: report.note,
-    author: entry.logged_by,
-  }
-}
-
-pub view Logbook(profile: Profile) {
-  live columns = [
-    column("day", "Date"),
-    column("boat", "Boat"),
-    column("wind", "Wind"),
-    column("outcome", "Outcome", cell_class: "card-top"),
-    column("note", "Report", sortable: false, cell_class: "wrap report"),
-  ]
+pub view Logbook(profile: Profile, may_change: Bool) {
+  live child_id = profile.sailor.id
+  live columns = logbook_columns(may_change)
   live table =
-    data_table.table(profile.logbook.map(entry => LogRow(entry)), row => row.id, @columns)
+    data_table.table(profile.logbook, entry => entry.id, @columns, default_sort: "-report.day")
+  var correcting: Text? = none
 
   <section class="logbook">
     <h2>"Logbook"</h2>
     <data_table.Table table={@table} label="Logbook" empty="No outings have been logged yet.">
-      view cell(row, field) { <LogCell row={row} field={field}/> }
+      view cell(entry, field) {
+        if field == "actions" {
+          <OutingMenu child_id={@child_id} entry={entry} on.correct={@correcting = entry.id}/>
+        } else {
+          <LogCell entry={entry} field={field}/>
+        }
+      }
     </data_table.Table>
     if not profile.logbook.is_empty() { <data_table.Footer table={@table}/> }
+    for entry in profile.logbook if entry.id == @correcting {
+      <CorrectionDialog child_id={@child_id} entry={entry} on.close={@correcting = none}/>
+    }
   </section>
 }
 
-view LogCell(row: LogRow, field: Str) {
+fn logbook_columns(may_change: Bool) -> List<data_table.Column> {
+  var columns: List<data_table.Column> = [
+    column("report.day", "Date"),
+    column("report.boat", "Boat"),
+    column("report.wind", "Wind"),
+    column("report.outcome", "Outcome", cell_class: "card-top"),
+    column("report.note", "Report", sortable: false, cell_class: "wrap report"),
+  ]
+  if may_change { columns.push(data_table.actions_column("Changes")) }
+  columns
+}
+
+view LogCell(entry: LogEntry, field: Str) {
+  report = entry.report
+
   match field {
-    "day" => "{locale.date(row.day)}"
-    "boat" => "{row.boat}"
-    "wind" => "{in_knots(row.wind)}"
-    "outcome" => <span class="badge" class.success={row.outcome is :unaided}>
-      {row.outcome.label}
+    "report.day" => "{locale.date(report.day)}"
+    "report.boat" => "{report.boat}"
+    "report.wind" => "{in_knots(report.wind)}"
+    "report.outcome" => <span class="badge" class.success={report.outcome is :unaided}>
+      {report.outcome.label}
     </span>
     else => {
-      if not row.note.is_blank() { <p class="note">{row.note}</p> }
-      <small class="muted">{row.author}</small>
+      if not report.note.is_blank() { <p class="note">{report.note}</p> }
+      <small class="muted">
+        "Logged by {entry.logged_by}"
+        if entry.corrected_by is some(name) { ", corrected by {name}" }
+      </small>
     }
   }
 }

@@ -68,7 +68,7 @@ view AlreadyLogged(entries: List<LogEntry>) {
   </div>
 }
 
-view ReportFields(edit report: Draft<Report>, boats: List<Text>) {
+pub view ReportFields(edit report: Draft<Report>, boats: List<Text>) {
   <div class="pair">
     <Field label="Date" type="date" value={edit @report.day} required/>
     <div>
