@@ -2,6 +2,7 @@
 // test the user themselves.
 import calls
 import server/backend { Staff, User }
+import server/members { Members }
 import server/private_rows { Private, Reader }
 import ../share/report { Report }
 import ./roles { Role }
@@ -18,7 +19,7 @@ pub check ChildFile {
 // Returns none if there's no such child, or if the user may not see them.
 pub fn find(db: State, user: User, id: Str) -> ChildFile? {
   // Only staff and a child's own parents can open the child's file.
-  claim if result is some(opened) { user.role >= 1 or opened.child.first_parent.id == user.id }
+  claim if result is some(opened) { user.role >= 1 or opened.child.has_parent(user.id) }
   claim if result is some(opened) { opened.id == id and opened.reader.owner == id }
 
   reader = private_rows.read_as(id)
@@ -46,6 +47,15 @@ pub fn own_child(db: State, user: User, id: Str) -> Child {
   file.child
 }
 
+pub fn child_registered_by(db: State, user: User, id: Str) -> Child {
+  found = own_child(db, user, id)
+  if found.first_parent.id != user.id {
+    fail calls.forbidden("Only the parent who registered {found.name} can do that.")
+  }
+
+  found
+}
+
 pub fn own_children(db: State, user: User) -> List<ChildFile> {
   db.children.all_with_key(it => it.parent, user.id).keys().filter_map(id => find(db, user, id))
 }
@@ -54,6 +64,8 @@ pub fn visible_children(db: State, user: User) -> List<ChildFile> {
   if not roles.is_staff(user.role) { return own_children(db, user) }
   db.children.all().keys().filter_map(id => find(db, user, id))
 }
+
+// ## Outings
 
 // A child's outings with their ids, in the order that they were logged.
 pub fn outings(db: State, file: ChildFile) -> List<(Text, Outing)> {
@@ -72,6 +84,34 @@ fn ChildFile.unlock(self, stored: Private<Outing>) -> Outing {
 pub fn reports(db: State, file: ChildFile) -> List<Report> {
   outings(db, file).map(((_, outing)) => outing.report)
 }
+
+// ## Invitations
+
+// Returns the child if the user has been invited to be their second parent.
+pub fn find_invited(db: State, accounts: Members, user: User, id: Str) -> Child? {
+  claim if result is some(opened) {
+    opened.second_parent is :invited(invited) and state.email_key_of(accounts, user.id) == invited
+  }
+
+  address = try state.email_key_of(accounts, user.id)
+  stored = try db.children.get(id)
+  found = try stored.read(private_rows.read_as(id))
+  if found.second_parent == :invited(address) { found } else { none }
+}
+
+pub fn child_invited_to(db: State, accounts: Members, user: User, id: Str) -> Child {
+  find_invited(db, accounts, user, id)
+    else fail calls.not_found("That invitation is no longer open.")
+}
+
+// The children whose parent the user has been invited to be, with their ids.
+pub fn invitations(db: State, accounts: Members, user: User) -> List<(Text, Child)> {
+  address = state.email_key_of(accounts, user.id) else return []
+  ids = db.children.all_with_key(it => it.invited, address).keys()
+  ids.filter_map(id => find_invited(db, accounts, user, id).map(found => (id, found)))
+}
+
+// ## The school
 
 pub fn check_admin(staff: Staff) {
   if staff.role < Role.admin.rank() { fail calls.forbidden("Only an admin can do that.") }

@@ -1,14 +1,17 @@
+import calls { Edit, Seen }
 import server/access_test { Customer }
-import server/scenarios { anonymous }
+import server/scenarios { TestClient, anonymous }
 import server/two_worlds
 import ../share/report { Report }
 import ./account { joined, signed_in }
 import ./main { play }
 import ./outings { log_all, unaided }
+import ./parents { invite_parent }
 import ./people { invited }
 import ./readings { enter_wind }
 import ./roll { enrolled }
 import ./school { choose_zone }
+import ./children
 
 // This fails if a user can see or change what's another's, or use what's only for staff. It finds
 // each export by itself.
@@ -62,8 +65,9 @@ fn set_up_users(name: Str) -> Customer {
   admin.send(Server.school.add_boat("Boat {name}"))
   child = enrolled(clerk, user, "Child of {name}", 12, "Boat {name}")
   log_all(clerk, child, [Report { ..unaided(9, boat: "Boat {name}"), note: "A note for {name}" }])
+  partner = share_children(user, name)
   Customer {
-    people: [user],
+    people: [user, partner],
     staff: [copy admin, copy clerk],  // They may see every user's data.
     staff_only: [
       "/_calls/people/*", "/_calls/school/*", "/_calls/roll/*", "/_calls/readings/*",
@@ -72,4 +76,15 @@ fn set_up_users(name: Str) -> Customer {
     refused: [(signed_out, "/_calls/account/my_name"), (clerk, only_for_admins)],
     leavers: [(leaver, admin.new_call(Server.people.set_disabled(leaver_id, true)))],
   }
+}
+
+// Takes an invitation to each of its ends, and leaves one open. Returns the person who was invited.
+fn share_children(user: TestClient, name: Str) -> TestClient {
+  partner = joined("partner-{name}")
+  ids = [1, 2, 3, 4].map(number => user.send(Server.children.register("{name} {number}", 12)))
+  for id in ids { invite_parent(user, id, "partner-{name}") }
+  partner.send(Server.parents.accept(ids[0], 10))
+  partner.send(Server.parents.decline(ids[1]))
+  user.send(Server.parents.remove_second(ids[2], Seen<Text?>.of("partner-{name}@example.com")))
+  partner
 }

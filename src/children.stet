@@ -39,8 +39,14 @@ export mutation set_limit(
   change: Edit<Knots>,
 ) -> Knots {
   var child = access.own_child(db, user, id)
-  limit = change.over(child.first_parent.limit)
-  child.first_parent = caller_as_parent(tx, limit)
+  mine = child.parents().first_where(parent => parent.id == user.id) else panic("it's their child")
+  limit = change.over(mine.limit)
+  if child.first_parent.id == user.id {
+    child.first_parent = caller_as_parent(tx, limit)
+  } else {
+    child.second_parent = :joined(caller_as_parent(tx, limit))
+  }
+
   db.save_child(id, child)
   limit
 }

@@ -17,8 +17,8 @@ import ./people
 import ./routes
 import ./state { database }
 
-// Only access.find and the rules can unlock a child's rows.
-claim never uses private_rows.read_as except [access.find, state.State.rules]
+// Only these can unlock a child's rows.
+claim never uses private_rows.read_as except [access.find, access.find_invited, state.State.rules]
 
 fn main() {
   system.private_file_modes()  // so that this machine's other users can't read what it saves

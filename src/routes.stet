@@ -5,6 +5,7 @@ import ./account
 import ./account_mail
 import ./children
 import ./outings
+import ./parents
 import ./people
 import ./readings
 import ./reset
@@ -25,6 +26,7 @@ pub fn add(edit router: backend.Router) {
   account.add_routes(edit router)
   children.add_routes(edit router)
   outings.add_routes(edit router)
+  parents.add_routes(edit router)
   people.add_routes(edit router)
   readings.add_routes(edit router)
   reset.add_routes(edit router)

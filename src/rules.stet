@@ -8,10 +8,36 @@ fn unsealed<T: Copy + Owned>(stored: Private<T>?) -> T? {
   row.read(private_rows.read_as(row.owner))
 }
 
-// Whether every limit but the user's own is as it was.
+// Whether each of the child's limits is the user's own, or was there before.
 fn keeps_others_limits(old_child: Child?, new_child: Child?, user_id: Str) -> Bool {
   child = new_child else return true
-  child.first_parent.id == user_id or old_child?.first_parent == child.first_parent
+  keeps_first = child.first_parent.id == user_id or old_child?.first_parent == child.first_parent
+  :joined(second) = child.second_parent else return keeps_first
+  keeps_first and (second.id == user_id or old_child?.second_parent == child.second_parent)
+}
+
+// This also covers removing the stricter parent, or the whole child.
+fn is_only_raised_by_family(old_child: Child?, new_child: Child?, user_id: Str) -> Bool {
+  original = old_child else return true
+  original.has_parent(user_id) or (new_child is some(child) and child.limit() <= original.limit())
+}
+
+fn adds_only_invited_parents(
+  old_child: Child?,
+  new_child: Child?,
+  user_id: Str,
+  user_address: Text?,
+) -> Bool {
+  child = new_child else return true
+  original = old_child else return child.second_parent is :nobody
+  if child.first_parent.id != original.first_parent.id { return false }
+  match (original.second_parent, child.second_parent) {
+    (_, :nobody) => true
+    (earlier, :invited(_)) => earlier == child.second_parent or user_id == child.first_parent.id
+    (:invited(address), :joined(second)) => second.id == user_id and user_address == address
+    (:joined(earlier), :joined(second)) => second.id == earlier.id
+    (:nobody, :joined(_)) => false
+  }
 }
 
 fn keeps_enrollment(old_child: Child?, new_child: Child?) -> Bool {

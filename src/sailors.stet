@@ -24,6 +24,7 @@ pub data Sailor {
   is_mine: Bool,
   limit: Knots,
   parents: List<ParentLimit>,
+  second_address: Text?,  // even if the second parent hasn't accepted yet
   enrollment: Enrollment,
   proven_wind: Knots?,  // in the boat type that they're enrolled in
   verdict: Verdict?,    // none until they're enrolled and today's wind has been entered
@@ -64,7 +65,8 @@ fn describe(db: State, user: User, today: Day, file: ChildFile) -> Sailor {
     name: child.name,
     is_mine: file.is_mine,
     limit: child.limit(),
-    parents: [child.first_parent].map(parent => parent_limit(db, user, parent)),
+    parents: child.parents().map(parent => parent_limit(db, user, parent)),
+    second_address: child.second_parent.address(),
     enrollment: child.enrollment,
     proven_wind: if boat is some(name) { proven_wind(reports, name) } else { none },
     verdict,

@@ -1,5 +1,6 @@
 // What the server saves, and the rules that it follows. Rows are held in memory, and each change is
 // synced to a log on disk before the reply is sent.
+part child
 part rules
 
 import time
@@ -16,30 +17,6 @@ import ./roles { Role }
 // A form shows the message that follows each `where`.
 pub type UserName = Text
   where not it.is_blank() and it.char_count() <= 100, "Enter a name of up to 100 characters."
-
-pub type ChildName = Text
-  where not it.is_blank() and it.char_count() <= 60, "Enter a name of up to 60 characters."
-
-// One of a child's parents, and the strongest wind that they allow. Anyone can type any name, so
-// instructors go by the confirmed email address.
-pub data Parent { id: Text, email: Text, limit: Knots, limit_set_at: Moment }
-
-// The first parent is the one who registered the child.
-pub data Child { name: ChildName, first_parent: Parent, enrollment: Enrollment = :waiting }
-
-pub fn Child.has_parent(self, user_id: Str) -> Bool { @first_parent.id == user_id }
-
-pub fn Child.limit(self) -> Knots { @first_parent.limit }
-
-pub data ChildIndexes { parent: store.Index<Text>, boat: store.Index<Text> }
-
-pub ChildIndexes is store.Indexes<Text, Private<Child>> {
-  fn add_keys(edit self, _id: Text, stored: Private<Child>) {
-    child = stored.read_for_index(@parent)
-    @parent.add(child.first_parent.id)
-    if child.enrollment is :enrolled(boat) { @boat.add(boat) }
-  }
-}
 
 pub data Outing { report: Report, logged_by: Text, corrected_by: Text? = none }
 
@@ -123,6 +100,21 @@ pub State is saved_state.Stored {
 
     kept_limits = tx.keeps_rule("only a parent sets their own limit", only_own_limit)
     proved require kept_limits
+
+    never_raised = children.all_changes(before.children, (_, old_row, new_row) => {
+      is_only_raised_by_family(unsealed(old_row), unsealed(new_row), tx.user_id)
+    })
+
+    kept_from_raising = tx.keeps_rule("nobody outside the family can raise a limit", never_raised)
+    proved require kept_from_raising
+
+    address = email_key_of(tx.members, tx.user_id)
+    only_invited = children.all_changes(before.children, (_, old_row, new_row) => {
+      adds_only_invited_parents(unsealed(old_row), unsealed(new_row), tx.user_id, address)
+    })
+
+    kept_parents = tx.keeps_rule("nobody becomes a parent uninvited", only_invited)
+    proved require kept_parents
 
     staff_enroll = children.all_changes(before.children, (_, old_row, new_row) => {
       is_staff or keeps_enrollment(unsealed(old_row), unsealed(new_row))

@@ -17,9 +17,9 @@ table role_of(user_id: Str) -> Role {
 }
 
 // Returns the first rule that this user would break by this edit, or "" if they'd break none.
-fn broken_rule(user_id: Str, make_edit: fn(edit State)) -> Text {
+fn broken_rule(user_id: Str, from: Child = isla(), make_edit: fn(edit State)) -> Text {
   var before = State {}
-  save(edit before, isla())
+  save(edit before, from)
   before.add_outing("isla", "1", outing())
   var after = copy before
   var tx = saved_state.fake_tx(user_id, Moment.epoch(), role_of(user_id).rank())
@@ -39,6 +39,32 @@ test "only a parent sets their own limit" {
   expect broken_rule("ann", db => save(edit db, raised)) == ""
   expect broken_rule(each("bo", "tom", "admin"), db => save(edit db, raised))
     == "only a parent sets their own limit"
+}
+
+test "nobody outside the family can raise a limit" {
+  rule = "nobody outside the family can raise a limit"
+  shared = Child { ..isla(), second_parent: :joined(parent("bo", 5)) }
+  expect broken_rule(each("ann", "bo"), shared, db => save(edit db, isla())) == ""
+  expect broken_rule("admin", shared, db => save(edit db, isla())) == rule
+  expect broken_rule("admin", db => db.children.remove("isla")) == rule
+
+  overruled = Child { ..isla(), second_parent: :joined(parent("bo", 20)) }
+  expect broken_rule("ann", shared, db => save(edit db, overruled))
+    == "only a parent sets their own limit"
+}
+
+test "nobody becomes a parent uninvited" {
+  rule = "nobody becomes a parent uninvited"
+  inviting_bo = Child { ..isla(), second_parent: :invited("bo@example.com") }
+  expect broken_rule("ann", db => save(edit db, inviting_bo)) == ""
+  expect broken_rule("tom", db => save(edit db, inviting_bo)) == rule
+
+  with_tom = Child { ..isla(), second_parent: :joined(parent("tom", 12)) }
+  expect broken_rule("tom", each(isla(), inviting_bo), db => save(edit db, with_tom)) == rule
+  expect broken_rule("tom", db => save(edit db, Child {
+    ..isla(),
+    first_parent: parent("tom", 12),
+  })) == rule
 }
 
 test "only an admin changes the school's settings" {

@@ -1,0 +1,58 @@
+// Sharing a child with a second parent, who then has a limit of their own.
+import calls { Seen }
+import email { Email }
+import server/backend { Tx, User }
+import ../share/wind { Knots }
+import ./access
+import ./account
+import ./children
+import ./state { State, database }
+
+// No mail is sent, and the reply doesn't say whether the address has an account.
+export mutation invite(user: User, edit db: State, id: Text, address: Email) {
+  var child = access.child_registered_by(db, user, id)
+  invited = state.email_key("{address}")
+  if invited == state.email_key(child.first_parent.email) {
+    fail calls.invalid("That's your own address.", field: "address")
+  }
+
+  if child.second_parent is not :nobody {
+    fail calls.invalid("A second parent has already been invited.")
+  }
+
+  child.second_parent = :invited(invited)
+  db.save_child(id, child)
+}
+
+// This withdraws an invitation too, and is how the second parent leaves. `seen` is their address.
+export mutation remove_second(user: User, edit db: State, id: Text, seen: Seen<Text?>) {
+  var child = access.own_child(db, user, id)
+  seen.check_unchanged(child.second_parent.address())
+  child.second_parent = :nobody
+  db.save_child(id, child)
+}
+
+// This is all that someone sees of a child before they accept.
+pub data Invitation { key id: Text, child_name: Text, from_name: Text, from_email: Text }
+
+export query invitations(user: User) -> List<Invitation> {
+  db = database.state()
+  access.invitations(db, database.members(), user).map(((id, child)) => Invitation {
+    id,
+    child_name: child.name,
+    from_name: account.name_of(db, child.first_parent.id),
+    from_email: child.first_parent.email,
+  })
+}
+
+export mutation accept(user: User, edit db: State, edit tx: Tx, id: Text, limit: Knots) {
+  var child = access.child_invited_to(db, tx.members, user, id)
+  child.second_parent = :joined(children.caller_as_parent(tx, limit))
+  db.save_child(id, child)
+}
+
+export mutation decline(user: User, edit db: State, edit tx: Tx, id: Text) {
+  var child = access.child_invited_to(db, tx.members, user, id)
+  child.second_parent = :nobody
+  db.save_child(id, child)
+}

@@ -1,0 +1,87 @@
+import calls { Edit }
+import tasks
+import server/scenarios { TestClient }
+import ./account { joined }
+import ./main { play }
+import ./readings { enter_wind, placing_of }
+import ./roll { Cast, open_school }
+import ./sailors { names_seen_by, sailor }
+
+pub fn invite_parent(parent: TestClient, child_id: Str, name: Str) {
+  address = Email.read("{name}@example.com") else panic("that's an address")
+  parent.send(Server.parents.invite(child_id, address))
+}
+
+// Makes Bo Isla's second parent.
+fn with_bo(cast: Cast, limit: Knots) -> TestClient {
+  invite_parent(cast.ann, cast.isla, "BO")
+  bo = joined("bo")
+  bo.send(Server.parents.accept(cast.isla, limit))
+  bo
+}
+
+test "each parent has their own limit, and the lower one applies" with scenarios {
+  play(() => {
+    cast = open_school(limit: 15)
+    (Cast { tom, ann, isla, .. }, bo) = (cast, with_bo(cast, 10))
+    enter_wind(tom, 12)
+    expect placing_of(tom, isla) == :ashore
+    _ = ann.send(Server.children.set_limit(isla, Edit.of(15, 18)))
+    expect sailor(tom, isla).limit == 10
+    _ = bo.send(Server.children.set_limit(isla, Edit.of(10, 25)))
+    expect sailor(tom, isla).limit == 18 and placing_of(tom, isla) == :with_instructor
+  })
+}
+
+test "staff can't make themselves a parent, or remove the stricter one" with scenarios {
+  play(() => {
+    Cast { admin, ann, isla, .. } = open_school()
+    expect invite_parent(admin, isla, "admin") fails e and e.kind is :forbidden
+    invite_parent(ann, isla, "bo")
+    expect admin.send(Server.parents.accept(isla, 40)) fails e and e.kind is :not_found
+    expect admin.send(Server.parents.decline(isla)) fails e and e.kind is :not_found
+    joined("bo").send(Server.parents.accept(isla, 5))
+    removing = Server.parents.remove_second(isla, Seen.of(sailor(admin, isla).second_address))
+    expect admin.send(removing) fails e and e.kind is :forbidden
+  })
+}
+
+test "an invitation opens nothing until it's accepted, and can be withdrawn" with scenarios {
+  play(() => {
+    (Cast { ann, isla, .. }, bo) = (open_school(), joined("bo"))
+    expect invite_parent(ann, isla, "Ann") fails e and e.message == "That's your own address."
+    invite_parent(ann, isla, "bo")
+    expect names_seen_by(bo).is_empty() and sailor(bo, isla) fails _
+    expect joined("cy").send(Server.parents.invitations()).is_empty()
+    ann.send(Server.parents.remove_second(isla, Seen.of(sailor(ann, isla).second_address)))
+    expect bo.send(Server.parents.accept(isla, 10)) fails e
+      and e.message == "That invitation is no longer open."
+  })
+}
+
+test "a second parent isn't replaced by an invitation, and can't send one" with scenarios {
+  play(() => {
+    cast = open_school()
+    bo = with_bo(cast, 10)
+    expect invite_parent(cast.ann, cast.isla, "cy") fails e and e.kind is :invalid
+    expect invite_parent(bo, cast.isla, "cy") fails e
+      and e.message == "Only the parent who registered Isla can do that."
+  })
+}
+
+test "two parents and an instructor change one child at once, and no change is lost"
+    with scenarios {
+  play(() => {
+    cast = open_school(limit: 15)
+    (Cast { tom, ann, isla, .. }, bo) = (cast, with_bo(cast, 10))
+    seen = Seen.of(sailor(tom, isla).enrollment)
+    _ = simulate(only: [], () => tasks.map_index(3, i => match i {
+      0 => ann.post_call(Server.children.set_limit(isla, Edit.of(15, 7)))
+      1 => bo.post_call(Server.children.set_limit(isla, Edit.of(10, 20)))
+      else => tom.post_call(Server.roll.enroll(isla, seen, "Topper"))
+    }))
+
+    expect sailor(tom, isla).parents.map(parent => Int(parent.limit)) == [7, 20]
+    expect sailor(tom, isla).enrollment.label() == "Topper"
+  })
+}
