@@ -1,5 +1,6 @@
 import calls { Edit }
 import tasks
+import test_tabs { css }
 import server/scenarios { TestClient }
 import ./account { joined }
 import ./main { play }
@@ -83,5 +84,52 @@ test "two parents and an instructor change one child at once, and no change is l
 
     expect sailor(tom, isla).parents.map(parent => Int(parent.limit)) == [7, 20]
     expect sailor(tom, isla).enrollment.label() == "Topper"
+  })
+}
+
+// ## Through the page
+
+test "a second parent is invited, accepts with a lower limit, and leaves"
+    with scenarios, test_tabs {
+  play(() => {
+    Cast { ann, isla, .. } = open_school(limit: 15)
+    anns = ann.open_tab("/children/{isla}")
+    anns.type("Second parent's email", "bo@example.com")
+    anns.click("Invite")
+    expect anns.is_visible("Withdraw")
+
+    bos = joined("bo").open_tab("/")
+    expect bos.is_visible("Are you a parent of Isla?")
+    bos.type("Strongest wind you allow", "9")
+    bos.click("Accept")
+    bos.click("Logbook and limit for Isla")
+    expect bos.texts(css(".limit-card .figure")) == ["9 knots"]
+    expect bos.is_visible("ann allows 15 knots") and bos.is_visible("You allow 9 knots")
+
+    bos.click("Leave")
+    bos.click("Yes")
+    expect bos.address() == "/family" and not bos.is_visible("Isla")
+    expect sailor(ann, isla).limit == 15
+  })
+}
+
+test "an invitation that's declined is gone for both" with scenarios, test_tabs {
+  play(() => {
+    Cast { ann, isla, .. } = open_school()
+    invite_parent(ann, isla, "bo")
+    tab = joined("bo").open_tab("/")
+    tab.click("Decline")
+    expect not tab.is_visible("Accept") and sailor(ann, isla).second_address is none
+  })
+}
+
+test "a parent who is removed loses the child, even from an open screen" with scenarios, test_tabs {
+  play(() => {
+    cast = open_school()
+    bos = with_bo(cast, 10).open_tab("/children/{cast.isla}")
+    anns = cast.ann.open_tab("/children/{cast.isla}")
+    anns.click("Remove")
+    anns.click("Yes")
+    expect scenarios.becomes_true(5s, () => bos.is_visible("That child can't be found."))
   })
 }

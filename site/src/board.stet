@@ -7,6 +7,7 @@ import ../../share/wind { in_knots }
 import ../../src/readings { Day }
 import ../../src/sailors { Overview, Sailor }
 import ./board_notices { NewChildren, SetUpNotice, WindRiseNotice }
+import ./invitations { Invitations }
 import ./outing_forms { LogDialog }
 import ./placing_label { PlacingLabel }
 import ./wind_banner { WindBanner, WindForm }
@@ -36,6 +37,7 @@ pub view Board(overview: Overview) {
         }
       </div>
     }
+    <Invitations/>
     <NewChildren sailors={overview.sailors}/>
     if @logging_for is some(id) {
       <LogDialog child_id={id} on.close={@logging_for = none}/>

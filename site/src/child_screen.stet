@@ -4,6 +4,7 @@ import ../../share/wind { in_knots }
 import ../../src/account
 import ../../src/sailors
 import ./boat_menu { BoatMenu }
+import ./family_settings { FamilySettings }
 import ./layout { Shell }
 import ./limit_card { LimitCard }
 import ./logbook { Logbook }
@@ -50,6 +51,7 @@ view ChildScreen(id: Text) at "/children/{id}" in Shell {
     </div>
     <WindCharts profile={@profile}/>
     <Logbook profile={@profile} may_change={@is_staff}/>
+    <FamilySettings sailor={@sailor}/>
     if @is_logging {
       <LogDialog child_id={id} on.close={@is_logging = false}/>
     }

@@ -4,6 +4,7 @@ import icons { Icon }
 import locale
 import ../../share/wind { in_knots }
 import ../../src/sailors { LogEntry, Overview, Sailor }
+import ./invitations { Invitations }
 import ./layout { Shell }
 import ./verdict { TodaysVerdict }
 import ./wind_banner { WindBanner }
@@ -26,6 +27,7 @@ pub view Family(overview: Overview) {
         "Register a child"
       </a>
     </header>
+    <Invitations/>
     <WindBanner today={overview.today}/>
     if @mine.is_empty() {
       <p class="empty">
