@@ -1,5 +1,5 @@
 // What parents do for their own children.
-import calls { Edit }
+import calls { Edit, Seen }
 import unicode
 import server/backend { Tx, User }
 import ../share/wind { Knots }
@@ -23,7 +23,7 @@ export mutation register(
     fail calls.invalid("One account can have up to {max_children} children.")
   }
 
-  check_name_is_free(name, siblings.map(file => file.child.name))
+  check_name_is_free(name, siblings)
   id = tx.new_id()
   first_parent = caller_as_parent(tx, limit)
   db.add_child(id, Child { name, first_parent })
@@ -51,13 +51,34 @@ export mutation set_limit(
   limit
 }
 
+export mutation rename(user: User, edit db: State, id: Text, change: Edit<ChildName>) -> ChildName {
+  var child = access.child_registered_by(db, user, id)
+  child.name = change.over(child.name)
+  check_name_is_free(child.name, access.own_children(db, user).filter(file => file.id != id))
+  db.save_child(id, child)
+  child.name
+}
+
+export mutation delete(user: User, edit db: State, id: Text, seen: Seen<ChildName>) {
+  child = access.child_registered_by(db, user, id)
+  seen.check_unchanged(child.name)
+
+  // An enrolled child may be on the water, so they mustn't vanish from the board.
+  if child.enrollment is :enrolled(_) {
+    fail calls.invalid("Ask an instructor to take {child.name} off the roll first.")
+  }
+
+  for key in db.outings.all().under(id).keys() { db.outings.remove(key) }
+  db.children.remove(id)
+}
+
 pub fn caller_as_parent(tx: Tx, limit: Knots) -> Parent {
   caller = tx.members.get(tx.user_id) else panic("whoever is signed in has an account")
   Parent { id: tx.user_id, email: caller.name, limit, limit_set_at: tx.now }
 }
 
-fn check_name_is_free(name: Str, taken: [ChildName]) {
-  if taken.any(other => unicode.name_key(other) == unicode.name_key(name)) {
+fn check_name_is_free(name: Str, siblings: [access.ChildFile]) {
+  if siblings.any(file => unicode.name_key(file.child.name) == unicode.name_key(name)) {
     fail calls.invalid("You already have a child with that name.", field: "name")
   }
 }

@@ -2,7 +2,9 @@ import test_tabs { css, open_tab }
 import server/scenarios { becomes_true, kill, start }
 import ./account { join_by_form, joined, signed_in }
 import ./main { play }
+import ./outings { log_all, unaided }
 import ./people { invited }
+import ./roll { Cast, open_school }
 import ./sailors { sailor }
 
 test "a parent joins, and registers a child with a limit" with scenarios, test_tabs {
@@ -89,5 +91,43 @@ test "a raise that arrives late doesn't undo a lower limit that was saved since"
     expect ann.send(Server.children.set_limit(isla, Edit.of(12, 20))) fails e
       and e.code == "changed_elsewhere"
     expect sailor(ann, isla).limit == 8
+  })
+}
+
+// ## Correcting and deleting
+
+test "a parent corrects a child's name, but not to a sibling's" with scenarios, test_tabs {
+  play(() => {
+    Cast { tom, ann, isla, .. } = open_school()
+    _ = ann.send(Server.children.register("Finn", 8))
+    tab = ann.open_tab("/children/{isla}")
+    tab.click("Correct name")
+    tab.type("Child's full name", "Finn")
+    tab.click("Save name")
+    expect tab.has_text(css("dialog"), "You already have a child with that name.")
+    tab.type("Child's full name", "Isla Reid")
+    tab.click("Save name")
+    expect sailor(tom, isla).name == "Isla Reid"
+    expect tom.send(Server.children.rename(isla, Edit.of("Isla Reid", "Kit"))) fails e
+      and e.kind is :forbidden
+  })
+}
+
+test "only their parent can delete a child, and only once they're off the roll"
+    with scenarios, test_tabs {
+  play(() => {
+    Cast { admin, tom, ann, isla } = open_school()
+    log_all(tom, isla, [unaided(9)])
+    deleting = Server.children.delete(isla, Seen.of("Isla"))
+    expect not ann.open_tab("/children/{isla}").is_visible("Delete child")
+    expect ann.send(deleting) fails e
+      and e.message == "Ask an instructor to take Isla off the roll first."
+
+    tom.send(Server.roll.take_off(isla, Seen.of(sailor(tom, isla).enrollment)))
+    expect admin.send(deleting) fails e and e.kind is :forbidden
+    tab = ann.open_tab("/children/{isla}")
+    tab.click("Delete child")
+    tab.click("Delete")
+    expect tab.address() == "/family" and sailors.names_seen_by(tom).is_empty()
   })
 }

@@ -60,11 +60,15 @@ test "an invitation opens nothing until it's accepted, and can be withdrawn" wit
   })
 }
 
-test "a second parent isn't replaced by an invitation, and can't send one" with scenarios {
+test "a second parent isn't replaced, and can't invite, rename or delete" with scenarios {
   play(() => {
     cast = open_school()
     bo = with_bo(cast, 10)
     expect invite_parent(cast.ann, cast.isla, "cy") fails e and e.kind is :invalid
+    expect bo.send(Server.children.rename(cast.isla, Edit.of("Isla", "Kit"))) fails e
+      and e.kind is :forbidden
+    expect bo.send(Server.children.delete(cast.isla, Seen.of("Isla"))) fails e
+      and e.kind is :forbidden
     expect invite_parent(bo, cast.isla, "cy") fails e
       and e.message == "Only the parent who registered Isla can do that."
   })

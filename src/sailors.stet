@@ -20,7 +20,7 @@ pub LogEntry is fields.Fields
 
 pub data Sailor {
   key id: Text,
-  name: Text,
+  name: state.ChildName,
   is_mine: Bool,
   limit: Knots,
   parents: List<ParentLimit>,

@@ -127,7 +127,11 @@ pub State is saved_state.Stored {
     kept_wind = tx.keeps_rule("only instructors enter the wind", staff_enter_wind)
     proved require kept_wind
 
-    staff_log = outings.all_changes(before.outings, (_, _, _) => is_staff)
+    // When a parent deletes a child, the logbook goes too.
+    staff_log = outings.all_changes(before.outings, (key, _, new_row) => {
+      is_staff or (new_row is none and not children.has(key.0))
+    })
+
     kept_logbook = tx.keeps_rule("only instructors write in a logbook", staff_log)
     proved require kept_logbook
 

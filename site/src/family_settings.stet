@@ -5,12 +5,16 @@ import router
 import widgets/dialog
 import ../../src/parents
 import ../../src/sailors { Sailor }
+import ./child_details { ChildDetails }
 
 pub view FamilySettings(sailor: Sailor) {
   live is_first_parent = sailor.parents.first()?.is_me == true
 
   <section class="family">
-    <h2>"Family"</h2>
+    <header>
+      <h2>"Family"</h2>
+      if @is_first_parent { <ChildDetails sailor={sailor}/> }
+    </header>
     <ul class="list">
       for i, parent in sailor.parents key i {
         <li>
