@@ -3,7 +3,10 @@
 /* The build works out the page's colors from this one. `stet doc PAGE-PARTS.look` has the other settings, and the classes. */
 @palette { color: #0b5394 }
 
-:root { --font-size: 0.9375rem }
+:root {
+  --font-size: 0.9375rem;
+  --sea: url(/waves.svg) repeat-x bottom, linear-gradient(115deg, #0a2a4d, #0d5c9e);
+}
 
 /* Each placing has one color, wherever it's shown. */
 .placed-alone { --placing: var(--success); --placing-soft: var(--success-soft); --placing-fill: #2f9e63 }
@@ -23,8 +26,8 @@ main.flow > section { border-top: 1px solid var(--border) }
 .note { margin: 0; white-space: pre-line; overflow-wrap: anywhere }
 .list small { white-space: normal }
 
-/* On a phone, a report gets the whole width of its card. */
-td.report { grid-column: 1 / -1; flex-basis: 100% }
+/* On a phone, this cell gets the whole width of its card. */
+td.whole-line { grid-column: 1 / -1; flex-basis: 100% }
 
 .sign-in { width: 100%; max-width: 24rem; margin-inline: auto }
 .signed-out { visibility: hidden }

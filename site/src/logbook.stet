@@ -36,7 +36,7 @@ fn logbook_columns(may_change: Bool) -> List<data_table.Column> {
     column("report.boat", "Boat"),
     column("report.wind", "Wind"),
     column("report.outcome", "Outcome", cell_class: "card-top"),
-    column("report.note", "Report", sortable: false, cell_class: "wrap report"),
+    column("report.note", "Report", sortable: false, cell_class: "wrap whole-line"),
   ]
   if may_change { columns.push(data_table.actions_column("Changes")) }
   columns

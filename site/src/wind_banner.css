@@ -6,7 +6,7 @@
   gap: 1.25rem;
   padding: 1.5rem clamp(1rem, 3vw, 2rem) 2rem;
   border-radius: 1rem;
-  background: url(/waves.svg) repeat-x bottom, linear-gradient(115deg, #0a2a4d, #0d5c9e);
+  background: var(--sea);
 }
 
 .wind-now { display: grid; gap: 0.25rem; flex: 1 1 16rem; color: #fff }
