@@ -37,7 +37,7 @@ table placing_for(is_over_limit: Bool, outings_missing: Int) -> Placing {
 }
 
 // The strongest wind in which the child's experience would let them sail this boat type alone.
-pub fn proven_wind(outings: [Report], boat: Str) -> Knots? {
+fn proven_wind(outings: [Report], boat: Str) -> Knots? {
   claim every wind: Knots {
     (experience(outings, boat, wind) >= 2) == (result is some(proven) and wind <= proven)
   }
@@ -56,6 +56,15 @@ pub fn proven_wind(outings: [Report], boat: Str) -> Knots? {
   }
 
   Knots.of(second_strongest)
+}
+
+// The strongest wind in which the child may sail alone, going by both experience and the limit.
+pub fn cleared_up_to(outings: [Report], boat: Str, limit: Knots) -> Knots? {
+  claim every wind: Knots {
+    (decide(outings, boat, limit, wind).placing == :alone) == (result is some(top) and wind <= top)
+  }
+
+  min(try proven_wind(outings, boat), limit)
 }
 
 // The verdict in the lightest wind that the child's experience doesn't cover, if there is one.

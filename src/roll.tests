@@ -2,6 +2,7 @@ import test_tabs { css }
 import server/scenarios { TestClient }
 import ../share/wind { Knots }
 import ./account { joined, signed_in }
+import ./board { busy_school }
 import ./children
 import ./main { play }
 import ./people { invited }
@@ -77,5 +78,20 @@ test "an enrolled child's boat type is always one of the school's" with scenario
     expect tom.send(
       Server.roll.enroll(isla, Seen.of(sailor(tom, isla).enrollment), "Topper")
     ) fails e and e.message == "The school has no boat type called Topper."
+  })
+}
+
+test "the roll has each child's limit, and the wind that they may sail alone in"
+    with scenarios, test_tabs {
+  play(() => {
+    tab = busy_school().tom.open_tab("/children")
+    rows = [1, 2, 3, 4, 5].map(row => tab.texts(css("tr:nth-child({row}) td"))[..6].join(" | "))
+    expect rows == [
+      "Finn | Optimist | ann | 11 knots | 11 knots | Feb 22, 2027",
+      "Isla | Optimist | ann | 15 knots | 13 knots | Feb 22, 2027",
+      "Kit | Optimist | bo | 12 knots | 12 knots | Feb 22, 2027",
+      "Maya | Optimist | bo | 20 knots | 11 knots | Feb 22, 2027",
+      "Noah | Topper | bo | 20 knots | Not yet | Feb 22, 2027",
+    ]
   })
 }

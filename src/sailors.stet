@@ -4,7 +4,7 @@ import fields
 import extra/text_order
 import server/backend { Now, Staff, User }
 import ../share/enrollment { Enrollment }
-import ../share/placing { Verdict, decide, next_step, proven_wind }
+import ../share/placing { Verdict, cleared_up_to, decide, next_step }
 import ../share/report { Report }
 import ../share/wind { Knots }
 import ./access { ChildFile }
@@ -26,8 +26,8 @@ pub data Sailor {
   parents: List<ParentLimit>,
   second_address: Text?,  // even if the second parent hasn't accepted yet
   enrollment: Enrollment,
-  proven_wind: Knots?,  // in the boat type that they're enrolled in
-  verdict: Verdict?,    // none until they're enrolled and today's wind has been entered
+  cleared_up_to: Knots?,
+  verdict: Verdict?,  // none until they're enrolled and today's wind has been entered
   next_step: Verdict?,
   is_moved_by_wind: Bool,  // whether today's lightest wind would place them differently
   latest_outing: LogEntry?,
@@ -68,7 +68,11 @@ fn describe(db: State, user: User, today: Day, file: ChildFile) -> Sailor {
     parents: child.parents().map(parent => parent_limit(db, user, parent)),
     second_address: child.second_parent.address(),
     enrollment: child.enrollment,
-    proven_wind: if boat is some(name) { proven_wind(reports, name) } else { none },
+    cleared_up_to: if boat is some(name) {
+      cleared_up_to(reports, name, child.limit())
+    } else {
+      none
+    },
     verdict,
     next_step: if boat is some(name) { next_step(reports, name, child.limit()) } else { none },
     is_moved_by_wind: verdict_in(winds.min(), child, reports)?.placing != verdict?.placing,

@@ -84,7 +84,7 @@ view BoardRow(sailor: Sailor, today: Day, on.log) {
 fn short_reason(sailor: Sailor) -> Text {
   verdict = sailor.verdict else return ""
   match verdict.placing {
-    :alone => "cleared up to {in_knots(min(sailor.proven_wind else verdict.wind, sailor.limit))}"
+    :alone => "cleared up to {in_knots(sailor.cleared_up_to else verdict.wind)}"
     :with_instructor =>
       "{verdict.outings_missing.with_noun("unaided outing", "unaided outings")} to go"
     :ashore => "parent's limit is {in_knots(sailor.limit)}"
