@@ -17,7 +17,7 @@
 
 /* Grids and stacks do all of the spacing. */
 main div > p { margin-block: 0 }
-main > :is(.alert, .empty) { max-width: none }
+main > :is(.alert, .empty, .card) { max-width: none }
 main.flow > section { border-top: 1px solid var(--border) }
 
 /* A card's small heading, and the large number under it. */
@@ -30,6 +30,7 @@ main.flow > section { border-top: 1px solid var(--border) }
 td.whole-line { grid-column: 1 / -1; flex-basis: 100% }
 
 .sign-in { width: 100%; max-width: 24rem; margin-inline: auto }
+.sign-in button { width: 100% }
 .signed-out { visibility: hidden }
 .sign-in-again { width: 26rem; border: 0; background: none; box-shadow: none }
 .sign-in-again[open] { display: grid; gap: 1rem }
