@@ -19,7 +19,8 @@ pub check ChildFile {
 // Returns none if there's no such child, or if the user may not see them.
 pub fn find(db: State, user: User, id: Str) -> ChildFile? {
   // Only staff and a child's own parents can open the child's file.
-  claim if result is some(opened) { user.role >= 1 or opened.child.has_parent(user.id) }
+  claim if result is some(opened) { user.role >= 1 or opened.is_mine }
+  claim if result is some(opened) { opened.is_mine == opened.child.has_parent(user.id) }
   claim if result is some(opened) { opened.id == id and opened.reader.owner == id }
 
   reader = private_rows.read_as(id)

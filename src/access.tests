@@ -1,15 +1,16 @@
 import calls { Edit, Seen }
 import server/access_test { Customer }
+import server/request_search
 import server/scenarios { TestClient, anonymous }
 import server/two_worlds
 import ../share/report { Report }
 import ./account { joined, signed_in }
 import ./main { play }
-import ./outings { log_all, unaided }
-import ./parents { invite_parent }
+import ./outings { log_all, logbook, unaided }
+import ./parents { address_of, invite_parent }
 import ./people { invited }
 import ./readings { enter_wind }
-import ./roll { enrolled }
+import ./roll { Cast, enrolled, open_school }
 import ./school { choose_zone }
 import ./children
 
@@ -24,8 +25,7 @@ test "each route keeps users apart" with scenarios {
 }
 
 // The test above lets a `:shared` route send anything. This one plays a scene twice, changing only
-// a secret, and fails if any route then sends an outsider something different. Copy it for each
-// thing that your app hides, such as a private title or a bid.
+// a secret, and fails if any route then sends an outsider something different.
 test "only staff can tell what a member's email address is" with scenarios {
   set_time_limit(5m)
   two_worlds.run(play, worlds => {
@@ -37,6 +37,27 @@ test "only staff can tell what a member's email address is" with scenarios {
       () => admin.post_call(Server.people.invite("Ann", "amy@example.com", :parent)),
     )
   })
+}
+
+test "nothing that another parent does tells them about a child" with scenarios {
+  set_time_limit(5m)
+  secret = each("limit", "outing", "invitation", "sibling")
+  two_worlds.run(play_on_a_sailing_day, worlds => {
+    (Cast { tom, ann, isla, .. }, bo) = (open_school(limit: 15), joined("bo"))
+    _ = enrolled(tom, bo, "Kit", 12)
+    _ = worlds.secretly(owner: ann, outsiders: [bo, anonymous()], () => match secret {
+      "limit" => ann.post_call(Server.children.set_limit(isla, Edit.of(15, 5)))
+      "outing" => tom.post_call(Server.outings.log(isla, 0, unaided(9)))
+      "invitation" => ann.post_call(Server.parents.invite(isla, address_of("cy")))
+      else => ann.post_call(Server.children.register("Finn", 8))
+    })
+  })
+}
+
+// A seed takes about half a minute, so this names a few and doesn't draw all 128.
+test "no request breaks a rule, or gets a 500" with scenarios {
+  set_time_limit(10m)
+  request_search.run(play_on_a_sailing_day, each(0, 1, 2, 3), set_up_users)
 }
 
 fn play_on_a_sailing_day(scene: fn()) {
@@ -66,6 +87,7 @@ fn set_up_users(name: Str) -> Customer {
   child = enrolled(clerk, user, "Child of {name}", 12, "Boat {name}")
   log_all(clerk, child, [Report { ..unaided(9, boat: "Boat {name}"), note: "A note for {name}" }])
   partner = share_children(user, name)
+  mend_mistakes(clerk, user, name)
   Customer {
     people: [user, partner],
     staff: [copy admin, copy clerk],  // They may see every user's data.
@@ -81,10 +103,23 @@ fn set_up_users(name: Str) -> Customer {
 // Takes an invitation to each of its ends, and leaves one open. Returns the person who was invited.
 fn share_children(user: TestClient, name: Str) -> TestClient {
   partner = joined("partner-{name}")
-  ids = [1, 2, 3, 4].map(number => user.send(Server.children.register("{name} {number}", 12)))
+  ids = [1, 2, 3].map(number => user.send(Server.children.register("{name} {number}", 12)))
   for id in ids { invite_parent(user, id, "partner-{name}") }
   partner.send(Server.parents.accept(ids[0], 10))
   partner.send(Server.parents.decline(ids[1]))
   user.send(Server.parents.remove_second(ids[2], Seen<Text?>.of("partner-{name}@example.com")))
+  invite_parent(partner, partner.send(Server.children.register("{name} 4", 12)), name)
   partner
+}
+
+// Corrects and then deletes an outing, and does the same with its child.
+fn mend_mistakes(clerk: TestClient, user: TestClient, name: Str) {
+  id = user.send(Server.children.register("Typo {name}", 12))
+  report = unaided(9, boat: "Boat {name}")
+  log_all(clerk, id, [report])
+  change = Edit.of(report, Report { ..report, wind: 7 })
+  _ = clerk.send(Server.outings.correct(id, logbook(clerk, id)[0].id, change))
+  clerk.send(Server.outings.delete(id, Seen.of(logbook(clerk, id)[0])))
+  _ = user.send(Server.children.rename(id, Edit.of("Typo {name}", "Spare {name}")))
+  user.send(Server.children.delete(id, Seen.of("Spare {name}")))
 }

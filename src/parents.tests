@@ -8,9 +8,12 @@ import ./readings { enter_wind, placing_of }
 import ./roll { Cast, open_school }
 import ./sailors { names_seen_by, sailor }
 
+pub fn address_of(name: Str) -> Email {
+  Email.read("{name}@example.com") else panic("that's an address")
+}
+
 pub fn invite_parent(parent: TestClient, child_id: Str, name: Str) {
-  address = Email.read("{name}@example.com") else panic("that's an address")
-  parent.send(Server.parents.invite(child_id, address))
+  parent.send(Server.parents.invite(child_id, address_of(name)))
 }
 
 // Makes Bo Isla's second parent.

@@ -38,6 +38,15 @@ pub data Profile { today: Day, sailor: Sailor, logbook: List<LogEntry> }
 
 // Every child whom the user may see, by name.
 export query overview(user: User, db: State, now: Now) -> Overview {
+  // A parent is sent only their own children.
+  claim if succeeds {
+    user.role >= 1 or every sailor in result.sailors { sailor.is_mine }
+  }
+
+  claim if succeeds {
+    every sailor in result.sailors { obeys_limits(sailor, result.today) }
+  }
+
   today = readings.today(db, now)
   var sailors = access.visible_children(db, user).map(file => describe(db, user, today, file))
   text_order.sort_by(edit sailors, sailor => sailor.name)
@@ -49,15 +58,40 @@ export query roll(staff: Staff, db: State, now: Now) -> List<Sailor> {
 }
 
 export query profile(user: User, db: State, now: Now, id: Text) -> Profile {
+  claim if succeeds { user.role >= 1 or result.sailor.is_mine }
+  claim if succeeds { obeys_limits(result.sailor, result.today) }
+
   (file, today) = (access.child(db, user, id), readings.today(db, now))
   Profile { sailor: describe(db, user, today, file), today, logbook: logbook_of(db, file) }
 }
 
+// Once there's a wind, every enrolled child is placed in the latest one. They're ashore just when
+// that's over one of their parents' limits.
+spec fn obeys_limits(sailor: Sailor, today: Day) -> Bool {
+  if today.readings.size > 0 and sailor.enrollment is :enrolled(_) {
+    sailor.verdict is some(verdict)
+      and verdict.wind == today.readings[0].wind
+      and (verdict.placing == :ashore)
+        == (any parent in sailor.parents { verdict.wind > parent.limit })
+  } else {
+    sailor.verdict is none
+  }
+}
+
 fn describe(db: State, user: User, today: Day, file: ChildFile) -> Sailor {
+  claim obeys_limits(result, today) and result.is_mine == file.is_mine
+  claim result.parents.map(parent => parent.limit)
+    == file.child.parents().map(parent => parent.limit)
+  claim result.enrollment == file.child.enrollment
+  claim if result.verdict is some(sent) and result.enrollment is :enrolled(sailed) {
+    (sent.placing == :alone)
+      == (sent.placing != :ashore
+        and placing.experience(access.reports(db, file), sailed, sent.wind) >= 2)
+  }
+
   child = file.child
   boat = child.enrollment.current_boat()
-  logbook = logbook_of(db, file)
-  reports = logbook.map(entry => entry.report)
+  reports = access.reports(db, file)
   winds = today.readings.map(reading => reading.wind)
   verdict = verdict_in(winds.first(), child, reports)
   Sailor {
@@ -76,7 +110,7 @@ fn describe(db: State, user: User, today: Day, file: ChildFile) -> Sailor {
     verdict,
     next_step: if boat is some(name) { next_step(reports, name, child.limit()) } else { none },
     is_moved_by_wind: verdict_in(winds.min(), child, reports)?.placing != verdict?.placing,
-    latest_outing: logbook.first(),
+    latest_outing: logbook_of(db, file).first(),
   }
 }
 
