@@ -35,7 +35,8 @@ Children:
 - A parent registers a child and chooses a limit in the same step, so no child is without one.
 - A child is placed only once an instructor has enrolled them in a boat type. They have one boat type at a time.
 - A child who is taken off the roll keeps their outings and limits, and can be enrolled again.
-- One account can register up to 12 children, with different names.
+- An account that has 12 children can't register another, or a second of the same name.
+- If two children share a name, the board says whose each is.
 - The parent who registered a child may correct their name. They may also delete the child, with all their outings, unless the child is enrolled.
 
 A second parent:

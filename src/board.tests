@@ -122,3 +122,14 @@ test "a new school's board says what to do, and who is waiting" with scenarios, 
     expect tab.is_visible("ann (ann@example.com)") and tab.is_visible("Enroll: Isla")
   })
 }
+
+test "two children of one name are told apart by their parents" with scenarios, test_tabs {
+  play(() => {
+    tom = open_school().tom
+    _ = enrolled(tom, joined("bo"), "isla", 5)
+    enter_wind(tom, 12)
+    tab = tom.open_tab("/")
+    expect tab.texts(css(".placed-with_instructor .namesake")) == ["Child of ann (ann@example.com)"]
+    expect tab.texts(css(".placed-ashore .namesake")) == ["Child of bo (bo@example.com)"]
+  })
+}

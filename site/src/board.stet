@@ -53,23 +53,28 @@ view PlacingList(placing: Placing, overview: Overview, on.log: Text) {
     if @placed.is_empty() { <p class="muted nobody">"Nobody, in this wind."</p> }
     <ul>
       for sailor in @placed {
-        <BoardRow sailor={sailor} today={overview.today} on.log={on.log(sailor.id)}/>
+        <BoardRow sailor={sailor} overview={overview} on.log={on.log(sailor.id)}/>
       }
     </ul>
   </article>
 }
 
-view BoardRow(sailor: Sailor, today: Day, on.log) {
+view BoardRow(sailor: Sailor, overview: Overview, on.log) {
+  live today = overview.today
+
   <li>
     <div class="about">
       <a href="/children/{sailor.id}">{sailor.name}</a>
       <small class="muted">"{sailor.enrollment.label()} · {short_reason(sailor)}"</small>
+      if has_namesake(sailor, overview.sailors) and sailor.parents.first() is some(parent) {
+        <small class="namesake">"Child of {parent.name} ({parent.email})"</small>
+      }
       <div class="flags">
         if sailor.is_moved_by_wind { <span class="badge warning">"Moved by the wind"</span> }
-        if limit_set_while_sailing(sailor, today) is some(at) {
+        if limit_set_while_sailing(sailor, @today) is some(at) {
           <span class="badge warning">"Limit set at {locale.moment_time(at)}"</span>
         }
-        if sailor.latest_outing?.report.day == today.date {
+        if sailor.latest_outing?.report.day == @today.date {
           <span class="badge">"Logged today"</span>
         }
       </div>
@@ -79,6 +84,11 @@ view BoardRow(sailor: Sailor, today: Day, on.log) {
       "Log"
     </button>
   </li>
+}
+
+// Two children of one name have to be told apart, or one could sail on the other's limit.
+fn has_namesake(sailor: Sailor, everyone: [Sailor]) -> Bool {
+  everyone.count(other => other.name.trim().equals_no_case_ascii(sailor.name.trim())) > 1
 }
 
 fn short_reason(sailor: Sailor) -> Text {
