@@ -133,3 +133,17 @@ test "two children of one name are told apart by their parents" with scenarios, 
     expect tab.texts(css(".placed-ashore .namesake")) == ["Child of bo (bo@example.com)"]
   })
 }
+
+test "every screen goes by the latest reading, and not the first, lightest or strongest"
+    with scenarios, test_tabs {
+  play(() => {
+    tom = open_school().tom
+    for wind in [6, 14, 9] { enter_wind(tom, wind) }
+    tab = tom.open_tab("/")
+    expect tab.texts(css(".knots")) == ["9 knots"] and tab.has_text(css(".force"), "Force 3")
+    tab.click("Isla")
+    expect tab.is_visible("Today, in 9 knots") and tab.count(css(".today:nth-child(10)")) == 1
+    tab.click("Log outing")
+    expect tab.value("Wind during the outing") == "9"
+  })
+}

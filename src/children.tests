@@ -94,6 +94,17 @@ test "a raise that arrives late doesn't undo a lower limit that was saved since"
   })
 }
 
+test "a limit that was confirmed is kept, even if the server crashes or its disk fails"
+    with scenarios {
+  play(() => {
+    ann = joined("ann")
+    isla = ann.send(Server.children.register("Isla", 12))
+    reply = simulate(() => ann.post_call(Server.children.set_limit(isla, Edit.of(12, 8))))
+    limit = sailor(ann, isla).limit
+    expect limit == 8 or (limit == 12 and reply.end != :status(200))
+  })
+}
+
 // ## Correcting and deleting
 
 test "a parent corrects a child's name, but not to a sibling's" with scenarios, test_tabs {

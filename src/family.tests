@@ -100,3 +100,11 @@ test "the chart shows the placing in every wind, and follows a limit as it's typ
       == ["Sailing alone: 0 to 10 knots", "Staying ashore: 11 knots or more"]
   })
 }
+
+test "an instructor's own family screen has only their own children" with scenarios, test_tabs {
+  play(() => {
+    tom = open_school().tom
+    _ = tom.send(Server.children.register("Kit", 8))
+    expect tom.open_tab("/family").texts(css(".child-card h2")) == ["Kit"]
+  })
+}

@@ -135,6 +135,12 @@ pub State is saved_state.Stored {
     kept_logbook = tx.keeps_rule("only instructors write in a logbook", staff_log)
     proved require kept_logbook
 
+    none_left = children.all_changes(
+      before.children,
+      (id, _, _) => children.has(id) or outings.count_under(id) == 0,
+    )
+    tx.guard_rule("a deleted child leaves no outings behind", none_left)
+
     are_signed = outings.all_changes(before.outings, (_, old_row, new_row) => {
       is_signed(unsealed(old_row), unsealed(new_row), tx.user_id)
     })

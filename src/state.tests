@@ -118,3 +118,8 @@ test "only instructors enter the wind" {
   expect broken_rule("ann", db => db.readings.put("1", reading))
     == "only instructors enter the wind"
 }
+
+test "a deleted child leaves no outings behind" {
+  expect broken_rule("ann", db => db.children.remove("isla"))
+    == "a deleted child leaves no outings behind"
+}
