@@ -64,11 +64,15 @@ pub fn cleared_up_to(outings: [Report], boat: Str, limit: Knots) -> Knots? {
     (decide(outings, boat, limit, wind).placing == :alone) == (result is some(top) and wind <= top)
   }
 
+  claim is_clearance(result, outings, boat, limit)
+
   min(try proven_wind(outings, boat), limit)
 }
 
 // The verdict in the lightest wind that the child's experience doesn't cover, if there is one.
 pub fn next_step(outings: [Report], boat: Str, limit: Knots) -> Verdict? {
+  claim is_next_step(result, outings, boat, limit)
+
   lightest = try Knots.of((proven_wind(outings, boat) else -1) + 1)
   decide(outings, boat, limit, lightest)
 }
@@ -80,6 +84,34 @@ pub spec fn experience(outings: [Report], boat: Str, wind: Int) -> Int {
   outings.count(
     outing => outing.outcome == :unaided and outing.boat == boat and outing.wind >= wind
   )
+}
+
+// The brief's placing. This doesn't call `decide`, for the same reason.
+pub spec fn due_placing(outings: [Report], boat: Str, limit: Int, wind: Int) -> Placing {
+  if wind > limit { return :ashore }
+  if experience(outings, boat, wind) >= 2 { :alone } else { :with_instructor }
+}
+
+// Whether a verdict is the right one for its own wind.
+pub spec fn is_due(verdict: Verdict, outings: [Report], boat: Str, limit: Int) -> Bool {
+  verdict.placing == due_placing(outings, boat, limit, verdict.wind)
+    and verdict.outings_missing == max(0, 2 - experience(outings, boat, verdict.wind))
+}
+
+// The child sails alone in every wind up to `cleared`, and in no other.
+pub spec fn is_clearance(cleared: Knots?, outings: [Report], boat: Str, limit: Int) -> Bool {
+  every wind: Knots {
+    (due_placing(outings, boat, limit, wind) == :alone) == (cleared is some(top) and wind <= top)
+  }
+}
+
+// The child's experience covers every wind below the step's, and no other. With no step, it covers
+// them all.
+pub spec fn is_next_step(step: Verdict?, outings: [Report], boat: Str, limit: Int) -> Bool {
+  verdict = step else return every wind: Knots { experience(outings, boat, wind) >= 2 }
+  is_due(verdict, outings, boat, limit) and every wind: Knots {
+    (experience(outings, boat, wind) >= 2) == (wind < verdict.wind)
+  }
 }
 
 spec fn freedom(placing: Placing) -> Int {

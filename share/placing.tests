@@ -36,3 +36,14 @@ test "the proven wind is that of the second strongest unaided outing, in any ord
   expect proven_wind(outings, "Topper") is none
   expect proven_wind([unaided(0), unaided(0)], "Optimist") == 0
 }
+
+test "the next step is one knot past the proven wind, even if that's over the limit" {
+  outings = [unaided(18), unaided(13)]
+  expect next_step(outings, "Optimist", 14)
+    == Verdict { placing: :with_instructor, wind: 14, outings_missing: 1 }
+  expect next_step(outings, "Optimist", 13)
+    == Verdict { placing: :ashore, wind: 14, outings_missing: 1 }
+  expect next_step([], "Optimist", 0)
+    == Verdict { placing: :with_instructor, wind: 0, outings_missing: 2 }
+  expect next_step([unaided(60), unaided(60)], "Optimist", 20) is none
+}
