@@ -58,6 +58,13 @@ pub fn Child.limit(self) -> Knots {
   }
 }
 
+// What claims compare a limit with. It calls neither `limit` nor `parents`, so that a slip there
+// can't change both.
+pub spec fn Child.lower_limit(self) -> Int {
+  :joined(second) = @second_parent else return @first_parent.limit
+  min(@first_parent.limit, second.limit)
+}
+
 pub data ChildIndexes {
   parent: store.Index<Text>,
   invited: store.Index<Text>,

@@ -4,6 +4,7 @@ import test_tabs { css }
 import server/scenarios { TestClient }
 import ./account { joined }
 import ./main { play }
+import ./outings { log_all, unaided }
 import ./readings { enter_wind, placing_of }
 import ./roll { Cast, open_school }
 import ./sailors { names_seen_by, sailor }
@@ -117,6 +118,31 @@ test "a second parent is invited, accepts with a lower limit, and leaves"
     bos.click("Yes")
     expect bos.address() == "/family" and not bos.is_visible("Isla")
     expect sailor(ann, isla).limit == 15
+  })
+}
+
+test "every screen goes by the lower limit, whichever parent set it" with scenarios, test_tabs {
+  (anns_limit, bos_limit) = each((20, 10), (10, 20))
+  play(() => {
+    cast = open_school(limit: anns_limit)
+    (Cast { tom, ann, isla, .. }, _) = (cast, with_bo(cast, bos_limit))
+    log_all(tom, isla, [unaided(15, 2), unaided(15, 1)])
+    enter_wind(tom, 8)
+
+    dock = tom.open_tab("/")
+    expect dock.texts(css(".board small")) == ["Optimist · cleared up to 10 knots"]
+    dock.click("Sailors")
+    expect dock.texts(css("td"))[3..5] == ["10 knots", "10 knots"]
+
+    home = ann.open_tab("/")
+    expect home.is_visible("Optimist · limit 10 knots")
+    expect home.texts(css(".verdict dd")) == [
+      "Today's wind is within the limit of 10 knots, and Isla has at least two unaided outings in the Optimist at 8 knots or more.",
+      "Isla is cleared for every wind that the limit allows, so needs no more experience.",
+    ]
+    home.click("Logbook and limit for Isla")
+    expect home.texts(css(".wind-chart .key"))
+      == ["Sailing alone: 0 to 10 knots", "Staying ashore: 11 knots or more"]
   })
 }
 

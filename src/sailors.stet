@@ -10,7 +10,7 @@ import ../share/wind { Knots }
 import ./access { ChildFile }
 import ./account
 import ./readings { Day }
-import ./state { Outing, Parent, State }
+import ./state { Child, Outing, Parent, State }
 
 pub data ParentLimit { name: Text, email: Text, is_me: Bool, limit: Knots, set_at: Moment }
 
@@ -78,16 +78,49 @@ spec fn obeys_limits(sailor: Sailor, today: Day) -> Bool {
   }
 }
 
+// Whether all that's said of where a child may sail follows from their record and today's readings.
+spec fn is_placed_rightly(sailor: Sailor, child: Child, outings: [Report], today: Day) -> Bool {
+  limit = child.lower_limit()
+  if sailor.limit != limit { return false }
+  :enrolled(boat) = child.enrollment
+    else return is_unplaced(sailor) and sailor.cleared_up_to is none and sailor.next_step is none
+
+  placing.is_clearance(sailor.cleared_up_to, outings, boat, limit)
+    and placing.is_next_step(sailor.next_step, outings, boat, limit)
+    and follows_the_wind(sailor, outings, boat, limit, today)
+}
+
+// A child is placed in the latest reading, and is flagged just if a lighter one placed them
+// differently.
+spec fn follows_the_wind(
+  sailor: Sailor,
+  outings: [Report],
+  boat: Str,
+  limit: Int,
+  today: Day,
+) -> Bool {
+  latest = today.readings.first() else return is_unplaced(sailor)
+  verdict = sailor.verdict else return false
+  has_moved = any earlier in today.readings {
+    earlier.wind < latest.wind
+      and placing.due_placing(outings, boat, limit, earlier.wind) != verdict.placing
+  }
+
+  verdict.wind == latest.wind
+    and placing.is_due(verdict, outings, boat, limit)
+    and sailor.is_moved_by_wind == has_moved
+}
+
+spec fn is_unplaced(sailor: Sailor) -> Bool {
+  sailor.verdict is none and not sailor.is_moved_by_wind
+}
+
 fn describe(db: State, user: User, today: Day, file: ChildFile) -> Sailor {
   claim obeys_limits(result, today) and result.is_mine == file.is_mine
   claim result.parents.map(parent => parent.limit)
     == file.child.parents().map(parent => parent.limit)
   claim result.enrollment == file.child.enrollment
-  claim if result.verdict is some(sent) and result.enrollment is :enrolled(sailed) {
-    (sent.placing == :alone)
-      == (sent.placing != :ashore
-        and placing.experience(access.reports(db, file), sailed, sent.wind) >= 2)
-  }
+  claim is_placed_rightly(result, file.child, access.reports(db, file), today)
 
   child = file.child
   boat = child.enrollment.current_boat()
@@ -114,7 +147,7 @@ fn describe(db: State, user: User, today: Day, file: ChildFile) -> Sailor {
   }
 }
 
-fn verdict_in(wind: Knots?, child: state.Child, reports: [Report]) -> Verdict? {
+fn verdict_in(wind: Knots?, child: Child, reports: [Report]) -> Verdict? {
   decide(reports, try child.enrollment.current_boat(), child.limit(), try wind)
 }
 
