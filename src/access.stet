@@ -14,6 +14,18 @@ pub check ChildFile {
   pub readonly child: Child,
   pub readonly is_mine: Bool,
   reader: Reader,
+} where reader.owner == id
+
+// Staff may see every child, and anyone else only their own.
+pub spec fn may_see(db: State, user: User, id: Str) -> Bool {
+  db.is_parent_of(user.id, id) or (user.role >= 1 and db.saved_child(id) is not none)
+}
+
+// Whether this is the child who is saved under its id, and the user may see them.
+pub spec fn ChildFile.is_opened_for(self, db: State, user: User) -> Bool {
+  may_see(db, user, @id)
+    and identical(db.saved_child(@id), some(@child))
+    and @is_mine == db.is_parent_of(user.id, @id)
 }
 
 // Returns none if there's no such child, or if the user may not see them.
@@ -22,6 +34,8 @@ pub fn find(db: State, user: User, id: Str) -> ChildFile? {
   claim if result is some(opened) { user.role >= 1 or opened.is_mine }
   claim if result is some(opened) { opened.is_mine == opened.child.has_parent(user.id) }
   claim if result is some(opened) { opened.id == id and opened.reader.owner == id }
+  claim if result is some(opened) { opened.is_opened_for(db, user) }
+  claim (result is not none) == may_see(db, user, id)
 
   reader = private_rows.read_as(id)
   stored = try db.children.get(id)
@@ -40,6 +54,9 @@ pub fn child(db: State, user: User, id: Str) -> ChildFile {
 }
 
 pub fn own_child(db: State, user: User, id: Str) -> Child {
+  claim succeeds == db.is_parent_of(user.id, id)
+  claim if succeeds { identical(db.saved_child(id), some(result)) }
+
   file = child(db, user, id)
   if not file.is_mine {
     fail calls.forbidden("Only a parent of {file.child.name} can do that.")
@@ -49,6 +66,9 @@ pub fn own_child(db: State, user: User, id: Str) -> Child {
 }
 
 pub fn child_registered_by(db: State, user: User, id: Str) -> Child {
+  claim succeeds == (db.saved_child(id)?.first_parent.id == user.id)
+  claim if succeeds { identical(db.saved_child(id), some(result)) }
+
   found = own_child(db, user, id)
   if found.first_parent.id != user.id {
     fail calls.forbidden("Only the parent who registered {found.name} can do that.")
@@ -57,11 +77,36 @@ pub fn child_registered_by(db: State, user: User, id: Str) -> Child {
   found
 }
 
+// Lists each of the user's children once, and no other child.
 pub fn own_children(db: State, user: User) -> List<ChildFile> {
-  db.children.all_with_key(it => it.parent, user.id).keys().filter_map(id => find(db, user, id))
+  claim every file in result { file.is_opened_for(db, user) and file.is_mine }
+  claim every id: Text {
+    if db.is_parent_of(user.id, id) {
+      any file in result { file.id == id }
+    }
+  }
+
+  claim result.all_distinct(file => file.id)
+
+  ids = db.children.all_with_key(it => it.parent, user.id).keys()
+  prove every id: Text {
+    if db.is_parent_of(user.id, id) { ids.has(id) }
+  }
+
+  ids.filter_map(id => find(db, user, id))
 }
 
+// Lists each child whom the user may see once, and no other child.
 pub fn visible_children(db: State, user: User) -> List<ChildFile> {
+  claim every file in result { file.is_opened_for(db, user) }
+  claim every id: Text {
+    if may_see(db, user, id) {
+      any file in result { file.id == id }
+    }
+  }
+
+  claim result.all_distinct(file => file.id)
+
   if not roles.is_staff(user.role) { return own_children(db, user) }
   db.children.all().keys().filter_map(id => find(db, user, id))
 }
@@ -70,7 +115,11 @@ pub fn visible_children(db: State, user: User) -> List<ChildFile> {
 
 // A child's outings with their ids, in the order that they were logged.
 pub fn outings(db: State, file: ChildFile) -> List<(Text, Outing)> {
-  db.outings.all().under(file.id).to_list().map(((key, stored)) => (key.1, file.unlock(stored)))
+  claim result == db.saved_outings(file.id)
+
+  rows = db.outings.all().under(file.id).to_list()
+  proof same_members_sorted(rows, db.outing_rows(file.id), (a, b) => a.0 < b.0)
+  rows.map(((key, stored)) => (key.1, file.unlock(stored)))
 }
 
 pub fn one_outing(db: State, file: ChildFile, id: Str) -> Outing {
@@ -83,6 +132,8 @@ fn ChildFile.unlock(self, stored: Private<Outing>) -> Outing {
 }
 
 pub fn reports(db: State, file: ChildFile) -> List<Report> {
+  claim result == db.saved_reports(file.id)
+
   outings(db, file).map(((_, outing)) => outing.report)
 }
 

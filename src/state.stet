@@ -1,6 +1,7 @@
 // What the server saves, and the rules that it follows. Rows are held in memory, and each change is
 // synced to a log on disk before the reply is sent.
 part child
+part records
 part rules
 
 import time
@@ -40,16 +41,26 @@ pub type State {
 pub State is store.Tables
 
 pub fn State.add_child(edit self, id: Str, child: Child) {
+  claim identical(@saved_child(id), some(child))
+
   @children.insert(id, Private(id, child))
 }
 
-pub fn State.save_child(edit self, id: Str, child: Child) { @children.put(id, Private(id, child)) }
+pub fn State.save_child(edit self, id: Str, child: Child) {
+  claim identical(@saved_child(id), some(child))
+
+  @children.put(id, Private(id, child))
+}
 
 pub fn State.add_outing(edit self, child_id: Str, id: Str, outing: Outing) {
+  claim identical(@saved_outing(child_id, id), some(outing))
+
   @outings.insert((child_id, id), Private(child_id, outing))
 }
 
 pub fn State.save_outing(edit self, child_id: Str, id: Str, outing: Outing) {
+  claim identical(@saved_outing(child_id, id), some(outing))
+
   @outings.put((child_id, id), Private(child_id, outing))
 }
 

@@ -1,0 +1,33 @@
+// What's saved about each child, for claims to compare a reply with. These read the tables
+// themselves, and call nothing in access.stet, so that a slip there can't change both.
+part of state
+
+pub spec fn State.saved_child(self, id: Str) -> Child? {
+  (try @children.row(id)).read(private_rows.read_as(id))
+}
+
+// Someone who has only been invited isn't a parent yet.
+pub spec fn State.is_parent_of(self, user_id: Str, child_id: Str) -> Bool {
+  child = @saved_child(child_id) else return false
+  child.first_parent.id == user_id
+    or (child.second_parent is :joined(second) and second.id == user_id)
+}
+
+pub spec fn State.saved_outing(self, child_id: Str, id: Str) -> Outing? {
+  (try @outings.row((child_id, id))).read(private_rows.read_as(child_id))
+}
+
+// Each of the child's outings once, with its id.
+pub spec fn State.saved_outings(self, child_id: Str) -> [(Text, Outing)] {
+  @outing_rows(child_id).filter_map(((key, stored)) => {
+    some((key.1, try stored.read(private_rows.read_as(child_id))))
+  })
+}
+
+pub spec fn State.saved_reports(self, child_id: Str) -> [Report] {
+  @saved_outings(child_id).map(((_, outing)) => outing.report)
+}
+
+pub spec fn State.outing_rows(self, child_id: Str) -> [((Text, Text), Private<Outing>)] {
+  @outings.entries().filter(((key, _)) => key.0 == child_id)
+}
