@@ -14,6 +14,7 @@ pub data Day { date: time.Date, readings: List<Reading> }
 pub fn today(db: State, now: Moment) -> Day {
   // Yesterday's wind clears nobody for today.
   claim every reading in result.readings { db.date_at(reading.at) == db.date_at(now) }
+  claim is_today(result, db, now)
 
   date = db.date_at(now)
   var readings = List<Reading>()
@@ -24,6 +25,15 @@ pub fn today(db: State, now: Moment) -> Day {
   }
 
   Day { date, readings }
+}
+
+// Whether this is the school's date, and each of its readings was saved on that date.
+pub spec fn is_today(day: Day, db: State, now: Moment) -> Bool {
+  day.date == db.date_at(now) and every reading in day.readings {
+    db.readings.row(reading.id) is some(saved)
+      and (reading.wind, reading.at) == (saved.wind, saved.at)
+      and db.date_at(saved.at) == day.date
+  }
 }
 
 // `replacing` is the reading that the instructor saw, so one that was held up on its way can't

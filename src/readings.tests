@@ -53,6 +53,39 @@ test "the wind stops counting at the school's midnight" with scenarios {
   })
 }
 
+type Hours = Int where 0 <= it <= 30
+
+// Neither of these zones has summer time.
+table Zone | id: Str            | hours_ahead: Int {
+  tokyo    | "Asia/Tokyo"       | 9
+  honolulu | "Pacific/Honolulu" | -10
+}
+
+// No claim covers the order, since a proof can't tell which way a loop walks a table.
+test "a day has all of its readings, latest first" (
+  entries: List<(Hours, Knots)>,
+  since_last: Hours,
+  zone: Zone?,
+) {
+  var db = State { time_zone: zone.map(chosen => Text(chosen.id)) }
+  var hour = 24, entered = List<(Int, Knots)>()
+  for number, (gap, wind) in entries {
+    hour += gap
+    db.readings.put(number.zero_pad(9), state.Reading {
+      wind,
+      at: Moment.epoch() + 1h * hour,
+      entered_by: "tom",
+    })
+
+    entered.push((hour, wind))
+  }
+
+  (now, ahead) = (hour + since_last, zone?.hours_ahead else 0)
+  expected = entered.filter(((at, _)) => (at + ahead) / 24 == (now + ahead) / 24).reversed()
+  expect today(db, Moment.epoch() + 1h * now).readings.map(reading => reading.wind)
+    == expected.map(((_, wind)) => wind)
+}
+
 test "a child who isn't enrolled isn't placed" with scenarios {
   play(() => {
     Cast { tom, ann, isla, .. } = open_school()

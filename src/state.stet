@@ -138,6 +138,15 @@ pub State is saved_state.Stored {
     kept_wind = tx.keeps_rule("only instructors enter the wind", staff_enter_wind)
     proved require kept_wind
 
+    // Otherwise an old wind could be given a later time, and would pass for that day's.
+    are_stamped = readings.all_changes(before.readings, (_, old_row, new_row) => {
+      reading = new_row else return true
+      old_row is none and reading.at == tx.now and reading.entered_by == tx.user_id
+    })
+
+    kept_stamps = tx.keeps_rule("a reading says when it was entered, and by whom", are_stamped)
+    proved require kept_stamps
+
     // When a parent deletes a child, the logbook goes too.
     staff_log = outings.all_changes(before.outings, (key, _, new_row) => {
       is_staff or (new_row is none and not children.has(key.0))

@@ -21,6 +21,12 @@ fn broken_rule(user_id: Str, from: Child = isla(), make_edit: fn(edit State)) ->
   var before = State {}
   save(edit before, from)
   before.add_outing("isla", "1", outing())
+  before.readings.put("yesterday's", Reading {
+    wind: 5,
+    at: Moment.epoch() - 24h,
+    entered_by: "tom",
+  })
+
   var after = copy before
   var tx = saved_state.fake_tx(user_id, Moment.epoch(), role_of(user_id).rank())
   make_edit(edit after)
@@ -117,6 +123,15 @@ test "only instructors enter the wind" {
   expect broken_rule("tom", db => db.readings.put("1", reading)) == ""
   expect broken_rule("ann", db => db.readings.put("1", reading))
     == "only instructors enter the wind"
+}
+
+test "a reading says when it was entered, and by whom" {
+  rule = "a reading says when it was entered, and by whom"
+  toms = Reading { wind: 5, at: Moment.epoch(), entered_by: "tom" }
+  expect broken_rule("admin", db => db.readings.put("1", toms)) == rule
+  expect broken_rule("tom", db => db.readings.put("1", Reading { ..toms, at: toms.at + 24h }))
+    == rule
+  expect broken_rule("tom", db => db.readings.put("yesterday's", toms)) == rule
 }
 
 test "a deleted child leaves no outings behind" {
