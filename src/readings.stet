@@ -28,7 +28,7 @@ pub fn today(db: State, now: Moment) -> Day {
 }
 
 // Whether this is the school's date, and each of its readings was saved on that date.
-pub spec fn is_today(day: Day, db: State, now: Moment) -> Bool {
+spec fn is_today(day: Day, db: State, now: Moment) -> Bool {
   day.date == db.date_at(now) and every reading in day.readings {
     db.readings.row(reading.id) is some(saved)
       and (reading.wind, reading.at) == (saved.wind, saved.at)

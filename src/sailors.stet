@@ -1,5 +1,7 @@
 // What the screens show of each child. Parents and instructors call the same queries, so they can't
 // be told different things.
+part sailors_spec
+
 import fields
 import extra/text_order
 import server/backend { Now, Staff, User }
@@ -47,6 +49,12 @@ export query overview(user: User, db: State, now: Now) -> Overview {
     every sailor in result.sailors { obeys_limits(sailor, result.today) }
   }
 
+  claim if succeeds {
+    every sailor in result.sailors { is_placed_rightly(sailor, db, result.today) }
+  }
+
+  claim if succeeds { result.today == readings.today(db, now) }
+
   today = readings.today(db, now)
   var sailors = access.visible_children(db, user).map(file => describe(db, user, today, file))
   text_order.sort_by(edit sailors, sailor => sailor.name)
@@ -54,73 +62,30 @@ export query overview(user: User, db: State, now: Now) -> Overview {
 }
 
 export query roll(staff: Staff, db: State, now: Now) -> List<Sailor> {
+  claim if succeeds {
+    every sailor in result { is_placed_rightly(sailor, db, readings.today(db, now)) }
+  }
+
   overview(User.of_staff(staff), db, now).sailors
 }
 
 export query profile(user: User, db: State, now: Now, id: Text) -> Profile {
   claim if succeeds { user.role >= 1 or result.sailor.is_mine }
   claim if succeeds { obeys_limits(result.sailor, result.today) }
+  claim if succeeds { is_placed_rightly(result.sailor, db, result.today) }
+  claim if succeeds { result.today == readings.today(db, now) }
 
   (file, today) = (access.child(db, user, id), readings.today(db, now))
   Profile { sailor: describe(db, user, today, file), today, logbook: logbook_of(db, file) }
 }
 
-// Once there's a wind, every enrolled child is placed in the latest one. They're ashore just when
-// that's over one of their parents' limits.
-spec fn obeys_limits(sailor: Sailor, today: Day) -> Bool {
-  if today.readings.size > 0 and sailor.enrollment is :enrolled(_) {
-    sailor.verdict is some(verdict)
-      and verdict.wind == today.readings[0].wind
-      and (verdict.placing == :ashore)
-        == (any parent in sailor.parents { verdict.wind > parent.limit })
-  } else {
-    sailor.verdict is none
-  }
-}
-
-// Whether all that's said of where a child may sail follows from their record and today's readings.
-spec fn is_placed_rightly(sailor: Sailor, child: Child, outings: [Report], today: Day) -> Bool {
-  limit = child.lower_limit()
-  if sailor.limit != limit { return false }
-  :enrolled(boat) = child.enrollment
-    else return is_unplaced(sailor) and sailor.cleared_up_to is none and sailor.next_step is none
-
-  placing.is_clearance(sailor.cleared_up_to, outings, boat, limit)
-    and placing.is_next_step(sailor.next_step, outings, boat, limit)
-    and follows_the_wind(sailor, outings, boat, limit, today)
-}
-
-// A child is placed in the latest reading, and is flagged just if a lighter one placed them
-// differently.
-spec fn follows_the_wind(
-  sailor: Sailor,
-  outings: [Report],
-  boat: Str,
-  limit: Int,
-  today: Day,
-) -> Bool {
-  latest = today.readings.first() else return is_unplaced(sailor)
-  verdict = sailor.verdict else return false
-  has_moved = any earlier in today.readings {
-    earlier.wind < latest.wind
-      and placing.due_placing(outings, boat, limit, earlier.wind) != verdict.placing
-  }
-
-  verdict.wind == latest.wind
-    and placing.is_due(verdict, outings, boat, limit)
-    and sailor.is_moved_by_wind == has_moved
-}
-
-spec fn is_unplaced(sailor: Sailor) -> Bool {
-  sailor.verdict is none and not sailor.is_moved_by_wind
-}
-
 fn describe(db: State, user: User, today: Day, file: ChildFile) -> Sailor {
+  proved require file.is_opened_for(db, user)
   claim obeys_limits(result, today) and result.is_mine == file.is_mine
   claim result.parents.map(parent => parent.limit)
     == file.child.parents().map(parent => parent.limit)
   claim result.enrollment == file.child.enrollment
-  claim is_placed_rightly(result, file.child, access.reports(db, file), today)
+  claim is_placed_rightly(result, db, today)
 
   child = file.child
   boat = child.enrollment.current_boat()
