@@ -116,6 +116,7 @@ pub fn visible_children(db: State, user: User) -> List<ChildFile> {
 // A child's outings with their ids, in the order that they were logged.
 pub fn outings(db: State, file: ChildFile) -> List<(Text, Outing)> {
   claim result == db.saved_outings(file.id)
+  claim every (id, outing) in result { db.saved_outing(file.id, id) == outing }
 
   rows = db.outings.all().under(file.id).to_list()
   proof same_members_sorted(rows, db.outing_rows(file.id), (a, b) => a.0 < b.0)

@@ -2,6 +2,8 @@
 // themselves, and call nothing in access.stet, so that a slip there can't change both.
 part of state
 
+pub spec fn State.saved_name(self, user_id: Str) -> Text { @names.row(user_id) else "" }
+
 pub spec fn State.saved_child(self, id: Str) -> Child? {
   (try @children.row(id)).read(private_rows.read_as(id))
 }

@@ -40,37 +40,50 @@ pub data Profile { today: Day, sailor: Sailor, logbook: List<LogEntry> }
 
 // Every child whom the user may see, by name.
 export query overview(user: User, db: State, now: Now) -> Overview {
+  claim succeeds and result.today == readings.today(db, now)
+
   // A parent is sent only their own children.
-  claim if succeeds {
-    user.role >= 1 or every sailor in result.sailors { sailor.is_mine }
+  claim succeeds and (user.role >= 1 or every sailor in result.sailors { sailor.is_mine })
+  claim succeeds and every sailor in result.sailors { is_own_record(sailor, db, user) }
+
+  // Nobody is left off the board, or is on it twice.
+  claim succeeds and result.sailors.all_distinct(sailor => sailor.id)
+  claim succeeds and every id: Text {
+    if access.may_see(db, user, id) {
+      any sailor in result.sailors { sailor.id == id }
+    }
   }
 
-  claim if succeeds {
-    every sailor in result.sailors { obeys_limits(sailor, result.today) }
-  }
-
-  claim if succeeds {
-    every sailor in result.sailors { is_placed_rightly(sailor, db, result.today) }
-  }
-
-  claim if succeeds { result.today == readings.today(db, now) }
+  claim succeeds and every sailor in result.sailors { obeys_limits(sailor, result.today) }
+  claim succeeds and every sailor in result.sailors { is_placed_rightly(sailor, db, result.today) }
 
   today = readings.today(db, now)
   var sailors = access.visible_children(db, user).map(file => describe(db, user, today, file))
-  text_order.sort_by(edit sailors, sailor => sailor.name)
+  prove sailors.all_distinct(sailor => sailor.id)
+  sort_by_name(edit sailors)
   Overview { today, sailors }
 }
 
+fn sort_by_name(edit sailors: List<Sailor>) {
+  claim is_permutation(sailors, old sailors)
+
+  text_order.sort_by(edit sailors, sailor => sailor.name)
+}
+
 export query roll(staff: Staff, db: State, now: Now) -> List<Sailor> {
-  claim if succeeds {
-    every sailor in result { is_placed_rightly(sailor, db, readings.today(db, now)) }
-  }
+  claim succeeds and result == overview(User.of_staff(staff), db, now).sailors
 
   overview(User.of_staff(staff), db, now).sailors
 }
 
 export query profile(user: User, db: State, now: Now, id: Text) -> Profile {
+  claim succeeds == access.may_see(db, user, id)
   claim if succeeds { user.role >= 1 or result.sailor.is_mine }
+  claim if succeeds {
+    result.sailor.id == id and is_own_record(result.sailor, db, user)
+  }
+
+  claim if succeeds { is_logbook(result.logbook, db, id) }
   claim if succeeds { obeys_limits(result.sailor, result.today) }
   claim if succeeds { is_placed_rightly(result.sailor, db, result.today) }
   claim if succeeds { result.today == readings.today(db, now) }
@@ -81,10 +94,8 @@ export query profile(user: User, db: State, now: Now, id: Text) -> Profile {
 
 fn describe(db: State, user: User, today: Day, file: ChildFile) -> Sailor {
   proved require file.is_opened_for(db, user)
-  claim obeys_limits(result, today) and result.is_mine == file.is_mine
-  claim result.parents.map(parent => parent.limit)
-    == file.child.parents().map(parent => parent.limit)
-  claim result.enrollment == file.child.enrollment
+  claim result.id == file.id and is_own_record(result, db, user)
+  claim obeys_limits(result, today)
   claim is_placed_rightly(result, db, today)
 
   child = file.child
@@ -128,8 +139,17 @@ fn parent_limit(db: State, user: User, parent: Parent) -> ParentLimit {
 
 // The latest outing comes first.
 fn logbook_of(db: State, file: ChildFile) -> List<LogEntry> {
+  claim is_logbook(result, db, file.id)
+  claim is_latest_outing(result.first(), db, file.id)
+
   entries = access.outings(db, file).map(((id, outing)) => log_entry(db, id, outing))
-  entries.sorted_by(entry => entry.report.day.day_number()).reversed()
+  prove every entry in entries { is_outing_of(entry, db, file.id) }
+  prove entries.map(entry => entry.id) == db.saved_outings(file.id).map(((id, _)) => id)
+  spec unsorted = entries
+  latest_first = entries.sorted_by(entry => entry.report.day.day_number()).reversed()
+  prove is_permutation(latest_first, unsorted)
+  proof permutation_map(latest_first, unsorted, entry => entry.id)
+  latest_first
 }
 
 pub fn log_entry(db: State, id: Str, outing: Outing) -> LogEntry {
