@@ -146,6 +146,8 @@ pub fn find_invited(db: State, accounts: Members, user: User, id: Str) -> Child?
     opened.second_parent is :invited(invited) and state.email_key_of(accounts, user.id) == invited
   }
 
+  claim result is none or identical(result, db.saved_child(id))
+
   address = try state.email_key_of(accounts, user.id)
   stored = try db.children.get(id)
   found = try stored.read(private_rows.read_as(id))

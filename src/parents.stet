@@ -2,6 +2,7 @@
 import calls { Seen }
 import email { Email }
 import server/backend { Tx, User }
+import server/members { Members }
 import ../share/wind { Knots }
 import ./access
 import ./account
@@ -36,13 +37,31 @@ export mutation remove_second(user: User, edit db: State, id: Text, seen: Seen<T
 pub data Invitation { key id: Text, child_name: Text, from_name: Text, from_email: Text }
 
 export query invitations(user: User) -> List<Invitation> {
-  db = database.state()
-  access.invitations(db, database.members(), user).map(((id, child)) => Invitation {
+  invitations_for(database.state(), database.members(), user)
+}
+
+fn invitations_for(db: State, accounts: Members, user: User) -> List<Invitation> {
+  claim every sent in result {
+    is_invitation_to(state.email_key_of(accounts, user.id), sent, db)
+  }
+
+  access.invitations(db, accounts, user).map(((id, child)) => Invitation {
     id,
     child_name: child.name,
     from_name: account.name_of(db, child.first_parent.id),
     from_email: child.first_parent.email,
   })
+}
+
+// Whether the child's invitation is open and is for this address, and says only whose it is.
+spec fn is_invitation_to(address: Text?, sent: Invitation, db: State) -> Bool {
+  Invitation { id, child_name, from_name, from_email } = sent
+  child = db.saved_child(id) else return false
+  child.second_parent is :invited(invited)
+    and address == invited
+    and child_name == child.name
+    and from_name == db.saved_name(child.first_parent.id)
+    and from_email == child.first_parent.email
 }
 
 export mutation accept(user: User, edit db: State, edit tx: Tx, id: Text, limit: Knots) {
