@@ -68,7 +68,7 @@ export mutation delete(user: User, edit db: State, id: Text, seen: Seen<ChildNam
     fail calls.invalid("Ask an instructor to take {child.name} off the roll first.")
   }
 
-  for key in db.outings.all().under(id).keys() { db.outings.remove(key) }
+  _ = db.outings.remove_range(:under(id))
   db.children.remove(id)
 }
 

@@ -96,14 +96,16 @@ pub State is saved_state.Stored {
     is_staff = roles.is_staff(tx.role)
 
     only_own_name = names.all_changes(before.names, (member_id, _, _) => member_id == tx.user_id)
-    tx.guard_rule("only staff can set someone else's name", only_own_name or is_staff)
+    kept_names = tx.keeps_rule("only staff can set someone else's name", only_own_name or is_staff)
+    proved require kept_names
 
     same_settings =
       boats.all_changes(before.boats, (_, _, _) => false) and time_zone == before.time_zone
-    tx.guard_rule(
+    kept_settings = tx.keeps_rule(
       "only an admin changes the school's settings",
       same_settings or tx.role >= Role.admin.rank(),
     )
+    proved require kept_settings
 
     only_own_limit = children.all_changes(before.children, (_, old_row, new_row) => {
       keeps_others_limits(unsealed(old_row), unsealed(new_row), tx.user_id)
@@ -159,7 +161,8 @@ pub State is saved_state.Stored {
       before.children,
       (id, _, _) => children.has(id) or outings.count_under(id) == 0,
     )
-    tx.guard_rule("a deleted child leaves no outings behind", none_left)
+    kept_tidy = tx.keeps_rule("a deleted child leaves no outings behind", none_left)
+    proved require kept_tidy
 
     are_signed = outings.all_changes(before.outings, (_, old_row, new_row) => {
       is_signed(unsealed(old_row), unsealed(new_row), tx.user_id)
