@@ -18,6 +18,8 @@ export mutation register(
   name: ChildName,
   limit: Knots,
 ) -> Text {
+  claim if succeeds { db.limit_set_by(tx.user_id, result) == limit }
+
   siblings = access.own_children(db, user)
   if siblings.size >= max_children {
     fail calls.invalid("One account can have up to {max_children} children.")
@@ -38,6 +40,17 @@ export mutation set_limit(
   id: Text,
   change: Edit<Knots>,
 ) -> Knots {
+  // A parent who has seen their own limit can always change it, and gets the one they asked for.
+  claim every wanted: Knots {
+    if (old db).limit_set_by(user.id, id) is some(seen)
+        and identical(change, Edit.of(seen, wanted)) {
+      succeeds and result == wanted
+    }
+  }
+
+  // The two ids are always the same, but a proof doesn't know that.
+  claim if succeeds and tx.user_id == user.id { db.limit_set_by(user.id, id) == result }
+
   var child = access.own_child(db, user, id)
   mine = child.parents().first_where(parent => parent.id == user.id) else panic("it's their child")
   limit = change.over(mine.limit)

@@ -17,6 +17,15 @@ export mutation log(
   known_that_day: Int,
   report: Report,
 ) {
+  // This adds one outing, as it was reported, to that child's logbook.
+  claim if succeeds {
+    any id: Text {
+      (old db).outings.row((child_id, id)) is none
+        and db.outings.differs_only_at((old db).outings, (child_id, id))
+        and db.saved_outing(child_id, id)?.report == report
+    }
+  }
+
   file = access.child(db, User.of_staff(staff), child_id)
   school.check_has_boat(db, report.boat)
   check_has_happened(db, report, tx.now)

@@ -65,6 +65,10 @@ spec fn is_invitation_to(address: Text?, sent: Invitation, db: State) -> Bool {
 }
 
 export mutation accept(user: User, edit db: State, edit tx: Tx, id: Text, limit: Knots) {
+  claim if succeeds {
+    db.saved_child(id)?.second_parent is some(:joined(second)) and second.limit == limit
+  }
+
   var child = access.child_invited_to(db, tx.members, user, id)
   child.second_parent = :joined(children.caller_as_parent(tx, limit))
   db.save_child(id, child)

@@ -45,6 +45,15 @@ export mutation enter(
   replacing: Seen<Reading?>,
   wind: Knots,
 ) {
+  // This adds one reading, of the wind that was entered.
+  claim if succeeds {
+    any id: Text {
+      (old db).readings.row(id) is none
+        and db.readings.differs_only_at((old db).readings, id)
+        and db.readings.row(id)?.wind == wind
+    }
+  }
+
   replacing.check_unchanged(
     today(db, tx.now).readings.first(),
     message: "Today's wind has just changed. Enter yours again if it's newer.",

@@ -15,6 +15,13 @@ pub spec fn State.is_parent_of(self, user_id: Str, child_id: Str) -> Bool {
     or (child.second_parent is :joined(second) and second.id == user_id)
 }
 
+// A parent's own limit, or none if they aren't this child's parent.
+pub spec fn State.limit_set_by(self, user_id: Str, child_id: Str) -> Knots? {
+  child = try @saved_child(child_id)
+  if child.first_parent.id == user_id { return child.first_parent.limit }
+  if child.second_parent is :joined(second) and second.id == user_id { second.limit } else { none }
+}
+
 pub spec fn State.saved_outing(self, child_id: Str, id: Str) -> Outing? {
   (try @outings.row((child_id, id))).read(private_rows.read_as(child_id))
 }
