@@ -1,7 +1,7 @@
 import calls { Edit, Seen }
 import server/access_test { Customer }
 import server/request_search
-import server/scenarios { TestClient, anonymous }
+import server/scenarios { Reply, TestClient, anonymous }
 import server/two_worlds
 import ../share/report { Report }
 import ./account { joined, signed_in }
@@ -11,6 +11,7 @@ import ./parents { address_of, invite_parent }
 import ./people { invited }
 import ./readings { enter_wind }
 import ./roll { Cast, enrolled, open_school }
+import ./sailors { sailor }
 import ./school { choose_zone }
 import ./children
 
@@ -39,19 +40,70 @@ test "only staff can tell what a member's email address is" with scenarios {
   })
 }
 
+// Bo has a child of his own, Dee was Isla's second parent, and Eve was her instructor.
 test "nothing that another parent does tells them about a child" with scenarios {
-  set_time_limit(5m)
-  secret = each("limit", "outing", "invitation", "sibling")
+  set_time_limit(10m)
+  secret = each(Secret.limit, :outing, :boat, :sibling, :name, :invitation)
   two_worlds.run(play_on_a_sailing_day, worlds => {
-    (Cast { tom, ann, isla, .. }, bo) = (open_school(limit: 15), joined("bo"))
-    _ = enrolled(tom, bo, "Kit", 12)
-    _ = worlds.secretly(owner: ann, outsiders: [bo, anonymous()], () => match secret {
-      "limit" => ann.post_call(Server.children.set_limit(isla, Edit.of(15, 5)))
-      "outing" => tom.post_call(Server.outings.log(isla, 0, unaided(9)))
-      "invitation" => ann.post_call(Server.parents.invite(isla, address_of("cy")))
-      else => ann.post_call(Server.children.register("Finn", 8))
-    })
+    (cast, bo) = (open_school(limit: 15), joined("bo"))
+    _ = enrolled(cast.tom, bo, "Kit", 12)
+    outsiders = [bo, removed_parent(cast, "dee"), former_instructor(cast, "eve"), anonymous()]
+    _ = worlds.secretly(owner: cast.ann, outsiders: outsiders, () => make_secret(cast, secret))
+    for outsider in outsiders { guess_secrets(outsider, cast.isla) }
   })
+}
+
+// An invitation shows the child's name, and accepting it is meant to show the rest.
+test "someone who is invited learns no more about a child until they accept" with scenarios {
+  set_time_limit(5m)
+  secret = each(Secret.limit, :outing, :boat, :sibling)
+  two_worlds.run(play_on_a_sailing_day, except: ["POST /_calls/parents/accept"], worlds => {
+    (cast, cy) = (open_school(limit: 15), joined("cy"))
+    invite_parent(cast.ann, cast.isla, "cy")
+    expect cy.send(Server.parents.invitations()).map(sent => sent.child_name) == ["Isla"]
+    _ = worlds.secretly(owner: cast.ann, outsiders: [cy], () => make_secret(cast, secret))
+    guess_secrets(cy, cast.isla)
+  })
+}
+
+type Secret = limit | outing | boat | sibling | name | invitation
+
+fn make_secret(cast: Cast, secret: Secret) -> Reply {
+  Cast { tom, ann, isla, .. } = cast
+  match secret {
+    :limit => ann.post_call(Server.children.set_limit(isla, Edit.of(15, 5)))
+    :outing => tom.post_call(Server.outings.log(isla, 0, unaided(9)))
+    :boat =>
+      tom.post_call(Server.roll.enroll(isla, Seen.of(sailor(tom, isla).enrollment), "Topper"))
+    :sibling => ann.post_call(Server.children.register("Finn", 8))
+    :name => ann.post_call(Server.children.rename(isla, Edit.of("Isla", "Isla Reid")))
+    :invitation => ann.post_call(Server.parents.invite(isla, address_of("cy")))
+  }
+}
+
+// These calls say what their sender saw, so a refusal could tell a right guess from a wrong one.
+fn guess_secrets(outsider: TestClient, isla: Str) {
+  _ = outsider.post_call(Server.children.set_limit(isla, Edit.of(5, 30)))
+  _ = outsider.post_call(Server.children.rename(isla, Edit.of("Isla Reid", "Finn")))
+  _ = outsider.post_call(Server.children.delete(isla, Seen.of("Isla Reid")))
+  _ = outsider.post_call(Server.parents.remove_second(isla, Seen<Text?>.of("cy@example.com")))
+}
+
+// Each of these two keeps the session in which they read Isla's record.
+fn removed_parent(cast: Cast, name: Str) -> TestClient {
+  parent = joined(name)
+  invite_parent(cast.ann, cast.isla, name)
+  parent.send(Server.parents.accept(cast.isla, 10))
+  seen = Seen.of(sailor(parent, cast.isla).second_address)
+  cast.ann.send(Server.parents.remove_second(cast.isla, seen))
+  parent
+}
+
+fn former_instructor(cast: Cast, name: Str) -> TestClient {
+  (instructor, id) = invited(name, :instructor)
+  log_all(instructor, cast.isla, [unaided(9, 7)])
+  cast.admin.send(Server.people.set_role(id, :parent))
+  instructor
 }
 
 // A seed takes about half a minute, so this names a few and doesn't draw all 128.
