@@ -1,19 +1,20 @@
 import calls { Edit, Seen }
 import server/access_test { Customer }
 import server/request_search
-import server/scenarios { Reply, TestClient, anonymous }
+import server/scenarios { Reply, TestClient, anonymous, checkpoint }
 import server/two_worlds
 import ../share/report { Report }
-import ./account { joined, signed_in }
+import ./account { joined, mailed_code, signed_in }
 import ./main { play }
 import ./outings { log_all, logbook, unaided }
 import ./parents { address_of, invite_parent }
-import ./people { invited }
-import ./readings { enter_wind }
+import ./people { id_of, invited }
+import ./readings { Reading, enter_wind }
 import ./roll { Cast, enrolled, open_school }
 import ./sailors { sailor }
 import ./school { choose_zone }
 import ./children
+import ./reset
 
 // This fails if a user can see or change what's another's, or use what's only for staff. It finds
 // each export by itself.
@@ -37,6 +38,14 @@ test "only staff can tell what a member's email address is" with scenarios {
       () => admin.post_call(Server.people.invite("Ann", "ann@example.com", :parent)),
       () => admin.post_call(Server.people.invite("Ann", "amy@example.com", :parent)),
     )
+
+    // The test can't make up arguments for these.
+    latest: Reading? = bo.send(Server.sailors.overview()).today.readings.first()
+    for outsider in [bo, anonymous()] {
+      _ = outsider.post_call(Server.outings.correct("isla", "1", Edit.of(unaided(9), unaided(7))))
+      _ = outsider.post_call(Server.readings.enter(Seen.of(latest), 12))
+      _ = outsider.post_call(Server.school.set_time_zone(Edit<Text?>.of("Europe/London", "UTC")))
+    }
   })
 }
 
@@ -109,8 +118,45 @@ fn former_instructor(cast: Cast, name: Str) -> TestClient {
 // A seed takes about half a minute, so this names a few and doesn't draw all 128.
 test "no request breaks a rule, or gets a 500" with scenarios {
   set_time_limit(10m)
-  request_search.run(play_on_a_sailing_day, each(0, 1, 2, 3), set_up_users)
+  request_search.run(
+    play_on_a_sailing_day,
+    each(0, 1, 2, 3),
+    set_up_users,
+    except: left_to_the_office,
+  )
 }
+
+// Among all the families' ids and calls, the search above hardly ever finds an open invitation.
+test "no request about accounts or the school breaks a rule, or gets a 500" with scenarios {
+  set_time_limit(10m)
+  request_search.run(
+    play_on_a_sailing_day,
+    each(0, 1, 2, 3),
+    set_up_office,
+    except: left_to_the_families,
+  )
+}
+
+// Each search relies on the other to get these calls to save a change.
+const left_to_the_office: [Str] = [
+  "POST /_calls/people/set_role", "POST /_calls/people/withdraw",
+  "POST /_calls/reset/set_password", "POST /_calls/school/set_time_zone",
+]
+
+const left_to_the_families: [Str] = [
+  "POST /_calls/children/delete",
+  "POST /_calls/children/rename",
+  "POST /_calls/children/set_limit",
+  "POST /_calls/outings/correct",
+  "POST /_calls/outings/delete",
+  "POST /_calls/outings/log",
+  "POST /_calls/parents/accept",
+  "POST /_calls/parents/decline",
+  "POST /_calls/parents/invite",
+  "POST /_calls/parents/remove_second",
+  "POST /_calls/roll/enroll",
+  "POST /_calls/roll/take_off",
+]
 
 fn play_on_a_sailing_day(scene: fn()) {
   play(() => {
@@ -174,4 +220,32 @@ fn mend_mistakes(clerk: TestClient, user: TestClient, name: Str) {
   clerk.send(Server.outings.delete(id, Seen.of(logbook(clerk, id)[0])))
   _ = user.send(Server.children.rename(id, Edit.of("Typo {name}", "Spare {name}")))
   user.send(Server.children.delete(id, Seen.of("Spare {name}")))
+}
+
+// Sends each call that changes accounts or the school. An invitation can be used or withdrawn only
+// once, so this leaves some open.
+fn set_up_office(name: Str) -> Customer {
+  (user, admin, since) = (joined(name), signed_in("admin"), checkpoint())
+  guests = [1, 2, 3, 4, 5, 6, 7, 8].map(number => Text("guest{number}-{name}"))
+  for guest in guests {
+    admin.send(Server.people.invite(guest, "{guest}@example.com", :parent))
+  }
+
+  codes = guests.map(guest => echoed(user, mailed_code(guest, since)))
+  admin.send(Server.people.withdraw(id_of(admin, guests[0])))
+  user.send(Server.reset.set_password(codes[1], "a-password"))
+  admin.send(Server.people.set_role(id_of(admin, guests[1]), :instructor))
+  admin.send(Server.people.set_disabled(id_of(admin, guests[1]), true))
+
+  // An edit has to start from the saved zone, so this ends where it began.
+  for zone in ["Europe/Paris", "Europe/London"] { choose_zone(admin, zone) }
+  admin.send(Server.school.add_boat("Spare {name}"))
+  admin.send(Server.school.remove_boat("Spare {name}"))
+  Customer { people: [user], staff: [admin] }
+}
+
+// The search can't read mail, and only uses a code that it has seen in a reply. So this has the
+// server say one back, as the user's new name.
+fn echoed(user: TestClient, code: Text) -> Text {
+  user.send(Server.account.rename(Edit.of(user.send(Server.account.my_name()), code)))
 }
