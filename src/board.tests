@@ -1,7 +1,7 @@
 // The instructors' board, read back through the page.
 import calls { Edit }
 import test_tabs { BrowserTab, css }
-import server/scenarios { becomes_true, wait }
+import server/scenarios { becomes_true, kill, start, wait }
 import ./account { joined, signed_in }
 import ./children
 import ./main { play }
@@ -145,5 +145,81 @@ test "every screen goes by the latest reading, and not the first, lightest or st
     expect tab.is_visible("Today, in 9 knots") and tab.count(css(".today:nth-child(10)")) == 1
     tab.click("Log outing")
     expect tab.value("Wind during the outing") == "9"
+  })
+}
+
+// ## A board that's cut off
+
+const stale_notice = "This page couldn't be brought up to date. It will keep trying."
+
+test "an offline board says that it's behind, until it shows the limit that was lowered"
+    with scenarios, test_tabs {
+  play(() => {
+    Cast { tom, ann, isla, .. } = busy_school()
+    tab = tom.open_tab("/")
+    type_wind(tab, "12")
+    wait(1m)
+    expect not tab.is_visible(stale_notice)
+
+    tab.set_network(:offline)
+    _ = ann.send(Server.children.set_limit(isla, Edit.of(15, 10)))
+    for outage in [5s, 10m] {
+      wait(outage)
+      expect tab.is_visible(stale_notice) and lists(tab) == ["Isla Kit", "Maya Noah", "Finn"]
+    }
+
+    tab.set_network(:ok)
+    expect becomes_true(30s, () => not tab.is_visible(stale_notice))
+    expect lists(tab) == ["Kit", "Maya Noah", "Finn Isla"]
+    expect tab.texts(css(".board .badge")) == ["Limit set at 9:01 AM"]
+  })
+}
+
+test "an offline board says that it's behind, until it shows whom the wind has moved"
+    with scenarios, test_tabs {
+  play(() => {
+    Cast { admin, tom, .. } = busy_school()
+    tab = tom.open_tab("/")
+    type_wind(tab, "12")
+    tab.set_network(:offline)
+    enter_wind(admin, 14)
+    wait(5s)
+    expect tab.is_visible(stale_notice) and tab.texts(css(".knots")) == ["12 knots"]
+
+    tab.set_network(:ok)
+    expect becomes_true(30s, () => not tab.is_visible(stale_notice))
+    expect tab.texts(css(".knots")) == ["14 knots"]
+    expect lists(tab) == ["", "Isla Maya Noah", "Finn Kit"]
+    expect tab.has_text(css(".alert.warning"), "risen from 12 knots, which has moved Isla and Kit.")
+  })
+}
+
+test "a board says that it's behind while the server is down, and then drops yesterday's wind"
+    with scenarios, test_tabs {
+  play(() => {
+    tom = open_school().tom
+    enter_wind(tom, 12)
+    wait(14h + 59m)
+    tab = tom.open_tab("/")
+    kill()
+    wait(2m)
+    expect tab.is_visible(stale_notice) and lists(tab) == ["", "Isla", ""]
+
+    start([])
+    expect becomes_true(30s, () => not tab.is_visible(stale_notice))
+    expect lists(tab) == ["", "", ""] and tab.is_visible("Today's wind hasn't been entered yet")
+  })
+}
+
+test "dismissing the notice doesn't hide it in the next outage" with scenarios, test_tabs {
+  play(() => {
+    tab = open_school().tom.open_tab("/")
+    for _ in 0..2 {
+      tab.set_network(:offline)
+      expect becomes_true(5s, () => tab.is_visible(stale_notice))
+      tab.click("Dismiss")
+      tab.set_network(:ok)
+      wait(1m)
+    }
   })
 }
