@@ -43,7 +43,7 @@ Children:
 
 A second parent:
 - The parent who registered a child may invite one more, by email address. No mail is sent: the invitation shows when that person signs in.
-- Each parent has a limit of their own, and the lower one applies.
+- Each parent has a limit of their own, and the lower one applies, even in the chart that previews a new limit.
 - The second parent may leave, or be removed by the first. Their limit goes with them.
 
 Outings and boats:

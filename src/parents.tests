@@ -146,6 +146,21 @@ test "every screen goes by the lower limit, whichever parent set it" with scenar
   })
 }
 
+test "the preview of a new limit keeps to the other parent's lower one" with scenarios, test_tabs {
+  play(() => {
+    cast = open_school(limit: 20)
+    (Cast { tom, ann, isla, .. }, bo) = (cast, with_bo(cast, 10))
+    log_all(tom, isla, [unaided(30, 2), unaided(30, 1)])
+    for (parent, typed, top) in [(copy ann, "25", 10), (copy ann, "7", 7), (copy bo, "25", 20)] {
+      tab = parent.open_tab("/children/{isla}")
+      tab.click("Change limit")
+      tab.type("Strongest wind you allow", typed)
+      expect tab.texts(css("dialog .key"))
+        == ["Sailing alone: 0 to {top} knots", "Staying ashore: {top + 1} knots or more"]
+    }
+  })
+}
+
 test "an invitation that's declined is gone for both" with scenarios, test_tabs {
   play(() => {
     Cast { ann, isla, .. } = open_school()

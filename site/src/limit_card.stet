@@ -4,7 +4,7 @@ import icons { Icon }
 import locale
 import widgets/dialog
 import widgets/toasts
-import ../../share/wind { Knots, force_of, in_knots }
+import ../../share/wind { Knots, force_of, in_knots, max_knots }
 import ../../src/children
 import ../../src/sailors { ParentLimit, Profile }
 import ./wind_chart { WindChart }
@@ -50,6 +50,10 @@ view LimitDialog(profile: Profile, limit: Knots, on.close) {
   live sailor = profile.sailor
   var draft = Draft.of(limit)
 
+  // The other parent's limit applies whatever is typed here.
+  live others_limit = @sailor.parents.first_where(parent => not parent.is_me)?.limit else max_knots
+  live previewed_limit = min(@draft.value() else limit, @others_limit)
+
   <dialog.Dialog aria-label="Change your limit" on.close={on.close()}>
     <form
       edits={edit @draft}
@@ -63,7 +67,7 @@ view LimitDialog(profile: Profile, limit: Knots, on.close) {
       <h2>"Your limit for {@sailor.name}"</h2>
       <WindField label="Strongest wind you allow" knots={edit @draft} autofocus/>
       if @sailor.enrollment is :enrolled(boat) {
-        <WindChart profile={profile} boat={boat} limit={@draft.value() else limit}/>
+        <WindChart profile={profile} boat={boat} limit={@previewed_limit}/>
         <small class="muted">
           "It applies at once. If your child may be on the water, call the school too."
         </small>
