@@ -11,22 +11,45 @@ That needs Node 22.15 or later, and prints any mail in place of sending it. Open
 3. An instructor enrolls the child and enters the wind, under **Today**.
 
 ## What's proved
-`stet prove` shows these, taking Stet's store and sign-in on trust.
+`stet prove` shows these of the server, taking Stet's store and sign-in on trust. Nothing is proved of how the page draws what it's sent, or of a call that panics.
 
-- **Placing.** Once there's a wind, each enrolled child that the server lists is ashore just when that's over one of their parents' limits. Otherwise they sail alone just when they have two unaided outings in their boat type, in that wind or stronger. Fetching the children, their outings and the latest reading is only tested.
-- **No surprises.** More wind never gives a child more freedom, and one unaided outing is never enough.
-- **What would change it.** The count of missing outings is exact: within the limit, that many more clear the child, and fewer don't. The sentences around it are only tested.
-- **Limits.** No call lets anyone set another person's limit, or lets someone outside the family raise a child's. Nobody becomes a second parent unless the first invited their address.
-- **Records.** Only staff enroll children, enter the wind or change a logbook, except that a deleted child's logbook goes with them. An outing names who logged it and who last corrected it.
-- **Dates.** No outing is saved with a date after today, and only today's readings are used. Working out the school's date is only tested.
-- **Privacy.** Only staff and a child's parents can open that child's record, apart from someone invited to be their second parent. That an invitation shows only the child's name and who sent it, and that nothing leaks by a count or a refusal, are only tested.
+- **Placing.** Once there's a wind, each enrolled child is ashore just when that's over one of their parents' limits. Otherwise they sail alone just when they have two unaided outings in their boat type, in that wind or stronger. This compares what's sent for the board, the roll and a child's screen with the saved children and outings. That the wind is the day's latest reading is only tested.
+- **Figures.** The limit that's sent is the lower of the parents'. A child is cleared up to just the strongest wind in which they'd sail alone, and is flagged as moved just if a lighter one of the readings that were found would place them differently.
+- **What would change it.** The count of missing outings is exact: within the limit, that many more clear the child, and fewer don't. The next step is the lightest wind that their experience doesn't cover. The sentences around these are only tested.
+- **No surprises.** More wind never gives a child more freedom, and one unaided outing is never enough. Each child whom someone may see is listed just once.
+- **Privacy.** Those three queries send a child only to staff and that child's parents, and with that child's own name, parents and outings. A logbook has each outing once. An invitation is listed only for its address, with just the child's id and name and who sent it. That nothing leaks by another call, an order or the words of a refusal is only tested.
+- **Limits.** No call lets anyone set another person's limit, or lets someone outside the family raise a child's. A parent whose screen is up to date isn't refused a new limit, and the one that they ask for is saved. Nobody becomes a second parent unless the first invited their address.
+- **Records.** Only staff enroll children, enter the wind, set another person's name or change a logbook, except that a deleted child's whole logbook goes with them. Only an admin changes the boat types or the time zone. A new outing or wind is saved as it was sent, and names who entered it. A corrected outing names who last corrected it.
+- **Dates.** No outing is saved with a date after today. A reading keeps the time at which it was entered, and only today's are used. Working out the school's date, and finding all of that day's readings, are only tested.
+
+The rules about who may change what cover every change that this build makes. They say nothing of rows that another build saved.
+
+## What's only checked at run time
+- **The limits on values,** such as a wind of 0 to 60 knots or the length of a name, are checked as each call is read.
+- **Some refusals are made only by the call that needs them,** so a new call could leave one out. Each is tested. They refuse:
+  - a thirteenth child, or a sibling's name;
+  - a second outing in a day that wasn't confirmed;
+  - a save from a screen that's behind;
+  - an unknown boat type or time zone, a second spelling of a boat type, or removing one that's in use;
+  - a second parent who tries to rename or delete the child;
+  - a role that's given by anyone but an admin.
+- **Sessions, and who may disable whom,** are checked by Stet's accounts on each call.
+- **That an outing's row belongs to its child, and that the saved time zone exists,** are checked as they're read. The request panics if not.
+
+Every rule in `State.rules` is proved, and is also checked after each change. None is only guarded, and no call skips the proof.
 
 ## What's only tested
-Everything else, including all of the page, and that the calls which should succeed do. `stet test` plays each screen as several people, with stale screens, races, lost replies and crashes. `stet test --scripts` also compares the built server's board with a plain model, for 200 children and 20,000 outings. That needs Python 3. The board reads every outing, and took about 35 ms at that size.
+Everything else, including all of the page, and that the other calls which should succeed do.
+
+- **Scenes** play each screen as several people, with stale screens, races, lost replies and crashes. They cut a board off while a limit is lowered or the wind rises, and see that it says so and then catches up.
+- **Two-worlds tests** change a secret about a child, and compare all that outsiders are sent. Those are a visitor, another parent, someone who is only invited, a removed second parent and a former instructor. They don't compare timing.
+- **Two request searches** look for a call that breaks a rule or gets a 500. Between them they get every mutation to save a change. Each runs 4 fixed seeds.
+- **`stet test --scripts`** compares the built server's board with a plain model, for 200 children and 20,000 outings. That needs Python 3. The board reads every outing, and took about 35 ms at that size.
 
 ## Finding your way
 - share/placing.stet is the rule that places a child.
 - src/ is the server. state.stet has what's saved and the rules for changing it, access.stet says who may see what, and sailors.stet is what the screens are sent.
+- src/sailors_spec.stet says what those replies have to be, in terms of the saved rows that src/records.stet reads. Only proofs use these two.
 - site/src/ is the page, which starts in app.stet.
 
 The page uses Stet's look, data tables, dialogs, menus, toasts, combobox and icons. The wind chart is drawn by hand, since Stet has no part for charts. The board is three plain lists and not a grouped data table, so that all three placings show side by side.

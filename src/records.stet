@@ -1,5 +1,6 @@
 // What's saved about each child, for claims to compare a reply with. These read the tables
-// themselves, and call nothing in access.stet, so that a slip there can't change both.
+// themselves, and call nothing in access.stet, so that a slip there can't change both. They never
+// run, so they may unlock any row.
 part of state
 
 pub spec fn State.saved_name(self, user_id: Str) -> Text { @names.row(user_id) else "" }
