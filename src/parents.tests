@@ -1,7 +1,7 @@
 import calls { Edit }
 import tasks
 import test_tabs { css }
-import server/scenarios { TestClient }
+import server/scenarios { TestClient, wait }
 import ./account { joined }
 import ./main { play }
 import ./outings { log_all, unaided }
@@ -179,5 +179,24 @@ test "a parent who is removed loses the child, even from an open screen" with sc
     anns.click("Remove")
     anns.click("Yes")
     expect scenarios.becomes_true(5s, () => bos.is_visible("That child can't be found."))
+  })
+}
+
+// ## From a screen that's behind
+
+test "withdrawing an invitation that has since been accepted doesn't lift that parent's limit"
+    with scenarios, test_tabs {
+  play(() => {
+    (Cast { tom, ann, isla, .. }, bo) = (open_school(limit: 15), joined("bo"))
+    invite_parent(ann, isla, "bo")
+    enter_wind(tom, 12)
+    tab = ann.open_tab("/children/{isla}")
+    tab.set_network(:offline)
+    bo.send(Server.parents.accept(isla, 5))
+    tab.click("Withdraw")
+    tab.click("Yes")
+    tab.set_network(:ok)
+    wait(30s)
+    expect placing_of(tom, isla) == :ashore and tab.is_visible("bo allows 5 knots")
   })
 }
