@@ -2,7 +2,7 @@ import calls { Edit }
 import tasks
 import test_tabs { css }
 import server/scenarios { TestClient, wait }
-import ./account { joined }
+import ./account { joined, signed_in }
 import ./main { play }
 import ./outings { log_all, unaided }
 import ./readings { enter_wind, placing_of }
@@ -198,5 +198,41 @@ test "withdrawing an invitation that has since been accepted doesn't lift that p
     tab.set_network(:ok)
     wait(30s)
     expect placing_of(tom, isla) == :ashore and tab.is_visible("bo allows 5 knots")
+  })
+}
+
+type Standing = invited(Text) | joined(Text, Knots)
+
+// Puts someone in the place of Isla's second parent.
+fn set_second(cast: Cast, standing: Standing) {
+  Cast { ann, isla, .. } = cast
+  ann.send(Server.parents.remove_second(isla, Seen.of(sailor(ann, isla).second_address)))
+  match standing {
+    :invited(name) => invite_parent(ann, isla, name)
+    :joined(name, limit) => {
+      invite_parent(ann, isla, name)
+      signed_in(name).send(Server.parents.accept(isla, limit))
+    }
+  }
+}
+
+const standings: List<Standing> = [
+  :invited("bo"), :invited("cy"), :joined("bo", 20), :joined("bo", 5), :joined("cy", 5),
+]
+
+test "a second parent is removed just if the screen showed them and their limit as they are"
+    with scenarios, test_tabs {
+  (shown, saved) = (standings[each(0..5)], standings[each(0..5)])
+  play(() => {
+    (cast, _, _) = (open_school(limit: 15), joined("bo"), joined("cy"))
+    set_second(cast, shown)
+    tab = cast.ann.open_tab("/children/{cast.isla}")
+    tab.set_network(:offline)
+    set_second(cast, saved)
+    tab.click(if shown is :invited(_) { "Withdraw" } else { "Remove" })
+    tab.click("Yes")
+    tab.set_network(:ok)
+    wait(30s)
+    expect (sailor(cast.tom, cast.isla).second_address is none) == (shown == saved)
   })
 }
