@@ -44,7 +44,7 @@ Children:
 A second parent:
 - The parent who registered a child may invite one more, by email address. No mail is sent: the invitation shows when that person signs in.
 - Each parent has a limit of their own, and the lower one applies, even in the chart that previews a new limit.
-- The second parent may leave, or be removed by the first. Their limit goes with them.
+- The second parent may leave, or be removed by the first. Their limit goes with them, so this is refused if the screen hadn't shown that limit.
 
 Outings and boats:
 - To log a second outing for a child on one day, the instructor has to confirm that it's a different one. So one outing isn't counted twice by accident.

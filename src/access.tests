@@ -7,7 +7,7 @@ import ../share/report { Report }
 import ./account { joined, mailed_code, signed_in }
 import ./main { play }
 import ./outings { log_all, logbook, unaided }
-import ./parents { address_of, invite_parent }
+import ./parents { Second, address_of, invite_parent, second_seen_by }
 import ./people { id_of, invited }
 import ./readings { Reading, enter_wind }
 import ./roll { Cast, enrolled, open_school }
@@ -95,7 +95,8 @@ fn guess_secrets(outsider: TestClient, isla: Str) {
   _ = outsider.post_call(Server.children.set_limit(isla, Edit.of(5, 30)))
   _ = outsider.post_call(Server.children.rename(isla, Edit.of("Isla Reid", "Finn")))
   _ = outsider.post_call(Server.children.delete(isla, Seen.of("Isla Reid")))
-  _ = outsider.post_call(Server.parents.remove_second(isla, Seen<Text?>.of("cy@example.com")))
+  invited_cy = Second { address: "cy@example.com", limit: none }
+  _ = outsider.post_call(Server.parents.remove_second(isla, Seen.of(invited_cy)))
 }
 
 // Each of these two keeps the session in which they read Isla's record.
@@ -103,7 +104,7 @@ fn removed_parent(cast: Cast, name: Str) -> TestClient {
   parent = joined(name)
   invite_parent(cast.ann, cast.isla, name)
   parent.send(Server.parents.accept(cast.isla, 10))
-  seen = Seen.of(sailor(parent, cast.isla).second_address)
+  seen = second_seen_by(parent, cast.isla)
   cast.ann.send(Server.parents.remove_second(cast.isla, seen))
   parent
 }
@@ -205,7 +206,7 @@ fn share_children(user: TestClient, name: Str) -> TestClient {
   for id in ids { invite_parent(user, id, "partner-{name}") }
   partner.send(Server.parents.accept(ids[0], 10))
   partner.send(Server.parents.decline(ids[1]))
-  user.send(Server.parents.remove_second(ids[2], Seen<Text?>.of("partner-{name}@example.com")))
+  user.send(Server.parents.remove_second(ids[2], second_seen_by(user, ids[2])))
   invite_parent(partner, partner.send(Server.children.register("{name} 4", 12)), name)
   partner
 }

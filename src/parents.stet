@@ -25,10 +25,19 @@ export mutation invite(user: User, edit db: State, id: Text, address: Email) {
   db.save_child(id, child)
 }
 
-// This withdraws an invitation too, and is how the second parent leaves. `seen` is their address.
-export mutation remove_second(user: User, edit db: State, id: Text, seen: Seen<Text?>) {
+// A child's second parent, as a screen showed them. They have no limit until they accept.
+pub data Second { address: Text?, limit: Knots? }
+
+// This withdraws an invitation too, and is how the second parent leaves.
+export mutation remove_second(user: User, edit db: State, id: Text, seen: Seen<Second>) {
+  // Nobody lifts a limit that they haven't seen.
+  claim if succeeds and (old db).saved_child(id)?.second_parent is some(:joined(second)) {
+    seen.value.limit == second.limit
+  }
+
   var child = access.own_child(db, user, id)
-  seen.check_unchanged(child.second_parent.address())
+  limit = child.parents().get(1)?.limit
+  seen.check_unchanged(Second { address: child.second_parent.address(), limit })
   child.second_parent = :nobody
   db.save_child(id, child)
 }

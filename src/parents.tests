@@ -17,6 +17,11 @@ pub fn invite_parent(parent: TestClient, child_id: Str, name: Str) {
   parent.send(Server.parents.invite(child_id, address_of(name)))
 }
 
+pub fn second_seen_by(viewer: TestClient, child_id: Str) -> Seen<Second> {
+  shown = sailor(viewer, child_id)
+  Seen.of(Second { address: shown.second_address, limit: shown.parents.get(1)?.limit })
+}
+
 // Makes Bo Isla's second parent.
 fn with_bo(cast: Cast, limit: Knots) -> TestClient {
   invite_parent(cast.ann, cast.isla, "BO")
@@ -46,7 +51,7 @@ test "staff can't make themselves a parent, or remove the stricter one" with sce
     expect admin.send(Server.parents.accept(isla, 40)) fails e and e.kind is :not_found
     expect admin.send(Server.parents.decline(isla)) fails e and e.kind is :not_found
     joined("bo").send(Server.parents.accept(isla, 5))
-    removing = Server.parents.remove_second(isla, Seen.of(sailor(admin, isla).second_address))
+    removing = Server.parents.remove_second(isla, second_seen_by(admin, isla))
     expect admin.send(removing) fails e and e.kind is :forbidden
   })
 }
@@ -58,7 +63,7 @@ test "an invitation opens nothing until it's accepted, and can be withdrawn" wit
     invite_parent(ann, isla, "bo")
     expect names_seen_by(bo).is_empty() and sailor(bo, isla) fails _
     expect joined("cy").send(Server.parents.invitations()).is_empty()
-    ann.send(Server.parents.remove_second(isla, Seen.of(sailor(ann, isla).second_address)))
+    ann.send(Server.parents.remove_second(isla, second_seen_by(ann, isla)))
     expect bo.send(Server.parents.accept(isla, 10)) fails e
       and e.message == "That invitation is no longer open."
   })
@@ -206,7 +211,7 @@ type Standing = invited(Text) | joined(Text, Knots)
 // Puts someone in the place of Isla's second parent.
 fn set_second(cast: Cast, standing: Standing) {
   Cast { ann, isla, .. } = cast
-  ann.send(Server.parents.remove_second(isla, Seen.of(sailor(ann, isla).second_address)))
+  ann.send(Server.parents.remove_second(isla, second_seen_by(ann, isla)))
   match standing {
     :invited(name) => invite_parent(ann, isla, name)
     :joined(name, limit) => {

@@ -3,7 +3,7 @@ import avatar { Avatar }
 import calls
 import router
 import widgets/dialog
-import ../../src/parents
+import ../../src/parents { Second }
 import ../../src/sailors { Sailor }
 import ./child_details { ChildDetails }
 
@@ -66,7 +66,10 @@ table Removal | verb: Str  | question: Str                   | detail: Str {
 }
 
 view RemoveButton(sailor: Sailor, removal: Removal) {
-  live decision = calls.deciding_on(sailor.second_address)
+  live decision = calls.deciding_on(Second {
+    address: sailor.second_address,
+    limit: sailor.parents.get(1)?.limit,
+  })
 
   <button
     class="ghost"
