@@ -134,6 +134,37 @@ test "two children of one name are told apart by their parents" with scenarios, 
   })
 }
 
+test "a parent can't list a beginner as sailing alone by swapping two names"
+    with scenarios, test_tabs {
+  play(() => {
+    Cast { tom, ann, isla, .. } = open_school()
+    finn = enrolled(tom, ann, "Finn", 15)
+    log_all(tom, isla, [unaided(15, 2), unaided(15, 1)])
+    enter_wind(tom, 15)
+    _ = ann.post_call(Server.children.rename(isla, Edit.of("Isla", "Spare")))
+    _ = ann.post_call(Server.children.rename(finn, Edit.of("Finn", "Isla")))
+    _ = ann.post_call(Server.children.rename(isla, Edit.of("Spare", "Finn")))
+    expect lists(tom.open_tab("/")) == ["Isla", "Finn", ""]
+  })
+}
+
+test "a child isn't enrolled under a name that the instructor hasn't seen"
+    with scenarios, test_tabs {
+  play(() => {
+    (tom, bo) = (open_school(limit: 10).tom, joined("bo"))
+    kit = bo.send(Server.children.register("Kit", 60))
+    enter_wind(tom, 15)
+    tab = tom.open_tab("/")
+    tab.set_network(:offline)
+    _ = bo.send(Server.children.rename(kit, Edit.of("Kit", "Isla")))
+    tab.click("Enroll: Kit")
+    tab.click(css("[role=menuitemradio]", text: "Optimist"))
+    tab.set_network(:ok)
+    wait(30s)
+    expect lists(tab) == ["", "", "Isla"] and tab.is_visible("Enroll: Isla")
+  })
+}
+
 test "every screen goes by the latest reading, and not the first, lightest or strongest"
     with scenarios, test_tabs {
   play(() => {
