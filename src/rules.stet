@@ -45,6 +45,11 @@ fn keeps_enrollment(old_child: Child?, new_child: Child?) -> Bool {
   child.enrollment == (old_child?.enrollment else :waiting)
 }
 
+fn keeps_enrolled_name(old_child: Child?, new_child: Child?) -> Bool {
+  child = new_child else return true
+  child.enrollment is not :enrolled(_) or old_child?.name == child.name
+}
+
 fn is_signed(old_outing: Outing?, new_outing: Outing?, user_id: Str) -> Bool {
   outing = new_outing else return true
   original = old_outing else return outing.logged_by == user_id

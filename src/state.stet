@@ -136,6 +136,14 @@ pub State is saved_state.Stored {
     kept_roll = tx.keeps_rule("only instructors enroll children", staff_enroll)
     proved require kept_roll
 
+    // Instructors go by the name, so a new one would give this child's clearance to another.
+    same_names = children.all_changes(before.children, (_, old_row, new_row) => {
+      keeps_enrolled_name(unsealed(old_row), unsealed(new_row))
+    })
+
+    kept_enrolled_names = tx.keeps_rule("an enrolled child keeps their name", same_names)
+    proved require kept_enrolled_names
+
     staff_enter_wind = readings.all_changes(before.readings, (_, _, _) => is_staff)
     kept_wind = tx.keeps_rule("only instructors enter the wind", staff_enter_wind)
     proved require kept_wind

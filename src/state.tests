@@ -86,6 +86,15 @@ test "only instructors enroll children" {
   expect broken_rule("ann", db => save(edit db, enrolled)) == "only instructors enroll children"
 }
 
+test "an enrolled child keeps their name" {
+  enrolled = Child { ..isla(), enrollment: :enrolled("Topper") }
+  expect broken_rule("ann", db => save(edit db, Child { ..isla(), name: "Finn" })) == ""
+  expect broken_rule(each("ann", "admin"), enrolled, db => save(edit db, Child {
+    ..enrolled,
+    name: "Finn",
+  })) == "an enrolled child keeps their name"
+}
+
 // Tom logged this on the day that these tests' changes are made.
 fn outing() -> Outing {
   report = Report { day: time.date(Moment.epoch()), boat: "Topper", wind: 9, outcome: :unaided }
