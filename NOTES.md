@@ -17,6 +17,7 @@
 7. Only instructors log outings, enter the wind, enroll children and choose their boats.
 8. An outing says who logged it, and can't be dated in the future.
 9. Yesterday's wind clears nobody for today.
+10. An enrolled child keeps the name that they were enrolled under.
 
 ## Other rules
 Who may do what:
@@ -39,7 +40,8 @@ Children:
 - A child who is taken off the roll keeps their outings and limits, and can be enrolled again.
 - An account that has 12 children can't register another, or a second of the same name.
 - If two children share a name, the board says whose each is.
-- The parent who registered a child may correct their name. They may also delete the child, with all their outings, unless the child is enrolled.
+- Unless a child is enrolled, the parent who registered them may correct their name, or delete them with all their outings.
+- Enrolling a child is refused if their name has changed since the screen showed it.
 
 A second parent:
 - The parent who registered a child may invite one more, by email address. No mail is sent: the invitation shows when that person signs in.

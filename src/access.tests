@@ -10,7 +10,7 @@ import ./outings { log_all, logbook, unaided }
 import ./parents { Second, address_of, invite_parent, second_seen_by }
 import ./people { id_of, invited }
 import ./readings { Reading, enter_wind }
-import ./roll { Cast, enrolled, open_school }
+import ./roll { Cast, enrolled, listing_seen_by, open_school }
 import ./sailors { sailor }
 import ./school { choose_zone }
 import ./children
@@ -82,10 +82,12 @@ fn make_secret(cast: Cast, secret: Secret) -> Reply {
   match secret {
     :limit => ann.post_call(Server.children.set_limit(isla, Edit.of(15, 5)))
     :outing => tom.post_call(Server.outings.log(isla, 0, unaided(9)))
-    :boat =>
-      tom.post_call(Server.roll.enroll(isla, Seen.of(sailor(tom, isla).enrollment), "Topper"))
+    :boat => tom.post_call(Server.roll.enroll(isla, listing_seen_by(tom, isla), "Topper"))
     :sibling => ann.post_call(Server.children.register("Finn", 8))
-    :name => ann.post_call(Server.children.rename(isla, Edit.of("Isla", "Isla Reid")))
+    :name => {
+      tom.send(Server.roll.take_off(isla, listing_seen_by(tom, isla)))
+      ann.post_call(Server.children.rename(isla, Edit.of("Isla", "Isla Reid")))
+    }
     :invitation => ann.post_call(Server.parents.invite(isla, address_of("cy")))
   }
 }

@@ -66,6 +66,7 @@ export mutation set_limit(
 
 export mutation rename(user: User, edit db: State, id: Text, change: Edit<ChildName>) -> ChildName {
   var child = access.child_registered_by(db, user, id)
+  check_is_off_the_board(child)
   child.name = change.over(child.name)
   check_name_is_free(child.name, access.own_children(db, user).filter(file => file.id != id))
   db.save_child(id, child)
@@ -75,12 +76,7 @@ export mutation rename(user: User, edit db: State, id: Text, change: Edit<ChildN
 export mutation delete(user: User, edit db: State, id: Text, seen: Seen<ChildName>) {
   child = access.child_registered_by(db, user, id)
   seen.check_unchanged(child.name)
-
-  // An enrolled child may be on the water, so they mustn't vanish from the board.
-  if child.enrollment is :enrolled(_) {
-    fail calls.invalid("Ask an instructor to take {child.name} off the roll first.")
-  }
-
+  check_is_off_the_board(child)
   _ = db.outings.remove_range(:under(id))
   db.children.remove(id)
 }
@@ -88,6 +84,13 @@ export mutation delete(user: User, edit db: State, id: Text, seen: Seen<ChildNam
 pub fn caller_as_parent(tx: Tx, limit: Knots) -> Parent {
   caller = tx.members.get(tx.user_id) else panic("whoever is signed in has an account")
   Parent { id: tx.user_id, email: caller.name, limit, limit_set_at: tx.now }
+}
+
+// An enrolled child may be on the water, so their name has to stay on the board, and stay theirs.
+fn check_is_off_the_board(child: Child) {
+  if child.enrollment is :enrolled(_) {
+    fail calls.invalid("Ask an instructor to take {child.name} off the roll first.")
+  }
 }
 
 fn check_name_is_free(name: Str, siblings: [access.ChildFile]) {

@@ -4,7 +4,7 @@ import ./account { join_by_form, joined, signed_in }
 import ./main { play }
 import ./outings { log_all, unaided }
 import ./people { invited }
-import ./roll { Cast, open_school }
+import ./roll { Cast, listing_seen_by, open_school }
 import ./sailors { sailor }
 
 test "a parent joins, and registers a child with a limit" with scenarios, test_tabs {
@@ -107,13 +107,17 @@ test "a limit that was confirmed is kept, even if the server crashes or its disk
 
 // ## Correcting and deleting
 
-test "a parent corrects a child's name, but not to a sibling's" with scenarios, test_tabs {
+test "a parent corrects a child's name once they're off the roll, but not to a sibling's"
+    with scenarios, test_tabs {
   play(() => {
     Cast { tom, ann, isla, .. } = open_school()
     _ = ann.send(Server.children.register("Finn", 8))
     tab = ann.open_tab("/children/{isla}")
     tab.click("Correct name")
     tab.type("Child's full name", "Finn")
+    tab.click("Save name")
+    expect tab.has_text(css("dialog"), "Ask an instructor to take Isla off the roll first.")
+    tom.send(Server.roll.take_off(isla, listing_seen_by(tom, isla)))
     tab.click("Save name")
     expect tab.has_text(css("dialog"), "You already have a child with that name.")
     tab.type("Child's full name", "Isla Reid")
@@ -134,7 +138,7 @@ test "only their parent can delete a child, and only once they're off the roll"
     expect ann.send(deleting) fails e
       and e.message == "Ask an instructor to take Isla off the roll first."
 
-    tom.send(Server.roll.take_off(isla, Seen.of(sailor(tom, isla).enrollment)))
+    tom.send(Server.roll.take_off(isla, listing_seen_by(tom, isla)))
     expect admin.send(deleting) fails e and e.kind is :forbidden
     tab = ann.open_tab("/children/{isla}")
     tab.click("Delete child")

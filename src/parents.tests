@@ -6,7 +6,7 @@ import ./account { joined, signed_in }
 import ./main { play }
 import ./outings { log_all, unaided }
 import ./readings { enter_wind, placing_of }
-import ./roll { Cast, open_school }
+import ./roll { Cast, listing_seen_by, open_school }
 import ./sailors { names_seen_by, sailor }
 
 pub fn address_of(name: Str) -> Email {
@@ -88,7 +88,7 @@ test "two parents and an instructor change one child at once, and no change is l
   play(() => {
     cast = open_school(limit: 15)
     (Cast { tom, ann, isla, .. }, bo) = (cast, with_bo(cast, 10))
-    seen = Seen.of(sailor(tom, isla).enrollment)
+    seen = listing_seen_by(tom, isla)
     _ = simulate(only: [], () => tasks.map_index(3, i => match i {
       0 => ann.post_call(Server.children.set_limit(isla, Edit.of(15, 7)))
       1 => bo.post_call(Server.children.set_limit(isla, Edit.of(10, 20)))

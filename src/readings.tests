@@ -3,7 +3,7 @@ import server/scenarios { TestClient, kill, start, wait }
 import ../share/placing { Placing }
 import ./main { play }
 import ./outings { log_all, unaided }
-import ./roll { Cast, open_school }
+import ./roll { Cast, listing_seen_by, open_school }
 import ./sailors { sailor }
 import ./school { choose_zone }
 import ./children
@@ -90,7 +90,7 @@ test "a child who isn't enrolled isn't placed" with scenarios {
   play(() => {
     Cast { tom, ann, isla, .. } = open_school()
     finn = ann.send(Server.children.register("Finn", 20))
-    tom.send(Server.roll.take_off(isla, Seen.of(sailor(tom, isla).enrollment)))
+    tom.send(Server.roll.take_off(isla, listing_seen_by(tom, isla)))
     enter_wind(tom, 8)
     expect placing_of(ann, isla) is none and placing_of(ann, finn) is none
   })

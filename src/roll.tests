@@ -27,8 +27,13 @@ pub fn enrolled(
   boat: Str = "Optimist",
 ) -> Text {
   id = parent.send(Server.children.register(name, limit))
-  instructor.send(Server.roll.enroll(id, Seen.of(Enrollment.waiting), boat))
+  instructor.send(Server.roll.enroll(id, Seen.of(Listing { name, enrollment: :waiting }), boat))
   id
+}
+
+pub fn listing_seen_by(viewer: TestClient, child_id: Str) -> Seen<Listing> {
+  shown = sailor(viewer, child_id)
+  Seen.of(Listing { name: shown.name, enrollment: shown.enrollment })
 }
 
 test "an instructor enrolls a child, moves another, and takes one off the roll"
@@ -52,7 +57,7 @@ test "an instructor enrolls a child, moves another, and takes one off the roll"
 test "a parent can't open the roll, or choose their child's boat" with scenarios {
   play(() => {
     Cast { ann, isla, .. } = open_school()
-    seen = Seen.of(sailor(ann, isla).enrollment)
+    seen = listing_seen_by(ann, isla)
     expect ann.send(Server.sailors.roll()) fails e and e.kind is :forbidden
     expect ann.send(Server.roll.enroll(isla, seen, "Topper")) fails e and e.kind is :forbidden
     expect ann.send(Server.roll.take_off(isla, seen)) fails e and e.kind is :forbidden
@@ -62,7 +67,7 @@ test "a parent can't open the roll, or choose their child's boat" with scenarios
 test "a screen that's behind can't enroll a child who has just been taken off" with scenarios {
   play(() => {
     Cast { admin, tom, isla, .. } = open_school()
-    seen = Seen.of(sailor(tom, isla).enrollment)
+    seen = listing_seen_by(tom, isla)
     admin.send(Server.roll.take_off(isla, seen))
     expect tom.send(Server.roll.enroll(isla, seen, "Topper")) fails e
       and e.code == "changed_elsewhere"
@@ -75,9 +80,8 @@ test "an enrolled child's boat type is always one of the school's" with scenario
     expect admin.send(Server.school.remove_boat("Optimist")) fails e
       and e.message == "Move the children who sail the Optimist to another boat type first."
     admin.send(Server.school.remove_boat("Topper"))
-    expect tom.send(
-      Server.roll.enroll(isla, Seen.of(sailor(tom, isla).enrollment), "Topper")
-    ) fails e and e.message == "The school has no boat type called Topper."
+    expect tom.send(Server.roll.enroll(isla, listing_seen_by(tom, isla), "Topper")) fails e
+      and e.message == "The school has no boat type called Topper."
   })
 }
 

@@ -58,7 +58,7 @@ def add_family(admin, number):
 def add_child(admin, parent, name):
     limit, boat, skill = random.randint(5, 25), random.choice(BOATS), random.randint(3, 25)
     child_id = call("children/register", parent, name=name, limit=limit)
-    call("roll/enroll", admin, id=child_id, seen="waiting", boat=boat)
+    call("roll/enroll", admin, id=child_id, seen={"name": name, "enrollment": "waiting"}, boat=boat)
     outings = [random_outing(number, skill) for number in range(OUTINGS_EACH)]
     return {"id": child_id, "limit": limit, "boat": boat, "outings": outings}
 

@@ -2,7 +2,7 @@
 import calls
 import icons { Icon }
 import widgets/menus
-import ../../src/roll
+import ../../src/roll { Listing }
 import ../../src/sailors { Sailor }
 import ../../src/school
 
@@ -10,7 +10,7 @@ pub view BoatMenu(sailor: Sailor) {
   live settings = Server.school.settings()
   live boats = @settings?.boats else []
   live current = sailor.enrollment.current_boat()
-  live decision = calls.deciding_on(sailor.enrollment)
+  live decision = calls.deciding_on(Listing { name: sailor.name, enrollment: sailor.enrollment })
   live verb = if @current is none { "Enroll" } else { "Change boat" }
 
   <menus.Menu aria-label="{@verb}: {sailor.name}">
