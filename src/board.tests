@@ -134,6 +134,18 @@ test "two children of one name are told apart by their parents" with scenarios, 
   })
 }
 
+test "namesakes are told apart even if one was typed with an extra space"
+    with scenarios, test_tabs {
+  play(() => {
+    Cast { tom, ann, .. } = open_school()
+    _ = enrolled(tom, ann, "Finn Reid", 20)
+    _ = enrolled(tom, joined("bo"), "Finn  Reid", 5)
+    enter_wind(tom, 12)
+    expect tom.open_tab("/").texts(css(".namesake"))
+      == ["Child of ann (ann@example.com)", "Child of bo (bo@example.com)"]
+  })
+}
+
 test "a parent can't list a beginner as sailing alone by swapping two names"
     with scenarios, test_tabs {
   play(() => {
