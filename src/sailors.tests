@@ -1,9 +1,13 @@
 import test_tabs { css }
+import unicode
 import server/scenarios { TestClient, anonymous }
 import ./account { joined }
 import ./children
 import ./main { play }
 import ./people { invited }
+import ./readings { enter_wind }
+import ./roll { Cast, enrolled, open_school }
+import ./school
 
 pub fn sailor(viewer: TestClient, id: Str) -> Sailor {
   viewer.send(Server.sailors.profile(id)).sailor
@@ -24,5 +28,49 @@ test "parents see only their own children, and instructors see them all" with sc
 
     expect bo.open_tab("/children/{isla}").texts(css("h1")) == ["That child can't be found."]
     expect anonymous().send(Server.sailors.profile(isla)) fails e and e.kind is :signed_out
+  })
+}
+
+// ## Names that read the same
+
+type Slip =
+  | capitals
+  | padding
+  | two_spaces
+  | no_break_space
+  | no_hyphen
+  | loose_accent
+  | curly_apostrophe
+  | invisible_mark
+
+fn retyped(name: Str, slip: Slip) -> Text {
+  match slip {
+    :capitals => unicode.upper(name)
+    :padding => " {name}\u{a0}"
+    :two_spaces => name.replace(" ", "  ")
+    :no_break_space => name.replace(" ", "\u{a0}")
+    :no_hyphen => name.replace("-", " ")
+    :loose_accent => unicode.nfd(name)
+    :curly_apostrophe => name.replace("'", "’")
+    :invisible_mark => name.replace("N", "\u{200e}N")
+  }
+}
+
+test "a name that's typed another way is the same name, for namesakes, siblings and boat types"
+    with scenarios, test_tabs {
+  name = "Zoë-Ann O'Neill"
+  other = retyped(name, each(Slip.all))
+  play(() => {
+    Cast { admin, tom, ann, .. } = open_school()
+    _ = enrolled(tom, ann, name, 20)
+    _ = enrolled(tom, joined("bo"), other, 5)
+    enter_wind(tom, 12)
+    expect tom.open_tab("/").count(css(".namesake")) == 2
+    expect ann.send(Server.children.register(other, 5)) fails e
+      and e.message == "You already have a child with that name."
+
+    admin.send(Server.school.add_boat(name))
+    expect admin.send(Server.school.add_boat(other)) fails e
+      and e.message == "The school already has that boat type."
   })
 }
