@@ -40,6 +40,7 @@ Children:
 - A child who is taken off the roll keeps their outings and limits, and can be enrolled again.
 - An account that has 12 children can't register another, or a second of the same name.
 - If two children share a name, the board says whose each is.
+- Two names, of children or of boat types, are the same if they differ only in case, spacing, hyphens, apostrophes or invisible characters. Accents count.
 - Unless a child is enrolled, the parent who registered them may correct their name, or delete them with all their outings.
 - Enrolling a child is refused if their name has changed since the screen showed it.
 

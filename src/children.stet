@@ -1,9 +1,9 @@
 // What parents do for their own children.
 import calls { Edit, Seen }
-import unicode
 import server/backend { Tx, User }
 import ../share/wind { Knots }
 import ./access
+import ./spelling
 import ./state { Child, Parent, State }
 
 pub type ChildName = state.ChildName
@@ -94,7 +94,7 @@ fn check_is_off_the_board(child: Child) {
 }
 
 fn check_name_is_free(name: Str, siblings: [access.ChildFile]) {
-  if siblings.any(file => unicode.name_key(file.child.name) == unicode.name_key(name)) {
+  if siblings.any(file => spelling.key_of(file.child.name) == spelling.key_of(name)) {
     fail calls.invalid("You already have a child with that name.", field: "name")
   }
 }

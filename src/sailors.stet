@@ -12,6 +12,7 @@ import ../share/wind { Knots }
 import ./access { ChildFile }
 import ./account
 import ./readings { Day }
+import ./spelling
 import ./state { Child, Outing, Parent, State }
 
 pub data ParentLimit { name: Text, email: Text, is_me: Bool, limit: Knots, set_at: Moment }
@@ -35,7 +36,9 @@ pub data Sailor {
   latest_outing: LogEntry?,
 }
 
-pub data Overview { today: Day, sailors: List<Sailor> }
+// `namesakes` has the id of each of these sailors who shares a name with another.
+pub data Overview { today: Day, sailors: List<Sailor>, namesakes: List<Text> }
+
 pub data Profile { today: Day, sailor: Sailor, logbook: List<LogEntry> }
 
 // Every child whom the user may see, by name.
@@ -61,7 +64,17 @@ export query overview(user: User, db: State, now: Now) -> Overview {
   var sailors = access.visible_children(db, user).map(file => describe(db, user, today, file))
   prove sailors.all_distinct(sailor => sailor.id)
   sort_by_name(edit sailors)
-  Overview { today, sailors }
+  Overview { today, namesakes: namesakes_among(sailors), sailors }
+}
+
+// Two children of one name have to be told apart, or one could sail on the other's limit.
+fn namesakes_among(sailors: [Sailor]) -> List<Text> {
+  var ids_by_name = Map<Text, List<Text>>()
+  for sailor in sailors {
+    ids_by_name.get_or_insert(spelling.key_of(sailor.name), []).push(sailor.id)
+  }
+
+  ids_by_name.values().filter(ids => ids.size > 1).flat_map(ids => ids)
 }
 
 fn sort_by_name(edit sailors: List<Sailor>) {

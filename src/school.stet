@@ -6,6 +6,7 @@ import extra/text_order
 import server/backend { Staff }
 import ../share/report { BoatType }
 import ./access
+import ./spelling
 import ./state { Boat, State }
 
 pub data School { boats: List<Text>, time_zone: Text? }
@@ -31,7 +32,7 @@ export mutation add_boat(staff: Staff, edit db: State, boat: BoatType) {
   access.check_admin(staff)
   name =
     BoatType.of(unicode.trim(boat)) else fail calls.invalid("Enter a boat type.", field: "boat")
-  if db.boats.all().keys().any(other => unicode.name_key(other) == unicode.name_key(name)) {
+  if db.boats.all().keys().any(other => spelling.key_of(other) == spelling.key_of(name)) {
     fail calls.invalid("The school already has that boat type.", field: "boat")
   }
 

@@ -66,7 +66,7 @@ view BoardRow(sailor: Sailor, overview: Overview, on.log) {
     <div class="about">
       <a href="/children/{sailor.id}">{sailor.name}</a>
       <small class="muted">"{sailor.enrollment.label()} · {short_reason(sailor)}"</small>
-      if has_namesake(sailor, overview.sailors) and sailor.parents.first() is some(parent) {
+      if overview.namesakes.has(sailor.id) and sailor.parents.first() is some(parent) {
         <small class="namesake">"Child of {parent.name} ({parent.email})"</small>
       }
       <div class="flags">
@@ -84,11 +84,6 @@ view BoardRow(sailor: Sailor, overview: Overview, on.log) {
       "Log"
     </button>
   </li>
-}
-
-// Two children of one name have to be told apart, or one could sail on the other's limit.
-fn has_namesake(sailor: Sailor, everyone: [Sailor]) -> Bool {
-  everyone.count(other => other.name.trim().equals_no_case_ascii(sailor.name.trim())) > 1
 }
 
 fn short_reason(sailor: Sailor) -> Text {
