@@ -2,7 +2,10 @@ import test_tabs { css }
 import server/scenarios { TestClient }
 import ./account { signed_in }
 import ./main { play }
+import ./outings { log_all, unaided }
 import ./people { invited }
+import ./readings { enter_wind, placing_of }
+import ./roll { Cast, listing_seen_by, open_school }
 
 pub fn choose_zone(admin: TestClient, zone: Text) {
   saved = admin.send(Server.school.settings()).time_zone
@@ -21,6 +24,19 @@ test "an admin lists the boat types, and each can be there only once" with scena
     expect tab.is_visible("The school already has that boat type.")
     tab.click("Remove Pico")
     expect tab.texts(css(".boat")) == ["Optimist", "Topper"]
+  })
+}
+
+test "experience in a boat type counts again once it's put back" with scenarios {
+  play(() => {
+    Cast { admin, tom, isla, .. } = open_school()
+    log_all(tom, isla, [unaided(12, 2, "Topper"), unaided(12, 1, "Topper")])
+    admin.send(Server.school.remove_boat("Topper"))
+    admin.send(Server.school.add_boat("topper"))
+    put_back = admin.send(Server.school.settings()).boats[1]
+    tom.send(Server.roll.enroll(isla, listing_seen_by(tom, isla), put_back))
+    enter_wind(tom, 12)
+    expect placing_of(tom, isla) == :alone
   })
 }
 
