@@ -33,7 +33,7 @@ test "parents see only their own children, and instructors see them all" with sc
 
 // ## Names that read the same
 
-type Slip =
+pub type Slip =
   | capitals
   | padding
   | two_spaces
@@ -43,7 +43,7 @@ type Slip =
   | curly_apostrophe
   | invisible_mark
 
-fn retyped(name: Str, slip: Slip) -> Text {
+pub fn retyped(name: Str, slip: Slip) -> Text {
   match slip {
     :capitals => unicode.upper(name)
     :padding => " {name}\u{a0}"

@@ -6,6 +6,7 @@ import ./outings { log_all, unaided }
 import ./people { invited }
 import ./readings { enter_wind, placing_of }
 import ./roll { Cast, listing_seen_by, open_school }
+import ./sailors { Slip, retyped }
 
 pub fn choose_zone(admin: TestClient, zone: Text) {
   saved = admin.send(Server.school.settings()).time_zone
@@ -37,6 +38,24 @@ test "experience in a boat type counts again once it's put back" with scenarios 
     tom.send(Server.roll.enroll(isla, listing_seen_by(tom, isla), put_back))
     enter_wind(tom, 12)
     expect placing_of(tom, isla) == :alone
+  })
+}
+
+test "a boat type that's put back is spelled as in the logbooks, however it's typed"
+    with scenarios {
+  name = "Zoë-Ann's Nacra"
+  (typed, is_off_roll) = (retyped(name, each(Slip.all)), each(false, true))
+  play(() => {
+    Cast { admin, tom, isla, .. } = open_school()
+    admin.send(Server.school.add_boat(name))
+    log_all(tom, isla, [unaided(12, 2, name), unaided(12, 1)])
+    if is_off_roll {
+      tom.send(Server.roll.take_off(isla, listing_seen_by(tom, isla)))
+    }
+
+    admin.send(Server.school.remove_boat(name))
+    admin.send(Server.school.add_boat(typed))
+    expect admin.send(Server.school.settings()).boats == ["Optimist", "Topper", name]
   })
 }
 
