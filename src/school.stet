@@ -3,7 +3,7 @@ import calls { Edit }
 import tzdata
 import unicode
 import extra/text_order
-import server/backend { Staff }
+import server/backend { Staff, User }
 import ../share/report { BoatType }
 import ./access
 import ./spelling
@@ -36,7 +36,22 @@ export mutation add_boat(staff: Staff, edit db: State, boat: BoatType) {
     fail calls.invalid("The school already has that boat type.", field: "boat")
   }
 
-  db.boats.put(name, Boat {})
+  db.boats.put(spelled_as_logged(db, staff, name), Boat {})
+}
+
+// A boat type that's put back takes the spelling of its outings, so that they count again.
+fn spelled_as_logged(db: State, staff: Staff, name: Str) -> Text {
+  var logged = Set<Text>()
+  for file in access.visible_children(db, User.of_staff(staff)) {
+    for report in access.reports(db, file) { logged.add(report.boat) }
+  }
+
+  if logged.has(name) { return name }
+  for boat in logged {
+    if spelling.key_of(boat) == spelling.key_of(name) { return boat }
+  }
+
+  name
 }
 
 export mutation remove_boat(staff: Staff, edit db: State, boat: Text) {
