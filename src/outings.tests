@@ -174,3 +174,18 @@ test "an outing can't be changed by a parent, from a stale screen, or into the f
     expect tom.send(correcting) fails e and e.message == "That outing has been deleted."
   })
 }
+
+test "correcting a date shows the outing that a colleague has logged for that day"
+    with scenarios, test_tabs {
+  play(() => {
+    Cast { admin, tom, isla, .. } = open_school()
+    log_all(admin, isla, [unaided(12, 1)])
+    log_all(tom, isla, [unaided(12)])
+    tab = tom.open_tab("/children/{isla}")
+    tab.click("Change the outing on Mar 1, 2027")
+    tab.click("Correct")
+    tab.type("Date", "2027-02-28")
+    tab.click("Save correction")
+    expect tab.is_visible("Admin has logged one for that day: Optimist in 12 knots, unaided.")
+  })
+}
