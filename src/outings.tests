@@ -1,5 +1,5 @@
 import tasks
-import test_tabs { css }
+import test_tabs { BrowserTab, css }
 import time
 import server/scenarios { TestClient, becomes_true, wait }
 import ./main { play }
@@ -188,4 +188,49 @@ test "correcting a date shows the outing that a colleague has logged for that da
     tab.click("Save correction")
     expect tab.is_visible("Admin has logged one for that day: Optimist in 12 knots, unaided.")
   })
+}
+
+test "a day gets another outing only once each that's there has been confirmed as different"
+    with scenarios, test_tabs {
+  (is_correction, had_another, has_caught_up) =
+    (each(false, true), each(false, true), each(false, true))
+  play(() => {
+    Cast { admin, tom, isla, .. } = open_school()
+    log_all(tom, isla, [unaided(12, 7)])
+    if had_another { log_all(admin, isla, [helped(5)]) }
+    tab = tom.open_tab("/children/{isla}")
+    save = fill_in_todays_outing(tab, is_correction)
+    if had_another { tab.click("This is a different outing") }
+
+    tab.set_network(:offline)
+    if had_another {
+      admin.send(Server.outings.delete(isla, Seen.of(logbook(admin, isla)[0])))
+    }
+
+    log_all(admin, isla, [unaided(12)])
+    if not has_caught_up { tab.click(save) }
+    tab.set_network(:ok)
+    wait(30s)
+    tab.click(save)
+    expect logbook(tom, isla).count(entry => entry.report.day == days_ago(0)) == 1
+
+    tab.click("This is a different outing")
+    tab.click(save)
+    expect logbook(tom, isla).count(entry => entry.report.day == days_ago(0)) == 2
+  })
+}
+
+// Returns the label of the button that saves it.
+fn fill_in_todays_outing(tab: BrowserTab, is_correction: Bool) -> Text {
+  if is_correction {
+    tab.click("Change the outing on Feb 22, 2027")
+    tab.click("Correct")
+    tab.type("Date", "2027-03-01")
+    return "Save correction"
+  }
+
+  tab.click("Log outing")
+  tab.type("Wind during the outing", "12")
+  tab.click("Yes, unaided")
+  "Save outing"
 }
