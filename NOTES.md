@@ -50,6 +50,6 @@ A second parent:
 - The second parent may leave, or be removed by the first. Their limit goes with them, so this is refused if the screen hadn't shown that limit.
 
 Outings and boats:
-- To log a second outing for a child on one day, the instructor has to confirm that it's a different one. So one outing isn't counted twice by accident.
+- To log a second outing for a child on one day, or to move one to such a day, the instructor has to confirm that it's a different one. So one outing isn't counted twice by accident.
 - Any instructor may correct or delete an outing. A corrected one says who corrected it.
 - A boat type can't be removed while a child is enrolled in it. Outings in a removed type are kept. If it's put back, it takes their spelling, and they count again.

@@ -42,7 +42,9 @@ test "only staff can tell what a member's email address is" with scenarios {
     // The test can't make up arguments for these.
     latest: Reading? = bo.send(Server.sailors.overview()).today.readings.first()
     for outsider in [bo, anonymous()] {
-      _ = outsider.post_call(Server.outings.correct("isla", "1", Edit.of(unaided(9), unaided(7))))
+      _ = outsider.post_call(
+        Server.outings.correct("isla", "1", [], Edit.of(unaided(9), unaided(7)))
+      )
       _ = outsider.post_call(Server.readings.enter(Seen.of(latest), 12))
       _ = outsider.post_call(Server.school.set_time_zone(Edit<Text?>.of("Europe/London", "UTC")))
     }
@@ -81,7 +83,7 @@ fn make_secret(cast: Cast, secret: Secret) -> Reply {
   Cast { tom, ann, isla, .. } = cast
   match secret {
     :limit => ann.post_call(Server.children.set_limit(isla, Edit.of(15, 5)))
-    :outing => tom.post_call(Server.outings.log(isla, 0, unaided(9)))
+    :outing => tom.post_call(Server.outings.log(isla, [], unaided(9)))
     :boat => tom.post_call(Server.roll.enroll(isla, listing_seen_by(tom, isla), "Topper"))
     :sibling => ann.post_call(Server.children.register("Finn", 8))
     :name => {
@@ -219,7 +221,7 @@ fn mend_mistakes(clerk: TestClient, user: TestClient, name: Str) {
   report = unaided(9, boat: "Boat {name}")
   log_all(clerk, id, [report])
   change = Edit.of(report, Report { ..report, wind: 7 })
-  _ = clerk.send(Server.outings.correct(id, logbook(clerk, id)[0].id, change))
+  _ = clerk.send(Server.outings.correct(id, logbook(clerk, id)[0].id, [], change))
   clerk.send(Server.outings.delete(id, Seen.of(logbook(clerk, id)[0])))
   _ = user.send(Server.children.rename(id, Edit.of("Typo {name}", "Spare {name}")))
   user.send(Server.children.delete(id, Seen.of("Spare {name}")))

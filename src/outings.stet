@@ -8,13 +8,13 @@ import ./school
 import ./state { Outing, State }
 
 // If two instructors both logged one outing, it would clear the child by itself. So the page says
-// how many outings it showed for that day, and the instructor confirms that this isn't one of them.
+// which outings it showed for that day, and the instructor confirms that this isn't one of them.
 export mutation log(
   staff: Staff,
   edit db: State,
   edit tx: Tx,
   child_id: Text,
-  known_that_day: Int,
+  known_that_day: List<Text>,
   report: Report,
 ) {
   // This adds one outing, as it was reported, to that child's logbook.
@@ -26,15 +26,12 @@ export mutation log(
     }
   }
 
+  claim if succeeds { knows_that_day(known_that_day, old db, child_id, report) }
+
   file = access.child(db, User.of_staff(staff), child_id)
   school.check_has_boat(db, report.boat)
   check_has_happened(db, report, tx.now)
-  if access.reports(db, file).count(other => other.day == report.day) > known_that_day {
-    fail calls.invalid(
-      "{file.child.name} already has an outing on that day. Check that this is a different one."
-    )
-  }
-
+  check_is_different(db, file, report, known_that_day)
   db.add_outing(child_id, tx.new_id(), Outing { report, logged_by: tx.user_id })
 }
 
@@ -44,14 +41,21 @@ export mutation correct(
   edit tx: Tx,
   child_id: Text,
   id: Text,
+  known_that_day: List<Text>,
   change: Edit<Report>,
 ) -> Report {
-  saved = access.one_outing(db, access.child(db, User.of_staff(staff), child_id), id)
+  claim if succeeds and (old db).saved_outing(child_id, id)?.report.day != result.day {
+    knows_that_day(known_that_day, old db, child_id, result)
+  }
+
+  file = access.child(db, User.of_staff(staff), child_id)
+  saved = access.one_outing(db, file, id)
   report = change.over(saved.report)
   if report == saved.report { return report }
 
   if report.boat != saved.report.boat { school.check_has_boat(db, report.boat) }
   check_has_happened(db, report, tx.now)
+  if report.day != saved.report.day { check_is_different(db, file, report, known_that_day) }
   db.save_outing(child_id, id, Outing { ..saved, report, corrected_by: tx.user_id })
   report
 }
@@ -66,5 +70,21 @@ export mutation delete(staff: Staff, edit db: State, child_id: Text, seen: Seen<
 fn check_has_happened(db: State, report: Report, now: Moment) {
   if report.day > db.date_at(now) {
     fail calls.invalid("An outing can't be dated in the future.", field: "day")
+  }
+}
+
+fn check_is_different(db: State, file: access.ChildFile, report: Report, known: [Text]) {
+  if access.outings(db, file)
+      .any(((id, other)) => other.report.day == report.day and not known.has(id)) {
+    fail calls.invalid(
+      "{file.child.name} already has an outing on that day. Check that this is a different one."
+    )
+  }
+}
+
+// Whether `known` has the id of each of the child's outings on the report's day.
+spec fn knows_that_day(known: [Text], db: State, child_id: Str, report: Report) -> Bool {
+  every (id, other) in db.saved_outings(child_id) {
+    if other.report.day == report.day { known.has(id) }
   }
 }

@@ -27,8 +27,8 @@ pub fn logbook(viewer: TestClient, child_id: Str) -> List<LogEntry> {
 
 pub fn log_all(instructor: TestClient, child_id: Str, reports: [Report]) {
   for report in reports {
-    known = logbook(instructor, child_id).count(entry => entry.report.day == report.day)
-    instructor.send(Server.outings.log(child_id, known, report))
+    known = logbook(instructor, child_id).filter(entry => entry.report.day == report.day)
+    instructor.send(Server.outings.log(child_id, known.map(entry => entry.id), report))
   }
 }
 
@@ -36,7 +36,7 @@ test "a parent reads the reports, latest first, but can't write one" with scenar
   play(() => {
     Cast { tom, ann, isla, .. } = open_school()
     log_all(tom, isla, [unaided(8, 1), helped(14, 7), unaided(9, 1)])
-    expect ann.send(Server.outings.log(isla, 0, unaided(30))) fails e and e.kind is :forbidden
+    expect ann.send(Server.outings.log(isla, [], unaided(30))) fails e and e.kind is :forbidden
     expect logbook(ann, isla).map(entry => entry.report)
       == [unaided(9, 1), unaided(8, 1), helped(14, 7)]
     expect logbook(ann, isla).all(entry => entry.logged_by == "tom")
@@ -46,7 +46,7 @@ test "a parent reads the reports, latest first, but can't write one" with scenar
 test "of two instructors who log the same outing at once, one is refused" with scenarios {
   play(() => {
     Cast { admin, tom, ann, isla } = open_school()
-    (staff, logging) = ([admin, tom], Server.outings.log(isla, 0, unaided(12)))
+    (staff, logging) = ([admin, tom], Server.outings.log(isla, [], unaided(12)))
     replies = simulate(only: [], () => tasks.map_index(2, i => staff[i].post_call(logging)))
     expect replies.count(reply => reply.contains("Isla already has an outing on that day.")) == 1
     expect logbook(ann, isla).size == 1
@@ -159,12 +159,12 @@ test "an outing can't be changed by a parent, from a stale screen, or into the f
     Cast { admin, tom, ann, isla } = open_school()
     log_all(tom, isla, [helped(9)])
     entry = copy logbook(tom, isla)[0]
-    correcting = Server.outings.correct(isla, entry.id, Edit.of(helped(9), unaided(9)))
+    correcting = Server.outings.correct(isla, entry.id, [], Edit.of(helped(9), unaided(9)))
     deleting = Server.outings.delete(isla, Seen.of(entry))
     expect ann.send(correcting) fails e and e.kind is :forbidden
     expect ann.send(deleting) fails e and e.kind is :forbidden
     for wrong in [helped(9, -1), unaided(9, boat: "Yacht")] {
-      expect tom.send(Server.outings.correct(isla, entry.id, Edit.of(helped(9), wrong))) fails e
+      expect tom.send(Server.outings.correct(isla, entry.id, [], Edit.of(helped(9), wrong))) fails e
         and e.kind is :invalid
     }
 
@@ -172,6 +172,19 @@ test "an outing can't be changed by a parent, from a stale screen, or into the f
     expect tom.send(deleting) fails e and e.code == "changed_elsewhere"
     admin.send(Server.outings.delete(isla, Seen.of(logbook(tom, isla)[0])))
     expect tom.send(correcting) fails e and e.message == "That outing has been deleted."
+  })
+}
+
+test "a correction that keeps its date needs no confirming" with scenarios, test_tabs {
+  play(() => {
+    Cast { tom, isla, .. } = open_school()
+    log_all(tom, isla, [unaided(9), unaided(12)])
+    tab = tom.open_tab("/children/{isla}")
+    tab.click(test_tabs.in_row("12 knots", "Change the outing on Mar 1, 2027"))
+    tab.click("Correct")
+    tab.click("No, needed help")
+    tab.click("Save correction")
+    expect logbook(tom, isla).map(entry => entry.report) == [helped(12), unaided(9)]
   })
 }
 

@@ -75,7 +75,7 @@ def random_outing(number, skill):
 
 def log_outings(admin, child):
     for report in child["outings"]:
-        call("outings/log", admin, child_id=child["id"], known_that_day=0, report=report)
+        call("outings/log", admin, child_id=child["id"], known_that_day=[], report=report)
 
 
 def expected_placing(child, wind):

@@ -25,7 +25,12 @@ pub view Logbook(profile: Profile, may_change: Bool) {
     </data_table.Table>
     if not profile.logbook.is_empty() { <data_table.Footer table={@table}/> }
     for entry in profile.logbook if entry.id == @correcting {
-      <CorrectionDialog child_id={@child_id} entry={entry} on.close={@correcting = none}/>
+      <CorrectionDialog
+        child_id={@child_id}
+        entry={entry}
+        logbook={profile.logbook}
+        on.close={@correcting = none}
+      />
     }
   </section>
 }

@@ -41,17 +41,14 @@ view LogForm(profile: Profile, boats: List<Text>, on.close) {
     edits={edit @draft}
     key={@sailor.id}
     on.submit={
-      await Server.outings.log(@sailor.id, @same_day.size, form)
+      await Server.outings.log(@sailor.id, @same_day.map(entry => entry.id), form)
       toasts.show("Logged for {@sailor.name}.", kind: :success)
       await on.close()
     }
   >
     <h2>"Log an outing for {@sailor.name}"</h2>
     <ReportFields report={edit @draft} boats={boats}/>
-    // The key clears the tick if a colleague logs yet another meanwhile.
-    if not @same_day.is_empty() {
-      <AlreadyLogged key={@same_day.size} entries={@same_day}/>
-    }
+    if not @same_day.is_empty() { <AlreadyLogged entries={@same_day}/> }
     <footer>
       <button type="button" on.click={on.close()}>"Cancel"</button>
       <button class="primary">"Save outing"</button>
@@ -59,12 +56,18 @@ view LogForm(profile: Profile, boats: List<Text>, on.close) {
   </form>
 }
 
-view AlreadyLogged(entries: List<LogEntry>) {
+pub view AlreadyLogged(entries: List<LogEntry>) {
   <div class="already-logged stack">
     for entry in entries {
       <p>"{entry.logged_by} has logged one for that day: {entry.report.summary()}."</p>
     }
-    <div><label><input type="checkbox" required/> "This is a different outing"</label></div>
+    // The key clears the tick if a colleague logs yet another meanwhile.
+    <div>
+      <label>
+        <input key={entries.map(entry => entry.id).join(" ")} type="checkbox" required/>
+        "This is a different outing"
+      </label>
+    </div>
   </div>
 }
 

@@ -8,7 +8,7 @@ import widgets/menus
 import ../../src/outings
 import ../../src/sailors { LogEntry }
 import ../../src/school
-import ./outing_forms { ReportFields }
+import ./outing_forms { AlreadyLogged, ReportFields }
 
 pub view OutingMenu(child_id: Text, entry: LogEntry, on.correct) {
   live decision = calls.deciding_on(entry)
@@ -35,9 +35,14 @@ pub view OutingMenu(child_id: Text, entry: LogEntry, on.correct) {
   </menus.Menu>
 }
 
-pub view CorrectionDialog(child_id: Text, entry: LogEntry, on.close) {
+pub view CorrectionDialog(child_id: Text, entry: LogEntry, logbook: List<LogEntry>, on.close) {
   var draft = Draft.of(entry.report)
   live settings = Server.school.settings()
+
+  // Those of its own day were confirmed when it was logged.
+  live on_new_day = logbook.filter(
+    other => other.report.day == @draft.day.value() and other.report.day != entry.report.day
+  )
 
   // The outing's own boat type is offered even if the school no longer has it.
   live other_boats = (@settings?.boats else []).filter(boat => boat != entry.report.boat)
@@ -47,12 +52,13 @@ pub view CorrectionDialog(child_id: Text, entry: LogEntry, on.close) {
       edits={edit @draft}
       key={entry.id}
       on.submit={
-        await Server.outings.correct(child_id, entry.id, form)
+        await Server.outings.correct(child_id, entry.id, @on_new_day.map(other => other.id), form)
         await on.close()
       }
     >
       <h2>"Correct this outing"</h2>
       <ReportFields report={edit @draft} boats={[Text(entry.report.boat)] + @other_boats}/>
+      if not @on_new_day.is_empty() { <AlreadyLogged entries={@on_new_day}/> }
       <footer>
         <button type="button" on.click={on.close()}>"Cancel"</button>
         <button class="primary">"Save correction"</button>
