@@ -266,3 +266,17 @@ test "dismissing the notice doesn't hide it in the next outage" with scenarios, 
     }
   })
 }
+
+test "a board that's behind can't be made to look up to date" with scenarios, test_tabs {
+  play(() => {
+    Cast { tom, ann, isla, .. } = busy_school()
+    tab = tom.open_tab("/")
+    type_wind(tab, "12")
+    tab.set_network(:offline)
+    wait(5s)
+    if tab.is_visible("Dismiss") { tab.click("Dismiss") }
+    _ = ann.send(Server.children.set_limit(isla, Edit.of(15, 10)))
+    wait(10m)
+    expect tab.is_visible(stale_notice)
+  })
+}
