@@ -280,3 +280,29 @@ test "a board that's behind can't be made to look up to date" with scenarios, te
     expect tab.is_visible(stale_notice)
   })
 }
+
+test "each screen that shows a clearance says that it's behind, for just as long as it is"
+    with scenarios, test_tabs {
+  (screen, is_server_down) = (each(0..4), each(false, true))
+  play(() => {
+    Cast { tom, ann, isla, .. } = open_school()
+    enter_wind(tom, 12)
+    tab = match screen {
+      0 => tom.open_tab("/")
+      1 => tom.open_tab("/children")
+      2 => ann.open_tab("/")
+      else => ann.open_tab("/children/{isla}")
+    }
+
+    for _ in 0..2 {
+      if is_server_down { kill() } else { tab.set_network(:offline) }
+      expect becomes_true(5s, () => tab.is_visible(stale_notice))
+      tab.press("escape")
+      wait(2m)
+      expect tab.is_visible(stale_notice) and not tab.is_visible("Dismiss")
+      if is_server_down { start([]) } else { tab.set_network(:ok) }
+      expect becomes_true(30s, () => not tab.is_visible(stale_notice))
+      wait(1m)
+    }
+  })
+}
