@@ -5,7 +5,7 @@
 - **Does experience wear off?** The brief doesn't say so. An unaided outing counts for good, even if the child has needed help since.
 - **How does the school know that a parent is who they say?** The app can't tell. An instructor sees who registered a child before enrolling them, and has to check. Nothing stops someone, staff included, from registering a second child of the same name, though that never changes the real child's limit.
 - **Should an outing in more wind than the limit be refused?** It's accepted, since the wind can rise while a child is afloat, and the parents should read about it.
-- **Should a board that's cut off hide its lists?** It keeps the last ones, even past midnight, with a notice that it couldn't be brought up to date. If someone dismisses that notice, nothing else warns of that outage.
+- **Should a board that's cut off hide its lists?** It keeps the last ones, even past midnight, with a notice that it couldn't be brought up to date. Hiding them would be safer, but would leave instructors with no list of who is afloat.
 
 ## Rules that always hold
 1. A child sails alone only after two unaided outings in their boat type, in today's wind or stronger.
@@ -32,7 +32,7 @@ Wind:
 - Nobody is placed until today's wind has been entered.
 - The board flags each child whom today's lightest reading would place differently, and each whose limit was set after the day's first reading, since they may be afloat.
 - A reading is refused if someone has entered another that the screen hadn't shown yet.
-- A screen that can't reach the server says so, and catches up by itself. The notice comes within 5 seconds, or after about 40 if the connection dies with no sign.
+- A screen that can't reach the server says so, and catches up by itself. The notice comes within 5 seconds, or after about 40 if the connection dies with no sign, and can't be dismissed.
 
 Children:
 - A parent registers a child and chooses a limit in the same step, so no child is without one.

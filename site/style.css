@@ -26,6 +26,10 @@ main.flow > section { border-top: 1px solid var(--border) }
 .note { margin: 0; white-space: pre-line; overflow-wrap: anywhere }
 .list small { white-space: normal }
 
+/* These stay in view wherever a long board is scrolled to, and clear of the links at the foot of a phone. */
+.status-notices { position: sticky; bottom: 3.5rem; z-index: 10; display: grid; gap: 0.5rem; max-width: 44rem; max-height: 50vh; margin: 0 auto 3.5rem; padding: 1rem; overflow-y: auto }
+.status-notices .alert { flex-wrap: wrap; align-items: center; max-width: none; margin: 0; border: 2px solid; font-weight: 600 }
+
 /* On a phone, this cell gets the whole width of its card. */
 td.whole-line { grid-column: 1 / -1; flex-basis: 100% }
 

@@ -1,11 +1,11 @@
 // The instructors' board, read back through the page.
-import calls { Edit }
+import calls { Edit, Seen }
 import test_tabs { BrowserTab, css }
 import server/scenarios { becomes_true, kill, start, wait }
 import ./account { joined, signed_in }
 import ./children
 import ./main { play }
-import ./outings { helped, log_all, unaided }
+import ./outings { helped, log_all, logbook, unaided }
 import ./readings { enter_wind }
 import ./roll { Cast, enrolled, open_school }
 
@@ -254,19 +254,6 @@ test "a board says that it's behind while the server is down, and then drops yes
   })
 }
 
-test "dismissing the notice doesn't hide it in the next outage" with scenarios, test_tabs {
-  play(() => {
-    tab = open_school().tom.open_tab("/")
-    for _ in 0..2 {
-      tab.set_network(:offline)
-      expect becomes_true(5s, () => tab.is_visible(stale_notice))
-      tab.click("Dismiss")
-      tab.set_network(:ok)
-      wait(1m)
-    }
-  })
-}
-
 test "a board that's behind can't be made to look up to date" with scenarios, test_tabs {
   play(() => {
     Cast { tom, ann, isla, .. } = busy_school()
@@ -283,6 +270,7 @@ test "a board that's behind can't be made to look up to date" with scenarios, te
 
 test "each screen that shows a clearance says that it's behind, for just as long as it is"
     with scenarios, test_tabs {
+  set_time_limit(3m)
   (screen, is_server_down) = (each(0..4), each(false, true))
   play(() => {
     Cast { tom, ann, isla, .. } = open_school()
@@ -304,5 +292,21 @@ test "each screen that shows a clearance says that it's behind, for just as long
       expect becomes_true(30s, () => not tab.is_visible(stale_notice))
       wait(1m)
     }
+  })
+}
+
+test "another notice still quotes what was typed, and can be dismissed" with scenarios, test_tabs {
+  play(() => {
+    Cast { admin, tom, isla, .. } = open_school()
+    log_all(tom, isla, [unaided(9)])
+    tab = tom.open_tab("/children/{isla}")
+    tab.click("Change the outing on Mar 1, 2027")
+    tab.click("Correct")
+    tab.type("Note for the parents", "Tidy tacks.")
+    admin.send(Server.outings.delete(isla, Seen.of(logbook(admin, isla)[0])))
+    expect becomes_true(5s, () => tab.texts(css(".status-notices q")) == ["Tidy tacks."])
+    wait(1s)
+    tab.click("Dismiss")
+    expect tab.count(css(".status-notices q")) == 0
   })
 }

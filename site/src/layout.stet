@@ -1,6 +1,7 @@
 // What the screens share.
 import avatar { Avatar }
 import icons { Icon }
+import notices { Notices }
 import router
 import widgets/dialog
 import widgets/menus
@@ -44,6 +45,24 @@ pub view Shell(children: view()) in Layout {
     </header>
     children()
   </div>
+  <StatusNotices/>
+}
+
+// A screen that's behind may clear a child who has to stay ashore, so its notice has no Dismiss.
+view StatusNotices() {
+  <Notices status class="status-notices">
+    view show(notice) {
+      is_behind = notice.kind is :out_of_date | :saved_but_out_of_date
+      offers = notice.choices.filter(offer => not (is_behind and offer.choice is :dismiss))
+      <div class="alert" class.warning={is_behind}>
+        <span>{notice.text}</span>
+        if not notice.quote.is_empty() { <q class="note">{notice.quote}</q> }
+        for offer in offers key offer.choice {
+          <notices.Button notice={notice} choice={offer.choice}>{offer.label}</notices.Button>
+        }
+      </div>
+    }
+  </Notices>
 }
 
 view StaffNav(is_admin: Bool) {
