@@ -50,6 +50,11 @@ export mutation set_limit(
 
   // The two ids are always the same, but a proof doesn't know that.
   claim if succeeds and tx.user_id == user.id { db.limit_set_by(user.id, id) == result }
+  claim every other: Text {
+    if other != user.id and other != tx.user_id {
+      db.limit_set_by(other, id) == (old db).limit_set_by(other, id)
+    }
+  }
 
   var child = access.own_child(db, user, id)
   mine = child.parents().first_where(parent => parent.id == user.id) else panic("it's their child")
@@ -65,6 +70,8 @@ export mutation set_limit(
 }
 
 export mutation rename(user: User, edit db: State, id: Text, change: Edit<ChildName>) -> ChildName {
+  claim db.has_limits_of(old db)
+
   var child = access.child_registered_by(db, user, id)
   check_is_off_the_board(child)
   child.name = change.over(child.name)

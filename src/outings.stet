@@ -44,6 +44,16 @@ export mutation correct(
   known_that_day: List<Text>,
   change: Edit<Report>,
 ) -> Report {
+  // This saves the report as it was sent, and changes no other outing.
+  claim every seen: Report {
+    every wanted: Report {
+      if succeeds and identical(change, Edit.of(seen, wanted)) {
+        result == wanted and db.saved_outing(child_id, id)?.report == wanted
+      }
+    }
+  }
+
+  claim db.outings.differs_only_at((old db).outings, (child_id, id))
   claim if succeeds and (old db).saved_outing(child_id, id)?.report.day != result.day {
     knows_that_day(known_that_day, old db, child_id, result)
   }
@@ -61,6 +71,9 @@ export mutation correct(
 }
 
 export mutation delete(staff: Staff, edit db: State, child_id: Text, seen: Seen<LogEntry>) {
+  claim if succeeds { db.saved_outing(child_id, seen.value.id) is none }
+  claim db.outings.differs_only_at((old db).outings, (child_id, seen.value.id))
+
   id = seen.value.id
   saved = access.one_outing(db, access.child(db, User.of_staff(staff), child_id), id)
   seen.check_unchanged(sailors.log_entry(db, id, saved))

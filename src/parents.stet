@@ -11,6 +11,8 @@ import ./state { State, database }
 
 // No mail is sent, and the reply doesn't say whether the address has an account.
 export mutation invite(user: User, edit db: State, id: Text, address: Email) {
+  claim db.has_limits_of(old db)
+
   var child = access.child_registered_by(db, user, id)
   invited = state.email_key("{address}")
   if invited == state.email_key(child.first_parent.email) {
@@ -84,6 +86,8 @@ export mutation accept(user: User, edit db: State, edit tx: Tx, id: Text, limit:
 }
 
 export mutation decline(user: User, edit db: State, edit tx: Tx, id: Text) {
+  claim db.has_limits_of(old db)
+
   var child = access.child_invited_to(db, tx.members, user, id)
   child.second_parent = :nobody
   db.save_child(id, child)

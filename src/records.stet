@@ -23,6 +23,15 @@ pub spec fn State.limit_set_by(self, user_id: Str, child_id: Str) -> Knots? {
   if child.second_parent is :joined(second) and second.id == user_id { second.limit } else { none }
 }
 
+// Whether every child has the same parents as before, each with the same limit.
+pub spec fn State.has_limits_of(self, before: State) -> Bool {
+  every user_id: Text {
+    every child_id: Text {
+      @limit_set_by(user_id, child_id) == before.limit_set_by(user_id, child_id)
+    }
+  }
+}
+
 pub spec fn State.saved_outing(self, child_id: Str, id: Str) -> Outing? {
   (try @outings.row((child_id, id))).read(private_rows.read_as(child_id))
 }

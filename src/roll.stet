@@ -10,11 +10,15 @@ import ./state { State }
 pub data Listing { name: Text, enrollment: Enrollment }
 
 export mutation enroll(staff: Staff, edit db: State, id: Text, seen: Seen<Listing>, boat: Text) {
+  claim if succeeds { db.saved_child(id)?.enrollment == :enrolled(boat) }
+
   school.check_has_boat(db, boat)
   set_enrollment(edit db, staff, id, seen, :enrolled(boat))
 }
 
 export mutation take_off(staff: Staff, edit db: State, id: Text, seen: Seen<Listing>) {
+  claim if succeeds { db.saved_child(id)?.enrollment == :off_roll }
+
   set_enrollment(edit db, staff, id, seen, :off_roll)
 }
 
