@@ -16,15 +16,43 @@ pub fn today(db: State, now: Moment) -> Day {
   claim every reading in result.readings { db.date_at(reading.at) == db.date_at(now) }
   claim is_today(result, db, now)
 
+  // None of the day's readings is left out, and children are placed in the last that was entered.
+  // Later ids sort after earlier ones, even if the clock goes back.
+  claim every id: Text {
+    if is_of_today_from(db, id, now) {
+      any reading in result.readings { reading.id == id }
+    }
+  }
+
+  claim every reading in result.readings { reading.id <= result.readings[0].id }
+
   date = db.date_at(now)
   var readings = List<Reading>()
   for row in db.readings.all().reversed() {
+    invariant every reading in readings { reading.id <= readings[0].id }
+    invariant every id: Text {
+      if _rest.rows_left().has(id) {
+        readings.is_empty() or id < readings[0].id
+      } else {
+        db.readings.row(id) is none or any reading in readings { reading.id == id }
+      }
+    }
+
     state.Reading { wind, at, entered_by } = row.value()
     if db.date_at(at) != date { break }
     readings.push(Reading { id: row.key(), wind, at, entered_by: account.name_of(db, entered_by) })
   }
 
   Day { date, readings }
+}
+
+// Whether this reading, and each that was entered after it, is dated today.
+spec fn is_of_today_from(db: State, id: Str, now: Moment) -> Bool {
+  db.readings.row(id) is not none and every later: Text {
+    if later >= id and db.readings.row(later) is some(saved) {
+      db.date_at(saved.at) == db.date_at(now)
+    }
+  }
 }
 
 // Whether this is the school's date, and each of its readings was saved on that date.

@@ -61,7 +61,7 @@ table Zone | id: Str            | hours_ahead: Int {
   honolulu | "Pacific/Honolulu" | -10
 }
 
-// No claim covers the order, since a proof can't tell which way a loop walks a table.
+// No claim covers the school's date, or the order of the earlier readings.
 test "a day has all of its readings, latest first" (
   entries: List<(Hours, Knots)>,
   since_last: Hours,
