@@ -48,6 +48,9 @@ export query overview(user: User, db: State, now: Now) -> Overview {
   // A parent is sent only their own children.
   claim succeeds and (user.role >= 1 or every sailor in result.sailors { sailor.is_mine })
   claim succeeds and every sailor in result.sailors { is_own_record(sailor, db, user) }
+  claim succeeds and every id in result.namesakes {
+    any sailor in result.sailors { sailor.id == id }
+  }
 
   // Nobody is left off the board, or is on it twice.
   claim succeeds and result.sailors.all_distinct(sailor => sailor.id)
@@ -69,12 +72,10 @@ export query overview(user: User, db: State, now: Now) -> Overview {
 
 // Two children of one name have to be told apart, or one could sail on the other's limit.
 fn namesakes_among(sailors: [Sailor]) -> List<Text> {
-  var ids_by_name = Map<Text, List<Text>>()
-  for sailor in sailors {
-    ids_by_name.get_or_insert(spelling.key_of(sailor.name), []).push(sailor.id)
-  }
+  var counts = Map<Text, Int>()
+  for sailor in sailors { counts.get_or_insert(spelling.key_of(sailor.name), 0) += 1 }
 
-  ids_by_name.values().filter(ids => ids.size > 1).flat_map(ids => ids)
+  sailors.filter(sailor => counts.get(spelling.key_of(sailor.name)) != 1).map(sailor => sailor.id)
 }
 
 fn sort_by_name(edit sailors: List<Sailor>) {
