@@ -1,11 +1,18 @@
 # Notes
 
 ## Open questions
+The first five can put a child afloat in more wind than a parent allows or than they've proved, so they need the owner's answer before a release.
+
+- **Should the log form suggest a wind?** It's filled in with today's latest reading, even if the wind has risen or the date is changed. If the instructor doesn't notice, a sail in 5 knots counts as one in 18. The field could be left blank, or take the day's lightest reading.
+- **May one parent lift the other's limit?** The first parent can remove the second, whose limit then goes, and nobody is told. That's so even if the first is an instructor. The limit could instead stay until its owner lifts it.
+- **Should staff be able to lock a parent out?** Any instructor can disable a parent's account. The child is still placed by the old limit, which the parent can no longer lower. The child could instead stay ashore, or disabling could be left to admins.
+- **How does the school know that a parent is who they say?** The app can't tell. An instructor sees who registered a child before enrolling them, and has to check. But one instructor alone can take a child off the roll, register the same name with a higher limit and enroll that copy. The board then only says whose child it is. Staff could be barred from enrolling their own children.
+- **Should a child who has outings be renamed?** A parent can do it while the child is off the roll. The outings go with the new name, and the instructor who enrolls them again isn't told of the change. It could need an instructor's approval.
 - **Is there a wind in which nobody sails?** The brief gives none, so a beginner whose parent allows 40 knots is listed as sailing with an instructor in 40 knots. Calling off a session is left to the instructors.
-- **Does experience wear off?** The brief doesn't say so. An unaided outing counts for good, even if the child has needed help since.
-- **How does the school know that a parent is who they say?** The app can't tell. An instructor sees who registered a child before enrolling them, and has to check. Nothing stops someone, staff included, from registering a second child of the same name, though that never changes the real child's limit.
+- **Does experience wear off?** The brief doesn't say so. An unaided outing counts for good, even if the child has needed help since, or its year was mistyped.
 - **Should an outing in more wind than the limit be refused?** It's accepted, since the wind can rise while a child is afloat, and the parents should read about it.
 - **Should a board that's cut off hide its lists?** It keeps the last ones, even past midnight, with a notice that it couldn't be brought up to date. Hiding them would be safer, but would leave instructors with no list of who is afloat.
+- **Should an account's calls be rationed?** Anyone may join, and the app sets no rate limit of its own. One account that saved as fast as it could added about 70 MB of memory and 90 MB of disk in half a minute, before Stet stopped it at 100,000 saves. The board stayed quick. `calls_per_tenant_per_second` in src/routes.stet would slow that, and bulk imports too.
 
 ## Rules that always hold
 1. A child sails alone only after two unaided outings in their boat type, in today's wind or stronger.

@@ -13,22 +13,21 @@ That needs Node 22.15 or later, and prints any mail in place of sending it. Open
 ## What's proved
 `stet prove` shows these of the server, taking Stet's store and sign-in on trust. Nothing is proved of how the page draws what it's sent, or of a call that panics.
 
-- **Placing.** Once there's a wind, each enrolled child is ashore just when that's over one of their parents' limits. Otherwise they sail alone just when they have two unaided outings in their boat type, in that wind or stronger. This compares what's sent for the board, the roll and a child's screen with the saved children and outings. That the wind is the day's latest reading is only tested.
-- **Figures.** The limit that's sent is the lower of the parents'. A child is cleared up to just the strongest wind in which they'd sail alone, and is flagged as moved just if a lighter one of the readings that were found would place them differently.
+- **Placing.** Once there's a wind, each enrolled child is ashore just when that's over one of their parents' limits. Otherwise they sail alone just when they have two unaided outings in their boat type, in that wind or stronger. This compares what's sent for the board, the roll and a child's screen with the saved children and outings. The wind is the last that was entered today.
+- **Figures.** The limit that's sent is the lower of the parents'. A child is cleared up to just the strongest wind in which they'd sail alone, and is flagged as moved just if a lighter one of today's readings would place them differently.
 - **What would change it.** The count of missing outings is exact: within the limit, that many more clear the child, and fewer don't. The next step is the lightest wind that their experience doesn't cover. The sentences around these are only tested.
 - **No surprises.** More wind never gives a child more freedom, and one unaided outing is never enough. Each child whom someone may see is listed just once.
 - **Privacy.** Those three queries send a child only to staff and that child's parents, and with that child's own name, parents and outings. A logbook has each outing once. An invitation is listed only for its address, with just the child's id and name and who sent it. That nothing leaks by another call, an order or the words of a refusal is only tested.
-- **Limits.** No call lets anyone set another person's limit, or lets someone outside the family raise a child's. A parent whose screen is up to date isn't refused a new limit, and the one that they ask for is saved. Nobody becomes a second parent unless the first invited their address.
-- **Records.** Only staff enroll children, enter the wind, set another person's name or change a logbook, except that a deleted child's whole logbook goes with them. Only an admin changes the boat types or the time zone. A new outing or wind is saved as it was sent, and names who entered it. A corrected outing names who last corrected it.
-- **Dates.** No outing is saved with a date after today. A reading keeps the time at which it was entered, and only today's are used. Working out the school's date, and finding all of that day's readings, are only tested.
+- **Limits.** No call lets anyone set another person's limit, or lets someone outside the family raise a child's. A parent whose screen is up to date isn't refused a new limit, and the one that they ask for is saved. That leaves the other parent's as it was, and renaming, inviting and declining change no limit. Either parent can lift the second's limit by removing them, but only by a call that says what that limit is. Nobody becomes a second parent unless the first invited their address.
+- **Records.** Only staff enroll children, enter the wind, set another person's name or change a logbook, except that a deleted child's whole logbook goes with them. Only an admin changes the boat types or the time zone. A new outing or wind is saved as it was sent, and names who entered it. A correction is saved as it was sent, and names who made it. Correcting or deleting an outing changes no other. Logging an outing, or moving one to another day, needs the id of each that the child already has on that day. A child is enrolled in the boat that was chosen, and keeps their name while they're enrolled.
+- **Dates.** No outing is saved with a date after today. A reading keeps the time at which it was entered, and only today's are used. None of those is left out, unless a clock that was wrong gave a later reading another date. Working out the school's date is only tested.
 
-The rules about who may change what cover every change that this build makes. They say nothing of rows that another build saved.
+The rules about who may change what cover every change that this build makes. They say nothing of rows that another build saved. To a proof, a child is a record: nothing shows that it has the right child's name, or that a child has only one.
 
 ## What's only checked at run time
 - **The limits on values,** such as a wind of 0 to 60 knots or the length of a name, are checked as each call is read.
 - **Some refusals are made only by the call that needs them,** so a new call could leave one out. Each is tested. They refuse:
   - a thirteenth child, or a sibling's name;
-  - a second outing in a day that wasn't confirmed;
   - a save from a screen that's behind;
   - an unknown boat type or time zone, a second spelling of a boat type, or removing one that's in use;
   - a second parent who tries to rename or delete the child;
@@ -41,10 +40,10 @@ Every rule in `State.rules` is proved, and is also checked after each change. No
 ## What's only tested
 Everything else, including all of the page, and that the other calls which should succeed do.
 
-- **Scenes** play each screen as several people, with stale screens, races, lost replies and crashes. They cut a board off while a limit is lowered or the wind rises, and see that it says so and then catches up.
+- **Scenes** play each screen as several people, with stale screens, races, lost replies and crashes. They cut a board off while a limit is lowered or the wind rises, and see that it says so until it catches up. They also retype a name in eight ways, to see that namesakes are told apart and that a boat type keeps one spelling.
 - **Two-worlds tests** change a secret about a child, and compare all that outsiders are sent. Those are a visitor, another parent, someone who is only invited, a removed second parent and a former instructor. They don't compare timing.
 - **Two request searches** look for a call that breaks a rule or gets a 500. Between them they get every mutation to save a change. Each runs 4 fixed seeds.
-- **`stet test --scripts`** compares the built server's board with a plain model, for 200 children and 20,000 outings. That needs Python 3. The board reads every outing, and took about 35 ms at that size.
+- **`stet test --scripts`** compares the built server's board with a plain model, for 200 children and 20,000 outings. That needs Python 3. The board reads every outing, and took about 40 ms at that size.
 
 ## Finding your way
 - share/placing.stet is the rule that places a child.
