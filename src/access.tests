@@ -223,6 +223,7 @@ fn mend_mistakes(clerk: TestClient, user: TestClient, name: Str) {
   change = Edit.of(report, Report { ..report, wind: 7 })
   _ = clerk.send(Server.outings.correct(id, logbook(clerk, id)[0].id, [], change))
   clerk.send(Server.outings.delete(id, Seen.of(logbook(clerk, id)[0])))
+  clerk.send(Server.roll.take_off(id, listing_seen_by(clerk, id)))
   _ = user.send(Server.children.rename(id, Edit.of("Typo {name}", "Spare {name}")))
   user.send(Server.children.delete(id, Seen.of("Spare {name}")))
 }
