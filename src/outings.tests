@@ -4,8 +4,8 @@ import time
 import server/scenarios { TestClient, becomes_true, wait }
 import ./main { play }
 import ./readings { enter_wind, placing_of }
-import ./roll { Cast, open_school }
-import ./sailors { LogEntry }
+import ./roll { Cast, Crew, enrolled, new_school, open_school }
+import ./sailors { LogEntry, sailor }
 import ./school { choose_zone }
 
 // Scenes start on 1 March 2027.
@@ -125,6 +125,35 @@ test "an outing is logged once, whatever the network does" with scenarios, test_
     tab.click("Save outing")
     wait(45s)
     expect logbook(tom, isla).size == 1 and not tab.is_visible("Save outing")
+  })
+}
+
+test "a light sail isn't logged in the stronger wind that came after it" with scenarios, test_tabs {
+  play(() => {
+    Crew { una, ann, .. } = new_school()
+    maya = enrolled(una, ann, "Maya", 20, "Topper")
+    for wind in [5, 18] { enter_wind(una, wind) }
+    (board, screen) = (una.open_tab("/"), una.open_tab("/children/{maya}"))
+    board.click("Log an outing for Maya")
+    screen.click("Log outing")
+    for count, (tab, day) in [(board, days_ago(1)), (screen, days_ago(0))] {
+      expect tab.value("Wind during the outing") == ""
+      tab.type("Date", "{day}")
+      tab.click("Yes, unaided")
+      tab.click("Save outing")
+      expect tab.value("Wind during the outing") == "" and logbook(una, maya).size == count
+      tab.type("Wind during the outing", "5")
+      tab.click("Save outing")
+    }
+
+    expect placing_of(una, maya) == :with_instructor and sailor(una, maya).cleared_up_to == 5
+    wait(5s)
+    for day in ["Feb 28, 2027", "Mar 1, 2027"] {
+      screen.click("Change the outing on {day}")
+      screen.click("Correct")
+      expect screen.value("Wind during the outing") == "5"
+      screen.click("Cancel")
+    }
   })
 }
 

@@ -18,6 +18,16 @@ pub fn open_school(limit: Knots = 15) -> Cast {
   Cast { admin, tom, ann, isla }
 }
 
+// A school with no children yet. Tom and Una are instructors, and Ann and Bo are parents.
+pub data Crew { admin: TestClient, tom: TestClient, una: TestClient, ann: TestClient, bo: TestClient }
+
+pub fn new_school() -> Crew {
+  (admin, (tom, _), (una, _)) =
+    (signed_in("admin"), invited("tom", :instructor), invited("una", :instructor))
+  for boat in ["Optimist", "Topper"] { admin.send(Server.school.add_boat(boat)) }
+  Crew { admin, tom, una, ann: joined("ann"), bo: joined("bo") }
+}
+
 // Registers and enrolls a child, and returns their id.
 pub fn enrolled(
   instructor: TestClient,
