@@ -157,6 +157,41 @@ test "a light sail isn't logged in the stronger wind that came after it" with sc
   })
 }
 
+// Each is a wind that a form could pick up, though it wasn't typed for this outing.
+type OtherWind = only_reading | latest_reading | last_outing | just_saved | just_canceled
+
+test "a new outing has no wind until one is typed for it" with scenarios, test_tabs {
+  (other, is_from_board) = (each(OtherWind.all), each(false, true))
+  play(() => {
+    Cast { tom, isla, .. } = open_school()
+    enter_wind(tom, 18)
+    tab = tom.open_tab(if is_from_board { "/" } else { "/children/{isla}" })
+    open = if is_from_board { "Log an outing for Isla" } else { "Log outing" }
+    match other {
+      :only_reading => {}
+      :latest_reading => enter_wind(tom, 17)
+      :last_outing => log_all(tom, isla, [unaided(17, 2)])
+      :just_saved | :just_canceled => {
+        tab.click(open)
+        tab.type("Wind during the outing", "17")
+        tab.click("Yes, unaided")
+        tab.click(if other is :just_saved { "Save outing" } else { "Cancel" })
+      }
+    }
+
+    wait(5s)
+    tab.click(open)
+    expect tab.value("Wind during the outing") == ""
+    enter_wind(tom, 19)
+    wait(5s)
+    tab.type("Date", "2027-02-28")
+    tab.click("Yes, unaided")
+    tab.click("Save outing")
+    expect tab.value("Wind during the outing") == ""
+    expect logbook(tom, isla).all(entry => entry.report.day != days_ago(1))
+  })
+}
+
 // ## Mending mistakes
 
 test "a correction or a deletion takes back the clearance that a mistake gave"
