@@ -1,9 +1,8 @@
 # Notes
 
 ## Open questions
-The first five can put a child afloat in more wind than a parent allows or than they've proved, so they need the owner's answer before a release.
+The first four can put a child afloat in more wind than a parent allows or than they've proved, so they need the owner's answer before a release.
 
-- **Should the log form suggest a wind?** It's filled in with today's latest reading, even if the wind has risen or the date is changed. If the instructor doesn't notice, a sail in 5 knots counts as one in 18. The field could be left blank, or take the day's lightest reading.
 - **May one parent lift the other's limit?** The first parent can remove the second, whose limit then goes, and nobody is told. That's so even if the first is an instructor. The limit could instead stay until its owner lifts it.
 - **Should staff be able to lock a parent out?** Any instructor can disable a parent's account. The child is still placed by the old limit, which the parent can no longer lower. The child could instead stay ashore, or disabling could be left to admins.
 - **How does the school know that a parent is who they say?** The app can't tell. An instructor sees who registered a child before enrolling them, and has to check. But one instructor alone can take a child off the roll, register the same name with a higher limit and enroll that copy. The board then only says whose child it is. Staff could be barred from enrolling their own children.
@@ -57,6 +56,7 @@ A second parent:
 - The second parent may leave, or be removed by the first. Their limit goes with them, so this is refused if the screen hadn't shown that limit.
 
 Outings and boats:
+- A new outing's wind starts blank, and has to be typed. A correction starts from the saved wind.
 - To log a second outing for a child on one day, or to move one to such a day, the instructor has to confirm that it's a different one. So one outing isn't counted twice by accident.
 - Any instructor may correct or delete an outing. A corrected one says who corrected it.
 - A boat type can't be removed while a child is enrolled in it. Outings in a removed type are kept. If it's put back, it takes their spelling, and they count again.

@@ -25,10 +25,10 @@ pub view LogDialog(child_id: Text, on.close) {
   </dialog.AlertDialog>
 }
 
-// Most outings are logged on the day, in the child's usual boat.
+// Most outings are logged on the day, in the child's usual boat. The wind is left blank, since one
+// that's too strong would clear the child for more than they've proved.
 fn suggest(edit draft: Draft<Report>, profile: Profile) {
   draft.day.set(profile.today.date)
-  if profile.today.readings.first() is some(latest) { draft.wind.set(latest.wind) }
   if profile.sailor.enrollment is :enrolled(boat) { draft.boat.set(boat) }
 }
 
