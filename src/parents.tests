@@ -6,7 +6,9 @@ import ./account { joined, signed_in }
 import ./main { play }
 import ./outings { log_all, unaided }
 import ./readings { enter_wind, placing_of }
-import ./roll { Cast, listing_seen_by, open_school }
+import ./roll {
+  Cast, Crew, enrolled, listing_seen_by, new_school, open_school, put_on_roll, take_off_roll,
+}
 import ./sailors { names_seen_by, sailor }
 
 pub fn address_of(name: Str) -> Email {
@@ -97,6 +99,33 @@ test "two parents and an instructor change one child at once, and no change is l
 
     expect sailor(tom, isla).parents.map(parent => Int(parent.limit)) == [7, 20]
     expect sailor(tom, isla).enrollment.label() == "Topper"
+  })
+}
+
+test "a second parent's limit goes only when they leave" with scenarios, test_tabs {
+  play(() => {
+    Crew { tom, una, bo, .. } = new_school()
+    maya = enrolled(una, tom, "Maya", 25, "Topper")
+    invite_parent(tom, maya, "bo")
+    bo.send(Server.parents.accept(maya, 10))
+    log_all(una, maya, [unaided(18, 2, "Topper"), unaided(18, 1, "Topper")])
+    enter_wind(una, 15)
+    expect placing_of(una, maya) == :ashore
+
+    removing = Server.parents.remove_second(maya, second_seen_by(tom, maya))
+    expect tom.send(removing) fails e
+      and e.message == "A parent who has accepted can't be removed. Only they can leave."
+    expect tom.open_tab("/children/{maya}").count(css(".family li button")) == 0
+    _ = tom.send(Server.children.set_limit(maya, Edit.of(25, 5)))
+    expect tom.send(removing) fails e and e.kind is :forbidden
+    take_off_roll(tom, maya)
+    expect tom.send(removing) fails e and e.kind is :forbidden
+
+    _ = tom.send(Server.children.set_limit(maya, Edit.of(5, 25)))
+    put_on_roll(una, maya)
+    expect placing_of(una, maya) == :ashore
+    bo.send(removing)
+    expect placing_of(una, maya) == :alone
   })
 }
 

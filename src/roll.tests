@@ -46,6 +46,14 @@ pub fn listing_seen_by(viewer: TestClient, child_id: Str) -> Seen<Listing> {
   Seen.of(Listing { name: shown.name, enrollment: shown.enrollment })
 }
 
+pub fn put_on_roll(instructor: TestClient, child_id: Str, boat: Str = "Topper") {
+  instructor.send(Server.roll.enroll(child_id, listing_seen_by(instructor, child_id), boat))
+}
+
+pub fn take_off_roll(instructor: TestClient, child_id: Str) {
+  instructor.send(Server.roll.take_off(child_id, listing_seen_by(instructor, child_id)))
+}
+
 test "an instructor enrolls a child, moves another, and takes one off the roll"
     with scenarios, test_tabs {
   play(() => {
