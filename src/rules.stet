@@ -16,7 +16,15 @@ fn keeps_others_limits(old_child: Child?, new_child: Child?, user_id: Str) -> Bo
   keeps_first and (second.id == user_id or old_child?.second_parent == child.second_parent)
 }
 
-// This also covers removing the stricter parent, or the whole child.
+// Whether each parent but the user is still there, with the limit that they set.
+fn lifts_only_own_limit(old_child: Child?, new_child: Child?, user_id: Str) -> Bool {
+  (some(original), some(child)) = (old_child, new_child) else return true
+  keeps_first = original.first_parent.id == user_id or child.first_parent == original.first_parent
+  :joined(second) = original.second_parent else return keeps_first
+  keeps_first and (second.id == user_id or child.second_parent == original.second_parent)
+}
+
+// This also covers deleting the whole child.
 fn is_only_raised_by_family(old_child: Child?, new_child: Child?, user_id: Str) -> Bool {
   original = old_child else return true
   original.has_parent(user_id) or (new_child is some(child) and child.limit() <= original.limit())

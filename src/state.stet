@@ -129,6 +129,13 @@ pub State is saved_state.Stored {
     kept_parents = tx.keeps_rule("nobody becomes a parent uninvited", only_invited)
     proved require kept_parents
 
+    never_lifted = children.all_changes(before.children, (_, old_row, new_row) => {
+      lifts_only_own_limit(unsealed(old_row), unsealed(new_row), tx.user_id)
+    })
+
+    kept_from_lifting = tx.keeps_rule("only the parent who set a limit lifts it", never_lifted)
+    proved require kept_from_lifting
+
     staff_enroll = children.all_changes(before.children, (_, old_row, new_row) => {
       is_staff or keeps_enrollment(unsealed(old_row), unsealed(new_row))
     })

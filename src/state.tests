@@ -50,7 +50,7 @@ test "only a parent sets their own limit" {
 test "nobody outside the family can raise a limit" {
   rule = "nobody outside the family can raise a limit"
   shared = Child { ..isla(), second_parent: :joined(parent("bo", 5)) }
-  expect broken_rule(each("ann", "bo"), shared, db => save(edit db, isla())) == ""
+  expect broken_rule("bo", shared, db => save(edit db, isla())) == ""
   expect broken_rule("admin", shared, db => save(edit db, isla())) == rule
   expect broken_rule("admin", db => db.children.remove("isla")) == rule
 
@@ -71,6 +71,30 @@ test "nobody becomes a parent uninvited" {
     ..isla(),
     first_parent: parent("tom", 12),
   })) == rule
+}
+
+test "only the parent who set a limit lifts it" {
+  shared = Child { ..isla(), second_parent: :joined(parent("bo", each(5, 12, 20))) }
+  without_bo = Child {
+    ..shared,
+    second_parent: each(SecondParent.nobody, :invited("cy@example.com")),
+  }
+
+  expect broken_rule("ann", shared, db => save(edit db, without_bo))
+    == "only the parent who set a limit lifts it"
+}
+
+test "some rule refuses each edit that changes or drops another parent's limit" {
+  shared = Child { ..isla(), second_parent: :joined(parent("bo", 5)) }
+  parents = [
+    parent("ann", 12), parent("ann", 30), parent("bo", 5), parent("bo", 30), parent("tom", 5),
+  ]
+  seconds = parents.map(it => SecondParent.joined(it)) + [:nobody, :invited("bo@example.com")]
+  edited = Child { ..shared, first_parent: parents[each(0..5)], second_parent: seconds[each(0..7)] }
+  user_id = each("ann", "bo", "tom", "admin")
+  if shared.parents().any(it => it.id != user_id and not edited.parents().has(it)) {
+    expect broken_rule(user_id, shared, db => save(edit db, edited)) != ""
+  }
 }
 
 test "only an admin changes the school's settings" {
