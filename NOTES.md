@@ -1,9 +1,8 @@
 # Notes
 
 ## Open questions
-The first four can put a child afloat in more wind than a parent allows or than they've proved, so they need the owner's answer before a release.
+The first three can put a child afloat in more wind than a parent allows or than they've proved, so they need the owner's answer before a release.
 
-- **May one parent lift the other's limit?** The first parent can remove the second, whose limit then goes, and nobody is told. That's so even if the first is an instructor. The limit could instead stay until its owner lifts it.
 - **Should staff be able to lock a parent out?** Any instructor can disable a parent's account. The child is still placed by the old limit, which the parent can no longer lower. The child could instead stay ashore, or disabling could be left to admins.
 - **How does the school know that a parent is who they say?** The app can't tell. An instructor sees who registered a child before enrolling them, and has to check. But one instructor alone can take a child off the roll, register the same name with a higher limit and enroll that copy. The board then only says whose child it is. Staff could be barred from enrolling their own children.
 - **Should a child who has outings be renamed?** A parent can do it while the child is off the roll. The outings go with the new name, and the instructor who enrolls them again isn't told of the change. It could need an instructor's approval.
@@ -17,7 +16,7 @@ The first four can put a child afloat in more wind than a parent allows or than 
 1. A child sails alone only after two unaided outings in their boat type, in today's wind or stronger.
 2. A child stays ashore when the wind is over a parent's limit, whatever their experience.
 3. Any other enrolled child sails with an instructor.
-4. Only a parent sets their own limit. Nobody outside the family can raise a child's limit, not even an admin.
+4. As long as a child is registered, nobody but the parent who set a limit can change or lift it, not even the other parent or an admin.
 5. Nobody becomes a child's parent unless the parent who registered the child has invited them.
 6. Parents see only their own children.
 7. Only instructors log outings, enter the wind, enroll children and choose their boats.
@@ -53,7 +52,8 @@ Children:
 A second parent:
 - The parent who registered a child may invite one more, by email address. No mail is sent: the invitation shows when that person signs in.
 - Each parent has a limit of their own, and the lower one applies, even in the chart that previews a new limit.
-- The second parent may leave, or be removed by the first. Their limit goes with them, so this is refused if the screen hadn't shown that limit.
+- An invitation can be withdrawn until it's accepted. After that nobody can remove the second parent, and the invitation form warns of it.
+- The second parent may leave. Their limit goes with them, so this is refused if the screen hadn't shown that limit.
 
 Outings and boats:
 - A new outing's wind starts blank, and has to be typed. A correction starts from the saved wind.

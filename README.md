@@ -10,6 +10,9 @@ That needs Node 22.15 or later, and prints any mail in place of sending it. Open
 2. A parent creates an account, and registers a child with a limit.
 3. An instructor enrolls the child and enters the wind, under **Today**.
 
+## What the school should know
+- **A second parent who has accepted can't be removed.** If the wrong person has accepted and won't leave, have an instructor take the child off the roll. The parent who registered the child can then delete them, and register them again. The logbook is lost.
+
 ## What's proved
 `stet prove` shows these of the server, taking Stet's store and sign-in on trust. Nothing is proved of how the page draws what it's sent, or of a call that panics.
 
@@ -18,7 +21,7 @@ That needs Node 22.15 or later, and prints any mail in place of sending it. Open
 - **What would change it.** The count of missing outings is exact: within the limit, that many more clear the child, and fewer don't. The next step is the lightest wind that their experience doesn't cover. The sentences around these are only tested.
 - **No surprises.** More wind never gives a child more freedom, and one unaided outing is never enough. Each child whom someone may see is listed just once.
 - **Privacy.** Those three queries send a child only to staff and that child's parents, and with that child's own name, parents and outings. A logbook has each outing once. An invitation is listed only for its address, with just the child's id and name and who sent it. That nothing leaks by another call, an order or the words of a refusal is only tested.
-- **Limits.** No call lets anyone set another person's limit, or lets someone outside the family raise a child's. A parent whose screen is up to date isn't refused a new limit, and the one that they ask for is saved. That leaves the other parent's as it was, and renaming, inviting and declining change no limit. Either parent can lift the second's limit by removing them, but only by a call that says what that limit is. Nobody becomes a second parent unless the first invited their address.
+- **Limits.** As long as a child is registered, no call lets anyone set, change or lift another person's limit, and only a parent can delete the child. A parent whose screen is up to date isn't refused a new limit, and the one that they ask for is saved. That leaves the other parent's as it was, and renaming, inviting and declining change no limit. The second parent lifts their limit by leaving, but only by a call that says what that limit is. Nobody becomes a second parent unless the first invited their address.
 - **Records.** Only staff enroll children, enter the wind, set another person's name or change a logbook, except that a deleted child's whole logbook goes with them. Only an admin changes the boat types or the time zone. A new outing or wind is saved as it was sent, and names who entered it. A correction is saved as it was sent, and names who made it. Correcting or deleting an outing changes no other. Logging an outing, or moving one to another day, needs the id of each that the child already has on that day. A child is enrolled in the boat that was chosen, and keeps their name while they're enrolled.
 - **Dates.** No outing is saved with a date after today. A reading keeps the time at which it was entered, and only today's are used. None of those is left out, unless a clock that was wrong gave a later reading another date. Working out the school's date is only tested.
 
@@ -41,7 +44,7 @@ Every rule in `State.rules` is proved, and is also checked after each change. No
 Everything else, including all of the page, and that the other calls which should succeed do.
 
 - **Scenes** play each screen as several people, with stale screens, races, lost replies and crashes. They cut a board off while a limit is lowered or the wind rises, and see that it says so until it catches up. They also retype a name in eight ways, to see that namesakes are told apart and that a boat type keeps one spelling.
-- **Two-worlds tests** change a secret about a child, and compare all that outsiders are sent. Those are a visitor, another parent, someone who is only invited, a removed second parent and a former instructor. They don't compare timing.
+- **Two-worlds tests** change a secret about a child, and compare all that outsiders are sent. Those are a visitor, another parent, someone who is only invited, a second parent who has left and a former instructor. They don't compare timing.
 - **Two request searches** look for a call that breaks a rule or gets a 500. Between them they get every mutation to save a change. Each runs 4 fixed seeds.
 - **`stet test --scripts`** compares the built server's board with a plain model, for 200 children and 20,000 outings. That needs Python 3. The board reads every outing, and took about 40 ms at that size.
 

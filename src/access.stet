@@ -77,6 +77,13 @@ pub fn child_registered_by(db: State, user: User, id: Str) -> Child {
   found
 }
 
+// A second parent may leave, and the first may withdraw an invitation that hasn't been accepted.
+pub fn check_may_remove_second(user: User, found: Child) {
+  if found.second_parent is :joined(second) and second.id != user.id {
+    fail calls.forbidden("A parent who has accepted can't be removed. Only they can leave.")
+  }
+}
+
 // Lists each of the user's children once, and no other child.
 pub fn own_children(db: State, user: User) -> List<ChildFile> {
   claim every file in result { file.is_opened_for(db, user) and file.is_mine }

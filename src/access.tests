@@ -58,7 +58,7 @@ test "nothing that another parent does tells them about a child" with scenarios 
   two_worlds.run(play_on_a_sailing_day, worlds => {
     (cast, bo) = (open_school(limit: 15), joined("bo"))
     _ = enrolled(cast.tom, bo, "Kit", 12)
-    outsiders = [bo, removed_parent(cast, "dee"), former_instructor(cast, "eve"), anonymous()]
+    outsiders = [bo, former_parent(cast, "dee"), former_instructor(cast, "eve"), anonymous()]
     _ = worlds.secretly(owner: cast.ann, outsiders: outsiders, () => make_secret(cast, secret))
     for outsider in outsiders { guess_secrets(outsider, cast.isla) }
   })
@@ -104,12 +104,11 @@ fn guess_secrets(outsider: TestClient, isla: Str) {
 }
 
 // Each of these two keeps the session in which they read Isla's record.
-fn removed_parent(cast: Cast, name: Str) -> TestClient {
+fn former_parent(cast: Cast, name: Str) -> TestClient {
   parent = joined(name)
   invite_parent(cast.ann, cast.isla, name)
   parent.send(Server.parents.accept(cast.isla, 10))
-  seen = second_seen_by(parent, cast.isla)
-  cast.ann.send(Server.parents.remove_second(cast.isla, seen))
+  parent.send(Server.parents.remove_second(cast.isla, second_seen_by(parent, cast.isla)))
   parent
 }
 

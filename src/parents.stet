@@ -30,7 +30,7 @@ export mutation invite(user: User, edit db: State, id: Text, address: Email) {
 // A child's second parent, as a screen showed them. They have no limit until they accept.
 pub data Second { address: Text?, limit: Knots? }
 
-// This withdraws an invitation too, and is how the second parent leaves.
+// This is how an invitation is withdrawn, and how the second parent leaves.
 export mutation remove_second(user: User, edit db: State, id: Text, seen: Seen<Second>) {
   // Nobody lifts a limit that they haven't seen.
   claim if succeeds and (old db).saved_child(id)?.second_parent is some(:joined(second)) {
@@ -40,6 +40,7 @@ export mutation remove_second(user: User, edit db: State, id: Text, seen: Seen<S
   var child = access.own_child(db, user, id)
   limit = child.parents().get(1)?.limit
   seen.check_unchanged(Second { address: child.second_parent.address(), limit })
+  access.check_may_remove_second(user, child)
   child.second_parent = :nobody
   db.save_child(id, child)
 }

@@ -136,6 +136,10 @@ test "a second parent is invited, accepts with a lower limit, and leaves"
   play(() => {
     Cast { ann, isla, .. } = open_school(limit: 15)
     anns = ann.open_tab("/children/{isla}")
+    expect anns.has_text(
+      css(".family .warning"),
+      "Once the invitation is accepted, you can't undo it",
+    )
     anns.type("Second parent's email", "bo@example.com")
     anns.click("Invite")
     expect anns.is_visible("Withdraw")
@@ -205,13 +209,13 @@ test "an invitation that's declined is gone for both" with scenarios, test_tabs 
   })
 }
 
-test "a parent who is removed loses the child, even from an open screen" with scenarios, test_tabs {
+test "a parent who leaves loses the child, even from another open screen"
+    with scenarios, test_tabs {
   play(() => {
     cast = open_school()
-    bos = with_bo(cast, 10).open_tab("/children/{cast.isla}")
-    anns = cast.ann.open_tab("/children/{cast.isla}")
-    anns.click("Remove")
-    anns.click("Yes")
+    bo = with_bo(cast, 10)
+    bos = bo.open_tab("/children/{cast.isla}")
+    bo.send(Server.parents.remove_second(cast.isla, second_seen_by(bo, cast.isla)))
     expect scenarios.becomes_true(5s, () => bos.is_visible("That child can't be found."))
   })
 }
@@ -240,7 +244,6 @@ type Standing = invited(Text) | joined(Text, Knots)
 // Puts someone in the place of Isla's second parent.
 fn set_second(cast: Cast, standing: Standing) {
   Cast { ann, isla, .. } = cast
-  ann.send(Server.parents.remove_second(isla, second_seen_by(ann, isla)))
   match standing {
     :invited(name) => invite_parent(ann, isla, name)
     :joined(name, limit) => {
@@ -250,20 +253,27 @@ fn set_second(cast: Cast, standing: Standing) {
   }
 }
 
+// Who may end that standing.
+fn remover(cast: Cast, standing: Standing) -> TestClient {
+  if standing is :joined(name, _) { signed_in(name) } else { cast.ann }
+}
+
 const standings: List<Standing> = [
   :invited("bo"), :invited("cy"), :joined("bo", 20), :joined("bo", 5), :joined("cy", 5),
 ]
 
-test "a second parent is removed just if the screen showed them and their limit as they are"
+test "withdrawing or leaving works just if the screen showed the second parent as they are"
     with scenarios, test_tabs {
   (shown, saved) = (standings[each(0..5)], standings[each(0..5)])
   play(() => {
     (cast, _, _) = (open_school(limit: 15), joined("bo"), joined("cy"))
     set_second(cast, shown)
-    tab = cast.ann.open_tab("/children/{cast.isla}")
+    user = remover(cast, shown)
+    tab = user.open_tab("/children/{cast.isla}")
     tab.set_network(:offline)
+    user.send(Server.parents.remove_second(cast.isla, second_seen_by(user, cast.isla)))
     set_second(cast, saved)
-    tab.click(if shown is :invited(_) { "Withdraw" } else { "Remove" })
+    tab.click(if shown is :invited(_) { "Withdraw" } else { "Leave" })
     tab.click("Yes")
     tab.set_network(:ok)
     wait(30s)

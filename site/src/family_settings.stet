@@ -1,6 +1,7 @@
 // Who a child's parents are. Instructors can only read this.
 import avatar { Avatar }
 import calls
+import icons { Icon }
 import router
 import widgets/dialog
 import ../../src/parents { Second }
@@ -20,9 +21,7 @@ pub view FamilySettings(sailor: Sailor) {
         <li>
           <Avatar name={parent.name}/>
           <div>{parent.name} <small>{parent.email}</small></div>
-          if i > 0 and sailor.is_mine {
-            <RemoveButton sailor={sailor} removal={if parent.is_me { :leave } else { :remove }}/>
-          }
+          if i > 0 and parent.is_me { <RemoveButton sailor={sailor} removal={:leave}/> }
         </li>
       }
       if sailor.parents.size == 1 and sailor.second_address is some(address) {
@@ -44,6 +43,10 @@ view InviteForm(sailor: Sailor) {
   <p class="muted">
     "A second parent can read the reports and set a limit of their own. The lower limit applies."
   </p>
+  <p class="alert warning">
+    <Icon name={icons.triangle_alert}/>
+    "Check the address. Once the invitation is accepted, you can't undo it: only they can leave."
+  </p>
   <form class="row" key={sailor.id} on.submit={await Server.parents.invite(sailor.id, form)}>
     <div>
       <input
@@ -61,7 +64,6 @@ view InviteForm(sailor: Sailor) {
 
 table Removal | verb: Str  | question: Str                   | detail: Str {
   withdraw    | "Withdraw" | "Withdraw the invitation?"      | "They'll no longer be able to accept it."
-  remove      | "Remove"   | "Remove the second parent?"     | "They'll stop seeing this child, and their limit will no longer apply."
   leave       | "Leave"    | "Stop being the second parent?" | "You'll stop seeing this child, and your limit will no longer apply."
 }
 
