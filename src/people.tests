@@ -2,9 +2,12 @@ import test_tabs { open_tab }
 import server/scenarios { TestClient, anonymous, checkpoint }
 import ./account { mailed_code, signed_in }
 import ./main { play }
+import ./parents { invite_parent, second_seen_by }
 import ./people
 import ./reset
 import ./roles { Role }
+import ./roll { Crew, enrolled, new_school, put_on_roll, take_off_roll }
+import ./sailors { sailor }
 
 // Returns someone whom the admin has invited, and their account's id.
 pub fn invited(name: Str, role: Role = :parent) -> (TestClient, Text) {
@@ -58,5 +61,58 @@ test "an admin can disable another, even the first, but not themselves" with sce
     ann.send(Server.people.set_disabled(id_of(ann, "admin"), true))
     expect first.send(Server.people.list()) fails e and e.kind is :signed_out
     expect ann.send(Server.people.set_disabled(ann_id, true)) fails e and e.kind is :forbidden
+  })
+}
+
+// ## Parents of enrolled children
+
+test "neither parent can be disabled while their child is enrolled, or the other way round"
+    with scenarios, test_tabs {
+  play(() => {
+    Crew { admin, tom, ann, bo, .. } = new_school()
+    isla = enrolled(tom, ann, "Isla", 15, "Topper")
+    invite_parent(ann, isla, "bo")
+    bo.send(Server.parents.accept(isla, 10))
+    refusal = "Take Isla off the roll first. A parent who is disabled can't lower their limit."
+    for staff in [copy tom, admin] {
+      for name in ["ann", "bo"] {
+        expect staff.send(Server.people.set_disabled(id_of(tom, name), true)) fails e
+          and e.message == refusal
+      }
+    }
+
+    office = tom.open_tab("/people")
+    office.click("Change bo@example.com")
+    office.click("Disable")
+    expect office.is_visible(refusal) and sailor(ann, isla).is_mine and sailor(bo, isla).is_mine
+
+    take_off_roll(tom, isla)
+    tom.send(Server.people.set_disabled(id_of(tom, "bo"), true))
+    dock = tom.open_tab("/children/{isla}")
+    dock.click("Enroll: Isla")
+    dock.click(test_tabs.css("[role=menuitemradio]", text: "Topper"))
+    expect dock.is_visible(
+      "Isla can't be enrolled while a parent is disabled: bo (bo@example.com)."
+    )
+    expect sailor(tom, isla).enrollment is :off_roll
+
+    tom.send(Server.people.set_disabled(id_of(tom, "bo"), false))
+    put_on_roll(tom, isla)
+    expect sailor(tom, isla).parents.map(parent => Int(parent.limit)) == [15, 10]
+  })
+}
+
+test "someone who is only invited to be a parent can be disabled" with scenarios {
+  play(() => {
+    Crew { tom, ann, bo, .. } = new_school()
+    isla = enrolled(tom, ann, "Isla", 15, "Topper")
+    invite_parent(ann, isla, "bo")
+    ann.send(Server.parents.remove_second(isla, second_seen_by(ann, isla)))
+    expect bo.send(Server.parents.accept(isla, 10)) fails e and e.kind is :not_found
+    invite_parent(ann, isla, "bo")
+    tom.send(Server.people.set_disabled(id_of(tom, "bo"), true))
+    expect bo.send(Server.parents.accept(isla, 10)) fails e and e.kind is :signed_out
+    take_off_roll(tom, isla)
+    put_on_roll(tom, isla)
   })
 }
