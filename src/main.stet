@@ -10,6 +10,7 @@ import server/compression
 import server/config
 import server/earlier_pages
 import server/http
+import server/members
 import server/private_rows
 import server/saved_state
 import ./access
@@ -19,6 +20,11 @@ import ./state { database }
 
 // Only these can unlock a child's rows.
 claim never uses private_rows.read_as except [access.find, access.find_invited, state.State.rules]
+
+// `State.rules` can't see an account being closed, so only a call that claims to spare the parents
+// of enrolled children may do it. An invitation is only withdrawn from someone who never signed in.
+claim never uses members.disable except [people.set_disabled]
+claim never uses members.remove_account except [members.withdraw_invitation]
 
 fn main() {
   system.private_file_modes()  // so that this machine's other users can't read what it saves

@@ -16,6 +16,12 @@ pub spec fn State.is_parent_of(self, user_id: Str, child_id: Str) -> Bool {
     or (child.second_parent is :joined(second) and second.id == user_id)
 }
 
+pub spec fn State.has_enrolled_child(self, user_id: Str) -> Bool {
+  any child_id: Text {
+    @is_parent_of(user_id, child_id) and @saved_child(child_id)?.enrollment is some(:enrolled(_))
+  }
+}
+
 // A parent's own limit, or none if they aren't this child's parent.
 pub spec fn State.limit_set_by(self, user_id: Str, child_id: Str) -> Knots? {
   child = try @saved_child(child_id)

@@ -19,7 +19,13 @@ pub fn open_school(limit: Knots = 15) -> Cast {
 }
 
 // A school with no children yet. Tom and Una are instructors, and Ann and Bo are parents.
-pub data Crew { admin: TestClient, tom: TestClient, una: TestClient, ann: TestClient, bo: TestClient }
+pub data Crew {
+  admin: TestClient,
+  tom: TestClient,
+  una: TestClient,
+  ann: TestClient,
+  bo: TestClient,
+}
 
 pub fn new_school() -> Crew {
   (admin, (tom, _), (una, _)) =

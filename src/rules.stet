@@ -53,6 +53,13 @@ fn keeps_enrollment(old_child: Child?, new_child: Child?) -> Bool {
   child.enrollment == (old_child?.enrollment else :waiting)
 }
 
+// The child, if this change puts them on the roll. Moving them to another boat type doesn't.
+fn newly_enrolled(old_child: Child?, new_child: Child?) -> Child? {
+  child = try new_child
+  was_enrolled = old_child?.enrollment is some(:enrolled(_))
+  if child.enrollment is :enrolled(_) and not was_enrolled { child } else { none }
+}
+
 fn keeps_enrolled_name(old_child: Child?, new_child: Child?) -> Bool {
   child = new_child else return true
   child.enrollment is not :enrolled(_) or old_child?.name == child.name

@@ -143,6 +143,14 @@ pub State is saved_state.Stored {
     kept_roll = tx.keeps_rule("only instructors enroll children", staff_enroll)
     proved require kept_roll
 
+    can_sign_in = children.all_changes(before.children, (_, old_row, new_row) => {
+      child = newly_enrolled(unsealed(old_row), unsealed(new_row)) else return true
+      child.parents().all(parent => tx.members.get(parent.id)?.disabled != true)
+    })
+
+    kept_access = tx.keeps_rule("no child is enrolled while a parent is disabled", can_sign_in)
+    proved require kept_access
+
     // Instructors go by the name, so a new one would give this child's clearance to another.
     same_names = children.all_changes(before.children, (_, old_row, new_row) => {
       keeps_enrolled_name(unsealed(old_row), unsealed(new_row))

@@ -18,6 +18,14 @@ table role_of(user_id: Str) -> Role {
 
 // Returns the first rule that this user would break by this edit, or "" if they'd break none.
 fn broken_rule(user_id: Str, from: Child = isla(), make_edit: fn(edit State)) -> Text {
+  rule_broken_in(
+    saved_state.fake_tx(user_id, Moment.epoch(), role_of(user_id).rank()),
+    from,
+    make_edit,
+  )
+}
+
+fn rule_broken_in(take tx: saved_state.Tx, from: Child, make_edit: fn(edit State)) -> Text {
   var before = State {}
   save(edit before, from)
   before.add_outing("isla", "1", outing())
@@ -28,7 +36,6 @@ fn broken_rule(user_id: Str, from: Child = isla(), make_edit: fn(edit State)) ->
   })
 
   var after = copy before
-  var tx = saved_state.fake_tx(user_id, Moment.epoch(), role_of(user_id).rank())
   make_edit(edit after)
   saved_state.run_rules(before, after, edit tx)
   tx.broken_rule.map(rule => "{rule.text()}") else ""
@@ -108,6 +115,24 @@ test "only instructors enroll children" {
   enrolled = Child { ..isla(), enrollment: :enrolled("Topper") }
   expect broken_rule("tom", db => save(edit db, enrolled)) == ""
   expect broken_rule("ann", db => save(edit db, enrolled)) == "only instructors enroll children"
+}
+
+test "no child is enrolled while a parent is disabled" {
+  var tx = saved_state.fake_tx("tom", Moment.epoch(), Role.instructor.rank())
+  dee = members.add_account(edit tx, "dee@example.com", members.no_password(), database).id
+  members.disable(edit tx, dee, members.allowed_by_app(), database)
+  waiting = each(
+    Child { ..isla(), first_parent: parent(dee, 12) },
+    Child { ..isla(), second_parent: :joined(parent(dee, 12)) },
+  )
+  in_topper = Child { ..waiting, enrollment: :enrolled("Topper") }
+
+  // A child who was enrolled before there was such a rule can still be moved.
+  (from, broken) = each(
+    (waiting, "no child is enrolled while a parent is disabled"),
+    (Child { ..waiting, enrollment: :enrolled("Pico") }, ""),
+  )
+  expect rule_broken_in(tx, from, db => save(edit db, in_topper)) == broken
 }
 
 test "an enrolled child keeps their name" {
