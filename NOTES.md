@@ -1,9 +1,8 @@
 # Notes
 
 ## Open questions
-The first three can put a child afloat in more wind than a parent allows or than they've proved, so they need the owner's answer before a release.
+The first two can put a child afloat in more wind than a parent allows or than they've proved, so they need the owner's answer before a release.
 
-- **Should staff be able to lock a parent out?** Any instructor can disable a parent's account. The child is still placed by the old limit, which the parent can no longer lower. The child could instead stay ashore, or disabling could be left to admins.
 - **How does the school know that a parent is who they say?** The app can't tell. An instructor sees who registered a child before enrolling them, and has to check. But one instructor alone can take a child off the roll, register the same name with a higher limit and enroll that copy. The board then only says whose child it is. Staff could be barred from enrolling their own children.
 - **Should a child who has outings be renamed?** A parent can do it while the child is off the roll. The outings go with the new name, and the instructor who enrolls them again isn't told of the change. It could need an instructor's approval.
 - **Is there a wind in which nobody sails?** The brief gives none, so a beginner whose parent allows 40 knots is listed as sailing with an instructor in 40 knots. Calling off a session is left to the instructors.
@@ -23,6 +22,7 @@ The first three can put a child afloat in more wind than a parent allows or than
 8. An outing says who logged it, and can't be dated in the future.
 9. Yesterday's wind clears nobody for today.
 10. An enrolled child keeps the name that they were enrolled under.
+11. No change leaves an enrolled child with a parent who is newly locked out.
 
 ## Other rules
 Who may do what:
@@ -30,6 +30,8 @@ Who may do what:
 - Instructors see every child, with their limits, their outings and their parents' names and email addresses.
 - An admin is an instructor who also gives out roles, and sets the school's boat types and time zone.
 - Staff may register children of their own, and are ordinary parents to those.
+- Nobody can disable a parent of an enrolled child, and the refusal names the children to take off the roll. A child can't be enrolled while a parent is disabled, and the refusal names that parent. Someone who is only invited doesn't count.
+- A child who is already enrolled with a disabled parent stays enrolled, and can be moved to another boat type.
 
 Wind:
 - It's in whole knots, from 0 to 60. A wind that equals a limit is allowed.

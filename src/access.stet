@@ -118,6 +118,22 @@ pub fn visible_children(db: State, user: User) -> List<ChildFile> {
   db.children.all().keys().filter_map(id => find(db, user, id))
 }
 
+// Lists all of someone else's children.
+pub fn children_of(db: State, staff: Staff, parent_id: Str) -> List<ChildFile> {
+  claim every id: Text {
+    if succeeds and db.is_parent_of(parent_id, id) {
+      any file in result { file.id == id and identical(db.saved_child(id), some(file.child)) }
+    }
+  }
+
+  ids = db.children.all_with_key(it => it.parent, parent_id).keys()
+  prove every id: Text {
+    if db.is_parent_of(parent_id, id) { ids.has(id) }
+  }
+
+  ids.map(id => child(db, User.of_staff(staff), id))
+}
+
 // ## Outings
 
 // A child's outings with their ids, in the order that they were logged.

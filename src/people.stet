@@ -4,10 +4,12 @@
 //
 // Nothing here sets a password or an address, since whoever can do that can sign in as anyone, and
 // read what's private to them. People choose their own passwords, by a link that's mailed to them.
+import calls
 import fields
 import server/backend { After, Staff, Tx }
 import server/members
 import server/password_reset
+import ./access
 import ./account
 import ./account { UserName }
 import ./account_mail
@@ -94,8 +96,21 @@ export mutation set_disabled(
   claim if succeeds and is_disabled { not db.has_enrolled_child(id) }
 
   if is_disabled {
+    // This comes first, so that nobody takes children off the roll only to find they're outranked.
     members.disable(edit tx, id, members.as_staff(staff), database)
+    check_has_no_enrolled_child(db, staff, id)
   } else {
     members.enable(edit tx, id, members.as_staff(staff), database)
+  }
+}
+
+fn check_has_no_enrolled_child(db: State, staff: Staff, parent_id: Str) {
+  on_roll =
+    access.children_of(db, staff, parent_id).filter(file => file.child.enrollment is :enrolled(_))
+  if not on_roll.is_empty() {
+    names = on_roll.map(file => file.child.name).join(", ")
+    fail calls.invalid(
+      "Take {names} off the roll first. A parent who is disabled can't lower their limit."
+    )
   }
 }

@@ -1,4 +1,5 @@
-import test_tabs { open_tab }
+import tasks
+import test_tabs { css, open_tab }
 import server/scenarios { TestClient, anonymous, checkpoint }
 import ./account { mailed_code, signed_in }
 import ./main { play }
@@ -6,8 +7,9 @@ import ./parents { invite_parent, second_seen_by }
 import ./people
 import ./reset
 import ./roles { Role }
-import ./roll { Crew, enrolled, new_school, put_on_roll, take_off_roll }
+import ./roll { Crew, enrolled, listing_seen_by, new_school, put_on_roll, take_off_roll }
 import ./sailors { sailor }
+import ./children
 
 // Returns someone whom the admin has invited, and their account's id.
 pub fn invited(name: Str, role: Role = :parent) -> (TestClient, Text) {
@@ -90,7 +92,7 @@ test "neither parent can be disabled while their child is enrolled, or the other
     tom.send(Server.people.set_disabled(id_of(tom, "bo"), true))
     dock = tom.open_tab("/children/{isla}")
     dock.click("Enroll: Isla")
-    dock.click(test_tabs.css("[role=menuitemradio]", text: "Topper"))
+    dock.click(css("[role=menuitemradio]", text: "Topper"))
     expect dock.is_visible(
       "Isla can't be enrolled while a parent is disabled: bo (bo@example.com)."
     )
@@ -114,5 +116,68 @@ test "someone who is only invited to be a parent can be disabled" with scenarios
     expect bo.send(Server.parents.accept(isla, 10)) fails e and e.kind is :signed_out
     take_off_roll(tom, isla)
     put_on_roll(tom, isla)
+  })
+}
+
+test "a refusal names each child to take off the roll, or each parent who is disabled"
+    with scenarios {
+  play(() => {
+    Crew { admin, tom, una, ann, bo } = new_school()
+    (isla, kit) = (enrolled(tom, ann, "Isla", 15), enrolled(tom, bo, "Kit", 15))
+    _ = ann.send(Server.children.register("Finn", 8))
+    invite_parent(bo, kit, "ann")
+    ann.send(Server.parents.accept(kit, 10))
+    expect tom.send(Server.people.set_disabled(id_of(tom, "ann"), true)) fails e
+      and e.message.starts_with("Take Isla, Kit off the roll first.")
+
+    for id in [isla, copy kit] { take_off_roll(tom, id) }
+    for name in ["ann", "bo"] { tom.send(Server.people.set_disabled(id_of(tom, name), true)) }
+    expect put_on_roll(tom, kit) fails e
+      and e.message.ends_with("disabled: bo (bo@example.com), ann (ann@example.com).")
+
+    // Staff who are parents count too, but someone who is outranked is told that first.
+    _ = enrolled(tom, una, "Maya", 15)
+    disabling_una = Server.people.set_disabled(id_of(tom, "una"), true)
+    expect admin.send(disabling_una) fails e and e.message.starts_with("Take Maya off the roll")
+    expect tom.send(disabling_una) fails e and e.kind is :forbidden
+  })
+}
+
+test "no other change to an account locks a parent out" with scenarios {
+  play(() => {
+    Crew { admin, tom, ann, .. } = new_school()
+    isla = enrolled(tom, ann, "Isla", 15)
+    expect admin.send(Server.people.invite("Ann", "ann@example.com", :parent)) fails _
+    expect admin.send(Server.people.withdraw(id_of(tom, "ann"))) fails _
+    for role in [Role.instructor, :parent] {
+      admin.send(Server.people.set_role(id_of(tom, "ann"), role))
+    }
+
+    expect sailor(signed_in("ann"), isla).is_mine
+  })
+}
+
+test "a parent who is disabled just as they get an enrolled child ends up with only one of the two"
+    with scenarios {
+  is_accepting = each(false, true)
+  play(() => {
+    Crew { tom, una, ann, bo, .. } = new_school()
+    isla = enrolled(tom, ann, "Isla", 15)
+    invite_parent(ann, isla, "bo")
+    if not is_accepting {
+      bo.send(Server.parents.accept(isla, 10))
+      take_off_roll(tom, isla)
+    }
+
+    (bo_id, seen) = (id_of(tom, "bo"), listing_seen_by(una, isla))
+    _ = simulate(only: [], () => tasks.map_index(2, i => match (i, is_accepting) {
+      (0, _) => tom.post_call(Server.people.set_disabled(bo_id, true))
+      (_, true) => bo.post_call(Server.parents.accept(isla, 10))
+      (_, false) => una.post_call(Server.roll.enroll(isla, seen, "Topper"))
+    }))
+
+    shown = sailor(tom, isla)
+    is_disabled = tom.send(Server.people.list()).any(person => person.is_disabled)
+    expect is_disabled != (shown.enrollment is :enrolled(_) and shown.parents.size == 2)
   })
 }

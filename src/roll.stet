@@ -1,30 +1,52 @@
 // Instructors enroll children, move them between boat types, and take them off the roll.
 import calls { Seen }
-import server/backend { Staff, User }
+import server/backend { Staff, Tx, User }
+import server/members { Members }
 import ../share/enrollment { Enrollment }
 import ./access
+import ./account
 import ./school
-import ./state { State }
+import ./state { Child, State }
 
 // A child as the instructor saw them. Their parent can change the name until they're enrolled.
 pub data Listing { name: Text, enrollment: Enrollment }
 
-export mutation enroll(staff: Staff, edit db: State, id: Text, seen: Seen<Listing>, boat: Text) {
+// This also moves a child who is already enrolled to another boat type.
+export mutation enroll(
+  staff: Staff,
+  edit db: State,
+  edit tx: Tx,
+  id: Text,
+  seen: Seen<Listing>,
+  boat: Text,
+) {
   claim if succeeds { db.saved_child(id)?.enrollment == :enrolled(boat) }
 
   school.check_has_boat(db, boat)
-  set_enrollment(edit db, staff, id, seen, :enrolled(boat))
+  var child = child_as_seen(db, staff, id, seen)
+  if child.enrollment is not :enrolled(_) { check_no_parent_is_disabled(db, tx.members, child) }
+  child.enrollment = :enrolled(boat)
+  db.save_child(id, child)
 }
 
 export mutation take_off(staff: Staff, edit db: State, id: Text, seen: Seen<Listing>) {
   claim if succeeds { db.saved_child(id)?.enrollment == :off_roll }
 
-  set_enrollment(edit db, staff, id, seen, :off_roll)
+  var child = child_as_seen(db, staff, id, seen)
+  child.enrollment = :off_roll
+  db.save_child(id, child)
 }
 
-fn set_enrollment(edit db: State, staff: Staff, id: Str, seen: Seen<Listing>, chosen: Enrollment) {
-  var child = access.child(db, User.of_staff(staff), id).child
+fn child_as_seen(db: State, staff: Staff, id: Str, seen: Seen<Listing>) -> Child {
+  child = access.child(db, User.of_staff(staff), id).child
   seen.check_unchanged(Listing { name: child.name, enrollment: child.enrollment })
-  child.enrollment = chosen
-  db.save_child(id, child)
+  child
+}
+
+fn check_no_parent_is_disabled(db: State, accounts: Members, child: Child) {
+  disabled = child.parents().filter(parent => accounts.get(parent.id)?.disabled == true)
+  if not disabled.is_empty() {
+    names = disabled.map(parent => "{account.name_of(db, parent.id)} ({parent.email})").join(", ")
+    fail calls.invalid("{child.name} can't be enrolled while a parent is disabled: {names}.")
+  }
 }
