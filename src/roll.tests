@@ -123,3 +123,33 @@ test "the roll has each child's limit, and the wind that they may sail alone in"
     ]
   })
 }
+
+// ## A copy of a child
+
+test "an instructor can't replace a child with a copy of their own" with scenarios, test_tabs {
+  play(() => {
+    Crew { tom, una, ann, .. } = new_school()
+    take_off_roll(tom, enrolled(tom, ann, "Finn", 8, "Topper"))
+    double = tom.send(Server.children.register("finn", 30))
+    refusal = "Another instructor has to enroll your own child."
+    expect put_on_roll(tom, double) fails e and e.message == refusal
+    toms = tom.open_tab("/")
+    toms.click("Enroll: finn")
+    expect toms.is_visible(refusal) and toms.count(css("[role=menuitemradio]")) == 0
+
+    unas = una.open_tab("/")
+    expect unas.texts(css(".new-children .namesake"))
+      == ["ann (ann@example.com) has a child of that name · Off the roll"]
+    unas.click("Enroll: finn")
+    unas.click(css("[role=menuitemradio]", text: "Topper"))
+
+    toms.visit("/children/{double}")
+    toms.click("Change boat: finn")
+    toms.click(css("[role=menuitemradio]", text: "Optimist"))
+    expect sailor(una, double).enrollment == :enrolled("Optimist")
+    toms.click("Change boat: finn")
+    toms.click("Take off the roll")
+    expect put_on_roll(tom, double) fails e and e.message == refusal
+    expect sailor(una, double).enrollment is :off_roll
+  })
+}
