@@ -1,12 +1,13 @@
-import test_tabs { css }
+import test_tabs { css, in_row }
 import server/scenarios { TestClient }
 import ../share/wind { Knots }
 import ./account { joined, signed_in }
 import ./board { busy_school }
 import ./children
 import ./main { play }
+import ./parents { invite_parent }
 import ./people { invited }
-import ./sailors { sailor }
+import ./sailors { Slip, retyped, sailor }
 
 // Most scenes start from this. Tom is an instructor, and Ann's daughter Isla sails an Optimist.
 pub data Cast { admin: TestClient, tom: TestClient, ann: TestClient, isla: Text }
@@ -151,5 +152,51 @@ test "an instructor can't replace a child with a copy of their own" with scenari
     toms.click("Take off the roll")
     expect put_on_roll(tom, double) fails e and e.message == refusal
     expect sailor(una, double).enrollment is :off_roll
+  })
+}
+
+test "staff can enroll a child just if they aren't one of the parents" with scenarios {
+  (is_admin, has_accepted) = (each(false, true), each(false, true))
+  play(() => {
+    Crew { admin, tom, ann, .. } = new_school()
+    (staff, name) = if is_admin { (admin, "admin") } else { (tom, "tom") }
+    expect enrolled(staff, staff, "Kit", 30) fails e and e.kind is :forbidden
+    isla = ann.send(Server.children.register("Isla", 8))
+    invite_parent(ann, isla, name)
+    if has_accepted {
+      staff.send(Server.parents.accept(isla, 30))
+      expect put_on_roll(staff, isla) fails e and e.kind is :forbidden
+    } else {
+      put_on_roll(staff, isla)
+    }
+  })
+}
+
+test "the waiting list says whose each namesake is, wherever they are and however it's typed"
+    with scenarios, test_tabs {
+  name = "Zoë-Ann O'Neill"
+  typed = retyped(name, each(Slip.all))
+  play(() => {
+    Crew { admin, tom, una, ann, bo } = new_school()
+    invite_parent(ann, enrolled(una, ann, name, 8, "Topper"), "bo")
+    bo.send(Server.parents.accept(bo.send(Server.parents.invitations())[0].id, 8))
+    take_off_roll(una, enrolled(una, admin, name, 8))
+    for parent in [copy ann, copy bo] { _ = enrolled(una, parent, "Kit", 8) }
+    _ = ann.send(Server.children.register("Isla", 8))
+    _ = tom.send(Server.children.register(typed, 30))
+    tab = una.open_tab("/")
+    expect tab.texts(css(".new-children .namesake")).sorted() == [
+      "Admin (admin@example.com) has a child of that name · Off the roll",
+      "ann (ann@example.com) and bo (bo@example.com) have a child of that name · Topper",
+    ]
+
+    _ = bo.send(Server.children.register("isla", 8))
+    tab.reload()
+    for (child, other) in [("Isla", "bo"), ("isla", "ann")] {
+      expect tab.texts(in_row(child, css(".namesake")))
+        == ["{other} ({other}@example.com) has a child of that name · Waiting to be enrolled"]
+    }
+
+    expect ann.send(Server.sailors.overview()).namesakes.is_empty()
   })
 }

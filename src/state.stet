@@ -143,6 +143,15 @@ pub State is saved_state.Stored {
     kept_roll = tx.keeps_rule("only instructors enroll children", staff_enroll)
     proved require kept_roll
 
+    // Otherwise one instructor could replace a child with a copy that has a higher limit.
+    not_own_child = children.all_changes(before.children, (_, old_row, new_row) => {
+      child = newly_enrolled(unsealed(old_row), unsealed(new_row)) else return true
+      not child.has_parent(tx.user_id) and unsealed(old_row)?.has_parent(tx.user_id) != true
+    })
+
+    kept_apart = tx.keeps_rule("nobody enrolls their own child", not_own_child)
+    proved require kept_apart
+
     can_sign_in = children.all_changes(before.children, (_, old_row, new_row) => {
       child = newly_enrolled(unsealed(old_row), unsealed(new_row)) else return true
       child.parents().all(parent => tx.members.get(parent.id)?.disabled != true)

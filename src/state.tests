@@ -117,6 +117,22 @@ test "only instructors enroll children" {
   expect broken_rule("ann", db => save(edit db, enrolled)) == "only instructors enroll children"
 }
 
+test "nobody enrolls their own child" {
+  (rule, staff) = ("nobody enrolls their own child", each("tom", "admin"))
+  own = each(
+    Child { ..isla(), first_parent: parent(staff, 30) },
+    Child { ..isla(), second_parent: :joined(parent(staff, 30)), enrollment: :off_roll },
+  )
+  enrolled = Child { ..own, enrollment: :enrolled("Topper") }
+  expect broken_rule(staff, own, db => save(edit db, enrolled)) == rule
+  expect broken_rule(staff, own, db => save(edit db, Child { ..enrolled, second_parent: :nobody }))
+    == rule
+  for changed in [Enrollment.enrolled("Pico"), :off_roll] {
+    expect broken_rule(staff, enrolled, db => save(edit db, Child { ..own, enrollment: changed }))
+      == ""
+  }
+}
+
 test "no child is enrolled while a parent is disabled" {
   var tx = saved_state.fake_tx("tom", Moment.epoch(), Role.instructor.rank())
   dee = members.add_account(edit tx, "dee@example.com", members.no_password(), database).id
