@@ -1,9 +1,8 @@
 # Notes
 
 ## Open questions
-The first two can put a child afloat in more wind than a parent allows or than they've proved, so they need the owner's answer before a release.
+The first can put a child afloat in more wind than they've proved, so it needs the owner's answer before a release.
 
-- **How does the school know that a parent is who they say?** The app can't tell. An instructor sees who registered a child before enrolling them, and has to check. But one instructor alone can take a child off the roll, register the same name with a higher limit and enroll that copy. The board then only says whose child it is. Staff could be barred from enrolling their own children.
 - **Should a child who has outings be renamed?** A parent can do it while the child is off the roll. The outings go with the new name, and the instructor who enrolls them again isn't told of the change. It could need an instructor's approval.
 - **Is there a wind in which nobody sails?** The brief gives none, so a beginner whose parent allows 40 knots is listed as sailing with an instructor in 40 knots. Calling off a session is left to the instructors.
 - **Does experience wear off?** The brief doesn't say so. An unaided outing counts for good, even if the child has needed help since, or its year was mistyped.
@@ -23,13 +22,14 @@ The first two can put a child afloat in more wind than a parent allows or than t
 9. Yesterday's wind clears nobody for today.
 10. An enrolled child keeps the name that they were enrolled under.
 11. No change leaves an enrolled child with a parent who is newly locked out.
+12. Nobody enrolls their own child, not even an admin.
 
 ## Other rules
 Who may do what:
 - Anyone may create an account, and is then a parent. A visitor sees only the sign-in screen.
 - Instructors see every child, with their limits, their outings and their parents' names and email addresses.
 - An admin is an instructor who also gives out roles, and sets the school's boat types and time zone.
-- Staff may register children of their own, and are ordinary parents to those.
+- Staff may register children of their own, and are ordinary parents to those. Once a colleague has enrolled such a child, they may change the boat or take them off the roll. Being invited as a second parent doesn't stop them from enrolling a child.
 - Nobody can disable a parent of an enrolled child, and the refusal names the children to take off the roll. A child can't be enrolled while a parent is disabled, and the refusal names that parent. Someone who is only invited doesn't count.
 - A child who is already enrolled with a disabled parent stays enrolled, and can be moved to another boat type.
 
@@ -46,7 +46,7 @@ Children:
 - A child is placed only once an instructor has enrolled them in a boat type. They have one boat type at a time.
 - A child who is taken off the roll keeps their outings and limits, and can be enrolled again.
 - An account that has 12 children can't register another, or a second of the same name.
-- If two children share a name, the board says whose each is.
+- If two children share a name, the board says whose each is. The waiting list marks a child who shares a name with any other, whether that one is enrolled, waiting or off the roll, and gives the other's parents.
 - Two names, of children or of boat types, are the same if they differ only in case, spacing, hyphens, apostrophes or invisible characters. Accents count.
 - Unless a child is enrolled, the parent who registered them may correct their name, or delete them with all their outings.
 - Enrolling a child is refused if their name has changed since the screen showed it.

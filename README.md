@@ -8,9 +8,10 @@ That needs Node 22.15 or later, and prints any mail in place of sending it. Open
 
 1. Sign in as the admin. Add the boat types and the time zone under **School**, and invite instructors under **People**. Any admin can demote or disable another.
 2. A parent creates an account, and registers a child with a limit.
-3. An instructor enrolls the child and enters the wind, under **Today**.
+3. An instructor who isn't the child's parent enrolls them and enters the wind, under **Today**.
 
 ## What the school should know
+- **The app can't tell who is behind an address.** An instructor who has a second address can register a child as someone else. So before enrolling a child, check that you know the parent's address, above all if the waiting list says that another child has that name.
 - **A second parent who has accepted can't be removed.** If the wrong person has accepted and won't leave, have an instructor take the child off the roll. The parent who registered the child can then delete them, and register them again. The logbook is lost.
 
 ## What's proved
@@ -23,7 +24,7 @@ That needs Node 22.15 or later, and prints any mail in place of sending it. Open
 - **Privacy.** Those three queries send a child only to staff and that child's parents, and with that child's own name, parents and outings. A logbook has each outing once. An invitation is listed only for its address, with just the child's id and name and who sent it. That nothing leaks by another call, an order or the words of a refusal is only tested.
 - **Limits.** As long as a child is registered, no call lets anyone set, change or lift another person's limit, and only a parent can delete the child. A parent whose screen is up to date isn't refused a new limit, and the one that they ask for is saved. That leaves the other parent's as it was, and renaming, inviting and declining change no limit. The second parent lifts their limit by leaving, but only by a call that says what that limit is. Nobody becomes a second parent unless the first invited their address.
 - **Parents' accounts.** No call enrolls a child while either parent is disabled. Only one call disables an account, and it's refused for a parent of an enrolled child. That someone who is disabled can't accept an invitation is left to Stet's accounts, and is tested.
-- **Records.** Only staff enroll children, enter the wind, set another person's name or change a logbook, except that a deleted child's whole logbook goes with them. Only an admin changes the boat types or the time zone. A new outing or wind is saved as it was sent, and names who entered it. A correction is saved as it was sent, and names who made it. Correcting or deleting an outing changes no other. Logging an outing, or moving one to another day, needs the id of each that the child already has on that day. A child is enrolled in the boat that was chosen, and keeps their name while they're enrolled.
+- **Records.** Only staff enroll children, enter the wind, set another person's name or change a logbook, except that a deleted child's whole logbook goes with them. Nobody enrolls a child whose parent they are. Only an admin changes the boat types or the time zone. A new outing or wind is saved as it was sent, and names who entered it. A correction is saved as it was sent, and names who made it. Correcting or deleting an outing changes no other. Logging an outing, or moving one to another day, needs the id of each that the child already has on that day. A child is enrolled in the boat that was chosen, and keeps their name while they're enrolled.
 - **Dates.** No outing is saved with a date after today. A reading keeps the time at which it was entered, and only today's are used. None of those is left out, unless a clock that was wrong gave a later reading another date. Working out the school's date is only tested.
 
 The rules about who may change what cover every change that this build makes. They say nothing of rows that another build saved. To a proof, a child is a record: nothing shows that it has the right child's name, or that a child has only one.

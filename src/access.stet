@@ -122,7 +122,9 @@ pub fn visible_children(db: State, user: User) -> List<ChildFile> {
 pub fn children_of(db: State, staff: Staff, parent_id: Str) -> List<ChildFile> {
   claim every id: Text {
     if succeeds and db.is_parent_of(parent_id, id) {
-      any file in result { file.id == id and identical(db.saved_child(id), some(file.child)) }
+      any file in result {
+        file.id == id and identical(db.saved_child(id), some(file.child))
+      }
     }
   }
 
@@ -190,6 +192,13 @@ pub fn invitations(db: State, accounts: Members, user: User) -> List<(Text, Chil
 }
 
 // ## The school
+
+// So that no instructor can replace a child with a copy of their own.
+pub fn check_may_enroll(user_id: Str, found: Child) {
+  if found.has_parent(user_id) {
+    fail calls.forbidden("Another instructor has to enroll your own child.")
+  }
+}
 
 pub fn check_admin(staff: Staff) {
   if staff.role < Role.admin.rank() { fail calls.forbidden("Only an admin can do that.") }

@@ -24,7 +24,11 @@ export mutation enroll(
 
   school.check_has_boat(db, boat)
   var child = child_as_seen(db, staff, id, seen)
-  if child.enrollment is not :enrolled(_) { check_no_parent_is_disabled(db, tx.members, child) }
+  if child.enrollment is not :enrolled(_) {
+    access.check_may_enroll(tx.user_id, child)
+    check_no_parent_is_disabled(db, tx.members, child)
+  }
+
   child.enrollment = :enrolled(boat)
   db.save_child(id, child)
 }

@@ -36,8 +36,8 @@ pub data Sailor {
   latest_outing: LogEntry?,
 }
 
-// `namesakes` has the id of each of these sailors who shares a name with another.
-pub data Overview { today: Day, sailors: List<Sailor>, namesakes: List<Text> }
+// `namesakes` has a group of ids for each name that several of these sailors share.
+pub data Overview { today: Day, sailors: List<Sailor>, namesakes: List<List<Text>> }
 
 pub data Profile { today: Day, sailor: Sailor, logbook: List<LogEntry> }
 
@@ -48,8 +48,10 @@ export query overview(user: User, db: State, now: Now) -> Overview {
   // A parent is sent only their own children.
   claim succeeds and (user.role >= 1 or every sailor in result.sailors { sailor.is_mine })
   claim succeeds and every sailor in result.sailors { is_own_record(sailor, db, user) }
-  claim succeeds and every id in result.namesakes {
-    any sailor in result.sailors { sailor.id == id }
+  claim succeeds and every group in result.namesakes {
+    every id in group {
+      any sailor in result.sailors { sailor.id == id }
+    }
   }
 
   // Nobody is left off the board, or is on it twice.
@@ -71,11 +73,25 @@ export query overview(user: User, db: State, now: Now) -> Overview {
 }
 
 // Two children of one name have to be told apart, or one could sail on the other's limit.
-fn namesakes_among(sailors: [Sailor]) -> List<Text> {
-  var counts = Map<Text, Int>()
-  for sailor in sailors { counts.get_or_insert(spelling.key_of(sailor.name), 0) += 1 }
+fn namesakes_among(sailors: [Sailor]) -> List<List<Text>> {
+  claim every group in result {
+    every id in group {
+      any sailor in sailors { sailor.id == id }
+    }
+  }
 
-  sailors.filter(sailor => counts.get(spelling.key_of(sailor.name)) != 1).map(sailor => sailor.id)
+  var groups = Map<Text, List<Text>>()
+  for sailor in sailors {
+    invariant every _, group in groups {
+      every id in group {
+        any other in sailors { other.id == id }
+      }
+    }
+
+    groups.get_or_insert(spelling.key_of(sailor.name), []).push(sailor.id)
+  }
+
+  groups.values().filter(group => group.size > 1)
 }
 
 fn sort_by_name(edit sailors: List<Sailor>) {

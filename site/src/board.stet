@@ -38,7 +38,7 @@ pub view Board(overview: Overview) {
       </div>
     }
     <Invitations/>
-    <NewChildren sailors={overview.sailors}/>
+    <NewChildren overview={overview}/>
     if @logging_for is some(id) {
       <LogDialog child_id={id} on.close={@logging_for = none}/>
     }
@@ -61,12 +61,13 @@ view PlacingList(placing: Placing, overview: Overview, on.log: Text) {
 
 view BoardRow(sailor: Sailor, overview: Overview, on.log) {
   live today = overview.today
+  live has_namesake = overview.namesakes.any(group => group.has(sailor.id))
 
   <li>
     <div class="about">
       <a href="/children/{sailor.id}">{sailor.name}</a>
       <small class="muted">"{sailor.enrollment.label()} · {short_reason(sailor)}"</small>
-      if overview.namesakes.has(sailor.id) and sailor.parents.first() is some(parent) {
+      if @has_namesake and sailor.parents.first() is some(parent) {
         <small class="namesake">"Child of {parent.name} ({parent.email})"</small>
       }
       <div class="flags">

@@ -38,8 +38,8 @@ pub view WindRiseNotice(overview: Overview) {
   }
 }
 
-pub view NewChildren(sailors: List<Sailor>) {
-  live waiting = sailors.filter(sailor => sailor.enrollment is :waiting)
+pub view NewChildren(overview: Overview) {
+  live waiting = overview.sailors.filter(sailor => sailor.enrollment is :waiting)
 
   if not @waiting.is_empty() {
     <section class="new-children">
@@ -52,9 +52,8 @@ pub view NewChildren(sailors: List<Sailor>) {
           <li>
             <div>
               <a href="/children/{sailor.id}">{sailor.name}</a>
-              <small>
-                {sailor.parents.map(parent => "{parent.name} ({parent.email})").join(", ")}
-              </small>
+              <small>{parents_of(sailor).join(", ")}</small>
+              for other in namesakes_of(sailor, overview) { <Namesake other={other}/> }
             </div>
             <BoatMenu sailor={sailor}/>
           </li>
@@ -62,4 +61,23 @@ pub view NewChildren(sailors: List<Sailor>) {
       </ul>
     </section>
   }
+}
+
+// A new child may be a copy of another, with a higher limit.
+view Namesake(other: Sailor) {
+  verb = if other.parents.size == 1 { "has" } else { "have" }
+
+  <small class="namesake warning">
+    <Icon name={icons.triangle_alert}/>
+    "{parents_of(other).join(" and ")} {verb} a child of that name · {other.enrollment.label()}"
+  </small>
+}
+
+fn namesakes_of(sailor: Sailor, overview: Overview) -> List<Sailor> {
+  group = overview.namesakes.first_where(ids => ids.has(sailor.id)) else return []
+  overview.sailors.filter(other => other.id != sailor.id and group.has(other.id))
+}
+
+fn parents_of(sailor: Sailor) -> List<Text> {
+  sailor.parents.map(parent => "{parent.name} ({parent.email})")
 }

@@ -15,13 +15,17 @@ pub view BoatMenu(sailor: Sailor) {
 
   <menus.Menu aria-label="{@verb}: {sailor.name}">
     view label() { {@verb} <Icon name={icons.chevron_down}/> }
-    for boat in @boats {
-      <menus.RadioItem
-        checked={@current == boat}
-        on.click={await Server.roll.enroll(sailor.id, @decision.seen, boat)}
-      >
-        {boat}
-      </menus.RadioItem>
+    if sailor.is_mine and @current is none {
+      <menus.MenuItem disabled>"Another instructor has to enroll your own child."</menus.MenuItem>
+    } else {
+      for boat in @boats {
+        <menus.RadioItem
+          checked={@current == boat}
+          on.click={await Server.roll.enroll(sailor.id, @decision.seen, boat)}
+        >
+          {boat}
+        </menus.RadioItem>
+      }
     }
     if @boats.is_empty() {
       <menus.MenuItem disabled>"An admin has to add a boat type first"</menus.MenuItem>
