@@ -32,6 +32,8 @@ pub data Child {
   first_parent: Parent,
   second_parent: SecondParent = :nobody,
   enrollment: Enrollment = :waiting,
+  // What a child who has outings was called, from when they're renamed until they're next enrolled.
+  earlier_name: ChildName? = none,
 }
 
 pub fn Child.parents(self) -> List<Parent> {

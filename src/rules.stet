@@ -65,6 +65,14 @@ fn keeps_enrolled_name(old_child: Child?, new_child: Child?) -> Bool {
   child.enrollment is not :enrolled(_) or old_child?.name == child.name
 }
 
+// Whether the name that an instructor would be shown as the logbook's stays the same.
+fn keeps_logbook_name(old_child: Child?, new_child: Child?, has_outings: Bool) -> Bool {
+  (some(original), some(child)) = (old_child, new_child) else return true
+  if not has_outings and original.earlier_name is none { return true }
+  spelling.key_of(child.earlier_name else child.name)
+    == spelling.key_of(original.earlier_name else original.name)
+}
+
 fn is_signed(old_outing: Outing?, new_outing: Outing?, user_id: Str) -> Bool {
   outing = new_outing else return true
   original = old_outing else return outing.logged_by == user_id

@@ -14,6 +14,7 @@ import ../share/enrollment { Enrollment }
 import ../share/report { Report }
 import ../share/wind { Knots }
 import ./roles { Role }
+import ./spelling
 
 // A form shows the message that follows each `where`.
 pub type UserName = Text
@@ -167,6 +168,16 @@ pub State is saved_state.Stored {
 
     kept_enrolled_names = tx.keeps_rule("an enrolled child keeps their name", same_names)
     proved require kept_enrolled_names
+
+    // Off the roll, a new name would give this child's outings to another.
+    same_logbooks = children.all_changes(before.children, (id, old_row, new_row) => {
+      (old_child, new_child) = (unsealed(old_row), unsealed(new_row))
+      newly_enrolled(old_child, new_child) is not none
+        or keeps_logbook_name(old_child, new_child, before.outings.count_under(id) > 0)
+    })
+
+    kept_logbook_names = tx.keeps_rule("only enrolling gives a logbook a new name", same_logbooks)
+    proved require kept_logbook_names
 
     staff_enter_wind = readings.all_changes(before.readings, (_, _, _) => is_staff)
     kept_wind = tx.keeps_rule("only instructors enter the wind", staff_enter_wind)

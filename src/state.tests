@@ -153,11 +153,30 @@ test "no child is enrolled while a parent is disabled" {
 
 test "an enrolled child keeps their name" {
   enrolled = Child { ..isla(), enrollment: :enrolled("Topper") }
-  expect broken_rule("ann", db => save(edit db, Child { ..isla(), name: "Finn" })) == ""
+  expect broken_rule("ann", db => save(edit db, renamed("Finn"))) == ""
   expect broken_rule(each("ann", "admin"), enrolled, db => save(edit db, Child {
     ..enrolled,
     name: "Finn",
   })) == "an enrolled child keeps their name"
+}
+
+fn renamed(name: Text, earlier_name: ChildName? = "Isla") -> Child {
+  Child { ..isla(), name, earlier_name }
+}
+
+test "only enrolling gives a logbook a new name" {
+  (rule, rory) = ("only enrolling gives a logbook a new name", renamed("Rory"))
+  expect broken_rule("ann", db => save(edit db, renamed("Rory", none))) == rule
+  expect broken_rule("ann", rory, db => save(edit db, renamed("Kit", "Rory"))) == rule
+  expect broken_rule("ann", rory, db => save(edit db, each(renamed("Kit"), isla()))) == ""
+
+  settled = renamed("Rory", none)
+  expect broken_rule("tom", rory, db => save(edit db, Child { ..settled, enrollment: :off_roll }))
+    == rule
+  expect broken_rule("tom", rory, db => save(edit db, Child {
+    ..settled,
+    enrollment: :enrolled("Topper"),
+  })) == ""
 }
 
 // Tom logged this on the day that these tests' changes are made.
