@@ -1,9 +1,6 @@
 # Notes
 
 ## Open questions
-The first can put a child afloat in more wind than they've proved, so it needs the owner's answer before a release.
-
-- **Should a child who has outings be renamed?** A parent can do it while the child is off the roll. The outings go with the new name, and the instructor who enrolls them again isn't told of the change. It could need an instructor's approval.
 - **Is there a wind in which nobody sails?** The brief gives none, so a beginner whose parent allows 40 knots is listed as sailing with an instructor in 40 knots. Calling off a session is left to the instructors.
 - **Does experience wear off?** The brief doesn't say so. An unaided outing counts for good, even if the child has needed help since, or its year was mistyped.
 - **Should an outing in more wind than the limit be refused?** It's accepted, since the wind can rise while a child is afloat, and the parents should read about it.
@@ -23,6 +20,7 @@ The first can put a child afloat in more wind than they've proved, so it needs t
 10. An enrolled child keeps the name that they were enrolled under.
 11. No change leaves an enrolled child with a parent who is newly locked out.
 12. Nobody enrolls their own child, not even an admin.
+13. A child who is renamed when they have outings is enrolled only once the instructor has been shown the earlier name, and confirms that it's the same child.
 
 ## Other rules
 Who may do what:
@@ -50,6 +48,7 @@ Children:
 - Two names, of children or of boat types, are the same if they differ only in case, spacing, hyphens, apostrophes or invisible characters. Accents count.
 - Unless a child is enrolled, the parent who registered them may correct their name, or delete them with all their outings.
 - Enrolling a child is refused if their name has changed since the screen showed it.
+- After several renames, the name to confirm is the one before the first of them. Enrolling settles it, and so does going back to that name, however it's typed. Deleting the outings doesn't.
 
 A second parent:
 - The parent who registered a child may invite one more, by email address. No mail is sent: the invitation shows when that person signs in.

@@ -25,6 +25,7 @@ That needs Node 22.15 or later, and prints any mail in place of sending it. Open
 - **Limits.** As long as a child is registered, no call lets anyone set, change or lift another person's limit, and only a parent can delete the child. A parent whose screen is up to date isn't refused a new limit, and the one that they ask for is saved. That leaves the other parent's as it was, and renaming, inviting and declining change no limit. The second parent lifts their limit by leaving, but only by a call that says what that limit is. Nobody becomes a second parent unless the first invited their address.
 - **Parents' accounts.** No call enrolls a child while either parent is disabled. Only one call disables an account, and it's refused for a parent of an enrolled child. That someone who is disabled can't accept an invitation is left to Stet's accounts, and is tested.
 - **Records.** Only staff enroll children, enter the wind, set another person's name or change a logbook, except that a deleted child's whole logbook goes with them. Nobody enrolls a child whose parent they are. Only an admin changes the boat types or the time zone. A new outing or wind is saved as it was sent, and names who entered it. A correction is saved as it was sent, and names who made it. Correcting or deleting an outing changes no other. Logging an outing, or moving one to another day, needs the id of each that the child already has on that day. A child is enrolled in the boat that was chosen, and keeps their name while they're enrolled.
+- **Renaming.** Once a child has outings, no call loses the name that they had then, until they're next enrolled. Enrolling a child who has been renamed needs that name to be sent back. That the page shows it and asks, and that other children need no confirming, are only tested. So is which names count as the same.
 - **Dates.** No outing is saved with a date after today. A reading keeps the time at which it was entered, and only today's are used. None of those is left out, unless a clock that was wrong gave a later reading another date. Working out the school's date is only tested.
 
 The rules about who may change what cover every change that this build makes. They say nothing of rows that another build saved. To a proof, a child is a record: nothing shows that it has the right child's name, or that a child has only one.

@@ -74,7 +74,13 @@ export mutation rename(user: User, edit db: State, id: Text, change: Edit<ChildN
 
   var child = access.child_registered_by(db, user, id)
   check_is_off_the_board(child)
+  logged_as = child.earlier_name else child.name
   child.name = change.over(child.name)
+  if child.earlier_name is not none or db.outings.count_under(id) > 0 {
+    is_back = spelling.key_of(child.name) == spelling.key_of(logged_as)
+    child.earlier_name = if is_back { none } else { logged_as }
+  }
+
   check_name_is_free(child.name, access.own_children(db, user).filter(file => file.id != id))
   db.save_child(id, child)
   child.name

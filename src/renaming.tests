@@ -1,13 +1,13 @@
 // Enrolling a child who has been renamed.
-import calls { Edit }
+import calls { Edit, Seen }
 import test_tabs { css }
-import server/scenarios { TestClient }
+import server/scenarios { TestClient, wait }
 import ../share/placing { Placing }
 import ./children
 import ./main { play }
-import ./outings { log_all, unaided }
+import ./outings { log_all, logbook, unaided }
 import ./readings { enter_wind, placing_of }
-import ./roll { Crew, enrolled, new_school, put_on_roll, take_off_roll }
+import ./roll { Crew, enrolled, listing_seen_by, new_school, put_on_roll, take_off_roll }
 import ./sailors { sailor }
 
 fn rename(parent: TestClient, child_id: Str, name: Text) {
@@ -55,4 +55,79 @@ test "a child who has no outings, or has their old name back, needs no confirmin
     for name in ["Rory", "Isla"] { rename(ann, isla, name) }
     for id in [finn, isla] { put_on_roll(tom, id) }
   })
+}
+
+test "a confirmation doesn't cover a name that's given while the question is open"
+    with scenarios, test_tabs {
+  is_offline = each(false, true)
+  play(() => {
+    crew = new_school()
+    (Crew { tom, ann, .. }, id) = (crew, former_sailor(crew))
+    rename(ann, id, "Isla Reid")
+    tab = tom.open_tab("/children")
+    tab.click("Enroll: Isla Reid")
+    tab.click(css("[role=menuitemradio]", text: "Topper"))
+    if is_offline { tab.set_network(:offline) }
+    rename(ann, id, "Rory")
+    wait(5s)
+    tab.click("It's the same child")
+    if is_offline { tab.set_network(:ok) }
+    wait(30s)
+    expect sailor(tom, id).enrollment is :off_roll
+  })
+}
+
+table Name | text: Str {
+  isla     | "Isla"
+  capitals | "ISLA"
+  rory     | "Rory"
+  spare    | "Spare"
+}
+
+type Step = rename(Name) | log | empty_logbook | enroll | take_off
+
+test "enrolling asks about the name before the first rename, just until that's settled" (
+  steps: List<Step>,
+) with scenarios {
+  set_time_limit(3m)
+  play(() => {
+    crew = new_school()
+    (Crew { tom, ann, .. }, id) = (crew, former_sailor(crew))
+    var name = "Isla", earlier: Text? = none
+    for step in steps + [Step.enroll] {
+      match step {
+        :rename(chosen) => {
+          rename(ann, id, chosen.text)
+          if earlier is none and not logbook(tom, id).is_empty() { earlier = name }
+          name = chosen.text
+          if earlier?.lower_ascii() == name.lower_ascii() { earlier = none }
+        }
+        :log => log_all(tom, id, [unaided(9)])
+        :empty_logbook => for entry in logbook(tom, id) {
+          tom.send(Server.outings.delete(id, Seen.of(entry)))
+        }
+        :enroll => {
+          enroll_confirming(tom, id, earlier)
+          take_off_roll(tom, id)
+          earlier = none
+        }
+        :take_off => take_off_roll(tom, id)
+      }
+
+      expect sailor(tom, id).earlier_name == earlier
+    }
+  })
+}
+
+// Enrolls a child, and expects that to take this earlier name and no other.
+fn enroll_confirming(instructor: TestClient, child_id: Str, earlier: Text?) {
+  seen = listing_seen_by(instructor, child_id)
+  for wrong in [none] + Name.all.map(name => some(Text(name.text))) {
+    if earlier is not none and wrong != earlier {
+      expect instructor.send(Server.roll.enroll(child_id, seen, "Topper", wrong)) fails e
+        and e.kind is :invalid
+    }
+  }
+
+  instructor.send(Server.roll.enroll(child_id, seen, "Topper", earlier))
 }

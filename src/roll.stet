@@ -11,7 +11,8 @@ import ./state { Child, State }
 // A child as the instructor saw them. Their parent can change the name until they're enrolled.
 pub data Listing { name: Text, enrollment: Enrollment }
 
-// This also moves a child who is already enrolled to another boat type.
+// This also moves a child who is already enrolled to another boat type. `same_child_as` is the
+// earlier name of a child who has been renamed, once the instructor has been shown it and agrees.
 export mutation enroll(
   staff: Staff,
   edit db: State,
@@ -19,14 +20,25 @@ export mutation enroll(
   id: Text,
   seen: Seen<Listing>,
   boat: Text,
+  same_child_as: Text? = none,
 ) {
   claim if succeeds { db.saved_child(id)?.enrollment == :enrolled(boat) }
+
+  // No child is put on the roll with outings from another name, unless that name was confirmed.
+  claim if succeeds
+      and (old db).saved_child(id) is some(saved)
+      and saved.enrollment is not :enrolled(_) {
+    (saved.earlier_name is none or saved.earlier_name == same_child_as)
+      and db.saved_child(id)?.earlier_name is none
+  }
 
   school.check_has_boat(db, boat)
   var child = child_as_seen(db, staff, id, seen)
   if child.enrollment is not :enrolled(_) {
     access.check_may_enroll(tx.user_id, child)
     check_no_parent_is_disabled(db, tx.members, child)
+    check_is_same_child(child, same_child_as)
+    child.earlier_name = none
   }
 
   child.enrollment = :enrolled(boat)
@@ -52,5 +64,13 @@ fn check_no_parent_is_disabled(db: State, accounts: Members, child: Child) {
   if not disabled.is_empty() {
     names = disabled.map(parent => "{account.name_of(db, parent.id)} ({parent.email})").join(", ")
     fail calls.invalid("{child.name} can't be enrolled while a parent is disabled: {names}.")
+  }
+}
+
+fn check_is_same_child(child: Child, same_child_as: Text?) {
+  if child.earlier_name is some(earlier) and same_child_as != earlier {
+    fail calls.invalid(
+      "{child.name} was called {earlier} before. Confirm that it's the same child."
+    )
   }
 }

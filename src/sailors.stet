@@ -24,6 +24,7 @@ pub LogEntry is fields.Fields
 pub data Sailor {
   key id: Text,
   name: state.ChildName,
+  earlier_name: state.ChildName?,  // if enrolling them needs it confirmed
   is_mine: Bool,
   limit: Knots,
   parents: List<ParentLimit>,
@@ -136,6 +137,7 @@ fn describe(db: State, user: User, today: Day, file: ChildFile) -> Sailor {
   Sailor {
     id: file.id,
     name: child.name,
+    earlier_name: child.earlier_name,
     is_mine: file.is_mine,
     limit: child.limit(),
     parents: child.parents().map(parent => parent_limit(db, user, parent)),

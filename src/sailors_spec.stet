@@ -67,6 +67,7 @@ spec fn is_own_record(sailor: Sailor, db: State, user: User) -> Bool {
   Sailor {
     id,
     name,
+    earlier_name,
     is_mine,
     parents,
     second_address,
@@ -82,7 +83,7 @@ spec fn is_own_record(sailor: Sailor, db: State, user: User) -> Bool {
   child = db.saved_child(id) else return false
   access.may_see(db, user, id)
     and is_mine == db.is_parent_of(user.id, id)
-    and name == child.name
+    and (name, earlier_name) == (child.name, child.earlier_name)
     and is_family_of(child, parents, second_address, db, user)
     and is_latest_outing(latest_outing, db, id)
 }

@@ -1,6 +1,7 @@
 // The menu from which an instructor enrolls a child, or moves them to another boat type.
 import calls
 import icons { Icon }
+import widgets/dialog
 import widgets/menus
 import ../../src/roll { Listing }
 import ../../src/sailors { Sailor }
@@ -13,16 +14,19 @@ pub view BoatMenu(sailor: Sailor) {
   live decision = calls.deciding_on(Listing { name: sailor.name, enrollment: sailor.enrollment })
   live verb = if @current is none { "Enroll" } else { "Change boat" }
 
+  fn enroll(boat: Text) {
+    earlier_name = sailor.earlier_name
+    if earlier_name is some(earlier) and not await is_same_child(sailor.name, earlier) { return }
+    await Server.roll.enroll(sailor.id, @decision.seen, boat, earlier_name)
+  }
+
   <menus.Menu aria-label="{@verb}: {sailor.name}">
     view label() { {@verb} <Icon name={icons.chevron_down}/> }
     if sailor.is_mine and @current is none {
       <menus.MenuItem disabled>"Another instructor has to enroll your own child."</menus.MenuItem>
     } else {
       for boat in @boats {
-        <menus.RadioItem
-          checked={@current == boat}
-          on.click={await Server.roll.enroll(sailor.id, @decision.seen, boat)}
-        >
+        <menus.RadioItem checked={@current == boat} on.click={await enroll(boat)}>
           {boat}
         </menus.RadioItem>
       }
@@ -36,4 +40,12 @@ pub view BoatMenu(sailor: Sailor) {
       </menus.MenuItem>
     }
   </menus.Menu>
+}
+
+fn is_same_child(name: Str, earlier_name: Str) -> Bool {
+  await dialog.confirm(
+    "Is {name} the child who was called {earlier_name}?",
+    detail: "The outings that were logged for {earlier_name} will count toward {name} sailing alone.",
+    accept: "It's the same child",
+  )
 }
