@@ -191,7 +191,7 @@ test "every screen goes by the latest reading, and not the first, lightest or st
 
 // ## A board that's cut off
 
-const stale_notice = "This page couldn't be brought up to date. It will keep trying."
+pub const stale_notice = "This page couldn't be brought up to date. It will keep trying."
 
 test "an offline board says that it's behind, until it shows the limit that was lowered"
     with scenarios, test_tabs {
