@@ -1,6 +1,6 @@
 // What a screen that's cut off shows once the school's day is over.
 import test_tabs { BrowserTab, css }
-import server/scenarios { becomes_true, wait }
+import server/scenarios { becomes_true, checkpoint, kill, move_clock, wait }
 import ./board { stale_notice }
 import ./main { play }
 import ./outings { log_all, unaided }
@@ -49,5 +49,47 @@ test "screens that are cut off keep their placings until the school's midnight, 
     }
 
     expect tabs[2].is_visible("Isla will be placed as soon as an instructor enters today's wind.")
+  })
+}
+
+type Cut = offline | server_down | silent_line | hidden_tab
+
+// Until the server's clock is this far from the first midnight in UTC.
+fn wait_until(from_midnight: Duration) {
+  day_ms = 24h.ms()
+  wait(Duration.from_ms(day_ms - checkpoint().at % day_ms) + from_midnight)
+}
+
+test "every screen drops the wind at midnight, however it's cut off and whatever its own clock says"
+    with scenarios, test_tabs {
+  set_time_limit(3m)
+  (cut, device_is_slow_by) = (each(Cut.all), each(0h, 3h, -3h))
+  play(() => {
+    move_clock(device_is_slow_by)
+    crew = new_school()
+    (Crew { tom, ann, .. }, isla) = (crew, sailing_alone(crew))
+    wait_until(-30s)
+    tabs = [
+      tom.open_tab("/"),
+      tom.open_tab("/children/{isla}"),
+      ann.open_tab("/family"),
+      ann.open_tab("/children/{isla}", browser: "phone"),
+    ]
+    tabs[3].click("Change limit")
+    wait(10s)
+
+    match cut {
+      :offline => for tab in tabs { tab.set_network(:offline) }
+      :server_down => kill()
+      :silent_line => for tab in tabs { tab.set_network(:hold_streams) }
+      :hidden_tab => for tab in tabs { tab.hide() }
+    }
+
+    wait(15s)
+    for tab in tabs { expect shows_clearance(tab) }
+    for pause in [7s, 2m] {
+      wait(pause)
+      for tab in tabs { expect shows_no_wind_or_placing(tab) }
+    }
   })
 }
