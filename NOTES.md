@@ -4,7 +4,6 @@
 - **Is there a wind in which nobody sails?** The brief gives none, so a beginner whose parent allows 40 knots is listed as sailing with an instructor in 40 knots. Calling off a session is left to the instructors.
 - **Does experience wear off?** The brief doesn't say so. An unaided outing counts for good, even if the child has needed help since, or its year was mistyped.
 - **Should an outing in more wind than the limit be refused?** It's accepted, since the wind can rise while a child is afloat, and the parents should read about it.
-- **Should a board that's cut off hide its lists?** It keeps the last ones, even past midnight, with a notice that it couldn't be brought up to date. Hiding them would be safer, but would leave instructors with no list of who is afloat.
 - **Should an account's calls be rationed?** Anyone may join, and the app sets no rate limit of its own. One account that saved as fast as it could added about 70 MB of memory and 90 MB of disk in half a minute, before Stet stopped it at 100,000 saves. The board stayed quick. `calls_per_tenant_per_second` in src/routes.stet would slow that, and bulk imports too.
 
 ## Rules that always hold
@@ -16,7 +15,7 @@
 6. Parents see only their own children.
 7. Only instructors log outings, enter the wind, enroll children and choose their boats.
 8. An outing says who logged it, and can't be dated in the future.
-9. Yesterday's wind clears nobody for today.
+9. Yesterday's wind clears nobody for today, on any screen.
 10. An enrolled child keeps the name that they were enrolled under.
 11. No change leaves an enrolled child with a parent who is newly locked out.
 12. Nobody enrolls their own child, not even an admin.
@@ -38,6 +37,7 @@ Wind:
 - The board flags each child whom today's lightest reading would place differently, and each whose limit was set after the day's first reading, since they may be afloat.
 - A reading is refused if someone has entered another that the screen hadn't shown yet.
 - A screen that can't reach the server says so, and catches up by itself. The notice comes within 5 seconds, or after about 40 if the connection dies with no sign, and can't be dismissed.
+- Such a screen keeps its placings until the school's midnight. After that it shows no wind and no placing, and the notice stays. It goes by the server's time as it last heard it, and not by the device's clock.
 
 Children:
 - A parent registers a child and chooses a limit in the same step, so no child is without one.

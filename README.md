@@ -26,7 +26,7 @@ That needs Node 22.15 or later, and prints any mail in place of sending it. Open
 - **Parents' accounts.** No call enrolls a child while either parent is disabled. Only one call disables an account, and it's refused for a parent of an enrolled child. That someone who is disabled can't accept an invitation is left to Stet's accounts, and is tested.
 - **Records.** Only staff enroll children, enter the wind, set another person's name or change a logbook, except that a deleted child's whole logbook goes with them. Nobody enrolls a child whose parent they are. Only an admin changes the boat types or the time zone. A new outing or wind is saved as it was sent, and names who entered it. A correction is saved as it was sent, and names who made it. Correcting or deleting an outing changes no other. Logging an outing, or moving one to another day, needs the id of each that the child already has on that day. A child is enrolled in the boat that was chosen, and keeps their name while they're enrolled.
 - **Renaming.** Once a child has outings, no call loses the name that they had then, until they're next enrolled. Enrolling a child who has been renamed needs that name to be sent back. That the page shows it and asks, and that other children need no confirming, are only tested. So is which names count as the same.
-- **Dates.** No outing is saved with a date after today. A reading keeps the time at which it was entered, and only today's are used. None of those is left out, unless a clock that was wrong gave a later reading another date. Working out the school's date is only tested.
+- **Dates.** No outing is saved with a date after today. A reading keeps the time at which it was entered, and only today's are used. None of those is left out, unless a clock that was wrong gave a later reading another date. Working out the school's date, and when it ends, is only tested.
 
 The rules about who may change what cover every change that this build makes. They say nothing of rows that another build saved. To a proof, a child is a record: nothing shows that it has the right child's name, or that a child has only one.
 
@@ -46,7 +46,7 @@ Every rule in `State.rules` is proved, and is also checked after each change. No
 ## What's only tested
 Everything else, including all of the page, and that the other calls which should succeed do.
 
-- **Scenes** play each screen as several people, with stale screens, races, lost replies and crashes. They cut a board off while a limit is lowered or the wind rises, and see that it says so until it catches up. They also retype a name in eight ways, to see that namesakes are told apart and that a boat type keeps one spelling.
+- **Scenes** play each screen as several people, with stale screens, races, lost replies and crashes. They cut a board off while a limit is lowered or the wind rises, and see that it says so until it catches up. They cut each screen off before midnight, and see that it then drops the wind and the placings, even if its clock is fast. No scene has a slow clock. They also retype a name in eight ways, to see that namesakes are told apart and that a boat type keeps one spelling.
 - **Two-worlds tests** change a secret about a child, and compare all that outsiders are sent. Those are a visitor, another parent, someone who is only invited, a second parent who has left and a former instructor. They don't compare timing.
 - **Two request searches** look for a call that breaks a rule or gets a 500. Between them they get every mutation to save a change. Each runs 4 fixed seeds.
 - **`stet test --scripts`** compares the built server's board with a plain model, for 200 children and 20,000 outings. That needs Python 3. The board reads every outing, and took about 40 ms at that size.

@@ -235,7 +235,7 @@ test "an offline board says that it's behind, until it shows whom the wind has m
   })
 }
 
-test "a board says that it's behind while the server is down, and then drops yesterday's wind"
+test "a board says that it's behind while the server is down, and drops yesterday's wind"
     with scenarios, test_tabs {
   play(() => {
     tom = open_school().tom
@@ -244,7 +244,8 @@ test "a board says that it's behind while the server is down, and then drops yes
     tab = tom.open_tab("/")
     kill()
     wait(2m)
-    expect tab.is_visible(stale_notice) and lists(tab) == ["", "Isla", ""]
+    expect tab.is_visible(stale_notice) and lists(tab) == ["", "", ""]
+    expect tab.is_visible("Today's wind hasn't reached this screen")
 
     start([])
     expect becomes_true(30s, () => not tab.is_visible(stale_notice))

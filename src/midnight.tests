@@ -1,6 +1,6 @@
 // What a screen that's cut off shows once the school's day is over.
 import test_tabs { BrowserTab, css }
-import server/scenarios { becomes_true, checkpoint, kill, move_clock, wait }
+import server/scenarios { becomes_true, checkpoint, kill, main_host, move_clock, wait }
 import ./board { stale_notice }
 import ./main { play }
 import ./outings { log_all, unaided }
@@ -52,7 +52,7 @@ test "screens that are cut off keep their placings until the school's midnight, 
   })
 }
 
-type Cut = offline | server_down | silent_line | hidden_tab
+type Cut = offline | server_down | server_frozen | hidden_tab
 
 // Until the server's clock is this far from the first midnight in UTC.
 fn wait_until(from_midnight: Duration) {
@@ -60,15 +60,15 @@ fn wait_until(from_midnight: Duration) {
   wait(Duration.from_ms(day_ms - checkpoint().at % day_ms) + from_midnight)
 }
 
-test "every screen drops the wind at midnight, however it's cut off and whatever its own clock says"
+// A scene can't make a tab's clock slower than the server's.
+test "every screen drops the wind at midnight, however it's cut off, and even if its clock is fast"
     with scenarios, test_tabs {
   set_time_limit(3m)
-  (cut, device_is_slow_by) = (each(Cut.all), each(0h, 3h, -3h))
+  (cut, device_is_fast_by) = (each(Cut.all), each(0h, 3h))
   play(() => {
-    move_clock(device_is_slow_by)
     crew = new_school()
     (Crew { tom, ann, .. }, isla) = (crew, sailing_alone(crew))
-    wait_until(-30s)
+    wait_until(device_is_fast_by - 90s)
     tabs = [
       tom.open_tab("/"),
       tom.open_tab("/children/{isla}"),
@@ -76,20 +76,40 @@ test "every screen drops the wind at midnight, however it's cut off and whatever
       ann.open_tab("/children/{isla}", browser: "phone"),
     ]
     tabs[3].click("Change limit")
-    wait(10s)
+    move_clock(-device_is_fast_by)
+    wait(70s)
 
     match cut {
       :offline => for tab in tabs { tab.set_network(:offline) }
       :server_down => kill()
-      :silent_line => for tab in tabs { tab.set_network(:hold_streams) }
+      :server_frozen => main_host().pause(2m)
       :hidden_tab => for tab in tabs { tab.hide() }
     }
 
     wait(15s)
     for tab in tabs { expect shows_clearance(tab) }
-    for pause in [7s, 2m] {
+    for pause in [7s, 1m] {
       wait(pause)
       for tab in tabs { expect shows_no_wind_or_placing(tab) }
     }
+  })
+}
+
+test "a screen that wakes up offline the next morning clears nobody, and then takes the new wind"
+    with scenarios, test_tabs {
+  play(() => {
+    crew = new_school()
+    _ = sailing_alone(crew)
+    tab = crew.tom.open_tab("/")
+    tab.set_network(:offline)
+    move_clock(22h)  // No timer runs meanwhile, as on a device that's asleep.
+    wait(2s)
+    expect shows_no_wind_or_placing(tab) and not tab.screen().contains("March 1")
+
+    tab.set_network(:ok)
+    expect becomes_true(30s, () => tab.is_visible("Tuesday, March 2, 2027"))
+    tab.type("Wind now", "12")
+    tab.click("Enter wind")
+    expect shows_clearance(tab)
   })
 }

@@ -1,7 +1,7 @@
 // Today's wind, which instructors enter as it changes.
 import calls { Seen }
 import time
-import server/backend { Staff, Tx }
+import server/backend { Now, Staff, Tx, User }
 import ../share/wind { Knots }
 import ./account
 import ./state { State }
@@ -9,7 +9,7 @@ import ./state { State }
 pub data Reading { key id: Text, wind: Knots, at: Moment, entered_by: Text }
 
 // A day at the school. Its latest reading comes first.
-pub data Day { date: time.Date, readings: List<Reading> }
+pub data Day { date: time.Date, ends_at: Moment, readings: List<Reading> }
 
 pub fn today(db: State, now: Moment) -> Day {
   // Yesterday's wind clears nobody for today.
@@ -43,8 +43,11 @@ pub fn today(db: State, now: Moment) -> Day {
     readings.push(Reading { id: row.key(), wind, at, entered_by: account.name_of(db, entered_by) })
   }
 
-  Day { date, readings }
+  Day { date, ends_at: db.end_of(date), readings }
 }
+
+// A screen that's cut off goes by this time, and not its device's, to tell when the day has ended.
+export query clock(_: User, now: Now) -> Moment { now }
 
 // Whether this reading, and each that was entered after it, is dated today.
 spec fn is_of_today_from(db: State, id: Str, now: Moment) -> Bool {

@@ -86,6 +86,23 @@ test "a day has all of its readings, latest first" (
     == expected.map(((_, wind)) => wind)
 }
 
+// In these, clocks change by an hour or half of one, and in Santiago and Havana around midnight.
+test "a day ends at the first moment of the next, on every day of a year" {
+  zone = each(
+    "Europe/Helsinki",
+    "America/Santiago",
+    "America/Havana",
+    "Australia/Lord_Howe",
+    "Asia/Kathmandu",
+  )
+  db = State { time_zone: Text(zone) }
+  for number in 0..365 {
+    day = today(db, Moment.epoch() + 24h * (57 * 365 + number))
+    expect db.date_at(day.ends_at - 1ms) == day.date and db.date_at(day.ends_at) > day.date
+    expect day.ends_at.ms() % 60_000 == 0
+  }
+}
+
 test "a child who isn't enrolled isn't placed" with scenarios {
   play(() => {
     Cast { tom, ann, isla, .. } = open_school()

@@ -6,6 +6,7 @@ part rules
 
 import time
 import tzdata
+import zone { Zone }
 import server/members
 import server/private_rows { Private }
 import server/saved_state
@@ -66,9 +67,15 @@ pub fn State.save_outing(edit self, child_id: Str, id: Str, outing: Outing) {
 }
 
 // The date at the school.
-pub fn State.date_at(self, moment: Moment) -> time.Date {
-  zone = tzdata.load(@time_zone else "UTC") else panic("a zone is checked before it's saved")
-  zone.to_local(moment).date
+pub fn State.date_at(self, moment: Moment) -> time.Date { @school_zone().to_local(moment).date }
+
+// The school's midnight at the end of this date.
+pub fn State.end_of(self, date: time.Date) -> Moment {
+  @school_zone().start_of_day(date.plus_days(1) else panic("the calendar hasn't run out"))
+}
+
+fn State.school_zone(self) -> Zone {
+  tzdata.load(@time_zone else "UTC") else panic("a zone is checked before it's saved")
 }
 
 pub const database = saved_state.Database<State>.new()

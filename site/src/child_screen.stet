@@ -8,13 +8,15 @@ import ./family_settings { FamilySettings }
 import ./layout { Shell }
 import ./limit_card { LimitCard }
 import ./logbook { Logbook }
+import ./midnight
 import ./outing_forms { LogDialog }
 import ./verdict { TodaysVerdict }
 import ./wind_chart { WindCharts }
 
 view ChildScreen(id: Text) at "/children/{id}" in Shell {
-  live profile = await Server.sailors.profile(id)
+  live sent = await Server.sailors.profile(id)
   live is_staff = await Server.account.is_staff()
+  live profile = midnight.current_profile(@sent)
   live sailor = @profile.sailor
   var is_logging = false
 

@@ -6,11 +6,13 @@ import ../../share/wind { in_knots }
 import ../../src/sailors { LogEntry, Overview, Sailor }
 import ./invitations { Invitations }
 import ./layout { Shell }
+import ./midnight
 import ./verdict { TodaysVerdict }
 import ./wind_banner { WindBanner }
 
 view FamilyScreen() at "/family" in Shell {
-  live overview = await Server.sailors.overview()
+  live sent = await Server.sailors.overview()
+  live overview = midnight.current_overview(@sent)
 
   <Family overview={@overview}/>
 }

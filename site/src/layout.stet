@@ -7,6 +7,7 @@ import widgets/dialog
 import widgets/menus
 import widgets/toasts
 import ../../src/account
+import ./midnight { ServerClock }
 import ./sign_in { SignInAgain }
 
 // Goes around every screen, including the sign-in form.
@@ -46,6 +47,7 @@ pub view Shell(children: view()) in Layout {
     children()
   </div>
   <StatusNotices/>
+  <ServerClock/>
 }
 
 // A screen that's behind may clear a child who has to stay ashore, so its notice has no Dismiss.

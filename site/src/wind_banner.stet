@@ -5,12 +5,17 @@ import locale
 import widgets/relative_time { RelativeTime }
 import ../../share/wind { force_of, in_knots }
 import ../../src/readings { Day, Reading }
+import ./midnight
 
 // `children` goes beside the wind, and is where instructors get their form.
 pub view WindBanner(today: Day, children: view()) {
+  live has_ended = midnight.has_ended(today)
+
   <div class="wind-banner">
     <div class="wind-now">
-      <p class="date"><Icon name={icons.wind}/>{locale.date(today.date, :full)}</p>
+      if not @has_ended {
+        <p class="date"><Icon name={icons.wind}/>{locale.date(today.date, :full)}</p>
+      }
       if today.readings.first() is some(latest) {
         <p class="knots">{in_knots(latest.wind)}</p>
         <p class="force">"{force_of(latest.wind).label()}. {force_of(latest.wind).water}"</p>
@@ -20,6 +25,9 @@ pub view WindBanner(today: Day, children: view()) {
         if today.readings.size > 1 {
           <small class="earlier">"Earlier: {history(today.readings[1..])}"</small>
         }
+      } else if @has_ended {
+        <p class="no-wind">"Today's wind hasn't reached this screen"</p>
+        <p>"It clears nobody to sail until it's up to date again."</p>
       } else {
         <p class="no-wind">"Today's wind hasn't been entered yet"</p>
         <p>"Nobody is cleared to sail until it is."</p>

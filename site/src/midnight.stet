@@ -1,0 +1,54 @@
+// Takes the wind and the placings off a screen at the school's midnight. The server does that too,
+// but a screen that's cut off wouldn't hear of it.
+import tab
+import ../../src/readings { Day }
+import ../../src/sailors { Overview, Profile, Sailor }
+
+// The time at the server, since the device's own clock may be hours out.
+var now = Clock.now()
+
+// Days end on the minute, so screens needn't follow each second.
+live this_minute = @now - Duration.from_ms(@now.ms() % 1m.ms())
+
+// A device's timers stop while it sleeps, and its clock can be put back, so this takes the longer.
+task tick {
+  loop {
+    started = Clock.now()
+    await sleep(1s)
+    @now += max(Clock.now() - started, 1s)
+  }
+}
+
+// Sets the time by the server's, for as long as it's drawn.
+pub view ServerClock() {
+  task ask {
+    run while tab.visible
+
+    loop {
+      asked = Clock.now()
+      answer = some(await Server.readings.clock()) catch _ { none }  // It asks again in a minute.
+
+      // Counting all of the wait makes midnight come early, if anything.
+      if answer is some(time) { @now = time + (Clock.now() - asked) }
+      await sleep(1m)
+    }
+  }
+}
+
+pub fn has_ended(day: Day) -> Bool { @this_minute >= day.ends_at }
+
+pub fn current_overview(sent: Overview) -> Overview {
+  if not has_ended(sent.today) { return sent }
+  Overview { ..sent, today: windless(sent.today), sailors: sent.sailors.map(it => unplaced(it)) }
+}
+
+pub fn current_profile(sent: Profile) -> Profile {
+  if not has_ended(sent.today) { return sent }
+  Profile { ..sent, today: windless(sent.today), sailor: unplaced(sent.sailor) }
+}
+
+fn windless(day: Day) -> Day { Day { ..day, readings: [] } }
+
+fn unplaced(sailor: Sailor) -> Sailor {
+  Sailor { ..sailor, verdict: none, is_moved_by_wind: false }
+}
