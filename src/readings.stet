@@ -1,7 +1,7 @@
 // Today's wind, which instructors enter as it changes.
 import calls { Seen }
 import time
-import server/backend { Now, Staff, Tx, User }
+import server/backend { Staff, Tx }
 import ../share/wind { Knots }
 import ./account
 import ./state { State }
@@ -45,9 +45,6 @@ pub fn today(db: State, now: Moment) -> Day {
 
   Day { date, ends_at: db.end_of(date), readings }
 }
-
-// A screen that's cut off goes by this time, and not its device's, to tell when the day has ended.
-export query clock(_: User, now: Now) -> Moment { now }
 
 // Whether this reading, and each that was entered after it, is dated today.
 spec fn is_of_today_from(db: State, id: Str, now: Moment) -> Bool {

@@ -123,6 +123,9 @@ export query profile(user: User, db: State, now: Now, id: Text) -> Profile {
   Profile { sailor: describe(db, user, today, file), today, logbook: logbook_of(db, file) }
 }
 
+// A screen that's cut off goes by this time, and not its device's, to tell when the day has ended.
+export query clock(_: User, now: Now) -> Moment { now }
+
 fn describe(db: State, user: User, today: Day, file: ChildFile) -> Sailor {
   proved require file.is_opened_for(db, user)
   claim result.id == file.id and is_own_record(result, db, user)

@@ -26,7 +26,7 @@ pub view ServerClock() {
 
     loop {
       asked = Clock.now()
-      answer = some(await Server.readings.clock()) catch _ { none }  // It asks again in a minute.
+      answer = some(await Server.sailors.clock()) catch _ { none }  // It asks again in a minute.
 
       // Counting all of the wait makes midnight come early, if anything.
       if answer is some(time) { @now = time + (Clock.now() - asked) }
