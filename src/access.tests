@@ -185,7 +185,15 @@ fn set_up_users(name: Str) -> Customer {
   expect signed_out.post("/_calls/sign_out", "").status() == 204
   ((clerk, _), (leaver, leaver_id)) =
     (invited("clerk-{name}", :instructor), invited("left-{name}", :instructor))
-  admin.send(Server.school.add_boat("Boat {name}"))
+
+  // The test would have the leaver register a child, and a colleague enroll them. A parent of an
+  // enrolled child can't be disabled, so the leaver has no room for another.
+  for number in 0..12 {
+    _ = leaver.send(Server.children.register("Left {number} {name}", 12))
+  }
+
+  for boat in ["Boat", "Spare"] { admin.send(Server.school.add_boat("{boat} {name}")) }
+  admin.send(Server.school.remove_boat("Spare {name}"))
   child = enrolled(clerk, user, "Child of {name}", 12, "Boat {name}")
   log_all(clerk, child, [Report { ..unaided(9, boat: "Boat {name}"), note: "A note for {name}" }])
   partner = share_children(user, name)
