@@ -44,7 +44,7 @@ Children:
 - A child is placed only once an instructor has enrolled them in a boat type. They have one boat type at a time.
 - A child who is taken off the roll keeps their outings and limits, and can be enrolled again.
 - An account that has 12 children can't register another, or a second of the same name.
-- If two children share a name, the board says whose each is. The waiting list marks a child who shares a name with any other, whether that one is enrolled, waiting or off the roll, and gives the other's parents.
+- If two children share a name, the board says whose each is. The waiting list marks a child who shares a name with any other, whether that one is enrolled, waiting or off the roll, and gives the other's parents. If there are more than three others, a button shows the rest.
 - Two names, of children or of boat types, are the same if they differ only in case, spacing, hyphens, apostrophes or invisible characters. Accents count.
 - Unless a child is enrolled, the parent who registered them may correct their name, or delete them with all their outings.
 - Enrolling a child is refused if their name has changed since the screen showed it.

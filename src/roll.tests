@@ -200,3 +200,20 @@ test "the waiting list says whose each namesake is, wherever they are and howeve
     expect ann.send(Server.sailors.overview()).namesakes.is_empty()
   })
 }
+
+test "other copies can't push the child whom the school knows out of sight"
+    with scenarios, test_tabs {
+  play(() => {
+    Crew { admin, tom, una, ann, bo } = new_school()
+    for parent in [admin, tom, copy una, bo] {
+      _ = parent.send(Server.children.register("Finn", 30))
+    }
+
+    take_off_roll(una, enrolled(una, ann, "Finn", 8))
+    tab = una.open_tab("/")
+    toms_marks = in_row("tom (tom@example.com)", css(".namesake"))
+    expect tab.count(toms_marks) == 3 and tab.texts(toms_marks)[0].starts_with("ann ")
+    tab.click(in_row("tom (tom@example.com)", "Show 1 more of that name"))
+    expect tab.texts(toms_marks).map(mark => Text(mark.cut(' ').0)) == ["ann", "Admin", "una", "bo"]
+  })
+}

@@ -53,7 +53,7 @@ pub view NewChildren(overview: Overview) {
             <div>
               <a href="/children/{sailor.id}">{sailor.name}</a>
               <small>{parents_of(sailor).join(", ")}</small>
-              for other in namesakes_of(sailor, overview) { <Namesake other={other}/> }
+              <Namesakes others={namesakes_of(sailor, overview)}/>
             </div>
             <BoatMenu sailor={sailor}/>
           </li>
@@ -63,19 +63,36 @@ pub view NewChildren(overview: Overview) {
   }
 }
 
-// A new child may be a copy of another, with a higher limit.
+const namesakes_shown = 3
+
+// A new child may be a copy of another, with a higher limit. Anyone can register a namesake, and
+// listing them all under each other would slow the board.
+view Namesakes(others: List<Sailor>) {
+  var shows_all = false
+  live count = if @shows_all { others.size } else { min(others.size, namesakes_shown) }
+
+  for other in others[..@count] { <Namesake other={other}/> }
+  if @count < others.size {
+    <button class="link" on.click={@shows_all = true}>
+      "Show {others.size - @count} more of that name"
+    </button>
+  }
+}
+
 view Namesake(other: Sailor) {
   verb = if other.parents.size == 1 { "has" } else { "have" }
 
-  <small class="namesake warning">
+  <small class="namesake">
     <Icon name={icons.triangle_alert}/>
     "{parents_of(other).join(" and ")} {verb} a child of that name · {other.enrollment.label()}"
   </small>
 }
 
+// Those who are waiting come last, since a copy is likelier to be of a child whom the school knows.
 fn namesakes_of(sailor: Sailor, overview: Overview) -> List<Sailor> {
-  group = overview.namesakes.first_where(ids => ids.has(sailor.id)) else return []
-  overview.sailors.filter(other => other.id != sailor.id and group.has(other.id))
+  group = Set.of(overview.namesakes.first_where(ids => ids.has(sailor.id)) else return [])
+  others = overview.sailors.filter(other => other.id != sailor.id and group.has(other.id))
+  others.sorted_by(other => other.enrollment is :waiting)
 }
 
 fn parents_of(sailor: Sailor) -> List<Text> {
