@@ -94,6 +94,7 @@ export mutation set_disabled(
 ) {
   // Both parents of an enrolled child have to be able to lower their limits.
   claim if succeeds and is_disabled { not db.has_enrolled_child(id) }
+  claim before members.disable(_, closed, _, _) { is_disabled and closed == id }
 
   if is_disabled {
     // This comes first, so that nobody takes children off the roll only to find they're outranked.
