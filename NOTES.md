@@ -1,10 +1,8 @@
 # Notes
 
 ## Open questions
-- **Is there a wind in which nobody sails?** The brief gives none, so a beginner whose parent allows 40 knots is listed as sailing with an instructor in 40 knots. Calling off a session is left to the instructors.
-- **Does experience wear off?** The brief doesn't say so. An unaided outing counts for good, even if the child has needed help since, or its year was mistyped.
-- **Should an outing in more wind than the limit be refused?** It's accepted, since the wind can rise while a child is afloat, and the parents should read about it.
-- **Should an account's calls be rationed?** Anyone may join, and the app sets no rate limit of its own. One account that saved as fast as it could added about 70 MB of memory and 90 MB of disk in half a minute, before Stet stopped it at 100,000 saves. The board stayed quick. `calls_per_tenant_per_second` in src/routes.stet would slow that, and bulk imports too.
+- **Should a namesake be marked wherever a child can be enrolled?** Only the waiting list marks one. The Sailors table and a child's own screen can enroll too, and an instructor can move a copy of their own off the waiting list with "Don't enroll". It still takes a colleague to enroll it. The menu could instead ask about a namesake, as it does about an earlier name.
+- **Should going back to a name settle it, if outings were logged in between?** It does. So outings that were logged for Rory, while off the roll, count for Isla once she has her name back, and nobody is asked. Enrolling could ask in that case too.
 
 ## Rules that always hold
 1. A child sails alone only after two unaided outings in their boat type, in today's wind or stronger.
@@ -33,6 +31,7 @@ Who may do what:
 Wind:
 - It's in whole knots, from 0 to 60. A wind that equals a limit is allowed.
 - The latest reading counts, until midnight in the school's time zone. That's UTC until an admin chooses one.
+- There's no wind in which the app stops everyone. Calling off sailing is left to the instructors.
 - Nobody is placed until today's wind has been entered.
 - The board flags each child whom today's lightest reading would place differently, and each whose limit was set after the day's first reading, since they may be afloat.
 - A reading is refused if someone has entered another that the screen hadn't shown yet.
@@ -59,5 +58,6 @@ A second parent:
 Outings and boats:
 - A new outing's wind starts blank, and has to be typed. A correction starts from the saved wind.
 - To log a second outing for a child on one day, or to move one to such a day, the instructor has to confirm that it's a different one. So one outing isn't counted twice by accident.
+- Experience doesn't wear off, and an outing in more wind than the limit is accepted.
 - Any instructor may correct or delete an outing. A corrected one says who corrected it.
 - A boat type can't be removed while a child is enrolled in it. Outings in a removed type are kept. If it's put back, it takes their spelling, and they count again.

@@ -12,7 +12,8 @@ That needs Node 22.15 or later, and prints any mail in place of sending it. Open
 
 ## What the school should know
 - **The app can't tell who is behind an address.** An instructor who has a second address can register a child as someone else. So before enrolling a child, check that you know the parent's address, above all if the waiting list says that another child has that name.
-- **A second parent who has accepted can't be removed.** If the wrong person has accepted and won't leave, have an instructor take the child off the roll. The parent who registered the child can then delete them, and register them again. The logbook is lost.
+- **A second parent who has accepted can't be removed.** If the wrong person has accepted and won't leave, have an instructor take the child off the roll. The parent who registered the child can then delete them, and register them again. The logbook and both limits are lost.
+- **There's no rate limit.** Anyone may join, and one account that saved as fast as it could added about 70 MB of memory and 90 MB of disk in half a minute. `calls_per_tenant_per_second` in src/routes.stet would slow that.
 
 ## What's proved
 `stet prove` shows these of the server, taking Stet's store and sign-in on trust. Nothing is proved of how the page draws what it's sent, or of a call that panics.
@@ -25,7 +26,7 @@ That needs Node 22.15 or later, and prints any mail in place of sending it. Open
 - **Limits.** As long as a child is registered, no call lets anyone set, change or lift another person's limit, and only a parent can delete the child. A parent whose screen is up to date isn't refused a new limit, and the one that they ask for is saved. That leaves the other parent's as it was, and renaming, inviting and declining change no limit. The second parent lifts their limit by leaving, but only by a call that says what that limit is. Nobody becomes a second parent unless the first invited their address.
 - **Parents' accounts.** No call enrolls a child while either parent is disabled. Only one call disables an account, and it's refused for a parent of an enrolled child. That someone who is disabled can't accept an invitation is left to Stet's accounts, and is tested.
 - **Records.** Only staff enroll children, enter the wind, set another person's name or change a logbook, except that a deleted child's whole logbook goes with them. Nobody enrolls a child whose parent they are. Only an admin changes the boat types or the time zone. A new outing or wind is saved as it was sent, and names who entered it. A correction is saved as it was sent, and names who made it. Correcting or deleting an outing changes no other. Logging an outing, or moving one to another day, needs the id of each that the child already has on that day. A child is enrolled in the boat that was chosen, and keeps their name while they're enrolled.
-- **Renaming.** Once a child has outings, no call loses the name that they had then, until they're next enrolled. Enrolling a child who has been renamed needs that name to be sent back. That the page shows it and asks, and that other children need no confirming, are only tested. So is which names count as the same.
+- **Renaming.** Once a child has outings, no call loses the name that they had then, until they're next enrolled. The call that enrolls a child who has been renamed needs that name to be sent back. A new call that enrolls would need its own claim. It's only tested that the page shows the name and asks, that other children need no confirming, and which names count as the same.
 - **Dates.** No outing is saved with a date after today. A reading keeps the time at which it was entered, and only today's are used. None of those is left out, unless a clock that was wrong gave a later reading another date. Working out the school's date, and when it ends, is only tested.
 
 The rules about who may change what cover every change that this build makes. They say nothing of rows that another build saved. To a proof, a child is a record: nothing shows that it has the right child's name, or that a child has only one.
@@ -46,7 +47,7 @@ Every rule in `State.rules` is proved, and is also checked after each change. No
 ## What's only tested
 Everything else, including all of the page, and that the other calls which should succeed do.
 
-- **Scenes** play each screen as several people, with stale screens, races, lost replies and crashes. They cut a board off while a limit is lowered or the wind rises, and see that it says so until it catches up. They cut each screen off before midnight, and see that it then drops the wind and the placings, even if its clock is fast. No scene has a slow clock. They also retype a name in eight ways, to see that namesakes are told apart and that a boat type keeps one spelling.
+- **Scenes** play each screen as several people, with stale screens, races, lost replies and crashes. They cut a board off while a limit is lowered or the wind rises, and see that it says so until it catches up. They cut each screen off before midnight, and see that it then drops the wind and the placings, even if its clock is fast. No scene has a slow clock. They draw renames, outings and enrollments, and compare the name to confirm with a plain model. They also retype a name in eight ways, to see that namesakes are told apart, on the waiting list too, and that a boat type keeps one spelling.
 - **Two-worlds tests** change a secret about a child, and compare all that outsiders are sent. Those are a visitor, another parent, someone who is only invited, a second parent who has left and a former instructor. They don't compare timing.
 - **Two request searches** look for a call that breaks a rule or gets a 500. Between them they get every mutation to save a change. Each runs 4 fixed seeds.
 - **`stet test --scripts`** compares the built server's board with a plain model, for 200 children and 20,000 outings. That needs Python 3. The board reads every outing, and took about 40 ms at that size.
