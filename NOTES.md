@@ -1,8 +1,8 @@
 # Notes
 
 ## Open questions
-- **Should a namesake be marked wherever a child can be enrolled?** Only the waiting list marks one. The Sailors table and a child's own screen can enroll too, and an instructor can move a copy of their own off the waiting list with "Don't enroll". It still takes a colleague to enroll it. The menu could instead ask about a namesake, as it does about an earlier name.
-- **Should going back to a name settle it, if outings were logged in between?** It does. So outings that were logged for Rory, while off the roll, count for Isla once she has her name back, and nobody is asked. Enrolling could ask in that case too.
+- **Should a launch that was a mistake be undone?** The child has to be landed and the trip dismissed, and their parents then see a landing for that day. Dismissing could take that away too, but it's also used for real trips that aren't worth a report.
+- **Should a child be able to leave their escort without landing?** An escort can be given or changed, but not taken away. So a child who may sail alone counts toward the six until they're landed.
 
 ## Rules that always hold
 1. A child sails alone only after two unaided outings in their boat type, in today's wind or stronger.
@@ -10,14 +10,20 @@
 3. Any other enrolled child sails with an instructor.
 4. As long as a child is registered, nobody but the parent who set a limit can change or lift it, not even the other parent or an admin.
 5. Nobody becomes a child's parent unless the parent who registered the child has invited them.
-6. Parents see only their own children.
+6. Parents see only their own children, and learn nothing of others, not even how many are afloat.
 7. Only instructors log outings, enter the wind, enroll children and choose their boats.
 8. An outing says who logged it, and can't be dated in the future.
 9. Yesterday's wind clears nobody for today, on any screen.
 10. An enrolled child keeps the name that they were enrolled under.
 11. No change leaves an enrolled child with a parent who is newly locked out.
 12. Nobody enrolls their own child, not even an admin.
-13. A child who is renamed when they have outings is enrolled only once the instructor has been shown the earlier name, and confirms that it's the same child.
+13. A child who is renamed when they have outings is enrolled only once the instructor has been shown the earlier name, and confirms that it's the same child. Until then, or until they have that name back, no new outing is logged for them.
+14. Nobody is launched against their placing at that moment, or onto closed water. A child who is placed with an instructor needs an escort, and one who is ashore, unplaced or already afloat can't go.
+15. No escort has more than six children afloat, and each is an instructor or an admin who can sign in.
+16. A launched child is shown as afloat until an instructor lands them, with an alert whenever they may not be out as they are.
+17. One trip never becomes two outings.
+18. A child who is afloat, or has a trip waiting to be logged, stays enrolled in the same boat type.
+19. Only staff launch, land, change escorts, dismiss trips, and close or reopen the water.
 
 ## Other rules
 Who may do what:
@@ -31,12 +37,23 @@ Who may do what:
 Wind:
 - It's in whole knots, from 0 to 60. A wind that equals a limit is allowed.
 - The latest reading counts, until midnight in the school's time zone. That's UTC until an admin chooses one.
-- There's no wind in which the app stops everyone. Calling off sailing is left to the instructors.
+- There's no wind in which the app stops everyone. Instructors call off sailing by closing the water.
 - Nobody is placed until today's wind has been entered.
-- The board flags each child whom today's lightest reading would place differently, and each whose limit was set after the day's first reading, since they may be afloat.
 - A reading is refused if someone has entered another that the screen hadn't shown yet.
 - A screen that can't reach the server says so, and catches up by itself. The notice comes within 5 seconds, or after about 40 if the connection dies with no sign, and can't be dismissed.
 - Such a screen keeps its placings until the school's midnight. After that it shows no wind and no placing, and the notice stays. It goes by the server's time as it last heard it, and not by the device's clock.
+
+On the water:
+- A launch is all or none, and goes by the placings and the boats when it's saved. A refusal names each child who can't go, and why.
+- Staff may launch and escort their own children. An escort with children afloat can't be disabled or made a parent.
+- Any child afloat can be given an escort or another one, whatever their alert. That's refused if the screen hadn't shown their present trip and escort.
+- "Bring in" is for a child afloat who launched before today, is on closed water, or is now ashore or unplaced. It gives the first of those reasons that applies. Otherwise "Needs an instructor" is for one who has no escort and is no longer placed as sailing alone.
+- An alert lasts just as long as its reason. No wind, limit or correction is refused because someone is afloat.
+- After the school's midnight, a screen that's cut off still lists everyone afloat, each with "Bring in". It drops the closure and the day's landings.
+- Closing the water takes a reason, which every parent sees. It lasts until an instructor reopens it or the school's midnight, and changes no placing.
+- Closing it again replaces the reason. Reopening is refused if the screen hadn't shown the latest closure.
+- Landing skips anyone who is no longer on the trip that the screen showed, and says so.
+- Parents see that their child is afloat, since when and with whom, and any alert. They see the day's latest landing, even once the trip is logged or dismissed. Times are in the device's zone.
 
 Children:
 - A parent registers a child and chooses a limit in the same step, so no child is without one.
@@ -44,6 +61,7 @@ Children:
 - A child who is taken off the roll keeps their outings and limits, and can be enrolled again.
 - An account that has 12 children can't register another, or a second of the same name.
 - If two children share a name, the board says whose each is. The waiting list marks a child who shares a name with any other, whether that one is enrolled, waiting or off the roll, and gives the other's parents. If there are more than three others, a button shows the rest.
+- Enrolling a child who shares a name first says whose each of the others is, on any screen. It's refused if there's one that the instructor wasn't told of. Changing boat doesn't ask.
 - Two names, of children or of boat types, are the same if they differ only in case, spacing, hyphens, apostrophes or invisible characters. Accents count.
 - Unless a child is enrolled, the parent who registered them may correct their name, or delete them with all their outings.
 - Enrolling a child is refused if their name has changed since the screen showed it.
@@ -57,7 +75,9 @@ A second parent:
 
 Outings and boats:
 - A new outing's wind starts blank, and has to be typed. A correction starts from the saved wind.
-- To log a second outing for a child on one day, or to move one to such a day, the instructor has to confirm that it's a different one. So one outing isn't counted twice by accident.
+- A landed trip waits on the board until it's logged or dismissed, and doesn't stop another launch. Logging or dismissing several is all or none, and is refused if one is no longer waiting.
+- Trips that are logged together share one wind. Each outing has its launch's boat, and its launch's date in the school's time zone.
+- To log a second outing for a child on one day, or to move one to such a day, the instructor has to confirm that it's a different one. So one outing isn't counted twice by accident. That includes two trips that are logged together.
 - Experience doesn't wear off, and an outing in more wind than the limit is accepted.
 - Any instructor may correct or delete an outing. A corrected one says who corrected it.
 - A boat type can't be removed while a child is enrolled in it. Outings in a removed type are kept. If it's put back, it takes their spelling, and they count again.
