@@ -5,7 +5,7 @@ import ../share/report { Report }
 import ./access
 import ./sailors { LogEntry }
 import ./school
-import ./state { Outing, State }
+import ./state { Child, Outing, State }
 
 // If two instructors both logged one outing, it would clear the child by itself. So the page says
 // which outings it showed for that day, and the instructor confirms that this isn't one of them.
@@ -29,6 +29,7 @@ export mutation log(
   claim if succeeds { knows_that_day(known_that_day, old db, child_id, report) }
 
   file = access.child(db, User.of_staff(staff), child_id)
+  check_name_is_settled(file.child)
   school.check_has_boat(db, report.boat)
   check_has_happened(db, report, tx.now)
   check_is_different(db, file, report, known_that_day)
@@ -78,6 +79,15 @@ export mutation delete(staff: Staff, edit db: State, child_id: Text, seen: Seen<
   saved = access.one_outing(db, access.child(db, User.of_staff(staff), child_id), id)
   seen.check_unchanged(sailors.log_entry(db, id, saved))
   db.outings.remove((child_id, id))
+}
+
+// Otherwise an outing that was logged under the new name would count for the earlier one.
+fn check_name_is_settled(child: Child) {
+  if child.earlier_name is some(earlier) {
+    fail calls.invalid(
+      "{child.name} was called {earlier} before. Enroll them, and confirm that it's the same child, before logging an outing."
+    )
+  }
 }
 
 fn check_has_happened(db: State, report: Report, now: Moment) {

@@ -77,6 +77,30 @@ test "a confirmation doesn't cover a name that's given while the question is ope
   })
 }
 
+test "no outing is logged for a renamed child until they have their name back"
+    with scenarios, test_tabs {
+  play(() => {
+    crew = new_school()
+    (Crew { tom, ann, .. }, id) = (crew, former_sailor(crew))
+    rename(ann, id, "Rory")
+    refusal = "Rory was called Isla before. Enroll them, and confirm that it's the same child, before logging an outing."
+    expect log_all(tom, id, [unaided(9)]) fails e and e.message == refusal
+
+    tab = tom.open_tab("/children/{id}")
+    tab.click("Log outing")
+    tab.type("Boat type", "Topper")
+    tab.type("Wind during the outing", "9")
+    tab.click("Yes, unaided")
+    tab.click("Save outing")
+    expect tab.is_visible(refusal) and logbook(tom, id).size == 2
+
+    rename(ann, id, "Isla")
+    wait(5s)
+    tab.click("Save outing")
+    expect logbook(tom, id).size == 3
+  })
+}
+
 table Name | text: Str {
   isla     | "Isla"
   capitals | "ISLA"
@@ -102,7 +126,10 @@ test "enrolling asks about the name before the first rename, just until that's s
           name = chosen.text
           if earlier?.lower_ascii() == name.lower_ascii() { earlier = none }
         }
-        :log => log_all(tom, id, [unaided(9)])
+        :log if earlier is none => log_all(tom, id, [unaided(9)])
+        :log => {
+          expect log_all(tom, id, [unaided(9)]) fails e and e.kind is :invalid
+        }
         :empty_logbook => for entry in logbook(tom, id) {
           tom.send(Server.outings.delete(id, Seen.of(entry)))
         }

@@ -229,5 +229,12 @@ pub State is saved_state.Stored {
 
     kept_dates = tx.keeps_rule("no outing is dated in the future", have_happened)
     proved require kept_dates
+
+    are_settled = outings.all_changes(before.outings, (key, old_row, _) => {
+      old_row is not none or unsealed(children.get(key.0))?.earlier_name is none
+    })
+
+    kept_settled = tx.keeps_rule("no outing is logged while a name is in doubt", are_settled)
+    proved require kept_settled
   }
 }

@@ -211,6 +211,13 @@ test "no outing is dated in the future" {
     == "no outing is dated in the future"
 }
 
+test "no outing is logged while a name is in doubt" {
+  expect broken_rule("tom", renamed("Rory"), db => db.add_outing("isla", "2", outing()))
+    == "no outing is logged while a name is in doubt"
+  corrected = Outing { ..outing(), corrected_by: "tom" }
+  expect broken_rule("tom", renamed("Rory"), db => db.save_outing("isla", "1", corrected)) == ""
+}
+
 test "only instructors enter the wind" {
   reading = Reading { wind: 5, at: Moment.epoch(), entered_by: "tom" }
   expect broken_rule("tom", db => db.readings.put("1", reading)) == ""
