@@ -3,16 +3,36 @@ import calls { Seen }
 import server/backend { Staff, Tx, User }
 import server/members { Members }
 import ../share/enrollment { Enrollment }
+import ../share/namesake
 import ./access
 import ./account
 import ./school
-import ./state { Child, State }
+import ./spelling
+import ./state { Child, Parent, State }
 
 // A child as the instructor saw them. Their parent can change the name until they're enrolled.
 pub data Listing { name: Text, enrollment: Enrollment }
 
+// Another child of the same name. `parents` has their names and addresses.
+pub data Namesake { id: Text, parents: List<Text>, enrollment: Enrollment }
+
+// The children who have this name, apart from the one with this id. Those who are waiting come
+// last.
+export query namesakes(staff: Staff, db: State, id: Text, name: Text) -> List<Namesake> {
+  name_key = spelling.key_of(name)
+  access.visible_children(db, User.of_staff(staff))
+    .filter(file => file.id != id and spelling.key_of(file.child.name) == name_key)
+    .map(file => Namesake {
+      id: file.id,
+      parents: file.child.parents().map(parent => with_address(db, parent)),
+      enrollment: file.child.enrollment,
+    })
+    .sorted_by(other => other.enrollment is :waiting)
+}
+
 // This also moves a child who is already enrolled to another boat type. `same_child_as` is the
 // earlier name of a child who has been renamed, once the instructor has been shown it and agrees.
+// `known_namesakes` has the ids of the other children of that name whom they've been told of.
 export mutation enroll(
   staff: Staff,
   edit db: State,
@@ -21,6 +41,7 @@ export mutation enroll(
   seen: Seen<Listing>,
   boat: Text,
   same_child_as: Text? = none,
+  known_namesakes: List<Text> = [],
 ) {
   claim if succeeds { db.saved_child(id)?.enrollment == :enrolled(boat) }
 
@@ -38,6 +59,7 @@ export mutation enroll(
     access.check_may_enroll(tx.user_id, child)
     check_no_parent_is_disabled(db, tx.members, child)
     check_is_same_child(child, same_child_as)
+    check_namesakes_are_known(namesakes(staff, db, id, child.name), known_namesakes)
     child.earlier_name = none
   }
 
@@ -62,7 +84,7 @@ fn child_as_seen(db: State, staff: Staff, id: Str, seen: Seen<Listing>) -> Child
 fn check_no_parent_is_disabled(db: State, accounts: Members, child: Child) {
   disabled = child.parents().filter(parent => accounts.get(parent.id)?.disabled == true)
   if not disabled.is_empty() {
-    names = disabled.map(parent => "{account.name_of(db, parent.id)} ({parent.email})").join(", ")
+    names = disabled.map(parent => with_address(db, parent)).join(", ")
     fail calls.invalid("{child.name} can't be enrolled while a parent is disabled: {names}.")
   }
 }
@@ -73,4 +95,17 @@ fn check_is_same_child(child: Child, same_child_as: Text?) {
       "{child.name} was called {earlier} before. Confirm that it's the same child."
     )
   }
+}
+
+fn check_namesakes_are_known(others: [Namesake], known: [Text]) {
+  known_ids = Set.of(known)
+  if others.first_where(other => not known_ids.has(other.id)) is some(other) {
+    fail calls.invalid(
+      "{namesake.whose(other.parents, other.enrollment)}. Confirm that this is a different child."
+    )
+  }
+}
+
+fn with_address(db: State, parent: Parent) -> Text {
+  "{account.name_of(db, parent.id)} ({parent.email})"
 }

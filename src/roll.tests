@@ -44,8 +44,13 @@ pub fn enrolled(
   boat: Str = "Optimist",
 ) -> Text {
   id = parent.send(Server.children.register(name, limit))
-  instructor.send(Server.roll.enroll(id, Seen.of(Listing { name, enrollment: :waiting }), boat))
+  seen = Seen.of(Listing { name, enrollment: :waiting })
+  instructor.send(Server.roll.enroll(id, seen, boat, none, namesake_ids(instructor, id, name)))
   id
+}
+
+fn namesake_ids(instructor: TestClient, child_id: Str, name: Str) -> List<Text> {
+  instructor.send(Server.roll.namesakes(child_id, name)).map(other => other.id)
 }
 
 pub fn listing_seen_by(viewer: TestClient, child_id: Str) -> Seen<Listing> {
@@ -143,6 +148,7 @@ test "an instructor can't replace a child with a copy of their own" with scenari
       == ["ann (ann@example.com) has a child of that name · Off the roll"]
     unas.click("Enroll: finn")
     unas.click(css("[role=menuitemradio]", text: "Topper"))
+    unas.click("Enroll anyway")
 
     toms.visit("/children/{double}")
     toms.click("Change boat: finn")
@@ -215,5 +221,48 @@ test "other copies can't push the child whom the school knows out of sight"
     expect tab.count(toms_marks) == 3 and tab.texts(toms_marks)[0].starts_with("ann ")
     tab.click(in_row("tom (tom@example.com)", "Show 1 more of that name"))
     expect tab.texts(toms_marks).map(mark => Text(mark.cut(' ').0)) == ["ann", "Admin", "una", "bo"]
+  })
+}
+
+test "enrolling a namesake from any screen first says whose the other is"
+    with scenarios, test_tabs {
+  screen = each(0..3)
+  play(() => {
+    Crew { tom, una, ann, bo, .. } = new_school()
+    _ = enrolled(tom, ann, "Finn", 10, "Topper")
+    id = bo.send(Server.children.register("finn", 30))
+    if screen > 0 {
+      toms = tom.open_tab("/")
+      toms.click("Enroll: finn")
+      toms.click("Don't enroll")
+    }
+
+    (before, whose) = (sailor(una, id), "ann (ann@example.com) has a child of that name · Topper.")
+    expect put_on_roll(una, id) fails e
+      and e.message == "{whose} Confirm that this is a different child."
+    tab = una.open_tab(["/", "/children", "/children/{id}"][screen])
+    for (answer, then) in [("Cancel", before.enrollment), ("Enroll anyway", :enrolled("Topper"))] {
+      tab.click("Enroll: finn")
+      tab.click(css("[role=menuitemradio]", text: "Topper"))
+      expect tab.is_visible(whose) and sailor(una, id) == before
+      tab.click(answer)
+      expect sailor(una, id).enrollment == then
+    }
+  })
+}
+
+test "going on doesn't cover a namesake who is registered while the question is open"
+    with scenarios, test_tabs {
+  play(() => {
+    Crew { tom, una, ann, bo, .. } = new_school()
+    _ = tom.send(Server.children.register("Finn", 30))
+    id = bo.send(Server.children.register("finn", 30))
+    tab = una.open_tab("/children/{id}")
+    tab.click("Enroll: finn")
+    tab.click(css("[role=menuitemradio]", text: "Topper"))
+    _ = ann.send(Server.children.register("FINN", 8))
+    tab.click("Enroll anyway")
+    expect tab.screen().contains("ann (ann@example.com) has a child of that name")
+    expect sailor(una, id).enrollment is :waiting
   })
 }

@@ -1,6 +1,7 @@
 // What the board asks instructors to deal with.
 import icons { Icon }
 import locale
+import ../../share/namesake
 import ../../share/wind { in_knots }
 import ../../src/account
 import ../../src/sailors { Overview, Sailor }
@@ -80,11 +81,9 @@ view Namesakes(others: List<Sailor>) {
 }
 
 view Namesake(other: Sailor) {
-  verb = if other.parents.size == 1 { "has" } else { "have" }
-
   <small class="namesake">
     <Icon name={icons.triangle_alert}/>
-    "{parents_of(other).join(" and ")} {verb} a child of that name · {other.enrollment.label()}"
+    {namesake.whose(parents_of(other), other.enrollment)}
   </small>
 }
 

@@ -3,7 +3,8 @@ import calls
 import icons { Icon }
 import widgets/dialog
 import widgets/menus
-import ../../src/roll { Listing }
+import ../../share/namesake
+import ../../src/roll { Listing, Namesake }
 import ../../src/sailors { Sailor }
 import ../../src/school
 
@@ -15,9 +16,12 @@ pub view BoatMenu(sailor: Sailor) {
   live verb = if @current is none { "Enroll" } else { "Change boat" }
 
   fn enroll(boat: Text) {
-    earlier_name = sailor.earlier_name
-    if earlier_name is some(earlier) and not await is_same_child(sailor.name, earlier) { return }
-    await Server.roll.enroll(sailor.id, @decision.seen, boat, earlier_name)
+    (name, earlier_name) = (sailor.name, sailor.earlier_name)
+    others = if @current is none { await Server.roll.namesakes(sailor.id, name) } else { [] }
+    if not others.is_empty() and not await is_different_child(name, others) { return }
+    if earlier_name is some(earlier) and not await is_same_child(name, earlier) { return }
+    known = others.map(other => other.id)
+    await Server.roll.enroll(sailor.id, @decision.seen, boat, earlier_name, known)
   }
 
   <menus.Menu aria-label="{@verb}: {sailor.name}">
@@ -40,6 +44,14 @@ pub view BoatMenu(sailor: Sailor) {
       </menus.MenuItem>
     }
   </menus.Menu>
+}
+
+fn is_different_child(name: Str, others: [Namesake]) -> Bool {
+  await dialog.confirm(
+    "Is this {name} a different child?",
+    detail: others.map(other => "{namesake.whose(other.parents, other.enrollment)}.").join(" "),
+    accept: "Enroll anyway",
+  )
 }
 
 fn is_same_child(name: Str, earlier_name: Str) -> Bool {
