@@ -6,7 +6,7 @@ import server/members { Members }
 import server/private_rows { Private, Reader }
 import ../share/report { Report }
 import ./roles { Role }
-import ./state { Child, Outing, State }
+import ./state { Child, Outing, State, Trip }
 
 // A child whom the user may see. Only this module can make one.
 pub check ChildFile {
@@ -153,8 +153,8 @@ pub fn one_outing(db: State, file: ChildFile, id: Str) -> Outing {
   file.unlock(stored)
 }
 
-fn ChildFile.unlock(self, stored: Private<Outing>) -> Outing {
-  stored.read(@reader) else panic("an outing's owner is its child")
+fn ChildFile.unlock<T: Copy + Owned>(self, stored: Private<T>) -> T {
+  stored.read(@reader) else panic("a row's owner is its child")
 }
 
 pub fn reports(db: State, file: ChildFile) -> List<Report> {
@@ -162,6 +162,11 @@ pub fn reports(db: State, file: ChildFile) -> List<Report> {
 
   outings(db, file).map(((_, outing)) => outing.report)
 }
+
+// ## Trips
+
+// The trip that a child is on, if they're afloat.
+pub fn trip(db: State, file: ChildFile) -> Trip? { file.unlock(try db.afloat.get(file.id)) }
 
 // ## Invitations
 

@@ -78,3 +78,18 @@ fn is_signed(old_outing: Outing?, new_outing: Outing?, user_id: Str) -> Bool {
   original = old_outing else return outing.logged_by == user_id
   outing.logged_by == original.logged_by and outing.corrected_by == user_id
 }
+
+// Whether the trip starts now, in the child's own boat, and today's placing allows it.
+fn is_cleared_to_launch(db: State, child_id: Str, trip: Trip, now: Moment) -> Bool {
+  child = unsealed(db.children.get(child_id)) else return false
+  latest = today(db, now).readings.first() else return false
+  verdict = decide(unsealed_reports(db, child_id), trip.boat, child.limit(), latest.wind)
+  child.enrollment == :enrolled(trip.boat)
+    and trip.launched_at == now
+    and may_be_out(verdict.placing, trip.escort is not none)
+}
+
+fn unsealed_reports(db: State, child_id: Str) -> List<Report> {
+  rows = db.outings.all().under(child_id).to_list()
+  rows.filter_map(((_, stored)) => unsealed(some(stored))?.report)
+}

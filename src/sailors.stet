@@ -13,13 +13,18 @@ import ./access { ChildFile }
 import ./account
 import ./readings { Day }
 import ./spelling
-import ./state { Child, Outing, Parent, State }
+import ./state { Child, Outing, Parent, State, Trip }
 
 pub data ParentLimit { name: Text, email: Text, is_me: Bool, limit: Knots, set_at: Moment }
 
 pub data LogEntry { key id: Text, report: Report, logged_by: Text, corrected_by: Text? }
 
 pub LogEntry is fields.Fields
+
+pub data Escort { key id: Text, name: Text }
+
+// The trip that a child is on.
+pub data Afloat { trip_id: Text, boat: Text, launched_at: Moment, escort: Escort? }
 
 pub data Sailor {
   key id: Text,
@@ -35,6 +40,7 @@ pub data Sailor {
   next_step: Verdict?,
   is_moved_by_wind: Bool,  // whether today's lightest wind would place them differently
   latest_outing: LogEntry?,
+  afloat: Afloat?,
 }
 
 // `namesakes` has a group of ids for each name that several of these sailors share.
@@ -155,10 +161,20 @@ fn describe(db: State, user: User, today: Day, file: ChildFile) -> Sailor {
     next_step: if boat is some(name) { next_step(reports, name, child.limit()) } else { none },
     is_moved_by_wind: verdict_in(winds.min(), child, reports)?.placing != verdict?.placing,
     latest_outing: logbook_of(db, file).first(),
+    afloat: access.trip(db, file).map(trip => afloat_on(trip, db)),
   }
 }
 
-fn verdict_in(wind: Knots?, child: Child, reports: [Report]) -> Verdict? {
+fn afloat_on(trip: Trip, db: State) -> Afloat {
+  Afloat {
+    trip_id: trip.id,
+    boat: trip.boat,
+    launched_at: trip.launched_at,
+    escort: trip.escort.map(id => Escort { id, name: account.name_of(db, id) }),
+  }
+}
+
+pub fn verdict_in(wind: Knots?, child: Child, reports: [Report]) -> Verdict? {
   decide(reports, try child.enrollment.current_boat(), child.limit(), try wind)
 }
 

@@ -78,6 +78,7 @@ spec fn is_own_record(sailor: Sailor, db: State, user: User) -> Bool {
     verdict: _,
     next_step: _,
     is_moved_by_wind: _,
+    afloat: _,
   } = sailor
 
   child = db.saved_child(id) else return false

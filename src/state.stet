@@ -3,6 +3,7 @@
 part child
 part records
 part rules
+part trip
 
 import time
 import tzdata
@@ -11,9 +12,12 @@ import server/members
 import server/private_rows { Private }
 import server/saved_state
 import server/store
+import ../share/afloat { max_escorted, may_be_out }
 import ../share/enrollment { Enrollment }
+import ../share/placing { decide }
 import ../share/report { Report }
 import ../share/wind { Knots }
+import ./readings { today }
 import ./roles { Role }
 import ./spelling
 
@@ -38,6 +42,8 @@ pub type State {
   pub readings: store.Table<Text, Reading> = store.Table(),  // oldest first
   pub boats: store.Table<Text, Boat> = store.Table(),
   pub time_zone: Text? = none,
+  // By the child's id, so nobody is on two trips at once.
+  pub afloat: store.Table<Text, Private<Trip>, store.InMemory, AfloatIndexes> = store.Table(),
 }
 
 pub State is store.Tables
@@ -100,7 +106,7 @@ pub State is saved_state.Stored {
   // nothing is saved. To add a rule, copy one of these, and test it in state.tests.
   fn rules(before: State, after: State, edit tx: saved_state.Tx) {
     // A new table won't compile until it's listed here. Give it a rule, or write `name: _`.
-    State { names, children, outings, readings, boats, time_zone } = after
+    State { names, children, outings, readings, boats, time_zone, afloat } = after
     is_staff = roles.is_staff(tx.role)
 
     only_own_name = names.all_changes(before.names, (member_id, _, _) => member_id == tx.user_id)
@@ -236,5 +242,27 @@ pub State is saved_state.Stored {
 
     kept_settled = tx.keeps_rule("no outing is logged while a name is in doubt", are_settled)
     proved require kept_settled
+
+    same_trips = afloat.all_changes(before.afloat, (_, _, _) => false)
+    kept_trips = tx.keeps_rule("only instructors say who is on the water", same_trips or is_staff)
+    proved require kept_trips
+
+    are_cleared = afloat.all_changes(before.afloat, (id, old_row, new_row) => {
+      trip = unsealed(new_row) else return true
+      old_row is not none or is_cleared_to_launch(before, id, trip, tx.now)
+    })
+
+    kept_placings = tx.keeps_rule("nobody is launched against their placing", are_cleared)
+    proved require kept_placings
+
+    are_escorted = afloat.all_changes(before.afloat, (_, _, new_row) => {
+      escort = unsealed(new_row)?.escort else return true
+      tx.members.get(escort) is some(member)
+        and can_escort(member)
+        and after.count_escorted_by(escort) <= max_escorted
+    })
+
+    kept_escorts = tx.keeps_rule("an escort is on the staff, and has at most six", are_escorted)
+    proved require kept_escorts
   }
 }

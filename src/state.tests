@@ -1,5 +1,6 @@
 // These tests break each rule in `State.rules` on purpose. The mutations never do, so nothing else
 // would notice if a rule were weakened or removed.
+import system
 
 fn parent(id: Str, limit: Knots) -> Parent {
   Parent { id, email: "{id}@example.com", limit, limit_set_at: Moment.epoch() }
@@ -35,6 +36,10 @@ fn rule_broken_in(take tx: saved_state.Tx, from: Child, make_edit: fn(edit State
     entered_by: "tom",
   })
 
+  rule_broken_from(before, tx, make_edit)
+}
+
+fn rule_broken_from(before: State, take tx: saved_state.Tx, make_edit: fn(edit State)) -> Text {
   var after = copy before
   make_edit(edit after)
   saved_state.run_rules(before, after, edit tx)
@@ -237,4 +242,81 @@ test "a reading says when it was entered, and by whom" {
 test "a deleted child leaves no outings behind" {
   expect broken_rule("ann", db => db.children.remove("isla"))
     == "a deleted child leaves no outings behind"
+}
+
+// ## On the water
+
+// Isla is in the Topper, and has two unaided outings in 9 knots.
+fn sailing_day(wind: Knots = 9) -> State {
+  var db = State {}
+  save(edit db, Child { ..isla(), enrollment: :enrolled("Topper") })
+  for id in ["1", "2"] { db.add_outing("isla", id, outing()) }
+  db.readings.put("today's", Reading { wind, at: Moment.epoch(), entered_by: "tom" })
+  db
+}
+
+fn trip(escort: Text? = none) -> Trip {
+  Trip { id: "3", boat: "Topper", launched_at: Moment.epoch(), escort }
+}
+
+fn put_afloat(edit db: State, trip: Trip, child_id: Str = "isla") {
+  db.afloat.put(child_id, Private(child_id, trip))
+}
+
+fn tx_of(user_id: Str) -> saved_state.Tx {
+  saved_state.fake_tx(user_id, Moment.epoch(), role_of(user_id).rank())
+}
+
+fn hashed_password() -> members.PasswordHash {
+  with Fs, Disk, FileInfo, FileControl = system.FakeDisk.new() {
+    with saved_state.Store = database.open(store_options) {
+      members.hash_password("a-password", database)
+    }
+  }
+}
+
+type Standing = active | invited | disabled
+
+// Adds an account, and returns its id.
+fn add_member(edit tx: saved_state.Tx, role: Role, standing: Standing = :active) -> Text {
+  password = if standing is :invited { members.no_password() } else { hashed_password() }
+  id = members.add_account(edit tx, "una@example.com", password, database).id
+  members.set_role(edit tx, id, role.rank(), members.allowed_by_app(), database)
+  if standing is :disabled {
+    members.disable(edit tx, id, members.allowed_by_app(), database)
+  }
+
+  id
+}
+
+test "only instructors say who is on the water" {
+  expect rule_broken_from(sailing_day(), tx_of("tom"), db => put_afloat(edit db, trip())) == ""
+  expect rule_broken_from(sailing_day(), tx_of("ann"), db => put_afloat(edit db, trip()))
+    == "only instructors say who is on the water"
+}
+
+test "nobody is launched against their placing" {
+  var windless = sailing_day(), off_roll = sailing_day()
+  windless.readings.remove("today's")
+  save(edit off_roll, isla())
+  (before, launched) = each(
+    (sailing_day(10), trip()),
+    (sailing_day(13), trip("una")),
+    (windless, trip()),
+    (off_roll, trip()),
+    (sailing_day(), Trip { ..trip("una"), boat: "Pico" }),
+    (sailing_day(), Trip { ..trip(), launched_at: Moment.epoch() + 24h }),
+  )
+  expect rule_broken_from(before, tx_of("tom"), db => put_afloat(edit db, launched))
+    == "nobody is launched against their placing"
+}
+
+test "an escort is on the staff, and has at most six" {
+  (role, standing, already) = (each(Role.all), each(Standing.all), each(5, 6))
+  var tx = tx_of("tom"), before = sailing_day(10)
+  una = add_member(edit tx, role, standing)
+  for number in 0..already { put_afloat(edit before, trip(una), "{number}") }
+  is_allowed = role is not :parent and standing is :active and already == 5
+  expect rule_broken_from(before, tx, db => put_afloat(edit db, trip(una)))
+    == if is_allowed { "" } else { "an escort is on the staff, and has at most six" }
 }

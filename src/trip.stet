@@ -1,0 +1,24 @@
+// A child's time on the water, as it's saved.
+part of state
+
+// Children who launch together share an id, since ids that came in a row would let a parent count
+// them. `escort` is a user's id.
+pub data Trip { id: Text, boat: Text, launched_at: Moment, escort: Text? }
+
+pub data AfloatIndexes { escort: store.Index<Text> }
+
+pub AfloatIndexes is store.Indexes<Text, Private<Trip>> {
+  fn add_keys(edit self, _child_id: Text, stored: Private<Trip>) {
+    if stored.read_for_index(@escort).escort is some(user_id) { @escort.add(user_id) }
+  }
+}
+
+pub fn State.count_escorted_by(self, user_id: Str) -> Int {
+  @afloat.count_by(it => it.escort, user_id)
+}
+
+pub fn can_escort(member: members.Member) -> Bool {
+  claim result == (member.role >= 1 and not member.disabled and not member.invited)
+
+  roles.is_staff(member.role) and not member.disabled and not member.invited
+}

@@ -1,0 +1,82 @@
+// Instructors launch children, alone or with an escort.
+import calls
+import server/backend { Staff, Tx, User }
+import server/members { Members }
+import server/private_rows { Private }
+import ../share/afloat { max_escorted, may_be_out }
+import ../share/wind { in_knots }
+import ./access { ChildFile }
+import ./account
+import ./readings { Day }
+import ./sailors
+import ./spelling
+import ./state { State, Trip }
+
+// The placings when this is saved decide, whatever the screen showed.
+export mutation launch(
+  staff: Staff,
+  edit db: State,
+  edit tx: Tx,
+  child_ids: List<Text>,
+  escort: Text?,
+) {
+  if child_ids.is_empty() { fail calls.invalid("Tick the children to launch.") }
+  files = child_ids.map(id => access.child(db, User.of_staff(staff), id))
+  check_all_may_go(db, readings.today(db, tx.now), files, escort is not none)
+  id = tx.new_id()
+  for file in files {
+    boat = file.child.enrollment.current_boat() else panic("a child who is placed is enrolled")
+    db.afloat.put(file.id, Private(file.id, Trip { id, boat, launched_at: tx.now, escort }))
+  }
+
+  if escort is some(user_id) { check_escort(db, tx.members, user_id, files) }
+}
+
+fn check_all_may_go(db: State, today: Day, files: [ChildFile], has_escort: Bool) {
+  refusals = files.filter_map(file => {
+    reason = try why_not(db, today, file, has_escort)
+    some(Text("{name_among(files, file)} {reason}."))
+  })
+
+  if not refusals.is_empty() {
+    fail calls.invalid("Nobody was launched. {refusals.join(" ")}")
+  }
+}
+
+// Returns none if the child may go.
+fn why_not(db: State, today: Day, file: ChildFile, has_escort: Bool) -> Text? {
+  if db.afloat.has(file.id) { return "is already afloat" }
+  if file.child.enrollment is not :enrolled(_) { return "isn't enrolled" }
+  verdict = sailors.verdict_in(today.readings.first()?.wind, file.child, access.reports(db, file))
+    else return "isn't placed until today's wind is entered"
+
+  if may_be_out(verdict.placing, has_escort) { return none }
+  if verdict.placing is :with_instructor { return "needs an escort in {in_knots(verdict.wind)}" }
+  "has to stay ashore, since the parent's limit is {in_knots(file.child.limit())}"
+}
+
+// This is called once `added` are with the escort, so that nobody is counted twice. A refusal saves
+// nothing.
+fn check_escort(db: State, accounts: Members, user_id: Str, added: [ChildFile]) {
+  if not (accounts.get(user_id) is some(member) and state.can_escort(member)) {
+    fail calls.invalid("An escort has to be an instructor or an admin who can sign in.")
+  }
+
+  count = db.count_escorted_by(user_id)
+  if count > max_escorted {
+    names = added.map(file => name_among(added, file)).join(", ")
+    fail calls.invalid(
+      "{account.name_of(db, user_id)} can't take {names}. That would make {count} afloat, and an escort has at most {max_escorted}."
+    )
+  }
+}
+
+// A child's name, and whose they are if another of these has that name too.
+fn name_among(files: [ChildFile], file: ChildFile) -> Text {
+  name_key = spelling.key_of(file.child.name)
+  if files.any(other => other.id != file.id and spelling.key_of(other.child.name) == name_key) {
+    "{file.child.name} (child of {file.child.first_parent.email})"
+  } else {
+    file.child.name
+  }
+}

@@ -1,0 +1,133 @@
+import calls { Edit }
+import tasks
+import server/scenarios { TestClient }
+import ./main { play }
+import ./outings { log_all, unaided }
+import ./people { id_of, invited }
+import ./readings { enter_wind }
+import ./roll { Crew, enrolled, new_school, take_off_roll }
+import ./sailors { sailor }
+import ./school { choose_zone }
+import ./children
+
+// A school in Helsinki, where it's just after 11:00 and the wind is 12 knots. Ann's Isla sails
+// alone, Bo's Maya sails with an instructor, and Ann's Finn is ashore.
+pub data Slipway {
+  admin: TestClient,
+  tom: TestClient,
+  una: TestClient,
+  ann: TestClient,
+  bo: TestClient,
+  tom_id: Text,
+  una_id: Text,
+  isla: Text,
+  finn: Text,
+  maya: Text,
+}
+
+pub fn slipway() -> Slipway {
+  Crew { admin, tom, una, ann, bo } = new_school()
+  choose_zone(admin, "Europe/Helsinki")
+  isla = enrolled(tom, ann, "Isla", 20, "Topper")
+  finn = enrolled(tom, ann, "Finn", 10, "Topper")
+  maya = enrolled(tom, bo, "Maya", 20, "Topper")
+  log_all(tom, isla, [unaided(15, 7, "Topper"), unaided(15, 6, "Topper")])
+  log_all(tom, maya, [unaided(14, 7, "Topper")])
+  enter_wind(tom, 12)
+  (tom_id, una_id) = (id_of(tom, "tom"), id_of(tom, "una"))
+  Slipway { admin, tom, una, ann, bo, tom_id, una_id, isla, finn, maya }
+}
+
+pub fn send_out(instructor: TestClient, child_ids: List<Text>, escort: Text? = none) {
+  instructor.send(Server.trips.launch(child_ids, escort))
+}
+
+pub fn change_limit(parent: TestClient, child_id: Str, limit: Int) {
+  _ = parent.send(
+    Server.children.set_limit(child_id, Edit.of(sailor(parent, child_id).limit, limit))
+  )
+}
+
+// Each child who is afloat, and whom they're with.
+pub fn who_is_out(viewer: TestClient) -> List<Text> {
+  viewer.send(Server.sailors.overview()).sailors
+    .filter_map(it => it.afloat.map(trip => Text("{it.name} {trip.escort?.name else "alone"}")))
+}
+
+// Seven more children who sail with an instructor, of whom Una has the first five afloat.
+pub fn with_five_out(school: Slipway) -> List<Text> {
+  ids = [1, 2, 3, 4, 5, 6, 7].map(n => enrolled(school.tom, school.bo, "Kit {n}", 20, "Topper"))
+  send_out(school.tom, ids[..5], school.una_id)
+  ids
+}
+
+test "if any child can't go then none does, and the refusal says who and why" with scenarios {
+  play(() => {
+    Slipway { tom, ann, bo, una_id, isla, finn, maya, .. } = slipway()
+    ashore = "Finn has to stay ashore, since the parent's limit is 10 knots."
+    unescorted = "Maya needs an escort in 12 knots."
+    expect send_out(tom, [isla, finn, maya], una_id) fails e
+      and e.message == "Nobody was launched. {ashore}"
+    expect send_out(tom, [isla, maya]) fails e and e.message == "Nobody was launched. {unescorted}"
+    expect send_out(tom, [finn, isla, maya]) fails e
+      and e.message == "Nobody was launched. {ashore} {unescorted}"
+    expect send_out(tom, [isla, "nobody"]) fails e and e.kind is :not_found
+    expect send_out(tom, []) fails e and e.kind is :invalid
+    expect send_out(ann, [isla]) fails e and e.kind is :forbidden
+    expect who_is_out(tom).is_empty()
+
+    send_out(tom, [maya], una_id)
+    send_out(tom, [isla, isla])
+    expect send_out(tom, [isla], una_id) fails e
+      and e.message == "Nobody was launched. Isla is already afloat."
+    expect who_is_out(tom) == ["Isla alone", "Maya una"] and who_is_out(bo) == ["Maya una"]
+  })
+}
+
+test "a launch goes by the placing when it's saved" with scenarios {
+  play(() => {
+    Slipway { tom, ann, bo, una_id, isla, maya, .. } = slipway()
+    change_limit(ann, isla, 11)
+    take_off_roll(tom, maya)
+    double = enrolled(tom, bo, "isla", 20)
+    expect send_out(tom, [isla, maya, double], una_id) fails e
+      and e.message
+        == "Nobody was launched. Isla (child of ann@example.com) has to stay ashore, since the parent's limit is 11 knots. Maya isn't enrolled."
+    change_limit(ann, isla, 12)
+    send_out(tom, [isla], una_id)
+  })
+}
+
+test "an escort is an instructor or an admin who can sign in" with scenarios {
+  play(() => {
+    Slipway { admin, tom, maya, .. } = slipway()
+    admin.send(Server.people.set_disabled(invited("dee", :instructor).1, true))
+    admin.send(Server.people.invite("eve", "eve@example.com", :instructor))
+    for escort in ["ann", "dee", "eve"].map(name => id_of(tom, name)) + ["nobody"] {
+      expect send_out(tom, [maya], escort) fails e
+        and e.message == "An escort has to be an instructor or an admin who can sign in."
+    }
+
+    send_out(tom, [maya], id_of(tom, "admin"))
+    expect who_is_out(tom) == ["Maya Admin"]
+  })
+}
+
+test "of two instructors who launch an escort's sixth child at once, one is refused"
+    with scenarios {
+  play(() => {
+    school = slipway()
+    (Slipway { admin, tom, una_id, .. }, kits) = (school, with_five_out(school))
+    expect send_out(tom, kits[5..], una_id) fails e
+      and e.message
+        == "una can't take Kit 6, Kit 7. That would make 7 afloat, and an escort has at most 6."
+    expect who_is_out(tom).size == 5
+
+    staff = [admin, copy tom]
+    replies = simulate(
+      only: [],
+      () => tasks.map_index(2, i => staff[i].post_call(Server.trips.launch([kits[5 + i]], una_id))),
+    )
+    expect replies.count(reply => reply.contains("at most 6")) == 1 and who_is_out(tom).size == 6
+  })
+}
