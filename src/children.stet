@@ -91,6 +91,7 @@ export mutation delete(user: User, edit db: State, id: Text, seen: Seen<ChildNam
   seen.check_unchanged(child.name)
   check_is_off_the_board(child)
   _ = db.outings.remove_range(:under(id))
+  db.landings.remove(id)
   db.children.remove(id)
 }
 

@@ -63,6 +63,7 @@ export mutation enroll(
     child.earlier_name = none
   }
 
+  if child.enrollment != :enrolled(boat) { check_has_no_open_trip(db, id, child) }
   child.enrollment = :enrolled(boat)
   db.save_child(id, child)
 }
@@ -71,6 +72,7 @@ export mutation take_off(staff: Staff, edit db: State, id: Text, seen: Seen<List
   claim if succeeds { db.saved_child(id)?.enrollment == :off_roll }
 
   var child = child_as_seen(db, staff, id, seen)
+  check_has_no_open_trip(db, id, child)
   child.enrollment = :off_roll
   db.save_child(id, child)
 }
@@ -79,6 +81,13 @@ fn child_as_seen(db: State, staff: Staff, id: Str, seen: Seen<Listing>) -> Child
   child = access.child(db, User.of_staff(staff), id).child
   seen.check_unchanged(Listing { name: child.name, enrollment: child.enrollment })
   child
+}
+
+fn check_has_no_open_trip(db: State, id: Str, child: Child) {
+  if db.afloat.has(id) { fail calls.invalid("{child.name} is afloat. Land them first.") }
+  if db.has_open_trip(id) {
+    fail calls.invalid("{child.name} has a trip waiting. Log or dismiss it first.")
+  }
 }
 
 fn check_no_parent_is_disabled(db: State, accounts: Members, child: Child) {

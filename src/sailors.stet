@@ -41,6 +41,7 @@ pub data Sailor {
   is_moved_by_wind: Bool,  // whether today's lightest wind would place them differently
   latest_outing: LogEntry?,
   afloat: Afloat?,
+  landed_at: Moment?,  // the latest time, if that was today
 }
 
 // `namesakes` has a group of ids for each name that several of these sailors share.
@@ -162,6 +163,7 @@ fn describe(db: State, user: User, today: Day, file: ChildFile) -> Sailor {
     is_moved_by_wind: verdict_in(winds.min(), child, reports)?.placing != verdict?.placing,
     latest_outing: logbook_of(db, file).first(),
     afloat: access.trip(db, file).map(trip => afloat_on(trip, db)),
+    landed_at: landing_on(today, db, file),
   }
 }
 
@@ -172,6 +174,11 @@ fn afloat_on(trip: Trip, db: State) -> Afloat {
     launched_at: trip.launched_at,
     escort: trip.escort.map(id => Escort { id, name: account.name_of(db, id) }),
   }
+}
+
+fn landing_on(today: Day, db: State, file: ChildFile) -> Moment? {
+  at = try access.last_landing(db, file)
+  if db.date_at(at) == today.date { at } else { none }
 }
 
 pub fn verdict_in(wind: Knots?, child: Child, reports: [Report]) -> Verdict? {

@@ -79,6 +79,7 @@ spec fn is_own_record(sailor: Sailor, db: State, user: User) -> Bool {
     next_step: _,
     is_moved_by_wind: _,
     afloat: _,
+    landed_at: _,
   } = sailor
 
   child = db.saved_child(id) else return false

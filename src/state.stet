@@ -44,6 +44,10 @@ pub type State {
   pub time_zone: Text? = none,
   // By the child's id, so nobody is on two trips at once.
   pub afloat: store.Table<Text, Private<Trip>, store.InMemory, AfloatIndexes> = store.Table(),
+  // By the child's id and the trip's.
+  pub trips_to_log: store.Table<(Text, Text), Private<Landed>> = store.Table(),
+  // When each child last landed, which outlasts the trip's being logged or dismissed.
+  pub landings: store.Table<Text, Private<Moment>> = store.Table(),
 }
 
 pub State is store.Tables
@@ -106,7 +110,8 @@ pub State is saved_state.Stored {
   // nothing is saved. To add a rule, copy one of these, and test it in state.tests.
   fn rules(before: State, after: State, edit tx: saved_state.Tx) {
     // A new table won't compile until it's listed here. Give it a rule, or write `name: _`.
-    State { names, children, outings, readings, boats, time_zone, afloat } = after
+    State { names, children, outings, readings, boats, time_zone, afloat, trips_to_log, landings } =
+      after
     is_staff = roles.is_staff(tx.role)
 
     only_own_name = names.all_changes(before.names, (member_id, _, _) => member_id == tx.user_id)
@@ -244,6 +249,11 @@ pub State is saved_state.Stored {
     proved require kept_settled
 
     same_trips = afloat.all_changes(before.afloat, (_, _, _) => false)
+      and trips_to_log.all_changes(before.trips_to_log, (_, _, _) => false)
+      and landings.all_changes(
+        before.landings,
+        (id, _, new_row) => new_row is none and not children.has(id),
+      )
     kept_trips = tx.keeps_rule("only instructors say who is on the water", same_trips or is_staff)
     proved require kept_trips
 
@@ -264,5 +274,30 @@ pub State is saved_state.Stored {
 
     kept_escorts = tx.keeps_rule("an escort is on the staff, and has at most six", are_escorted)
     proved require kept_escorts
+
+    stay_afloat = afloat.all_changes(before.afloat, (id, old_row, new_row) => {
+      trip = unsealed(old_row) else return true
+      same = unsealed(new_row) else return unsealed(trips_to_log.get((id, trip.id)))?.trip == trip
+      same == Trip { ..trip, escort: same.escort }
+    })
+
+    kept_afloat = tx.keeps_rule("a trip only ends by being landed", stay_afloat)
+    proved require kept_afloat
+
+    // Otherwise a trip that has been logged could wait, and be logged, again.
+    have_landed = trips_to_log.all_changes(before.trips_to_log, (key, _, new_row) => {
+      new_row is none or (unsealed(before.afloat.get(key.0))?.id == key.1 and not afloat.has(key.0))
+    })
+
+    kept_landings = tx.keeps_rule("a trip only starts waiting as it's landed", have_landed)
+    proved require kept_landings
+
+    same_boats = children.all_changes(before.children, (id, old_row, new_row) => {
+      some(:enrolled(boat)) = unsealed(old_row)?.enrollment else return true
+      unsealed(new_row)?.enrollment == :enrolled(boat) or not after.has_open_trip(id)
+    })
+
+    kept_boats = tx.keeps_rule("a child keeps their boat until their trips are logged", same_boats)
+    proved require kept_boats
   }
 }

@@ -263,6 +263,28 @@ fn put_afloat(edit db: State, trip: Trip, child_id: Str = "isla") {
   db.afloat.put(child_id, Private(child_id, trip))
 }
 
+fn launched() -> State {
+  var db = sailing_day()
+  put_afloat(edit db, trip())
+  db
+}
+
+fn start_waiting(edit db: State) {
+  db.trips_to_log.put(("isla", "3"), Private("isla", Landed { trip: trip(), at: Moment.epoch() }))
+}
+
+fn land(edit db: State) {
+  db.afloat.remove("isla")
+  start_waiting(edit db)
+  db.landings.put("isla", Private("isla", Moment.epoch()))
+}
+
+fn landed() -> State {
+  var db = launched()
+  land(edit db)
+  db
+}
+
 fn tx_of(user_id: Str) -> saved_state.Tx {
   saved_state.fake_tx(user_id, Moment.epoch(), role_of(user_id).rank())
 }
@@ -293,13 +315,19 @@ test "only instructors say who is on the water" {
   expect rule_broken_from(sailing_day(), tx_of("tom"), db => put_afloat(edit db, trip())) == ""
   expect rule_broken_from(sailing_day(), tx_of("ann"), db => put_afloat(edit db, trip()))
     == "only instructors say who is on the water"
+  expect rule_broken_from(launched(), tx_of("ann"), db => land(edit db))
+    == "only instructors say who is on the water"
+  expect rule_broken_from(landed(), tx_of("ann"), db => db.trips_to_log.remove(("isla", "3")))
+    == "only instructors say who is on the water"
+  expect rule_broken_from(landed(), tx_of("ann"), db => db.landings.remove("isla"))
+    == "only instructors say who is on the water"
 }
 
 test "nobody is launched against their placing" {
   var windless = sailing_day(), off_roll = sailing_day()
   windless.readings.remove("today's")
   save(edit off_roll, isla())
-  (before, launched) = each(
+  (before, new_trip) = each(
     (sailing_day(10), trip()),
     (sailing_day(13), trip("una")),
     (windless, trip()),
@@ -307,7 +335,7 @@ test "nobody is launched against their placing" {
     (sailing_day(), Trip { ..trip("una"), boat: "Pico" }),
     (sailing_day(), Trip { ..trip(), launched_at: Moment.epoch() + 24h }),
   )
-  expect rule_broken_from(before, tx_of("tom"), db => put_afloat(edit db, launched))
+  expect rule_broken_from(before, tx_of("tom"), db => put_afloat(edit db, new_trip))
     == "nobody is launched against their placing"
 }
 
@@ -319,4 +347,26 @@ test "an escort is on the staff, and has at most six" {
   is_allowed = role is not :parent and standing is :active and already == 5
   expect rule_broken_from(before, tx, db => put_afloat(edit db, trip(una)))
     == if is_allowed { "" } else { "an escort is on the staff, and has at most six" }
+}
+
+test "a trip only ends by being landed" {
+  rule = "a trip only ends by being landed"
+  expect rule_broken_from(launched(), tx_of("tom"), db => land(edit db)) == ""
+  expect rule_broken_from(launched(), tx_of("tom"), db => db.afloat.remove("isla")) == rule
+  other = each(Trip { ..trip(), id: "4" }, Trip { ..trip(), launched_at: Moment.epoch() + 24h })
+  expect rule_broken_from(launched(), tx_of("tom"), db => put_afloat(edit db, other)) == rule
+}
+
+test "a trip only starts waiting as it's landed" {
+  expect rule_broken_from(
+    each(sailing_day(), launched()),
+    tx_of("tom"),
+    db => start_waiting(edit db),
+  ) == "a trip only starts waiting as it's landed"
+}
+
+test "a child keeps their boat until their trips are logged" {
+  moved = Child { ..isla(), enrollment: each(Enrollment.enrolled("Pico"), :off_roll) }
+  expect rule_broken_from(each(launched(), landed()), tx_of("tom"), db => save(edit db, moved))
+    == "a child keeps their boat until their trips are logged"
 }

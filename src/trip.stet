@@ -5,6 +5,8 @@ part of state
 // them. `escort` is a user's id.
 pub data Trip { id: Text, boat: Text, launched_at: Moment, escort: Text? }
 
+pub data Landed { trip: Trip, at: Moment }
+
 pub data AfloatIndexes { escort: store.Index<Text> }
 
 pub AfloatIndexes is store.Indexes<Text, Private<Trip>> {
@@ -15,6 +17,11 @@ pub AfloatIndexes is store.Indexes<Text, Private<Trip>> {
 
 pub fn State.count_escorted_by(self, user_id: Str) -> Int {
   @afloat.count_by(it => it.escort, user_id)
+}
+
+// Whether a child is afloat, or has a trip waiting to be logged.
+pub fn State.has_open_trip(self, child_id: Str) -> Bool {
+  @afloat.has(child_id) or @trips_to_log.count_under(child_id) > 0
 }
 
 pub fn can_escort(member: members.Member) -> Bool {

@@ -1,4 +1,4 @@
-// Instructors launch children, alone or with an escort.
+// Instructors launch children, alone or with an escort, and land them.
 import calls
 import server/backend { Staff, Tx, User }
 import server/members { Members }
@@ -10,7 +10,9 @@ import ./account
 import ./readings { Day }
 import ./sailors
 import ./spelling
-import ./state { State, Trip }
+import ./state { Landed, State, Trip }
+
+pub data TripKey { child_id: Text, trip_id: Text }
 
 // The placings when this is saved decide, whatever the screen showed.
 export mutation launch(
@@ -30,6 +32,32 @@ export mutation launch(
   }
 
   if escort is some(user_id) { check_escort(db, tx.members, user_id, files) }
+}
+
+// Lands each child who is still on the trip that the screen showed, and returns those trips.
+export mutation land(
+  staff: Staff,
+  edit db: State,
+  edit tx: Tx,
+  shown: List<TripKey>,
+) -> List<TripKey> {
+  var ended = List<TripKey>()
+  for key in shown {
+    trip = trip_under_way(db, staff, key) else continue
+    id = key.child_id
+    db.afloat.remove(id)
+    db.trips_to_log.insert((id, trip.id), Private(id, Landed { trip, at: tx.now }))
+    db.landings.put(id, Private(id, tx.now))
+    ended.push(key)
+  }
+
+  ended
+}
+
+// Returns none once that trip has ended, even if the child is on a later one.
+fn trip_under_way(db: State, staff: Staff, key: TripKey) -> Trip? {
+  trip = try access.trip(db, try access.find(db, User.of_staff(staff), key.child_id))
+  if trip.id == key.trip_id { trip } else { none }
 }
 
 fn check_all_may_go(db: State, today: Day, files: [ChildFile], has_escort: Bool) {

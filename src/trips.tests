@@ -1,11 +1,11 @@
 import calls { Edit }
 import tasks
-import server/scenarios { TestClient }
+import server/scenarios { TestClient, wait }
 import ./main { play }
 import ./outings { log_all, unaided }
 import ./people { id_of, invited }
 import ./readings { enter_wind }
-import ./roll { Crew, enrolled, new_school, take_off_roll }
+import ./roll { Crew, enrolled, new_school, put_on_roll, take_off_roll }
 import ./sailors { sailor }
 import ./school { choose_zone }
 import ./children
@@ -52,6 +52,19 @@ pub fn change_limit(parent: TestClient, child_id: Str, limit: Int) {
 pub fn who_is_out(viewer: TestClient) -> List<Text> {
   viewer.send(Server.sailors.overview()).sailors
     .filter_map(it => it.afloat.map(trip => Text("{it.name} {trip.escort?.name else "alone"}")))
+}
+
+// The trips that these children are on.
+pub fn trips_of(viewer: TestClient, child_ids: List<Text>) -> List<TripKey> {
+  child_ids.map(id => TripKey {
+    child_id: id,
+    trip_id: sailor(viewer, id).afloat?.trip_id else panic("not afloat"),
+  })
+}
+
+// Lands these children, and returns the trips that they were on.
+pub fn bring_in(instructor: TestClient, child_ids: List<Text>) -> List<TripKey> {
+  instructor.send(Server.trips.land(trips_of(instructor, child_ids)))
 }
 
 // Seven more children who sail with an instructor, of whom Una has the first five afloat.
@@ -129,5 +142,54 @@ test "of two instructors who launch an escort's sixth child at once, one is refu
       () => tasks.map_index(2, i => staff[i].post_call(Server.trips.launch([kits[5 + i]], una_id))),
     )
     expect replies.count(reply => reply.contains("at most 6")) == 1 and who_is_out(tom).size == 6
+  })
+}
+
+// ## Landing
+
+test "landing ends just the trips that were shown" with scenarios {
+  play(() => {
+    Slipway { tom, una, ann, una_id, isla, maya, .. } = slipway()
+    send_out(tom, [isla, maya], una_id)
+    shown = trips_of(tom, [isla, maya])
+    expect ann.send(Server.trips.land(shown[..1])) fails e and e.kind is :forbidden
+    expect bring_in(una, [isla]) == shown[..1]
+    send_out(una, [isla])
+    expect tom.send(Server.trips.land(shown + shown)) == shown[1..]
+    expect who_is_out(tom) == ["Isla alone"]
+  })
+}
+
+test "a child's latest landing is sent until the school's midnight" with scenarios {
+  play(() => {
+    Slipway { tom, ann, isla, finn, .. } = slipway()
+    for hour in ["10", "11"] {
+      send_out(tom, [isla])
+      wait(1h)
+      _ = bring_in(tom, [isla])
+      expect sailor(ann, isla).landed_at is some(at) and "{at}".starts_with("2027-03-01T{hour}:00")
+    }
+
+    wait(10h + 58m)
+    expect sailor(ann, isla).landed_at is not none and sailor(ann, finn).landed_at is none
+    wait(3m)
+    expect sailor(ann, isla).landed_at is none
+    expect send_out(tom, [isla]) fails e
+      and e.message == "Nobody was launched. Isla isn't placed until today's wind is entered."
+  })
+}
+
+test "a child who is afloat or has a trip waiting keeps their boat, and stays on the roll"
+    with scenarios {
+  play(() => {
+    Slipway { tom, una_id, maya, .. } = slipway()
+    send_out(tom, [maya], una_id)
+    for refusal in ["is afloat. Land them first.", "has a trip waiting. Log or dismiss it first."] {
+      expect put_on_roll(tom, maya, "Optimist") fails e and e.message == "Maya {refusal}"
+      expect take_off_roll(tom, maya) fails e and e.message == "Maya {refusal}"
+      if sailor(tom, maya).afloat is not none { _ = bring_in(tom, [maya]) }
+    }
+
+    expect sailor(tom, maya).enrollment == :enrolled("Topper")
   })
 }
