@@ -68,7 +68,7 @@ Invitation is backend.Change {
   fn save(self, staff: Staff, edit db: State, edit tx: Tx) {
     if @role is not :parent { roles.check_at_least(staff.role, :admin) }
     member = password_reset.invite(edit tx, @email, members.as_staff(staff), database)
-    members.set_role(edit tx, member.id, @role.rank(), members.as_staff(staff), database)
+    give_role(db, edit tx, staff, member.id, @role)
     db.names.put(member.id, @name)
   }
 }
@@ -79,9 +79,14 @@ export mutation withdraw(staff: Staff, edit db: State, edit tx: Tx, id: Text) {
   db.names.remove(id)
 }
 
-export mutation set_role(staff: Staff, edit _db: State, edit tx: Tx, id: Text, role: Role) {
+export mutation set_role(staff: Staff, edit db: State, edit tx: Tx, id: Text, role: Role) {
   roles.check_at_least(staff.role, :admin)
+  give_role(db, edit tx, staff, id, role)
+}
+
+fn give_role(db: State, edit tx: Tx, staff: Staff, id: Str, role: Role) {
   members.set_role(edit tx, id, role.rank(), members.as_staff(staff), database)
+  if role is :parent { check_escorts_nobody(db, id) }
 }
 
 // For someone who has left. They're signed out and can't sign in, and their rows stay.
@@ -94,12 +99,14 @@ export mutation set_disabled(
 ) {
   // Both parents of an enrolled child have to be able to lower their limits.
   claim if succeeds and is_disabled { not db.has_enrolled_child(id) }
+  claim if succeeds and is_disabled { db.count_escorted_by(id) == 0 }
   claim before members.disable(_, closed, _, _) { is_disabled and closed == id }
 
   if is_disabled {
     // This comes first, so that nobody takes children off the roll only to find they're outranked.
     members.disable(edit tx, id, members.as_staff(staff), database)
     check_has_no_enrolled_child(db, staff, id)
+    check_escorts_nobody(db, id)
   } else {
     members.enable(edit tx, id, members.as_staff(staff), database)
   }
@@ -112,6 +119,14 @@ fn check_has_no_enrolled_child(db: State, staff: Staff, parent_id: Str) {
     names = on_roll.map(file => file.child.name).join(", ")
     fail calls.invalid(
       "Take {names} off the roll first. A parent who is disabled can't lower their limit."
+    )
+  }
+}
+
+fn check_escorts_nobody(db: State, id: Str) {
+  if db.count_escorted_by(id) > 0 {
+    fail calls.invalid(
+      "{account.name_of(db, id)} is escorting children. Land them, or give them another escort, first."
     )
   }
 }

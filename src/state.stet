@@ -275,6 +275,11 @@ pub State is saved_state.Stored {
     kept_escorts = tx.keeps_rule("an escort is on the staff, and has at most six", are_escorted)
     proved require kept_escorts
 
+    stay_staff = tx.members.new_roles()
+      .all(given => roles.is_staff(given.role) or after.count_escorted_by(given.id) == 0)
+    kept_roles = tx.keeps_rule("an escort with children afloat isn't made a parent", stay_staff)
+    proved require kept_roles
+
     stay_afloat = afloat.all_changes(before.afloat, (id, old_row, new_row) => {
       trip = unsealed(old_row) else return true
       same = unsealed(new_row) else return unsealed(trips_to_log.get((id, trip.id)))?.trip == trip

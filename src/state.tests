@@ -349,6 +349,13 @@ test "an escort is on the staff, and has at most six" {
     == if is_allowed { "" } else { "an escort is on the staff, and has at most six" }
 }
 
+test "an escort with children afloat isn't made a parent" {
+  var tx = tx_of("admin"), before = sailing_day()
+  put_afloat(edit before, trip(add_member(edit tx, :parent)))
+  expect rule_broken_from(before, tx, _ => {})
+    == "an escort with children afloat isn't made a parent"
+}
+
 test "a trip only ends by being landed" {
   rule = "a trip only ends by being landed"
   expect rule_broken_from(launched(), tx_of("tom"), db => land(edit db)) == ""

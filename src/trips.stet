@@ -1,5 +1,6 @@
-// Instructors launch children, alone or with an escort, and land them.
+// Instructors launch children, change their escorts and land them.
 import calls
+import extra/text_order
 import server/backend { Staff, Tx, User }
 import server/members { Members }
 import server/private_rows { Private }
@@ -10,9 +11,26 @@ import ./account
 import ./readings { Day }
 import ./sailors
 import ./spelling
-import ./state { Landed, State, Trip }
+import ./state { Landed, State, Trip, database }
 
 pub data TripKey { child_id: Text, trip_id: Text }
+
+// Someone who can be an escort, and how many children they have afloat.
+pub data Candidate { key id: Text, name: Text, email: Text, afloat: Int }
+
+export query escorts(_: Staff) -> List<Candidate> {
+  db = database.state()
+  able = database.members().list().items.filter(member => state.can_escort(member))
+  var candidates = able.map(member => Candidate {
+    id: member.id,
+    name: account.name_of(db, member.id),
+    email: member.name,
+    afloat: db.count_escorted_by(member.id),
+  })
+
+  text_order.sort_by(edit candidates, candidate => candidate.name)
+  candidates
+}
 
 // The placings when this is saved decide, whatever the screen showed.
 export mutation launch(
@@ -32,6 +50,33 @@ export mutation launch(
   }
 
   if escort is some(user_id) { check_escort(db, tx.members, user_id, files) }
+}
+
+// A trip and its escort, as the screen showed them.
+pub data Escorted { trip: TripKey, escort: Text? }
+
+// Gives all of these children this escort, or none of them.
+export mutation set_escort(
+  staff: Staff,
+  edit db: State,
+  edit tx: Tx,
+  shown: List<Escorted>,
+  escort: Text,
+) {
+  if shown.is_empty() { fail calls.invalid("Tick the children to give an escort.") }
+  files = shown.map(seen => access.child(db, User.of_staff(staff), seen.trip.child_id))
+  for i, seen in shown {
+    (id, name) = (seen.trip.child_id, files[i].child.name)
+    trip = trip_under_way(db, staff, seen.trip)
+      else fail calls.invalid("No escort was changed. {name} has been landed since.")
+    if trip.escort != seen.escort and trip.escort != escort {
+      fail calls.invalid("No escort was changed. {name} has just been given another.")
+    }
+
+    db.afloat.put(id, Private(id, Trip { ..trip, escort }))
+  }
+
+  check_escort(db, tx.members, escort, files)
 }
 
 // Lands each child who is still on the trip that the screen showed, and returns those trips.

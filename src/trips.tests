@@ -5,6 +5,7 @@ import ./main { play }
 import ./outings { log_all, unaided }
 import ./people { id_of, invited }
 import ./readings { enter_wind }
+import ./roles { Role }
 import ./roll { Crew, enrolled, new_school, put_on_roll, take_off_roll }
 import ./sailors { sailor }
 import ./school { choose_zone }
@@ -67,6 +68,15 @@ pub fn bring_in(instructor: TestClient, child_ids: List<Text>) -> List<TripKey> 
   instructor.send(Server.trips.land(trips_of(instructor, child_ids)))
 }
 
+fn escorted(viewer: TestClient, child_ids: List<Text>) -> List<Escorted> {
+  trips_of(viewer, child_ids)
+    .map(trip => Escorted { trip, escort: sailor(viewer, trip.child_id).afloat?.escort?.id })
+}
+
+pub fn hand_to(instructor: TestClient, child_ids: List<Text>, escort: Text) {
+  instructor.send(Server.trips.set_escort(escorted(instructor, child_ids), escort))
+}
+
 // Seven more children who sail with an instructor, of whom Una has the first five afloat.
 pub fn with_five_out(school: Slipway) -> List<Text> {
   ids = [1, 2, 3, 4, 5, 6, 7].map(n => enrolled(school.tom, school.bo, "Kit {n}", 20, "Topper"))
@@ -113,16 +123,19 @@ test "a launch goes by the placing when it's saved" with scenarios {
 
 test "an escort is an instructor or an admin who can sign in" with scenarios {
   play(() => {
-    Slipway { admin, tom, maya, .. } = slipway()
+    Slipway { admin, tom, isla, maya, .. } = slipway()
     admin.send(Server.people.set_disabled(invited("dee", :instructor).1, true))
     admin.send(Server.people.invite("eve", "eve@example.com", :instructor))
+    expect tom.send(Server.trips.escorts()).map(it => it.name) == ["Admin", "tom", "una"]
+    send_out(tom, [isla])
     for escort in ["ann", "dee", "eve"].map(name => id_of(tom, name)) + ["nobody"] {
+      expect hand_to(tom, [isla], escort) fails e and e.kind is :invalid
       expect send_out(tom, [maya], escort) fails e
         and e.message == "An escort has to be an instructor or an admin who can sign in."
     }
 
     send_out(tom, [maya], id_of(tom, "admin"))
-    expect who_is_out(tom) == ["Maya Admin"]
+    expect who_is_out(tom) == ["Isla alone", "Maya Admin"]
   })
 }
 
@@ -191,5 +204,76 @@ test "a child who is afloat or has a trip waiting keeps their boat, and stays on
     }
 
     expect sailor(tom, maya).enrollment == :enrolled("Topper")
+  })
+}
+
+// ## Changing an escort
+
+test "an escort who has six takes no more until one is landed" with scenarios {
+  play(() => {
+    school = slipway()
+    (Slipway { tom, ann, una_id, isla, .. }, kits) = (school, with_five_out(school))
+    send_out(tom, [kits[5]], una_id)
+    send_out(tom, [isla])
+    expect hand_to(tom, [isla], una_id) fails e
+      and e.message == "una can't take Isla. That would make 7 afloat, and an escort has at most 6."
+    hand_to(tom, kits[..2], una_id)  // They're hers already.
+    _ = bring_in(tom, [kits[0]])
+    expect hand_to(ann, [isla], una_id) fails e and e.kind is :forbidden
+    expect who_is_out(ann) == ["Isla alone"]
+    hand_to(tom, [isla], una_id)
+    expect who_is_out(ann) == ["Isla una"]
+    expect tom.send(Server.trips.escorts()).map(it => it.afloat) == [0, 0, 6]
+  })
+}
+
+test "a screen that's behind changes no escort" with scenarios {
+  play(() => {
+    Slipway { admin, tom, una, tom_id, una_id, isla, maya, .. } = slipway()
+    send_out(tom, [maya, isla], una_id)
+    late = Server.trips.set_escort(escorted(tom, [maya, isla]), tom_id)
+    hand_to(una, [isla], id_of(admin, "admin"))
+    expect tom.send(late) fails e
+      and e.message == "No escort was changed. Isla has just been given another."
+    _ = bring_in(una, [isla])
+    send_out(una, [isla], una_id)
+    expect tom.send(late) fails e
+      and e.message == "No escort was changed. Isla has been landed since."
+    expect who_is_out(tom) == ["Isla una", "Maya una"]
+  })
+}
+
+test "an escort isn't disabled or made a parent until all of theirs are landed or handed on"
+    with scenarios {
+  play(() => {
+    school = slipway()
+    (Slipway { admin, tom, tom_id, una_id, .. }, kits) = (school, with_five_out(school))
+    changes = [Server.people.set_disabled(una_id, true), Server.people.set_role(una_id, :parent)]
+    for role in [Role.admin, :instructor] { admin.send(Server.people.set_role(una_id, role)) }
+    _ = bring_in(tom, kits[..4])
+    for change in changes {
+      expect admin.send(change) fails e
+        and e.message == "una is escorting children. Land them, or give them another escort, first."
+    }
+
+    expect tom.send(Server.trips.escorts()).any(it => it.id == una_id)
+    hand_to(tom, [kits[4]], tom_id)
+    for change in changes { admin.send(change) }
+  })
+}
+
+test "an instructor who leaves just as they're made an escort does only one of the two"
+    with scenarios {
+  is_disabled = each(false, true)
+  play(() => {
+    Slipway { admin, tom, una_id, maya, .. } = slipway()
+    _ = simulate(only: [], () => tasks.map_index(2, i => match (i, is_disabled) {
+      (0, _) => tom.post_call(Server.trips.launch([maya], una_id))
+      (_, true) => admin.post_call(Server.people.set_disabled(una_id, true))
+      (_, false) => admin.post_call(Server.people.set_role(una_id, :parent))
+    }))
+
+    expect tom.send(Server.trips.escorts()).any(it => it.id == una_id)
+      == (who_is_out(tom) == ["Maya una"])
   })
 }
