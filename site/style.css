@@ -26,9 +26,22 @@ main.flow > section { border-top: 1px solid var(--border) }
 .note { margin: 0; white-space: pre-line; overflow-wrap: anywhere }
 .list small { white-space: normal }
 
+/* The board's lists of trips. */
+.trip-list { overflow: hidden; border: 1px solid var(--border); border-radius: 0.75rem; background: var(--card) }
+.trip-list h2 { display: flex; align-items: center; gap: 0.5rem; margin: 0; padding: 0.75rem 1rem; font-size: 1.25rem; background: var(--selected) }
+.trip-list ul { margin: 0; padding: 0; list-style: none }
+.trip-list li { margin: 0; border-top: 1px solid var(--border) }
+.trip-list .about { display: grid; justify-items: start; min-width: 0 }
+.escorts [role=menuitem] { min-height: 3rem }
+
 /* These stay in view wherever a long board is scrolled to, and clear of the links at the foot of a phone. */
 .status-notices { position: sticky; bottom: 3.5rem; z-index: 10; display: grid; gap: 0.5rem; max-width: 44rem; max-height: 50vh; margin: 0 auto 3.5rem; padding: 1rem; overflow-y: auto }
 .status-notices .alert { flex-wrap: wrap; align-items: center; max-width: none; margin: 0; border: 2px solid; font-weight: 600 }
+
+/* No message covers the buttons for the children who are ticked. */
+:root:has(.tick-bar) #notices { top: 4rem; bottom: auto }
+:root:has(.tick-bar) .toasts { --toasts-inset: 4rem 1rem auto auto }
+:root:has(.status-notices .alert) { --notices-height: 7rem }
 
 /* On a phone, this cell gets the whole width of its card. */
 td.whole-line { grid-column: 1 / -1; flex-basis: 100% }

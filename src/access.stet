@@ -168,7 +168,9 @@ pub fn reports(db: State, file: ChildFile) -> List<Report> {
 // The trip that a child is on, if they're afloat.
 pub fn trip(db: State, file: ChildFile) -> Trip? { file.unlock(try db.afloat.get(file.id)) }
 
-pub fn last_landing(db: State, file: ChildFile) -> Moment? { file.unlock(try db.landings.get(file.id)) }
+pub fn last_landing(db: State, file: ChildFile) -> Moment? {
+  file.unlock(try db.landings.get(file.id))
+}
 
 // ## Invitations
 

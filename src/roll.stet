@@ -84,7 +84,10 @@ fn child_as_seen(db: State, staff: Staff, id: Str, seen: Seen<Listing>) -> Child
 }
 
 fn check_has_no_open_trip(db: State, id: Str, child: Child) {
-  if db.afloat.has(id) { fail calls.invalid("{child.name} is afloat. Land them first.") }
+  if db.afloat.has(id) {
+    fail calls.invalid("{child.name} is afloat. Land them first.")
+  }
+
   if db.has_open_trip(id) {
     fail calls.invalid("{child.name} has a trip waiting. Log or dismiss it first.")
   }

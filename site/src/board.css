@@ -6,7 +6,7 @@ h2 { display: flex; align-items: center; justify-content: space-between; margin:
 .nobody { padding: 1rem }
 
 ul { margin: 0; padding: 0; list-style: none }
-li { display: flex; align-items: center; gap: 0.25rem; margin: 0; padding: 0.75rem 0.5rem 0.75rem 1rem }
+li { display: flex; align-items: center; gap: 0.25rem; margin: 0; padding: 0.5rem 0.5rem 0.5rem 0 }
 li + li { border-top: 1px solid var(--border) }
 li a { justify-self: start; font-weight: 600; color: inherit; text-decoration: none }
 li a:hover { text-decoration: underline }

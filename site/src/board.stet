@@ -1,15 +1,20 @@
-// The instructors' first screen, which lists who sails alone, who sails with an instructor and who
-// stays ashore.
+// The instructors' first screen, which lists who is afloat, and then who sails alone, who sails
+// with an instructor and who stays ashore.
 import icons { Icon }
 import locale
+import widgets/toasts
 import ../../share/placing { Placing }
 import ../../share/wind { in_knots }
 import ../../src/readings { Day }
 import ../../src/sailors { Overview, Sailor }
+import ../../src/trips
+import ./afloat_list { AfloatList }
 import ./board_notices { NewChildren, SetUpNotice, WindRiseNotice }
+import ./escort_menu { EscortMenu }
 import ./invitations { Invitations }
 import ./outing_forms { LogDialog }
 import ./placing_label { PlacingLabel }
+import ./ticks { Tick, TickBar, Whose }
 import ./wind_banner { WindBanner, WindForm }
 
 pub view Board(overview: Overview) {
@@ -24,6 +29,7 @@ pub view Board(overview: Overview) {
     <SetUpNotice/>
     <WindBanner today={overview.today}><WindForm today={overview.today}/></WindBanner>
     <WindRiseNotice overview={overview}/>
+    if @enrolled > 0 { <AfloatList overview={overview}/> }
     if @enrolled == 0 {
       <p class="empty">
         "Nobody is enrolled yet. Parents register their children, and you then enroll them here."
@@ -31,11 +37,7 @@ pub view Board(overview: Overview) {
     } else if overview.today.readings.is_empty() {
       <p class="empty">"Enter the wind to place {@enrolled.with_noun("child", "children")}."</p>
     } else {
-      <div class="board">
-        for placing in Placing.all key placing {
-          <PlacingList placing={placing} overview={overview} on.log={@logging_for = value}/>
-        }
-      </div>
+      <Placings overview={overview} on.log={@logging_for = value}/>
     }
     <Invitations/>
     <NewChildren overview={overview}/>
@@ -45,7 +47,38 @@ pub view Board(overview: Overview) {
   </main>
 }
 
-view PlacingList(placing: Placing, overview: Overview, on.log: Text) {
+// A tick stays when its child is placed anew, so that the launch is refused and doesn't go without
+// them.
+view Placings(overview: Overview, on.log: Text) {
+  var ticked: List<Text> = []
+  live chosen = overview.sailors.filter(sailor => @ticked.has(sailor.id))
+
+  fn launch(escort: Text?) {
+    (ids, names) = (@chosen.map(sailor => sailor.id), @chosen.map(sailor => sailor.name))
+    await Server.trips.launch(ids, escort)
+    ticks.set(edit @ticked, ids, false)
+    toasts.show("Launched {locale.list(names)}.", kind: :success)
+  }
+
+  <div class="placings">
+    <div class="board">
+      for placing in Placing.all key placing {
+        <PlacingList
+          placing={placing}
+          overview={overview}
+          ticked={edit @ticked}
+          on.log={on.log(value)}
+        />
+      }
+    </div>
+    <TickBar names={@chosen.map(sailor => sailor.name)} on.clear={@ticked = []}>
+      <button class="primary" on.click={await launch(none)}>"Launch alone"</button>
+      <EscortMenu title="Launch with" on.pick={await launch(value)}/>
+    </TickBar>
+  </div>
+}
+
+view PlacingList(placing: Placing, overview: Overview, edit ticked: List<Text>, on.log: Text) {
   live placed = overview.sailors.filter(sailor => sailor.verdict?.placing == placing)
 
   <article class="placing-list placed-{placing.name}">
@@ -53,24 +86,34 @@ view PlacingList(placing: Placing, overview: Overview, on.log: Text) {
     if @placed.is_empty() { <p class="muted nobody">"Nobody, in this wind."</p> }
     <ul>
       for sailor in @placed {
-        <BoardRow sailor={sailor} overview={overview} on.log={on.log(sailor.id)}/>
+        <BoardRow
+          sailor={sailor}
+          overview={overview}
+          is_ticked={@ticked.has(sailor.id)}
+          on.tick={ticks.set(edit @ticked, [sailor.id], value)}
+          on.log={on.log(sailor.id)}
+        />
       }
     </ul>
   </article>
 }
 
-view BoardRow(sailor: Sailor, overview: Overview, on.log) {
+view BoardRow(sailor: Sailor, overview: Overview, is_ticked: Bool, on.tick: Bool, on.log) {
   live today = overview.today
-  live has_namesake = overview.namesakes.any(group => group.has(sailor.id))
 
   <li>
+    <Tick
+      aria-label="Launch {sailor.name}"
+      checked={is_ticked}
+      disabled={sailor.afloat is not none and not is_ticked}
+      on.change={on.tick(checked)}
+    />
     <div class="about">
       <a href="/children/{sailor.id}">{sailor.name}</a>
       <small class="muted">"{sailor.enrollment.label()} · {short_reason(sailor)}"</small>
-      if @has_namesake and sailor.parents.first() is some(parent) {
-        <small class="namesake">"Child of {parent.name} ({parent.email})"</small>
-      }
+      <Whose sailor={sailor} overview={overview}/>
       <div class="flags">
+        if sailor.afloat is not none { <span class="badge primary">"Afloat"</span> }
         if sailor.is_moved_by_wind { <span class="badge warning">"Moved by the wind"</span> }
         if limit_set_while_sailing(sailor, @today) is some(at) {
           <span class="badge warning">"Limit set at {locale.moment_time(at)}"</span>

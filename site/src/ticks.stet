@@ -1,0 +1,33 @@
+// What the board's lists share, for ticking children and then acting on them all.
+import locale
+import ../../src/sailors { Overview, Sailor }
+
+pub fn set<T: Equal + Copy + Owned>(edit ticked: List<T>, items: [T], is_ticked: Bool) {
+  ticked.retain(other => not items.has(other))
+  if is_ticked { ticked.extend(items) }
+}
+
+// The label makes the box large enough for a wet thumb. Ticks aren't put back after a reload, by
+// when they may be out of date.
+pub view Tick(children: view(), ...input) {
+  <label class="tick"><input type="checkbox" data-never-store="" .../>children()</label>
+}
+
+// Says who is ticked, with the buttons that act on them. It stays in view while its list does.
+pub view TickBar(names: List<Text>, on.clear, children: view()) {
+  if not names.is_empty() {
+    <div class="tick-bar">
+      <p><strong>"{names.size} ticked: "</strong>{locale.list(names)}</p>
+      <button class="link" on.click={on.clear()}>"Clear"</button>
+      <div class="actions">children()</div>
+    </div>
+  }
+}
+
+// Says whose a child is, if another has the same name.
+pub view Whose(sailor: Sailor, overview: Overview) {
+  if overview.namesakes.any(group => group.has(sailor.id))
+      and sailor.parents.first() is some(parent) {
+    <small class="namesake">"Child of {parent.name} ({parent.email})"</small>
+  }
+}

@@ -1,0 +1,125 @@
+// Launching and landing, through the page.
+import test_tabs { BrowserTab, css }
+import server/scenarios { becomes_true, wait }
+import ./main { play }
+import ./roll { enrolled }
+import ./trips { Slipway, bring_in, change_limit, send_out, slipway, who_is_out, with_five_out }
+
+// The count, and then each escort's heading and their children.
+pub fn afloat_on(tab: BrowserTab) -> List<Text> {
+  tab.texts(css(".afloat h2, .afloat h3, .afloat li strong"))
+}
+
+pub fn pick_escort(tab: BrowserTab, menu: Str, choice: Str) {
+  tab.click(menu)
+  tab.click(css("[role=menuitem]", text: choice))
+}
+
+test "an instructor launches the ticked children, or is told who can't go"
+    with scenarios, test_tabs {
+  play(() => {
+    tab = slipway().tom.open_tab("/")
+    for name in ["Isla", "Maya", "Finn"] { tab.click("Launch {name}") }
+    expect tab.texts(css(".tick-bar p")) == ["3 ticked: Finn, Isla, and Maya"]
+    pick_escort(tab, "Launch with", "una · 0 of 6")
+    expect tab.is_visible(
+      "Nobody was launched. Finn has to stay ashore, since the parent's limit is 10 knots."
+    )
+    tab.click("Launch Finn")
+    tab.click("Launch alone")
+    expect tab.is_visible("Nobody was launched. Maya needs an escort in 12 knots.")
+    expect afloat_on(tab) == ["0 afloat"]
+
+    tab.click("Launch Isla")
+    pick_escort(tab, "Launch with", "una · 0 of 6")
+    wait(5m)
+    tab.click("Launch Isla")
+    tab.click("Launch alone")
+    expect afloat_on(tab) == ["2 afloat", "Alone · 1", "Isla", "With una · 1", "Maya"]
+    expect tab.texts(css(".afloat small")) == ["Topper · since 9:05 AM", "Topper · since 9:00 AM"]
+    expect tab.is_disabled("Launch Isla") and tab.count(css(".tick-bar")) == 0
+  })
+}
+
+test "a launch is refused if a limit was lowered first, whether or not the screen has heard"
+    with scenarios, test_tabs {
+  is_behind = each(false, true)
+  play(() => {
+    Slipway { tom, ann, isla, .. } = slipway()
+    tab = tom.open_tab("/")
+    tab.click("Launch Isla")
+    if is_behind { tab.set_network(:offline) }
+    change_limit(ann, isla, 11)
+    wait(5s)
+    expect tab.has_text(css(".placed-alone"), "Isla") == is_behind
+    tab.click("Launch alone")
+    if is_behind { tab.set_network(:ok) }
+    refusal = "Nobody was launched. Isla has to stay ashore, since the parent's limit is 11 knots."
+    expect becomes_true(30s, () => tab.is_visible(refusal)) and who_is_out(tom).is_empty()
+  })
+}
+
+test "an escort's children are handed on or landed together" with scenarios, test_tabs {
+  play(() => {
+    school = slipway()
+    _ = with_five_out(school)
+    tab = school.tom.open_tab("/")
+    for name in ["Kit 2", "Kit 4"] { tab.click("Afloat: {name}") }
+    pick_escort(tab, "Give an escort", "tom · 0 of 6")
+    expect afloat_on(tab)
+      == ["5 afloat", "With tom · 2", "Kit 2", "Kit 4", "With una · 3", "Kit 1", "Kit 3", "Kit 5"]
+    tab.click("Tick all: With una")
+    tab.click("Land")
+    expect afloat_on(tab) == ["2 afloat", "With tom · 2", "Kit 2", "Kit 4"]
+    expect tab.is_visible("Landed Kit 1, Kit 3, and Kit 5.")
+  })
+}
+
+test "landing from an old screen, or with an old tick, never ends a later trip"
+    with scenarios, test_tabs {
+  is_behind = each(false, true)
+  play(() => {
+    Slipway { tom, una, una_id, isla, maya, .. } = slipway()
+    send_out(tom, [isla, maya], una_id)
+    tab = tom.open_tab("/")
+    tab.click("Tick all: With una")
+    if is_behind { tab.set_network(:offline) }
+    _ = bring_in(una, [isla])
+    send_out(una, [isla], una_id)
+    wait(5s)
+    tab.click("Land")
+    if is_behind { tab.set_network(:ok) }
+    expect becomes_true(30s, () => afloat_on(tab) == ["1 afloat", "With una · 1", "Isla"])
+    expect tab.screen().contains("Someone had already landed Isla.") == is_behind
+  })
+}
+
+test "a launch or a landing is saved once, whatever the network does" with scenarios, test_tabs {
+  fault = each(0..3)
+  play(() => {
+    tom = slipway().tom
+    tab = tom.open_tab("/")
+    for (tick, button, out) in [("Launch Isla", "Launch alone", 1), ("Afloat: Isla", "Land", 0)] {
+      tab.click(tick)
+      tab.set_network(match fault {
+        0 => :lost_request(1)
+        1 => :lost_reply(1)
+        else => :repeat(5s)
+      })
+
+      tab.click(button)
+      wait(45s)
+      expect who_is_out(tom).size == out and afloat_on(tab)[0] == "{out} afloat"
+      expect not tab.screen().contains("already")
+    }
+  })
+}
+
+test "namesakes who are afloat are told apart" with scenarios, test_tabs {
+  play(() => {
+    Slipway { tom, bo, una_id, isla, .. } = slipway()
+    send_out(tom, [isla, enrolled(tom, bo, "isla", 20)], una_id)
+    expect tom.open_tab("/").texts(css(".afloat .namesake")).sorted()
+      == ["Child of ann (ann@example.com)", "Child of bo (bo@example.com)"]
+  })
+}
