@@ -8,13 +8,19 @@ import ./state { State }
 
 pub data Reading { key id: Text, wind: Knots, at: Moment, entered_by: Text }
 
+pub data Closure { id: Text, reason: Text, at: Moment }
+
 // A day at the school. Its latest reading comes first.
-pub data Day { date: time.Date, ends_at: Moment, readings: List<Reading> }
+pub data Day { date: time.Date, ends_at: Moment, readings: List<Reading>, closure: Closure? }
 
 pub fn today(db: State, now: Moment) -> Day {
   // Yesterday's wind clears nobody for today.
   claim every reading in result.readings { db.date_at(reading.at) == db.date_at(now) }
   claim is_today(result, db, now)
+  claim (result.closure is not none) == db.is_closed_at(now)
+  claim if result.closure is some(sent) {
+    db.closure?.id == sent.id and db.closure?.reason == sent.reason
+  }
 
   // None of the day's readings is left out, and children are placed in the last that was entered.
   // Later ids sort after earlier ones, even if the clock goes back.
@@ -43,7 +49,8 @@ pub fn today(db: State, now: Moment) -> Day {
     readings.push(Reading { id: row.key(), wind, at, entered_by: account.name_of(db, entered_by) })
   }
 
-  Day { date, ends_at: db.end_of(date), readings }
+  closure = db.closure_at(now).map(it => Closure { id: it.id, reason: it.reason, at: it.at })
+  Day { date, ends_at: db.end_of(date), readings, closure }
 }
 
 // Whether this reading, and each that was entered after it, is dated today.

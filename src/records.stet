@@ -56,3 +56,8 @@ pub spec fn State.saved_reports(self, child_id: Str) -> [Report] {
 pub spec fn State.outing_rows(self, child_id: Str) -> [((Text, Text), Private<Outing>)] {
   @outings.entries().filter(((key, _)) => key.0 == child_id)
 }
+
+// Whether the water was closed on this date or a later one, and hasn't been reopened.
+pub spec fn State.is_closed_at(self, now: Moment) -> Bool {
+  @closure is some(saved) and @date_at(saved.at) >= @date_at(now)
+}

@@ -14,6 +14,7 @@ import ./sailors
 import ./school
 import ./state { database }
 import ./trips
+import ./water
 
 // To keep one user from filling the server, add `calls_per_tenant` (`stet doc OVERLOAD`).
 pub fn config() -> http.Config {
@@ -35,6 +36,7 @@ pub fn add(edit router: backend.Router) {
   sailors.add_routes(edit router)
   school.add_routes(edit router)
   trips.add_routes(edit router)
+  water.add_routes(edit router)
   backend.add_sign_out(edit router, database)
   router.background(() => account_mail.send_codes(database))
   router.background(() => account_mail.send_links(database))

@@ -29,6 +29,10 @@ pub data Outing { report: Report, logged_by: Text, corrected_by: Text? = none }
 
 pub data Reading { wind: Knots, at: Moment, entered_by: Text }
 
+pub type Reason = Text where not it.is_blank(), "Say why the water is closed."
+
+pub data Closure { id: Text, reason: Reason, at: Moment }
+
 // Nothing is kept about a boat type but its name, which is its key.
 pub data Boat {}
 
@@ -48,6 +52,7 @@ pub type State {
   pub trips_to_log: store.Table<(Text, Text), Private<Landed>> = store.Table(),
   // When each child last landed, which outlasts the trip's being logged or dismissed.
   pub landings: store.Table<Text, Private<Moment>> = store.Table(),
+  pub closure: Closure? = none,  // Read this with `closure_at`, since it lapses.
 }
 
 pub State is store.Tables
@@ -84,6 +89,12 @@ pub fn State.end_of(self, date: time.Date) -> Moment {
   @school_zone().start_of_day(date.plus_days(1) else panic("the calendar hasn't run out"))
 }
 
+// A closure lasts until the school's midnight, even if the clock has been put back since.
+pub fn State.closure_at(self, now: Moment) -> Closure? {
+  closure = try @closure
+  if @date_at(now) <= @date_at(closure.at) { closure } else { none }
+}
+
 fn State.school_zone(self) -> Zone {
   tzdata.load(@time_zone else "UTC") else panic("a zone is checked before it's saved")
 }
@@ -110,8 +121,19 @@ pub State is saved_state.Stored {
   // nothing is saved. To add a rule, copy one of these, and test it in state.tests.
   fn rules(before: State, after: State, edit tx: saved_state.Tx) {
     // A new table won't compile until it's listed here. Give it a rule, or write `name: _`.
-    State { names, children, outings, readings, boats, time_zone, afloat, trips_to_log, landings } =
-      after
+    State {
+      names,
+      children,
+      outings,
+      readings,
+      boats,
+      time_zone,
+      afloat,
+      trips_to_log,
+      landings,
+      closure,
+    } = after
+
     is_staff = roles.is_staff(tx.role)
 
     only_own_name = names.all_changes(before.names, (member_id, _, _) => member_id == tx.user_id)
@@ -264,6 +286,19 @@ pub State is saved_state.Stored {
 
     kept_placings = tx.keeps_rule("nobody is launched against their placing", are_cleared)
     proved require kept_placings
+
+    kept_closure = tx.keeps_rule(
+      "only instructors close or reopen the water",
+      closure == before.closure or is_staff,
+    )
+    proved require kept_closure
+
+    is_open = afloat.all_changes(
+      before.afloat,
+      (_, old_row, _) => old_row is not none or before.closure_at(tx.now) is none,
+    )
+    kept_off_water = tx.keeps_rule("nobody is launched onto closed water", is_open)
+    proved require kept_off_water
 
     are_escorted = afloat.all_changes(before.afloat, (_, _, new_row) => {
       escort = unsealed(new_row)?.escort else return true

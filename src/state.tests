@@ -339,6 +339,25 @@ test "nobody is launched against their placing" {
     == "nobody is launched against their placing"
 }
 
+fn thunder() -> Closure { Closure { id: "1", reason: "Thunder", at: Moment.epoch() } }
+
+test "only instructors close or reopen the water" {
+  rule = "only instructors close or reopen the water"
+  var closed = sailing_day()
+  closed.closure = thunder()
+  expect rule_broken_from(sailing_day(), tx_of("ann"), db => { db.closure = thunder() }) == rule
+  expect rule_broken_from(closed, tx_of("ann"), db => { db.closure = none }) == rule
+  expect rule_broken_from(closed, tx_of("tom"), db => { db.closure = none }) == ""
+}
+
+test "nobody is launched onto closed water" {
+  days_ahead = each(-1, 0, 1)
+  var before = sailing_day()
+  before.closure = Closure { ..thunder(), at: Moment.epoch() + 24h * days_ahead }
+  expect rule_broken_from(before, tx_of("tom"), db => put_afloat(edit db, trip()))
+    == if days_ahead < 0 { "" } else { "nobody is launched onto closed water" }
+}
+
 test "an escort is on the staff, and has at most six" {
   (role, standing, already) = (each(Role.all), each(Standing.all), each(5, 6))
   var tx = tx_of("tom"), before = sailing_day(10)

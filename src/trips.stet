@@ -119,6 +119,7 @@ fn check_all_may_go(db: State, today: Day, files: [ChildFile], has_escort: Bool)
 // Returns none if the child may go.
 fn why_not(db: State, today: Day, file: ChildFile, has_escort: Bool) -> Text? {
   if db.afloat.has(file.id) { return "is already afloat" }
+  if today.closure is not none { return "can't go while the water is closed" }
   if file.child.enrollment is not :enrolled(_) { return "isn't enrolled" }
   verdict = sailors.verdict_in(today.readings.first()?.wind, file.child, access.reports(db, file))
     else return "isn't placed until today's wind is entered"

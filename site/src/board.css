@@ -13,4 +13,7 @@ li a:hover { text-decoration: underline }
 .about { display: grid; flex: 1; min-width: 0; overflow-wrap: anywhere }
 .flags .badge { margin: 0.25rem 0.25rem 0 0 }
 
-@media print { button { display: none } }
+.water-controls { text-align: end }
+.water-controls > :global(button) { min-height: 2.75rem }
+
+@media print { button, .water-controls { display: none } }

@@ -10,6 +10,7 @@ import ../../src/sailors { Overview, Sailor }
 import ../../src/trips
 import ./afloat_list { AfloatList }
 import ./board_notices { NewChildren, SetUpNotice, WindRiseNotice }
+import ./closure { CloseButton, ClosedNotice }
 import ./escort_menu { EscortMenu }
 import ./invitations { Invitations }
 import ./outing_forms { LogDialog }
@@ -26,8 +27,12 @@ pub view Board(overview: Overview) {
   <title>"Today"</title>
   <main class="flow">
     <h1 class="sr-only">"Today"</h1>
+    <ClosedNotice today={overview.today} may_reopen={true}/>
     <SetUpNotice/>
-    <WindBanner today={overview.today}><WindForm today={overview.today}/></WindBanner>
+    <WindBanner today={overview.today}>
+      <WindForm today={overview.today}/>
+    </WindBanner>
+    <div class="water-controls"><CloseButton today={overview.today}/></div>
     <WindRiseNotice overview={overview}/>
     if @enrolled > 0 { <AfloatList overview={overview}/> }
     if @enrolled == 0 {

@@ -4,6 +4,7 @@ import ../../share/wind { in_knots }
 import ../../src/account
 import ../../src/sailors
 import ./boat_menu { BoatMenu }
+import ./closure { ClosedNotice }
 import ./family_settings { FamilySettings }
 import ./layout { Shell }
 import ./limit_card { LimitCard }
@@ -37,6 +38,7 @@ view ChildScreen(id: Text) at "/children/{id}" in Shell {
         </button>
       }
     </header>
+    <ClosedNotice today={@profile.today}/>
     <div class="columns">
       <article class="card stack">
         <h2 class="eyebrow">

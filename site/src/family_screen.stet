@@ -4,6 +4,7 @@ import icons { Icon }
 import locale
 import ../../share/wind { in_knots }
 import ../../src/sailors { LogEntry, Overview, Sailor }
+import ./closure { ClosedNotice }
 import ./invitations { Invitations }
 import ./layout { Shell }
 import ./midnight
@@ -29,6 +30,7 @@ pub view Family(overview: Overview) {
         "Register a child"
       </a>
     </header>
+    <ClosedNotice today={overview.today}/>
     <Invitations/>
     <WindBanner today={overview.today}/>
     if @mine.is_empty() {

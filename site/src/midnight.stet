@@ -39,15 +39,15 @@ pub fn has_ended(day: Day) -> Bool { @this_minute >= day.ends_at }
 
 pub fn current_overview(sent: Overview) -> Overview {
   if not has_ended(sent.today) { return sent }
-  Overview { ..sent, today: windless(sent.today), sailors: sent.sailors.map(it => unplaced(it)) }
+  Overview { ..sent, today: lapsed(sent.today), sailors: sent.sailors.map(it => unplaced(it)) }
 }
 
 pub fn current_profile(sent: Profile) -> Profile {
   if not has_ended(sent.today) { return sent }
-  Profile { ..sent, today: windless(sent.today), sailor: unplaced(sent.sailor) }
+  Profile { ..sent, today: lapsed(sent.today), sailor: unplaced(sent.sailor) }
 }
 
-fn windless(day: Day) -> Day { Day { ..day, readings: [] } }
+fn lapsed(day: Day) -> Day { Day { ..day, readings: [], closure: none } }
 
 fn unplaced(sailor: Sailor) -> Sailor {
   Sailor { ..sailor, verdict: none, is_moved_by_wind: false }
