@@ -9,3 +9,26 @@ pub table may_be_out(placing: Placing?, has_escort: Bool) -> Bool {
   some(:with_instructor) | true => true
   _                      | _    => false
 }
+
+// Why a child who is afloat needs attention.
+pub table Alert         | title: Str {
+  launched_before_today | "Bring in"
+  water_closed          | "Bring in"
+  unplaced              | "Bring in"
+  over_limit            | "Bring in"
+  needs_instructor      | "Needs an instructor"
+}
+
+pub table alert_for(
+  is_from_earlier_day: Bool,
+  is_closed: Bool,
+  placing: Placing?,
+  has_escort: Bool,
+) -> Alert? {
+  true | _    | _                      | _     => :launched_before_today
+  _    | true | _                      | _     => :water_closed
+  _    | _    | none                   | _     => :unplaced
+  _    | _    | some(:ashore)          | _     => :over_limit
+  _    | _    | some(:with_instructor) | false => :needs_instructor
+  _    | _    | _                      | _     => none
+}

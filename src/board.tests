@@ -3,11 +3,13 @@ import calls { Edit, Seen }
 import test_tabs { BrowserTab, css }
 import server/scenarios { becomes_true, kill, start, wait }
 import ./account { joined, signed_in }
+import ./alerts { alerts_on }
 import ./children
 import ./main { play }
 import ./outings { helped, log_all, logbook, unaided }
 import ./readings { enter_wind }
 import ./roll { Cast, enrolled, open_school }
+import ./trips { send_out }
 
 // Ann's children are Isla and Finn, and the rest are Bo's. In 12 knots, each is on a different edge
 // of the rule.
@@ -56,14 +58,16 @@ test "entering the wind puts each child in one list, with the reason" with scena
   })
 }
 
-test "a rising wind names the children that it has moved, on every board"
+test "a rising wind moves children on every board, and names just those who are afloat"
     with scenarios, test_tabs {
   play(() => {
-    Cast { admin, tom, .. } = busy_school()
+    Cast { admin, tom, isla, .. } = busy_school()
     tab = tom.open_tab("/")
-    for wind in [12, 13, 14] { enter_wind(admin, wind) }
+    enter_wind(admin, 12)
+    send_out(admin, [isla])
+    for wind in [13, 14] { enter_wind(admin, wind) }
     expect becomes_true(5s, () => lists(tab) == ["", "Isla Maya Noah", "Finn Kit"])
-    expect tab.has_text(css(".alert.warning"), "risen from 12 knots, which has moved Isla and Kit.")
+    expect alerts_on(tab) == ["Needs an instructor: Isla"]
     expect tab.texts(css(".earlier")) == ["Earlier: 13 knots at 9:00 AM, 12 knots at 9:00 AM"]
 
     type_wind(tab, "11")
@@ -72,16 +76,17 @@ test "a rising wind names the children that it has moved, on every board"
   })
 }
 
-test "a lowered limit brings a child ashore on an open board, and is flagged"
+test "a lowered limit brings a child ashore on an open board, with an alert if they're afloat"
     with scenarios, test_tabs {
   play(() => {
     Cast { tom, ann, isla, .. } = busy_school()
     tab = tom.open_tab("/")
     type_wind(tab, "12")
+    send_out(tom, [isla])
     wait(1m)
     _ = ann.send(Server.children.set_limit(isla, Edit.of(15, 10)))
     expect becomes_true(5s, () => lists(tab) == ["Kit", "Maya Noah", "Finn Isla"])
-    expect tab.texts(css(".board .badge")) == ["Limit set at 9:01 AM"]
+    expect alerts_on(tab) == ["Bring in: Isla"] and tab.texts(css(".board .badge")) == ["Afloat"]
   })
 }
 
@@ -199,6 +204,7 @@ test "an offline board says that it's behind, until it shows the limit that was 
     Cast { tom, ann, isla, .. } = busy_school()
     tab = tom.open_tab("/")
     type_wind(tab, "12")
+    send_out(tom, [isla])
     wait(1m)
     expect not tab.is_visible(stale_notice)
 
@@ -212,16 +218,17 @@ test "an offline board says that it's behind, until it shows the limit that was 
     tab.set_network(:ok)
     expect becomes_true(30s, () => not tab.is_visible(stale_notice))
     expect lists(tab) == ["Kit", "Maya Noah", "Finn Isla"]
-    expect tab.texts(css(".board .badge")) == ["Limit set at 9:01 AM"]
+    expect alerts_on(tab) == ["Bring in: Isla"] and tab.texts(css(".board .badge")) == ["Afloat"]
   })
 }
 
 test "an offline board says that it's behind, until it shows whom the wind has moved"
     with scenarios, test_tabs {
   play(() => {
-    Cast { admin, tom, .. } = busy_school()
+    Cast { admin, tom, isla, .. } = busy_school()
     tab = tom.open_tab("/")
     type_wind(tab, "12")
+    send_out(tom, [isla])
     tab.set_network(:offline)
     enter_wind(admin, 14)
     wait(5s)
@@ -231,7 +238,7 @@ test "an offline board says that it's behind, until it shows whom the wind has m
     expect becomes_true(30s, () => not tab.is_visible(stale_notice))
     expect tab.texts(css(".knots")) == ["14 knots"]
     expect lists(tab) == ["", "Isla Maya Noah", "Finn Kit"]
-    expect tab.has_text(css(".alert.warning"), "risen from 12 knots, which has moved Isla and Kit.")
+    expect alerts_on(tab) == ["Needs an instructor: Isla"]
   })
 }
 

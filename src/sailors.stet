@@ -5,6 +5,7 @@ part sailors_spec
 import fields
 import extra/text_order
 import server/backend { Now, Staff, User }
+import ../share/afloat { Alert, alert_for }
 import ../share/enrollment { Enrollment }
 import ../share/placing { Verdict, cleared_up_to, decide, next_step }
 import ../share/report { Report }
@@ -24,7 +25,7 @@ pub LogEntry is fields.Fields
 pub data Escort { key id: Text, name: Text }
 
 // The trip that a child is on.
-pub data Afloat { trip_id: Text, boat: Text, launched_at: Moment, escort: Escort? }
+pub data Afloat { trip_id: Text, boat: Text, launched_at: Moment, escort: Escort?, alert: Alert? }
 
 pub data Sailor {
   key id: Text,
@@ -38,7 +39,6 @@ pub data Sailor {
   cleared_up_to: Knots?,
   verdict: Verdict?,  // none until they're enrolled and today's wind has been entered
   next_step: Verdict?,
-  is_moved_by_wind: Bool,  // whether today's lightest wind would place them differently
   latest_outing: LogEntry?,
   afloat: Afloat?,
   landed_at: Moment?,  // the latest time, if that was today
@@ -142,8 +142,7 @@ fn describe(db: State, user: User, today: Day, file: ChildFile) -> Sailor {
   child = file.child
   boat = child.enrollment.current_boat()
   reports = access.reports(db, file)
-  winds = today.readings.map(reading => reading.wind)
-  verdict = verdict_in(winds.first(), child, reports)
+  verdict = verdict_in(today.readings.first()?.wind, child, reports)
   Sailor {
     id: file.id,
     name: child.name,
@@ -160,19 +159,25 @@ fn describe(db: State, user: User, today: Day, file: ChildFile) -> Sailor {
     },
     verdict,
     next_step: if boat is some(name) { next_step(reports, name, child.limit()) } else { none },
-    is_moved_by_wind: verdict_in(winds.min(), child, reports)?.placing != verdict?.placing,
     latest_outing: logbook_of(db, file).first(),
-    afloat: access.trip(db, file).map(trip => afloat_on(trip, db)),
+    afloat: access.trip(db, file).map(trip => afloat_on(trip, db, today, verdict)),
     landed_at: landing_on(today, db, file),
   }
 }
 
-fn afloat_on(trip: Trip, db: State) -> Afloat {
+fn afloat_on(trip: Trip, db: State, today: Day, verdict: Verdict?) -> Afloat {
+  is_from_earlier_day = db.date_at(trip.launched_at) < today.date
   Afloat {
     trip_id: trip.id,
     boat: trip.boat,
     launched_at: trip.launched_at,
     escort: trip.escort.map(id => Escort { id, name: account.name_of(db, id) }),
+    alert: alert_for(
+      is_from_earlier_day,
+      today.closure is not none,
+      verdict?.placing,
+      trip.escort is not none,
+    ),
   }
 }
 

@@ -25,15 +25,14 @@ spec fn is_placed_rightly(sailor: Sailor, db: State, today: Day) -> Bool {
   (outings, limit) = (db.saved_reports(sailor.id), child.lower_limit())
   if sailor.limit != limit or sailor.enrollment != child.enrollment { return false }
   :enrolled(boat) = child.enrollment
-    else return is_unplaced(sailor) and sailor.cleared_up_to is none and sailor.next_step is none
+    else return sailor.verdict is none and sailor.cleared_up_to is none and sailor.next_step is none
 
   placing.is_clearance(sailor.cleared_up_to, outings, boat, limit)
     and placing.is_next_step(sailor.next_step, outings, boat, limit)
     and follows_the_wind(sailor, outings, boat, limit, today)
 }
 
-// A child is placed in the latest reading, and is flagged just if a lighter one placed them
-// differently.
+// A child is placed in the latest reading.
 spec fn follows_the_wind(
   sailor: Sailor,
   outings: [Report],
@@ -41,20 +40,9 @@ spec fn follows_the_wind(
   limit: Int,
   today: Day,
 ) -> Bool {
-  latest = today.readings.first() else return is_unplaced(sailor)
+  latest = today.readings.first() else return sailor.verdict is none
   verdict = sailor.verdict else return false
-  has_moved = any earlier in today.readings {
-    earlier.wind < latest.wind
-      and placing.due_placing(outings, boat, limit, earlier.wind) != verdict.placing
-  }
-
-  verdict.wind == latest.wind
-    and placing.is_due(verdict, outings, boat, limit)
-    and sailor.is_moved_by_wind == has_moved
-}
-
-spec fn is_unplaced(sailor: Sailor) -> Bool {
-  sailor.verdict is none and not sailor.is_moved_by_wind
+  verdict.wind == latest.wind and placing.is_due(verdict, outings, boat, limit)
 }
 
 // ## Privacy
@@ -77,7 +65,6 @@ spec fn is_own_record(sailor: Sailor, db: State, user: User) -> Bool {
     cleared_up_to: _,
     verdict: _,
     next_step: _,
-    is_moved_by_wind: _,
     afloat: _,
     landed_at: _,
   } = sailor

@@ -3,7 +3,9 @@ import test_tabs { BrowserTab, css }
 import server/scenarios { becomes_true, wait }
 import ./main { play }
 import ./roll { enrolled }
-import ./trips { Slipway, bring_in, change_limit, send_out, slipway, who_is_out, with_five_out }
+import ./trips {
+  Slipway, bring_in, change_limit, send_out, on_the_slipway, who_is_out, with_five_out,
+}
 
 // The count, and then each escort's heading and their children.
 pub fn afloat_on(tab: BrowserTab) -> List<Text> {
@@ -18,7 +20,7 @@ pub fn pick_escort(tab: BrowserTab, menu: Str, choice: Str) {
 test "an instructor launches the ticked children, or is told who can't go"
     with scenarios, test_tabs {
   play(() => {
-    tab = slipway().tom.open_tab("/")
+    tab = on_the_slipway().tom.open_tab("/")
     for name in ["Isla", "Maya", "Finn"] { tab.click("Launch {name}") }
     expect tab.texts(css(".tick-bar p")) == ["3 ticked: Finn, Isla, and Maya"]
     pick_escort(tab, "Launch with", "una · 0 of 6")
@@ -45,7 +47,7 @@ test "a launch is refused if a limit was lowered first, whether or not the scree
     with scenarios, test_tabs {
   is_behind = each(false, true)
   play(() => {
-    Slipway { tom, ann, isla, .. } = slipway()
+    Slipway { tom, ann, isla, .. } = on_the_slipway()
     tab = tom.open_tab("/")
     tab.click("Launch Isla")
     if is_behind { tab.set_network(:offline) }
@@ -61,7 +63,7 @@ test "a launch is refused if a limit was lowered first, whether or not the scree
 
 test "an escort's children are handed on or landed together" with scenarios, test_tabs {
   play(() => {
-    school = slipway()
+    school = on_the_slipway()
     _ = with_five_out(school)
     tab = school.tom.open_tab("/")
     for name in ["Kit 2", "Kit 4"] { tab.click("Afloat: {name}") }
@@ -79,7 +81,7 @@ test "landing from an old screen, or with an old tick, never ends a later trip"
     with scenarios, test_tabs {
   is_behind = each(false, true)
   play(() => {
-    Slipway { tom, una, una_id, isla, maya, .. } = slipway()
+    Slipway { tom, una, una_id, isla, maya, .. } = on_the_slipway()
     send_out(tom, [isla, maya], una_id)
     tab = tom.open_tab("/")
     tab.click("Tick all: With una")
@@ -97,7 +99,7 @@ test "landing from an old screen, or with an old tick, never ends a later trip"
 test "a launch or a landing is saved once, whatever the network does" with scenarios, test_tabs {
   fault = each(0..3)
   play(() => {
-    tom = slipway().tom
+    tom = on_the_slipway().tom
     tab = tom.open_tab("/")
     for (tick, button, out) in [("Launch Isla", "Launch alone", 1), ("Afloat: Isla", "Land", 0)] {
       tab.click(tick)
@@ -117,7 +119,7 @@ test "a launch or a landing is saved once, whatever the network does" with scena
 
 test "namesakes who are afloat are told apart" with scenarios, test_tabs {
   play(() => {
-    Slipway { tom, bo, una_id, isla, .. } = slipway()
+    Slipway { tom, bo, una_id, isla, .. } = on_the_slipway()
     send_out(tom, [isla, enrolled(tom, bo, "isla", 20)], una_id)
     expect tom.open_tab("/").texts(css(".afloat .namesake")).sorted()
       == ["Child of ann (ann@example.com)", "Child of bo (bo@example.com)"]

@@ -26,7 +26,7 @@ pub data Slipway {
   maya: Text,
 }
 
-pub fn slipway() -> Slipway {
+pub fn on_the_slipway() -> Slipway {
   Crew { admin, tom, una, ann, bo } = new_school()
   choose_zone(admin, "Europe/Helsinki")
   isla = enrolled(tom, ann, "Isla", 20, "Topper")
@@ -86,7 +86,7 @@ pub fn with_five_out(school: Slipway) -> List<Text> {
 
 test "if any child can't go then none does, and the refusal says who and why" with scenarios {
   play(() => {
-    Slipway { tom, ann, bo, una_id, isla, finn, maya, .. } = slipway()
+    Slipway { tom, ann, bo, una_id, isla, finn, maya, .. } = on_the_slipway()
     ashore = "Finn has to stay ashore, since the parent's limit is 10 knots."
     unescorted = "Maya needs an escort in 12 knots."
     expect send_out(tom, [isla, finn, maya], una_id) fails e
@@ -109,7 +109,7 @@ test "if any child can't go then none does, and the refusal says who and why" wi
 
 test "a launch goes by the placing when it's saved" with scenarios {
   play(() => {
-    Slipway { tom, ann, bo, una_id, isla, maya, .. } = slipway()
+    Slipway { tom, ann, bo, una_id, isla, maya, .. } = on_the_slipway()
     change_limit(ann, isla, 11)
     take_off_roll(tom, maya)
     double = enrolled(tom, bo, "isla", 20)
@@ -123,7 +123,7 @@ test "a launch goes by the placing when it's saved" with scenarios {
 
 test "an escort is an instructor or an admin who can sign in" with scenarios {
   play(() => {
-    Slipway { admin, tom, isla, maya, .. } = slipway()
+    Slipway { admin, tom, isla, maya, .. } = on_the_slipway()
     admin.send(Server.people.set_disabled(invited("dee", :instructor).1, true))
     admin.send(Server.people.invite("eve", "eve@example.com", :instructor))
     expect tom.send(Server.trips.escorts()).map(it => it.name) == ["Admin", "tom", "una"]
@@ -142,7 +142,7 @@ test "an escort is an instructor or an admin who can sign in" with scenarios {
 test "of two instructors who launch an escort's sixth child at once, one is refused"
     with scenarios {
   play(() => {
-    school = slipway()
+    school = on_the_slipway()
     (Slipway { admin, tom, una_id, .. }, kits) = (school, with_five_out(school))
     expect send_out(tom, kits[5..], una_id) fails e
       and e.message
@@ -162,7 +162,7 @@ test "of two instructors who launch an escort's sixth child at once, one is refu
 
 test "landing ends just the trips that were shown" with scenarios {
   play(() => {
-    Slipway { tom, una, ann, una_id, isla, maya, .. } = slipway()
+    Slipway { tom, una, ann, una_id, isla, maya, .. } = on_the_slipway()
     send_out(tom, [isla, maya], una_id)
     shown = trips_of(tom, [isla, maya])
     expect ann.send(Server.trips.land(shown[..1])) fails e and e.kind is :forbidden
@@ -175,7 +175,7 @@ test "landing ends just the trips that were shown" with scenarios {
 
 test "a child's latest landing is sent until the school's midnight" with scenarios {
   play(() => {
-    Slipway { tom, ann, isla, finn, .. } = slipway()
+    Slipway { tom, ann, isla, finn, .. } = on_the_slipway()
     for hour in ["10", "11"] {
       send_out(tom, [isla])
       wait(1h)
@@ -195,7 +195,7 @@ test "a child's latest landing is sent until the school's midnight" with scenari
 test "a child who is afloat or has a trip waiting keeps their boat, and stays on the roll"
     with scenarios {
   play(() => {
-    Slipway { tom, una_id, maya, .. } = slipway()
+    Slipway { tom, una_id, maya, .. } = on_the_slipway()
     send_out(tom, [maya], una_id)
     for refusal in ["is afloat. Land them first.", "has a trip waiting. Log or dismiss it first."] {
       expect put_on_roll(tom, maya, "Optimist") fails e and e.message == "Maya {refusal}"
@@ -211,7 +211,7 @@ test "a child who is afloat or has a trip waiting keeps their boat, and stays on
 
 test "an escort who has six takes no more until one is landed" with scenarios {
   play(() => {
-    school = slipway()
+    school = on_the_slipway()
     (Slipway { tom, ann, una_id, isla, .. }, kits) = (school, with_five_out(school))
     send_out(tom, [kits[5]], una_id)
     send_out(tom, [isla])
@@ -229,7 +229,7 @@ test "an escort who has six takes no more until one is landed" with scenarios {
 
 test "a screen that's behind changes no escort" with scenarios {
   play(() => {
-    Slipway { admin, tom, una, tom_id, una_id, isla, maya, .. } = slipway()
+    Slipway { admin, tom, una, tom_id, una_id, isla, maya, .. } = on_the_slipway()
     send_out(tom, [maya, isla], una_id)
     late = Server.trips.set_escort(escorted(tom, [maya, isla]), tom_id)
     hand_to(una, [isla], id_of(admin, "admin"))
@@ -246,7 +246,7 @@ test "a screen that's behind changes no escort" with scenarios {
 test "an escort isn't disabled or made a parent until all of theirs are landed or handed on"
     with scenarios {
   play(() => {
-    school = slipway()
+    school = on_the_slipway()
     (Slipway { admin, tom, tom_id, una_id, .. }, kits) = (school, with_five_out(school))
     changes = [Server.people.set_disabled(una_id, true), Server.people.set_role(una_id, :parent)]
     for role in [Role.admin, :instructor] { admin.send(Server.people.set_role(una_id, role)) }
@@ -266,7 +266,7 @@ test "an instructor who leaves just as they're made an escort does only one of t
     with scenarios {
   is_disabled = each(false, true)
   play(() => {
-    Slipway { admin, tom, una_id, maya, .. } = slipway()
+    Slipway { admin, tom, una_id, maya, .. } = on_the_slipway()
     _ = simulate(only: [], () => tasks.map_index(2, i => match (i, is_disabled) {
       (0, _) => tom.post_call(Server.trips.launch([maya], una_id))
       (_, true) => admin.post_call(Server.people.set_disabled(una_id, true))

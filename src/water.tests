@@ -3,7 +3,7 @@ import server/scenarios { TestClient, becomes_true, kill, start, wait }
 import ./account { joined }
 import ./main { play }
 import ./readings { enter_wind, placing_of }
-import ./trips { Slipway, send_out, slipway, who_is_out }
+import ./trips { Slipway, send_out, on_the_slipway, who_is_out }
 import ./sailors
 
 fn closure_seen_by(viewer: TestClient) -> Closure? {
@@ -18,7 +18,7 @@ pub fn reopen_water(instructor: TestClient) {
 test "an instructor closes the water, every parent sees why, and nobody launches until it's reopened"
     with scenarios, test_tabs {
   play(() => {
-    Slipway { tom, una, ann, bo, isla, finn, maya, .. } = slipway()
+    Slipway { tom, una, ann, bo, isla, finn, maya, .. } = on_the_slipway()
     expect ann.send(Server.water.close("Thunder")) fails e and e.kind is :forbidden
     expect tom.post("/_calls/water/close", `{"reason":" "}`).status() == 400
     tab = tom.open_tab("/")
@@ -55,7 +55,7 @@ test "an instructor closes the water, every parent sees why, and nobody launches
 test "a closure lasts through a restart, and until the school's midnight on every screen"
     with scenarios, test_tabs {
   play(() => {
-    Slipway { tom, ann, isla, .. } = slipway()
+    Slipway { tom, ann, isla, .. } = on_the_slipway()
     wait(12h)
     tom.send(Server.water.close("Thunder"))
     kill()
@@ -75,7 +75,7 @@ test "a closure lasts through a restart, and until the school's midnight on ever
 test "a late press doesn't lift a newer closure, even one for the same reason" with scenarios {
   is_reopened = each(false, true)
   play(() => {
-    Slipway { tom, una, .. } = slipway()
+    Slipway { tom, una, .. } = on_the_slipway()
     tom.send(Server.water.close("Thunder"))
     late = Server.water.reopen(Seen.of(closure_seen_by(una) else panic("it's closed")))
     if is_reopened { reopen_water(tom) }

@@ -4,6 +4,7 @@ import locale
 import widgets/toasts
 import ../../src/sailors { Afloat, Escort, Overview, Sailor }
 import ../../src/trips { Escorted, TripKey }
+import ./alerts
 import ./escort_menu { EscortMenu }
 import ./ticks { Tick, TickBar, Whose }
 
@@ -88,10 +89,11 @@ view Group(escort: Escort?, rows: List<Row>, overview: Overview, edit ticked: Li
           >
             <span class="about">
               <strong>{row.sailor.name}</strong>
-              <small class="muted">
-                "{row.trip.boat} · since {locale.moment_time(row.trip.launched_at)}"
-              </small>
+              <small class="muted">"{row.trip.boat} · since {alerts.launch_time(row.trip)}"</small>
               <Whose sailor={row.sailor} overview={overview}/>
+              if row.trip.alert is some(alert) {
+                <span class="badge {alerts.tone(alert)}">{alert.title}</span>
+              }
             </span>
           </Tick>
         </li>

@@ -5,11 +5,11 @@ import locale
 import widgets/toasts
 import ../../share/placing { Placing }
 import ../../share/wind { in_knots }
-import ../../src/readings { Day }
 import ../../src/sailors { Overview, Sailor }
 import ../../src/trips
 import ./afloat_list { AfloatList }
-import ./board_notices { NewChildren, SetUpNotice, WindRiseNotice }
+import ./alerts { Alerts }
+import ./board_notices { NewChildren, SetUpNotice }
 import ./closure { CloseButton, ClosedNotice }
 import ./escort_menu { EscortMenu }
 import ./invitations { Invitations }
@@ -27,13 +27,13 @@ pub view Board(overview: Overview) {
   <title>"Today"</title>
   <main class="flow">
     <h1 class="sr-only">"Today"</h1>
+    <Alerts overview={overview}/>
     <ClosedNotice today={overview.today} may_reopen={true}/>
     <SetUpNotice/>
     <WindBanner today={overview.today}>
       <WindForm today={overview.today}/>
     </WindBanner>
     <div class="water-controls"><CloseButton today={overview.today}/></div>
-    <WindRiseNotice overview={overview}/>
     if @enrolled > 0 { <AfloatList overview={overview}/> }
     if @enrolled == 0 {
       <p class="empty">
@@ -104,8 +104,6 @@ view PlacingList(placing: Placing, overview: Overview, edit ticked: List<Text>, 
 }
 
 view BoardRow(sailor: Sailor, overview: Overview, is_ticked: Bool, on.tick: Bool, on.log) {
-  live today = overview.today
-
   <li>
     <Tick
       aria-label="Launch {sailor.name}"
@@ -119,11 +117,7 @@ view BoardRow(sailor: Sailor, overview: Overview, is_ticked: Bool, on.tick: Bool
       <Whose sailor={sailor} overview={overview}/>
       <div class="flags">
         if sailor.afloat is not none { <span class="badge primary">"Afloat"</span> }
-        if sailor.is_moved_by_wind { <span class="badge warning">"Moved by the wind"</span> }
-        if limit_set_while_sailing(sailor, @today) is some(at) {
-          <span class="badge warning">"Limit set at {locale.moment_time(at)}"</span>
-        }
-        if sailor.latest_outing?.report.day == @today.date {
+        if sailor.latest_outing?.report.day == overview.today.date {
           <span class="badge">"Logged today"</span>
         }
       </div>
@@ -143,10 +137,4 @@ fn short_reason(sailor: Sailor) -> Text {
       "{verdict.outings_missing.with_noun("unaided outing", "unaided outings")} to go"
     :ashore => "parent's limit is {in_knots(sailor.limit)}"
   }
-}
-
-// If a limit has been set since the day's first reading, the child may already be on the water.
-fn limit_set_while_sailing(sailor: Sailor, today: Day) -> Moment? {
-  first_reading = try today.readings.last()
-  sailor.parents.map(parent => parent.set_at).filter(at => at > first_reading.at).max()
 }

@@ -1,8 +1,6 @@
 // What the board asks instructors to deal with.
 import icons { Icon }
-import locale
 import ../../share/namesake
-import ../../share/wind { in_knots }
 import ../../src/account
 import ../../src/sailors { Overview, Sailor }
 import ../../src/school
@@ -20,21 +18,6 @@ pub view SetUpNotice() {
       } else {
         <span>"Ask an admin to set the school's boat types and time zone."</span>
       }
-    </p>
-  }
-}
-
-// Children who launched in a lighter wind may no longer be cleared for the one that they're in.
-pub view WindRiseNotice(overview: Overview) {
-  live moved = overview.sailors.filter(sailor => sailor.is_moved_by_wind).map(sailor => sailor.name)
-  live lightest = overview.today.readings.map(reading => reading.wind).min()
-
-  if @lightest is some(lightest) and not @moved.is_empty() {
-    <p class="alert warning" role="alert">
-      <Icon name={icons.triangle_alert}/>
-      <span>
-        "The wind has risen from {in_knots(lightest)}, which has moved {locale.list(@moved)}. Check whether they're afloat."
-      </span>
     </p>
   }
 }

@@ -2,7 +2,7 @@
 // but a screen that's cut off wouldn't hear of it.
 import tab
 import ../../src/readings { Day }
-import ../../src/sailors { Overview, Profile, Sailor }
+import ../../src/sailors { Afloat, Overview, Profile, Sailor }
 
 // The time at the server, since the device's own clock may be hours out.
 var now = Clock.now()
@@ -49,6 +49,8 @@ pub fn current_profile(sent: Profile) -> Profile {
 
 fn lapsed(day: Day) -> Day { Day { ..day, readings: [], closure: none } }
 
+// Whoever was afloat still is, as far as this screen knows.
 fn unplaced(sailor: Sailor) -> Sailor {
-  Sailor { ..sailor, verdict: none, is_moved_by_wind: false }
+  afloat = sailor.afloat.map(trip => Afloat { ..trip, alert: :launched_before_today })
+  Sailor { ..sailor, verdict: none, afloat, landed_at: none }
 }

@@ -1,0 +1,113 @@
+// Who needs attention, as the screens show it.
+import calls { Seen }
+import test_tabs { BrowserTab, css }
+import server/scenarios { kill, start, wait }
+import ./main { play }
+import ./outings { log_all, logbook }
+import ./readings { enter_wind }
+import ./roll { enrolled }
+import ./slipway { afloat_on }
+import ./trips { Slipway, bring_in, change_limit, hand_to, send_out, on_the_slipway }
+import ./water { reopen_water }
+
+// Gives the screen a moment to catch up.
+pub fn alerts_on(tab: BrowserTab) -> List<Text> {
+  wait(3s)
+  tab.texts(css(".trip-alert strong"))
+}
+
+fn reasons_on(tab: BrowserTab) -> List<Text> { tab.texts(css(".trip-alert p")) }
+
+// Isla is afloat alone, and Maya with Una.
+pub fn two_afloat() -> Slipway {
+  school = on_the_slipway()
+  send_out(school.tom, [school.isla])
+  send_out(school.tom, [school.maya], school.una_id)
+  school
+}
+
+test "an alert lasts just as long as its reason" with scenarios, test_tabs {
+  play(() => {
+    Slipway { tom, ann, una_id, isla, .. } = two_afloat()
+    tab = tom.open_tab("/")
+    expect alerts_on(tab).is_empty()
+    entry = logbook(tom, isla)[0]
+    tom.send(Server.outings.delete(isla, Seen.of(entry)))
+    expect alerts_on(tab) == ["Needs an instructor: Isla"]
+    log_all(tom, isla, [entry.report])
+    expect alerts_on(tab).is_empty()
+
+    enter_wind(tom, 16)
+    expect alerts_on(tab) == ["Needs an instructor: Isla"]
+    expect reasons_on(tab) == ["Not cleared to sail alone in 16 knots. Alone."]
+    hand_to(tom, [isla], una_id)
+    expect alerts_on(tab).is_empty()
+
+    change_limit(ann, isla, 15)
+    expect alerts_on(tab) == ["Bring in: Isla"] and tab.texts(css(".afloat .badge")) == ["Bring in"]
+    expect reasons_on(tab)
+      == ["The wind of 16 knots is over the parent's limit of 15 knots. With una."]
+    enter_wind(tom, 15)
+    expect alerts_on(tab).is_empty()
+  })
+}
+
+test "closing the water calls in everyone afloat, until they land or it's reopened"
+    with scenarios, test_tabs {
+  play(() => {
+    Slipway { tom, una, isla, .. } = two_afloat()
+    tab = tom.open_tab("/")
+    tom.send(Server.water.close("Thunder"))
+    expect alerts_on(tab) == ["Bring in: Isla", "Bring in: Maya"]
+    expect reasons_on(tab) == ["The water is closed. Alone.", "The water is closed. With una."]
+    _ = bring_in(tom, [isla])
+    expect send_out(tom, [isla]) fails e and e.kind is :invalid
+    expect alerts_on(tab) == ["Bring in: Maya"]
+    reopen_water(una)
+    expect alerts_on(tab).is_empty()
+    send_out(tom, [isla])
+  })
+}
+
+test "those to bring in come first, and namesakes are told apart" with scenarios, test_tabs {
+  play(() => {
+    Slipway { tom, bo, una_id, .. } = two_afloat()
+    send_out(tom, [enrolled(tom, bo, "Isla", 12)], una_id)
+    enter_wind(tom, 16)
+    tab = tom.open_tab("/")
+    expect alerts_on(tab) == ["Bring in: Isla", "Needs an instructor: Isla"]
+    expect tab.texts(css(".alerts .namesake"))
+      == ["Child of bo (bo@example.com)", "Child of ann (ann@example.com)"]
+  })
+}
+
+test "a child whom nobody lands is listed and called in past midnight, even on a cut-off board"
+    with scenarios, test_tabs {
+  play(() => {
+    Slipway { tom, una, isla, .. } = on_the_slipway()
+    wait(7h)  // It's 18:00 in Helsinki. The tabs show UTC.
+    send_out(tom, [isla])
+    kill()
+    start([])
+    wait(5h + 58m)
+    tabs = [tom.open_tab("/"), una.open_tab("/")]
+    tabs[1].set_network(:offline)
+    for tab in tabs { expect alerts_on(tab).is_empty() }
+    wait(3m)
+    for tab in tabs {
+      expect afloat_on(tab) == ["1 afloat", "Alone · 1", "Isla"]
+      expect alerts_on(tab) == ["Bring in: Isla"]
+        and reasons_on(tab) == ["Launched before today. Alone."]
+      expect tab.texts(css(".afloat small")) == ["Topper · since Mar 1, 2027, 4:00 PM"]
+      tab.close()
+    }
+
+    wait(9h)
+    enter_wind(tom, 12)
+    morning = tom.open_tab("/")
+    expect alerts_on(morning) == ["Bring in: Isla"]
+    morning.click("Afloat: Isla")
+    morning.click("Land")
+    expect alerts_on(morning).is_empty()
+  })
+}
