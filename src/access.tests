@@ -13,6 +13,7 @@ import ./readings { Reading, enter_wind }
 import ./roll { Cast, enrolled, listing_seen_by, open_school }
 import ./sailors { sailor }
 import ./school { choose_zone }
+import ./trips { Slipway, escorted, on_the_slipway, send_out, trips_of }
 import ./children
 import ./reset
 
@@ -74,6 +75,26 @@ test "someone who is invited learns no more about a child until they accept" wit
     expect cy.send(Server.parents.invitations()).map(sent => sent.child_name) == ["Isla"]
     _ = worlds.secretly(owner: cast.ann, outsiders: [cy], () => make_secret(cast, secret))
     guess_secrets(cy, cast.isla)
+  })
+}
+
+type Move = launch | escort | land
+
+// Bo's Maya is with Una throughout, so a count of Una's children would give Isla away.
+test "nothing that a parent is sent changes as another child goes out and comes in" with scenarios {
+  set_time_limit(10m)
+  move = each(Move.all)
+  two_worlds.run(play, worlds => {
+    Slipway { tom, ann, bo, una_id, isla, maya, .. } = on_the_slipway()
+    send_out(tom, [maya], una_id)
+    if move is not :launch { send_out(tom, [isla]) }
+    _ = worlds.secretly(owner: ann, outsiders: [bo], () => match move {
+      :launch => tom.post_call(Server.trips.launch([isla], una_id))
+      :escort => tom.post_call(Server.trips.set_escort(escorted(tom, [isla]), una_id))
+      :land => tom.post_call(Server.trips.land(trips_of(tom, [isla])))
+    })
+
+    guess_secrets(bo, isla)
   })
 }
 

@@ -111,3 +111,57 @@ test "a child whom nobody lands is listed and called in past midnight, even on a
     expect alerts_on(morning).is_empty()
   })
 }
+
+// ## What parents see
+
+fn whereabouts_on(tab: BrowserTab) -> List<Text> {
+  wait(3s)
+  tab.texts(css(".whereabouts"))
+}
+
+test "a parent sees their own child launch, get an alert and land" with scenarios, test_tabs {
+  is_own_screen = each(false, true)
+  play(() => {
+    Slipway { tom, ann, bo, una_id, isla, maya, .. } = on_the_slipway()
+    anns = ann.open_tab(if is_own_screen { "/children/{isla}" } else { "/" })
+    send_out(tom, [maya], una_id)
+    expect whereabouts_on(bo.open_tab("/")) == ["Afloat since 9:00 AM, with una"]
+    expect whereabouts_on(anns).is_empty()
+    wait(5m)
+    send_out(tom, [isla])
+    expect whereabouts_on(anns) == ["Afloat since 9:05 AM, alone"]
+
+    enter_wind(tom, 16)
+    expect alerts_on(anns) == ["Needs an instructor: Isla"]
+    change_limit(ann, isla, 15)
+    expect alerts_on(anns) == ["Bring in: Isla"]
+    expect reasons_on(anns)
+      == ["The wind of 16 knots is over the parent's limit of 15 knots. Alone."]
+
+    wait(5m)
+    _ = bring_in(tom, [isla])
+    expect whereabouts_on(anns) == ["Landed at 9:10 AM"] and alerts_on(anns).is_empty()
+    enter_wind(tom, 15)
+    wait(5m)
+    send_out(tom, [isla], una_id)
+    expect whereabouts_on(anns)
+      == ["Afloat since 9:15 AM, with una", "Landed from an earlier trip at 9:10 AM"]
+  })
+}
+
+test "past midnight, a parent's cut-off screen drops the landing and keeps the trip"
+    with scenarios, test_tabs {
+  play(() => {
+    Slipway { tom, ann, isla, .. } = two_afloat()
+    _ = bring_in(tom, [isla])
+    send_out(tom, [isla])
+    wait(12h + 58m)
+    tabs = [ann.open_tab("/"), ann.open_tab("/children/{isla}")]
+    tabs[0].set_network(:offline)
+    wait(3m)
+    for tab in tabs {
+      expect whereabouts_on(tab) == ["Afloat since Mar 1, 2027, 9:00 AM, alone"]
+      expect alerts_on(tab) == ["Bring in: Isla"]
+    }
+  })
+}

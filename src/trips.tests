@@ -68,7 +68,7 @@ pub fn bring_in(instructor: TestClient, child_ids: List<Text>) -> List<TripKey> 
   instructor.send(Server.trips.land(trips_of(instructor, child_ids)))
 }
 
-fn escorted(viewer: TestClient, child_ids: List<Text>) -> List<Escorted> {
+pub fn escorted(viewer: TestClient, child_ids: List<Text>) -> List<Escorted> {
   trips_of(viewer, child_ids)
     .map(trip => Escorted { trip, escort: sailor(viewer, trip.child_id).afloat?.escort?.id })
 }

@@ -47,7 +47,7 @@ fn reason(alert: Alert, sailor: Sailor) -> Text {
   }
 }
 
-pub fn company(trip: Afloat) -> Text { trip.escort.map(it => Text("With {it.name}")) else "Alone" }
+fn company(trip: Afloat) -> Text { trip.escort.map(it => Text("With {it.name}")) else "Alone" }
 
 pub fn launch_time(trip: Afloat) -> Text {
   if trip.alert is some(:launched_before_today) {

@@ -12,6 +12,7 @@ import ./logbook { Logbook }
 import ./midnight
 import ./outing_forms { LogDialog }
 import ./verdict { TodaysVerdict }
+import ./whereabouts { Whereabouts }
 import ./wind_chart { WindCharts }
 
 view ChildScreen(id: Text) at "/children/{id}" in Shell {
@@ -49,6 +50,7 @@ view ChildScreen(id: Text) at "/children/{id}" in Shell {
             "Today"
           }
         </h2>
+        <Whereabouts sailor={@sailor}/>
         <TodaysVerdict sailor={@sailor}/>
       </article>
       <LimitCard profile={@profile}/>

@@ -9,6 +9,7 @@ import ./invitations { Invitations }
 import ./layout { Shell }
 import ./midnight
 import ./verdict { TodaysVerdict }
+import ./whereabouts { Whereabouts }
 import ./wind_banner { WindBanner }
 
 view FamilyScreen() at "/family" in Shell {
@@ -53,6 +54,7 @@ view ChildCard(sailor: Sailor) {
         <small class="muted">"{sailor.enrollment.label()} · limit {in_knots(sailor.limit)}"</small>
       </div>
     </header>
+    <Whereabouts sailor={sailor}/>
     <TodaysVerdict sailor={sailor}/>
     if sailor.latest_outing is some(entry) { <LatestReport entry={entry}/> }
     <a class="button" href="/children/{sailor.id}" aria-label="Logbook and limit for {sailor.name}">
