@@ -6,7 +6,7 @@ import server/members { Members }
 import server/private_rows { Private, Reader }
 import ../share/report { Report }
 import ./roles { Role }
-import ./state { Child, Outing, State, Trip }
+import ./state { Child, Landed, Outing, State, Trip }
 
 // A child whom the user may see. Only this module can make one.
 pub check ChildFile {
@@ -138,7 +138,8 @@ pub fn children_of(db: State, staff: Staff, parent_id: Str) -> List<ChildFile> {
 
 // ## Outings
 
-// A child's outings with their ids, in the order that they were logged.
+// A child's outings with their ids, in the order that they were logged. One that came from a trip
+// goes by its launch.
 pub fn outings(db: State, file: ChildFile) -> List<(Text, Outing)> {
   claim result == db.saved_outings(file.id)
   claim every (id, outing) in result { db.saved_outing(file.id, id) == outing }
@@ -167,6 +168,18 @@ pub fn reports(db: State, file: ChildFile) -> List<Report> {
 
 // The trip that a child is on, if they're afloat.
 pub fn trip(db: State, file: ChildFile) -> Trip? { file.unlock(try db.afloat.get(file.id)) }
+
+// The trips that are waiting to be logged, oldest first.
+pub fn trips_to_log(db: State, file: ChildFile) -> List<Landed> {
+  db.trips_to_log.all().under(file.id).values().map(stored => file.unlock(stored))
+}
+
+pub fn trip_to_log(db: State, file: ChildFile, id: Str) -> Trip {
+  stored = db.trips_to_log.get((file.id, id)) else fail calls.not_found(
+    "{file.child.name}'s trip has already been logged or dismissed, so nothing was saved."
+  )
+  file.unlock(stored).trip
+}
 
 pub fn last_landing(db: State, file: ChildFile) -> Moment? {
   file.unlock(try db.landings.get(file.id))

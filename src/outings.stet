@@ -29,10 +29,7 @@ export mutation log(
   claim if succeeds { knows_that_day(known_that_day, old db, child_id, report) }
 
   file = access.child(db, User.of_staff(staff), child_id)
-  check_name_is_settled(file.child)
-  school.check_has_boat(db, report.boat)
-  check_has_happened(db, report, tx.now)
-  check_is_different(db, file, report, known_that_day)
+  check_may_log(db, file, report, known_that_day, tx.now)
   db.add_outing(child_id, tx.new_id(), Outing { report, logged_by: tx.user_id })
 }
 
@@ -79,6 +76,19 @@ export mutation delete(staff: Staff, edit db: State, child_id: Text, seen: Seen<
   saved = access.one_outing(db, access.child(db, User.of_staff(staff), child_id), id)
   seen.check_unchanged(sailors.log_entry(db, id, saved))
   db.outings.remove((child_id, id))
+}
+
+pub fn check_may_log(
+  db: State,
+  file: access.ChildFile,
+  report: Report,
+  known_that_day: [Text],
+  now: Moment,
+) {
+  check_name_is_settled(file.child)
+  school.check_has_boat(db, report.boat)
+  check_has_happened(db, report, now)
+  check_is_different(db, file, report, known_that_day)
 }
 
 // Otherwise an outing that was logged under the new name would count for the earlier one.

@@ -4,6 +4,7 @@ import server/http
 import ./account
 import ./account_mail
 import ./children
+import ./landed
 import ./outings
 import ./parents
 import ./people
@@ -27,6 +28,7 @@ pub fn config() -> http.Config {
 pub fn add(edit router: backend.Router) {
   account.add_routes(edit router)
   children.add_routes(edit router)
+  landed.add_routes(edit router)
   outings.add_routes(edit router)
   parents.add_routes(edit router)
   people.add_routes(edit router)

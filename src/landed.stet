@@ -1,0 +1,83 @@
+// Each landed trip waits until an instructor logs it as an outing, or dismisses it.
+import calls
+import time
+import server/backend { Staff, Tx, User }
+import ../share/report { Note, Outcome, Report }
+import ../share/wind { Knots }
+import ./access { ChildFile }
+import ./outings
+import ./sailors { LogEntry }
+import ./state { Outing, State }
+import ./trips { TripKey }
+
+// `same_day` has the outings that the child already has on the day of the launch.
+pub data WaitingTrip {
+  key key: TripKey,
+  name: Text,
+  boat: Text,
+  day: time.Date,
+  launched_at: Moment,
+  landed_at: Moment,
+  same_day: List<LogEntry>,
+}
+
+// In the order of their launches.
+export query waiting(staff: Staff, db: State) -> List<WaitingTrip> {
+  access.visible_children(db, User.of_staff(staff))
+    .flat_map(file => waiting_for(db, file))
+    .sorted_by(trip => (trip.key.trip_id[..], trip.name[..]))
+}
+
+fn waiting_for(db: State, file: ChildFile) -> List<WaitingTrip> {
+  trips = access.trips_to_log(db, file)
+  if trips.is_empty() { return [] }
+  logged = access.outings(db, file)
+  trips.map(landed => {
+    day = db.date_at(landed.trip.launched_at)
+    WaitingTrip {
+      key: TripKey { child_id: file.id, trip_id: landed.trip.id },
+      name: file.child.name,
+      boat: landed.trip.boat,
+      day,
+      launched_at: landed.trip.launched_at,
+      landed_at: landed.at,
+      same_day: logged
+        .filter(((_, outing)) => outing.report.day == day)
+        .map(((id, outing)) => sailors.log_entry(db, id, outing)),
+    }
+  })
+}
+
+// `known_that_day` is as it is for `outings.log`. An outing takes its trip's id, so that can also
+// name a trip that comes earlier in the same call.
+pub data TripReport { trip: TripKey, known_that_day: List<Text>, outcome: Outcome, note: Note = "" }
+
+// Logs all of these trips, or none.
+export mutation log(
+  staff: Staff,
+  edit db: State,
+  edit tx: Tx,
+  wind: Knots,
+  reports: List<TripReport>,
+) {
+  if reports.is_empty() { fail calls.invalid("Tick the trips to log.") }
+  for sent in reports {
+    TripKey { child_id, trip_id } = sent.trip
+    file = access.child(db, User.of_staff(staff), child_id)
+    trip = access.trip_to_log(db, file, trip_id)
+    day = db.date_at(trip.launched_at)
+    report = Report { day, boat: trip.boat, wind, outcome: sent.outcome, note: sent.note }
+    outings.check_may_log(db, file, report, sent.known_that_day, tx.now)
+    db.trips_to_log.remove((child_id, trip_id))
+    db.add_outing(child_id, trip_id, Outing { report, logged_by: tx.user_id })
+  }
+}
+
+// Dismisses all of these trips, or none, so that nobody takes one that was logged to have no
+// outing.
+export mutation dismiss(staff: Staff, edit db: State, keys: List<TripKey>) {
+  for key in keys {
+    _ = access.trip_to_log(db, access.child(db, User.of_staff(staff), key.child_id), key.trip_id)
+    db.trips_to_log.remove((key.child_id, key.trip_id))
+  }
+}
