@@ -26,6 +26,10 @@ main.flow > section { border-top: 1px solid var(--border) }
 .note { margin: 0; white-space: pre-line; overflow-wrap: anywhere }
 .list small { white-space: normal }
 
+/* A radio button that's drawn as a box. */
+.choice { padding: 0.75rem; border: 1px solid var(--border); border-radius: var(--radius) }
+.choice:has(:checked) { border-color: var(--ring); background: var(--selected) }
+
 /* The board's lists of trips. */
 .trip-list { overflow: hidden; border: 1px solid var(--border); border-radius: 0.75rem; background: var(--card) }
 .trip-list h2 { display: flex; align-items: center; gap: 0.5rem; margin: 0; padding: 0.75rem 1rem; font-size: 1.25rem; background: var(--selected) }

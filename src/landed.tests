@@ -1,9 +1,10 @@
 import calls { Seen }
 import tasks
-import server/scenarios { TestClient, wait }
+import test_tabs { BrowserTab, css }
+import server/scenarios { TestClient, becomes_true, wait }
 import ./alerts { two_afloat }
 import ./main { play }
-import ./outings { days_ago, logbook, unaided }
+import ./outings { days_ago, log_all, logbook, unaided }
 import ./people { id_of }
 import ./readings { enter_wind, placing_of }
 import ./roll { listing_seen_by, take_off_roll }
@@ -112,5 +113,132 @@ test "of two instructors who log or dismiss one trip at once, one is refused" wi
     expect replies.count(reply => reply.contains("already been logged or dismissed")) == 1
     is_logged = not is_dismissing or replies[0].status() == 200
     expect logbook(tom, maya).size == if is_logged { 2 } else { 1 }
+  })
+}
+
+// ## Through the page
+
+fn open_form(instructor: TestClient) -> BrowserTab {
+  tab = instructor.open_tab("/")
+  tab.click("Tick all trips")
+  tab.click("Log trips")
+  tab
+}
+
+test "one form logs the ticked trips, and a colleague's copy of it is then refused"
+    with scenarios, test_tabs {
+  play(() => {
+    Slipway { tom, una, isla, maya, .. } = two_afloat()
+    enter_wind(tom, 14)
+    wait(45m)
+    _ = bring_in(tom, [isla, maya])
+    (toms, unas) = (open_form(tom), open_form(una))
+    expect toms.texts(css(".landed li small"))
+      == List.filled(2, Text("Topper · 9:00 AM to 9:45 AM"))
+    expect toms.value("Wind during the trips") == "" and toms.count(css(".line :checked")) == 0
+    toms.click("Maya: Unaided")
+    toms.type("Wind during the trips", "13")
+    toms.click("Save outings")
+    toms.click("Isla: Needed help")
+    toms.type("Wind during the trips", "")
+    toms.click("Save outings")
+    expect waiting_names(tom) == ["Isla", "Maya"]
+
+    toms.type("Wind during the trips", "13")
+    toms.type("Note for Isla", "Capsized.")
+    toms.click("Save outings")
+    mayas = unaided(13, 0, "Topper")
+    expect logbook(tom, isla)[0].report == Report { ..mayas, outcome: :helped, note: "Capsized." }
+    expect logbook(tom, maya)[0].report == mayas and toms.count(css(".landed, dialog")) == 0
+
+    wait(5s)
+    unas.type("Wind during the trips", "13")
+    for name in ["Isla", "Maya"] { unas.click("{name}: Unaided") }
+    unas.click("Save outings")
+    expect unas.is_visible(
+      "Isla's trip has already been logged or dismissed, so nothing was saved."
+    )
+    expect (logbook(tom, isla).size, logbook(tom, maya).size) == (3, 2)
+  })
+}
+
+test "the form asks about a second outing on one day, whether the first is saved or beside it"
+    with scenarios, test_tabs {
+  play(() => {
+    Slipway { tom, una, isla, .. } = two_afloat()
+    _ = bring_in(tom, [isla])
+    send_out(tom, [isla])
+    _ = bring_in(tom, [isla])
+    tab = open_form(tom)
+    tab.type("Wind during the trips", "12")
+    for line in [1, 2] { tab.click(css(".line:nth-of-type({line}) [value=helped]")) }
+    expect tab.texts(css(".already-logged p"))
+      == ["Isla has another trip from that day in this form."]
+    tab.click("Save outings")
+    tab.click("This is a different outing")
+
+    log_all(una, isla, [unaided(9)])
+    wait(5s)
+    for line in [1, 2] {
+      tab.click("Save outings")
+      expect logbook(tom, isla).size == 3
+      tab.click(css(".line:nth-of-type({line}) [type=checkbox]"))
+    }
+
+    tab.click("Save outings")
+    expect logbook(tom, isla).size == 5
+  })
+}
+
+test "a form that's opened for another trip starts blank" with scenarios, test_tabs {
+  is_reloaded = each(false, true)
+  play(() => {
+    Slipway { tom, isla, maya, .. } = two_afloat()
+    _ = bring_in(tom, [isla, maya])
+    tab = tom.open_tab("/")
+    tab.click(css(".landed li:nth-child(1) input"))
+    tab.click("Log trips")
+    tab.type("Wind during the trips", "12")
+    tab.click("Isla: Unaided")
+    if is_reloaded {
+      tab.reload()
+    } else {
+      for button in ["Cancel", "Clear"] { tab.click(button) }
+    }
+
+    tab.click(css(".landed li:nth-child(2) input"))
+    tab.click("Log trips")
+    expect tab.value("Wind during the trips") == "" and not tab.is_checked("Maya: Unaided")
+  })
+}
+
+test "a trip waits past midnight, until an instructor confirms that it's dismissed"
+    with scenarios, test_tabs {
+  play(() => {
+    Slipway { tom, maya, .. } = two_afloat()
+    _ = bring_in(tom, [maya])
+    wait(24h)
+    tab = tom.open_tab("/")
+    expect tab.texts(css(".landed li small")) == ["Topper · Mar 1, 2027, 9:00 AM to 9:00 AM"]
+    tab.click("Tick all trips")
+    for (answer, left) in [("Cancel", 1), ("Dismiss without logging", 0)] {
+      tab.click("Dismiss trips")
+      tab.click(answer)
+      expect tab.count(css(".landed li")) == left and logbook(tom, maya).size == 1
+    }
+  })
+}
+
+test "a trip is logged once, whatever the network does" with scenarios, test_tabs {
+  play(() => {
+    Slipway { tom, maya, .. } = two_afloat()
+    _ = bring_in(tom, [maya])
+    tab = open_form(tom)
+    tab.type("Wind during the trips", "12")
+    tab.click("Maya: Unaided")
+    tab.set_network(each(:lost_request(1), :lost_reply(1), :repeat(5s)))
+    tab.click("Save outings")
+    wait(45s)
+    expect logbook(tom, maya).size == 2 and not tab.is_visible("Save outings")
   })
 }

@@ -13,6 +13,7 @@ import ./board_notices { NewChildren, SetUpNotice }
 import ./closure { CloseButton, ClosedNotice }
 import ./escort_menu { EscortMenu }
 import ./invitations { Invitations }
+import ./landed_list { LandedList }
 import ./outing_forms { LogDialog }
 import ./placing_label { PlacingLabel }
 import ./ticks { Tick, TickBar, Whose }
@@ -35,6 +36,7 @@ pub view Board(overview: Overview) {
     </WindBanner>
     <div class="water-controls"><CloseButton today={overview.today}/></div>
     if @enrolled > 0 { <AfloatList overview={overview}/> }
+    <LandedList overview={overview}/>
     if @enrolled == 0 {
       <p class="empty">
         "Nobody is enrolled yet. Parents register their children, and you then enroll them here."

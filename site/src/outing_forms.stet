@@ -56,8 +56,9 @@ view LogForm(profile: Profile, boats: List<Text>, on.close) {
   </form>
 }
 
-pub view AlreadyLogged(entries: List<LogEntry>) {
+pub view AlreadyLogged(entries: List<LogEntry>, children: view()) {
   <div class="already-logged stack">
+    children()
     for entry in entries {
       <p>"{entry.logged_by} has logged one for that day: {entry.report.summary()}."</p>
     }
