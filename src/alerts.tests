@@ -39,14 +39,13 @@ test "an alert lasts just as long as its reason" with scenarios, test_tabs {
 
     enter_wind(tom, 16)
     expect alerts_on(tab) == ["Needs an instructor: Isla"]
-    expect reasons_on(tab) == ["Not cleared to sail alone in 16 knots. Alone."]
+    expect reasons_on(tab) == ["Not cleared to sail alone in 16 knots."]
     hand_to(tom, [isla], una_id)
     expect alerts_on(tab).is_empty()
 
     change_limit(ann, isla, 15)
     expect alerts_on(tab) == ["Bring in: Isla"] and tab.texts(css(".afloat .badge")) == ["Bring in"]
-    expect reasons_on(tab)
-      == ["The wind of 16 knots is over the parent's limit of 15 knots. With una."]
+    expect reasons_on(tab) == ["The wind of 16 knots is over the parent's limit of 15 knots."]
     enter_wind(tom, 15)
     expect alerts_on(tab).is_empty()
   })
@@ -58,8 +57,8 @@ test "closing the water calls in everyone afloat, until they land or it's reopen
     Slipway { tom, una, isla, .. } = two_afloat()
     tab = tom.open_tab("/")
     tom.send(Server.water.close("Thunder"))
-    expect alerts_on(tab) == ["Bring in: Isla", "Bring in: Maya"]
-    expect reasons_on(tab) == ["The water is closed. Alone.", "The water is closed. With una."]
+    expect alerts_on(tab) == ["Bring in: Isla and Maya"]
+    expect reasons_on(tab) == ["The water is closed."]
     _ = bring_in(tom, [isla])
     expect send_out(tom, [isla]) fails e and e.kind is :invalid
     expect alerts_on(tab) == ["Bring in: Maya"]
@@ -75,9 +74,10 @@ test "those to bring in come first, and namesakes are told apart" with scenarios
     send_out(tom, [enrolled(tom, bo, "Isla", 12)], una_id)
     enter_wind(tom, 16)
     tab = tom.open_tab("/")
-    expect alerts_on(tab) == ["Bring in: Isla", "Needs an instructor: Isla"]
-    expect tab.texts(css(".alerts .namesake"))
-      == ["Child of bo (bo@example.com)", "Child of ann (ann@example.com)"]
+    expect alerts_on(tab) == [
+      "Bring in: Isla (child of bo, bo@example.com)",
+      "Needs an instructor: Isla (child of ann, ann@example.com)",
+    ]
   })
 }
 
@@ -96,8 +96,7 @@ test "a child whom nobody lands is listed and called in past midnight, even on a
     wait(3m)
     for tab in tabs {
       expect afloat_on(tab) == ["1 afloat", "Alone · 1", "Isla"]
-      expect alerts_on(tab) == ["Bring in: Isla"]
-        and reasons_on(tab) == ["Launched before today. Alone."]
+      expect alerts_on(tab) == ["Bring in: Isla"] and reasons_on(tab) == ["Launched before today."]
       expect tab.texts(css(".afloat small")) == ["Topper · since Mar 1, 2027, 4:00 PM"]
       tab.close()
     }
@@ -135,8 +134,7 @@ test "a parent sees their own child launch, get an alert and land" with scenario
     expect alerts_on(anns) == ["Needs an instructor: Isla"]
     change_limit(ann, isla, 15)
     expect alerts_on(anns) == ["Bring in: Isla"]
-    expect reasons_on(anns)
-      == ["The wind of 16 knots is over the parent's limit of 15 knots. Alone."]
+    expect reasons_on(anns) == ["The wind of 16 knots is over the parent's limit of 15 knots."]
 
     wait(5m)
     _ = bring_in(tom, [isla])

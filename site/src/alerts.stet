@@ -3,32 +3,47 @@ import icons { Icon }
 import locale
 import ../../share/afloat { Alert }
 import ../../share/wind { in_knots }
-import ../../src/sailors { Afloat, Overview, Sailor }
-import ./ticks { Whose }
+import ../../src/sailors { Afloat, Sailor }
 
-// Those who have to be brought in come first.
-pub view Alerts(overview: Overview) {
-  live alerted = overview.sailors.filter(sailor => sailor.afloat?.alert is not none)
+// Children who share a reason share a box, so that closing the water doesn't fill a phone's screen.
+data Group { key reason: Text, alert: Alert, names: List<Text> }
 
-  if not @alerted.is_empty() {
+pub view Alerts(sailors: List<Sailor>, namesakes: List<List<Text>> = []) {
+  live groups = groups_of(sailors, namesakes)
+
+  if not @groups.is_empty() {
     <div class="alerts">
-      for sailor in @alerted.sorted_by(it => it.afloat?.alert is some(:needs_instructor)) {
-        <AlertBox sailor={sailor}><Whose sailor={sailor} overview={overview}/></AlertBox>
+      for group in @groups {
+        <div class="alert trip-alert {tone(group.alert)}" role="alert">
+          <Icon name={icons.triangle_alert}/>
+          <div>
+            <strong>"{group.alert.title}: {locale.list(group.names)}"</strong>
+            <p>{group.reason}</p>
+          </div>
+        </div>
       }
     </div>
   }
 }
 
-pub view AlertBox(sailor: Sailor, children: view()) {
-  if sailor.afloat is some(trip) and trip.alert is some(alert) {
-    <div class="alert trip-alert {tone(alert)}" role="alert">
-      <Icon name={icons.triangle_alert}/>
-      <div>
-        <strong>"{alert.title}: {sailor.name}"</strong>
-        <p>"{reason(alert, sailor)} {company(trip)}."</p>
-        children()
-      </div>
-    </div>
+// Those who have to be brought in come first.
+fn groups_of(sailors: [Sailor], namesakes: [List<Text>]) -> List<Group> {
+  var groups = Map<Text, Group>()
+  for sailor in sailors {
+    alert = sailor.afloat?.alert else continue
+    reason = reason_for(alert, sailor)
+    groups.get_or_insert(reason, Group { reason, alert, names: [] }).names
+      .push(name_of(sailor, namesakes))
+  }
+
+  groups.values().sorted_by(group => Int(group.alert))
+}
+
+fn name_of(sailor: Sailor, namesakes: [List<Text>]) -> Text {
+  if namesakes.any(ids => ids.has(sailor.id)) and sailor.parents.first() is some(parent) {
+    "{sailor.name} (child of {parent.name}, {parent.email})"
+  } else {
+    sailor.name
   }
 }
 
@@ -36,7 +51,7 @@ pub fn tone(alert: Alert) -> Literal {
   if alert is :needs_instructor { "warning" } else { "danger" }
 }
 
-fn reason(alert: Alert, sailor: Sailor) -> Text {
+fn reason_for(alert: Alert, sailor: Sailor) -> Text {
   wind = sailor.verdict.map(verdict => in_knots(verdict.wind)) else ""
   match alert {
     :launched_before_today => "Launched before today."
@@ -46,8 +61,6 @@ fn reason(alert: Alert, sailor: Sailor) -> Text {
     :needs_instructor => "Not cleared to sail alone in {wind}."
   }
 }
-
-fn company(trip: Afloat) -> Text { trip.escort.map(it => Text("With {it.name}")) else "Alone" }
 
 pub fn launch_time(trip: Afloat) -> Text {
   if trip.alert is some(:launched_before_today) {

@@ -13,7 +13,4 @@ li a:hover { text-decoration: underline }
 .about { display: grid; flex: 1; min-width: 0; overflow-wrap: anywhere }
 .flags .badge { margin: 0.25rem 0.25rem 0 0 }
 
-.water-controls { text-align: end }
-.water-controls > :global(button) { min-height: 2.75rem }
-
-@media print { button, .water-controls { display: none } }
+@media print { button { display: none } }

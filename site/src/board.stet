@@ -28,13 +28,13 @@ pub view Board(overview: Overview) {
   <title>"Today"</title>
   <main class="flow">
     <h1 class="sr-only">"Today"</h1>
-    <Alerts overview={overview}/>
+    <Alerts sailors={overview.sailors} namesakes={overview.namesakes}/>
     <ClosedNotice today={overview.today} may_reopen={true}/>
     <SetUpNotice/>
     <WindBanner today={overview.today}>
       <WindForm today={overview.today}/>
     </WindBanner>
-    <div class="water-controls"><CloseButton today={overview.today}/></div>
+    <CloseButton today={overview.today}/>
     if @enrolled > 0 { <AfloatList overview={overview}/> }
     <LandedList overview={overview}/>
     if @enrolled == 0 {

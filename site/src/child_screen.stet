@@ -3,6 +3,7 @@ import icons { Icon }
 import ../../share/wind { in_knots }
 import ../../src/account
 import ../../src/sailors
+import ./alerts { Alerts }
 import ./boat_menu { BoatMenu }
 import ./closure { ClosedNotice }
 import ./family_settings { FamilySettings }
@@ -39,6 +40,7 @@ view ChildScreen(id: Text) at "/children/{id}" in Shell {
         </button>
       }
     </header>
+    <Alerts sailors={[@sailor]}/>
     <ClosedNotice today={@profile.today}/>
     <div class="columns">
       <article class="card stack">

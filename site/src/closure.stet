@@ -42,7 +42,9 @@ pub view CloseButton(today: Day) {
   var is_asking = false
 
   if today.closure is none {
-    <button on.click={@is_asking = true}><Icon name={icons.ban}/>"Close the water"</button>
+    <div class="closing">
+      <button on.click={@is_asking = true}><Icon name={icons.ban}/>"Close the water"</button>
+    </div>
   }
   if @is_asking {
     <dialog.Dialog aria-label="Closing the water" on.close={@is_asking = false}>

@@ -4,6 +4,7 @@ import icons { Icon }
 import locale
 import ../../share/wind { in_knots }
 import ../../src/sailors { LogEntry, Overview, Sailor }
+import ./alerts { Alerts }
 import ./closure { ClosedNotice }
 import ./invitations { Invitations }
 import ./layout { Shell }
@@ -31,6 +32,7 @@ pub view Family(overview: Overview) {
         "Register a child"
       </a>
     </header>
+    <Alerts sailors={@mine}/>
     <ClosedNotice today={overview.today}/>
     <Invitations/>
     <WindBanner today={overview.today}/>

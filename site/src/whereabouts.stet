@@ -2,10 +2,9 @@
 import icons { Icon }
 import locale
 import ../../src/sailors { Sailor }
-import ./alerts { AlertBox }
+import ./alerts
 
 pub view Whereabouts(sailor: Sailor) {
-  <AlertBox sailor={sailor}/>
   if sailor.afloat is some(trip) {
     company = trip.escort.map(escort => Text("with {escort.name}")) else "alone"
     <p class="whereabouts is-afloat">
