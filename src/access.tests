@@ -5,6 +5,7 @@ import server/scenarios { Reply, TestClient, anonymous, checkpoint }
 import server/two_worlds
 import ../share/report { Report }
 import ./account { joined, mailed_code, signed_in }
+import ./landed { went }
 import ./main { play }
 import ./outings { log_all, logbook, unaided }
 import ./parents { Second, address_of, invite_parent, second_seen_by }
@@ -13,7 +14,8 @@ import ./readings { Reading, enter_wind }
 import ./roll { Cast, enrolled, listing_seen_by, open_school }
 import ./sailors { sailor }
 import ./school { choose_zone }
-import ./trips { Slipway, escorted, on_the_slipway, send_out, trips_of }
+import ./trips { Slipway, TripKey, bring_in, escorted, hand_to, on_the_slipway, send_out, trips_of }
+import ./water { reopen_water }
 import ./children
 import ./reset
 
@@ -169,9 +171,12 @@ const left_to_the_office: [Str] = [
 ]
 
 const left_to_the_families: [Str] = [
+  "POST /_calls/account/rename",
   "POST /_calls/children/delete",
   "POST /_calls/children/rename",
   "POST /_calls/children/set_limit",
+  "POST /_calls/landed/dismiss",
+  "POST /_calls/landed/log",
   "POST /_calls/outings/correct",
   "POST /_calls/outings/delete",
   "POST /_calls/outings/log",
@@ -181,6 +186,9 @@ const left_to_the_families: [Str] = [
   "POST /_calls/parents/remove_second",
   "POST /_calls/roll/enroll",
   "POST /_calls/roll/take_off",
+  "POST /_calls/trips/land",
+  "POST /_calls/trips/launch",
+  "POST /_calls/trips/set_escort",
 ]
 
 fn play_on_a_sailing_day(scene: fn()) {
@@ -215,16 +223,20 @@ fn set_up_users(name: Str) -> Customer {
 
   for boat in ["Boat", "Spare"] { admin.send(Server.school.add_boat("{boat} {name}")) }
   admin.send(Server.school.remove_boat("Spare {name}"))
+  sibling = enrolled(clerk, user, "Sibling {name}", 12, "Boat {name}")
   child = enrolled(clerk, user, "Child of {name}", 12, "Boat {name}")
   log_all(clerk, child, [Report { ..unaided(9, boat: "Boat {name}"), note: "A note for {name}" }])
   partner = share_children(user, name)
-  mend_mistakes(clerk, user, name)
+  _ = user.send(Server.account.rename(Edit.of(name, "{name} Reid")))
+  go_sailing(clerk, child, sibling, id_of(clerk, "clerk-{name}"))
+  mend_mistakes(clerk, user, child, name)
   Customer {
     people: [user, partner],
     staff: [copy admin, copy clerk],  // They may see every user's data.
     staff_only: [
       "/_calls/people/*", "/_calls/school/*", "/_calls/roll/*", "/_calls/readings/*",
-      "/_calls/outings/*", "/_calls/sailors/roll",
+      "/_calls/outings/*", "/_calls/sailors/roll", "/_calls/trips/*", "/_calls/landed/*",
+      "/_calls/water/*",
     ],
     refused: [(signed_out, "/_calls/account/my_name"), (clerk, only_for_admins)],
     leavers: [(leaver, admin.new_call(Server.people.set_disabled(leaver_id, true)))],
@@ -243,17 +255,36 @@ fn share_children(user: TestClient, name: Str) -> TestClient {
   partner
 }
 
-// Corrects and then deletes an outing, and does the same with its child.
-fn mend_mistakes(clerk: TestClient, user: TestClient, name: Str) {
+// Corrects and then deletes a child, and does the same with an outing. The test can only try those
+// last two calls as the parents if the set-up ends with them.
+fn mend_mistakes(clerk: TestClient, user: TestClient, child: Text, name: Str) {
   id = user.send(Server.children.register("Typo {name}", 12))
-  report = unaided(9, boat: "Boat {name}")
-  log_all(clerk, id, [report])
-  change = Edit.of(report, Report { ..report, wind: 7 })
-  _ = clerk.send(Server.outings.correct(id, logbook(clerk, id)[0].id, [], change))
-  clerk.send(Server.outings.delete(id, Seen.of(logbook(clerk, id)[0])))
   clerk.send(Server.roll.take_off(id, listing_seen_by(clerk, id)))
   _ = user.send(Server.children.rename(id, Edit.of("Typo {name}", "Spare {name}")))
   user.send(Server.children.delete(id, Seen.of("Spare {name}")))
+
+  report = unaided(9, boat: "Boat {name}")
+  log_all(clerk, child, [report])
+  change = Edit.of(report, Report { ..report, wind: 7 })
+  _ = clerk.send(Server.outings.correct(child, logbook(clerk, child)[0].id, [], change))
+  clerk.send(Server.outings.delete(child, Seen.of(logbook(clerk, child)[0])))
+}
+
+// Takes a child's trips to each of their ends, and leaves one waiting. The sibling stays afloat.
+fn go_sailing(clerk: TestClient, child: Text, sibling: Text, clerk_id: Text) {
+  admin_id = id_of(clerk, "admin")
+  var landed = List<TripKey>()
+  for _ in 0..3 {
+    send_out(clerk, [child], admin_id)
+    landed += bring_in(clerk, [child])
+  }
+
+  clerk.send(Server.landed.log(9, [went(landed[0], :helped, [logbook(clerk, child)[0].id])]))
+  clerk.send(Server.landed.dismiss([landed[1]]))
+  send_out(clerk, [sibling], admin_id)
+  hand_to(clerk, [sibling], clerk_id)
+  clerk.send(Server.water.close("Thunder"))
+  reopen_water(clerk)
 }
 
 // Sends each call that changes accounts or the school. An invitation can be used or withdrawn only

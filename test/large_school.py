@@ -86,14 +86,49 @@ def expected_placing(child, wind):
     return "alone" if len(proven) >= 2 else "with_instructor"
 
 
+def expected_alert(child, wind):
+    placing = expected_placing(child, wind)
+    if placing == "ashore":
+        return "over_limit"
+    return "needs_instructor" if placing == "with_instructor" and not child["escort"] else None
+
+
+def timed(what, export, cookie, **arguments):
+    started = time.monotonic()
+    result = call(export, cookie, **arguments)
+    print(f"{what} took {(time.monotonic() - started) * 1000:.0f} ms.")
+    return result
+
+
 def check_board(admin, children, wind):
     readings = call("sailors/overview", admin)["today"]["readings"]
     call("readings/enter", admin, replacing=readings[0] if readings else None, wind=wind)
-    started = time.monotonic()
-    sailors = call("sailors/overview", admin)["sailors"]
-    print(f"The board for {wind} knots took {(time.monotonic() - started) * 1000:.0f} ms.")
+    sailors = timed(f"The board for {wind} knots", "sailors/overview", admin)["sailors"]
     placings = {sailor["id"]: sailor["verdict"]["placing"] for sailor in sailors}
     assert placings == {child["id"]: expected_placing(child, wind) for child in children}
+    alerts = {it["id"]: it["afloat"].get("alert") for it in sailors if "afloat" in it}
+    assert alerts == {it["id"]: expected_alert(it, wind) for it in children if "escort" in it}
+
+
+def launch_everyone(admin, children):
+    admin_id = call("trips/escorts", admin)[0]["id"]
+    for group, escort in [(children[:6], admin_id), (children[6:], None)]:
+        ids = [child["id"] for child in group]
+        timed(f"Launching {len(ids)}", "trips/launch", admin, child_ids=ids, escort=escort)
+        for child in group:
+            child["escort"] = escort
+
+
+def land_and_log_everyone(admin, children, wind):
+    sailors = call("sailors/overview", admin)["sailors"]
+    trips = [{"child_id": it["id"], "trip_id": it["afloat"]["trip_id"]} for it in sailors]
+    assert timed(f"Landing {len(trips)}", "trips/land", admin, shown=trips) == trips
+    waiting = timed("Listing their trips", "landed/waiting", admin)
+    reports = [{"trip": it["key"], "known_that_day": [], "outcome": "unaided"} for it in waiting]
+    timed("Logging them", "landed/log", admin, wind=wind, reports=reports)
+    for child in children:
+        del child["escort"]
+        child["outings"].append({"boat": child["boat"], "wind": wind, "outcome": "unaided"})
 
 
 def run_school():
@@ -104,8 +139,12 @@ def run_school():
     children = [child for number in range(FAMILIES) for child in add_family(admin, number)]
     with ThreadPoolExecutor(8) as pool:
         list(pool.map(lambda child: log_outings(admin, child), children))
+    check_board(admin, children, 0)
+    launch_everyone(admin, children)
     for wind in [0, 8, 14, 20, 60]:
         check_board(admin, children, wind)
+    land_and_log_everyone(admin, children, 14)
+    check_board(admin, children, 14)
 
 
 def main():
