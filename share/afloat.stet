@@ -32,3 +32,10 @@ pub table alert_for(
   _    | _    | some(:with_instructor) | false => :needs_instructor
   _    | _    | _                      | _     => none
 }
+
+// Nobody is launched straight into an alert, and whoever couldn't be launched as they are has one.
+claim every placing in [none] + Placing.all.map(it => some(it)) {
+  every has_escort: Bool {
+    may_be_out(placing, has_escort) == (alert_for(false, false, placing, has_escort) is none)
+  }
+}

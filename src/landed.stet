@@ -60,8 +60,31 @@ export mutation log(
   wind: Knots,
   reports: List<TripReport>,
 ) {
+  claim if succeeds {
+    every sent in reports { is_logged(sent, wind, old db, db) }
+  }
+
+  // No other outing is added or changed.
+  claim every child_id: Text {
+    every trip_id: Text {
+      reports.any(sent => sent.trip == TripKey { child_id, trip_id })
+        or db.outings.row((child_id, trip_id)) == (old db).outings.row((child_id, trip_id))
+    }
+  }
+
   if reports.is_empty() { fail calls.invalid("Tick the trips to log.") }
-  for sent in reports {
+  for done, sent in reports {
+    invariant every key: (Text, Text) {
+      (old db).outings.row(key) is none or db.outings.row(key) == (old db).outings.row(key)
+    }
+
+    invariant every earlier in reports[..done] { is_logged(earlier, wind, old db, db) }
+    invariant every key: (Text, Text) {
+      reports[..done].any(earlier => (earlier.trip.child_id, earlier.trip.trip_id) == key)
+        or (db.outings.row(key) == (old db).outings.row(key)
+          and db.trips_to_log.row(key) == (old db).trips_to_log.row(key))
+    }
+
     TripKey { child_id, trip_id } = sent.trip
     file = access.child(db, User.of_staff(staff), child_id)
     trip = access.trip_to_log(db, file, trip_id)
@@ -76,8 +99,24 @@ export mutation log(
 // Dismisses all of these trips, or none, so that nobody takes one that was logged to have no
 // outing.
 export mutation dismiss(staff: Staff, edit db: State, keys: List<TripKey>) {
+  claim identical(db.outings, (old db).outings)
+
   for key in keys {
     _ = access.trip_to_log(db, access.child(db, User.of_staff(staff), key.child_id), key.trip_id)
     db.trips_to_log.remove((key.child_id, key.trip_id))
   }
+}
+
+// Whether a trip that was waiting no longer is, and has become the outing that has its id. Each
+// that the child had on that day was confirmed to be a different one.
+spec fn is_logged(sent: TripReport, wind: Knots, before: State, after: State) -> Bool {
+  TripKey { child_id, trip_id } = sent.trip
+  trip = before.saved_trip_to_log(child_id, trip_id) else return false
+  report = after.saved_outing(child_id, trip_id)?.report else return false
+  after.trips_to_log.row((child_id, trip_id)) is none
+    and (report.day, report.boat) == (before.date_at(trip.launched_at), trip.boat)
+    and (report.wind, report.outcome, report.note) == (wind, sent.outcome, sent.note)
+    and every id: Text {
+      if before.saved_outing(child_id, id)?.report.day == report.day { sent.known_that_day.has(id) }
+    }
 }

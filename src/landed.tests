@@ -12,7 +12,11 @@ import ./sailors { sailor }
 import ./trips { Slipway, bring_in, send_out, trips_of }
 import ./children
 
-pub fn went(trip: TripKey, outcome: Outcome = :unaided, known_that_day: List<Text> = []) -> TripReport {
+pub fn went(
+  trip: TripKey,
+  outcome: Outcome = :unaided,
+  known_that_day: List<Text> = [],
+) -> TripReport {
   TripReport { trip, known_that_day, outcome }
 }
 

@@ -26,6 +26,9 @@ claim never uses private_rows.read_as except [access.find, access.find_invited, 
 claim never uses members.disable except [people.set_disabled]
 claim never uses members.remove_account except [members.withdraw_invitation]
 
+// This claims to spare an escort who has children afloat.
+claim never uses members.set_role except [people.give_role]
+
 fn main() {
   system.private_file_modes()  // so that this machine's other users can't read what it saves
   host = settings.host("HOST") else "127.0.0.1"

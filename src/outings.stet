@@ -85,6 +85,12 @@ pub fn check_may_log(
   known_that_day: [Text],
   now: Moment,
 ) {
+  claim every id: Text {
+    if succeeds and db.saved_outing(file.id, id)?.report.day == report.day {
+      known_that_day.has(id)
+    }
+  }
+
   check_name_is_settled(file.child)
   school.check_has_boat(db, report.boat)
   check_has_happened(db, report, now)

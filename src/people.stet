@@ -85,6 +85,9 @@ export mutation set_role(staff: Staff, edit db: State, edit tx: Tx, id: Text, ro
 }
 
 fn give_role(db: State, edit tx: Tx, staff: Staff, id: Str, role: Role) {
+  claim if succeeds and role.rank() < 1 { db.count_escorted_by(id) == 0 }
+  claim before members.set_role(_, changed, rank, _, _) { changed == id and rank == role.rank() }
+
   members.set_role(edit tx, id, role.rank(), members.as_staff(staff), database)
   if role is :parent { check_escorts_nobody(db, id) }
 }

@@ -61,3 +61,16 @@ pub spec fn State.outing_rows(self, child_id: Str) -> [((Text, Text), Private<Ou
 pub spec fn State.is_closed_at(self, now: Moment) -> Bool {
   @closure is some(saved) and @date_at(saved.at) >= @date_at(now)
 }
+
+// The trip that a child is on, if they're afloat.
+pub spec fn State.saved_trip(self, child_id: Str) -> Trip? {
+  (try @afloat.row(child_id)).read(private_rows.read_as(child_id))
+}
+
+pub spec fn State.saved_trip_to_log(self, child_id: Str, id: Str) -> Trip? {
+  (try @trips_to_log.row((child_id, id))).read(private_rows.read_as(child_id))?.trip
+}
+
+pub spec fn State.saved_landing(self, child_id: Str) -> Moment? {
+  (try @landings.row(child_id)).read(private_rows.read_as(child_id))
+}

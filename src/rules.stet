@@ -90,6 +90,13 @@ fn is_cleared_to_launch(db: State, child_id: Str, trip: Trip, now: Moment) -> Bo
 }
 
 fn unsealed_reports(db: State, child_id: Str) -> List<Report> {
+  claim result == db.saved_reports(child_id)
+
   rows = db.outings.all().under(child_id).to_list()
-  rows.filter_map(((_, stored)) => unsealed(some(stored))?.report)
+  proof same_members_sorted(rows, db.outing_rows(child_id), (a, b) => a.0 < b.0)
+  logged = rows.filter_map(
+    ((key, stored)) => some((key.1, copy try stored.read(private_rows.read_as(child_id))))
+  )
+  prove logged == db.saved_outings(child_id)
+  logged.map(((_, outing)) => outing.report)
 }

@@ -45,13 +45,52 @@ spec fn follows_the_wind(
   verdict.wind == latest.wind and placing.is_due(verdict, outings, boat, limit)
 }
 
+// ## On the water
+
+// A child is shown as afloat just while they're on a trip, which is sent as it's saved. Their last
+// landing is sent just if it was today.
+spec fn shows_whereabouts(sailor: Sailor, db: State, today: Day) -> Bool {
+  opaque
+
+  landing = db.saved_landing(sailor.id)
+  has_landed_today = landing is some(at) and db.date_at(at) == today.date
+  if sailor.landed_at != (if has_landed_today { landing } else { none }) { return false }
+  trip = db.saved_trip(sailor.id) else return sailor.afloat is none
+  Afloat { trip_id, boat, launched_at, escort, alert } = sailor.afloat else return false
+  (trip_id, boat, launched_at, escort?.id) == (trip.id, trip.boat, trip.launched_at, trip.escort)
+    and escort?.name == trip.escort.map(user_id => db.saved_name(user_id))
+    and is_due_alert(alert, sailor.verdict?.placing, trip, db, today)
+}
+
+// There's an alert just if one is due, and the reason that it gives is true.
+spec fn is_due_alert(
+  alert: Alert?,
+  placed: placing.Placing?,
+  trip: Trip,
+  db: State,
+  today: Day,
+) -> Bool {
+  is_overdue = db.date_at(trip.launched_at) < today.date
+  must_come_in = is_overdue or today.closure is not none or placed is none or placed == :ashore
+  lacks_escort = trip.escort is none and placed != :alone
+  match alert {
+    none => not must_come_in and not lacks_escort
+    some(:needs_instructor) => not must_come_in and lacks_escort
+    some(:launched_before_today) => is_overdue
+    some(:water_closed) => today.closure is not none
+    some(:unplaced) => placed is none
+    some(:over_limit) => placed == :ashore
+  }
+}
+
 // ## Privacy
 
 // Whether the user may see the child who has this id, and all that's sent with it is that child's.
 spec fn is_own_record(sailor: Sailor, db: State, user: User) -> Bool {
   opaque
 
-  // A new field won't compile until it's listed here. `is_placed_rightly` covers those marked `_`.
+  // A new field won't compile until it's listed here. `is_placed_rightly` and `shows_whereabouts`
+  // cover those marked `_`.
   Sailor {
     id,
     name,

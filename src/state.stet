@@ -310,10 +310,11 @@ pub State is saved_state.Stored {
     kept_escorts = tx.keeps_rule("an escort is on the staff, and has at most six", are_escorted)
     proved require kept_escorts
 
+    // A proof doesn't know that a change begins with no new roles, so main.stet has a claim
+    // instead.
     stay_staff = tx.members.new_roles()
       .all(given => roles.is_staff(given.role) or after.count_escorted_by(given.id) == 0)
-    kept_roles = tx.keeps_rule("an escort with children afloat isn't made a parent", stay_staff)
-    proved require kept_roles
+    tx.guard_rule("an escort with children afloat isn't made a parent", stay_staff)
 
     stay_afloat = afloat.all_changes(before.afloat, (id, old_row, new_row) => {
       trip = unsealed(old_row) else return true

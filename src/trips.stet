@@ -5,6 +5,7 @@ import server/backend { Staff, Tx, User }
 import server/members { Members }
 import server/private_rows { Private }
 import ../share/afloat { max_escorted, may_be_out }
+import ../share/placing
 import ../share/wind { in_knots }
 import ./access { ChildFile }
 import ./account
@@ -40,13 +41,41 @@ export mutation launch(
   child_ids: List<Text>,
   escort: Text?,
 ) {
+  claim if succeeds {
+    every id in child_ids { was_free_to_go(old db, id, escort is not none, tx.now) }
+  }
+
+  claim if succeeds {
+    every id in child_ids { db.saved_trip(id) is some(trip) and trip.escort == escort }
+  }
+
+  claim every id: Text {
+    child_ids.has(id) or db.afloat.row(id) == (old db).afloat.row(id)
+  }
+
+  claim if succeeds and escort is some(user_id) { db.count_escorted_by(user_id) <= 6 }
+
   if child_ids.is_empty() { fail calls.invalid("Tick the children to launch.") }
   files = child_ids.map(id => access.child(db, User.of_staff(staff), id))
   check_all_may_go(db, readings.today(db, tx.now), files, escort is not none)
   id = tx.new_id()
-  for file in files {
+  for done, file in files {
+    invariant every child_id: Text {
+      if child_ids[..done].has(child_id) {
+        (old db).saved_child(child_id)?.enrollment is some(:enrolled(boat))
+          and db.afloat.row(child_id)
+            == Private(child_id, Trip { id, boat, launched_at: tx.now, escort })
+      } else {
+        db.afloat.row(child_id) == (old db).afloat.row(child_id)
+      }
+    }
+
     boat = file.child.enrollment.current_boat() else panic("a child who is placed is enrolled")
     db.afloat.put(file.id, Private(file.id, Trip { id, boat, launched_at: tx.now, escort }))
+  }
+
+  prove every child_id in child_ids {
+    db.saved_trip(child_id) is some(trip) and trip.escort == escort
   }
 
   if escort is some(user_id) { check_escort(db, tx.members, user_id, files) }
@@ -63,9 +92,21 @@ export mutation set_escort(
   shown: List<Escorted>,
   escort: Text,
 ) {
+  claim if succeeds {
+    db.count_escorted_by(escort) <= 6
+      and every seen in shown { db.saved_trip(seen.trip.child_id)?.escort == escort }
+  }
+
   if shown.is_empty() { fail calls.invalid("Tick the children to give an escort.") }
   files = shown.map(seen => access.child(db, User.of_staff(staff), seen.trip.child_id))
   for i, seen in shown {
+    invariant every earlier in shown[..i] { db.saved_trip(earlier.trip.child_id)?.escort == escort }
+    invariant every child_id: Text {
+      db.afloat.row(child_id) == (old db).afloat.row(child_id)
+        or ((old db).saved_trip(child_id) is some(was)
+          and db.afloat.row(child_id) == Private(child_id, Trip { ..was, escort }))
+    }
+
     (id, name) = (seen.trip.child_id, files[i].child.name)
     trip = trip_under_way(db, staff, seen.trip)
       else fail calls.invalid("No escort was changed. {name} has been landed since.")
@@ -86,8 +127,26 @@ export mutation land(
   edit tx: Tx,
   shown: List<TripKey>,
 ) -> List<TripKey> {
+  // Each trip that was shown is over, and a child who is on any other stays on it.
+  claim succeeds and every key in shown {
+    if access.may_see(db, User.of_staff(staff), key.child_id) {
+      db.saved_trip(key.child_id)?.id != key.trip_id
+    }
+  }
+
+  claim every child_id: Text {
+    if (old db).saved_trip(child_id) is some(trip)
+        and not shown.has(TripKey { child_id, trip_id: trip.id }) {
+      db.saved_trip(child_id) == trip
+    }
+  }
+
   var ended = List<TripKey>()
   for key in shown {
+    invariant every child_id: Text {
+      db.afloat.row(child_id) is none or db.afloat.row(child_id) == (old db).afloat.row(child_id)
+    }
+
     trip = trip_under_way(db, staff, key) else continue
     id = key.child_id
     db.afloat.remove(id)
@@ -153,4 +212,15 @@ fn name_among(files: [ChildFile], file: ChildFile) -> Text {
   } else {
     file.child.name
   }
+}
+
+// The ticket's own words, in terms of the saved rows. This calls none of the code that launches.
+spec fn was_free_to_go(db: State, child_id: Str, has_escort: Bool, now: Moment) -> Bool {
+  child = db.saved_child(child_id) else return false
+  :enrolled(boat) = child.enrollment else return false
+  latest = readings.today(db, now).readings.first() else return false
+  placed = placing.due_placing(db.saved_reports(child_id), boat, child.lower_limit(), latest.wind)
+  db.afloat.row(child_id) is none
+    and not db.is_closed_at(now)
+    and (placed == :alone or (placed == :with_instructor and has_escort))
 }
