@@ -108,6 +108,10 @@ test "a child whom nobody lands is listed and called in past midnight, even on a
     morning.click("Afloat: Isla")
     morning.click("Land")
     expect alerts_on(morning).is_empty()
+    for button in ["Tick all trips", "Log trips", "Isla: Unaided"] { morning.click(button) }
+    morning.type("Wind during the trips", "12")
+    morning.click("Save outings")
+    expect "{logbook(tom, isla)[0].report.day}" == "2027-03-01"
   })
 }
 

@@ -51,6 +51,10 @@ test "each trip becomes one outing, with its launch's date and boat" with scenar
     tom.send(Server.outings.delete(isla, Seen.of(logbook(tom, isla)[0])))
     expect una.send(Server.landed.log(13, confirmed[..1])) fails e and e.kind is :not_found
     expect (logbook(tom, isla).size, logbook(tom, maya).size) == (2, 2)
+
+    send_out(tom, [maya])
+    expect tom.send(Server.landed.log(13, [went(bring_in(tom, [maya])[0])])) fails e
+      and e.message == "Maya already has an outing on that day. Check that this is a different one."
   })
 }
 

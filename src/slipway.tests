@@ -93,6 +93,7 @@ test "landing from an old screen, or with an old tick, never ends a later trip"
     if is_behind { tab.set_network(:ok) }
     expect becomes_true(30s, () => afloat_on(tab) == ["1 afloat", "With una · 1", "Isla"])
     expect tab.screen().contains("Someone had already landed Isla.") == is_behind
+    expect tab.texts(css(".landed li strong")) == ["Isla", "Maya"]
   })
 }
 
