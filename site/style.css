@@ -42,9 +42,9 @@ main.flow > section { border-top: 1px solid var(--border) }
 .status-notices { position: sticky; bottom: 3.5rem; z-index: 10; display: grid; gap: 0.5rem; max-width: 44rem; max-height: 50vh; margin: 0 auto 3.5rem; padding: 1rem; overflow-y: auto }
 .status-notices .alert { flex-wrap: wrap; align-items: center; max-width: none; margin: 0; border: 2px solid; font-weight: 600 }
 
-/* No message covers the buttons for the children who are ticked. */
-:root:has(.tick-bar) #notices { top: 4rem; bottom: auto }
-:root:has(.tick-bar) .toasts { --toasts-inset: 4rem 1rem auto auto }
+/* Neither a refusal nor the notice of being behind covers the buttons for the children who are ticked. */
+:root:has(.tick-bar) { --refusal-inset: 4rem auto }
+#notices { inset-block: var(--refusal-inset, revert-layer) }
 :root:has(.status-notices .alert) { --notices-height: 7rem }
 
 /* On a phone, this cell gets the whole width of its card. */

@@ -1,6 +1,7 @@
 // Launching and landing, through the page.
 import test_tabs { BrowserTab, css }
 import server/scenarios { becomes_true, wait }
+import ./board { stale_notice }
 import ./main { play }
 import ./roll { enrolled }
 import ./trips {
@@ -73,7 +74,7 @@ test "an escort's children are handed on or landed together" with scenarios, tes
     tab.click("Tick all: With una")
     tab.click("Land")
     expect afloat_on(tab) == ["2 afloat", "With tom · 2", "Kit 2", "Kit 4"]
-    expect tab.is_visible("Landed Kit 1, Kit 3, and Kit 5.")
+    expect tab.is_visible("Landed 3 children.")
   })
 }
 
@@ -124,5 +125,28 @@ test "namesakes who are afloat are told apart" with scenarios, test_tabs {
     send_out(tom, [isla, enrolled(tom, bo, "isla", 20)], una_id)
     expect tom.open_tab("/").texts(css(".afloat .namesake")).sorted()
       == ["Child of ann (ann@example.com)", "Child of bo (bo@example.com)"]
+  })
+}
+
+test "on a phone, the buttons for the ticked children are in view, and no message covers them"
+    with scenarios, test_tabs {
+  play(() => {
+    school = on_the_slipway()
+    _ = with_five_out(school)
+    tab = school.tom.open_tab("/")
+    tab.resize(360, 700)
+    for target in ["Launch Maya", "Tick all: With una", "Land", "Launch alone"] {
+      tab.click(target)
+    }
+
+    expect tab.is_visible("Nobody was launched. Maya needs an escort in 12 knots.")
+    tab.set_network(:offline)
+    expect becomes_true(5s, () => tab.is_visible(stale_notice))
+
+    bar = tab.bounding_box(css(".tick-bar"))
+    expect bar.y >= 0 and bar.y + bar.height <= 700 and not tab.overflows_horizontally(css("html"))
+    for message in ["#notices", ".toasts", ".status-notices .alert"] {
+      expect not bar.overlaps(tab.bounding_box(css(message)))
+    }
   })
 }

@@ -1,6 +1,5 @@
 // Everyone who is on the water, by escort. This is where they're landed.
 import icons { Icon }
-import locale
 import widgets/toasts
 import ../../src/sailors { Afloat, Escort, Overview, Sailor }
 import ../../src/trips { Escorted, TripKey }
@@ -66,7 +65,7 @@ pub view AfloatList(overview: Overview) {
   </div>
 }
 
-fn names_of(rows: [Row]) -> Text { locale.list(rows.map(row => row.sailor.name)) }
+fn names_of(rows: [Row]) -> Text { ticks.briefly(rows.map(row => row.sailor.name)) }
 
 view Group(escort: Escort?, rows: List<Row>, overview: Overview, edit ticked: List<TripKey>) {
   live title = escort.map(it => Text("With {it.name}")) else "Alone"

@@ -1,7 +1,6 @@
 // The instructors' first screen, which lists who is afloat, and then who sails alone, who sails
 // with an instructor and who stays ashore.
 import icons { Icon }
-import locale
 import widgets/toasts
 import ../../share/placing { Placing }
 import ../../share/wind { in_knots }
@@ -64,7 +63,7 @@ view Placings(overview: Overview, on.log: Text) {
     (ids, names) = (@chosen.map(sailor => sailor.id), @chosen.map(sailor => sailor.name))
     await Server.trips.launch(ids, escort)
     ticks.set(edit @ticked, ids, false)
-    toasts.show("Launched {locale.list(names)}.", kind: :success)
+    toasts.show("Launched {ticks.briefly(names)}.", kind: :success)
   }
 
   <div class="placings">

@@ -7,6 +7,11 @@ pub fn set<T: Equal + Copy + Owned>(edit ticked: List<T>, items: [T], is_ticked:
   if is_ticked { ticked.extend(items) }
 }
 
+// A toast that named a whole group would cover a phone's screen.
+pub fn briefly(names: [Text]) -> Text {
+  if names.size <= 2 { locale.list(names) } else { "{names.size} children" }
+}
+
 // The label makes the box large enough for a wet thumb. Ticks aren't put back after a reload, by
 // when they may be out of date.
 pub view Tick(children: view(), ...input) {
