@@ -44,14 +44,14 @@ Wind:
 - Such a screen keeps its placings until the school's midnight. After that it shows no wind and no placing, and the notice stays. It goes by the server's time as it last heard it, and not by the device's clock.
 
 On the water:
-- A launch is all or none, and goes by the placings and the boats when it's saved. A refusal names each child who can't go, and why.
+- A launch is all or none, and goes by the placings and the boats when it's saved. A refusal names each child who can't go, and why. A tick stays if its child is placed anew, so nobody is quietly left out.
 - Staff may launch and escort their own children. An escort with children afloat can't be disabled or made a parent.
 - Any child afloat can be given an escort or another one, whatever their alert. That's refused if the screen hadn't shown their present trip and escort.
 - "Bring in" is for a child afloat who launched before today, is on closed water, or is now ashore or unplaced. It gives the first of those reasons that applies. Otherwise "Needs an instructor" is for one who has no escort and is no longer placed as sailing alone.
 - An alert lasts just as long as its reason. No wind, limit or correction is refused because someone is afloat.
 - After the school's midnight, a screen that's cut off still lists everyone afloat, each with "Bring in". It drops the closure and the day's landings.
 - Closing the water takes a reason, which every parent sees. It lasts until an instructor reopens it or the school's midnight, and changes no placing.
-- Closing it again replaces the reason. Reopening is refused if the screen hadn't shown the latest closure.
+- Closing it again replaces the reason. Reopening asks first, and is refused if the screen hadn't shown the latest closure.
 - Landing skips anyone who is no longer on the trip that the screen showed, and says so.
 - Parents see that their child is afloat, since when and with whom, and any alert. They see the day's latest landing, even once the trip is logged or dismissed. Times are in the device's zone.
 
@@ -60,7 +60,7 @@ Children:
 - A child is placed only once an instructor has enrolled them in a boat type. They have one boat type at a time.
 - A child who is taken off the roll keeps their outings and limits, and can be enrolled again.
 - An account that has 12 children can't register another, or a second of the same name.
-- If two children share a name, the board says whose each is. The waiting list marks a child who shares a name with any other, whether that one is enrolled, waiting or off the roll, and gives the other's parents. If there are more than three others, a button shows the rest.
+- If two children share a name, the board says whose each is, in its alerts and its lists of trips too. The waiting list marks a child who shares a name with any other, whether that one is enrolled, waiting or off the roll, and gives the other's parents. If there are more than three others, a button shows the rest.
 - Enrolling a child who shares a name first says whose each of the others is, on any screen. It's refused if there's one that the instructor wasn't told of. Changing boat doesn't ask.
 - Two names, of children or of boat types, are the same if they differ only in case, spacing, hyphens, apostrophes or invisible characters. Accents count.
 - Unless a child is enrolled, the parent who registered them may correct their name, or delete them with all their outings.
@@ -75,7 +75,7 @@ A second parent:
 
 Outings and boats:
 - A new outing's wind starts blank, and has to be typed. A correction starts from the saved wind.
-- A landed trip waits on the board until it's logged or dismissed, and doesn't stop another launch. Logging or dismissing several is all or none, and is refused if one is no longer waiting.
+- A landed trip waits on the board until it's logged or dismissed, and doesn't stop another launch. Logging or dismissing several is all or none, and is refused if one is no longer waiting. Dismissing asks first.
 - Trips that are logged together share one wind. Each outing has its launch's boat, and its launch's date in the school's time zone.
 - To log a second outing for a child on one day, or to move one to such a day, the instructor has to confirm that it's a different one. So one outing isn't counted twice by accident. That includes two trips that are logged together.
 - Experience doesn't wear off, and an outing in more wind than the limit is accepted.
