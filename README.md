@@ -27,13 +27,13 @@ That needs Node 22.15 or later, and prints any mail in place of sending it. Open
 - **Escorts.** No call gives a child an escort who isn't staff, is disabled or only invited, or would then have more than six. The one call that disables an account, and the one function that sets a role, refuse to disable an escort with children afloat or to make them a parent.
 - **Afloat.** A trip ends only by being landed, and until then only its escort can change. Those same replies show a child as afloat just while they're on a trip, with its boat, time and escort. There's an alert just when one is due, and the reason that it gives is true. Landing ends each trip that it was sent, and no other. A child's saved landing is sent just if it was today. That landing saves the right time, and what a cut-off screen shows after midnight, are only tested.
 - **Closing the water.** It's sent as closed, with its reason, just when it was closed today and hasn't been reopened. A closure that a wrong clock dated later counts too. Reopening only lifts the closure that was shown.
-- **Logging trips.** A trip starts waiting only as it's landed. Logging needs it to be waiting, ends the wait and adds one outing, with the launch's date and boat and the wind, outcome and note that were sent. It changes no other outing, and dismissing changes none. So one trip never becomes two outings, taking on trust that Stet never gives out an id twice. A new call that logs trips would need its own claim. No call changes the boat of a child who is afloat or has a trip waiting, or takes them off the roll. The list of waiting trips is only tested.
+- **Logging trips.** A trip starts waiting only as it's landed. Logging needs it to be waiting, ends the wait and adds one outing, with the launch's date and boat and the wind, outcome and note that were sent. It changes no other outing, and dismissing changes none. So one trip never becomes two outings, taking on trust that Stet never gives out an id twice. A new call that logs trips would need its own claim, and an instructor can still log the same sail by hand, by confirming that it's a different one. No call changes the boat of a child who is afloat or has a trip waiting, or takes them off the roll. The list of waiting trips is only tested.
 - **No surprises.** More wind never gives a child more freedom, and one unaided outing is never enough. Each child whom someone may see is listed just once.
 - **Privacy.** Those three queries send a child only to staff and that child's parents, and with that child's own name, parents, outings and trip. A logbook has each outing once. An invitation is listed only for its address, with just the child's id and name and who sent it. That nothing leaks by another call, an order or the words of a refusal is only tested.
 - **Limits.** As long as a child is registered, no call lets anyone set, change or lift another person's limit, and only a parent can delete the child. A parent whose screen is up to date isn't refused a new limit, and the one that they ask for is saved. That leaves the other parent's as it was, and renaming, inviting and declining change no limit. The second parent lifts their limit by leaving, but only by a call that says what that limit is. Nobody becomes a second parent unless the first invited their address.
 - **Parents' accounts.** No call enrolls a child while either parent is disabled. Only one call disables an account, and it's refused for a parent of an enrolled child. That someone who is disabled can't accept an invitation is left to Stet's accounts, and is tested.
 - **Records.** Only staff enroll children, enter the wind, launch, land, change an escort, dismiss a trip, close or reopen the water, set another person's name or change a logbook, except that a deleted child's whole logbook goes with them. Nobody enrolls a child whose parent they are. Only an admin changes the boat types or the time zone. A new outing or wind is saved as it was sent, and names who entered it. A correction is saved as it was sent, and names who made it. Correcting or deleting an outing changes no other. Logging an outing, or moving one to another day, needs the id of each that the child already has on that day. For two trips that are logged in one call, that's only tested. A child is enrolled in the boat that was chosen, and keeps their name while they're enrolled.
-- **Renaming.** Once a child has outings, no call loses the name that they had then, until they're next enrolled. Meanwhile no call logs an outing for a child who has been renamed. The call that enrolls such a child needs that name to be sent back. A new call that enrolls would need its own claim. It's only tested that the page shows the name and asks, that other children need no confirming, and which names count as the same.
+- **Renaming.** Once a child has outings, no call loses the name that they had then, until they're next enrolled. No call logs an outing while an earlier name awaits confirming. The call that enrolls a child who has been renamed needs that name to be sent back. A new call that enrolls would need its own claim. It's only tested that the page shows the name and asks, that other children need no confirming, and which names count as the same.
 - **Dates.** No outing is saved with a date after today. A reading keeps the time at which it was entered, and only today's are used. None of those is left out, unless a clock that was wrong gave a later reading another date. Working out the school's date, and when it ends, is only tested.
 
 The rules about who may change what cover every change that this build makes. They say nothing of rows that another build saved. To a proof, a child is a record: nothing shows that it has the right child's name, or that a child has only one.

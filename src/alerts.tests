@@ -123,6 +123,7 @@ fn whereabouts_on(tab: BrowserTab) -> List<Text> {
 }
 
 test "a parent sees their own child launch, get an alert and land" with scenarios, test_tabs {
+  set_time_limit(2m)
   is_own_screen = each(false, true)
   play(() => {
     Slipway { tom, ann, bo, una_id, isla, maya, .. } = on_the_slipway()

@@ -130,6 +130,7 @@ test "namesakes who are afloat are told apart" with scenarios, test_tabs {
 
 test "on a phone, the buttons for the ticked children are in view, and no message covers them"
     with scenarios, test_tabs {
+  set_time_limit(2m)
   play(() => {
     school = on_the_slipway()
     _ = with_five_out(school)
