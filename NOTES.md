@@ -1,8 +1,7 @@
 # Notes
 
 ## Open questions
-- **Should a launch that was a mistake be undone?** The child has to be landed and the trip dismissed, and their parents then see a landing for that day. Dismissing could take that away too, but it's also used for real trips that aren't worth a report.
-- **Should a child be able to leave their escort without landing?** An escort can be given or changed, but not taken away. So a child who may sail alone counts toward the six until they're landed.
+- **What should happen to a child who is still out, if their escort can't take them back?** The ticket puts them back with the same escort, but since the landing that escort may have reached six, been disabled or been made a parent. Rule 15 outranks the ticket, so that's refused, and the board counts one too few until staff hand on one of the six or an admin restores the escort. "Still afloat" could ask for another escort instead.
 
 ## Rules that always hold
 1. A child sails alone only after two unaided outings in their boat type, in today's wind or stronger.
@@ -18,12 +17,14 @@
 11. No change leaves an enrolled child with a parent who is newly locked out.
 12. Nobody enrolls their own child, not even an admin.
 13. A child who is renamed when they have outings is enrolled only once the instructor has been shown the earlier name, and confirms that it's the same child. Until then, or until they have that name back, no new outing is logged for them.
-14. Nobody is launched against their placing at that moment, or onto closed water. A child who is placed with an instructor needs an escort, and one who is ashore, unplaced or already afloat can't go.
+14. Nobody is launched against their placing at that moment, or onto closed water. A child who is placed with an instructor needs an escort, and one who is ashore, unplaced or already afloat can't go. Putting a child back isn't a launch.
 15. No escort has more than six children afloat, and each is an instructor or an admin who can sign in.
 16. A launched child is shown as afloat until an instructor lands them, with an alert whenever they may not be out as they are.
 17. One trip never becomes two outings.
 18. A child who is afloat, or has a trip waiting to be logged, stays enrolled in the same boat type.
-19. Only staff launch, land, change escorts, dismiss trips, and close or reopen the water.
+19. Only staff launch, land, put children back, change escorts, dismiss trips, and close or reopen the water.
+20. A child who is put back is on the very trip that was landed, and nobody else's trip changes.
+21. A landing that has been taken back is no longer shown as one.
 
 ## Other rules
 Who may do what:
@@ -54,6 +55,16 @@ On the water:
 - Closing it again replaces the reason. Reopening asks first, and is refused if the screen hadn't shown the latest closure.
 - Landing skips anyone who is no longer on the trip that the screen showed, and says so.
 - Parents see that their child is afloat, since when and with whom, and any alert. They see the day's latest landing, even once the trip is logged or dismissed. Times are in the device's zone.
+- A mistaken launch is landed and dismissed. A child leaves an escort only by landing or being given another.
+- A child's card, their own screen and their wind chart word a placing as what the child is cleared for, so that it isn't taken for where they are.
+
+Putting a child back:
+- "Still afloat" puts the children of the ticked trips back afloat, all or none, each with the trip's boat, launch time and escort. A refusal names each child who can't be put back, and why.
+- The trip has to be waiting, and the child's latest, even if a later one has been logged or dismissed. It's refused if the screen hadn't shown that trip's latest landing, or if it would break rule 15.
+- Closed water, the placing and a new day don't stop it. The child gets whatever alert is due.
+- The trip can't be logged or dismissed until it's next landed.
+- Parents see the landing before the mistaken one again, if that was today. For a landing that was saved before "Still afloat" existed, that's known only if the earlier trip is still waiting.
+- A tick doesn't come back when its child is put back, or is then landed again.
 
 Children:
 - A parent registers a child and chooses a limit in the same step, so no child is without one.
