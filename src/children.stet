@@ -92,6 +92,7 @@ export mutation delete(user: User, edit db: State, id: Text, seen: Seen<ChildNam
   check_is_off_the_board(child)
   _ = db.outings.remove_range(:under(id))
   db.landings.remove(id)
+  db.last_trips.remove(id)
   db.children.remove(id)
 }
 

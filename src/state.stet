@@ -52,6 +52,8 @@ pub type State {
   pub trips_to_log: store.Table<(Text, Text), Private<Landed>> = store.Table(),
   // When each child last landed, which outlasts the trip's being logged or dismissed.
   pub landings: store.Table<Text, Private<Moment>> = store.Table(),
+  // The id of the trip that each child was last landed from. Earlier releases didn't save it.
+  pub last_trips: store.Table<Text, Private<Text>> = store.Table(),
   pub closure: Closure? = none,  // Read this with `closure_at`, since it lapses.
 }
 
@@ -131,6 +133,7 @@ pub State is saved_state.Stored {
       afloat,
       trips_to_log,
       landings,
+      last_trips,
       closure,
     } = after
 
@@ -276,6 +279,10 @@ pub State is saved_state.Stored {
         before.landings,
         (id, _, new_row) => new_row is none and not children.has(id),
       )
+      and last_trips.all_changes(
+        before.last_trips,
+        (id, _, new_row) => new_row is none and not children.has(id),
+      )
     kept_trips = tx.keeps_rule("only instructors say who is on the water", same_trips or is_staff)
     proved require kept_trips
 
@@ -332,6 +339,18 @@ pub State is saved_state.Stored {
 
     kept_landings = tx.keeps_rule("a trip only starts waiting as it's landed", have_landed)
     proved require kept_landings
+
+    // Putting a child back goes by these, to tell their latest trip and which landing to show.
+    are_latest = trips_to_log.all_changes(before.trips_to_log, (key, _, new_row) => {
+      landed = unsealed(new_row) else return true
+      landed.at == tx.now
+        and unsealed(landings.get(key.0)) == landed.at
+        and unsealed(last_trips.get(key.0)) == key.1
+        and unsealed(before.landings.get(key.0)) == landed.earlier
+    })
+
+    kept_latest = tx.keeps_rule("a new landing follows the child's last", are_latest)
+    proved require kept_latest
 
     same_boats = children.all_changes(before.children, (id, old_row, new_row) => {
       some(:enrolled(boat)) = unsealed(old_row)?.enrollment else return true

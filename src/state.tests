@@ -269,14 +269,19 @@ fn launched() -> State {
   db
 }
 
-fn start_waiting(edit db: State) {
-  db.trips_to_log.put(("isla", "3"), Private("isla", Landed { trip: trip(), at: Moment.epoch() }))
+fn landing() -> Landed { Landed { trip: trip(), at: Moment.epoch(), landing_id: "4" } }
+
+fn start_waiting(edit db: State, saved: Landed = landing()) {
+  db.trips_to_log.put(("isla", "3"), Private("isla", saved))
 }
 
-fn land(edit db: State) {
+fn save_landing(edit db: State, at: Moment) { db.landings.put("isla", Private("isla", at)) }
+
+fn land(edit db: State, saved: Landed = landing()) {
   db.afloat.remove("isla")
-  start_waiting(edit db)
-  db.landings.put("isla", Private("isla", Moment.epoch()))
+  start_waiting(edit db, saved)
+  save_landing(edit db, saved.at)
+  db.last_trips.put("isla", Private("isla", "3"))
 }
 
 fn landed() -> State {
@@ -320,6 +325,8 @@ test "only instructors say who is on the water" {
   expect rule_broken_from(landed(), tx_of("ann"), db => db.trips_to_log.remove(("isla", "3")))
     == "only instructors say who is on the water"
   expect rule_broken_from(landed(), tx_of("ann"), db => db.landings.remove("isla"))
+    == "only instructors say who is on the water"
+  expect rule_broken_from(landed(), tx_of("ann"), db => db.last_trips.remove("isla"))
     == "only instructors say who is on the water"
 }
 
@@ -389,6 +396,23 @@ test "a trip only starts waiting as it's landed" {
     tx_of("tom"),
     db => start_waiting(edit db),
   ) == "a trip only starts waiting as it's landed"
+}
+
+test "a new landing follows the child's last" {
+  (rule, earlier) = ("a new landing follows the child's last", Moment.epoch() - 1h)
+  var before = launched()
+  save_landing(edit before, earlier)
+  second = Landed { ..landing(), earlier }
+  expect rule_broken_from(before, tx_of("tom"), db => land(edit db, second)) == ""
+  for wrong in [Landed { ..second, earlier: none }, Landed { ..second, at: second.at + 1h }] {
+    expect rule_broken_from(before, tx_of("tom"), db => land(edit db, wrong)) == rule
+  }
+
+  keeps_old_time = each(false, true)
+  expect rule_broken_from(before, tx_of("tom"), db => {
+    land(edit db, second)
+    if keeps_old_time { save_landing(edit db, earlier) } else { db.last_trips.remove("isla") }
+  }) == rule
 }
 
 test "a child keeps their boat until their trips are logged" {

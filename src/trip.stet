@@ -5,7 +5,9 @@ part of state
 // them. `escort` is a user's id.
 pub data Trip { id: Text, boat: Text, launched_at: Moment, escort: Text? }
 
-pub data Landed { trip: Trip, at: Moment }
+// A trip can be landed more than once, even at the same time by the clock, so each landing has an
+// id. It's "" if an earlier release saved the landing. `earlier` is the child's landing before it.
+pub data Landed { trip: Trip, at: Moment, landing_id: Text = "", earlier: Moment? = none }
 
 pub data AfloatIndexes { escort: store.Index<Text> }
 

@@ -108,7 +108,7 @@ export mutation set_escort(
     }
 
     (id, name) = (seen.trip.child_id, files[i].child.name)
-    trip = trip_under_way(db, staff, seen.trip)
+    trip = trip_under_way(db, files[i], seen.trip.trip_id)
       else fail calls.invalid("No escort was changed. {name} has been landed since.")
     if trip.escort != seen.escort and trip.escort != escort {
       fail calls.invalid("No escort was changed. {name} has just been given another.")
@@ -141,17 +141,21 @@ export mutation land(
     }
   }
 
+  landing_id = tx.new_id()
   var ended = List<TripKey>()
   for key in shown {
     invariant every child_id: Text {
       db.afloat.row(child_id) is none or db.afloat.row(child_id) == (old db).afloat.row(child_id)
     }
 
-    trip = trip_under_way(db, staff, key) else continue
     id = key.child_id
+    file = access.find(db, User.of_staff(staff), id) else continue
+    trip = trip_under_way(db, file, key.trip_id) else continue
+    landed = Landed { trip, at: tx.now, landing_id, earlier: access.last_landing(db, file) }
     db.afloat.remove(id)
-    db.trips_to_log.insert((id, trip.id), Private(id, Landed { trip, at: tx.now }))
+    db.trips_to_log.insert((id, trip.id), Private(id, landed))
     db.landings.put(id, Private(id, tx.now))
+    db.last_trips.put(id, Private(id, trip.id))
     ended.push(key)
   }
 
@@ -159,9 +163,9 @@ export mutation land(
 }
 
 // Returns none once that trip has ended, even if the child is on a later one.
-fn trip_under_way(db: State, staff: Staff, key: TripKey) -> Trip? {
-  trip = try access.trip(db, try access.find(db, User.of_staff(staff), key.child_id))
-  if trip.id == key.trip_id { trip } else { none }
+fn trip_under_way(db: State, file: ChildFile, trip_id: Str) -> Trip? {
+  trip = try access.trip(db, file)
+  if trip.id == trip_id { trip } else { none }
 }
 
 fn check_all_may_go(db: State, today: Day, files: [ChildFile], has_escort: Bool) {
