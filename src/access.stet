@@ -174,15 +174,28 @@ pub fn trips_to_log(db: State, file: ChildFile) -> List<Landed> {
   db.trips_to_log.all().under(file.id).values().map(stored => file.unlock(stored))
 }
 
+// Returns none unless that trip is waiting.
+pub fn find_landed(db: State, file: ChildFile, id: Str) -> Landed? {
+  file.unlock(try db.trips_to_log.get((file.id, id)))
+}
+
 pub fn trip_to_log(db: State, file: ChildFile, id: Str) -> Trip {
-  stored = db.trips_to_log.get((file.id, id)) else fail calls.not_found(
+  if find_landed(db, file, id) is some(landed) { return landed.trip }
+  if trip(db, file)?.id == id {
+    fail calls.not_found("{file.child.name} is still afloat, so nothing was saved.")
+  }
+
+  fail calls.not_found(
     "{file.child.name}'s trip has already been logged or dismissed, so nothing was saved."
   )
-  file.unlock(stored).trip
 }
 
 pub fn last_landing(db: State, file: ChildFile) -> Moment? {
   file.unlock(try db.landings.get(file.id))
+}
+
+pub fn last_trip_id(db: State, file: ChildFile) -> Text? {
+  file.unlock(try db.last_trips.get(file.id))
 }
 
 // ## Invitations

@@ -10,6 +10,7 @@ import ./main { play }
 import ./outings { log_all, logbook, unaided }
 import ./parents { Second, address_of, invite_parent, second_seen_by }
 import ./people { id_of, invited }
+import ./put_back { landings_of, send_back }
 import ./readings { Reading, enter_wind }
 import ./roll { Cast, enrolled, listing_seen_by, open_school }
 import ./sailors { sailor }
@@ -23,7 +24,7 @@ import ./reset
 // each export by itself.
 test "each route keeps users apart" with scenarios {
   set_time_limit(5m)
-  access_test.run(play_on_a_sailing_day, set_up_users, [
+  access_test.run(play_on_a_sailing_day, name => set_up_users(name, puts_back: true), [
     :shared("/_calls/account/join"),
     :shared("/_calls/reset/*"),
   ])
@@ -80,7 +81,7 @@ test "someone who is invited learns no more about a child until they accept" wit
   })
 }
 
-type Move = launch | escort | land
+type Move = launch | escort | land | put_back
 
 // Bo's Maya is with Una throughout, so a count of Una's children would give Isla away.
 test "nothing that a parent is sent changes as another child goes out and comes in" with scenarios {
@@ -90,10 +91,13 @@ test "nothing that a parent is sent changes as another child goes out and comes 
     Slipway { tom, ann, bo, una_id, isla, maya, .. } = on_the_slipway()
     send_out(tom, [maya], una_id)
     if move is not :launch { send_out(tom, [isla]) }
+    if move is :put_back { hand_to(tom, [isla], una_id) }
+    landed = landings_of(tom, if move is :put_back { bring_in(tom, [isla]) } else { [] })
     _ = worlds.secretly(owner: ann, outsiders: [bo], () => match move {
       :launch => tom.post_call(Server.trips.launch([isla], una_id))
       :escort => tom.post_call(Server.trips.set_escort(escorted(tom, [isla]), una_id))
       :land => tom.post_call(Server.trips.land(trips_of(tom, [isla])))
+      :put_back => tom.post_call(Server.put_back.still_afloat(landed))
     })
 
     guess_secrets(bo, isla)
@@ -147,14 +151,16 @@ test "no request breaks a rule, or gets a 500" with scenarios {
   set_time_limit(10m)
   request_search.run(
     play_on_a_sailing_day,
-    each(0, 1, 2, 3),
-    set_up_users,
+    each(0, 1, 2, 3, 4, 5),
+    name => set_up_users(name),
     except: left_to_the_office,
   )
 }
 
-// Among all the families' ids and calls, the search above hardly ever finds an open invitation.
-test "no request about accounts or the school breaks a rule, or gets a 500" with scenarios {
+// Among all the families' ids and calls, the search above hardly ever finds an open invitation, or
+// a landing to take back.
+test "no request about accounts, the school or putting back breaks a rule, or gets a 500"
+    with scenarios {
   set_time_limit(10m)
   request_search.run(
     play_on_a_sailing_day,
@@ -166,8 +172,11 @@ test "no request about accounts or the school breaks a rule, or gets a 500" with
 
 // Each search relies on the other to get these calls to save a change.
 const left_to_the_office: [Str] = [
-  "POST /_calls/people/set_role", "POST /_calls/people/withdraw",
-  "POST /_calls/reset/set_password", "POST /_calls/school/set_time_zone",
+  "POST /_calls/people/set_role",
+  "POST /_calls/people/withdraw",
+  "POST /_calls/put_back/still_afloat",
+  "POST /_calls/reset/set_password",
+  "POST /_calls/school/set_time_zone",
 ]
 
 const left_to_the_families: [Str] = [
@@ -186,8 +195,6 @@ const left_to_the_families: [Str] = [
   "POST /_calls/parents/remove_second",
   "POST /_calls/roll/enroll",
   "POST /_calls/roll/take_off",
-  "POST /_calls/trips/land",
-  "POST /_calls/trips/launch",
   "POST /_calls/trips/set_escort",
 ]
 
@@ -208,8 +215,9 @@ const only_for_admins = """
   """
 
 // This is called for each of two users, on one server. If the test can't make an export work, it
-// prints a line to add here, and a release waits for that.
-fn set_up_users(name: Str) -> Customer {
+// prints a line to add here, and a release waits for that. The request search can't replay the
+// calls that follow a putting back here, so it leaves that to `set_up_office`.
+fn set_up_users(name: Str, puts_back: Bool = false) -> Customer {
   (user, signed_out, admin) = (joined(name), joined("old-{name}"), signed_in("admin"))
   expect signed_out.post("/_calls/sign_out", "").status() == 204
   ((clerk, _), (leaver, leaver_id)) =
@@ -229,6 +237,7 @@ fn set_up_users(name: Str) -> Customer {
   partner = share_children(user, name)
   _ = user.send(Server.account.rename(Edit.of(name, "{name} Reid")))
   go_sailing(clerk, child, sibling, id_of(clerk, "clerk-{name}"))
+  if puts_back { land_by_mistake(clerk, child, sibling) }
   mend_mistakes(clerk, user, child, name)
   Customer {
     people: [user, partner],
@@ -236,7 +245,7 @@ fn set_up_users(name: Str) -> Customer {
     staff_only: [
       "/_calls/people/*", "/_calls/school/*", "/_calls/roll/*", "/_calls/readings/*",
       "/_calls/outings/*", "/_calls/sailors/roll", "/_calls/trips/*", "/_calls/landed/*",
-      "/_calls/water/*",
+      "/_calls/put_back/*", "/_calls/water/*",
     ],
     refused: [(signed_out, "/_calls/account/my_name"), (clerk, only_for_admins)],
     leavers: [(leaver, admin.new_call(Server.people.set_disabled(leaver_id, true)))],
@@ -287,8 +296,15 @@ fn go_sailing(clerk: TestClient, child: Text, sibling: Text, clerk_id: Text) {
   reopen_water(clerk)
 }
 
-// Sends each call that changes accounts or the school. An invitation can be used or withdrawn only
-// once, so this leaves some open.
+// Puts two children back in one call, and leaves them as it found them.
+fn land_by_mistake(clerk: TestClient, child: Text, sibling: Text) {
+  waiting = clerk.send(Server.landed.waiting()).map(trip => trip.key)
+  send_back(clerk, waiting.filter(key => key.child_id == child) + bring_in(clerk, [sibling]))
+  _ = bring_in(clerk, [child])
+}
+
+// Sends each call that changes accounts or the school, and puts a child back. An invitation can be
+// used or withdrawn only once, so this leaves some open.
 fn set_up_office(name: Str) -> Customer {
   (user, admin, since) = (joined(name), signed_in("admin"), checkpoint())
   guests = [1, 2, 3, 4, 5, 6, 7, 8].map(number => Text("guest{number}-{name}"))
@@ -306,6 +322,11 @@ fn set_up_office(name: Str) -> Customer {
   for zone in ["Europe/Paris", "Europe/London"] { choose_zone(admin, zone) }
   admin.send(Server.school.add_boat("Spare {name}"))
   admin.send(Server.school.remove_boat("Spare {name}"))
+
+  admin.send(Server.school.add_boat("Boat {name}"))
+  child = enrolled(admin, user, "Child of {name}", 12, "Boat {name}")
+  send_out(admin, [child], id_of(admin, "admin"))
+  send_back(admin, bring_in(admin, [child]))
   Customer { people: [user], staff: [admin] }
 }
 

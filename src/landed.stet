@@ -18,6 +18,7 @@ pub data WaitingTrip {
   day: time.Date,
   launched_at: Moment,
   landed_at: Moment,
+  landing_id: Text,
   same_day: List<LogEntry>,
 }
 
@@ -41,6 +42,7 @@ fn waiting_for(db: State, file: ChildFile) -> List<WaitingTrip> {
       day,
       launched_at: landed.trip.launched_at,
       landed_at: landed.at,
+      landing_id: landed.landing_id,
       same_day: logged
         .filter(((_, outing)) => outing.report.day == day)
         .map(((id, outing)) => sailors.log_entry(db, id, outing)),

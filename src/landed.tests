@@ -20,7 +20,7 @@ pub fn went(
   TripReport { trip, known_that_day, outcome }
 }
 
-fn waiting_names(instructor: TestClient) -> List<Text> {
+pub fn waiting_names(instructor: TestClient) -> List<Text> {
   instructor.send(Server.landed.waiting()).map(trip => trip.name)
 }
 

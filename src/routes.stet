@@ -8,6 +8,7 @@ import ./landed
 import ./outings
 import ./parents
 import ./people
+import ./put_back
 import ./readings
 import ./reset
 import ./roll
@@ -32,6 +33,7 @@ pub fn add(edit router: backend.Router) {
   outings.add_routes(edit router)
   parents.add_routes(edit router)
   people.add_routes(edit router)
+  put_back.add_routes(edit router)
   readings.add_routes(edit router)
   reset.add_routes(edit router)
   roll.add_routes(edit router)

@@ -89,6 +89,22 @@ fn is_cleared_to_launch(db: State, child_id: Str, trip: Trip, now: Moment) -> Bo
     and may_be_out(verdict.placing, trip.escort is not none)
 }
 
+// Whether the child is now on the very trip that they were last landed from, which was waiting and
+// no longer is, and their landing is the one before it again. Any other way afloat is a launch.
+fn is_put_back(before: State, after: State, child_id: Str) -> Bool {
+  trip = unsealed(after.afloat.get(child_id)) else return false
+  landed = unsealed(before.trips_to_log.get((child_id, trip.id))) else return false
+  is_latest = match unsealed(before.last_trips.get(child_id)) {
+    some(trip_id) => trip_id == trip.id
+    none => unsealed(before.landings.get(child_id)) == landed.at
+  }
+
+  landed.trip == trip
+    and is_latest
+    and not after.trips_to_log.has((child_id, trip.id))
+    and (landed.landing_id == "" or unsealed(after.landings.get(child_id)) == landed.earlier)
+}
+
 fn unsealed_reports(db: State, child_id: Str) -> List<Report> {
   claim result == db.saved_reports(child_id)
 

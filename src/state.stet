@@ -288,7 +288,9 @@ pub State is saved_state.Stored {
 
     are_cleared = afloat.all_changes(before.afloat, (id, old_row, new_row) => {
       trip = unsealed(new_row) else return true
-      old_row is not none or is_cleared_to_launch(before, id, trip, tx.now)
+      old_row is not none
+        or is_put_back(before, after, id)
+        or is_cleared_to_launch(before, id, trip, tx.now)
     })
 
     kept_placings = tx.keeps_rule("nobody is launched against their placing", are_cleared)
@@ -300,10 +302,10 @@ pub State is saved_state.Stored {
     )
     proved require kept_closure
 
-    is_open = afloat.all_changes(
-      before.afloat,
-      (_, old_row, _) => old_row is not none or before.closure_at(tx.now) is none,
-    )
+    is_open = afloat.all_changes(before.afloat, (id, old_row, _) => {
+      old_row is not none or is_put_back(before, after, id) or before.closure_at(tx.now) is none
+    })
+
     kept_off_water = tx.keeps_rule("nobody is launched onto closed water", is_open)
     proved require kept_off_water
 

@@ -365,6 +365,44 @@ test "nobody is launched onto closed water" {
     == if days_ahead < 0 { "" } else { "nobody is launched onto closed water" }
 }
 
+fn put_back(edit db: State) {
+  put_afloat(edit db, trip())
+  db.trips_to_log.remove(("isla", "3"))
+  db.landings.remove("isla")
+}
+
+test "only taking back a child's latest landing gets past their placing, or closed water" {
+  var before = landed()
+  rule = each("nobody is launched against their placing", "nobody is launched onto closed water")
+  if rule.contains("closed") {
+    before.closure = thunder()
+  } else {
+    before.readings.remove("today's")
+  }
+
+  expect rule_broken_from(before, tx_of("tom"), db => put_back(edit db)) == ""
+  expect rule_broken_from(before, tx_of("ann"), db => put_back(edit db))
+    == "only instructors say who is on the water"
+
+  slip = each(0..4)
+  expect rule_broken_from(before, tx_of("tom"), db => {
+    put_back(edit db)
+    match slip {
+      0 => put_afloat(edit db, Trip { ..trip(), id: "5" })
+      1 => put_afloat(edit db, trip("una"))
+      2 => start_waiting(edit db)
+      else => save_landing(edit db, landing().at)
+    }
+  }) == rule
+
+  var dismissed = copy before, superseded = copy before
+  dismissed.trips_to_log.remove(("isla", "3"))
+  superseded.last_trips.put("isla", Private("isla", "5"))
+  for from in [dismissed, superseded] {
+    expect rule_broken_from(from, tx_of("tom"), db => put_back(edit db)) == rule
+  }
+}
+
 test "an escort is on the staff, and has at most six" {
   (role, standing, already) = (each(Role.all), each(Standing.all), each(5, 6))
   var tx = tx_of("tom"), before = sailing_day(10)

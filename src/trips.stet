@@ -209,7 +209,7 @@ fn check_escort(db: State, accounts: Members, user_id: Str, added: [ChildFile]) 
 }
 
 // A child's name, and whose they are if another of these has that name too.
-fn name_among(files: [ChildFile], file: ChildFile) -> Text {
+pub fn name_among(files: [ChildFile], file: ChildFile) -> Text {
   name_key = spelling.key_of(file.child.name)
   if files.any(other => other.id != file.id and spelling.key_of(other.child.name) == name_key) {
     "{file.child.name} (child of {file.child.first_parent.email})"

@@ -1,0 +1,87 @@
+// Instructors put back children who were landed by mistake. That corrects the record and isn't a
+// launch, so nothing here looks at the wind, the placings or whether the water is closed.
+import calls
+import server/backend { Staff, Tx, User }
+import server/members { Members }
+import server/private_rows { Private }
+import ../share/afloat { max_escorted }
+import ./access { ChildFile }
+import ./account
+import ./state { Landed, State }
+import ./trips { TripKey, name_among }
+
+// A waiting trip and its landing, as the screen showed them.
+pub data ShownLanding { trip: TripKey, landing_id: Text }
+
+// Puts all of these children back on these trips, or none of them.
+export mutation still_afloat(staff: Staff, edit db: State, edit tx: Tx, shown: List<ShownLanding>) {
+  if shown.is_empty() {
+    fail calls.invalid("Tick the trips of the children who are still afloat.")
+  }
+
+  files = shown.map(seen => access.child(db, User.of_staff(staff), seen.trip.child_id))
+  var refusals = List<Text>(), restored = List<ChildFile>()
+  for i, seen in shown {
+    if why_not(db, files[i], seen) is some(reason) {
+      refusals.push("{name_among(files, files[i])} {reason}.")
+    } else {
+      take_back_landing(edit db, files[i], seen.trip.trip_id)
+      restored.push(files[i])
+    }
+  }
+
+  // Escorts are counted once everyone is back with them. A refusal saves nothing.
+  refusals += restored.filter_map(file => {
+    reason = try why_not_with(db, tx.members, try access.trip(db, file)?.escort)
+    some(Text("{name_among(files, file)} {reason}."))
+  })
+
+  if not refusals.is_empty() {
+    fail calls.invalid("Nobody was put back. {refusals.join(" ")}")
+  }
+}
+
+// Returns none if this landing may be taken back.
+fn why_not(db: State, file: ChildFile, seen: ShownLanding) -> Text? {
+  if access.trip(db, file)?.id == seen.trip.trip_id { return "is already back afloat" }
+  landed = access.find_landed(db, file, seen.trip.trip_id)
+    else return "has already had that trip logged or dismissed"
+  if not is_latest(db, file, landed) { return "has launched again since that trip" }
+  if landed.landing_id == seen.landing_id { return none }
+  "has been put back and landed again since your screen showed that trip"
+}
+
+fn is_latest(db: State, file: ChildFile, landed: Landed) -> Bool {
+  not db.afloat.has(file.id) and match access.last_trip_id(db, file) {
+    some(trip_id) => trip_id == landed.trip.id
+    none => access.last_landing(db, file) == landed.at  // An earlier release saved it.
+  }
+}
+
+// Returns none if this escort may have the children who are now with them.
+fn why_not_with(db: State, accounts: Members, escort: Str) -> Text? {
+  name = account.name_of(db, escort)
+  if not (accounts.get(escort) is some(member) and state.can_escort(member)) {
+    return "was with {name}, who is no longer an instructor or an admin who can sign in"
+  }
+
+  count = db.count_escorted_by(escort)
+  if count <= max_escorted { return none }
+  "was with {name}, who would have {count} afloat, and an escort has at most {max_escorted}"
+}
+
+fn take_back_landing(edit db: State, file: ChildFile, trip_id: Str) {
+  id = file.id
+  landed = access.find_landed(db, file, trip_id) else panic("the trip is waiting")
+  db.trips_to_log.remove((id, trip_id))
+  db.afloat.put(id, Private(id, landed.trip))
+
+  // An earlier release didn't save the landing before, but that trip may still be waiting.
+  earlier = if landed.landing_id == "" {
+    access.trips_to_log(db, file).last()?.at
+  } else {
+    landed.earlier
+  }
+
+  if earlier is some(at) { db.landings.put(id, Private(id, at)) } else { db.landings.remove(id) }
+}

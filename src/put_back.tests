@@ -1,0 +1,227 @@
+import tasks
+import server/backend { fake_user }
+import server/scenarios { TestClient, kill, move_clock, start, wait }
+import ./alerts { two_afloat }
+import ./landed { waiting_names, went }
+import ./main { play }
+import ./outings { logbook }
+import ./people
+import ./readings { enter_wind }
+import ./roll { enrolled }
+import ./sailors { sailor }
+import ./trips {
+  Slipway, bring_in, change_limit, hand_to, on_the_slipway, send_out, who_is_out, with_five_out,
+}
+
+// These trips' landings, as a screen would show them now.
+pub fn landings_of(viewer: TestClient, keys: List<TripKey>) -> List<ShownLanding> {
+  waiting = viewer.send(Server.landed.waiting())
+  keys.map(trip => ShownLanding {
+    trip,
+    landing_id: waiting.first_where(it => it.key == trip)?.landing_id else panic("not waiting"),
+  })
+}
+
+pub fn send_back(instructor: TestClient, keys: List<TripKey>) {
+  instructor.send(Server.put_back.still_afloat(landings_of(instructor, keys)))
+}
+
+// Why this call is refused. It has to change nothing that staff are sent.
+fn refusal_of(instructor: TestClient, shown: List<ShownLanding>) -> Text {
+  (board, waiting) = (Server.sailors.overview(), Server.landed.waiting())
+  before = (instructor.send(board), instructor.send(waiting))
+  instructor.send(Server.put_back.still_afloat(shown)) catch e {
+    expect (instructor.send(board), instructor.send(waiting)) == before
+    return e.message.strip_prefix("Nobody was put back. ") else panic("another failure")
+  }
+
+  panic("it wasn't refused")
+}
+
+test "a child is put back on the very trip that was landed, which is logged once" with scenarios {
+  play(() => {
+    Slipway { tom, ann, bo, una_id, isla, maya, .. } = on_the_slipway()
+    send_out(tom, [isla, maya], una_id)
+    afloat = sailor(bo, maya)
+    wait(30m)
+    [islas, mayas] = bring_in(tom, [isla, maya]) else panic("both were afloat")
+    anns = ann.send(Server.sailors.overview())
+    expect ann.send(Server.put_back.still_afloat(landings_of(tom, [islas]))) fails e
+      and e.kind is :forbidden
+    expect send_back(tom, []) fails e and e.kind is :invalid
+
+    send_back(tom, [mayas])
+    kill()
+    start([])
+    expect sailor(bo, maya) == afloat and ann.send(Server.sailors.overview()) == anns
+    expect who_is_out(tom) == ["Maya una"] and waiting_names(tom) == ["Isla"]
+    for call in [Server.landed.log(12, [went(mayas)]), Server.landed.dismiss([mayas])] {
+      expect tom.send(call) fails e and e.message == "Maya is still afloat, so nothing was saved."
+    }
+
+    wait(15m)
+    expect bring_in(tom, [maya]) == [mayas] and waiting_names(tom) == ["Isla", "Maya"]
+    trip = tom.send(Server.landed.waiting())[1]
+    expect "{trip.launched_at}".contains("T09:00") and "{trip.landed_at}".contains("T09:45")
+    tom.send(Server.landed.log(12, [went(mayas)]))
+    expect logbook(tom, maya).size == 2 and waiting_names(tom) == ["Isla"]
+  })
+}
+
+test "a stronger wind or a lower limit gives an alert, and doesn't stop it" with scenarios {
+  play(() => {
+    Slipway { tom, ann, isla, .. } = two_afloat()
+    trips = bring_in(tom, [isla])
+    enter_wind(tom, 16)
+    send_back(tom, trips)
+    expect sailor(ann, isla).afloat?.alert == :needs_instructor
+    _ = bring_in(tom, [isla])
+    change_limit(ann, isla, 15)
+    send_back(tom, trips)
+    expect sailor(ann, isla).afloat?.alert == :over_limit and sailor(ann, isla).landed_at is none
+  })
+}
+
+test "only the latest trip is put back, and the landing before it shows again" with scenarios {
+  play(() => {
+    Slipway { tom, ann, isla, .. } = two_afloat()
+    superseded = "Isla has launched again since that trip."
+    wait(30m)
+    first = bring_in(tom, [isla])
+    wait(30m)
+    send_out(tom, [isla])
+    afloat = sailor(ann, isla)
+    expect afloat.landed_at is some(at) and "{at}".contains("T09:30")
+    expect refusal_of(tom, landings_of(tom, first)) == superseded
+    wait(30m)
+    second = bring_in(tom, [isla])
+    for keys in [first, first + second, second + first] {
+      expect refusal_of(tom, landings_of(tom, keys)) == superseded
+    }
+
+    send_back(tom, second)
+    expect sailor(ann, isla) == afloat and refusal_of(tom, landings_of(tom, first)) == superseded
+    wait(15m)
+    tom.send(Server.landed.dismiss(bring_in(tom, [isla])))
+    expect refusal_of(tom, landings_of(tom, first)) == superseded
+    tom.send(Server.landed.log(12, [went(first[0])]))
+  })
+}
+
+test "a screen that's behind puts nobody back, and is told who and why" with scenarios {
+  play(() => {
+    Slipway { tom, una, isla, maya, .. } = two_afloat()
+    trips = bring_in(tom, [isla, maya])
+    shown = landings_of(tom, trips)
+    una.send(Server.landed.log(12, [went(trips[1])]))
+    logged = "Maya has already had that trip logged or dismissed."
+    expect refusal_of(tom, shown) == logged and who_is_out(tom).is_empty()
+
+    send_back(una, trips[..1])
+    expect refusal_of(tom, shown) == "Isla is already back afloat. {logged}"
+    wait(5m)
+    _ = bring_in(una, [isla])
+    expect refusal_of(tom, shown[..1])
+      == "Isla has been put back and landed again since your screen showed that trip."
+    send_back(tom, trips[..1])
+  })
+}
+
+// The store's time stands still for a while after the clock is put back a little.
+test "landings at the same time by the clock are told apart" with scenarios {
+  play(() => {
+    Slipway { tom, isla, .. } = two_afloat()
+    move_clock(-50s)
+    first = landings_of(tom, bring_in(tom, [isla]))
+    send_out(tom, [isla])
+    keys = bring_in(tom, [isla])
+    second = landings_of(tom, keys)
+    send_back(tom, keys)
+    _ = bring_in(tom, [isla])
+    expect Set.of(tom.send(Server.landed.waiting()).map(trip => trip.landed_at)).size == 1
+    expect refusal_of(tom, second).starts_with("Isla has been put back and landed again")
+    tom.send(Server.landed.dismiss(keys))
+    expect refusal_of(tom, first) == "Isla has launched again since that trip."
+  })
+}
+
+test "nobody is put back with an escort who would have more than six" with scenarios {
+  play(() => {
+    school = on_the_slipway()
+    (Slipway { tom, tom_id, una_id, isla, .. }, kits) = (school, with_five_out(school))
+    send_out(tom, [isla])
+    trips = bring_in(tom, [isla, kits[0], kits[1]])
+    send_out(tom, kits[5..], una_id)
+    full = "was with una, who would have 7 afloat, and an escort has at most 6."
+    expect refusal_of(tom, landings_of(tom, trips)) == "Kit 1 {full} Kit 2 {full}"
+    hand_to(tom, [kits[6]], tom_id)
+    send_back(tom, trips)
+    expect tom.send(Server.trips.escorts()).map(it => it.afloat) == [0, 1, 6]
+  })
+}
+
+test "nobody is put back with an escort who has left, and namesakes are told apart" with scenarios {
+  is_disabled = each(false, true)
+  play(() => {
+    Slipway { admin, tom, ann, tom_id, una_id, maya, .. } = two_afloat()
+    double = enrolled(tom, ann, "Maya", 20, "Topper")
+    send_out(tom, [double], tom_id)
+    trips = bring_in(tom, [double, maya])
+    admin.send(
+      if is_disabled {
+        Server.people.set_disabled(una_id, true)
+      } else {
+        Server.people.set_role(una_id, :parent)
+      }
+    )
+    expect refusal_of(tom, landings_of(tom, trips))
+      == "Maya (child of bo@example.com) was with una, who is no longer an instructor or an admin who can sign in."
+  })
+}
+
+test "of putting a child back and a rival change at once, just one is saved" with scenarios {
+  rival = each(0..4)
+  play(() => {
+    school = on_the_slipway()
+    (Slipway { tom, una, una_id, tom_id, maya, .. }, kits) = (school, with_five_out(school))
+    send_out(tom, [maya], una_id)
+    keys = bring_in(tom, [maya])
+    putting_back = Server.put_back.still_afloat(landings_of(tom, keys))
+    rivals = [
+      copy putting_back,
+      Server.landed.log(12, [went(keys[0])]),
+      Server.trips.launch([maya], tom_id),
+      Server.trips.launch([kits[5]], una_id),
+    ]
+
+    replies = simulate(only: [], () => tasks.map_index(2, i => {
+      if i == 0 { tom.post_call(putting_back) } else { una.post_call(rivals[rival]) }
+    }))
+
+    expect replies.count(reply => reply.status() == 200) == 1
+    expect who_is_out(tom).has("Maya una") == (replies[0].status() == 200 or rival == 0)
+  })
+}
+
+test "a trip that an earlier release landed can be put back" {
+  var db = State {}
+  parent = state.Parent { id: "ann", email: "", limit: 20, limit_set_at: Moment.epoch() }
+  db.add_child("isla", state.Child { name: "Isla", first_parent: parent })
+  for hour in 1..=2 {
+    trip = state.Trip { id: "{hour}", boat: "Topper", launched_at: Moment.epoch(), escort: none }
+    at = Moment.epoch() + 1h * hour
+    db.trips_to_log.put(("isla", trip.id), Private("isla", Landed { trip, at }))
+    db.landings.put("isla", Private("isla", at))
+  }
+
+  file = access.child(db, fake_user("ann"), "isla")
+  shown = ["1", "2"].map(trip_id => ShownLanding {
+    trip: TripKey { child_id: "isla", trip_id },
+    landing_id: "",
+  })
+
+  expect shown.map(seen => why_not(db, file, seen))
+    == [some("has launched again since that trip"), none]
+  take_back_landing(edit db, file, "2")
+  expect access.trip(db, file)?.id == "2" and access.last_landing(db, file) == Moment.epoch() + 1h
+}
