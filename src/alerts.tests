@@ -16,7 +16,7 @@ pub fn alerts_on(tab: BrowserTab) -> List<Text> {
   tab.texts(css(".trip-alert strong"))
 }
 
-fn reasons_on(tab: BrowserTab) -> List<Text> { tab.texts(css(".trip-alert p")) }
+pub fn reasons_on(tab: BrowserTab) -> List<Text> { tab.texts(css(".trip-alert p")) }
 
 // Isla is afloat alone, and Maya with Una.
 pub fn two_afloat() -> Slipway {
@@ -117,7 +117,7 @@ test "a child whom nobody lands is listed and called in past midnight, even on a
 
 // ## What parents see
 
-fn whereabouts_on(tab: BrowserTab) -> List<Text> {
+pub fn whereabouts_on(tab: BrowserTab) -> List<Text> {
   wait(3s)
   tab.texts(css(".whereabouts"))
 }

@@ -126,7 +126,7 @@ test "of two instructors who log or dismiss one trip at once, one is refused" wi
 
 // ## Through the page
 
-fn open_form(instructor: TestClient) -> BrowserTab {
+pub fn open_form(instructor: TestClient) -> BrowserTab {
   tab = instructor.open_tab("/")
   tab.click("Tick all trips")
   tab.click("Log trips")

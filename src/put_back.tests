@@ -1,17 +1,21 @@
 import tasks
+import test_tabs { BrowserTab, css }
 import server/backend { fake_user }
-import server/scenarios { TestClient, kill, move_clock, start, wait }
-import ./alerts { two_afloat }
-import ./landed { waiting_names, went }
+import server/scenarios { TestClient, becomes_true, kill, move_clock, start, wait }
+import ./alerts { alerts_on, reasons_on, two_afloat, whereabouts_on }
+import ./landed { open_form, waiting_names, went }
 import ./main { play }
 import ./outings { logbook }
 import ./people
 import ./readings { enter_wind }
 import ./roll { enrolled }
 import ./sailors { sailor }
+import ./slipway { afloat_on }
 import ./trips {
-  Slipway, bring_in, change_limit, hand_to, on_the_slipway, send_out, who_is_out, with_five_out,
+  Slipway, bring_in, change_limit, hand_to, on_the_slipway, send_out, trips_of, who_is_out,
+  with_five_out,
 }
+import ./water
 
 // These trips' landings, as a screen would show them now.
 pub fn landings_of(viewer: TestClient, keys: List<TripKey>) -> List<ShownLanding> {
@@ -224,4 +228,163 @@ test "a trip that an earlier release landed can be put back" {
     == [some("has launched again since that trip"), none]
   take_back_landing(edit db, file, "2")
   expect access.trip(db, file)?.id == "2" and access.last_landing(db, file) == Moment.epoch() + 1h
+}
+
+// ## Through the page
+
+fn press_still_afloat(tab: BrowserTab, name: Str) {
+  tab.click(css(".landed li label", showing: name))
+  tab.click("Still afloat")
+}
+
+test "the board and the parent see a child afloat again, and no landing" with scenarios, test_tabs {
+  set_time_limit(2m)
+  play(() => {
+    Slipway { tom, bo, una_id, isla, maya, .. } = on_the_slipway()
+    send_out(tom, [isla, maya], una_id)
+    wait(30m)
+    (toms, bos) = (tom.open_tab("/"), bo.open_tab("/"))
+    for button in ["Tick all: With una", "Land"] { toms.click(button) }
+    expect whereabouts_on(bos) == ["Landed at 9:30 AM"]
+
+    press_still_afloat(toms, "Maya")
+    expect toms.is_visible("Put Maya back afloat.") and alerts_on(toms).is_empty()
+    expect afloat_on(toms) == ["1 afloat", "With una · 1", "Maya"]
+    expect toms.texts(css(".afloat small")) == ["Topper · since 9:00 AM"]
+    expect toms.texts(css(".landed li strong")) == ["Isla"]
+    expect whereabouts_on(bos) == ["Afloat since 9:00 AM, with una"]
+
+    wait(15m)
+    for button in ["Afloat: Maya", "Land"] { toms.click(button) }
+    expect toms.texts(css(".landed li small"))
+      == ["Topper · 9:00 AM to 9:30 AM", "Topper · 9:00 AM to 9:45 AM"]
+  })
+}
+
+test "a tick doesn't come back with a child, or with their next landing" with scenarios, test_tabs {
+  play(() => {
+    Slipway { tom, una, isla, .. } = two_afloat()
+    tab = tom.open_tab("/")
+    for target in ["Afloat: Isla", "Afloat: Maya"] { tab.click(target) }
+    trips = bring_in(una, [isla])
+    wait(3s)
+    tab.click("Tick all trips")
+    send_back(una, trips)
+    wait(3s)
+    expect afloat_on(tab)[0] == "2 afloat" and tab.texts(css(".tick-bar p")) == ["1 ticked: Maya"]
+    _ = bring_in(una, [isla])
+    wait(3s)
+    expect tab.count(css(".landed li")) == 1 and tab.texts(css(".tick-bar p")) == ["1 ticked: Maya"]
+  })
+}
+
+test "a child is put back on closed water, and is called in" with scenarios, test_tabs {
+  play(() => {
+    Slipway { tom, ann, isla, .. } = on_the_slipway()
+    send_out(tom, [isla])
+    tom.send(Server.water.close("Thunder"))
+    _ = bring_in(tom, [isla])
+    expect send_out(tom, [isla]) fails e and e.message.contains("the water is closed")
+    tabs = [tom.open_tab("/"), ann.open_tab("/")]
+    press_still_afloat(tabs[0], "Isla")
+    for tab in tabs {
+      expect alerts_on(tab) == ["Bring in: Isla"] and reasons_on(tab) == ["The water is closed."]
+      expect tab.screen().contains("Thunder")
+    }
+  })
+}
+
+test "a child is put back after midnight, with no wind, and is called in"
+    with scenarios, test_tabs {
+  play(() => {
+    Slipway { tom, ann, isla, .. } = on_the_slipway()
+    send_out(tom, [isla])
+    tom.send(Server.landed.dismiss(bring_in(tom, [isla])))
+    wait(12h)  // It's 23:00 in Helsinki. The tabs show UTC.
+    send_out(tom, [isla])
+    wait(50m)
+    _ = bring_in(tom, [isla])
+    wait(15m)
+    tab = tom.open_tab("/")
+    press_still_afloat(tab, "Isla")
+    expect alerts_on(tab) == ["Bring in: Isla"] and reasons_on(tab) == ["Launched before today."]
+    expect whereabouts_on(ann.open_tab("/")) == ["Afloat since Mar 1, 2027, 9:00 PM, alone"]
+  })
+}
+
+test "an old screen is refused until it has shown the latest landing" with scenarios, test_tabs {
+  play(() => {
+    Slipway { tom, una, isla, .. } = two_afloat()
+    trips = bring_in(tom, [isla])
+    tab = tom.open_tab("/")
+    tab.set_network(:offline)
+    send_back(una, trips)
+    wait(5m)
+    _ = bring_in(una, [isla])
+    press_still_afloat(tab, "Isla")
+    tab.set_network(:ok)
+    expect becomes_true(
+      30s,
+      () => tab.is_visible(
+        "Nobody was put back. Isla has been put back and landed again since your screen showed that trip."
+      ),
+    )
+    expect becomes_true(30s, () => tab.is_visible("Topper · 9:00 AM to 9:05 AM"))
+    expect who_is_out(tom) == ["Maya una"]
+    press_still_afloat(tab, "Isla")
+    expect who_is_out(tom) == ["Isla alone", "Maya una"]
+  })
+}
+
+test "a form that's open for a trip drops a landing that's taken back" with scenarios, test_tabs {
+  play(() => {
+    Slipway { tom, una, maya, .. } = two_afloat()
+    trips = bring_in(tom, [maya])
+    tab = open_form(tom)
+    tab.type("Wind during the trips", "12")
+    tab.click("Maya: Unaided")
+    send_back(una, trips)
+    wait(5m)
+    expect tab.texts(css("legend small")) == ["Topper · 9:00 AM"]
+    expect tab.is_visible("This trip has just been logged, dismissed or put back afloat.")
+    tab.click("Save outings")
+    expect tab.is_visible("Maya is still afloat, so nothing was saved.")
+    _ = bring_in(una, [maya])
+    wait(3s)
+    expect tab.texts(css("legend small")) == ["Topper · 9:00 AM to 9:05 AM"]
+  })
+}
+
+test "a call that arrives twice doesn't undo what was done in between" with scenarios, test_tabs {
+  play(() => {
+    Slipway { tom, una, isla, .. } = two_afloat()
+    (tab, trips) = (tom.open_tab("/"), trips_of(tom, [isla]))
+    tab.click("Afloat: Isla")
+    tab.set_network(:repeat(20s))
+    tab.click("Land")
+    send_back(una, trips)
+    wait(45s)
+    expect who_is_out(tom) == ["Isla alone", "Maya una"]
+
+    _ = bring_in(una, [isla])
+    wait(3s)
+    tab.set_network(:repeat(20s))
+    press_still_afloat(tab, "Isla")
+    _ = bring_in(una, [isla])
+    wait(45s)
+    expect who_is_out(tom) == ["Maya una"] and not tab.screen().contains("Nobody was put back")
+  })
+}
+
+test "the three buttons for the ticked trips fit a small phone" with scenarios, test_tabs {
+  set_time_limit(2m)
+  play(() => {
+    Slipway { tom, isla, .. } = two_afloat()
+    _ = bring_in(tom, [isla])
+    tab = tom.open_tab("/")
+    tab.resize(320, 700)
+    tab.click("Tick all trips")
+    expect tab.texts(css(".actions button")) == ["Log trips", "Dismiss trips", "Still afloat"]
+    expect not tab.overflows_horizontally(css(".tick-bar"))
+  })
 }

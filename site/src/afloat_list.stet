@@ -26,6 +26,13 @@ pub view AfloatList(overview: Overview) {
   live rows = overview.sailors.filter_map(sailor => row_of(sailor))
   live chosen = @rows.filter(row => @ticked.has(row.key))
 
+  // A child who is put back is on the same trip, and their old tick would get them landed again.
+  task drop_landed_ticks {
+    restart on @rows
+
+    @ticked = @chosen.map(row => row.key)
+  }
+
   fn land() {
     shown = @chosen
     ended = await Server.trips.land(shown.map(row => row.key))

@@ -1,18 +1,25 @@
-// The trips that are waiting to be logged or dismissed.
+// The trips that are waiting to be logged or dismissed. This is also where a child who was landed by
+// mistake is put back.
 import icons { Icon }
 import locale
 import widgets/dialog
+import widgets/toasts
 import ../../src/landed { WaitingTrip }
+import ../../src/put_back { ShownLanding }
 import ../../src/sailors { Overview }
-import ../../src/trips { TripKey }
 import ./ticks { Tick, TickBar }
 import ./trips_form { TripLabel, TripsDialog }
 
+fn landing_of(trip: WaitingTrip) -> ShownLanding {
+  ShownLanding { trip: trip.key, landing_id: trip.landing_id }
+}
+
+// A tick is for one landing, so it doesn't carry over to the trip's next.
 pub view LandedList(overview: Overview) {
   live sent = Server.landed.waiting()
   live waiting = @sent else []
-  var ticked: List<TripKey> = []
-  live chosen = @waiting.filter(trip => @ticked.has(trip.key))
+  var ticked: List<ShownLanding> = []
+  live chosen = @waiting.filter(trip => @ticked.has(landing_of(trip)))
 
   // The form keeps the trips that it was opened for, even if a colleague logs one meanwhile.
   var logging: List<WaitingTrip> = []
@@ -29,6 +36,12 @@ pub view LandedList(overview: Overview) {
     }
   }
 
+  fn put_back() {
+    trips = @chosen
+    await Server.put_back.still_afloat(trips.map(trip => landing_of(trip)))
+    toasts.show("Put {ticks.briefly(trips.map(trip => trip.name))} back afloat.", kind: :success)
+  }
+
   if not @waiting.is_empty() {
     <div class="landed">
       <article class="trip-list">
@@ -38,7 +51,7 @@ pub view LandedList(overview: Overview) {
         <Tick
           aria-label="Tick all trips"
           checked={@chosen.size == @waiting.size}
-          on.change={@ticked = if checked { @waiting.map(trip => trip.key) } else { [] }}
+          on.change={@ticked = if checked { @waiting.map(trip => landing_of(trip)) } else { [] }}
         >
           "All"
         </Tick>
@@ -46,10 +59,10 @@ pub view LandedList(overview: Overview) {
           for trip in @waiting {
             <li>
               <Tick
-                checked={@ticked.has(trip.key)}
-                on.change={ticks.set(edit @ticked, [trip.key], checked)}
+                checked={@ticked.has(landing_of(trip))}
+                on.change={ticks.set(edit @ticked, [landing_of(trip)], checked)}
               >
-                <TripLabel trip={trip} overview={overview}/>
+                <TripLabel trip={trip} landed_at={trip.landed_at} overview={overview}/>
               </Tick>
             </li>
           }
@@ -58,6 +71,7 @@ pub view LandedList(overview: Overview) {
       <TickBar names={@chosen.map(trip => trip.name)} on.clear={@ticked = []}>
         <button class="primary" on.click={@logging = @chosen}>"Log trips"</button>
         <button on.click={await dismiss()}>"Dismiss trips"</button>
+        <button on.click={await put_back()}>"Still afloat"</button>
       </TickBar>
     </div>
   }

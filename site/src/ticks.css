@@ -5,7 +5,7 @@
 /* This stays clear of the links at the foot of a phone. */
 .tick-bar { position: sticky; bottom: calc(4.25rem + var(--notices-height, 0rem)); z-index: 5; display: grid; grid-template-columns: 1fr auto; align-items: center; gap: 0.5rem 1rem; max-width: 36rem; margin: 0.75rem auto 0; padding: 0.75rem; border: 2px solid var(--ring); border-radius: 0.75rem; background: var(--card); box-shadow: 0 0.25rem 1rem #0003 }
 .tick-bar p { max-height: 3lh; margin: 0; overflow-y: auto; overflow-wrap: anywhere }
-.actions { display: flex; grid-column: 1 / -1; gap: 0.5rem }
+.actions { display: flex; flex-wrap: wrap; grid-column: 1 / -1; gap: 0.5rem }
 .actions > :global(button) { flex: 1; min-height: 3rem }
 
 @media print { .tick input, .tick-bar { display: none } }

@@ -60,13 +60,15 @@ pub view TripsDialog(
       <WindField label="Wind during the trips" knots={edit @draft.wind}/>
       for i, trip in trips if i < @draft.lines.size {
         <fieldset class="line">
-          <legend><TripLabel trip={trip} overview={overview}/></legend>
+          <legend>
+            <TripLabel trip={trip} landed_at={@latest[i]?.landed_at} overview={overview}/>
+          </legend>
           // allow(old-index): No line is added, removed or moved while the form is open.
           <LineFields line={edit @draft.lines[i]} name={trip.name}/>
           logged = logged_that_day(@latest[i])
           is_repeated = not earlier_that_day(trips, i).is_empty()
           if @latest[i] is none {
-            <p class="alert warning">"This trip has just been logged or dismissed."</p>
+            <p class="alert warning">"This trip has just been logged, dismissed or put back afloat."</p>
           } else if is_repeated or not logged.is_empty() {
             <AlreadyLogged entries={logged}>
               if is_repeated {
@@ -115,14 +117,16 @@ view LineFields(edit line: Draft<Line>, name: Str) {
   ></textarea>
 }
 
-pub view TripLabel(trip: WaitingTrip, overview: Overview) {
+// `landed_at` is none once the trip has stopped waiting, since its landing may have been taken back.
+pub view TripLabel(trip: WaitingTrip, landed_at: Moment?, overview: Overview) {
   is_todays = trip.day == overview.today.date and not midnight.has_ended(overview.today)
   day = if is_todays { "" } else { "{locale.date(trip.day)}, " }
+  until = landed_at.map(at => Text(" to {locale.moment_time(at)}")) else ""
 
   <span class="about">
     <strong>{trip.name}</strong>
     <small class="muted">
-      "{trip.boat} · {day}{locale.moment_time(trip.launched_at)} to {locale.moment_time(trip.landed_at)}"
+      "{trip.boat} · {day}{locale.moment_time(trip.launched_at)}{until}"
     </small>
     if overview.sailors.first_where(sailor => sailor.id == trip.key.child_id) is some(sailor) {
       <Whose sailor={sailor} overview={overview}/>
