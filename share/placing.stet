@@ -4,10 +4,12 @@ import ./wind { Knots }
 
 pub const outings_to_sail_alone = 2
 
-pub table Placing | label: Str {
-  alone           | "Sailing alone"
-  with_instructor | "Sailing with an instructor"
-  ashore          | "Staying ashore"
+// A label heads one of the board's lists. Beside one child it would read as where they are, so
+// there the placing is worded as a clearance.
+pub table Placing | label: Str | clearance: Str {
+  alone           | "Sailing alone" | "Cleared to sail alone"
+  with_instructor | "Sailing with an instructor" | "Cleared to sail only with an instructor"
+  ashore          | "Staying ashore" | "Not cleared to sail"
 }
 
 // Whether an outing counts toward sailing this boat type alone in this wind.

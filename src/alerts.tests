@@ -152,6 +152,24 @@ test "a parent sees their own child launch, get an alert and land" with scenario
   })
 }
 
+test "a placing is worded as a clearance, and not as where the child is" with scenarios, test_tabs {
+  (is_own_screen, width) = (each(false, true), each(1280, 360))
+  play(() => {
+    Slipway { tom, ann, isla, .. } = two_afloat()
+    enter_wind(tom, 16)
+    tab = ann.open_tab(if is_own_screen { "/children/{isla}" } else { "/" })
+    tab.resize(width, 800)
+    expect whereabouts_on(tab) == ["Afloat since 9:00 AM, alone"]
+    expect alerts_on(tab) == ["Needs an instructor: Isla"]
+    expect tab.texts(css(".whereabouts + .verdict :is(.headline, dd)")) == [
+      "Cleared to sail only with an instructor",
+      "Today's wind is within the limit of 20 knots, but Isla has no unaided outings in the Topper at 16 knots or more.",
+      "Two unaided outings in the Topper at 16 knots or more would clear Isla to sail alone in this wind.",
+    ]
+    expect not tab.screen().contains("Sailing with") and not tab.screen().contains("Staying ashore")
+  })
+}
+
 test "past midnight, a parent's cut-off screen drops the landing and keeps the trip"
     with scenarios, test_tabs {
   play(() => {

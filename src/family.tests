@@ -15,7 +15,7 @@ test "a parent's first screen explains each of their children, and no others"
     enter_wind(tom, 12)
     tab = ann.open_tab("/")
     expect tab.texts(css(".child-card h2")) == ["Finn", "Isla"]
-    expect tab.texts(css(".headline")) == ["Staying ashore", "Sailing alone"]
+    expect tab.texts(css(".headline")) == ["Not cleared to sail", "Cleared to sail alone"]
     expect tab.texts(css(".verdict dd")) == [
       "Today's wind of 12 knots is over the parent's limit of 11 knots.",
       "No experience can override a parent's limit. If it allowed this wind, Finn would sail alone.",
@@ -41,7 +41,7 @@ test "the outings that a parent is told of are just those that change the placin
 
     log_all(tom, isla, [unaided(16, 1)])
     wait(5s)
-    expect tab.texts(css(".headline")) == ["Sailing with an instructor"]
+    expect tab.texts(css(".headline")) == ["Cleared to sail only with an instructor"]
     expect tab.texts(css(".verdict dd")) == [
       "Today's wind is within the limit of 15 knots, but Isla has only one unaided outing in the Optimist at 15 knots or more.",
       "One more unaided outing in the Optimist at 15 knots or more would clear Isla to sail alone in this wind.",
@@ -49,7 +49,7 @@ test "the outings that a parent is told of are just those that change the placin
 
     log_all(tom, isla, [unaided(15)])
     wait(5s)
-    expect tab.texts(css(".headline")) == ["Sailing alone"]
+    expect tab.texts(css(".headline")) == ["Cleared to sail alone"]
     expect tab.has_text(css(".verdict"), "Isla is cleared for every wind that the limit allows")
 
     enter_wind(tom, 16)
@@ -78,9 +78,9 @@ test "the chart shows the placing in every wind, and follows a limit as it's typ
     tab = ann.open_tab("/children/{isla}")
     chart = ".charts > .wind-chart"
     expect tab.texts(css("{chart} .key")) == [
-      "Sailing alone: 0 to 13 knots",
-      "Sailing with an instructor: 14 to 15 knots",
-      "Staying ashore: 16 knots or more",
+      "Cleared to sail alone: 0 to 13 knots",
+      "Cleared to sail only with an instructor: 14 to 15 knots",
+      "Not cleared to sail: 16 knots or more",
     ]
 
     // The scale starts at 0 knots, so its 14th place is for 13.
@@ -92,12 +92,13 @@ test "the chart shows the placing in every wind, and follows a limit as it's typ
     expect tab.count(css("{chart} .dot")) == 3
 
     tab.click("If they sailed the Topper")
-    expect tab.texts(css("details .key"))[0] == "Sailing with an instructor: 0 to 15 knots"
+    expect tab.texts(css("details .key"))[0]
+      == "Cleared to sail only with an instructor: 0 to 15 knots"
 
     tab.click("Change limit")
     tab.type("Strongest wind you allow", "10")
     expect tab.texts(css("dialog .key"))
-      == ["Sailing alone: 0 to 10 knots", "Staying ashore: 11 knots or more"]
+      == ["Cleared to sail alone: 0 to 10 knots", "Not cleared to sail: 11 knots or more"]
   })
 }
 

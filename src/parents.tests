@@ -180,7 +180,7 @@ test "every screen goes by the lower limit, whichever parent set it" with scenar
     ]
     home.click("Logbook and limit for Isla")
     expect home.texts(css(".wind-chart .key"))
-      == ["Sailing alone: 0 to 10 knots", "Staying ashore: 11 knots or more"]
+      == ["Cleared to sail alone: 0 to 10 knots", "Not cleared to sail: 11 knots or more"]
   })
 }
 
@@ -193,8 +193,10 @@ test "the preview of a new limit keeps to the other parent's lower one" with sce
       tab = parent.open_tab("/children/{isla}")
       tab.click("Change limit")
       tab.type("Strongest wind you allow", typed)
-      expect tab.texts(css("dialog .key"))
-        == ["Sailing alone: 0 to {top} knots", "Staying ashore: {top + 1} knots or more"]
+      expect tab.texts(css("dialog .key")) == [
+        "Cleared to sail alone: 0 to {top} knots",
+        "Not cleared to sail: {top + 1} knots or more",
+      ]
     }
   })
 }

@@ -7,7 +7,7 @@ import ./reasons { Case }
 pub view TodaysVerdict(sailor: Sailor) {
   if case_of(sailor) is some(case) {
     <div class="verdict placed-{case.verdict.placing.name}">
-      <p class="headline"><PlacingLabel placing={case.verdict.placing}/></p>
+      <p class="headline"><PlacingLabel placing={case.verdict.placing} as_clearance={true}/></p>
       <dl>
         <dt>"Why"</dt>
         <dd>{case.reason()}</dd>

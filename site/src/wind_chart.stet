@@ -84,7 +84,7 @@ pub view WindChart(profile: Profile, boat: Text, limit: Knots) {
       for band in @all_bands {
         <span class="key placed-{band.placing.name}">
           <span class="swatch"></span>
-          "{band.placing.label}: {band.winds()}"
+          "{band.placing.clearance}: {band.winds()}"
         </span>
       }
     </figcaption>
