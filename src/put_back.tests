@@ -230,6 +230,59 @@ test "a trip that an earlier release landed can be put back" {
   expect access.trip(db, file)?.id == "2" and access.last_landing(db, file) == Moment.epoch() + 1h
 }
 
+type Step = launch_or_land | put_back(trip: u8) | dismiss(trip: u8)
+
+// The plain model remembers every trip. A step goes by what was last seen of its trip, even if that
+// has stopped waiting.
+data Sailed { shown: ShownLanding, landed_at: Moment?, is_waiting: Bool }
+
+test "any run of launches, landings and corrections matches a plain model" (steps: [Step; 16])
+    with scenarios {
+  set_time_limit(2m)
+  play(() => {
+    Slipway { tom, ann, isla, .. } = on_the_slipway()
+    var history = List<Sailed>()
+    for step in steps {
+      is_afloat = history.any(it => it.landed_at is none)
+      match step {
+        :launch_or_land if not is_afloat => {
+          send_out(tom, [isla])
+          shown = ShownLanding { trip: trips_of(tom, [isla])[0], landing_id: "" }
+          history.push(Sailed { shown, landed_at: none, is_waiting: false })
+        }
+        :launch_or_land => {
+          wait(1m)
+          shown = landings_of(tom, bring_in(tom, [isla]))[0]
+          landed_at = sailor(ann, isla).landed_at else panic("she has just landed")
+          history[history.size - 1] = Sailed { shown, landed_at, is_waiting: true }
+        }
+        :put_back(number) if not history.is_empty() => {
+          at = number % history.size
+          if history[at].is_waiting and at == history.size - 1 {
+            tom.send(Server.put_back.still_afloat([history[at].shown]))
+            history[at] = Sailed { ..history[at], landed_at: none, is_waiting: false }
+          } else {
+            expect refusal_of(tom, [history[at].shown]).starts_with("Isla ")
+          }
+        }
+        :dismiss(number) if not history.is_empty() => {
+          edit sailed = history[number % history.size]
+          if sailed.is_waiting { tom.send(Server.landed.dismiss([sailed.shown.trip])) }
+          sailed.is_waiting = false
+        }
+        else => {}
+      }
+
+      sent = sailor(ann, isla)
+      expect sent.afloat?.trip_id
+        == history.first_where(it => it.landed_at is none)?.shown.trip.trip_id
+      expect sent.landed_at == history.filter_map(it => it.landed_at).last()
+      expect tom.send(Server.landed.waiting()).map(it => it.key)
+        == history.filter(it => it.is_waiting).map(it => it.shown.trip)
+    }
+  })
+}
+
 // ## Through the page
 
 fn press_still_afloat(tab: BrowserTab, name: Str) {

@@ -119,6 +119,17 @@ def launch_everyone(admin, children):
             child["escort"] = escort
 
 
+def land_and_put_back_everyone(admin):
+    sailors = call("sailors/overview", admin)["sailors"]
+    trips = [{"child_id": it["id"], "trip_id": it["afloat"]["trip_id"]} for it in sailors]
+    call("trips/land", admin, shown=trips)
+    waiting = call("landed/waiting", admin)
+    shown = [{"trip": it["key"], "landing_id": it["landing_id"]} for it in waiting]
+    timed(f"Putting back {len(shown)}", "put_back/still_afloat", admin, shown=shown)
+    assert call("sailors/overview", admin)["sailors"] == sailors
+    assert call("landed/waiting", admin) == []
+
+
 def land_and_log_everyone(admin, children, wind):
     sailors = call("sailors/overview", admin)["sailors"]
     trips = [{"child_id": it["id"], "trip_id": it["afloat"]["trip_id"]} for it in sailors]
@@ -143,6 +154,7 @@ def run_school():
     launch_everyone(admin, children)
     for wind in [0, 8, 14, 20, 60]:
         check_board(admin, children, wind)
+    land_and_put_back_everyone(admin)
     land_and_log_everyone(admin, children, 14)
     check_board(admin, children, 14)
 
