@@ -6,10 +6,10 @@ pub const outings_to_sail_alone = 2
 
 // A label heads one of the board's lists. Beside one child it would read as where they are, so
 // there the placing is worded as a clearance.
-pub table Placing | label: Str | clearance: Str {
-  alone           | "Sailing alone" | "Cleared to sail alone"
+pub table Placing | label: Str                   | clearance: Str {
+  alone           | "Sailing alone"              | "Cleared to sail alone"
   with_instructor | "Sailing with an instructor" | "Cleared to sail only with an instructor"
-  ashore          | "Staying ashore" | "Not cleared to sail"
+  ashore          | "Staying ashore"             | "Not cleared to sail"
 }
 
 // Whether an outing counts toward sailing this boat type alone in this wind.

@@ -113,7 +113,7 @@ export mutation dismiss(staff: Staff, edit db: State, keys: List<TripKey>) {
 // that the child had on that day was confirmed to be a different one.
 spec fn is_logged(sent: TripReport, wind: Knots, before: State, after: State) -> Bool {
   TripKey { child_id, trip_id } = sent.trip
-  trip = before.saved_trip_to_log(child_id, trip_id) else return false
+  trip = before.saved_landed(child_id, trip_id)?.trip else return false
   report = after.saved_outing(child_id, trip_id)?.report else return false
   after.trips_to_log.row((child_id, trip_id)) is none
     and (report.day, report.boat) == (before.date_at(trip.launched_at), trip.boat)

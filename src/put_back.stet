@@ -15,6 +15,22 @@ pub data ShownLanding { trip: TripKey, landing_id: Text }
 
 // Puts all of these children back on these trips, or none of them.
 export mutation still_afloat(staff: Staff, edit db: State, edit tx: Tx, shown: List<ShownLanding>) {
+  claim if succeeds {
+    every seen in shown { is_taken_back(seen, old db, db) }
+  }
+
+  // Nobody else's trip or landing changes, and no other trip stops waiting.
+  claim every id: Text {
+    shown.any(seen => seen.trip.child_id == id) or is_left_alone(id, old db, db)
+  }
+
+  claim every key: (Text, Text) {
+    shown.any(seen => (seen.trip.child_id, seen.trip.trip_id) == key)
+      or db.trips_to_log.row(key) == (old db).trips_to_log.row(key)
+  }
+
+  claim identical(db.outings, (old db).outings) and db.closure == (old db).closure
+
   if shown.is_empty() {
     fail calls.invalid("Tick the trips of the children who are still afloat.")
   }
@@ -22,6 +38,24 @@ export mutation still_afloat(staff: Staff, edit db: State, edit tx: Tx, shown: L
   files = shown.map(seen => access.child(db, User.of_staff(staff), seen.trip.child_id))
   var refusals = List<Text>(), restored = List<ChildFile>()
   for i, seen in shown {
+    invariant refusals.size > 0
+      or every earlier in shown[..i] { is_taken_back(earlier, old db, db) }
+    invariant every id: Text {
+      is_left_alone(id, old db, db)
+        or (shown[..i].any(
+          earlier => earlier.trip.child_id == id and is_taken_back(earlier, old db, db)
+        )
+          and restored.any(file => file.id == id)
+          and db.afloat.has(id))
+    }
+
+    invariant every key: (Text, Text) {
+      db.trips_to_log.row(key) == (old db).trips_to_log.row(key)
+        or (db.trips_to_log.row(key) is none
+          and db.afloat.has(key.0)
+          and shown[..i].any(earlier => (earlier.trip.child_id, earlier.trip.trip_id) == key))
+    }
+
     if why_not(db, files[i], seen) is some(reason) {
       refusals.push("{name_among(files, files[i])} {reason}.")
     } else {
@@ -73,6 +107,7 @@ fn why_not_with(db: State, accounts: Members, escort: Str) -> Text? {
 fn take_back_landing(edit db: State, file: ChildFile, trip_id: Str) {
   id = file.id
   landed = access.find_landed(db, file, trip_id) else panic("the trip is waiting")
+  if landed.trip.id != trip_id { panic("a waiting trip is saved under its own id") }
   db.trips_to_log.remove((id, trip_id))
   db.afloat.put(id, Private(id, landed.trip))
 
@@ -84,4 +119,25 @@ fn take_back_landing(edit db: State, file: ChildFile, trip_id: Str) {
   }
 
   if earlier is some(at) { db.landings.put(id, Private(id, at)) } else { db.landings.remove(id) }
+}
+
+// The ticket's own words, in terms of the saved rows. This calls none of the code that puts back.
+spec fn is_taken_back(seen: ShownLanding, before: State, after: State) -> Bool {
+  TripKey { child_id, trip_id } = seen.trip
+  landed = before.saved_landed(child_id, trip_id) else return false
+  was_latest = before.afloat.row(child_id) is none
+    and (before.saved_last_trip_id(child_id) == trip_id
+      or (before.last_trips.row(child_id) is none and before.saved_landing(child_id) == landed.at))
+
+  was_latest
+    and (landed.trip.id, landed.landing_id) == (trip_id, seen.landing_id)
+    and after.saved_trip(child_id) == landed.trip
+    and after.trips_to_log.row((child_id, trip_id)) is none
+    and (landed.landing_id == ""
+      or after.landings.row(child_id) == landed.earlier.map(at => Private(child_id, at)))
+}
+
+spec fn is_left_alone(child_id: Str, before: State, after: State) -> Bool {
+  after.afloat.row(child_id) == before.afloat.row(child_id)
+    and after.landings.row(child_id) == before.landings.row(child_id)
 }

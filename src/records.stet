@@ -67,8 +67,12 @@ pub spec fn State.saved_trip(self, child_id: Str) -> Trip? {
   (try @afloat.row(child_id)).read(private_rows.read_as(child_id))
 }
 
-pub spec fn State.saved_trip_to_log(self, child_id: Str, id: Str) -> Trip? {
-  (try @trips_to_log.row((child_id, id))).read(private_rows.read_as(child_id))?.trip
+pub spec fn State.saved_landed(self, child_id: Str, id: Str) -> Landed? {
+  (try @trips_to_log.row((child_id, id))).read(private_rows.read_as(child_id))
+}
+
+pub spec fn State.saved_last_trip_id(self, child_id: Str) -> Text? {
+  (try @last_trips.row(child_id)).read(private_rows.read_as(child_id))
 }
 
 pub spec fn State.saved_landing(self, child_id: Str) -> Moment? {

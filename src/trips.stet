@@ -148,6 +148,29 @@ export mutation land(
       db.afloat.row(child_id) is none or db.afloat.row(child_id) == (old db).afloat.row(child_id)
     }
 
+    invariant every child_id: Text {
+      if db.afloat.row(child_id) is none and (old db).afloat.row(child_id) is not none {
+        (old db).saved_trip(child_id) is some(was)
+          and db.trips_to_log.row((child_id, was.id)) == Private(child_id, Landed {
+            trip: was,
+            at: tx.now,
+            landing_id,
+            earlier: (old db).saved_landing(child_id),
+          })
+          and db.landings.row(child_id) == Private<Moment>(child_id, tx.now)
+          and db.last_trips.row(child_id) == Private(child_id, was.id)
+          and ((old db).landings.row(child_id) is none
+            or (old db).saved_landing(child_id) is not none)
+      } else {
+        db.landings.row(child_id) == (old db).landings.row(child_id)
+      }
+    }
+
+    invariant every waiting: (Text, Text) {
+      db.trips_to_log.row(waiting) == (old db).trips_to_log.row(waiting)
+        or ((old db).saved_trip(waiting.0)?.id == waiting.1 and db.afloat.row(waiting.0) is none)
+    }
+
     id = key.child_id
     file = access.find(db, User.of_staff(staff), id) else continue
     trip = trip_under_way(db, file, key.trip_id) else continue

@@ -1,5 +1,5 @@
-// The trips that are waiting to be logged or dismissed. This is also where a child who was landed by
-// mistake is put back.
+// The trips that are waiting to be logged or dismissed. This is also where a child who was landed
+// by mistake is put back.
 import icons { Icon }
 import locale
 import widgets/dialog

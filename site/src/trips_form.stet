@@ -68,7 +68,9 @@ pub view TripsDialog(
           logged = logged_that_day(@latest[i])
           is_repeated = not earlier_that_day(trips, i).is_empty()
           if @latest[i] is none {
-            <p class="alert warning">"This trip has just been logged, dismissed or put back afloat."</p>
+            <p class="alert warning">
+              "This trip has just been logged, dismissed or put back afloat."
+            </p>
           } else if is_repeated or not logged.is_empty() {
             <AlreadyLogged entries={logged}>
               if is_repeated {
@@ -117,7 +119,8 @@ view LineFields(edit line: Draft<Line>, name: Str) {
   ></textarea>
 }
 
-// `landed_at` is none once the trip has stopped waiting, since its landing may have been taken back.
+// `landed_at` is none once the trip has stopped waiting, since its landing may have been taken
+// back.
 pub view TripLabel(trip: WaitingTrip, landed_at: Moment?, overview: Overview) {
   is_todays = trip.day == overview.today.date and not midnight.has_ended(overview.today)
   day = if is_todays { "" } else { "{locale.date(trip.day)}, " }
@@ -125,9 +128,7 @@ pub view TripLabel(trip: WaitingTrip, landed_at: Moment?, overview: Overview) {
 
   <span class="about">
     <strong>{trip.name}</strong>
-    <small class="muted">
-      "{trip.boat} · {day}{locale.moment_time(trip.launched_at)}{until}"
-    </small>
+    <small class="muted">"{trip.boat} · {day}{locale.moment_time(trip.launched_at)}{until}"</small>
     if overview.sailors.first_where(sailor => sailor.id == trip.key.child_id) is some(sailor) {
       <Whose sailor={sailor} overview={overview}/>
     }
