@@ -19,26 +19,35 @@ That needs Node 22.15 or later, and prints any mail in place of sending it. Open
 - **There's no rate limit.** Anyone may join, and one account that saved as fast as it could added about 70 MB of memory and 90 MB of disk in half a minute. `calls_per_tenant_per_second` in src/routes.stet would slow that.
 
 ## What's proved
-`stet prove` shows these of the server, taking Stet's store and sign-in on trust. Nothing is proved of how the page draws what it's sent, or of a call that panics.
+`stet prove` shows these of the server. It takes on trust Stet's store and sign-in, and that Stet never gives out an id twice. "The screens" here are the board, the roll and a child's own screen.
 
-- **Placing.** Once there's a wind, each enrolled child is ashore just when that's over one of their parents' limits. Otherwise they sail alone just when they have two unaided outings in their boat type, in that wind or stronger. This compares what's sent for the board, the roll and a child's screen with the saved children and outings. The wind is the last that was entered today.
-- **Figures.** The limit that's sent is the lower of the parents'. A child is cleared up to just the strongest wind in which they'd sail alone.
-- **What would change it.** The count of missing outings is exact: within the limit, that many more clear the child, and fewer don't. The next step is the lightest wind that their experience doesn't cover. The sentences around these are only tested.
-- **Launching.** No call launches a child who is ashore or unplaced at that moment, who needs an escort and has none, or while the water is closed. Their trip is in their own boat, and keeps the time of its launch. The only other way onto the water is to be put back. Today's launching call also refuses anyone who is already afloat. When it succeeds, each child that it was sent is afloat with the chosen escort, and nobody else's trip has changed. The words of a refusal are only tested.
-- **Escorts.** No call gives a child an escort who isn't staff, is disabled or only invited, or would then have more than six. The one call that disables an account, and the one function that sets a role, refuse to disable an escort with children afloat or to make them a parent.
-- **Afloat.** A trip ends only by being landed, and until then only its escort can change. Those same replies show a child as afloat just while they're on a trip, with its boat, time and escort. There's an alert just when one is due, and the reason that it gives is true. Landing ends each trip that it was sent, and no other. A child's saved landing is sent just if it was today. Each landing is saved with the time of its call, as the child's latest, and with the time of the one before it. What a cut-off screen shows after midnight is only tested.
-- **Putting back.** Any call that gets a child afloat without the checks for a launch puts them on the very trip that they were last landed from, with its boat, launch time and escort. That trip was waiting and no longer is, and the child's saved landing is the one before it again, or none. Today's call does that for each trip that it was sent, and only if it was sent the id of that trip's latest landing, taking on trust that Stet never gives out an id twice. It changes nobody else's trip or landing, no outing and no closure. These are only tested: that it isn't refused for closed water, a placing or a new day, the words of a refusal, and which landing shows after taking back one that an earlier release saved.
-- **Closing the water.** It's sent as closed, with its reason, just when it was closed today and hasn't been reopened. A closure that a wrong clock dated later counts too. Reopening only lifts the closure that was shown.
-- **Logging trips.** A trip starts waiting only as it's landed. Logging needs it to be waiting, ends the wait and adds one outing, with the launch's date and boat and the wind, outcome and note that were sent. It changes no other outing, and dismissing changes none. So one trip never becomes two outings, taking on trust that Stet never gives out an id twice. A new call that logs trips would need its own claim, and an instructor can still log the same sail by hand, by confirming that it's a different one. No call changes the boat of a child who is afloat or has a trip waiting, or takes them off the roll. The list of waiting trips is only tested.
+- **Placing.** Once there's a wind, an enrolled child is ashore just when it's over one of their parents' limits. Otherwise they sail alone just when they have two unaided outings in their boat type, in that wind or stronger. The wind is the last that was entered today.
+- **Figures.** The screens are sent the lower of the parents' limits, and the strongest wind in which the child would sail alone.
+- **What would change it.** The count of missing outings is exact: within the limit, that many more clear the child, and fewer don't. The next step is the lightest wind that their experience doesn't cover.
 - **No surprises.** More wind never gives a child more freedom, and one unaided outing is never enough. Each child whom someone may see is listed just once.
-- **Privacy.** Those three queries send a child only to staff and that child's parents, and with that child's own name, parents, outings and trip. A logbook has each outing once. An invitation is listed only for its address, with just the child's id and name and who sent it. That nothing leaks by another call, an order or the words of a refusal is only tested.
-- **Limits.** As long as a child is registered, no call lets anyone set, change or lift another person's limit, and only a parent can delete the child. A parent whose screen is up to date isn't refused a new limit, and the one that they ask for is saved. That leaves the other parent's as it was, and renaming, inviting and declining change no limit. The second parent lifts their limit by leaving, but only by a call that says what that limit is. Nobody becomes a second parent unless the first invited their address.
-- **Parents' accounts.** No call enrolls a child while either parent is disabled. Only one call disables an account, and it's refused for a parent of an enrolled child. That someone who is disabled can't accept an invitation is left to Stet's accounts, and is tested.
-- **Records.** Only staff enroll children, enter the wind, launch, land, put a child back, change an escort, dismiss a trip, close or reopen the water, set another person's name or change a logbook, except that a deleted child's whole logbook goes with them. Nobody enrolls a child whose parent they are. Only an admin changes the boat types or the time zone. A new outing or wind is saved as it was sent, and names who entered it. A correction is saved as it was sent, and names who made it. Correcting or deleting an outing changes no other. Logging an outing, or moving one to another day, needs the id of each that the child already has on that day. For two trips that are logged in one call, that's only tested. A child is enrolled in the boat that was chosen, and keeps their name while they're enrolled.
-- **Renaming.** Once a child has outings, no call loses the name that they had then, until they're next enrolled. No call logs an outing while an earlier name awaits confirming. The call that enrolls a child who has been renamed needs that name to be sent back. A new call that enrolls would need its own claim. It's only tested that the page shows the name and asks, that other children need no confirming, and which names count as the same.
-- **Dates.** No outing is saved with a date after today. A reading keeps the time at which it was entered, and only today's are used. None of those is left out, unless a clock that was wrong gave a later reading another date. Working out the school's date, and when it ends, is only tested.
+- **Launching.** Nobody is launched who is ashore, unplaced or already afloat, who needs an escort and has none, or while the water is closed. A launch sends out each child that it names, in their own boat and with the chosen escort, and changes nobody else's trip. The only other way onto the water is to be put back.
+- **Escorts.** No child is given an escort who isn't staff, is disabled or has only been invited. Nobody is given a seventh child, or is disabled or made a parent while they have children afloat. Counting an escort's children is only tested, and both of those rules rest on it.
+- **Afloat.** A trip ends only by being landed, and until then only its escort can change. The screens are sent a child as afloat just while they're on a trip, with its boat, launch time and escort. There's an alert just when one is due, and its reason is true.
+- **Landing.** Landing ends each trip that it names, and no other. It saves the time as the child's latest landing, and remembers the one before. The screens are sent that latest landing just if it was today.
+- **Putting back.** A child is put back only on the very trip that they were last landed from, with its boat, launch time and escort. The trip has to be waiting, and the screen has to have shown its latest landing. The trip then stops waiting, and the child's landing goes back to the one before, if any. Nobody else's trip or landing changes, nor any outing or closure. For a landing that an earlier release saved, which landing it goes back to is only tested.
+- **Closing the water.** The screens are sent a closure, with its reason, just if it's saved and is from today, or from a later date if the clock was wrong. Reopening lifts only the closure that the screen showed.
+- **Logging trips.** A trip starts waiting only as it's landed, and can be logged only while it waits. Logging ends the wait and adds one outing, with the launch's date and boat, and the wind, outcome and note that were given. It changes no other outing, and dismissing changes none. So one trip is never logged twice. But an instructor can also log the same sail by hand, and has to confirm that it's a different one only if both have the same date.
+- **Boats.** A child is enrolled in the boat type that was chosen. While they're afloat or have a trip waiting, they keep it and stay on the roll. Finding a child's waiting trips is only tested, for this rule and for the board's list.
+- **Privacy.** The screens' replies send a child only to staff and that child's parents, and with that child's own name, parents, outings and trip. A logbook has each outing once. That nothing leaks by another call, by the order of a list or in a refusal is only tested.
+- **Invitations.** Nobody becomes a second parent unless the first has invited their address. An invitation is listed only for that address, with just the child's id and name and who sent it. Saving the address that was typed, and matching it to an account, are only tested.
+- **Limits.** As long as a child is registered, nobody can set, change or lift another person's limit, and only a parent can delete the child. A parent whose screen is up to date always gets the limit that they ask for. Renaming, inviting and declining change no limit. A second parent's limit goes when they leave, which is refused unless their screen showed that limit.
+- **Parents' accounts.** No child is enrolled while a parent is disabled, and no parent of an enrolled child can be disabled. That someone who is disabled can't accept an invitation is only tested.
+- **Who may do what.** Only staff enroll children, enter the wind, launch, land, put a child back, change an escort, dismiss a trip, close or reopen the water, or set another person's name. Only they change a logbook, except that a deleted child's goes with them. Nobody enrolls their own child. Only an admin changes the boat types or the time zone.
+- **Records.** A new outing, a correction or a wind is saved as it was sent, and says who entered it. Correcting or deleting an outing changes no other. Before an outing is logged or moved to another day, each that the child already has on that day has to be confirmed as a different one. For two trips that are logged together, that's only tested.
+- **Names.** An enrolled child keeps their name. If a child who has outings is renamed, the earlier name is kept until they're enrolled or have it back. Until then no outing is logged for them, and enrolling them needs that name to be confirmed. Which names count as the same is only tested. So is that other children need no confirming.
+- **Dates.** No outing is saved with a date after today. A reading keeps the time at which it was entered, and only today's are used. None of those is left out, unless a wrong clock gave a later reading another date.
 
-The rules about who may change what cover every change that this build makes. They say nothing of rows that another build saved. To a proof, a child is a record: nothing shows that it has the right child's name, or that a child has only one.
+These gaps apply to all of the above:
+- **The page isn't proved.** That includes its sentences, the questions that it asks, and what a cut-off screen shows. Nor are the words of a refusal, or a call that panics.
+- **Most rules say what's refused, and not what's allowed.** For instance, it's only tested that closed water, a placing or a new day doesn't stop a child from being put back.
+- **What's said of one action is proved of the call that does it now.** A new call would need its own claims. Nor is it proved that staff's other calls leave those rows alone: that entering the wind doesn't lift a closure, say, or that nothing else drops a landing, a waiting trip, a reading or an outing. "Who may do what" does cover every change that this build makes.
+- **Working out the school's date,** and when it ends, is only tested.
+- **To a proof, a child is a record.** Nothing shows that it has the right child's name, or that a child has only one. Nor is it shown that rows which another build saved kept these rules.
 
 ## What's only checked at run time
 - **The limits on values,** such as a wind of 0 to 60 knots, the length of a name or a blank reason for closing, are checked as each call is read.
