@@ -45,7 +45,7 @@ That needs Node 22.15 or later, and prints any mail in place of sending it. Open
 These gaps apply to all of the above:
 - **The page isn't proved.** That includes its sentences, the questions that it asks, and what a cut-off screen shows. Nor are the words of a refusal, or a call that panics.
 - **Most rules say what's refused, and not what's allowed.** For instance, it's only tested that closed water, a placing or a new day doesn't stop a child from being put back.
-- **What's said of one action is proved of the call that does it now.** A new call would need its own claims. Nor is it proved that staff's other calls leave those rows alone: that entering the wind doesn't lift a closure, say, or that nothing else drops a landing, a waiting trip, a reading or an outing. "Who may do what" does cover every change that this build makes.
+- **What's said of one action is proved of the call that does it now.** A new call would need its own claims. Nor is it proved that staff's other calls leave those rows alone: that entering the wind doesn't lift a closure, say, or that nothing else drops a landing, a waiting trip, a reading or an outing. But who may do what, who may be launched and who may change a limit are proved of every change that this build makes.
 - **Working out the school's date,** and when it ends, is only tested.
 - **To a proof, a child is a record.** Nothing shows that it has the right child's name, or that a child has only one. Nor is it shown that rows which another build saved kept these rules.
 
