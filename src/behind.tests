@@ -1,11 +1,12 @@
 // A screen that has lost the server says that it's behind until it has caught up, whatever is
 // pressed.
-import test_tabs { BrowserTab, css }
+import test_tabs { BrowserTab, css, role }
 import server/scenarios { becomes_true, wait }
 import ./alerts { alerts_on, two_afloat }
 import ./board { stale_notice }
 import ./main { play }
-import ./trips { Slipway, change_limit }
+import ./trips { Slipway, bring_in, change_limit }
+import ./children
 
 // Presses each notice's Dismiss, whether the page drew it or Stet did.
 fn dismiss_notices(tab: BrowserTab) {
@@ -38,5 +39,80 @@ test "the warning outlasts the log form, and whatever is dismissed" with scenari
     tab.set_network(:ok)
     expect becomes_true(30s, () => not tab.is_visible(stale_notice))
     expect alerts_on(tab) == ["Bring in: Isla"]
+  })
+}
+
+// These are all of the page's forms in dialogs, and two of the questions that `dialog.confirm`
+// asks.
+table Dialog    | opener: Str              | accept: Str {
+  log           | "Log an outing for Maya" | "Save outing"
+  close_water   | "Close the water"        | "Close it"
+  log_trips     | "Log trips"              | "Save outings"
+  dismiss_trips | "Dismiss trips"          | "Dismiss without logging"
+  correct       | "Correct"                | "Save correction"
+  limit         | "Change limit"           | "Save limit"
+  rename        | "Correct name"           | "Save name"
+  delete_child  | "Delete child"           | "Delete"
+}
+
+// Returns a phone whose screen has the button that opens this dialog.
+fn phone_for(dialog: Dialog) -> BrowserTab {
+  Slipway { tom, ann, isla, maya, .. } = two_afloat()
+  _ = bring_in(tom, [maya])
+  tab = match dialog {
+    :log | :close_water | :log_trips | :dismiss_trips => tom.open_tab("/")
+    :correct => tom.open_tab("/children/{maya}")
+    :limit => ann.open_tab("/children/{isla}")
+    :rename | :delete_child =>
+      ann.open_tab("/children/{ann.send(Server.children.register("Kit", 20))}")
+  }
+
+  tab.resize(390, 800)
+  if dialog is :log_trips | :dismiss_trips { tab.click("Tick all trips") }
+  if dialog is :correct { tab.click("Change the outing on Feb 22, 2027") }
+  tab
+}
+
+fn warnings_in(tab: BrowserTab, selector: Str) -> Int {
+  tab.texts(css("{selector} .alert")).count(text => text == stale_notice)
+}
+
+test "the warning stays during each dialog and after it, whichever came first"
+    with scenarios, test_tabs {
+  set_time_limit(3m)
+  (dialog, is_cut_first) = (each(Dialog.all), each(false, true))
+  play(() => {
+    tab = phone_for(dialog)
+    if not is_cut_first { tab.click(dialog.opener) }
+    tab.set_network(:offline)
+    expect becomes_true(5s, () => tab.is_visible(stale_notice))
+    if is_cut_first { tab.click(dialog.opener) }
+    dismiss_notices(tab)
+    expect warnings_in(tab, "dialog") == 1
+    tab.click("Cancel")
+    wait(10s)
+    expect warnings_in(tab, "body") == 1 and tab.count(css("dialog")) == 0
+
+    tab.click(if dialog is :correct { "Log outing" } else { dialog.opener })
+    tab.set_network(:ok)
+    expect becomes_true(30s, () => not tab.is_visible(stale_notice))
+  })
+}
+
+test "on a phone, the warning and each dialog's buttons are all in view" with scenarios, test_tabs {
+  set_time_limit(5m)
+  dialog = each(Dialog.all)
+  play(() => {
+    tab = phone_for(dialog)
+    tab.click(dialog.opener)
+    tab.set_network(:offline)
+    expect becomes_true(5s, () => tab.is_visible(stale_notice))
+    warning = tab.bounding_box(css("dialog .alert, #notices", showing: stale_notice))
+    buttons = ["Cancel", dialog.accept].map(label => tab.bounding_box(role(:button, label)))
+    expect not buttons.any(button => button.overlaps(warning))
+    frame = tab.bounding_box(css("dialog"))
+    for box in buttons + [warning] {
+      expect box.y >= max(frame.y, 0) and box.y + box.height <= min(frame.y + frame.height, 800)
+    }
   })
 }
