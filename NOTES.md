@@ -41,7 +41,7 @@ Wind:
 - There's no wind in which the app stops everyone. Instructors call off sailing by closing the water.
 - Nobody is placed until today's wind has been entered.
 - A reading is refused if someone has entered another that the screen hadn't shown yet.
-- A screen that can't reach the server says so, and catches up by itself. The notice comes within 5 seconds, or after about 40 if the connection dies with no sign, and can't be dismissed.
+- A screen that can't reach the server says so, and catches up by itself. The notice comes within 5 seconds, or after about 40 if the connection dies with no sign, and can't be dismissed. While a dialog is open, it's at the top of that dialog.
 - Such a screen keeps its placings until the school's midnight. After that it shows no wind and no placing, and the notice stays. It goes by the server's time as it last heard it, and not by the device's clock.
 
 On the water:

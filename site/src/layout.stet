@@ -1,7 +1,6 @@
 // What the screens share.
 import avatar { Avatar }
 import icons { Icon }
-import notices { Notices }
 import router
 import widgets/dialog
 import widgets/menus
@@ -9,6 +8,7 @@ import widgets/toasts
 import ../../src/account
 import ./midnight { ServerClock }
 import ./sign_in { SignInAgain }
+import ./status_notices { StatusNotices }
 
 // Goes around every screen, including the sign-in form.
 pub view Layout(children: view()) {
@@ -48,23 +48,6 @@ pub view Shell(children: view()) in Layout {
   </div>
   <StatusNotices/>
   <ServerClock/>
-}
-
-// A screen that's behind may clear a child who has to stay ashore, so its notice has no Dismiss.
-view StatusNotices() {
-  <Notices status class="status-notices">
-    view show(notice) {
-      is_behind = notice.kind is :out_of_date | :saved_but_out_of_date
-      offers = notice.choices.filter(offer => not (is_behind and offer.choice is :dismiss))
-      <div class="alert" class.warning={is_behind}>
-        <span>{notice.text}</span>
-        if not notice.quote.is_empty() { <q class="note">{notice.quote}</q> }
-        for offer in offers key offer.choice {
-          <notices.Button notice={notice} choice={offer.choice}>{offer.label}</notices.Button>
-        }
-      </div>
-    }
-  </Notices>
 }
 
 view StaffNav(is_admin: Bool) {
