@@ -4,6 +4,7 @@ import test_tabs { BrowserTab, css, role }
 import server/scenarios { becomes_true, wait }
 import ./alerts { alerts_on, two_afloat }
 import ./board { stale_notice }
+import ./landed { waiting_names }
 import ./main { play }
 import ./trips { Slipway, bring_in, change_limit }
 import ./children
@@ -114,5 +115,31 @@ test "on a phone, the warning and each dialog's buttons are all in view" with sc
     for box in buttons + [warning] {
       expect box.y >= max(frame.y, 0) and box.y + box.height <= min(frame.y + frame.height, 800)
     }
+  })
+}
+
+// ## During a save
+
+test "the warning comes and stays if the connection dies before a landing's reply"
+    with scenarios, test_tabs {
+  set_time_limit(2m)
+  play(() => {
+    Slipway { tom, ann, isla, .. } = two_afloat()
+    tab = tom.open_tab("/")
+    tab.click("Afloat: Maya")
+    tab.set_network(:lost_reply(1))
+    tab.click("Land")
+    tab.set_network(:offline)
+    change_limit(ann, isla, 5)
+    for outage in [45s, 10m] {
+      wait(outage)
+      dismiss_notices(tab)
+      expect tab.is_visible(stale_notice) and alerts_on(tab).is_empty()
+    }
+
+    tab.set_network(:ok)
+    expect becomes_true(30s, () => not tab.is_visible(stale_notice))
+    expect tab.texts(css(".trip-alert strong")) == ["Bring in: Isla"]
+    expect tab.texts(css(".landed li strong")) == ["Maya"] and waiting_names(tom) == ["Maya"]
   })
 }
