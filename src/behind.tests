@@ -1,7 +1,8 @@
 // A screen that has lost the server says that it's behind until it has caught up, whatever is
 // pressed.
+import test_server
 import test_tabs { BrowserTab, css, role }
-import server/scenarios { becomes_true, wait }
+import server/scenarios { becomes_true, kill, main_host, start, wait }
 import ./alerts { alerts_on, two_afloat }
 import ./board { stale_notice }
 import ./landed { waiting_names }
@@ -141,5 +142,89 @@ test "the warning comes and stays if the connection dies before a landing's repl
     expect becomes_true(30s, () => not tab.is_visible(stale_notice))
     expect tab.texts(css(".trip-alert strong")) == ["Bring in: Isla"]
     expect tab.texts(css(".landed li strong")) == ["Maya"] and waiting_names(tom) == ["Maya"]
+  })
+}
+
+// A save from a button, a form, a menu and a dialog.
+table Save    | button: Str {
+  land        | "Land"
+  enter_wind  | "Enter wind"
+  give_escort | "tom · 0 of 6"
+  close_water | "Close it"
+}
+
+// Does all but press the button.
+fn prepare(tab: BrowserTab, save: Save) {
+  match save {
+    :land => tab.click("Afloat: Maya")
+    :enter_wind => tab.type("Wind now", "11")
+    :give_escort => for target in ["Afloat: Maya", "Give an escort"] { tab.click(target) }
+    :close_water => {
+      tab.click("Close the water")
+      tab.type("Reason", "Thunder")
+    }
+  }
+}
+
+// A save is only carried out at once if it's the replies that are lost.
+type Outage = offline | replies_lost | server_down | server_frozen
+
+test "whatever is saved as the server is lost, the warning lasts until the screen has caught up"
+    with scenarios, test_tabs {
+  set_time_limit(3m)
+  (save, outage) = (each(Save.all), each(Outage.all))
+  pressed_after = if (Int(save) + Int(outage)) % 2 == 0 { 0s } else { 2.5s }
+  play(() => {
+    Slipway { tom, ann, isla, .. } = two_afloat()
+    tab = tom.open_tab("/")
+    prepare(tab, save)
+    match outage {
+      :offline => tab.set_network(:offline)
+      :replies_lost => tab.set_network(:lost_reply(test_server.every_time), only: "/_calls/")
+      :server_down => kill()
+      :server_frozen => main_host().pause(1m)
+    }
+
+    wait(pressed_after)
+    tab.click(save.button)
+    wait(5s - pressed_after)
+    if outage is :offline | :replies_lost { change_limit(ann, isla, 5) }
+    always(
+      () => tab.is_visible(stale_notice),
+      () => {
+        for _ in 0..4 {
+          wait(10s)
+          dismiss_notices(tab)
+          tab.press("escape")
+        }
+      },
+    )
+
+    if outage is :server_down { start([]) } else { tab.set_network(:ok) }
+    expect becomes_true(30s, () => not tab.is_visible(stale_notice))
+    if outage is :offline | :replies_lost {
+      expect tab.texts(css(".trip-alert strong")).has("Bring in: Isla")
+    }
+  })
+}
+
+test "a screen that has the server isn't said to be behind" with scenarios, test_tabs {
+  play(() => {
+    tab = two_afloat().tom.open_tab("/")
+    always(
+      () => not tab.is_visible(stale_notice),
+      () => {
+        prepare(tab, :land)
+        tab.set_network(:lost_reply(1))  // The page tries again after two seconds.
+        tab.click("Land")
+        wait(20s)
+        tab.hide()
+        wait(1m)
+        tab.show()
+        wait(20s)
+      },
+    )
+
+    expect tab.texts(css(".landed li strong")) == ["Maya"]
   })
 }
