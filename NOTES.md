@@ -25,6 +25,7 @@
 19. Only staff launch, land, put children back, change escorts, dismiss trips, and close or reopen the water.
 20. A child who is put back is on the very trip that was landed, and nobody else's trip changes.
 21. A landing that has been taken back is no longer shown as one.
+22. A screen that has lost the server says that it's behind until it has caught up, whatever is pressed.
 
 ## Other rules
 Who may do what:
@@ -41,7 +42,7 @@ Wind:
 - There's no wind in which the app stops everyone. Instructors call off sailing by closing the water.
 - Nobody is placed until today's wind has been entered.
 - A reading is refused if someone has entered another that the screen hadn't shown yet.
-- A screen that can't reach the server says so, and catches up by itself. The notice comes within 5 seconds, or after about 40 if the connection dies with no sign, and can't be dismissed. While a dialog is open, it's at the top of that dialog.
+- A screen that can't reach the server says so, and catches up by itself. The warning comes within 5 seconds, even during an unanswered save, and can't be dismissed. While a dialog is open, it's at the top of that dialog. A connection or a save that takes over 3 seconds to answer can bring it too.
 - Such a screen keeps its placings until the school's midnight. After that it shows no wind and no placing, and the notice stays. It goes by the server's time as it last heard it, and not by the device's clock.
 
 On the water:

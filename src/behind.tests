@@ -203,7 +203,7 @@ test "whatever is saved as the server is lost, the warning lasts until the scree
     if outage is :server_down { start([]) } else { tab.set_network(:ok) }
     expect becomes_true(30s, () => not tab.is_visible(stale_notice))
     if outage is :offline | :replies_lost {
-      expect tab.texts(css(".trip-alert strong")).has("Bring in: Isla")
+      expect tab.texts(css(".placed-ashore a")) == ["Finn", "Isla"]
     }
   })
 }
@@ -226,5 +226,25 @@ test "a screen that has the server isn't said to be behind" with scenarios, test
     )
 
     expect tab.texts(css(".landed li strong")) == ["Maya"]
+  })
+}
+
+test "on a phone, nothing covers the warning during an unanswered save" with scenarios, test_tabs {
+  set_time_limit(2m)
+  save = each(Save.land, :enter_wind)
+  play(() => {
+    tab = two_afloat().tom.open_tab("/")
+    tab.resize(390, 800)
+    prepare(tab, save)
+    tab.set_network(:lost_reply(1))
+    tab.click(save.button)
+    tab.set_network(:offline)
+    tab.scroll_by(css(".closing"), 0, 300)  // The bar can't rise above the top of its list.
+    wait(35s)
+    others = tab.bounding_boxes(css("#notices, .tick-bar"))
+    expect others.size == if save is :land { 2 } else { 1 }
+    for notice in tab.bounding_boxes(css(".status-notices .alert")) {
+      expect not others.any(other => other.overlaps(notice))
+    }
   })
 }
