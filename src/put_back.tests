@@ -331,6 +331,27 @@ test "a tick doesn't come back with a child, or with their next landing" with sc
   })
 }
 
+test "a tick goes even if the screen missed the landing" with scenarios, test_tabs {
+  is_hidden = each(false, true)
+  play(() => {
+    Slipway { tom, una, una_id, isla, maya, .. } = on_the_slipway()
+    send_out(tom, [isla, maya], una_id)
+    tab = tom.open_tab("/")
+    tab.click("Afloat: Maya")
+    if is_hidden { tab.hide() } else { tab.set_network(:offline) }
+    wait(10s)
+    send_back(una, bring_in(una, [maya]))
+    if is_hidden { tab.show() } else { tab.set_network(:ok) }
+    wait(30s)
+    expect tab.count(css(".tick-bar")) == 0
+
+    for button in ["Afloat: Isla", "Land"] { tab.click(button) }
+    expect who_is_out(tom) == ["Maya una"]
+    for button in ["Afloat: Maya", "Land"] { tab.click(button) }
+    expect who_is_out(tom).is_empty()
+  })
+}
+
 test "a child is put back on closed water, and is called in" with scenarios, test_tabs {
   play(() => {
     Slipway { tom, ann, isla, .. } = on_the_slipway()
