@@ -26,6 +26,7 @@
 20. A child who is put back is on the very trip that was landed, and nobody else's trip changes.
 21. A landing that has been taken back is no longer shown as one.
 22. A screen that has lost the server says that it's behind until it has caught up, whatever is pressed.
+23. A tick that was made before a child was landed never lands them once they've been put back.
 
 ## Other rules
 Who may do what:
@@ -54,7 +55,7 @@ On the water:
 - After the school's midnight, a screen that's cut off still lists everyone afloat, each with "Bring in". It drops the closure and the day's landings.
 - Closing the water takes a reason, which every parent sees. It lasts until an instructor reopens it or the school's midnight, and changes no placing.
 - Closing it again replaces the reason. Reopening asks first, and is refused if the screen hadn't shown the latest closure.
-- Landing skips anyone who is no longer on the trip that the screen showed, and says so.
+- Landing skips anyone who has been landed since the screen showed them, even if they've been put back, and says so.
 - Parents see that their child is afloat, since when and with whom, and any alert. They see the day's latest landing, even once the trip is logged or dismissed. Times are in the device's zone.
 - A mistaken launch is landed and dismissed. A child leaves an escort only by landing or being given another.
 - A child's card, their own screen and their wind chart word a placing as what the child is cleared for, so that it isn't taken for where they are.
@@ -65,7 +66,7 @@ Putting a child back:
 - Closed water, the placing and a new day don't stop it. The child gets whatever alert is due.
 - The trip can't be logged or dismissed until it's next landed.
 - Parents see the landing before the mistaken one again, if that was today. For a landing that was saved before "Still afloat" existed, that's known only if the earlier trip is still waiting.
-- A tick doesn't come back when its child is put back, or is then landed again.
+- A tick doesn't come back when its child is put back, or is then landed again. A screen that missed the landing drops the tick as it catches up.
 
 Children:
 - A parent registers a child and chooses a limit in the same step, so no child is without one.

@@ -15,7 +15,9 @@ import ./readings { Reading, enter_wind }
 import ./roll { Cast, enrolled, listing_seen_by, open_school }
 import ./sailors { sailor }
 import ./school { choose_zone }
-import ./trips { Slipway, TripKey, bring_in, escorted, hand_to, on_the_slipway, send_out, trips_of }
+import ./trips {
+  Slipway, TripKey, bring_in, escorted, hand_to, on_the_slipway, send_out, stints_of,
+}
 import ./water { reopen_water }
 import ./children
 import ./reset
@@ -96,7 +98,7 @@ test "nothing that a parent is sent changes as another child goes out and comes 
     _ = worlds.secretly(owner: ann, outsiders: [bo], () => match move {
       :launch => tom.post_call(Server.trips.launch([isla], una_id))
       :escort => tom.post_call(Server.trips.set_escort(escorted(tom, [isla]), una_id))
-      :land => tom.post_call(Server.trips.land(trips_of(tom, [isla])))
+      :land => tom.post_call(Server.trips.land(stints_of(tom, [isla])))
       :put_back => tom.post_call(Server.put_back.still_afloat(landed))
     })
 

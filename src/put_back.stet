@@ -7,7 +7,7 @@ import server/private_rows { Private }
 import ../share/afloat { max_escorted }
 import ./access { ChildFile }
 import ./account
-import ./state { Landed, State }
+import ./state { Landed, State, Trip }
 import ./trips { TripKey, name_among }
 
 // A waiting trip and its landing, as the screen showed them.
@@ -109,7 +109,8 @@ fn take_back_landing(edit db: State, file: ChildFile, trip_id: Str) {
   landed = access.find_landed(db, file, trip_id) else panic("the trip is waiting")
   if landed.trip.id != trip_id { panic("a waiting trip is saved under its own id") }
   db.trips_to_log.remove((id, trip_id))
-  db.afloat.put(id, Private(id, landed.trip))
+  times_put_back = landed.trip.times_put_back + 1
+  db.afloat.put(id, Private(id, Trip { ..landed.trip, times_put_back }))
 
   // An earlier release didn't save the landing before, but that trip may still be waiting.
   earlier = if landed.landing_id == "" {
@@ -125,13 +126,15 @@ fn take_back_landing(edit db: State, file: ChildFile, trip_id: Str) {
 spec fn is_taken_back(seen: ShownLanding, before: State, after: State) -> Bool {
   TripKey { child_id, trip_id } = seen.trip
   landed = before.saved_landed(child_id, trip_id) else return false
+  trip = after.saved_trip(child_id) else return false
   was_latest = before.afloat.row(child_id) is none
     and (before.saved_last_trip_id(child_id) == trip_id
       or (before.last_trips.row(child_id) is none and before.saved_landing(child_id) == landed.at))
 
   was_latest
     and (landed.trip.id, landed.landing_id) == (trip_id, seen.landing_id)
-    and after.saved_trip(child_id) == landed.trip
+    and Trip { ..trip, times_put_back: landed.trip.times_put_back } == landed.trip
+    and trip.times_put_back == landed.trip.times_put_back + 1
     and after.trips_to_log.row((child_id, trip_id)) is none
     and (landed.landing_id == ""
       or after.landings.row(child_id) == landed.earlier.map(at => Private(child_id, at)))

@@ -9,11 +9,11 @@ import ./outings { logbook }
 import ./people
 import ./readings { enter_wind }
 import ./roll { enrolled }
-import ./sailors { sailor }
+import ./sailors { Afloat, Sailor, sailor }
 import ./slipway { afloat_on }
 import ./trips {
-  Slipway, bring_in, change_limit, hand_to, on_the_slipway, send_out, trips_of, who_is_out,
-  with_five_out,
+  Slipway, Stint, bring_in, change_limit, hand_to, on_the_slipway, send_out, stints_of, trips_of,
+  who_is_out, with_five_out,
 }
 import ./water
 
@@ -28,6 +28,10 @@ pub fn landings_of(viewer: TestClient, keys: List<TripKey>) -> List<ShownLanding
 
 pub fn send_back(instructor: TestClient, keys: List<TripKey>) {
   instructor.send(Server.put_back.still_afloat(landings_of(instructor, keys)))
+}
+
+fn put_back_once(before: Sailor) -> Sailor {
+  Sailor { ..before, afloat: before.afloat.map(trip => Afloat { ..trip, times_put_back: 1 }) }
 }
 
 // Why this call is refused. It has to change nothing that staff are sent.
@@ -57,7 +61,7 @@ test "a child is put back on the very trip that was landed, which is logged once
     send_back(tom, [mayas])
     kill()
     start([])
-    expect sailor(bo, maya) == afloat and ann.send(Server.sailors.overview()) == anns
+    expect sailor(bo, maya) == put_back_once(afloat) and ann.send(Server.sailors.overview()) == anns
     expect who_is_out(tom) == ["Maya una"] and waiting_names(tom) == ["Isla"]
     for call in [Server.landed.log(12, [went(mayas)]), Server.landed.dismiss([mayas])] {
       expect tom.send(call) fails e and e.message == "Maya is still afloat, so nothing was saved."
@@ -69,6 +73,20 @@ test "a child is put back on the very trip that was landed, which is logged once
     expect "{trip.launched_at}".contains("T09:00") and "{trip.landed_at}".contains("T09:45")
     tom.send(Server.landed.log(12, [went(mayas)]))
     expect logbook(tom, maya).size == 2 and waiting_names(tom) == ["Isla"]
+  })
+}
+
+test "a landing from before a child was put back skips them, however often that was"
+    with scenarios {
+  play(() => {
+    Slipway { tom, una, maya, .. } = two_afloat()
+    var shown = List<Stint>()
+    for _ in 0..3 {
+      shown += stints_of(tom, [maya])
+      send_back(una, bring_in(una, [maya]))
+      expect tom.send(Server.trips.land(shown)).is_empty()
+      expect who_is_out(tom) == ["Isla alone", "Maya una"] and waiting_names(tom).is_empty()
+    }
   })
 }
 
@@ -104,7 +122,8 @@ test "only the latest trip is put back, and the landing before it shows again" w
     }
 
     send_back(tom, second)
-    expect sailor(ann, isla) == afloat and refusal_of(tom, landings_of(tom, first)) == superseded
+    expect sailor(ann, isla) == put_back_once(afloat)
+    expect refusal_of(tom, landings_of(tom, first)) == superseded
     wait(15m)
     tom.send(Server.landed.dismiss(bring_in(tom, [isla])))
     expect refusal_of(tom, landings_of(tom, first)) == superseded

@@ -90,7 +90,8 @@ fn is_cleared_to_launch(db: State, child_id: Str, trip: Trip, now: Moment) -> Bo
 }
 
 // Whether the child is now on the very trip that they were last landed from, which was waiting and
-// no longer is, and their landing is the one before it again. Any other way afloat is a launch.
+// no longer is, and their landing is the one before it again. The trip has to count that. Any other
+// way afloat is a launch.
 fn is_put_back(before: State, after: State, child_id: Str) -> Bool {
   trip = unsealed(after.afloat.get(child_id)) else return false
   landed = unsealed(before.trips_to_log.get((child_id, trip.id))) else return false
@@ -99,7 +100,8 @@ fn is_put_back(before: State, after: State, child_id: Str) -> Bool {
     none => unsealed(before.landings.get(child_id)) == landed.at
   }
 
-  landed.trip == trip
+  landed.trip == Trip { ..trip, times_put_back: landed.trip.times_put_back }
+    and landed.trip.times_put_back < trip.times_put_back
     and is_latest
     and not after.trips_to_log.has((child_id, trip.id))
     and (landed.landing_id == "" or unsealed(after.landings.get(child_id)) == landed.earlier)

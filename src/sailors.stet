@@ -25,7 +25,14 @@ pub LogEntry is fields.Fields
 pub data Escort { key id: Text, name: Text }
 
 // The trip that a child is on.
-pub data Afloat { trip_id: Text, boat: Text, launched_at: Moment, escort: Escort?, alert: Alert? }
+pub data Afloat {
+  trip_id: Text,
+  times_put_back: Int,
+  boat: Text,
+  launched_at: Moment,
+  escort: Escort?,
+  alert: Alert?,
+}
 
 pub data Sailor {
   key id: Text,
@@ -172,6 +179,7 @@ fn afloat_on(trip: Trip, db: State, today: Day, verdict: Verdict?) -> Afloat {
   is_from_earlier_day = db.date_at(trip.launched_at) < today.date
   Afloat {
     trip_id: trip.id,
+    times_put_back: trip.times_put_back,
     boat: trip.boat,
     launched_at: trip.launched_at,
     escort: trip.escort.map(id => Escort { id, name: account.name_of(db, id) }),

@@ -56,8 +56,10 @@ spec fn shows_whereabouts(sailor: Sailor, db: State, today: Day) -> Bool {
   has_landed_today = landing is some(at) and db.date_at(at) == today.date
   if sailor.landed_at != (if has_landed_today { landing } else { none }) { return false }
   trip = db.saved_trip(sailor.id) else return sailor.afloat is none
-  Afloat { trip_id, boat, launched_at, escort, alert } = sailor.afloat else return false
+  Afloat { trip_id, times_put_back, boat, launched_at, escort, alert } =
+    sailor.afloat else return false
   (trip_id, boat, launched_at, escort?.id) == (trip.id, trip.boat, trip.launched_at, trip.escort)
+    and times_put_back == trip.times_put_back
     and escort?.name == trip.escort.map(user_id => db.saved_name(user_id))
     and is_due_alert(alert, sailor.verdict?.placing, trip, db, today)
 }

@@ -365,8 +365,10 @@ test "nobody is launched onto closed water" {
     == if days_ahead < 0 { "" } else { "nobody is launched onto closed water" }
 }
 
+fn trip_again() -> Trip { Trip { ..trip(), times_put_back: 1 } }
+
 fn put_back(edit db: State) {
-  put_afloat(edit db, trip())
+  put_afloat(edit db, trip_again())
   db.trips_to_log.remove(("isla", "3"))
   db.landings.remove("isla")
 }
@@ -384,13 +386,14 @@ test "only taking back a child's latest landing gets past their placing, or clos
   expect rule_broken_from(before, tx_of("ann"), db => put_back(edit db))
     == "only instructors say who is on the water"
 
-  slip = each(0..4)
+  slip = each(0..5)
   expect rule_broken_from(before, tx_of("tom"), db => {
     put_back(edit db)
     match slip {
-      0 => put_afloat(edit db, Trip { ..trip(), id: "5" })
-      1 => put_afloat(edit db, trip("una"))
-      2 => start_waiting(edit db)
+      0 => put_afloat(edit db, Trip { ..trip_again(), id: "5" })
+      1 => put_afloat(edit db, Trip { ..trip_again(), escort: "una" })
+      2 => put_afloat(edit db, trip())
+      3 => start_waiting(edit db)
       else => save_landing(edit db, landing().at)
     }
   }) == rule

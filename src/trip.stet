@@ -2,8 +2,9 @@
 part of state
 
 // Children who launch together share an id, since ids that came in a row would let a parent count
-// them. `escort` is a user's id.
-pub data Trip { id: Text, boat: Text, launched_at: Moment, escort: Text? }
+// them. `escort` is a user's id. `times_put_back` tells a screen that the child has been landed
+// since it last looked, though they're on the same trip.
+pub data Trip { id: Text, boat: Text, launched_at: Moment, escort: Text?, times_put_back: Int = 0 }
 
 // A trip can be landed more than once, even at the same time by the clock, so each landing has an
 // id. It's "" if an earlier release saved the landing. `earlier` is the child's landing before it.

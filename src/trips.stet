@@ -120,29 +120,32 @@ export mutation set_escort(
   check_escort(db, tx.members, escort, files)
 }
 
-// Lands each child who is still on the trip that the screen showed, and returns those trips.
-export mutation land(
-  staff: Staff,
-  edit db: State,
-  edit tx: Tx,
-  shown: List<TripKey>,
-) -> List<TripKey> {
-  // Each trip that was shown is over, and a child who is on any other stays on it.
+// A child's unbroken time afloat, from their launch or from being put back. It ends as they're
+// landed, and never comes again.
+pub data Stint { child_id: Text, trip_id: Text, times_put_back: Int = 0 }
+
+// Lands each child who hasn't been landed since the screen showed them, and returns those stints.
+export mutation land(staff: Staff, edit db: State, edit tx: Tx, shown: List<Stint>) -> List<Stint> {
+  // Each stint that was shown is over, and a child who is on any other stays afloat.
   claim succeeds and every key in shown {
     if access.may_see(db, User.of_staff(staff), key.child_id) {
       db.saved_trip(key.child_id)?.id != key.trip_id
+        or db.saved_trip(key.child_id)?.times_put_back != key.times_put_back
     }
   }
 
   claim every child_id: Text {
-    if (old db).saved_trip(child_id) is some(trip)
-        and not shown.has(TripKey { child_id, trip_id: trip.id }) {
+    if (old db).saved_trip(child_id) is some(trip) and not shown.has(Stint {
+      child_id,
+      trip_id: trip.id,
+      times_put_back: trip.times_put_back,
+    }) {
       db.saved_trip(child_id) == trip
     }
   }
 
   landing_id = tx.new_id()
-  var ended = List<TripKey>()
+  var ended = List<Stint>()
   for key in shown {
     invariant every child_id: Text {
       db.afloat.row(child_id) is none or db.afloat.row(child_id) == (old db).afloat.row(child_id)
@@ -174,6 +177,7 @@ export mutation land(
     id = key.child_id
     file = access.find(db, User.of_staff(staff), id) else continue
     trip = trip_under_way(db, file, key.trip_id) else continue
+    if trip.times_put_back != key.times_put_back { continue }
     landed = Landed { trip, at: tx.now, landing_id, earlier: access.last_landing(db, file) }
     db.afloat.remove(id)
     db.trips_to_log.insert((id, trip.id), Private(id, landed))

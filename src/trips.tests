@@ -63,9 +63,17 @@ pub fn trips_of(viewer: TestClient, child_ids: List<Text>) -> List<TripKey> {
   })
 }
 
+pub fn stints_of(viewer: TestClient, child_ids: List<Text>) -> List<Stint> {
+  child_ids.map(id => {
+    trip = sailor(viewer, id).afloat else panic("not afloat")
+    Stint { child_id: id, trip_id: trip.trip_id, times_put_back: trip.times_put_back }
+  })
+}
+
 // Lands these children, and returns the trips that they were on.
 pub fn bring_in(instructor: TestClient, child_ids: List<Text>) -> List<TripKey> {
-  instructor.send(Server.trips.land(trips_of(instructor, child_ids)))
+  instructor.send(Server.trips.land(stints_of(instructor, child_ids)))
+    .map(ended => TripKey { child_id: ended.child_id, trip_id: ended.trip_id })
 }
 
 pub fn escorted(viewer: TestClient, child_ids: List<Text>) -> List<Escorted> {
@@ -164,9 +172,9 @@ test "landing ends just the trips that were shown" with scenarios {
   play(() => {
     Slipway { tom, una, ann, una_id, isla, maya, .. } = on_the_slipway()
     send_out(tom, [isla, maya], una_id)
-    shown = trips_of(tom, [isla, maya])
+    shown = stints_of(tom, [isla, maya])
     expect ann.send(Server.trips.land(shown[..1])) fails e and e.kind is :forbidden
-    expect bring_in(una, [isla]) == shown[..1]
+    expect una.send(Server.trips.land(shown[..1])) == shown[..1]
     send_out(una, [isla])
     expect tom.send(Server.trips.land(shown + shown)) == shown[1..]
     expect who_is_out(tom) == ["Isla alone"]

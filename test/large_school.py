@@ -119,20 +119,28 @@ def launch_everyone(admin, children):
             child["escort"] = escort
 
 
+def stint_of(sailor):
+    trip_id, times_put_back = sailor["afloat"]["trip_id"], sailor["afloat"]["times_put_back"]
+    return {"child_id": sailor["id"], "trip_id": trip_id, "times_put_back": times_put_back}
+
+
 def land_and_put_back_everyone(admin):
     sailors = call("sailors/overview", admin)["sailors"]
-    trips = [{"child_id": it["id"], "trip_id": it["afloat"]["trip_id"]} for it in sailors]
+    trips = [stint_of(it) for it in sailors]
     call("trips/land", admin, shown=trips)
     waiting = call("landed/waiting", admin)
     shown = [{"trip": it["key"], "landing_id": it["landing_id"]} for it in waiting]
     timed(f"Putting back {len(shown)}", "put_back/still_afloat", admin, shown=shown)
+    assert timed(f"Skipping {len(trips)} old ticks", "trips/land", admin, shown=trips) == []
+    for sailor in sailors:
+        sailor["afloat"]["times_put_back"] += 1
     assert call("sailors/overview", admin)["sailors"] == sailors
     assert call("landed/waiting", admin) == []
 
 
 def land_and_log_everyone(admin, children, wind):
     sailors = call("sailors/overview", admin)["sailors"]
-    trips = [{"child_id": it["id"], "trip_id": it["afloat"]["trip_id"]} for it in sailors]
+    trips = [stint_of(it) for it in sailors]
     assert timed(f"Landing {len(trips)}", "trips/land", admin, shown=trips) == trips
     waiting = timed("Listing their trips", "landed/waiting", admin)
     reports = [{"trip": it["key"], "known_that_day": [], "outcome": "unaided"} for it in waiting]

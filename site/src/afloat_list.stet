@@ -2,16 +2,22 @@
 import icons { Icon }
 import widgets/toasts
 import ../../src/sailors { Afloat, Escort, Overview, Sailor }
-import ../../src/trips { Escorted, TripKey }
+import ../../src/trips { Escorted, Stint, TripKey }
 import ./alerts
 import ./escort_menu { EscortMenu }
 import ./ticks { Tick, TickBar, Whose }
 
-data Row { key key: TripKey, sailor: Sailor, trip: Afloat }
+data Row { key key: Stint, sailor: Sailor, trip: Afloat }
 
 fn row_of(sailor: Sailor) -> Row? {
   trip = try sailor.afloat
-  Row { key: TripKey { child_id: sailor.id, trip_id: trip.trip_id }, sailor, trip }
+  key = Stint { child_id: sailor.id, trip_id: trip.trip_id, times_put_back: trip.times_put_back }
+  Row { key, sailor, trip }
+}
+
+fn escorted(row: Row) -> Escorted {
+  trip = TripKey { child_id: row.sailor.id, trip_id: row.trip.trip_id }
+  Escorted { trip, escort: row.trip.escort?.id }
 }
 
 // Those who have no escort come first.
@@ -20,18 +26,11 @@ fn escorts_of(rows: [Row]) -> List<Escort?> {
   by_id.values().sorted_by(escort => escort?.name else "")
 }
 
-// A tick is for one trip, so it doesn't carry over to the child's next.
+// A tick is for one stint, so it doesn't come back when the child is put back or launched again.
 pub view AfloatList(overview: Overview) {
-  var ticked: List<TripKey> = []
+  var ticked: List<Stint> = []
   live rows = overview.sailors.filter_map(sailor => row_of(sailor))
   live chosen = @rows.filter(row => @ticked.has(row.key))
-
-  // A child who is put back is on the same trip, and their old tick would get them landed again.
-  task drop_landed_ticks {
-    restart on @rows
-
-    @ticked = @chosen.map(row => row.key)
-  }
 
   fn land() {
     shown = @chosen
@@ -40,15 +39,15 @@ pub view AfloatList(overview: Overview) {
       (shown.filter(row => ended.has(row.key)), shown.filter(row => not ended.has(row.key)))
     if not landed.is_empty() { toasts.show("Landed {names_of(landed)}.", kind: :success) }
     if not missed.is_empty() {
-      text = "Someone had already landed {names_of(missed)}. Check whether they've launched again."
+      text = "Someone had already landed {names_of(missed)}. Check whether they're afloat again."
       toasts.show(text, kind: :warning, duration: 15s)
     }
   }
 
   fn hand_to(escort: Text) {
-    shown = @chosen.map(row => Escorted { trip: row.key, escort: row.trip.escort?.id })
-    await Server.trips.set_escort(shown, escort)
-    ticks.set(edit @ticked, shown.map(seen => seen.trip), false)
+    shown = @chosen
+    await Server.trips.set_escort(shown.map(row => escorted(row)), escort)
+    ticks.set(edit @ticked, shown.map(row => row.key), false)
   }
 
   <div class="afloat">
@@ -74,7 +73,7 @@ pub view AfloatList(overview: Overview) {
 
 fn names_of(rows: [Row]) -> Text { ticks.briefly(rows.map(row => row.sailor.name)) }
 
-view Group(escort: Escort?, rows: List<Row>, overview: Overview, edit ticked: List<TripKey>) {
+view Group(escort: Escort?, rows: List<Row>, overview: Overview, edit ticked: List<Stint>) {
   live title = escort.map(it => Text("With {it.name}")) else "Alone"
 
   <div class="group">
