@@ -7,9 +7,9 @@ import ./main { play }
 import ./outings { days_ago, log_all, logbook, unaided }
 import ./people { id_of }
 import ./readings { enter_wind, placing_of }
-import ./roll { listing_seen_by, take_off_roll }
+import ./roll { enrolled, listing_seen_by, take_off_roll }
 import ./sailors { sailor }
-import ./trips { Slipway, bring_in, send_out, trips_of }
+import ./trips { Slipway, bring_in, on_the_slipway, send_out, trips_of }
 import ./children
 
 pub fn went(
@@ -248,5 +248,46 @@ test "a trip is logged once, whatever the network does" with scenarios, test_tab
     tab.click("Save outings")
     wait(45s)
     expect logbook(tom, maya).size == 2 and not tab.is_visible("Save outings")
+  })
+}
+
+// ## Trips from different days
+
+// Enters the wind, and takes a child out with Una and back in.
+pub fn sail(school: Slipway, child_id: Text, wind: Knots = 12) -> TripKey {
+  enter_wind(school.una, wind)
+  send_out(school.una, [child_id], school.una_id)
+  bring_in(school.una, [child_id])[0]
+}
+
+fn mixed_days(days: Str) -> Text {
+  "These trips were launched on different days: {days}. Log each day's trips in its own wind."
+}
+
+test "Monday's light sail isn't logged in Tuesday's wind" with scenarios, test_tabs {
+  play(() => {
+    school = on_the_slipway()
+    (tom, kit) = (school.tom, enrolled(school.tom, school.bo, "Kit", 20, "Topper"))
+    mondays = sail(school, kit, 4)
+    wait(24h)
+    tuesdays = sail(school, kit, 18)
+    refusal = mixed_days("Monday, March 1, 2027 and Tuesday, March 2, 2027")
+    expect tom.send(Server.landed.log(18, [went(mondays), went(tuesdays)])) fails e
+      and e.message == refusal
+    tab = open_form(tom)
+    expect tab.is_visible(refusal) and not tab.is_visible("Wind during the trips")
+    expect logbook(tom, kit).is_empty() and waiting_names(tom) == ["Kit", "Kit"]
+
+    tab.click("Clear")
+    for wind in ["4", "18"] {
+      for target in [css(".landed li:first-child input"), "Log trips"] { tab.click(target) }
+      tab.type("Wind during the trips", wind)
+      for target in ["Kit: Unaided", "Save outings"] { tab.click(target) }
+    }
+
+    verdict = sailor(tom, kit).verdict
+    expect verdict?.placing == :with_instructor and verdict?.outings_missing == 1
+    enter_wind(tom, 4)
+    expect placing_of(tom, kit) == :alone
   })
 }
