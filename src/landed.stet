@@ -66,6 +66,15 @@ export mutation log(
     every sent in reports { is_logged(sent, wind, old db, db) }
   }
 
+  // Trips from different days never share a wind.
+  claim if succeeds {
+    every one in reports {
+      every other in reports {
+        launch_day(one.trip, old db) == launch_day(other.trip, old db)
+      }
+    }
+  }
+
   // No other outing is added or changed.
   claim every child_id: Text {
     every trip_id: Text {
@@ -121,4 +130,8 @@ spec fn is_logged(sent: TripReport, wind: Knots, before: State, after: State) ->
     and every id: Text {
       if before.saved_outing(child_id, id)?.report.day == report.day { sent.known_that_day.has(id) }
     }
+}
+
+spec fn launch_day(key: TripKey, db: State) -> time.Date? {
+  db.date_at(try db.saved_landed(key.child_id, key.trip_id)?.trip.launched_at)
 }

@@ -6,6 +6,7 @@ import ./alerts { two_afloat }
 import ./main { play }
 import ./outings { days_ago, log_all, logbook, unaided }
 import ./people { id_of }
+import ./put_back { send_back }
 import ./readings { enter_wind, placing_of }
 import ./roll { enrolled, listing_seen_by, take_off_roll }
 import ./sailors { sailor }
@@ -289,5 +290,31 @@ test "Monday's light sail isn't logged in Tuesday's wind" with scenarios, test_t
     expect verdict?.placing == :with_instructor and verdict?.outings_missing == 1
     enter_wind(tom, 4)
     expect placing_of(tom, kit) == :alone
+  })
+}
+
+// The scene starts at 11:00 on Monday in Helsinki, which is two hours ahead of UTC.
+test "a day is the school's, and not the one in UTC" with scenarios {
+  play(() => {
+    school = on_the_slipway()
+    Slipway { tom, isla, maya, .. } = school
+    wait(14h)
+    at_one = sail(school, isla)
+    wait(10h)
+    tom.send(Server.landed.log(12, [went(at_one), went(sail(school, maya))]))
+
+    wait(12h + 50m)
+    kit = enrolled(tom, school.bo, "Kit", 20, "Topper")
+    late = sail(school, kit)
+    wait(20m)
+    early = sail(school, maya)
+    for keys in [[late, early], [early, late]] {
+      expect tom.send(Server.landed.log(12, keys.map(key => went(key)))) fails e
+        and e.message == mixed_days("Tuesday, March 2, 2027 and Wednesday, March 3, 2027")
+    }
+
+    send_back(tom, [late, early])
+    tom.send(Server.landed.dismiss(bring_in(tom, [kit, maya])))
+    expect waiting_names(tom).is_empty() and logbook(tom, maya).size == 2
   })
 }
