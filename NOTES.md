@@ -27,6 +27,7 @@
 21. A landing that has been taken back is no longer shown as one.
 22. A screen that has lost the server says that it's behind until it has caught up, whatever is pressed.
 23. A tick that was made before a child was landed never lands them once they've been put back.
+24. Trips from different days never share a wind.
 
 ## Other rules
 Who may do what:
@@ -89,7 +90,8 @@ A second parent:
 Outings and boats:
 - A new outing's wind starts blank, and has to be typed. A correction starts from the saved wind.
 - A landed trip waits on the board until it's logged or dismissed, and doesn't stop another launch. Logging or dismissing several is all or none, and is refused if one is no longer waiting. Dismissing asks first.
-- Trips that are logged together share one wind. Each outing has its launch's boat, and its launch's date in the school's time zone.
+- Trips that are logged together share one wind, so they have to have been launched on one day, in the school's time zone. Otherwise "Log trips" names the days, and opens no form. Trips from several days can be dismissed or put back together.
+- A trip's outing has its launch's boat, and its launch's date in the school's time zone.
 - To log a second outing for a child on one day, or to move one to such a day, the instructor has to confirm that it's a different one. So one outing isn't counted twice by accident. That includes two trips that are logged together.
 - Experience doesn't wear off, and an outing in more wind than the limit is accepted.
 - Any instructor may correct or delete an outing. A corrected one says who corrected it.

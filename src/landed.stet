@@ -2,6 +2,7 @@
 import calls
 import time
 import server/backend { Staff, Tx, User }
+import ../share/one_day
 import ../share/report { Note, Outcome, Report }
 import ../share/wind { Knots }
 import ./access { ChildFile }
@@ -84,6 +85,7 @@ export mutation log(
   }
 
   if reports.is_empty() { fail calls.invalid("Tick the trips to log.") }
+  one_day.check_trips(reports.map(sent => day_of(db, staff, sent.trip)))
   for done, sent in reports {
     invariant every key: (Text, Text) {
       (old db).outings.row(key) is none or db.outings.row(key) == (old db).outings.row(key)
@@ -105,6 +107,13 @@ export mutation log(
     db.trips_to_log.remove((child_id, trip_id))
     db.add_outing(child_id, trip_id, Outing { report, logged_by: tx.user_id })
   }
+}
+
+fn day_of(db: State, staff: Staff, key: TripKey) -> time.Date {
+  claim if succeeds { launch_day(key, db) == result }
+
+  file = access.child(db, User.of_staff(staff), key.child_id)
+  db.date_at(access.trip_to_log(db, file, key.trip_id).launched_at)
 }
 
 // Dismisses all of these trips, or none, so that nobody takes one that was logged to have no

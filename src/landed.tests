@@ -101,7 +101,7 @@ test "a trip that's landed the next day is dated by its launch, in the school's 
     _ = bring_in(tom, [maya])
     enter_wind(tom, 12)
     send_out(tom, [maya], id_of(tom, "tom"))
-    tom.send(Server.landed.log(12, bring_in(tom, [isla, maya]).map(trip => went(trip))))
+    for trip in bring_in(tom, [isla, maya]) { tom.send(Server.landed.log(12, [went(trip)])) }
     expect logbook(tom, isla)[0].report.day == days_ago(0)
     expect logbook(tom, maya)[0].report.day == days_ago(-1)
   })

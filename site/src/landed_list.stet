@@ -4,6 +4,7 @@ import icons { Icon }
 import locale
 import widgets/dialog
 import widgets/toasts
+import ../../share/one_day
 import ../../src/landed { WaitingTrip }
 import ../../src/put_back { ShownLanding }
 import ../../src/sailors { Overview }
@@ -23,6 +24,11 @@ pub view LandedList(overview: Overview) {
 
   // The form keeps the trips that it was opened for, even if a colleague logs one meanwhile.
   var logging: List<WaitingTrip> = []
+
+  fn start_logging() {
+    one_day.check_trips(@chosen.map(trip => trip.day))
+    @logging = @chosen
+  }
 
   fn dismiss() {
     trips = @chosen
@@ -69,7 +75,7 @@ pub view LandedList(overview: Overview) {
         </ul>
       </article>
       <TickBar names={@chosen.map(trip => trip.name)} on.clear={@ticked = []}>
-        <button class="primary" on.click={@logging = @chosen}>"Log trips"</button>
+        <button class="primary" on.click={start_logging()}>"Log trips"</button>
         <button on.click={await dismiss()}>"Dismiss trips"</button>
         <button on.click={await put_back()}>"Still afloat"</button>
       </TickBar>
