@@ -1,9 +1,11 @@
 // Nothing is logged by hand beside an unlogged trip without confirming.
+import calls { Edit }
 import test_tabs { BrowserTab, css }
-import server/scenarios { becomes_true, wait }
-import ./landed { waiting_names }
+import server/scenarios { wait }
+import ./landed { sail, waiting_names }
 import ./main { play }
-import ./outings { logbook }
+import ./outings { logbook, unaided }
+import ./put_back { send_back }
 import ./readings { enter_wind }
 import ./roll { enrolled }
 import ./trips { Slipway, bring_in, on_the_slipway, send_out, who_is_out }
@@ -44,6 +46,61 @@ test "logging by hand shows yesterday's trip, and is saved only once it's confir
     fill_in(tab, "Log an outing for Maya")
     expect not tab.is_visible(confirming)
     tab.click("Save outing")
+    expect logbook(tom, maya).size == 2
+  })
+}
+
+fn refusal_for(name: Str) -> Text {
+  "{name} has a trip that hasn't been logged. Check that this is a different sail."
+}
+
+test "a direct call has to name each of the child's unlogged trips, and no other child's"
+    with scenarios {
+  play(() => {
+    school = on_the_slipway()
+    Slipway { tom, isla, maya, .. } = school
+    keys = [sail(school, maya), sail(school, maya), sail(school, maya), sail(school, maya)]
+    tom.send(Server.landed.dismiss([keys[0]]))
+    send_back(tom, [keys[3]])
+    islas = sail(school, isla).trip_id
+    ids = keys[1..].map(key => key.trip_id)
+    report = unaided(12, 3, "Topper")
+    for left_out in ids {
+      known = ids.filter(id => id != left_out) + [islas]
+      expect tom.send(Server.outings.log(maya, [], report, known)) fails e
+        and e.message == refusal_for("Maya")
+    }
+
+    tom.send(Server.outings.log(maya, [], report, ids))
+    id = logbook(tom, maya)[0].id
+    _ = tom.send(Server.outings.correct(maya, id, [], Edit.of(report, unaided(9, 0, "Topper"))))
+    expect logbook(tom, maya).map(entry => entry.report.wind) == [9, 14]
+  })
+}
+
+test "a trip that starts while the form is open has to be seen and confirmed"
+    with scenarios, test_tabs {
+  (had_another, has_caught_up, is_from_board) =
+    (each(false, true), each(false, true), each(false, true))
+  play(() => {
+    school = on_the_slipway()
+    Slipway { tom, una, una_id, maya, .. } = school
+    if had_another { _ = sail(school, maya) }
+    tab = tom.open_tab(if is_from_board { "/" } else { "/children/{maya}" })
+    fill_in(tab, if is_from_board { "Log an outing for Maya" } else { "Log outing" })
+    if had_another { tab.click(confirming) }
+
+    tab.set_network(:offline)
+    send_out(una, [maya], una_id)
+    if not has_caught_up { tab.click("Save outing") }
+    tab.set_network(:ok)
+    wait(15s)
+    expect tab.is_visible(refusal_for("Maya")) == not has_caught_up
+    expect trips_on(tab).size == if had_another { 2 } else { 1 }
+    tab.click("Save outing")
+    expect logbook(tom, maya).size == 1
+
+    for target in [confirming, "Save outing"] { tab.click(target) }
     expect logbook(tom, maya).size == 2
   })
 }

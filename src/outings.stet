@@ -9,6 +9,7 @@ import ./state { Child, Outing, State }
 
 // If two instructors both logged one outing, it would clear the child by itself. So the page says
 // which outings it showed for that day, and the instructor confirms that this isn't one of them.
+// They do the same for the child's trips that haven't been logged, whatever their dates.
 export mutation log(
   staff: Staff,
   edit db: State,
@@ -16,6 +17,7 @@ export mutation log(
   child_id: Text,
   known_that_day: List<Text>,
   report: Report,
+  known_trips: List<Text> = [],
 ) {
   // This adds one outing, as it was reported, to that child's logbook.
   claim if succeeds {
@@ -27,6 +29,7 @@ export mutation log(
   }
 
   claim if succeeds { knows_that_day(known_that_day, old db, child_id, report) }
+  claim if succeeds { knows_unlogged_trips(known_trips, old db, child_id) }
 
   file = access.child(db, User.of_staff(staff), child_id)
   check_may_log(db, file, report, known_that_day, tx.now)
@@ -125,5 +128,14 @@ fn check_is_different(db: State, file: access.ChildFile, report: Report, known: 
 spec fn knows_that_day(known: [Text], db: State, child_id: Str, report: Report) -> Bool {
   every (id, other) in db.saved_outings(child_id) {
     if other.report.day == report.day { known.has(id) }
+  }
+}
+
+// Whether `known` has the id of the trip that the child is on, and of each that's waiting.
+spec fn knows_unlogged_trips(known: [Text], db: State, child_id: Str) -> Bool {
+  every id: Text {
+    if db.saved_trip(child_id)?.id == id or db.trips_to_log.row((child_id, id)) is not none {
+      known.has(id)
+    }
   }
 }
