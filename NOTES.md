@@ -28,6 +28,7 @@
 22. A screen that has lost the server says that it's behind until it has caught up, whatever is pressed.
 23. A tick that was made before a child was landed never lands them once they've been put back.
 24. Trips from different days never share a wind.
+25. Nothing is logged by hand beside an unlogged trip without confirming.
 
 ## Other rules
 Who may do what:
@@ -93,6 +94,7 @@ Outings and boats:
 - Trips that are logged together share one wind, so they have to have been launched on one day, in the school's time zone. Otherwise "Log trips" names the days, and opens no form. Trips from several days can be dismissed or put back together.
 - A trip's outing has its launch's boat, and its launch's date in the school's time zone.
 - To log a second outing for a child on one day, or to move one to such a day, the instructor has to confirm that it's a different one. So one outing isn't counted twice by accident. That includes two trips that are logged together.
+- If a child is afloat or has trips waiting, the form for logging by hand lists those trips, whatever their dates, and the instructor has to confirm that this is a different sail. It's refused if there's one that the form hadn't shown. The trips stay as they are. A correction doesn't ask.
 - Experience doesn't wear off, and an outing in more wind than the limit is accepted.
 - Any instructor may correct or delete an outing. A corrected one says who corrected it.
 - A boat type can't be removed while a child is enrolled in it. Outings in a removed type are kept. If it's put back, it takes their spelling, and they count again.

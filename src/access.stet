@@ -174,6 +174,13 @@ pub fn trips_to_log(db: State, file: ChildFile) -> List<Landed> {
   db.trips_to_log.all().under(file.id).values().map(stored => file.unlock(stored))
 }
 
+// The ids of the trips that are waiting, and of the one that the child is on.
+pub fn unlogged_trip_ids(db: State, file: ChildFile) -> List<Text> {
+  var ids = db.trips_to_log.all().under(file.id).keys().map(key => key.1)
+  if trip(db, file) is some(current) { ids.push(current.id) }
+  ids
+}
+
 // Returns none unless that trip is waiting.
 pub fn find_landed(db: State, file: ChildFile, id: Str) -> Landed? {
   file.unlock(try db.trips_to_log.get((file.id, id)))

@@ -1,11 +1,27 @@
 // Instructors log each child's outings, and mend their mistakes.
 import calls { Edit, Seen }
+import time
 import server/backend { Staff, Tx, User }
 import ../share/report { Report }
 import ./access
 import ./sailors { LogEntry }
 import ./school
-import ./state { Child, Outing, State }
+import ./state { Child, Outing, State, Trip }
+
+pub data UnloggedTrip { key id: Text, boat: Text, day: time.Date, launched_at: Moment, is_afloat: Bool }
+
+// The child's trips that are waiting, oldest first, and then the one that they're on.
+export query unlogged_trips(staff: Staff, db: State, child_id: Text) -> List<UnloggedTrip> {
+  file = access.child(db, User.of_staff(staff), child_id)
+  var trips = access.trips_to_log(db, file).map(landed => unlogged(db, landed.trip, false))
+  if access.trip(db, file) is some(trip) { trips.push(unlogged(db, trip, true)) }
+  trips
+}
+
+fn unlogged(db: State, trip: Trip, is_afloat: Bool) -> UnloggedTrip {
+  Trip { id, boat, launched_at, .. } = trip
+  UnloggedTrip { id, boat, day: db.date_at(launched_at), launched_at, is_afloat }
+}
 
 // If two instructors both logged one outing, it would clear the child by itself. So the page says
 // which outings it showed for that day, and the instructor confirms that this isn't one of them.
@@ -33,6 +49,7 @@ export mutation log(
 
   file = access.child(db, User.of_staff(staff), child_id)
   check_may_log(db, file, report, known_that_day, tx.now)
+  check_is_another_sail(db, file, known_trips)
   db.add_outing(child_id, tx.new_id(), Outing { report, logged_by: tx.user_id })
 }
 
@@ -120,6 +137,14 @@ fn check_is_different(db: State, file: access.ChildFile, report: Report, known: 
       .any(((id, other)) => other.report.day == report.day and not known.has(id)) {
     fail calls.invalid(
       "{file.child.name} already has an outing on that day. Check that this is a different one."
+    )
+  }
+}
+
+fn check_is_another_sail(db: State, file: access.ChildFile, known: [Text]) {
+  if access.unlogged_trip_ids(db, file).any(id => not known.has(id)) {
+    fail calls.invalid(
+      "{file.child.name} has a trip that hasn't been logged. Check that this is a different sail."
     )
   }
 }

@@ -28,7 +28,8 @@ pub fn logbook(viewer: TestClient, child_id: Str) -> List<LogEntry> {
 pub fn log_all(instructor: TestClient, child_id: Str, reports: [Report]) {
   for report in reports {
     known = logbook(instructor, child_id).filter(entry => entry.report.day == report.day)
-    instructor.send(Server.outings.log(child_id, known.map(entry => entry.id), report))
+    trips = instructor.send(Server.outings.unlogged_trips(child_id)).map(trip => trip.id)
+    instructor.send(Server.outings.log(child_id, known.map(entry => entry.id), report, trips))
   }
 }
 

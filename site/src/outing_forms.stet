@@ -1,9 +1,10 @@
 // The dialog in which an instructor logs an outing.
 import editing { Draft }
+import locale
 import widgets/dialog
 import widgets/toasts
 import ../../share/report { Report }
-import ../../src/outings
+import ../../src/outings { UnloggedTrip }
 import ../../src/sailors { LogEntry, Profile, Sailor }
 import ../../src/school
 import ./layout { Field }
@@ -12,13 +13,14 @@ import ./wind_field { WindField }
 pub view LogDialog(child_id: Text, on.close) {
   live profile = Server.sailors.profile(child_id)
   live settings = Server.school.settings()
+  live trips = Server.outings.unlogged_trips(child_id)
 
   <dialog.AlertDialog aria-label="Log an outing" on.close={on.close()}>
-    if @profile is some(profile) and @settings is some(settings) {
-      <LogForm profile={profile} boats={settings.boats} on.close={on.close()}/>
+    if @profile is some(profile) and @settings is some(settings) and @trips is some(trips) {
+      <LogForm profile={profile} boats={settings.boats} trips={trips} on.close={on.close()}/>
     } else {
       <p class="muted">
-        {(@profile.failure else @settings.failure)?.message else "Opening the logbook…"}
+        {(@profile.failure else @settings.failure else @trips.failure)?.message else "Opening the logbook…"}
       </p>
       <button on.click={on.close()}>"Cancel"</button>
     }
@@ -32,23 +34,23 @@ fn suggest(edit draft: Draft<Report>, profile: Profile) {
   if profile.sailor.enrollment is :enrolled(boat) { draft.boat.set(boat) }
 }
 
-view LogForm(profile: Profile, boats: List<Text>, on.close) {
+view LogForm(profile: Profile, boats: List<Text>, trips: List<UnloggedTrip>, on.close) {
   live sailor = profile.sailor
   var draft = Draft<Report>.blank().preset((edit new) => suggest(edit new, profile))
   live same_day = profile.logbook.filter(entry => entry.report.day == @draft.day.value())
 
-  <form
-    edits={edit @draft}
-    key={@sailor.id}
-    on.submit={
-      await Server.outings.log(@sailor.id, @same_day.map(entry => entry.id), form)
-      toasts.show("Logged for {@sailor.name}.", kind: :success)
-      await on.close()
-    }
-  >
+  fn save(report: Report) {
+    known_that_day = @same_day.map(entry => entry.id)
+    await Server.outings.log(@sailor.id, known_that_day, report, trips.map(trip => trip.id))
+    toasts.show("Logged for {@sailor.name}.", kind: :success)
+    await on.close()
+  }
+
+  <form edits={edit @draft} key={@sailor.id} on.submit={await save(form)}>
     <h2>"Log an outing for {@sailor.name}"</h2>
     <ReportFields report={edit @draft} boats={boats}/>
     if not @same_day.is_empty() { <AlreadyLogged entries={@same_day}/> }
+    if not trips.is_empty() { <NotYetLogged name={@sailor.name} trips={trips}/> }
     <footer>
       <button type="button" on.click={on.close()}>"Cancel"</button>
       <button class="primary">"Save outing"</button>
@@ -67,6 +69,26 @@ pub view AlreadyLogged(entries: List<LogEntry>, children: view()) {
       <label>
         <input key={entries.map(entry => entry.id).join(" ")} type="checkbox" required/>
         "This is a different outing"
+      </label>
+    </div>
+  </div>
+}
+
+view NotYetLogged(name: Str, trips: List<UnloggedTrip>) {
+  <div class="unlogged stack">
+    <p>"{name} has {trips.size.with_noun("trip", "trips")} still to be logged from the board:"</p>
+    <ul>
+      for trip in trips {
+        launch = "{locale.date(trip.day)}, {locale.moment_time(trip.launched_at)}"
+        state = if trip.is_afloat { "still afloat" } else { "waiting to be logged" }
+        <li>"{trip.boat} · {launch} · {state}"</li>
+      }
+    </ul>
+    // The key clears the tick if the child is launched again meanwhile.
+    <div>
+      <label>
+        <input key={trips.map(trip => trip.id).join(" ")} type="checkbox" required/>
+        "This is a different sail"
       </label>
     </div>
   </div>
