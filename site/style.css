@@ -43,7 +43,7 @@ main.flow > section { border-top: 1px solid var(--border) }
 .status-notices .alert { flex-wrap: wrap; align-items: center; max-width: none; margin: 0; border: 2px solid; font-weight: 600 }
 
 /* In a dialog they stay at the top, where they can't cover its buttons. */
-dialog:has(.status-notices .alert) { display: flex; flex-direction: column }
+dialog:has(.status-notices .alert) { display: flex; flex-direction: column; scroll-padding-top: 7rem }
 dialog .status-notices:has(.alert) { inset-block: -0.75rem auto; order: -1; flex: none; max-height: 30vh; margin: -0.75rem 0 0.5rem; padding: 0 }
 dialog .status-notices .alert { padding-block: 0.375rem }
 dialog > :is(form, .confirm-buttons) { margin-bottom: 0 }
