@@ -8,7 +8,13 @@ import ./sailors { LogEntry }
 import ./school
 import ./state { Child, Outing, State, Trip }
 
-pub data UnloggedTrip { key id: Text, boat: Text, day: time.Date, launched_at: Moment, is_afloat: Bool }
+pub data UnloggedTrip {
+  key id: Text,
+  boat: Text,
+  day: time.Date,
+  launched_at: Moment,
+  is_afloat: Bool,
+}
 
 // The child's trips that are waiting, oldest first, and then the one that they're on.
 export query unlogged_trips(staff: Staff, db: State, child_id: Text) -> List<UnloggedTrip> {

@@ -69,6 +69,29 @@ test "an outing can't be in an unknown boat, or after today in the school's zone
   })
 }
 
+fn dated(day: Str) -> Report {
+  Report { ..unaided(9), day: time.Date.parse(day) else panic("that's a real date") }
+}
+
+const too_early = "An outing can't be dated before 1 January 2000."
+
+test "an outing can't be dated before 2000, or be moved there" with scenarios, test_tabs {
+  play(() => {
+    Cast { tom, isla, .. } = open_school()
+    for day in ["0027-01-05", "1999-12-31"] {
+      expect log_all(tom, isla, [dated(day)]) fails e and e.message == too_early
+    }
+
+    log_all(tom, isla, [dated("2000-01-01")])
+    tab = tom.open_tab("/children/{isla}")
+    for target in ["Change the outing on Jan 1, 2000", "Correct"] { tab.click(target) }
+    tab.type("Date", "0027-01-05")
+    tab.click("Save correction")
+    expect tab.is_visible(too_early)
+    expect logbook(tom, isla).map(entry => entry.report) == [dated("2000-01-01")]
+  })
+}
+
 // ## Through the page
 
 test "an instructor logs an outing, and it reaches the parent's open screen"
