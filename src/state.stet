@@ -266,6 +266,15 @@ pub State is saved_state.Stored {
     kept_dates = tx.keeps_rule("no outing is dated in the future", have_happened)
     proved require kept_dates
 
+    // An earlier release may have saved such a date, and that can stay.
+    are_recent = outings.all_changes(before.outings, (_, old_row, new_row) => {
+      outing = unsealed(new_row) else return true
+      outing.report.day.year >= 2000 or unsealed(old_row)?.report.day == outing.report.day
+    })
+
+    kept_years = tx.keeps_rule("no outing is given a date before 2000", are_recent)
+    proved require kept_years
+
     are_settled = outings.all_changes(before.outings, (key, old_row, _) => {
       old_row is not none or unsealed(children.get(key.0))?.earlier_name is none
     })

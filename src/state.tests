@@ -2,8 +2,11 @@
 // would notice if a rule were weakened or removed.
 import system
 
+// When these tests' changes are made. It's the start of 1 January 2000.
+const now = time.Date { year: 2000, month: 1, day: 1 }.start_of_day()
+
 fn parent(id: Str, limit: Knots) -> Parent {
-  Parent { id, email: "{id}@example.com", limit, limit_set_at: Moment.epoch() }
+  Parent { id, email: "{id}@example.com", limit, limit_set_at: now }
 }
 
 // Ann has registered Isla, and allows 12 knots.
@@ -19,22 +22,14 @@ table role_of(user_id: Str) -> Role {
 
 // Returns the first rule that this user would break by this edit, or "" if they'd break none.
 fn broken_rule(user_id: Str, from: Child = isla(), make_edit: fn(edit State)) -> Text {
-  rule_broken_in(
-    saved_state.fake_tx(user_id, Moment.epoch(), role_of(user_id).rank()),
-    from,
-    make_edit,
-  )
+  rule_broken_in(saved_state.fake_tx(user_id, now, role_of(user_id).rank()), from, make_edit)
 }
 
 fn rule_broken_in(take tx: saved_state.Tx, from: Child, make_edit: fn(edit State)) -> Text {
   var before = State {}
   save(edit before, from)
   before.add_outing("isla", "1", outing())
-  before.readings.put("yesterday's", Reading {
-    wind: 5,
-    at: Moment.epoch() - 24h,
-    entered_by: "tom",
-  })
+  before.readings.put("yesterday's", Reading { wind: 5, at: now - 24h, entered_by: "tom" })
 
   rule_broken_from(before, tx, make_edit)
 }
@@ -139,7 +134,7 @@ test "nobody enrolls their own child" {
 }
 
 test "no child is enrolled while a parent is disabled" {
-  var tx = saved_state.fake_tx("tom", Moment.epoch(), Role.instructor.rank())
+  var tx = saved_state.fake_tx("tom", now, Role.instructor.rank())
   dee = members.add_account(edit tx, "dee@example.com", members.no_password(), database).id
   members.disable(edit tx, dee, members.allowed_by_app(), database)
   waiting = each(
@@ -186,7 +181,7 @@ test "only enrolling gives a logbook a new name" {
 
 // Tom logged this on the day that these tests' changes are made.
 fn outing() -> Outing {
-  report = Report { day: time.date(Moment.epoch()), boat: "Topper", wind: 9, outcome: :unaided }
+  report = Report { day: time.date(now), boat: "Topper", wind: 9, outcome: :unaided }
   Outing { report, logged_by: "tom" }
 }
 
@@ -211,9 +206,22 @@ test "a correction says who made it" {
 
 test "no outing is dated in the future" {
   var tomorrows = outing()
-  tomorrows.report.day = time.date(Moment.epoch() + 24h)
+  tomorrows.report.day = time.date(now + 24h)
   expect broken_rule("tom", db => db.add_outing("isla", "2", tomorrows))
     == "no outing is dated in the future"
+}
+
+test "no outing is given a date before 2000" {
+  rule = "no outing is given a date before 2000"
+  var early = outing()
+  early.report.day = time.date(now - 24h)
+  corrected = Outing { ..early, corrected_by: "tom" }
+  expect broken_rule("tom", db => db.add_outing("isla", "2", early)) == rule
+  expect broken_rule("tom", db => db.save_outing("isla", "1", corrected)) == rule
+
+  var before = sailing_day()
+  before.save_outing("isla", "1", early)
+  expect rule_broken_from(before, tx_of("tom"), db => db.save_outing("isla", "1", corrected)) == ""
 }
 
 test "no outing is logged while a name is in doubt" {
@@ -224,7 +232,7 @@ test "no outing is logged while a name is in doubt" {
 }
 
 test "only instructors enter the wind" {
-  reading = Reading { wind: 5, at: Moment.epoch(), entered_by: "tom" }
+  reading = Reading { wind: 5, at: now, entered_by: "tom" }
   expect broken_rule("tom", db => db.readings.put("1", reading)) == ""
   expect broken_rule("ann", db => db.readings.put("1", reading))
     == "only instructors enter the wind"
@@ -232,7 +240,7 @@ test "only instructors enter the wind" {
 
 test "a reading says when it was entered, and by whom" {
   rule = "a reading says when it was entered, and by whom"
-  toms = Reading { wind: 5, at: Moment.epoch(), entered_by: "tom" }
+  toms = Reading { wind: 5, at: now, entered_by: "tom" }
   expect broken_rule("admin", db => db.readings.put("1", toms)) == rule
   expect broken_rule("tom", db => db.readings.put("1", Reading { ..toms, at: toms.at + 24h }))
     == rule
@@ -251,13 +259,11 @@ fn sailing_day(wind: Knots = 9) -> State {
   var db = State {}
   save(edit db, Child { ..isla(), enrollment: :enrolled("Topper") })
   for id in ["1", "2"] { db.add_outing("isla", id, outing()) }
-  db.readings.put("today's", Reading { wind, at: Moment.epoch(), entered_by: "tom" })
+  db.readings.put("today's", Reading { wind, at: now, entered_by: "tom" })
   db
 }
 
-fn trip(escort: Text? = none) -> Trip {
-  Trip { id: "3", boat: "Topper", launched_at: Moment.epoch(), escort }
-}
+fn trip(escort: Text? = none) -> Trip { Trip { id: "3", boat: "Topper", launched_at: now, escort } }
 
 fn put_afloat(edit db: State, trip: Trip, child_id: Str = "isla") {
   db.afloat.put(child_id, Private(child_id, trip))
@@ -269,7 +275,7 @@ fn launched() -> State {
   db
 }
 
-fn landing() -> Landed { Landed { trip: trip(), at: Moment.epoch(), landing_id: "4" } }
+fn landing() -> Landed { Landed { trip: trip(), at: now, landing_id: "4" } }
 
 fn start_waiting(edit db: State, saved: Landed = landing()) {
   db.trips_to_log.put(("isla", "3"), Private("isla", saved))
@@ -291,7 +297,7 @@ fn landed() -> State {
 }
 
 fn tx_of(user_id: Str) -> saved_state.Tx {
-  saved_state.fake_tx(user_id, Moment.epoch(), role_of(user_id).rank())
+  saved_state.fake_tx(user_id, now, role_of(user_id).rank())
 }
 
 fn hashed_password() -> members.PasswordHash {
@@ -340,13 +346,13 @@ test "nobody is launched against their placing" {
     (windless, trip()),
     (off_roll, trip()),
     (sailing_day(), Trip { ..trip("una"), boat: "Pico" }),
-    (sailing_day(), Trip { ..trip(), launched_at: Moment.epoch() + 24h }),
+    (sailing_day(), Trip { ..trip(), launched_at: now + 24h }),
   )
   expect rule_broken_from(before, tx_of("tom"), db => put_afloat(edit db, new_trip))
     == "nobody is launched against their placing"
 }
 
-fn thunder() -> Closure { Closure { id: "1", reason: "Thunder", at: Moment.epoch() } }
+fn thunder() -> Closure { Closure { id: "1", reason: "Thunder", at: now } }
 
 test "only instructors close or reopen the water" {
   rule = "only instructors close or reopen the water"
@@ -360,7 +366,7 @@ test "only instructors close or reopen the water" {
 test "nobody is launched onto closed water" {
   days_ahead = each(-1, 0, 1)
   var before = sailing_day()
-  before.closure = Closure { ..thunder(), at: Moment.epoch() + 24h * days_ahead }
+  before.closure = Closure { ..thunder(), at: now + 24h * days_ahead }
   expect rule_broken_from(before, tx_of("tom"), db => put_afloat(edit db, trip()))
     == if days_ahead < 0 { "" } else { "nobody is launched onto closed water" }
 }
@@ -427,7 +433,7 @@ test "a trip only ends by being landed" {
   rule = "a trip only ends by being landed"
   expect rule_broken_from(launched(), tx_of("tom"), db => land(edit db)) == ""
   expect rule_broken_from(launched(), tx_of("tom"), db => db.afloat.remove("isla")) == rule
-  other = each(Trip { ..trip(), id: "4" }, Trip { ..trip(), launched_at: Moment.epoch() + 24h })
+  other = each(Trip { ..trip(), id: "4" }, Trip { ..trip(), launched_at: now + 24h })
   expect rule_broken_from(launched(), tx_of("tom"), db => put_afloat(edit db, other)) == rule
 }
 
@@ -440,7 +446,7 @@ test "a trip only starts waiting as it's landed" {
 }
 
 test "a new landing follows the child's last" {
-  (rule, earlier) = ("a new landing follows the child's last", Moment.epoch() - 1h)
+  (rule, earlier) = ("a new landing follows the child's last", now - 1h)
   var before = launched()
   save_landing(edit before, earlier)
   second = Landed { ..landing(), earlier }
