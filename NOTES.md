@@ -11,7 +11,7 @@
 5. Nobody becomes a child's parent unless the parent who registered the child has invited them.
 6. Parents see only their own children, and learn nothing of others, not even how many are afloat.
 7. Only instructors log outings, enter the wind, enroll children and choose their boats.
-8. An outing says who logged it, and can't be dated in the future.
+8. An outing says who logged it, and can't be dated in the future, or be given a date before 1 January 2000.
 9. Yesterday's wind clears nobody for today, on any screen.
 10. An enrolled child keeps the name that they were enrolled under.
 11. No change leaves an enrolled child with a parent who is newly locked out.
@@ -96,5 +96,6 @@ Outings and boats:
 - To log a second outing for a child on one day, or to move one to such a day, the instructor has to confirm that it's a different one. So one outing isn't counted twice by accident. That includes two trips that are logged together.
 - If a child is afloat or has trips waiting, the form for logging by hand lists those trips, whatever their dates, and the instructor has to confirm that this is a different sail. It's refused if there's one that the form hadn't shown. The trips stay as they are. A correction doesn't ask.
 - Experience doesn't wear off, and an outing in more wind than the limit is accepted.
+- An outing that's already saved with a date before 2000 still counts. It can be deleted, given its right date, or corrected in another way.
 - Any instructor may correct or delete an outing. A corrected one says who corrected it.
 - A boat type can't be removed while a child is enrolled in it. Outings in a removed type are kept. If it's put back, it takes their spelling, and they count again.

@@ -89,7 +89,11 @@ export mutation correct(
 
   if report.boat != saved.report.boat { school.check_has_boat(db, report.boat) }
   check_has_happened(db, report, tx.now)
-  if report.day != saved.report.day { check_is_different(db, file, report, known_that_day) }
+  if report.day != saved.report.day {
+    check_is_since_2000(report)
+    check_is_different(db, file, report, known_that_day)
+  }
+
   db.save_outing(child_id, id, Outing { ..saved, report, corrected_by: tx.user_id })
   report
 }
@@ -120,6 +124,7 @@ pub fn check_may_log(
   check_name_is_settled(file.child)
   school.check_has_boat(db, report.boat)
   check_has_happened(db, report, now)
+  check_is_since_2000(report)
   check_is_different(db, file, report, known_that_day)
 }
 
@@ -135,6 +140,13 @@ fn check_name_is_settled(child: Child) {
 fn check_has_happened(db: State, report: Report, now: Moment) {
   if report.day > db.date_at(now) {
     fail calls.invalid("An outing can't be dated in the future.", field: "day")
+  }
+}
+
+// An earlier year is a slip in typing. It isn't ruled out by `Report`, since some are saved.
+fn check_is_since_2000(report: Report) {
+  if report.day.year < 2000 {
+    fail calls.invalid("An outing can't be dated before 1 January 2000.", field: "day")
   }
 }
 

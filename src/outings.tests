@@ -85,9 +85,15 @@ test "an outing can't be dated before 2000, or be moved there" with scenarios, t
     log_all(tom, isla, [dated("2000-01-01")])
     tab = tom.open_tab("/children/{isla}")
     for target in ["Change the outing on Jan 1, 2000", "Correct"] { tab.click(target) }
-    tab.type("Date", "0027-01-05")
-    tab.click("Save correction")
-    expect tab.is_visible(too_early)
+    for (day, refusal) in [("0027-01-05", "Enter the year in full."), ("1999-12-31", too_early)] {
+      tab.type("Date", day)
+      tab.click("Save correction")
+      expect tab.is_visible(refusal)
+    }
+
+    change = Edit.of(dated("2000-01-01"), dated("0027-01-05"))
+    expect tom.send(Server.outings.correct(isla, logbook(tom, isla)[0].id, [], change)) fails e
+      and e.message == too_early
     expect logbook(tom, isla).map(entry => entry.report) == [dated("2000-01-01")]
   })
 }
