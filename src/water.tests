@@ -84,3 +84,23 @@ test "a late press doesn't lift a newer closure, even one for the same reason" w
     expect closure_seen_by(una) is not none
   })
 }
+
+test "a reason has at most 200 characters" with scenarios, test_tabs {
+  letter = each("a", "ä", "🌩")
+  play(() => {
+    Slipway { tom, ann, .. } = on_the_slipway()
+    for length in [201, 100_000] {
+      expect tom.post("/_calls/water/close", "\{\"reason\":\"{letter.repeat(length)}\"}").status()
+        == 400
+    }
+
+    tab = tom.open_tab("/")
+    tab.click("Close the water")
+    tab.paste("Reason", letter.repeat(201))
+    tab.click("Close it")
+    expect tab.is_visible("Keep the reason to 200 characters.") and closure_seen_by(ann) is none
+    tab.type("Reason", letter.repeat(200))
+    tab.click("Close it")
+    expect closure_seen_by(ann)?.reason == letter.repeat(200)
+  })
+}
