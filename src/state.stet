@@ -311,6 +311,10 @@ pub State is saved_state.Stored {
     )
     proved require kept_closure
 
+    is_brief = closure == before.closure or (closure?.reason.char_count() else 0) <= 200
+    kept_reasons = tx.keeps_rule("a new reason for closing has at most 200 characters", is_brief)
+    proved require kept_reasons
+
     is_open = afloat.all_changes(before.afloat, (id, old_row, _) => {
       old_row is not none or is_put_back(before, after, id) or before.closure_at(tx.now) is none
     })

@@ -363,6 +363,17 @@ test "only instructors close or reopen the water" {
   expect rule_broken_from(closed, tx_of("tom"), db => { db.closure = none }) == ""
 }
 
+test "a new reason for closing has at most 200 characters" {
+  length = each(200, 201)
+  closure = Closure { ..thunder(), reason: "ä".repeat(length) }
+  var closed = sailing_day()
+  closed.closure = closure
+  expect rule_broken_from(sailing_day(), tx_of("tom"), db => { db.closure = closure })
+    == if length == 200 { "" } else { "a new reason for closing has at most 200 characters" }
+  expect rule_broken_from(closed, tx_of("tom"), db => db.names.put("tom", "Tom")) == ""
+  expect rule_broken_from(closed, tx_of("tom"), db => { db.closure = none }) == ""
+}
+
 test "nobody is launched onto closed water" {
   days_ahead = each(-1, 0, 1)
   var before = sailing_day()
