@@ -55,7 +55,7 @@ On the water:
 - "Bring in" is for a child afloat who launched before today, is on closed water, or is now ashore or unplaced. It gives the first of those reasons that applies. Otherwise "Needs an instructor" is for one who has no escort and is no longer placed as sailing alone.
 - An alert lasts just as long as its reason. No wind, limit or correction is refused because someone is afloat.
 - After the school's midnight, a screen that's cut off still lists everyone afloat, each with "Bring in". It drops the closure and the day's landings.
-- Closing the water takes a reason, which every parent sees. It lasts until an instructor reopens it or the school's midnight, and changes no placing.
+- Closing the water takes a reason of up to 200 characters, which every parent sees. A longer one that's already saved stays. It lasts until an instructor reopens it or the school's midnight, and changes no placing.
 - Closing it again replaces the reason. Reopening asks first, and is refused if the screen hadn't shown the latest closure.
 - Landing skips anyone who has been landed since the screen showed them, even if they've been put back, and says so.
 - Parents see that their child is afloat, since when and with whom, and any alert. They see the day's latest landing, even once the trip is logged or dismissed. Times are in the device's zone.
@@ -96,6 +96,6 @@ Outings and boats:
 - To log a second outing for a child on one day, or to move one to such a day, the instructor has to confirm that it's a different one. So one outing isn't counted twice by accident. That includes two trips that are logged together.
 - If a child is afloat or has trips waiting, the form for logging by hand lists those trips, whatever their dates, and the instructor has to confirm that this is a different sail. It's refused if there's one that the form hadn't shown. The trips stay as they are. A correction doesn't ask.
 - Experience doesn't wear off, and an outing in more wind than the limit is accepted.
-- An outing that's already saved with a date before 2000 still counts. It can be deleted, given its right date, or corrected in another way.
+- An outing that's already saved with a date before 2000 still counts. It can be given its right date, or deleted.
 - Any instructor may correct or delete an outing. A corrected one says who corrected it.
 - A boat type can't be removed while a child is enrolled in it. Outings in a removed type are kept. If it's put back, it takes their spelling, and they count again.

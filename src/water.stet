@@ -4,8 +4,11 @@ import server/backend { Staff, Tx }
 import ./readings { Closure }
 import ./state { Reason, State }
 
+// The limit isn't on `Reason`, since an earlier release may have saved a longer one.
+pub type NewReason = Reason where it.char_count() <= 200, "Keep the reason to 200 characters."
+
 // This is never refused for being behind. If the water is already closed, the newer reason stands.
-export mutation close(_: Staff, edit db: State, edit tx: Tx, reason: Reason) {
+export mutation close(_: Staff, edit db: State, edit tx: Tx, reason: NewReason) {
   claim succeeds and db.is_closed_at(tx.now) and db.closure?.reason == reason
 
   db.closure = state.Closure { id: tx.new_id(), reason, at: tx.now }
