@@ -7,8 +7,10 @@ import ./alerts { alerts_on }
 import ./children
 import ./main { play }
 import ./outings { helped, log_all, logbook, unaided }
+import ./people { invited }
 import ./readings { enter_wind }
 import ./roll { Cast, enrolled, open_school }
+import ./school { choose_zone }
 import ./trips { send_out }
 
 // Ann's children are Isla and Finn, and the rest are Bo's. In 12 knots, each is on a different edge
@@ -125,6 +127,24 @@ test "a new school's board says what to do, and who is waiting" with scenarios, 
     expect tab.is_visible("Set the school's boat types and time zone")
     expect tab.has_text(css(".empty"), "Nobody is enrolled yet.")
     expect tab.is_visible("ann (ann@example.com)") and tab.is_visible("Enroll: Isla")
+  })
+}
+
+test "the board asks for just the settings that are missing" with scenarios, test_tabs {
+  (has_boat, has_zone, missing) = each(
+    (false, false, "boat types and time zone"),
+    (true, false, "time zone"),
+    (false, true, "boat types"),
+    (true, true, ""),
+  )
+  play(() => {
+    (admin, (tom, _)) = (signed_in("admin"), invited("tom", :instructor))
+    if has_boat { admin.send(Server.school.add_boat("Topper")) }
+    if has_zone { choose_zone(admin, "Europe/Helsinki") }
+    expect admin.open_tab("/").texts(css(".alert")).join("")
+      == if missing == "" { "" } else { "Set the school's {missing}" }
+    expect tom.open_tab("/").texts(css(".alert")).join("")
+      == if missing == "" { "" } else { "Ask an admin to set the school's {missing}." }
   })
 }
 
