@@ -34,7 +34,7 @@
 Who may do what:
 - Anyone may create an account, and is then a parent. A visitor sees only the sign-in screen.
 - Instructors see every child, with their limits, their outings and their parents' names and email addresses.
-- An admin is an instructor who also gives out roles, and sets the school's boat types and time zone.
+- An admin is an instructor who also gives out roles, and sets the school's boat types and time zone. The board asks for whichever of those is missing.
 - Staff may register children of their own, and are ordinary parents to those. Once a colleague has enrolled such a child, they may change the boat or take them off the roll. Being invited as a second parent doesn't stop them from enrolling a child.
 - Nobody can disable a parent of an enrolled child, and the refusal names the children to take off the roll. A child can't be enrolled while a parent is disabled, and the refusal names that parent. Someone who is only invited doesn't count.
 - A child who is already enrolled with a disabled parent stays enrolled, and can be moved to another boat type.

@@ -10,16 +10,24 @@ pub view SetUpNotice() {
   live settings = Server.school.settings()
   live is_admin = Server.account.is_admin()
 
-  if @settings is some(settings) and (settings.boats.is_empty() or settings.time_zone is none) {
+  if @settings is some(settings)
+      and missing_settings(not settings.boats.is_empty(), settings.time_zone is not none) is some(missing) {
     <p class="alert primary">
       <Icon name={icons.info}/>
       if @is_admin == true {
-        <a href="/school">"Set the school's boat types and time zone"</a>
+        <a href="/school">"Set the school's {missing}"</a>
       } else {
-        <span>"Ask an admin to set the school's boat types and time zone."</span>
+        <span>"Ask an admin to set the school's {missing}."</span>
       }
     </p>
   }
+}
+
+table missing_settings(has_boats: Bool, has_time_zone: Bool) -> Str? {
+  false | false => "boat types and time zone"
+  false | true  => "boat types"
+  true  | false => "time zone"
+  true  | true  => none
 }
 
 pub view NewChildren(overview: Overview) {
