@@ -1,7 +1,7 @@
 # Notes
 
 ## Open questions
-- **What should happen to a child who is still out, if their escort can't take them back?** The ticket puts them back with the same escort, but since the landing that escort may have reached six, been disabled or been made a parent. Rule 15 outranks the ticket, so that's refused, and the board counts one too few until staff hand on one of the six or an admin restores the escort. "Still afloat" could ask for another escort instead.
+None.
 
 ## Rules that always hold
 1. A child sails alone only after two unaided outings in their boat type, in today's wind or stronger.
@@ -65,6 +65,7 @@ On the water:
 Putting a child back:
 - "Still afloat" puts the children of the ticked trips back afloat, all or none, each with the trip's boat, launch time and escort. A refusal names each child who can't be put back, and why.
 - The trip has to be waiting, and the child's latest, even if a later one has been logged or dismissed. It's refused if the screen hadn't shown that trip's latest landing, or if it would break rule 15.
+- So a child isn't put back if their escort now has six, or has been disabled or made a parent. No other escort is offered.
 - Closed water, the placing and a new day don't stop it. The child gets whatever alert is due.
 - The trip can't be logged or dismissed until it's next landed.
 - Parents see the landing before the mistaken one again, if that was today. For a landing that was saved before "Still afloat" existed, that's known only if the earlier trip is still waiting.

@@ -9,12 +9,13 @@ That needs Node 22.15 or later, and prints any mail in place of sending it. Open
 1. Sign in as the admin. Add the boat types and the time zone under **School**, and invite instructors under **People**. Any admin can demote or disable another.
 2. A parent creates an account, and registers a child with a limit.
 3. An instructor who isn't the child's parent enrolls them and enters the wind, under **Today**.
-4. There, tick children to launch them. Tick them under **afloat** to land them or change their escort, and under **trips to log** to log or dismiss their trips. If a child was landed by mistake, tick their trip and press **Still afloat**.
+4. There, tick children to launch them. Tick them under **afloat** to land them or change their escort, and under **trips to log** to log one day's trips, or to dismiss any. If a child was landed by mistake, tick their trip and press **Still afloat**.
 
 ## What the school should know
 - **The app can't tell who is behind an address.** An instructor who has a second address can register a child as someone else. So before enrolling a child, check that you know the parent's address, above all if you're told that another child has that name.
-- **An alert only shows on an open screen.** Nothing rings, and no mail is sent. A screen that can't reach the server says so, and can't launch, land or hear of a new alert until it's back.
-- **A child is put back only with the escort that they had.** If that would give the escort more than six, hand one of the others on first. If the escort has since been disabled or made a parent, an admin has to undo that first.
+- **An alert only shows on an open screen.** Nothing rings, and no mail is sent. A screen that can't reach the server says so within five seconds, and can't launch, land or hear of a new alert until it's back.
+- **A child is put back only with the escort that they had.** If that would give the escort more than six, tick one of the others under **afloat** and press **Give an escort** first. If the escort has since been disabled or made a parent, an admin has to undo that under **People** first. Then press **Still afloat** again. Until then the board counts one too few and has no alert for that child, so tell the other instructors.
+- **Once a trip is logged, only the date can show a repeat.** Logging by hand shows the child's trips that haven't been logged, and asks whether this is a different sail. But if the trip has been logged already, it only asks if both have the same date. So check the logbook, and give the day of the sail.
 - **A second parent who has accepted can't be removed.** If the wrong person has accepted and won't leave, have an instructor take the child off the roll. The parent who registered the child can then delete them, and register them again. The logbook and both limits are lost.
 - **There's no rate limit.** Anyone may join, and one account that saved as fast as it could added about 70 MB of memory and 90 MB of disk in half a minute. `calls_per_tenant_per_second` in src/routes.stet would slow that.
 
@@ -28,11 +29,12 @@ That needs Node 22.15 or later, and prints any mail in place of sending it. Open
 - **Launching.** Nobody is launched who is ashore, unplaced or already afloat, who needs an escort and has none, or while the water is closed. A launch sends out each child that it names, in their own boat and with the chosen escort, and changes nobody else's trip. The only other way onto the water is to be put back.
 - **Escorts.** No child is given an escort who isn't staff, is disabled or has only been invited. Nobody is given a seventh child, or is disabled or made a parent while they have children afloat. Counting an escort's children is only tested, and both of those rules rest on it.
 - **Afloat.** A trip ends only by being landed, and until then only its escort can change. The screens are sent a child as afloat just while they're on a trip, with its boat, launch time and escort. There's an alert just when one is due, and its reason is true.
-- **Landing.** Landing ends each trip that it names, and no other. It saves the time as the child's latest landing, and remembers the one before. The screens are sent that latest landing just if it was today.
+- **Landing.** Landing ends each trip that it names, and no other. It skips a child who has been put back since the screen was sent their trip. That a tick keeps what the screen was sent when it was made is only tested. It saves the time as the child's latest landing, and remembers the one before. The screens are sent that latest landing just if it was today.
 - **Putting back.** A child is put back only on the very trip that they were last landed from, with its boat, launch time and escort. The trip has to be waiting, and the screen has to have shown its latest landing. The trip then stops waiting, and the child's landing goes back to the one before, if any. Nobody else's trip or landing changes, nor any outing or closure. For a landing that an earlier release saved, which landing it goes back to is only tested.
-- **Closing the water.** The screens are sent a closure, with its reason, just if it's saved and is from today, or from a later date if the clock was wrong. Reopening lifts only the closure that the screen showed.
-- **Logging trips.** A trip starts waiting only as it's landed, and can be logged only while it waits. Logging ends the wait and adds one outing, with the launch's date and boat, and the wind, outcome and note that were given. It changes no other outing, and dismissing changes none. So one trip is never logged twice. But an instructor can also log the same sail by hand, and has to confirm that it's a different one only if both have the same date.
-- **Boats.** A child is enrolled in the boat type that was chosen. While they're afloat or have a trip waiting, they keep it and stay on the roll. Finding a child's waiting trips is only tested, for this rule and for the board's list.
+- **Closing the water.** The screens are sent a closure, with its reason, just if it's saved and is from today, or from a later date if the clock was wrong. No new reason has more than 200 characters. Reopening lifts only the closure that the screen showed.
+- **Logging trips.** A trip starts waiting only as it's landed, and can be logged only while it waits. Logging ends the wait and adds one outing, with the launch's date and boat, and the wind, outcome and note that were given. It changes no other outing, and dismissing changes none. So one trip is never logged twice. Trips are logged together only if they were launched on the same day.
+- **Logging by hand.** An outing is logged by hand only if the call confirms it as different from the trip that the child is on, and from each that's waiting. That the form shows those trips and asks is only tested.
+- **Boats.** A child is enrolled in the boat type that was chosen. While they're afloat or have a trip waiting, they keep it and stay on the roll. Finding a child's waiting trips is only tested, for this rule and for the lists on the board and in the log form.
 - **Privacy.** The screens' replies send a child only to staff and that child's parents, and with that child's own name, parents, outings and trip. A logbook has each outing once. That nothing leaks by another call, by the order of a list or in a refusal is only tested.
 - **Invitations.** Nobody becomes a second parent unless the first has invited their address. An invitation is listed only for that address, with just the child's id and name and who sent it. Saving the address that was typed, and matching it to an account, are only tested.
 - **Limits.** As long as a child is registered, nobody can set, change or lift another person's limit, and only a parent can delete the child. A parent whose screen is up to date always gets the limit that they ask for. Renaming, inviting and declining change no limit. A second parent's limit goes when they leave, which is refused unless their screen showed that limit.
@@ -40,7 +42,7 @@ That needs Node 22.15 or later, and prints any mail in place of sending it. Open
 - **Who may do what.** Only staff enroll children, enter the wind, launch, land, put a child back, change an escort, dismiss a trip, close or reopen the water, or set another person's name. Only they change a logbook, except that a deleted child's goes with them. Nobody enrolls their own child. Only an admin changes the boat types or the time zone.
 - **Records.** A new outing, a correction or a wind is saved as it was sent, and says who entered it. Correcting or deleting an outing changes no other. Before an outing is logged or moved to another day, each that the child already has on that day has to be confirmed as a different one. For two trips that are logged together, that's only tested.
 - **Names.** An enrolled child keeps their name. If a child who has outings is renamed, the earlier name is kept until they're enrolled or have it back. Until then no outing is logged for them, and enrolling them needs that name to be confirmed. Which names count as the same is only tested. So is that other children need no confirming.
-- **Dates.** No outing is saved with a date after today. A reading keeps the time at which it was entered, and only today's are used. None of those is left out, unless a wrong clock gave a later reading another date.
+- **Dates.** No outing is saved with a date after today, or is given one before 2000. A reading keeps the time at which it was entered, and only today's are used. None of those is left out, unless a wrong clock gave a later reading another date.
 
 These gaps apply to all of the above:
 - **The page isn't proved.** That includes its sentences, the questions that it asks, and what a cut-off screen shows. Nor are the words of a refusal, or a call that panics.
@@ -50,10 +52,11 @@ These gaps apply to all of the above:
 - **To a proof, a child is a record.** Nothing shows that it has the right child's name, or that a child has only one. Nor is it shown that rows which another build saved kept these rules.
 
 ## What's only checked at run time
-- **The limits on values,** such as a wind of 0 to 60 knots, the length of a name or a blank reason for closing, are checked as each call is read.
+- **The limits on values,** such as a wind of 0 to 60 knots, the length of a name or a reason for closing, are checked as each call is read.
 - **Some refusals are made only by the call that needs them,** so a new call could leave one out. Each is tested. They refuse:
   - a thirteenth child, or a sibling's name;
   - a save from a screen that's behind;
+  - trips from different days, or an outing beside a trip that wasn't confirmed;
   - enrolling a child when the instructor hasn't been told of each namesake;
   - an unknown boat type or time zone, a second spelling of a boat type, or removing one that's in use;
   - a second parent who tries to rename or delete the child;
@@ -66,7 +69,7 @@ Every rule in `State.rules` is checked after each change. All are also proved, a
 ## What's only tested
 Everything else, including all of the page, and that the other calls which should succeed do.
 
-- **Scenes** play each screen as several people, with stale screens, races, lost replies and crashes. They cut a board off while a limit is lowered or the wind rises, and see that it says so until it catches up. They cut each screen off before midnight, and see that it then drops the wind and the placings, even if its clock is fast. No scene has a slow clock. They launch, land, put back and log from screens that are behind, and race two instructors for an escort's sixth place and for one trip. They draw launches, landings, corrections and dismissals, and compare what a parent is sent with a plain model. Two check the board's layout at a phone's size, and need Chromium. They draw renames, outings and enrollments, and compare the name to confirm with a plain model. They also retype a name in eight ways, to see that namesakes are told apart, on the waiting list too, and that a boat type keeps one spelling.
+- **Scenes** play each screen as several people, with stale screens, races, lost replies and crashes. They cut a board off while a limit is lowered or the wind rises, and see that it says so until it catches up. They do that during four kinds of save and in four kinds of outage, and with each form's dialog and two questions open. They cut each screen off before midnight, and see that it then drops the wind and the placings, even if its clock is fast. No scene has a slow clock. They launch, land, put back and log from screens that are behind, try old ticks on children who were put back, and race two instructors for an escort's sixth place and for one trip. They draw launches, landings, corrections and dismissals, and compare what a parent is sent with a plain model. Four check the layout at a phone's size, and need Chromium. They draw renames, outings and enrollments, and compare the name to confirm with a plain model. They also retype a name in eight ways, to see that namesakes are told apart, on the waiting list too, and that a boat type keeps one spelling.
 - **Two-worlds tests** change a secret about a child, and compare all that outsiders are sent. Those are a visitor, another parent, someone who is only invited, a second parent who has left and a former instructor. One launches a child, gives them an escort, lands them and puts them back, and compares what's sent to the parent of another child afloat. They don't compare timing.
 - **Two request searches** look for a call that breaks a rule or gets a 500. Between them they get every mutation to save a change. One runs 6 fixed seeds, and the other 4.
 - **`stet test --scripts`** compares the built server's board with a plain model, for 200 children and 20,000 outings. It launches them all, compares their alerts in five winds, and lands them, puts them back and logs them. That needs Python 3. The board reads every outing, and took about 40 ms at that size.
@@ -75,7 +78,7 @@ Everything else, including all of the page, and that the other calls which shoul
 - share/placing.stet is the rule that places a child, and share/afloat.stet says who may be out and who has an alert.
 - src/ is the server. state.stet has what's saved and the rules for changing it, access.stet says who may see what, and sailors.stet is what the screens are sent. trips.stet launches and lands, put_back.stet takes a landing back, landed.stet logs trips, and water.stet closes the water.
 - src/sailors_spec.stet says what those replies have to be, in terms of the saved rows that src/records.stet reads. Only proofs use these two.
-- site/src/ is the page, which starts in app.stet.
+- site/src/ is the page, which starts in app.stet. status_notices.stet draws the warning that a screen is behind, and contact.stet asks the server every second and a half whether it's still there.
 
 The page uses Stet's look, data tables, dialogs, menus, toasts, combobox and icons. The wind chart is drawn by hand, since Stet has no part for charts. The board is three plain lists and not a grouped data table, so that all three placings show side by side. Those afloat and the trips to log are plain lists too, and not selectable data tables, since they have no columns to sort and a whole row has to be one tap on a phone.
 
