@@ -56,7 +56,6 @@ These gaps apply to all of the above:
 - **Some refusals are made only by the call that needs them,** so a new call could leave one out. Each is tested. They refuse:
   - a thirteenth child, or a sibling's name;
   - a save from a screen that's behind;
-  - trips from different days, or an outing beside a trip that wasn't confirmed;
   - enrolling a child when the instructor hasn't been told of each namesake;
   - an unknown boat type or time zone, a second spelling of a boat type, or removing one that's in use;
   - a second parent who tries to rename or delete the child;
