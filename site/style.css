@@ -42,8 +42,10 @@ main.flow > section { border-top: 1px solid var(--border) }
 .status-notices:has(.alert) { --gap: 0.5rem; position: sticky; bottom: 3.5rem; z-index: 10; display: grid; gap: var(--gap); max-width: 44rem; max-height: 50vh; margin: 0 auto 3.5rem; padding: 1rem; overflow-y: auto }
 .status-notices .alert { flex-wrap: wrap; align-items: center; max-width: none; margin: 0; border: 2px solid; font-weight: 600 }
 
-/* In a dialog they stay at the top, where they can't cover its buttons. */
-dialog:has(.status-notices .alert) { display: flex; flex-direction: column; scroll-padding-top: 7rem }
+/* In a dialog they stay at the top, and a long form's buttons then stay at the foot. */
+dialog:has(.status-notices .alert) { display: flex; flex-direction: column; scroll-padding-block: 7rem }
+dialog:has(.status-notices .alert) form { background: inherit }
+dialog:has(.status-notices .alert) footer { position: sticky; bottom: -1.5rem; margin-bottom: -0.75rem; padding-bottom: 0.75rem; background: inherit }
 dialog .status-notices:has(.alert) { inset-block: -0.75rem auto; order: -1; flex: none; max-height: 30vh; margin: -0.75rem 0 0.5rem; padding: 0 }
 dialog .status-notices .alert { padding-block: 0.375rem }
 dialog > :is(form, .confirm-buttons) { margin-bottom: 0 }
