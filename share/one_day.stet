@@ -5,7 +5,9 @@ import zone
 
 // `days` has the school's date at each trip's launch.
 pub fn check_trips(days: [time.Date]) {
-  claim succeeds == every one in days { every other in days { one == other } }
+  claim succeeds == every one in days {
+    every other in days { one == other }
+  }
 
   if days.any(day => day != days[0]) {
     fail calls.invalid(

@@ -11,7 +11,8 @@ pub view SetUpNotice() {
   live is_admin = Server.account.is_admin()
 
   if @settings is some(settings)
-      and missing_settings(not settings.boats.is_empty(), settings.time_zone is not none) is some(missing) {
+      and missing_settings(not settings.boats.is_empty(), settings.time_zone is not none)
+        is some(missing) {
     <p class="alert primary">
       <Icon name={icons.info}/>
       if @is_admin == true {

@@ -20,7 +20,10 @@ pub view LogDialog(child_id: Text, on.close) {
       <LogForm profile={profile} boats={settings.boats} trips={trips} on.close={on.close()}/>
     } else {
       <p class="muted">
-        {(@profile.failure else @settings.failure else @trips.failure)?.message else "Opening the logbook…"}
+        {
+          (@profile.failure else @settings.failure else @trips.failure)?.message
+            else "Opening the logbook…"
+        }
       </p>
       <button on.click={on.close()}>"Cancel"</button>
     }
