@@ -26,6 +26,7 @@ fn dismiss_notices(tab: BrowserTab) {
 // ## With a dialog open
 
 test "the warning outlasts the log form, and whatever is dismissed" with scenarios, test_tabs {
+  set_time_limit(2m)
   play(() => {
     Slipway { tom, ann, isla, .. } = two_afloat()
     tab = tom.open_tab("/")

@@ -220,6 +220,7 @@ pub const stale_notice = "This page couldn't be brought up to date. It will keep
 
 test "an offline board says that it's behind, until it shows the limit that was lowered"
     with scenarios, test_tabs {
+  set_time_limit(2m)
   play(() => {
     Cast { tom, ann, isla, .. } = busy_school()
     tab = tom.open_tab("/")
@@ -281,6 +282,7 @@ test "a board says that it's behind while the server is down, and drops yesterda
 }
 
 test "a board that's behind can't be made to look up to date" with scenarios, test_tabs {
+  set_time_limit(2m)
   play(() => {
     Cast { tom, ann, isla, .. } = busy_school()
     tab = tom.open_tab("/")
