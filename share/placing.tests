@@ -1,10 +1,10 @@
 import time
 
-pub fn unaided(wind: Knots, boat: Str = "Optimist") -> Report {
+fn unaided(wind: Knots, boat: Str = "Optimist") -> Report {
   Report { day: time.Date { year: 2027, month: 2, day: 20 }, boat, wind, outcome: :unaided }
 }
 
-pub fn helped(wind: Knots) -> Report { Report { ..unaided(wind), outcome: :helped } }
+fn helped(wind: Knots) -> Report { Report { ..unaided(wind), outcome: :helped } }
 
 fn placed(outings: [Report], limit: Knots, wind: Knots) -> Placing {
   decide(outings, "Optimist", limit, wind).placing

@@ -3,24 +3,29 @@ import server/access_test { Customer }
 import server/request_search
 import server/scenarios { Reply, TestClient, anonymous, checkpoint }
 import server/two_worlds
-import ../share/report { Report }
-import ./account { joined, mailed_code, signed_in }
-import ./landed { went }
-import ./main { play }
-import ./outings { log_all, logbook, unaided }
-import ./parents { Second, address_of, invite_parent, second_seen_by }
-import ./people { id_of, invited }
-import ./put_back { landings_of, send_back }
-import ./readings { Reading, enter_wind }
-import ./roll { Cast, enrolled, listing_seen_by, open_school }
-import ./sailors { sailor }
-import ./school { choose_zone }
-import ./trips {
-  Slipway, TripKey, bring_in, escorted, hand_to, on_the_slipway, send_out, stints_of,
-}
-import ./water { reopen_water }
+import ./account
 import ./children
+import ./landed
+import ./main { play }
+import ./outings
+import ./parents { Second }
+import ./people
+import ./put_back
+import ./readings { Reading }
 import ./reset
+import ./roll
+import ./sailors
+import ./school
+import ./trips { TripKey }
+import ./water
+import ./helpers/accounts { id_of, invited, joined, mailed_code, signed_in }
+import ./helpers/families { address_of, enrolled, invite_parent, listing_seen_by, second_seen_by }
+import ./helpers/logbooks { log_all, logbook, unaided }
+import ./helpers/sailing {
+  bring_in, enter_wind, escorted, hand_to, landings_of, reopen_water, send_back, send_out,
+  stints_of, went,
+}
+import ./helpers/schools { Cast, Slipway, choose_zone, on_the_slipway, open_school }
 
 // This fails if a user can see or change what's another's, or use what's only for staff. It finds
 // each export by itself.

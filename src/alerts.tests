@@ -1,30 +1,15 @@
 // Who needs attention, as the screens show it.
 import calls { Seen }
-import test_tabs { BrowserTab, css }
+import test_tabs { css }
 import server/scenarios { kill, start, wait }
 import ./main { play }
-import ./outings { log_all, logbook }
-import ./readings { enter_wind }
-import ./roll { enrolled }
-import ./slipway { afloat_on }
-import ./trips { Slipway, bring_in, change_limit, hand_to, send_out, on_the_slipway }
-import ./water { reopen_water }
-
-// Gives the screen a moment to catch up.
-pub fn alerts_on(tab: BrowserTab) -> List<Text> {
-  wait(3s)
-  tab.texts(css(".trip-alert strong"))
-}
-
-pub fn reasons_on(tab: BrowserTab) -> List<Text> { tab.texts(css(".trip-alert p")) }
-
-// Isla is afloat alone, and Maya with Una.
-pub fn two_afloat() -> Slipway {
-  school = on_the_slipway()
-  send_out(school.tom, [school.isla])
-  send_out(school.tom, [school.maya], school.una_id)
-  school
-}
+import ./outings
+import ./water
+import ./helpers/families { change_limit, enrolled }
+import ./helpers/logbooks { log_all, logbook }
+import ./helpers/sailing { bring_in, enter_wind, hand_to, reopen_water, send_out }
+import ./helpers/schools { Slipway, on_the_slipway, two_afloat }
+import ./helpers/screens { afloat_on, alerts_on, reasons_on, whereabouts_on }
 
 test "an alert lasts just as long as its reason" with scenarios, test_tabs {
   play(() => {
@@ -116,11 +101,6 @@ test "a child whom nobody lands is listed and called in past midnight, even on a
 }
 
 // ## What parents see
-
-pub fn whereabouts_on(tab: BrowserTab) -> List<Text> {
-  wait(3s)
-  tab.texts(css(".whereabouts"))
-}
 
 test "a parent sees their own child launch, get an alert and land" with scenarios, test_tabs {
   set_time_limit(2m)

@@ -3,12 +3,12 @@
 import test_server
 import test_tabs { BrowserTab, css, role }
 import server/scenarios { becomes_true, kill, main_host, start, wait }
-import ./alerts { alerts_on, two_afloat }
-import ./board { stale_notice }
-import ./landed { waiting_names }
-import ./main { play }
-import ./trips { Slipway, bring_in, change_limit }
 import ./children
+import ./main { play }
+import ./helpers/families { change_limit }
+import ./helpers/sailing { bring_in, waiting_names }
+import ./helpers/schools { Slipway, two_afloat }
+import ./helpers/screens { alerts_on, stale_notice }
 
 // Presses each notice's Dismiss, whether the page drew it or Stet did.
 fn dismiss_notices(tab: BrowserTab) {

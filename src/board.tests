@@ -1,41 +1,17 @@
 // The instructors' board, read back through the page.
 import calls { Edit, Seen }
-import test_tabs { BrowserTab, css }
+import test_tabs { css }
 import server/scenarios { becomes_true, kill, start, wait }
-import ./account { joined, signed_in }
-import ./alerts { alerts_on }
 import ./children
 import ./main { play }
-import ./outings { helped, log_all, logbook, unaided }
-import ./people { invited }
-import ./readings { enter_wind }
-import ./roll { Cast, enrolled, open_school }
-import ./school { choose_zone }
-import ./trips { send_out }
-
-// Ann's children are Isla and Finn, and the rest are Bo's. In 12 knots, each is on a different edge
-// of the rule.
-pub fn busy_school() -> Cast {
-  cast = open_school(limit: 15)
-  Cast { tom, ann, isla, .. } = cast
-  bo = joined("bo")
-  log_all(tom, isla, [unaided(18, 21), unaided(13, 14), helped(15, 7)])
-  log_all(tom, enrolled(tom, ann, "Finn", 11), [unaided(14, 14), unaided(14, 7)])
-  log_all(tom, enrolled(tom, bo, "Kit", 12), [unaided(16, 14), unaided(16, 7)])
-  log_all(tom, enrolled(tom, bo, "Maya", 20), [unaided(12, 21), unaided(11, 14), helped(14, 7)])
-  log_all(tom, enrolled(tom, bo, "Noah", 20, "Topper"), [unaided(20, 14), unaided(20, 7)])
-  cast
-}
-
-// The names under sailing alone, sailing with an instructor and staying ashore.
-fn lists(tab: BrowserTab) -> List<Text> {
-  ["alone", "with_instructor", "ashore"].map(name => tab.texts(css(".placed-{name} a")).join(" "))
-}
-
-fn type_wind(tab: BrowserTab, wind: Str) {
-  tab.type("Wind now", wind)
-  tab.click("Enter wind")
-}
+import ./outings
+import ./school
+import ./helpers/accounts { invited, joined, signed_in }
+import ./helpers/families { enrolled }
+import ./helpers/logbooks { log_all, logbook, unaided }
+import ./helpers/sailing { enter_wind, send_out }
+import ./helpers/schools { Cast, busy_school, choose_zone, open_school }
+import ./helpers/screens { alerts_on, lists, stale_notice, type_wind }
 
 test "entering the wind puts each child in one list, with the reason" with scenarios, test_tabs {
   play(() => {
@@ -215,8 +191,6 @@ test "every screen goes by the latest reading, and not the first, lightest or st
 }
 
 // ## A board that's cut off
-
-pub const stale_notice = "This page couldn't be brought up to date. It will keep trying."
 
 test "an offline board says that it's behind, until it shows the limit that was lowered"
     with scenarios, test_tabs {

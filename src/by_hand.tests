@@ -2,13 +2,13 @@
 import calls { Edit }
 import test_tabs { BrowserTab, css }
 import server/scenarios { wait }
-import ./landed { sail, waiting_names }
+import ./landed
 import ./main { play }
-import ./outings { logbook, unaided }
-import ./put_back { send_back }
-import ./readings { enter_wind }
-import ./roll { enrolled }
-import ./trips { Slipway, bring_in, on_the_slipway, send_out, who_is_out }
+import ./outings
+import ./helpers/families { enrolled }
+import ./helpers/logbooks { logbook, unaided }
+import ./helpers/sailing { bring_in, enter_wind, send_back, send_out, waiting_names, who_is_out }
+import ./helpers/schools { Slipway, on_the_slipway, sail }
 
 const confirming = "This is a different sail"
 

@@ -1,11 +1,12 @@
 import test_tabs { css, open_tab }
 import server/scenarios { becomes_true, kill, start }
-import ./account { join_by_form, joined, signed_in }
 import ./main { play }
-import ./outings { log_all, unaided }
-import ./people { invited }
-import ./roll { Cast, listing_seen_by, open_school }
-import ./sailors { sailor }
+import ./roll
+import ./sailors
+import ./helpers/accounts { invited, join_by_form, joined, signed_in }
+import ./helpers/families { listing_seen_by, names_seen_by, sailor }
+import ./helpers/logbooks { log_all, unaided }
+import ./helpers/schools { Cast, open_school }
 
 test "a parent joins, and registers a child with a limit" with scenarios, test_tabs {
   play(() => {
@@ -143,6 +144,6 @@ test "only their parent can delete a child, and only once they're off the roll"
     tab = ann.open_tab("/children/{isla}")
     tab.click("Delete child")
     tab.click("Delete")
-    expect tab.address() == "/family" and sailors.names_seen_by(tom).is_empty()
+    expect tab.address() == "/family" and names_seen_by(tom).is_empty()
   })
 }

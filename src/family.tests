@@ -1,12 +1,11 @@
 // What a parent is told, read back through the page.
 import test_tabs { css }
 import server/scenarios { wait }
-import ./board { busy_school }
 import ./children
 import ./main { play }
-import ./outings { log_all, unaided }
-import ./readings { enter_wind }
-import ./roll { Cast, open_school }
+import ./helpers/logbooks { log_all, unaided }
+import ./helpers/sailing { enter_wind }
+import ./helpers/schools { Cast, busy_school, open_school }
 
 test "a parent's first screen explains each of their children, and no others"
     with scenarios, test_tabs {

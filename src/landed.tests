@@ -1,29 +1,17 @@
 import calls { Seen }
 import tasks
-import test_tabs { BrowserTab, css }
-import server/scenarios { TestClient, becomes_true, wait }
-import ./alerts { two_afloat }
-import ./main { play }
-import ./outings { days_ago, log_all, logbook, unaided }
-import ./people { id_of }
-import ./put_back { send_back }
-import ./readings { enter_wind, placing_of }
-import ./roll { enrolled, listing_seen_by, take_off_roll }
-import ./sailors { sailor }
-import ./trips { Slipway, bring_in, on_the_slipway, send_out, trips_of }
+import test_tabs { css }
+import server/scenarios { wait }
 import ./children
-
-pub fn went(
-  trip: TripKey,
-  outcome: Outcome = :unaided,
-  known_that_day: List<Text> = [],
-) -> TripReport {
-  TripReport { trip, known_that_day, outcome }
+import ./main { play }
+import ./helpers/accounts { id_of }
+import ./helpers/families { enrolled, sailor, take_off_roll }
+import ./helpers/logbooks { days_ago, log_all, logbook, unaided }
+import ./helpers/sailing {
+  bring_in, enter_wind, placing_of, send_back, send_out, trips_of, waiting_names, went,
 }
-
-pub fn waiting_names(instructor: TestClient) -> List<Text> {
-  instructor.send(Server.landed.waiting()).map(trip => trip.name)
-}
+import ./helpers/schools { Slipway, on_the_slipway, sail, two_afloat }
+import ./helpers/screens { open_form }
 
 test "each trip becomes one outing, with its launch's date and boat" with scenarios {
   play(() => {
@@ -126,13 +114,6 @@ test "of two instructors who log or dismiss one trip at once, one is refused" wi
 }
 
 // ## Through the page
-
-pub fn open_form(instructor: TestClient) -> BrowserTab {
-  tab = instructor.open_tab("/")
-  tab.click("Tick all trips")
-  tab.click("Log trips")
-  tab
-}
 
 test "one form logs the ticked trips, and a colleague's copy of it is then refused"
     with scenarios, test_tabs {
@@ -253,13 +234,6 @@ test "a trip is logged once, whatever the network does" with scenarios, test_tab
 }
 
 // ## Trips from different days
-
-// Enters the wind, and takes a child out with Una and back in.
-pub fn sail(school: Slipway, child_id: Text, wind: Knots = 12) -> TripKey {
-  enter_wind(school.una, wind)
-  send_out(school.una, [child_id], school.una_id)
-  bring_in(school.una, [child_id])[0]
-}
 
 fn mixed_days(days: Str) -> Text {
   "These trips were launched on different days: {days}. Log each day's trips in its own wind."

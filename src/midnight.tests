@@ -1,12 +1,12 @@
 // What a screen that's cut off shows once the school's day is over.
 import test_tabs { BrowserTab, css }
 import server/scenarios { becomes_true, checkpoint, kill, main_host, move_clock, wait }
-import ./board { stale_notice }
 import ./main { play }
-import ./outings { log_all, unaided }
-import ./readings { enter_wind }
-import ./roll { Crew, enrolled, new_school }
-import ./school { choose_zone }
+import ./helpers/families { enrolled }
+import ./helpers/logbooks { log_all, unaided }
+import ./helpers/sailing { enter_wind }
+import ./helpers/schools { Crew, choose_zone, new_school }
+import ./helpers/screens { stale_notice }
 
 // Ann's daughter sails alone in 12 knots. No other figure on her screens is 12.
 fn sailing_alone(crew: Crew) -> Text {

@@ -1,37 +1,11 @@
 import tasks
-import test_tabs { BrowserTab, css }
-import time
-import server/scenarios { TestClient, becomes_true, wait }
+import test_tabs { BrowserTab, css, in_row }
+import server/scenarios { becomes_true, wait }
 import ./main { play }
-import ./readings { enter_wind, placing_of }
-import ./roll { Cast, Crew, enrolled, new_school, open_school }
-import ./sailors { LogEntry, sailor }
-import ./school { choose_zone }
-
-// Scenes start on 1 March 2027.
-pub fn days_ago(days: Int) -> time.Date {
-  time.Date { year: 2027, month: 3, day: 1 }.plus_days(-days) else panic("that's a real date")
-}
-
-pub fn unaided(wind: Int, age: Int = 0, boat: Str = "Optimist") -> Report {
-  Report { day: days_ago(age), boat, wind, outcome: :unaided }
-}
-
-pub fn helped(wind: Int, age: Int = 0) -> Report {
-  Report { ..unaided(wind, age), outcome: :helped }
-}
-
-pub fn logbook(viewer: TestClient, child_id: Str) -> List<LogEntry> {
-  viewer.send(Server.sailors.profile(child_id)).logbook
-}
-
-pub fn log_all(instructor: TestClient, child_id: Str, reports: [Report]) {
-  for report in reports {
-    known = logbook(instructor, child_id).filter(entry => entry.report.day == report.day)
-    trips = instructor.send(Server.outings.unlogged_trips(child_id)).map(trip => trip.id)
-    instructor.send(Server.outings.log(child_id, known.map(entry => entry.id), report, trips))
-  }
-}
+import ./helpers/families { enrolled, sailor }
+import ./helpers/logbooks { days_ago, helped, log_all, logbook, unaided }
+import ./helpers/sailing { enter_wind, placing_of }
+import ./helpers/schools { Cast, Crew, choose_zone, new_school, open_school }
 
 test "a parent reads the reports, latest first, but can't write one" with scenarios {
   play(() => {
@@ -274,7 +248,7 @@ test "a correction that keeps its date needs no confirming" with scenarios, test
     Cast { tom, isla, .. } = open_school()
     log_all(tom, isla, [unaided(9), unaided(12)])
     tab = tom.open_tab("/children/{isla}")
-    tab.click(test_tabs.in_row("12 knots", "Change the outing on Mar 1, 2027"))
+    tab.click(in_row("12 knots", "Change the outing on Mar 1, 2027"))
     tab.click("Correct")
     tab.click("No, needed help")
     tab.click("Save correction")

@@ -1,28 +1,17 @@
 import calls { Edit }
 import tasks
 import test_tabs { css }
-import server/scenarios { TestClient, wait }
-import ./account { joined, signed_in }
+import server/scenarios { TestClient, becomes_true, wait }
 import ./main { play }
-import ./outings { log_all, unaided }
-import ./readings { enter_wind, placing_of }
-import ./roll {
-  Cast, Crew, enrolled, listing_seen_by, new_school, open_school, put_on_roll, take_off_roll,
+import ./roll
+import ./helpers/accounts { invited, joined, signed_in }
+import ./helpers/families {
+  enrolled, invite_parent, listing_seen_by, names_seen_by, put_on_roll, sailor, second_seen_by,
+  take_off_roll,
 }
-import ./sailors { names_seen_by, sailor }
-
-pub fn address_of(name: Str) -> Email {
-  Email.read("{name}@example.com") else panic("that's an address")
-}
-
-pub fn invite_parent(parent: TestClient, child_id: Str, name: Str) {
-  parent.send(Server.parents.invite(child_id, address_of(name)))
-}
-
-pub fn second_seen_by(viewer: TestClient, child_id: Str) -> Seen<Second> {
-  shown = sailor(viewer, child_id)
-  Seen.of(Second { address: shown.second_address, limit: shown.parents.get(1)?.limit })
-}
+import ./helpers/logbooks { log_all, unaided }
+import ./helpers/sailing { enter_wind, placing_of }
+import ./helpers/schools { Cast, Crew, new_school, open_school }
 
 // Makes Bo Isla's second parent.
 fn with_bo(cast: Cast, limit: Knots) -> TestClient {
@@ -218,7 +207,7 @@ test "a parent who leaves loses the child, even from another open screen"
     bo = with_bo(cast, 10)
     bos = bo.open_tab("/children/{cast.isla}")
     bo.send(Server.parents.remove_second(cast.isla, second_seen_by(bo, cast.isla)))
-    expect scenarios.becomes_true(5s, () => bos.is_visible("That child can't be found."))
+    expect becomes_true(5s, () => bos.is_visible("That child can't be found."))
   })
 }
 

@@ -1,28 +1,16 @@
 import tasks
-import test_tabs { css, open_tab }
-import server/scenarios { TestClient, anonymous, checkpoint }
-import ./account { mailed_code, signed_in }
-import ./main { play }
-import ./parents { invite_parent, second_seen_by }
-import ./people
-import ./reset
-import ./roles { Role }
-import ./roll { Crew, enrolled, listing_seen_by, new_school, put_on_roll, take_off_roll }
-import ./sailors { sailor }
+import test_tabs { css }
+import server/scenarios { anonymous, checkpoint }
 import ./children
-
-// Returns someone whom the admin has invited, and their account's id.
-pub fn invited(name: Str, role: Role = :parent) -> (TestClient, Text) {
-  (admin, since) = (signed_in("admin"), checkpoint())
-  admin.send(Server.people.invite(name, "{name}@example.com", role))
-  anonymous().send(Server.reset.set_password(mailed_code(name, since), "a-password"))
-  (signed_in(name), id_of(admin, name))
+import ./main { play }
+import ./parents
+import ./reset
+import ./roll
+import ./helpers/accounts { id_of, invited, mailed_code, signed_in }
+import ./helpers/families {
+  enrolled, invite_parent, listing_seen_by, put_on_roll, sailor, second_seen_by, take_off_roll,
 }
-
-pub fn id_of(staff: TestClient, name: Str) -> Text {
-  everyone = staff.send(Server.people.list())
-  copy (everyone.first_where(it => it.email == "{name}@example.com") else panic("not listed")).id
-}
+import ./helpers/schools { Crew, new_school }
 
 test "an admin invites someone as staff, demotes them, and disables them"
     with scenarios, test_tabs {

@@ -2,33 +2,20 @@ import tasks
 import test_tabs { BrowserTab, css }
 import server/backend { fake_user }
 import server/scenarios { TestClient, becomes_true, kill, move_clock, start, wait }
-import ./alerts { alerts_on, reasons_on, two_afloat, whereabouts_on }
-import ./landed { open_form, waiting_names, went }
+import ./landed
 import ./main { play }
-import ./outings { logbook }
 import ./people
-import ./readings { enter_wind }
-import ./roll { enrolled }
-import ./sailors { Afloat, Sailor, sailor }
-import ./slipway { afloat_on }
-import ./trips {
-  Slipway, Stint, bring_in, change_limit, hand_to, on_the_slipway, send_out, stints_of, trips_of,
-  who_is_out, with_five_out,
-}
+import ./sailors { Afloat, Sailor }
+import ./trips { Stint }
 import ./water
-
-// These trips' landings, as a screen would show them now.
-pub fn landings_of(viewer: TestClient, keys: List<TripKey>) -> List<ShownLanding> {
-  waiting = viewer.send(Server.landed.waiting())
-  keys.map(trip => ShownLanding {
-    trip,
-    landing_id: waiting.first_where(it => it.key == trip)?.landing_id else panic("not waiting"),
-  })
+import ./helpers/families { change_limit, enrolled, sailor }
+import ./helpers/logbooks { logbook }
+import ./helpers/sailing {
+  bring_in, enter_wind, hand_to, landings_of, send_back, send_out, stints_of, trips_of,
+  waiting_names, went, who_is_out,
 }
-
-pub fn send_back(instructor: TestClient, keys: List<TripKey>) {
-  instructor.send(Server.put_back.still_afloat(landings_of(instructor, keys)))
-}
+import ./helpers/schools { Slipway, on_the_slipway, two_afloat, with_five_out }
+import ./helpers/screens { afloat_on, alerts_on, open_form, reasons_on, whereabouts_on }
 
 fn put_back_once(before: Sailor) -> Sailor {
   Sailor { ..before, afloat: before.afloat.map(trip => Afloat { ..trip, times_put_back: 1 }) }

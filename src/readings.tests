@@ -1,25 +1,13 @@
 import tasks
-import server/scenarios { TestClient, kill, start, wait }
+import server/scenarios { kill, start, wait }
 import ../share/placing { Placing }
-import ./main { play }
-import ./outings { log_all, unaided }
-import ./roll { Cast, listing_seen_by, open_school }
-import ./sailors { sailor }
-import ./school { choose_zone }
 import ./children
-
-fn readings_seen_by(viewer: TestClient) -> List<Reading> {
-  viewer.send(Server.sailors.overview()).today.readings
-}
-
-pub fn enter_wind(instructor: TestClient, wind: Knots) {
-  latest: Reading? = readings_seen_by(instructor).first()
-  instructor.send(Server.readings.enter(Seen.of(latest), wind))
-}
-
-pub fn placing_of(viewer: TestClient, child_id: Str) -> Placing? {
-  sailor(viewer, child_id).verdict?.placing
-}
+import ./main { play }
+import ./roll
+import ./helpers/families { listing_seen_by }
+import ./helpers/logbooks { log_all, unaided }
+import ./helpers/sailing { enter_wind, placing_of, readings_seen_by }
+import ./helpers/schools { Cast, choose_zone, open_school }
 
 test "a child is placed by the latest wind, which lasts through a restart" with scenarios {
   play(() => {

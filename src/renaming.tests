@@ -5,10 +5,12 @@ import server/scenarios { TestClient, wait }
 import ../share/placing { Placing }
 import ./children
 import ./main { play }
-import ./outings { log_all, logbook, unaided }
-import ./readings { enter_wind, placing_of }
-import ./roll { Crew, enrolled, listing_seen_by, new_school, put_on_roll, take_off_roll }
-import ./sailors { sailor }
+import ./outings
+import ./roll
+import ./helpers/families { enrolled, listing_seen_by, put_on_roll, sailor, take_off_roll }
+import ./helpers/logbooks { log_all, logbook, unaided }
+import ./helpers/sailing { enter_wind, placing_of }
+import ./helpers/schools { Crew, new_school }
 
 fn rename(parent: TestClient, child_id: Str, name: Text) {
   _ = parent.send(Server.children.rename(child_id, Edit.of(sailor(parent, child_id).name, name)))

@@ -1,70 +1,13 @@
 import test_tabs { css, in_row }
-import server/scenarios { TestClient }
-import ../share/wind { Knots }
-import ./account { joined, signed_in }
-import ./board { busy_school }
+import server/scenarios
 import ./children
 import ./main { play }
-import ./parents { invite_parent }
-import ./people { invited }
-import ./sailors { Slip, retyped, sailor }
-
-// Most scenes start from this. Tom is an instructor, and Ann's daughter Isla sails an Optimist.
-pub data Cast { admin: TestClient, tom: TestClient, ann: TestClient, isla: Text }
-
-pub fn open_school(limit: Knots = 15) -> Cast {
-  (admin, (tom, _), ann) = (signed_in("admin"), invited("tom", :instructor), joined("ann"))
-  for boat in ["Optimist", "Topper"] { admin.send(Server.school.add_boat(boat)) }
-  isla = enrolled(tom, ann, "Isla", limit)
-  Cast { admin, tom, ann, isla }
+import ./parents
+import ./sailors
+import ./helpers/families {
+  Slip, enrolled, invite_parent, listing_seen_by, put_on_roll, retyped, sailor, take_off_roll,
 }
-
-// A school with no children yet. Tom and Una are instructors, and Ann and Bo are parents.
-pub data Crew {
-  admin: TestClient,
-  tom: TestClient,
-  una: TestClient,
-  ann: TestClient,
-  bo: TestClient,
-}
-
-pub fn new_school() -> Crew {
-  (admin, (tom, _), (una, _)) =
-    (signed_in("admin"), invited("tom", :instructor), invited("una", :instructor))
-  for boat in ["Optimist", "Topper"] { admin.send(Server.school.add_boat(boat)) }
-  Crew { admin, tom, una, ann: joined("ann"), bo: joined("bo") }
-}
-
-// Registers and enrolls a child, and returns their id.
-pub fn enrolled(
-  instructor: TestClient,
-  parent: TestClient,
-  name: Str,
-  limit: Knots,
-  boat: Str = "Optimist",
-) -> Text {
-  id = parent.send(Server.children.register(name, limit))
-  seen = Seen.of(Listing { name, enrollment: :waiting })
-  instructor.send(Server.roll.enroll(id, seen, boat, none, namesake_ids(instructor, id, name)))
-  id
-}
-
-fn namesake_ids(instructor: TestClient, child_id: Str, name: Str) -> List<Text> {
-  instructor.send(Server.roll.namesakes(child_id, name)).map(other => other.id)
-}
-
-pub fn listing_seen_by(viewer: TestClient, child_id: Str) -> Seen<Listing> {
-  shown = sailor(viewer, child_id)
-  Seen.of(Listing { name: shown.name, enrollment: shown.enrollment })
-}
-
-pub fn put_on_roll(instructor: TestClient, child_id: Str, boat: Str = "Topper") {
-  instructor.send(Server.roll.enroll(child_id, listing_seen_by(instructor, child_id), boat))
-}
-
-pub fn take_off_roll(instructor: TestClient, child_id: Str) {
-  instructor.send(Server.roll.take_off(child_id, listing_seen_by(instructor, child_id)))
-}
+import ./helpers/schools { Cast, Crew, busy_school, new_school, open_school }
 
 test "an instructor enrolls a child, moves another, and takes one off the roll"
     with scenarios, test_tabs {

@@ -1,21 +1,12 @@
 import test_tabs { css }
-import unicode
-import server/scenarios { TestClient, anonymous }
-import ./account { joined }
+import server/scenarios { anonymous }
 import ./children
 import ./main { play }
-import ./people { invited }
-import ./readings { enter_wind }
-import ./roll { Cast, enrolled, open_school }
 import ./school
-
-pub fn sailor(viewer: TestClient, id: Str) -> Sailor {
-  viewer.send(Server.sailors.profile(id)).sailor
-}
-
-pub fn names_seen_by(viewer: TestClient) -> List<Text> {
-  viewer.send(Server.sailors.overview()).sailors.map(it => it.name)
-}
+import ./helpers/accounts { invited, joined }
+import ./helpers/families { Slip, enrolled, names_seen_by, retyped }
+import ./helpers/sailing { enter_wind }
+import ./helpers/schools { Cast, open_school }
 
 test "parents see only their own children, and instructors see them all" with scenarios, test_tabs {
   play(() => {
@@ -32,29 +23,6 @@ test "parents see only their own children, and instructors see them all" with sc
 }
 
 // ## Names that read the same
-
-pub type Slip =
-  | capitals
-  | padding
-  | two_spaces
-  | no_break_space
-  | no_hyphen
-  | loose_accent
-  | curly_apostrophe
-  | invisible_mark
-
-pub fn retyped(name: Str, slip: Slip) -> Text {
-  match slip {
-    :capitals => unicode.upper(name)
-    :padding => " {name}\u{a0}"
-    :two_spaces => name.replace(" ", "  ")
-    :no_break_space => name.replace(" ", "\u{a0}")
-    :no_hyphen => name.replace("-", " ")
-    :loose_accent => unicode.nfd(name)
-    :curly_apostrophe => name.replace("'", "’")
-    :invisible_mark => name.replace("N", "\u{200e}N")
-  }
-}
 
 test "a name that's typed another way is the same name, for namesakes, siblings and boat types"
     with scenarios, test_tabs {

@@ -1,17 +1,12 @@
 import test_tabs { css }
-import server/scenarios { TestClient }
-import ./account { signed_in }
+import server/scenarios
 import ./main { play }
-import ./outings { log_all, unaided }
-import ./people { invited }
-import ./readings { enter_wind, placing_of }
-import ./roll { Cast, listing_seen_by, open_school }
-import ./sailors { Slip, retyped }
-
-pub fn choose_zone(admin: TestClient, zone: Text) {
-  saved = admin.send(Server.school.settings()).time_zone
-  _ = admin.send(Server.school.set_time_zone(Edit.of(saved, some(zone))))
-}
+import ./roll
+import ./helpers/accounts { invited, signed_in }
+import ./helpers/families { Slip, listing_seen_by, retyped }
+import ./helpers/logbooks { log_all, unaided }
+import ./helpers/sailing { enter_wind, placing_of }
+import ./helpers/schools { Cast, choose_zone, open_school }
 
 test "an admin lists the boat types, and each can be there only once" with scenarios, test_tabs {
   play(() => {

@@ -1,22 +1,11 @@
 // Launching and landing, through the page.
-import test_tabs { BrowserTab, css }
+import test_tabs { css }
 import server/scenarios { becomes_true, wait }
-import ./board { stale_notice }
 import ./main { play }
-import ./roll { enrolled }
-import ./trips {
-  Slipway, bring_in, change_limit, send_out, on_the_slipway, who_is_out, with_five_out,
-}
-
-// The count, and then each escort's heading and their children.
-pub fn afloat_on(tab: BrowserTab) -> List<Text> {
-  tab.texts(css(".afloat h2, .afloat h3, .afloat li strong"))
-}
-
-pub fn pick_escort(tab: BrowserTab, menu: Str, choice: Str) {
-  tab.click(menu)
-  tab.click(css("[role=menuitem]", text: choice))
-}
+import ./helpers/families { change_limit, enrolled }
+import ./helpers/sailing { bring_in, send_out, who_is_out }
+import ./helpers/schools { Slipway, on_the_slipway, with_five_out }
+import ./helpers/screens { afloat_on, pick_escort, stale_notice }
 
 test "an instructor launches the ticked children, or is told who can't go"
     with scenarios, test_tabs {

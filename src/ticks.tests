@@ -2,8 +2,8 @@
 import test_tabs { css }
 import server/scenarios { wait }
 import ./main { play }
-import ./put_back { send_back }
-import ./trips { Slipway, bring_in, hand_to, on_the_slipway, send_out, who_is_out }
+import ./helpers/sailing { bring_in, hand_to, send_back, send_out, who_is_out }
+import ./helpers/schools { Slipway, on_the_slipway }
 
 // What Una does with Maya, who is afloat again after each.
 type Step = nothing | hand_on | put_back | relaunch

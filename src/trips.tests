@@ -1,96 +1,12 @@
-import calls { Edit }
 import tasks
-import server/scenarios { TestClient, wait }
+import server/scenarios { wait }
 import ./main { play }
-import ./outings { log_all, unaided }
-import ./people { id_of, invited }
-import ./readings { enter_wind }
+import ./people
 import ./roles { Role }
-import ./roll { Crew, enrolled, new_school, put_on_roll, take_off_roll }
-import ./sailors { sailor }
-import ./school { choose_zone }
-import ./children
-
-// A school in Helsinki, where it's just after 11:00 and the wind is 12 knots. Ann's Isla sails
-// alone, Bo's Maya sails with an instructor, and Ann's Finn is ashore.
-pub data Slipway {
-  admin: TestClient,
-  tom: TestClient,
-  una: TestClient,
-  ann: TestClient,
-  bo: TestClient,
-  tom_id: Text,
-  una_id: Text,
-  isla: Text,
-  finn: Text,
-  maya: Text,
-}
-
-pub fn on_the_slipway() -> Slipway {
-  Crew { admin, tom, una, ann, bo } = new_school()
-  choose_zone(admin, "Europe/Helsinki")
-  isla = enrolled(tom, ann, "Isla", 20, "Topper")
-  finn = enrolled(tom, ann, "Finn", 10, "Topper")
-  maya = enrolled(tom, bo, "Maya", 20, "Topper")
-  log_all(tom, isla, [unaided(15, 7, "Topper"), unaided(15, 6, "Topper")])
-  log_all(tom, maya, [unaided(14, 7, "Topper")])
-  enter_wind(tom, 12)
-  (tom_id, una_id) = (id_of(tom, "tom"), id_of(tom, "una"))
-  Slipway { admin, tom, una, ann, bo, tom_id, una_id, isla, finn, maya }
-}
-
-pub fn send_out(instructor: TestClient, child_ids: List<Text>, escort: Text? = none) {
-  instructor.send(Server.trips.launch(child_ids, escort))
-}
-
-pub fn change_limit(parent: TestClient, child_id: Str, limit: Int) {
-  _ = parent.send(
-    Server.children.set_limit(child_id, Edit.of(sailor(parent, child_id).limit, limit))
-  )
-}
-
-// Each child who is afloat, and whom they're with.
-pub fn who_is_out(viewer: TestClient) -> List<Text> {
-  viewer.send(Server.sailors.overview()).sailors
-    .filter_map(it => it.afloat.map(trip => Text("{it.name} {trip.escort?.name else "alone"}")))
-}
-
-// The trips that these children are on.
-pub fn trips_of(viewer: TestClient, child_ids: List<Text>) -> List<TripKey> {
-  child_ids.map(id => TripKey {
-    child_id: id,
-    trip_id: sailor(viewer, id).afloat?.trip_id else panic("not afloat"),
-  })
-}
-
-pub fn stints_of(viewer: TestClient, child_ids: List<Text>) -> List<Stint> {
-  child_ids.map(id => {
-    trip = sailor(viewer, id).afloat else panic("not afloat")
-    Stint { child_id: id, trip_id: trip.trip_id, times_put_back: trip.times_put_back }
-  })
-}
-
-// Lands these children, and returns the trips that they were on.
-pub fn bring_in(instructor: TestClient, child_ids: List<Text>) -> List<TripKey> {
-  instructor.send(Server.trips.land(stints_of(instructor, child_ids)))
-    .map(ended => TripKey { child_id: ended.child_id, trip_id: ended.trip_id })
-}
-
-pub fn escorted(viewer: TestClient, child_ids: List<Text>) -> List<Escorted> {
-  trips_of(viewer, child_ids)
-    .map(trip => Escorted { trip, escort: sailor(viewer, trip.child_id).afloat?.escort?.id })
-}
-
-pub fn hand_to(instructor: TestClient, child_ids: List<Text>, escort: Text) {
-  instructor.send(Server.trips.set_escort(escorted(instructor, child_ids), escort))
-}
-
-// Seven more children who sail with an instructor, of whom Una has the first five afloat.
-pub fn with_five_out(school: Slipway) -> List<Text> {
-  ids = [1, 2, 3, 4, 5, 6, 7].map(n => enrolled(school.tom, school.bo, "Kit {n}", 20, "Topper"))
-  send_out(school.tom, ids[..5], school.una_id)
-  ids
-}
+import ./helpers/accounts { id_of, invited }
+import ./helpers/families { change_limit, enrolled, put_on_roll, sailor, take_off_roll }
+import ./helpers/sailing { bring_in, escorted, hand_to, send_out, stints_of, who_is_out }
+import ./helpers/schools { Slipway, on_the_slipway, with_five_out }
 
 test "if any child can't go then none does, and the refusal says who and why" with scenarios {
   play(() => {

@@ -1,19 +1,11 @@
 import test_tabs { css }
-import server/scenarios { TestClient, becomes_true, kill, start, wait }
-import ./account { joined }
+import server/scenarios { becomes_true, kill, start, wait }
 import ./main { play }
-import ./readings { enter_wind, placing_of }
-import ./trips { Slipway, send_out, on_the_slipway, who_is_out }
-import ./sailors
-
-fn closure_seen_by(viewer: TestClient) -> Closure? {
-  viewer.send(Server.sailors.overview()).today.closure
+import ./helpers/accounts { joined }
+import ./helpers/sailing {
+  closure_seen_by, enter_wind, placing_of, reopen_water, send_out, who_is_out,
 }
-
-pub fn reopen_water(instructor: TestClient) {
-  seen = closure_seen_by(instructor) else panic("the water is open")
-  instructor.send(Server.water.reopen(Seen.of(seen)))
-}
+import ./helpers/schools { Slipway, on_the_slipway }
 
 test "an instructor closes the water, every parent sees why, and nobody launches until it's reopened"
     with scenarios, test_tabs {

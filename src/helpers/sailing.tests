@@ -1,0 +1,104 @@
+// Calls that enter the wind, reopen the water, and take children through their trips.
+import calls { Seen }
+import server/scenarios { TestClient }
+import ../../share/placing { Placing }
+import ../../share/report { Outcome }
+import ../../share/wind { Knots }
+import ../landed { TripReport }
+import ../put_back { ShownLanding }
+import ../readings { Closure, Reading }
+import ../sailors
+import ../trips { Escorted, Stint, TripKey }
+import ../water
+import ./families { sailor }
+
+pub fn readings_seen_by(viewer: TestClient) -> List<Reading> {
+  viewer.send(Server.sailors.overview()).today.readings
+}
+
+pub fn enter_wind(instructor: TestClient, wind: Knots) {
+  latest: Reading? = readings_seen_by(instructor).first()
+  instructor.send(Server.readings.enter(Seen.of(latest), wind))
+}
+
+pub fn placing_of(viewer: TestClient, child_id: Str) -> Placing? {
+  sailor(viewer, child_id).verdict?.placing
+}
+
+pub fn closure_seen_by(viewer: TestClient) -> Closure? {
+  viewer.send(Server.sailors.overview()).today.closure
+}
+
+pub fn reopen_water(instructor: TestClient) {
+  seen = closure_seen_by(instructor) else panic("the water is open")
+  instructor.send(Server.water.reopen(Seen.of(seen)))
+}
+
+// ## Afloat
+
+pub fn send_out(instructor: TestClient, child_ids: List<Text>, escort: Text? = none) {
+  instructor.send(Server.trips.launch(child_ids, escort))
+}
+
+// Each child who is afloat, and whom they're with.
+pub fn who_is_out(viewer: TestClient) -> List<Text> {
+  viewer.send(Server.sailors.overview()).sailors
+    .filter_map(it => it.afloat.map(trip => Text("{it.name} {trip.escort?.name else "alone"}")))
+}
+
+// The trips that these children are on.
+pub fn trips_of(viewer: TestClient, child_ids: List<Text>) -> List<TripKey> {
+  child_ids.map(id => TripKey {
+    child_id: id,
+    trip_id: sailor(viewer, id).afloat?.trip_id else panic("not afloat"),
+  })
+}
+
+pub fn stints_of(viewer: TestClient, child_ids: List<Text>) -> List<Stint> {
+  child_ids.map(id => {
+    trip = sailor(viewer, id).afloat else panic("not afloat")
+    Stint { child_id: id, trip_id: trip.trip_id, times_put_back: trip.times_put_back }
+  })
+}
+
+// Lands these children, and returns the trips that they were on.
+pub fn bring_in(instructor: TestClient, child_ids: List<Text>) -> List<TripKey> {
+  instructor.send(Server.trips.land(stints_of(instructor, child_ids)))
+    .map(ended => TripKey { child_id: ended.child_id, trip_id: ended.trip_id })
+}
+
+pub fn escorted(viewer: TestClient, child_ids: List<Text>) -> List<Escorted> {
+  trips_of(viewer, child_ids)
+    .map(trip => Escorted { trip, escort: sailor(viewer, trip.child_id).afloat?.escort?.id })
+}
+
+pub fn hand_to(instructor: TestClient, child_ids: List<Text>, escort: Text) {
+  instructor.send(Server.trips.set_escort(escorted(instructor, child_ids), escort))
+}
+
+// ## Landed
+
+pub fn waiting_names(instructor: TestClient) -> List<Text> {
+  instructor.send(Server.landed.waiting()).map(trip => trip.name)
+}
+
+pub fn went(
+  trip: TripKey,
+  outcome: Outcome = :unaided,
+  known_that_day: List<Text> = [],
+) -> TripReport {
+  TripReport { trip, known_that_day, outcome }
+}
+
+// These trips' landings, as a screen would show them now.
+pub fn landings_of(viewer: TestClient, keys: List<TripKey>) -> List<ShownLanding> {
+  waiting = viewer.send(Server.landed.waiting())
+  keys.map(trip => ShownLanding {
+    trip,
+    landing_id: waiting.first_where(it => it.key == trip)?.landing_id else panic("not waiting"),
+  })
+}
+
+pub fn send_back(instructor: TestClient, keys: List<TripKey>) {
+  instructor.send(Server.put_back.still_afloat(landings_of(instructor, keys)))
+}
