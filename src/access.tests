@@ -25,7 +25,7 @@ import ./helpers/sailing {
   bring_in, enter_wind, escorted, hand_to, landings_of, reopen_water, send_back, send_out,
   stints_of, went,
 }
-import ./helpers/schools { Cast, Slipway, choose_zone, on_the_slipway, open_school }
+import ./helpers/schools { Children, People, choose_zone, isla_enrolled, three_placed }
 
 // This fails if a user can see or change what's another's, or use what's only for staff. It finds
 // each export by itself.
@@ -67,11 +67,13 @@ test "nothing that another parent does tells them about a child" with scenarios 
   set_time_limit(10m)
   secret = each(Secret.limit, :outing, :boat, :sibling, :name, :invitation)
   two_worlds.run(play_on_a_sailing_day, worlds => {
-    (cast, bo) = (open_school(limit: 15), joined("bo"))
-    _ = enrolled(cast.tom, bo, "Kit", 12)
-    outsiders = [bo, former_parent(cast, "dee"), former_instructor(cast, "eve"), anonymous()]
-    _ = worlds.secretly(owner: cast.ann, outsiders: outsiders, () => make_secret(cast, secret))
-    for outsider in outsiders { guess_secrets(outsider, cast.isla) }
+    (people, isla) = isla_enrolled(limit: 15)
+    People { admin, tom, ann, bo, .. } = people
+    _ = enrolled(tom, bo, "Kit", 12)
+    (dee, eve) = (former_parent(ann, isla, "dee"), former_instructor(admin, isla, "eve"))
+    outsiders = [bo, dee, eve, anonymous()]
+    _ = worlds.secretly(owner: ann, outsiders: outsiders, () => make_secret(people, isla, secret))
+    for outsider in outsiders { guess_secrets(outsider, isla) }
   })
 }
 
@@ -80,11 +82,11 @@ test "someone who is invited learns no more about a child until they accept" wit
   set_time_limit(5m)
   secret = each(Secret.limit, :outing, :boat, :sibling)
   two_worlds.run(play_on_a_sailing_day, except: ["POST /_calls/parents/accept"], worlds => {
-    (cast, cy) = (open_school(limit: 15), joined("cy"))
-    invite_parent(cast.ann, cast.isla, "cy")
+    ((people, isla), cy) = (isla_enrolled(limit: 15), joined("cy"))
+    invite_parent(people.ann, isla, "cy")
     expect cy.send(Server.parents.invitations()).map(sent => sent.child_name) == ["Isla"]
-    _ = worlds.secretly(owner: cast.ann, outsiders: [cy], () => make_secret(cast, secret))
-    guess_secrets(cy, cast.isla)
+    _ = worlds.secretly(owner: people.ann, outsiders: [cy], () => make_secret(people, isla, secret))
+    guess_secrets(cy, isla)
   })
 }
 
@@ -95,7 +97,7 @@ test "nothing that a parent is sent changes as another child goes out and comes 
   set_time_limit(10m)
   move = each(Move.all)
   two_worlds.run(play, worlds => {
-    Slipway { tom, ann, bo, una_id, isla, maya, .. } = on_the_slipway()
+    (People { tom, ann, bo, una_id, .. }, Children { isla, maya, .. }) = three_placed()
     send_out(tom, [maya], una_id)
     if move is not :launch { send_out(tom, [isla]) }
     if move is :put_back { hand_to(tom, [isla], una_id) }
@@ -113,8 +115,8 @@ test "nothing that a parent is sent changes as another child goes out and comes 
 
 type Secret = limit | outing | boat | sibling | name | invitation
 
-fn make_secret(cast: Cast, secret: Secret) -> Reply {
-  Cast { tom, ann, isla, .. } = cast
+fn make_secret(people: People, isla: Str, secret: Secret) -> Reply {
+  People { tom, ann, .. } = people
   match secret {
     :limit => ann.post_call(Server.children.set_limit(isla, Edit.of(15, 5)))
     :outing => tom.post_call(Server.outings.log(isla, [], unaided(9)))
@@ -138,18 +140,18 @@ fn guess_secrets(outsider: TestClient, isla: Str) {
 }
 
 // Each of these two keeps the session in which they read Isla's record.
-fn former_parent(cast: Cast, name: Str) -> TestClient {
+fn former_parent(ann: TestClient, isla: Str, name: Str) -> TestClient {
   parent = joined(name)
-  invite_parent(cast.ann, cast.isla, name)
-  parent.send(Server.parents.accept(cast.isla, 10))
-  parent.send(Server.parents.remove_second(cast.isla, second_seen_by(parent, cast.isla)))
+  invite_parent(ann, isla, name)
+  parent.send(Server.parents.accept(isla, 10))
+  parent.send(Server.parents.remove_second(isla, second_seen_by(parent, isla)))
   parent
 }
 
-fn former_instructor(cast: Cast, name: Str) -> TestClient {
+fn former_instructor(admin: TestClient, isla: Str, name: Str) -> TestClient {
   (instructor, id) = invited(name, :instructor)
-  log_all(instructor, cast.isla, [unaided(9, 7)])
-  cast.admin.send(Server.people.set_role(id, :parent))
+  log_all(instructor, isla, [unaided(9, 7)])
+  admin.send(Server.people.set_role(id, :parent))
   instructor
 }
 

@@ -8,12 +8,12 @@ import ./water
 import ./helpers/families { change_limit, enrolled }
 import ./helpers/logbooks { log_all, logbook }
 import ./helpers/sailing { bring_in, enter_wind, hand_to, reopen_water, send_out }
-import ./helpers/schools { Slipway, on_the_slipway, two_afloat }
+import ./helpers/schools { Children, People, three_placed, two_afloat }
 import ./helpers/screens { afloat_on, alerts_on, reasons_on, whereabouts_on }
 
 test "an alert lasts just as long as its reason" with scenarios, test_tabs {
   play(() => {
-    Slipway { tom, ann, una_id, isla, .. } = two_afloat()
+    (People { tom, ann, una_id, .. }, Children { isla, .. }) = two_afloat()
     tab = tom.open_tab("/")
     expect alerts_on(tab).is_empty()
     entry = logbook(tom, isla)[0]
@@ -39,7 +39,7 @@ test "an alert lasts just as long as its reason" with scenarios, test_tabs {
 test "closing the water calls in everyone afloat, until they land or it's reopened"
     with scenarios, test_tabs {
   play(() => {
-    Slipway { tom, una, isla, .. } = two_afloat()
+    (People { tom, una, .. }, Children { isla, .. }) = two_afloat()
     tab = tom.open_tab("/")
     tom.send(Server.water.close("Thunder"))
     expect alerts_on(tab) == ["Bring in: Isla and Maya"]
@@ -55,7 +55,7 @@ test "closing the water calls in everyone afloat, until they land or it's reopen
 
 test "those to bring in come first, and namesakes are told apart" with scenarios, test_tabs {
   play(() => {
-    Slipway { tom, bo, una_id, .. } = two_afloat()
+    (People { tom, bo, una_id, .. }, _) = two_afloat()
     send_out(tom, [enrolled(tom, bo, "Isla", 12)], una_id)
     enter_wind(tom, 16)
     tab = tom.open_tab("/")
@@ -69,7 +69,7 @@ test "those to bring in come first, and namesakes are told apart" with scenarios
 test "a child whom nobody lands is listed and called in past midnight, even on a cut-off board"
     with scenarios, test_tabs {
   play(() => {
-    Slipway { tom, una, isla, .. } = on_the_slipway()
+    (People { tom, una, .. }, Children { isla, .. }) = three_placed()
     wait(7h)  // It's 18:00 in Helsinki. The tabs show UTC.
     send_out(tom, [isla])
     kill()
@@ -106,7 +106,7 @@ test "a parent sees their own child launch, get an alert and land" with scenario
   set_time_limit(2m)
   is_own_screen = each(false, true)
   play(() => {
-    Slipway { tom, ann, bo, una_id, isla, maya, .. } = on_the_slipway()
+    (People { tom, ann, bo, una_id, .. }, Children { isla, maya, .. }) = three_placed()
     anns = ann.open_tab(if is_own_screen { "/children/{isla}" } else { "/" })
     send_out(tom, [maya], una_id)
     expect whereabouts_on(bo.open_tab("/")) == ["Afloat since 9:00 AM, with una"]
@@ -135,7 +135,7 @@ test "a parent sees their own child launch, get an alert and land" with scenario
 test "a placing is worded as a clearance, and not as where the child is" with scenarios, test_tabs {
   (is_own_screen, width) = (each(false, true), each(1280, 360))
   play(() => {
-    Slipway { tom, ann, isla, .. } = two_afloat()
+    (People { tom, ann, .. }, Children { isla, .. }) = two_afloat()
     enter_wind(tom, 16)
     tab = ann.open_tab(if is_own_screen { "/children/{isla}" } else { "/" })
     tab.resize(width, 800)
@@ -153,7 +153,7 @@ test "a placing is worded as a clearance, and not as where the child is" with sc
 test "past midnight, a parent's cut-off screen drops the landing and keeps the trip"
     with scenarios, test_tabs {
   play(() => {
-    Slipway { tom, ann, isla, .. } = two_afloat()
+    (People { tom, ann, .. }, Children { isla, .. }) = two_afloat()
     _ = bring_in(tom, [isla])
     send_out(tom, [isla])
     wait(12h + 58m)

@@ -7,7 +7,7 @@ import ./children
 import ./main { play }
 import ./helpers/families { change_limit }
 import ./helpers/sailing { bring_in, waiting_names }
-import ./helpers/schools { Slipway, two_afloat }
+import ./helpers/schools { Children, People, two_afloat }
 import ./helpers/screens { alerts_on, stale_notice }
 
 // Presses each notice's Dismiss, whether the page drew it or Stet did.
@@ -28,7 +28,7 @@ fn dismiss_notices(tab: BrowserTab) {
 test "the warning outlasts the log form, and whatever is dismissed" with scenarios, test_tabs {
   set_time_limit(2m)
   play(() => {
-    Slipway { tom, ann, isla, .. } = two_afloat()
+    (People { tom, ann, .. }, Children { isla, .. }) = two_afloat()
     tab = tom.open_tab("/")
     tab.click("Log an outing for Maya")
     tab.set_network(:offline)
@@ -60,7 +60,7 @@ table Dialog    | opener: Str              | accept: Str {
 
 // Returns a phone whose screen has the button that opens this dialog.
 fn phone_for(dialog: Dialog) -> BrowserTab {
-  Slipway { tom, ann, isla, maya, .. } = two_afloat()
+  (People { tom, ann, .. }, Children { isla, maya, .. }) = two_afloat()
   _ = bring_in(tom, [maya])
   tab = match dialog {
     :log | :close_water | :log_trips | :dismiss_trips => tom.open_tab("/")
@@ -126,7 +126,7 @@ test "the warning comes and stays if the connection dies before a landing's repl
     with scenarios, test_tabs {
   set_time_limit(2m)
   play(() => {
-    Slipway { tom, ann, isla, .. } = two_afloat()
+    (People { tom, ann, .. }, Children { isla, .. }) = two_afloat()
     tab = tom.open_tab("/")
     tab.click("Afloat: Maya")
     tab.set_network(:lost_reply(1))
@@ -176,7 +176,7 @@ test "whatever is saved as the server is lost, the warning lasts until the scree
   (save, outage) = (each(Save.all), each(Outage.all))
   pressed_after = if (Int(save) + Int(outage)) % 2 == 0 { 0s } else { 2.5s }
   play(() => {
-    Slipway { tom, ann, isla, .. } = two_afloat()
+    (People { tom, ann, .. }, Children { isla, .. }) = two_afloat()
     tab = tom.open_tab("/")
     prepare(tab, save)
     match outage {
@@ -211,7 +211,8 @@ test "whatever is saved as the server is lost, the warning lasts until the scree
 
 test "a screen that has the server isn't said to be behind" with scenarios, test_tabs {
   play(() => {
-    tab = two_afloat().tom.open_tab("/")
+    (People { tom, .. }, _) = two_afloat()
+    tab = tom.open_tab("/")
     always(
       () => not tab.is_visible(stale_notice),
       () => {
@@ -234,7 +235,8 @@ test "on a phone, nothing covers the warning during an unanswered save" with sce
   set_time_limit(2m)
   save = each(Save.land, :enter_wind)
   play(() => {
-    tab = two_afloat().tom.open_tab("/")
+    (People { tom, .. }, _) = two_afloat()
+    tab = tom.open_tab("/")
     tab.resize(390, 800)
     prepare(tab, save)
     tab.set_network(:lost_reply(1))

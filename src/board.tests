@@ -10,12 +10,13 @@ import ./helpers/accounts { invited, joined, signed_in }
 import ./helpers/families { enrolled }
 import ./helpers/logbooks { log_all, logbook, unaided }
 import ./helpers/sailing { enter_wind, send_out }
-import ./helpers/schools { Cast, busy_school, choose_zone, open_school }
+import ./helpers/schools { People, choose_zone, five_enrolled, isla_enrolled }
 import ./helpers/screens { alerts_on, lists, stale_notice, type_wind }
 
 test "entering the wind puts each child in one list, with the reason" with scenarios, test_tabs {
   play(() => {
-    tab = busy_school().tom.open_tab("/")
+    (People { tom, .. }, _) = five_enrolled()
+    tab = tom.open_tab("/")
     expect tab.is_visible("Enter the wind to place 5 children.")
     type_wind(tab, "120")
     expect tab.is_visible("Enter a whole number of knots, from 0 to 60.")
@@ -39,7 +40,7 @@ test "entering the wind puts each child in one list, with the reason" with scena
 test "a rising wind moves children on every board, and names just those who are afloat"
     with scenarios, test_tabs {
   play(() => {
-    Cast { admin, tom, isla, .. } = busy_school()
+    (People { admin, tom, .. }, isla) = five_enrolled()
     tab = tom.open_tab("/")
     enter_wind(admin, 12)
     send_out(admin, [isla])
@@ -57,7 +58,7 @@ test "a rising wind moves children on every board, and names just those who are 
 test "a lowered limit brings a child ashore on an open board, with an alert if they're afloat"
     with scenarios, test_tabs {
   play(() => {
-    Cast { tom, ann, isla, .. } = busy_school()
+    (People { tom, ann, .. }, isla) = five_enrolled()
     tab = tom.open_tab("/")
     type_wind(tab, "12")
     send_out(tom, [isla])
@@ -71,7 +72,8 @@ test "a lowered limit brings a child ashore on an open board, with an alert if t
 test "the outing that a child was missing clears them as soon as it's logged"
     with scenarios, test_tabs {
   play(() => {
-    tab = busy_school().tom.open_tab("/")
+    (People { tom, .. }, _) = five_enrolled()
+    tab = tom.open_tab("/")
     type_wind(tab, "12")
     tab.click("Log an outing for Maya")
     tab.type("Wind during the outing", "12")
@@ -86,7 +88,7 @@ test "the outing that a child was missing clears them as soon as it's logged"
 
 test "a board that's left open is cleared at midnight" with scenarios, test_tabs {
   play(() => {
-    tom = open_school().tom
+    (People { tom, .. }, _) = isla_enrolled()
     enter_wind(tom, 12)
     wait(14h + 59m)
     tab = tom.open_tab("/")
@@ -126,8 +128,8 @@ test "the board asks for just the settings that are missing" with scenarios, tes
 
 test "two children of one name are told apart by their parents" with scenarios, test_tabs {
   play(() => {
-    tom = open_school().tom
-    _ = enrolled(tom, joined("bo"), "isla", 5)
+    (People { tom, bo, .. }, _) = isla_enrolled()
+    _ = enrolled(tom, bo, "isla", 5)
     enter_wind(tom, 12)
     tab = tom.open_tab("/")
     expect tab.texts(css(".placed-with_instructor .namesake")) == ["Child of ann (ann@example.com)"]
@@ -138,9 +140,9 @@ test "two children of one name are told apart by their parents" with scenarios, 
 test "namesakes are told apart even if one was typed with an extra space"
     with scenarios, test_tabs {
   play(() => {
-    Cast { tom, ann, .. } = open_school()
+    (People { tom, ann, bo, .. }, _) = isla_enrolled()
     _ = enrolled(tom, ann, "Finn Reid", 20)
-    _ = enrolled(tom, joined("bo"), "Finn  Reid", 5)
+    _ = enrolled(tom, bo, "Finn  Reid", 5)
     enter_wind(tom, 12)
     expect tom.open_tab("/").texts(css(".namesake"))
       == ["Child of ann (ann@example.com)", "Child of bo (bo@example.com)"]
@@ -150,7 +152,7 @@ test "namesakes are told apart even if one was typed with an extra space"
 test "a parent can't list a beginner as sailing alone by swapping two names"
     with scenarios, test_tabs {
   play(() => {
-    Cast { tom, ann, isla, .. } = open_school()
+    (People { tom, ann, .. }, isla) = isla_enrolled()
     finn = enrolled(tom, ann, "Finn", 15)
     log_all(tom, isla, [unaided(15, 2), unaided(15, 1)])
     enter_wind(tom, 15)
@@ -164,7 +166,7 @@ test "a parent can't list a beginner as sailing alone by swapping two names"
 test "a child isn't enrolled under a name that the instructor hasn't seen"
     with scenarios, test_tabs {
   play(() => {
-    (tom, bo) = (open_school(limit: 10).tom, joined("bo"))
+    (People { tom, bo, .. }, _) = isla_enrolled(limit: 10)
     kit = bo.send(Server.children.register("Kit", 60))
     enter_wind(tom, 15)
     tab = tom.open_tab("/")
@@ -181,7 +183,7 @@ test "a child isn't enrolled under a name that the instructor hasn't seen"
 test "every screen goes by the latest reading, and not the first, lightest or strongest"
     with scenarios, test_tabs {
   play(() => {
-    tom = open_school().tom
+    (People { tom, .. }, _) = isla_enrolled()
     for wind in [6, 14, 9] { enter_wind(tom, wind) }
     tab = tom.open_tab("/")
     expect tab.texts(css(".knots")) == ["9 knots"] and tab.has_text(css(".force"), "Force 3")
@@ -196,7 +198,7 @@ test "an offline board says that it's behind, until it shows the limit that was 
     with scenarios, test_tabs {
   set_time_limit(2m)
   play(() => {
-    Cast { tom, ann, isla, .. } = busy_school()
+    (People { tom, ann, .. }, isla) = five_enrolled()
     tab = tom.open_tab("/")
     type_wind(tab, "12")
     send_out(tom, [isla])
@@ -220,7 +222,7 @@ test "an offline board says that it's behind, until it shows the limit that was 
 test "an offline board says that it's behind, until it shows whom the wind has moved"
     with scenarios, test_tabs {
   play(() => {
-    Cast { admin, tom, isla, .. } = busy_school()
+    (People { admin, tom, .. }, isla) = five_enrolled()
     tab = tom.open_tab("/")
     type_wind(tab, "12")
     send_out(tom, [isla])
@@ -240,7 +242,7 @@ test "an offline board says that it's behind, until it shows whom the wind has m
 test "a board says that it's behind while the server is down, and drops yesterday's wind"
     with scenarios, test_tabs {
   play(() => {
-    tom = open_school().tom
+    (People { tom, .. }, _) = isla_enrolled()
     enter_wind(tom, 12)
     wait(14h + 59m)
     tab = tom.open_tab("/")
@@ -258,7 +260,7 @@ test "a board says that it's behind while the server is down, and drops yesterda
 test "a board that's behind can't be made to look up to date" with scenarios, test_tabs {
   set_time_limit(2m)
   play(() => {
-    Cast { tom, ann, isla, .. } = busy_school()
+    (People { tom, ann, .. }, isla) = five_enrolled()
     tab = tom.open_tab("/")
     type_wind(tab, "12")
     tab.set_network(:offline)
@@ -275,7 +277,7 @@ test "each screen that shows a clearance says that it's behind, for just as long
   set_time_limit(3m)
   (screen, is_server_down) = (each(0..4), each(false, true))
   play(() => {
-    Cast { tom, ann, isla, .. } = open_school()
+    (People { tom, ann, .. }, isla) = isla_enrolled()
     enter_wind(tom, 12)
     tab = match screen {
       0 => tom.open_tab("/")
@@ -299,7 +301,7 @@ test "each screen that shows a clearance says that it's behind, for just as long
 
 test "another notice still quotes what was typed, and can be dismissed" with scenarios, test_tabs {
   play(() => {
-    Cast { admin, tom, isla, .. } = open_school()
+    (People { admin, tom, .. }, isla) = isla_enrolled()
     log_all(tom, isla, [unaided(9)])
     tab = tom.open_tab("/children/{isla}")
     tab.click("Change the outing on Mar 1, 2027")

@@ -8,7 +8,7 @@ import ./outings
 import ./helpers/families { enrolled }
 import ./helpers/logbooks { logbook, unaided }
 import ./helpers/sailing { bring_in, enter_wind, send_back, send_out, waiting_names, who_is_out }
-import ./helpers/schools { Slipway, on_the_slipway, sail }
+import ./helpers/schools { Children, People, sail, three_placed }
 
 const confirming = "This is a different sail"
 
@@ -24,7 +24,7 @@ test "logging by hand shows yesterday's trip, and is saved only once it's confir
     with scenarios, test_tabs {
   is_landed = each(true, false)
   play(() => {
-    Slipway { tom, bo, una_id, maya, .. } = on_the_slipway()
+    (People { tom, bo, una_id, .. }, Children { maya, .. }) = three_placed()
     kit = enrolled(tom, bo, "Kit", 20, "Topper")
     send_out(tom, [kit], una_id)
     wait(45m)
@@ -57,12 +57,12 @@ fn refusal_for(name: Str) -> Text {
 test "a direct call has to name each of the child's unlogged trips, and no other child's"
     with scenarios {
   play(() => {
-    school = on_the_slipway()
-    Slipway { tom, isla, maya, .. } = school
-    keys = [sail(school, maya), sail(school, maya), sail(school, maya), sail(school, maya)]
+    (people, Children { isla, maya, .. }) = three_placed()
+    People { tom, .. } = people
+    keys = [sail(people, maya), sail(people, maya), sail(people, maya), sail(people, maya)]
     tom.send(Server.landed.dismiss([keys[0]]))
     send_back(tom, [keys[3]])
-    islas = sail(school, isla).trip_id
+    islas = sail(people, isla).trip_id
     ids = keys[1..].map(key => key.trip_id)
     report = unaided(12, 3, "Topper")
     for left_out in ids {
@@ -83,9 +83,9 @@ test "a trip that starts while the form is open has to be seen and confirmed"
   (had_another, has_caught_up, is_from_board) =
     (each(false, true), each(false, true), each(false, true))
   play(() => {
-    school = on_the_slipway()
-    Slipway { tom, una, una_id, maya, .. } = school
-    if had_another { _ = sail(school, maya) }
+    (people, Children { maya, .. }) = three_placed()
+    People { tom, una, una_id, .. } = people
+    if had_another { _ = sail(people, maya) }
     tab = tom.open_tab(if is_from_board { "/" } else { "/children/{maya}" })
     fill_in(tab, if is_from_board { "Log an outing for Maya" } else { "Log outing" })
     if had_another { tab.click(confirming) }

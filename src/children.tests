@@ -6,7 +6,7 @@ import ./sailors
 import ./helpers/accounts { invited, join_by_form, joined, signed_in }
 import ./helpers/families { listing_seen_by, names_seen_by, sailor }
 import ./helpers/logbooks { log_all, unaided }
-import ./helpers/schools { Cast, open_school }
+import ./helpers/schools { People, isla_enrolled }
 
 test "a parent joins, and registers a child with a limit" with scenarios, test_tabs {
   play(() => {
@@ -111,7 +111,7 @@ test "a limit that was confirmed is kept, even if the server crashes or its disk
 test "a parent corrects a child's name once they're off the roll, but not to a sibling's"
     with scenarios, test_tabs {
   play(() => {
-    Cast { tom, ann, isla, .. } = open_school()
+    (People { tom, ann, .. }, isla) = isla_enrolled()
     _ = ann.send(Server.children.register("Finn", 8))
     tab = ann.open_tab("/children/{isla}")
     tab.click("Correct name")
@@ -132,7 +132,7 @@ test "a parent corrects a child's name once they're off the roll, but not to a s
 test "only their parent can delete a child, and only once they're off the roll"
     with scenarios, test_tabs {
   play(() => {
-    Cast { admin, tom, ann, isla } = open_school()
+    (People { admin, tom, ann, .. }, isla) = isla_enrolled()
     log_all(tom, isla, [unaided(9)])
     deleting = Server.children.delete(isla, Seen.of("Isla"))
     expect not ann.open_tab("/children/{isla}").is_visible("Delete child")

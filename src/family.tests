@@ -5,12 +5,12 @@ import ./children
 import ./main { play }
 import ./helpers/logbooks { log_all, unaided }
 import ./helpers/sailing { enter_wind }
-import ./helpers/schools { Cast, busy_school, open_school }
+import ./helpers/schools { People, five_enrolled, isla_enrolled }
 
 test "a parent's first screen explains each of their children, and no others"
     with scenarios, test_tabs {
   play(() => {
-    Cast { tom, ann, .. } = busy_school()
+    (People { tom, ann, .. }, _) = five_enrolled()
     enter_wind(tom, 12)
     tab = ann.open_tab("/")
     expect tab.texts(css(".child-card h2")) == ["Finn", "Isla"]
@@ -30,7 +30,7 @@ test "a parent's first screen explains each of their children, and no others"
 test "the outings that a parent is told of are just those that change the placing"
     with scenarios, test_tabs {
   play(() => {
-    Cast { tom, ann, isla, .. } = open_school(limit: 15)
+    (People { tom, ann, .. }, isla) = isla_enrolled(limit: 15)
     enter_wind(tom, 15)
     tab = ann.open_tab("/children/{isla}")
     expect tab.texts(css(".verdict dd")) == [
@@ -60,7 +60,7 @@ test "the outings that a parent is told of are just those that change the placin
 
 test "a parent is told why a child isn't placed" with scenarios, test_tabs {
   play(() => {
-    ann = open_school().ann
+    (People { ann, .. }, _) = isla_enrolled()
     _ = ann.send(Server.children.register("Finn", 8))
     tab = ann.open_tab("/")
     expect tab.is_visible("Finn is waiting for an instructor to enroll them and choose their boat.")
@@ -71,7 +71,7 @@ test "a parent is told why a child isn't placed" with scenarios, test_tabs {
 test "the chart shows the placing in every wind, and follows a limit as it's typed"
     with scenarios, test_tabs {
   play(() => {
-    Cast { tom, ann, isla, .. } = busy_school()
+    (People { tom, ann, .. }, isla) = five_enrolled()
     log_all(tom, isla, [unaided(13, 3), unaided(20, 2, "Topper")])
     enter_wind(tom, 12)
     tab = ann.open_tab("/children/{isla}")
@@ -103,7 +103,7 @@ test "the chart shows the placing in every wind, and follows a limit as it's typ
 
 test "an instructor's own family screen has only their own children" with scenarios, test_tabs {
   play(() => {
-    tom = open_school().tom
+    (People { tom, .. }, _) = isla_enrolled()
     _ = tom.send(Server.children.register("Kit", 8))
     expect tom.open_tab("/family").texts(css(".child-card h2")) == ["Kit"]
   })

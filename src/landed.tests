@@ -10,12 +10,12 @@ import ./helpers/logbooks { days_ago, log_all, logbook, unaided }
 import ./helpers/sailing {
   bring_in, enter_wind, placing_of, send_back, send_out, trips_of, waiting_names, went,
 }
-import ./helpers/schools { Slipway, on_the_slipway, sail, two_afloat }
+import ./helpers/schools { Children, People, sail, three_placed, two_afloat }
 import ./helpers/screens { open_form }
 
 test "each trip becomes one outing, with its launch's date and boat" with scenarios {
   play(() => {
-    Slipway { tom, una, ann, isla, maya, .. } = two_afloat()
+    (People { tom, una, ann, .. }, Children { isla, maya, .. }) = two_afloat()
     trips = trips_of(tom, [isla, maya])
     reports: List<TripReport> = [
       TripReport { ..went(trips[0], :helped), note: "Capsized." },
@@ -49,7 +49,7 @@ test "each trip becomes one outing, with its launch's date and boat" with scenar
 
 test "trips are logged all or none, and a second on one day needs confirming" with scenarios {
   play(() => {
-    Slipway { tom, isla, maya, .. } = two_afloat()
+    (People { tom, .. }, Children { isla, maya, .. }) = two_afloat()
     [first, mayas] = bring_in(tom, [isla, maya]) else panic("both were afloat")
     send_out(tom, [isla])
     second = bring_in(tom, [isla])[0]
@@ -66,7 +66,7 @@ test "trips are logged all or none, and a second on one day needs confirming" wi
 
 test "a dismissed trip adds no outing, and frees the child to leave the roll" with scenarios {
   play(() => {
-    Slipway { tom, bo, isla, maya, .. } = two_afloat()
+    (People { tom, bo, .. }, Children { isla, maya, .. }) = two_afloat()
     [islas, mayas] = bring_in(tom, [isla, maya]) else panic("both were afloat")
     tom.send(Server.landed.log(13, [went(islas)]))
     expect bo.send(Server.landed.dismiss([mayas])) fails e and e.kind is :forbidden
@@ -84,7 +84,7 @@ test "a dismissed trip adds no outing, and frees the child to leave the roll" wi
 test "a trip that's landed the next day is dated by its launch, in the school's zone"
     with scenarios {
   play(() => {
-    Slipway { tom, isla, maya, .. } = two_afloat()
+    (People { tom, .. }, Children { isla, maya, .. }) = two_afloat()
     wait(13h + 30m)  // It's past midnight in Helsinki, but not in UTC.
     _ = bring_in(tom, [maya])
     enter_wind(tom, 12)
@@ -98,7 +98,7 @@ test "a trip that's landed the next day is dated by its launch, in the school's 
 test "of two instructors who log or dismiss one trip at once, one is refused" with scenarios {
   is_dismissing = each(false, true)
   play(() => {
-    Slipway { tom, una, maya, .. } = two_afloat()
+    (People { tom, una, .. }, Children { maya, .. }) = two_afloat()
     trip = bring_in(tom, [maya])[0]
     logging = Server.landed.log(13, [went(trip, :unaided, [trip.trip_id])])
     replies = simulate(only: [], () => tasks.map_index(2, i => match (i, is_dismissing) {
@@ -118,7 +118,7 @@ test "of two instructors who log or dismiss one trip at once, one is refused" wi
 test "one form logs the ticked trips, and a colleague's copy of it is then refused"
     with scenarios, test_tabs {
   play(() => {
-    Slipway { tom, una, isla, maya, .. } = two_afloat()
+    (People { tom, una, .. }, Children { isla, maya, .. }) = two_afloat()
     enter_wind(tom, 14)
     wait(45m)
     _ = bring_in(tom, [isla, maya])
@@ -155,7 +155,7 @@ test "one form logs the ticked trips, and a colleague's copy of it is then refus
 test "the form asks about a second outing on one day, whether the first is saved or beside it"
     with scenarios, test_tabs {
   play(() => {
-    Slipway { tom, una, isla, .. } = two_afloat()
+    (People { tom, una, .. }, Children { isla, .. }) = two_afloat()
     _ = bring_in(tom, [isla])
     send_out(tom, [isla])
     _ = bring_in(tom, [isla])
@@ -183,7 +183,7 @@ test "the form asks about a second outing on one day, whether the first is saved
 test "a form that's opened for another trip starts blank" with scenarios, test_tabs {
   is_reloaded = each(false, true)
   play(() => {
-    Slipway { tom, isla, maya, .. } = two_afloat()
+    (People { tom, .. }, Children { isla, maya, .. }) = two_afloat()
     _ = bring_in(tom, [isla, maya])
     tab = tom.open_tab("/")
     tab.click(css(".landed li:nth-child(1) input"))
@@ -205,7 +205,7 @@ test "a form that's opened for another trip starts blank" with scenarios, test_t
 test "a trip waits past midnight, until an instructor confirms that it's dismissed"
     with scenarios, test_tabs {
   play(() => {
-    Slipway { tom, maya, .. } = two_afloat()
+    (People { tom, .. }, Children { maya, .. }) = two_afloat()
     _ = bring_in(tom, [maya])
     wait(24h)
     tab = tom.open_tab("/")
@@ -221,7 +221,7 @@ test "a trip waits past midnight, until an instructor confirms that it's dismiss
 
 test "a trip is logged once, whatever the network does" with scenarios, test_tabs {
   play(() => {
-    Slipway { tom, maya, .. } = two_afloat()
+    (People { tom, .. }, Children { maya, .. }) = two_afloat()
     _ = bring_in(tom, [maya])
     tab = open_form(tom)
     tab.type("Wind during the trips", "12")
@@ -241,11 +241,11 @@ fn mixed_days(days: Str) -> Text {
 
 test "Monday's light sail isn't logged in Tuesday's wind" with scenarios, test_tabs {
   play(() => {
-    school = on_the_slipway()
-    (tom, kit) = (school.tom, enrolled(school.tom, school.bo, "Kit", 20, "Topper"))
-    mondays = sail(school, kit, 4)
+    (people, _) = three_placed()
+    (tom, kit) = (people.tom, enrolled(people.tom, people.bo, "Kit", 20, "Topper"))
+    mondays = sail(people, kit, 4)
     wait(24h)
-    tuesdays = sail(school, kit, 18)
+    tuesdays = sail(people, kit, 18)
     refusal = mixed_days("Monday, March 1, 2027 and Tuesday, March 2, 2027")
     expect tom.send(Server.landed.log(18, [went(mondays), went(tuesdays)])) fails e
       and e.message == refusal
@@ -270,18 +270,18 @@ test "Monday's light sail isn't logged in Tuesday's wind" with scenarios, test_t
 // The scene starts at 11:00 on Monday in Helsinki, which is two hours ahead of UTC.
 test "a day is the school's, and not the one in UTC" with scenarios {
   play(() => {
-    school = on_the_slipway()
-    Slipway { tom, isla, maya, .. } = school
+    (people, Children { isla, maya, .. }) = three_placed()
+    People { tom, .. } = people
     wait(14h)
-    at_one = sail(school, isla)
+    at_one = sail(people, isla)
     wait(10h)
-    tom.send(Server.landed.log(12, [went(at_one), went(sail(school, maya))]))
+    tom.send(Server.landed.log(12, [went(at_one), went(sail(people, maya))]))
 
     wait(12h + 50m)
-    kit = enrolled(tom, school.bo, "Kit", 20, "Topper")
-    late = sail(school, kit)
+    kit = enrolled(tom, people.bo, "Kit", 20, "Topper")
+    late = sail(people, kit)
     wait(20m)
-    early = sail(school, maya)
+    early = sail(people, maya)
     for keys in [[late, early], [early, late]] {
       expect tom.send(Server.landed.log(12, keys.map(key => went(key)))) fails e
         and e.message == mixed_days("Tuesday, March 2, 2027 and Wednesday, March 3, 2027")

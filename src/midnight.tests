@@ -5,14 +5,14 @@ import ./main { play }
 import ./helpers/families { enrolled }
 import ./helpers/logbooks { log_all, unaided }
 import ./helpers/sailing { enter_wind }
-import ./helpers/schools { Crew, choose_zone, new_school }
+import ./helpers/schools { People, choose_zone, empty_school }
 import ./helpers/screens { stale_notice }
 
 // Ann's daughter sails alone in 12 knots. No other figure on her screens is 12.
-fn sailing_alone(crew: Crew) -> Text {
-  isla = enrolled(crew.tom, crew.ann, "Isla", 20, "Topper")
-  log_all(crew.tom, isla, [unaided(18, 3, "Topper"), unaided(18, 2, "Topper")])
-  enter_wind(crew.tom, 12)
+fn sailing_alone(people: People) -> Text {
+  isla = enrolled(people.tom, people.ann, "Isla", 20, "Topper")
+  log_all(people.tom, isla, [unaided(18, 3, "Topper"), unaided(18, 2, "Topper")])
+  enter_wind(people.tom, 12)
   isla
 }
 
@@ -28,12 +28,12 @@ fn shows_no_wind_or_placing(tab: BrowserTab) -> Bool {
 test "screens that are cut off keep their placings until the school's midnight, and no longer"
     with scenarios, test_tabs {
   play(() => {
-    crew = new_school()
-    choose_zone(crew.admin, "Europe/Helsinki")  // It's just after 11:00 there.
-    isla = sailing_alone(crew)
+    people = empty_school()
+    choose_zone(people.admin, "Europe/Helsinki")  // It's just after 11:00 there.
+    isla = sailing_alone(people)
     wait(12h + 58m)
-    (board, home) = (crew.tom.open_tab("/"), crew.ann.open_tab("/"))
-    tabs = [copy board, copy home, crew.ann.open_tab("/children/{isla}")]
+    (board, home) = (people.tom.open_tab("/"), people.ann.open_tab("/"))
+    tabs = [copy board, copy home, people.ann.open_tab("/children/{isla}")]
     expect tabs.all(tab => shows_clearance(tab))
 
     for tab in tabs { tab.set_network(:offline) }
@@ -66,8 +66,8 @@ test "every screen drops the wind at midnight, however it's cut off, and even if
   set_time_limit(3m)
   (cut, device_is_fast_by) = (each(Cut.all), each(0h, 3h))
   play(() => {
-    crew = new_school()
-    (Crew { tom, ann, .. }, isla) = (crew, sailing_alone(crew))
+    people = empty_school()
+    (People { tom, ann, .. }, isla) = (people, sailing_alone(people))
     wait_until(device_is_fast_by - 90s)
     tabs = [
       tom.open_tab("/"),
@@ -98,9 +98,9 @@ test "every screen drops the wind at midnight, however it's cut off, and even if
 test "a screen that wakes up offline the next morning clears nobody, and then takes the new wind"
     with scenarios, test_tabs {
   play(() => {
-    crew = new_school()
-    _ = sailing_alone(crew)
-    tab = crew.tom.open_tab("/")
+    people = empty_school()
+    _ = sailing_alone(people)
+    tab = people.tom.open_tab("/")
     tab.set_network(:offline)
     move_clock(22h)  // No timer runs meanwhile, as on a device that's asleep.
     wait(2s)

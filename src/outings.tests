@@ -5,11 +5,11 @@ import ./main { play }
 import ./helpers/families { enrolled, sailor }
 import ./helpers/logbooks { days_ago, helped, log_all, logbook, unaided }
 import ./helpers/sailing { enter_wind, placing_of }
-import ./helpers/schools { Cast, Crew, choose_zone, new_school, open_school }
+import ./helpers/schools { People, choose_zone, empty_school, isla_enrolled }
 
 test "a parent reads the reports, latest first, but can't write one" with scenarios {
   play(() => {
-    Cast { tom, ann, isla, .. } = open_school()
+    (People { tom, ann, .. }, isla) = isla_enrolled()
     log_all(tom, isla, [unaided(8, 1), helped(14, 7), unaided(9, 1)])
     expect ann.send(Server.outings.log(isla, [], unaided(30))) fails e and e.kind is :forbidden
     expect logbook(ann, isla).map(entry => entry.report)
@@ -19,10 +19,12 @@ test "a parent reads the reports, latest first, but can't write one" with scenar
 }
 
 test "of two instructors who log the same outing at once, one is refused" with scenarios {
+  first = each(0, 1)
   play(() => {
-    Cast { admin, tom, ann, isla } = open_school()
+    (People { admin, tom, ann, .. }, isla) = isla_enrolled()
     (staff, logging) = ([admin, tom], Server.outings.log(isla, [], unaided(12)))
-    replies = simulate(only: [], () => tasks.map_index(2, i => staff[i].post_call(logging)))
+    replies =
+      simulate(only: [], () => tasks.map_index(2, i => staff[(first + i) % 2].post_call(logging)))
     expect replies.count(reply => reply.contains("Isla already has an outing on that day.")) == 1
     expect logbook(ann, isla).size == 1
   })
@@ -30,7 +32,7 @@ test "of two instructors who log the same outing at once, one is refused" with s
 
 test "an outing can't be in an unknown boat, or after today in the school's zone" with scenarios {
   play(() => {
-    Cast { admin, tom, isla, .. } = open_school()
+    (People { admin, tom, .. }, isla) = isla_enrolled()
     expect log_all(tom, isla, [unaided(9, boat: "Yacht")]) fails e
       and e.message == "The school has no boat type called Yacht."
     expect log_all(tom, isla, [unaided(9, -1)]) fails e
@@ -51,7 +53,7 @@ const too_early = "An outing can't be dated before 1 January 2000."
 
 test "an outing can't be dated before 2000, or be moved there" with scenarios, test_tabs {
   play(() => {
-    Cast { tom, isla, .. } = open_school()
+    (People { tom, .. }, isla) = isla_enrolled()
     for day in ["0027-01-05", "1999-12-31"] {
       expect log_all(tom, isla, [dated(day)]) fails e and e.message == too_early
     }
@@ -77,7 +79,7 @@ test "an outing can't be dated before 2000, or be moved there" with scenarios, t
 test "an instructor logs an outing, and it reaches the parent's open screen"
     with scenarios, test_tabs {
   play(() => {
-    Cast { tom, ann, isla, .. } = open_school()
+    (People { tom, ann, .. }, isla) = isla_enrolled()
     (dock, home) = (tom.open_tab("/children/{isla}"), ann.open_tab("/children/{isla}"))
     expect home.is_visible("No outings have been logged yet.") and not home.is_visible("Log outing")
     dock.click("Log outing")
@@ -99,7 +101,7 @@ test "an instructor logs an outing, and it reaches the parent's open screen"
 
 test "a colleague's entry for the same day has to be acknowledged first" with scenarios, test_tabs {
   play(() => {
-    Cast { admin, tom, isla, .. } = open_school()
+    (People { admin, tom, .. }, isla) = isla_enrolled()
     tab = tom.open_tab("/children/{isla}")
     tab.click("Log outing")
     tab.type("Wind during the outing", "12")
@@ -120,7 +122,7 @@ test "a colleague's entry for the same day has to be acknowledged first" with sc
 
 test "an outing is logged once, whatever the network does" with scenarios, test_tabs {
   play(() => {
-    Cast { tom, isla, .. } = open_school()
+    (People { tom, .. }, isla) = isla_enrolled()
     tab = tom.open_tab("/children/{isla}")
     tab.click("Log outing")
     tab.type("Wind during the outing", "12")
@@ -134,7 +136,7 @@ test "an outing is logged once, whatever the network does" with scenarios, test_
 
 test "a light sail isn't logged in the stronger wind that came after it" with scenarios, test_tabs {
   play(() => {
-    Crew { una, ann, .. } = new_school()
+    People { una, ann, .. } = empty_school()
     maya = enrolled(una, ann, "Maya", 20, "Topper")
     for wind in [5, 18] { enter_wind(una, wind) }
     (board, screen) = (una.open_tab("/"), una.open_tab("/children/{maya}"))
@@ -167,7 +169,7 @@ type OtherWind = only_reading | latest_reading | last_outing | just_saved | just
 test "a new outing has no wind until one is typed for it" with scenarios, test_tabs {
   (other, is_from_board) = (each(OtherWind.all), each(false, true))
   play(() => {
-    Cast { tom, isla, .. } = open_school()
+    (People { tom, .. }, isla) = isla_enrolled()
     enter_wind(tom, 18)
     tab = tom.open_tab(if is_from_board { "/" } else { "/children/{isla}" })
     open = if is_from_board { "Log an outing for Isla" } else { "Log outing" }
@@ -201,7 +203,7 @@ test "a new outing has no wind until one is typed for it" with scenarios, test_t
 test "a correction or a deletion takes back the clearance that a mistake gave"
     with scenarios, test_tabs {
   play(() => {
-    Cast { admin, tom, ann, isla } = open_school()
+    (People { admin, tom, ann, .. }, isla) = isla_enrolled()
     log_all(tom, isla, [unaided(12, 3), unaided(12, 2), unaided(12, 1)])
     enter_wind(tom, 12)
     tab = admin.open_tab("/children/{isla}")
@@ -224,7 +226,7 @@ test "a correction or a deletion takes back the clearance that a mistake gave"
 test "an outing can't be changed by a parent, from a stale screen, or into the future"
     with scenarios {
   play(() => {
-    Cast { admin, tom, ann, isla } = open_school()
+    (People { admin, tom, ann, .. }, isla) = isla_enrolled()
     log_all(tom, isla, [helped(9)])
     entry = copy logbook(tom, isla)[0]
     correcting = Server.outings.correct(isla, entry.id, [], Edit.of(helped(9), unaided(9)))
@@ -245,7 +247,7 @@ test "an outing can't be changed by a parent, from a stale screen, or into the f
 
 test "a correction that keeps its date needs no confirming" with scenarios, test_tabs {
   play(() => {
-    Cast { tom, isla, .. } = open_school()
+    (People { tom, .. }, isla) = isla_enrolled()
     log_all(tom, isla, [unaided(9), unaided(12)])
     tab = tom.open_tab("/children/{isla}")
     tab.click(in_row("12 knots", "Change the outing on Mar 1, 2027"))
@@ -259,7 +261,7 @@ test "a correction that keeps its date needs no confirming" with scenarios, test
 test "correcting a date shows the outing that a colleague has logged for that day"
     with scenarios, test_tabs {
   play(() => {
-    Cast { admin, tom, isla, .. } = open_school()
+    (People { admin, tom, .. }, isla) = isla_enrolled()
     log_all(admin, isla, [unaided(12, 1)])
     log_all(tom, isla, [unaided(12)])
     tab = tom.open_tab("/children/{isla}")
@@ -276,7 +278,7 @@ test "a day gets another outing only once each that's there has been confirmed a
   (is_correction, had_another, has_caught_up) =
     (each(false, true), each(false, true), each(false, true))
   play(() => {
-    Cast { admin, tom, isla, .. } = open_school()
+    (People { admin, tom, .. }, isla) = isla_enrolled()
     log_all(tom, isla, [unaided(12, 7)])
     if had_another { log_all(admin, isla, [helped(5)]) }
     tab = tom.open_tab("/children/{isla}")

@@ -11,37 +11,37 @@ import ./helpers/families {
 }
 import ./helpers/logbooks { log_all, unaided }
 import ./helpers/sailing { enter_wind, placing_of }
-import ./helpers/schools { Cast, Crew, new_school, open_school }
+import ./helpers/schools { People, empty_school, isla_enrolled }
 
-// Makes Bo Isla's second parent.
-fn with_bo(cast: Cast, limit: Knots) -> TestClient {
-  invite_parent(cast.ann, cast.isla, "BO")
-  bo = joined("bo")
-  bo.send(Server.parents.accept(cast.isla, limit))
-  bo
+// Makes Cy the child's second parent. She's invited in capitals, and before she has an account.
+fn with_cy(parent: TestClient, child_id: Str, limit: Knots) -> TestClient {
+  invite_parent(parent, child_id, "CY")
+  cy = joined("cy")
+  cy.send(Server.parents.accept(child_id, limit))
+  cy
 }
 
 test "each parent has their own limit, and the lower one applies" with scenarios {
   play(() => {
-    cast = open_school(limit: 15)
-    (Cast { tom, ann, isla, .. }, bo) = (cast, with_bo(cast, 10))
+    (People { tom, ann, .. }, isla) = isla_enrolled(limit: 15)
+    cy = with_cy(ann, isla, 10)
     enter_wind(tom, 12)
     expect placing_of(tom, isla) == :ashore
     _ = ann.send(Server.children.set_limit(isla, Edit.of(15, 18)))
     expect sailor(tom, isla).limit == 10
-    _ = bo.send(Server.children.set_limit(isla, Edit.of(10, 25)))
+    _ = cy.send(Server.children.set_limit(isla, Edit.of(10, 25)))
     expect sailor(tom, isla).limit == 18 and placing_of(tom, isla) == :with_instructor
   })
 }
 
 test "staff can't make themselves a parent, or remove the stricter one" with scenarios {
   play(() => {
-    Cast { admin, ann, isla, .. } = open_school()
+    (People { admin, ann, .. }, isla) = isla_enrolled()
     expect invite_parent(admin, isla, "admin") fails e and e.kind is :forbidden
-    invite_parent(ann, isla, "bo")
+    invite_parent(ann, isla, "cy")
     expect admin.send(Server.parents.accept(isla, 40)) fails e and e.kind is :not_found
     expect admin.send(Server.parents.decline(isla)) fails e and e.kind is :not_found
-    joined("bo").send(Server.parents.accept(isla, 5))
+    joined("cy").send(Server.parents.accept(isla, 5))
     removing = Server.parents.remove_second(isla, second_seen_by(admin, isla))
     expect admin.send(removing) fails e and e.kind is :forbidden
   })
@@ -49,7 +49,7 @@ test "staff can't make themselves a parent, or remove the stricter one" with sce
 
 test "an invitation opens nothing until it's accepted, and can be withdrawn" with scenarios {
   play(() => {
-    (Cast { ann, isla, .. }, bo) = (open_school(), joined("bo"))
+    (People { ann, bo, .. }, isla) = isla_enrolled()
     expect invite_parent(ann, isla, "Ann") fails e and e.message == "That's your own address."
     invite_parent(ann, isla, "bo")
     expect names_seen_by(bo).is_empty() and sailor(bo, isla) fails _
@@ -62,27 +62,27 @@ test "an invitation opens nothing until it's accepted, and can be withdrawn" wit
 
 test "a second parent isn't replaced, and can't invite, rename or delete" with scenarios {
   play(() => {
-    cast = open_school()
-    bo = with_bo(cast, 10)
-    expect invite_parent(cast.ann, cast.isla, "cy") fails e and e.kind is :invalid
-    expect bo.send(Server.children.rename(cast.isla, Edit.of("Isla", "Kit"))) fails e
+    (People { ann, .. }, isla) = isla_enrolled()
+    cy = with_cy(ann, isla, 10)
+    expect invite_parent(ann, isla, "dee") fails e and e.kind is :invalid
+    expect cy.send(Server.children.rename(isla, Edit.of("Isla", "Kit"))) fails e
       and e.kind is :forbidden
-    expect bo.send(Server.children.delete(cast.isla, Seen.of("Isla"))) fails e
-      and e.kind is :forbidden
-    expect invite_parent(bo, cast.isla, "cy") fails e
+    expect cy.send(Server.children.delete(isla, Seen.of("Isla"))) fails e and e.kind is :forbidden
+    expect invite_parent(cy, isla, "dee") fails e
       and e.message == "Only the parent who registered Isla can do that."
   })
 }
 
 test "two parents and an instructor change one child at once, and no change is lost"
     with scenarios {
+  first = each(0..3)
   play(() => {
-    cast = open_school(limit: 15)
-    (Cast { tom, ann, isla, .. }, bo) = (cast, with_bo(cast, 10))
+    (People { tom, ann, .. }, isla) = isla_enrolled(limit: 15)
+    cy = with_cy(ann, isla, 10)
     seen = listing_seen_by(tom, isla)
-    _ = simulate(only: [], () => tasks.map_index(3, i => match i {
+    _ = simulate(only: [], () => tasks.map_index(3, i => match (first + i) % 3 {
       0 => ann.post_call(Server.children.set_limit(isla, Edit.of(15, 7)))
-      1 => bo.post_call(Server.children.set_limit(isla, Edit.of(10, 20)))
+      1 => cy.post_call(Server.children.set_limit(isla, Edit.of(10, 20)))
       else => tom.post_call(Server.roll.enroll(isla, seen, "Topper"))
     }))
 
@@ -93,7 +93,7 @@ test "two parents and an instructor change one child at once, and no change is l
 
 test "a second parent's limit goes only when they leave" with scenarios, test_tabs {
   play(() => {
-    Crew { tom, una, bo, .. } = new_school()
+    People { tom, una, bo, .. } = empty_school()
     maya = enrolled(una, tom, "Maya", 25, "Topper")
     invite_parent(tom, maya, "bo")
     bo.send(Server.parents.accept(maya, 10))
@@ -123,36 +123,36 @@ test "a second parent's limit goes only when they leave" with scenarios, test_ta
 test "a second parent is invited, accepts with a lower limit, and leaves"
     with scenarios, test_tabs {
   play(() => {
-    Cast { ann, isla, .. } = open_school(limit: 15)
+    (People { ann, .. }, isla) = isla_enrolled(limit: 15)
     anns = ann.open_tab("/children/{isla}")
     expect anns.has_text(
       css(".family .warning"),
       "Once the invitation is accepted, you can't undo it",
     )
-    anns.type("Second parent's email", "bo@example.com")
+    anns.type("Second parent's email", "cy@example.com")
     anns.click("Invite")
     expect anns.is_visible("Withdraw")
 
-    bos = joined("bo").open_tab("/")
-    expect bos.is_visible("Are you a parent of Isla?")
-    bos.type("Strongest wind you allow", "9")
-    bos.click("Accept")
-    bos.click("Logbook and limit for Isla")
-    expect bos.texts(css(".limit-card .figure")) == ["9 knots"]
-    expect bos.is_visible("ann allows 15 knots") and bos.is_visible("You allow 9 knots")
+    cys = joined("cy").open_tab("/")
+    expect cys.is_visible("Are you a parent of Isla?")
+    cys.type("Strongest wind you allow", "9")
+    cys.click("Accept")
+    cys.click("Logbook and limit for Isla")
+    expect cys.texts(css(".limit-card .figure")) == ["9 knots"]
+    expect cys.is_visible("ann allows 15 knots") and cys.is_visible("You allow 9 knots")
 
-    bos.click("Leave")
-    bos.click("Yes")
-    expect bos.address() == "/family" and not bos.is_visible("Isla")
+    cys.click("Leave")
+    cys.click("Yes")
+    expect cys.address() == "/family" and not cys.is_visible("Isla")
     expect sailor(ann, isla).limit == 15
   })
 }
 
 test "every screen goes by the lower limit, whichever parent set it" with scenarios, test_tabs {
-  (anns_limit, bos_limit) = each((20, 10), (10, 20))
+  (anns_limit, cys_limit) = each((20, 10), (10, 20))
   play(() => {
-    cast = open_school(limit: anns_limit)
-    (Cast { tom, ann, isla, .. }, _) = (cast, with_bo(cast, bos_limit))
+    (People { tom, ann, .. }, isla) = isla_enrolled(limit: anns_limit)
+    _ = with_cy(ann, isla, cys_limit)
     log_all(tom, isla, [unaided(15, 2), unaided(15, 1)])
     enter_wind(tom, 8)
 
@@ -175,10 +175,10 @@ test "every screen goes by the lower limit, whichever parent set it" with scenar
 
 test "the preview of a new limit keeps to the other parent's lower one" with scenarios, test_tabs {
   play(() => {
-    cast = open_school(limit: 20)
-    (Cast { tom, ann, isla, .. }, bo) = (cast, with_bo(cast, 10))
+    (People { tom, ann, .. }, isla) = isla_enrolled(limit: 20)
+    cy = with_cy(ann, isla, 10)
     log_all(tom, isla, [unaided(30, 2), unaided(30, 1)])
-    for (parent, typed, top) in [(copy ann, "25", 10), (copy ann, "7", 7), (copy bo, "25", 20)] {
+    for (parent, typed, top) in [(copy ann, "25", 10), (copy ann, "7", 7), (copy cy, "25", 20)] {
       tab = parent.open_tab("/children/{isla}")
       tab.click("Change limit")
       tab.type("Strongest wind you allow", typed)
@@ -192,9 +192,9 @@ test "the preview of a new limit keeps to the other parent's lower one" with sce
 
 test "an invitation that's declined is gone for both" with scenarios, test_tabs {
   play(() => {
-    Cast { ann, isla, .. } = open_school()
-    invite_parent(ann, isla, "bo")
-    tab = joined("bo").open_tab("/")
+    (People { ann, .. }, isla) = isla_enrolled()
+    invite_parent(ann, isla, "cy")
+    tab = joined("cy").open_tab("/")
     tab.click("Decline")
     expect not tab.is_visible("Accept") and sailor(ann, isla).second_address is none
   })
@@ -203,11 +203,11 @@ test "an invitation that's declined is gone for both" with scenarios, test_tabs 
 test "a parent who leaves loses the child, even from another open screen"
     with scenarios, test_tabs {
   play(() => {
-    cast = open_school()
-    bo = with_bo(cast, 10)
-    bos = bo.open_tab("/children/{cast.isla}")
-    bo.send(Server.parents.remove_second(cast.isla, second_seen_by(bo, cast.isla)))
-    expect becomes_true(5s, () => bos.is_visible("That child can't be found."))
+    (People { ann, .. }, isla) = isla_enrolled()
+    cy = with_cy(ann, isla, 10)
+    cys = cy.open_tab("/children/{isla}")
+    cy.send(Server.parents.remove_second(isla, second_seen_by(cy, isla)))
+    expect becomes_true(5s, () => cys.is_visible("That child can't be found."))
   })
 }
 
@@ -216,7 +216,7 @@ test "a parent who leaves loses the child, even from another open screen"
 test "withdrawing an invitation that has since been accepted doesn't lift that parent's limit"
     with scenarios, test_tabs {
   play(() => {
-    (Cast { tom, ann, isla, .. }, bo) = (open_school(limit: 15), joined("bo"))
+    (People { tom, ann, bo, .. }, isla) = isla_enrolled(limit: 15)
     invite_parent(ann, isla, "bo")
     enter_wind(tom, 12)
     tab = ann.open_tab("/children/{isla}")
@@ -233,8 +233,7 @@ test "withdrawing an invitation that has since been accepted doesn't lift that p
 type Standing = invited(Text) | joined(Text, Knots)
 
 // Puts someone in the place of Isla's second parent.
-fn set_second(cast: Cast, standing: Standing) {
-  Cast { ann, isla, .. } = cast
+fn set_second(ann: TestClient, isla: Str, standing: Standing) {
   match standing {
     :invited(name) => invite_parent(ann, isla, name)
     :joined(name, limit) => {
@@ -245,8 +244,8 @@ fn set_second(cast: Cast, standing: Standing) {
 }
 
 // Who may end that standing.
-fn remover(cast: Cast, standing: Standing) -> TestClient {
-  if standing is :joined(name, _) { signed_in(name) } else { cast.ann }
+fn remover(ann: TestClient, standing: Standing) -> TestClient {
+  if standing is :joined(name, _) { signed_in(name) } else { ann }
 }
 
 const standings: List<Standing> = [
@@ -257,17 +256,18 @@ test "withdrawing or leaving works just if the screen showed the second parent a
     with scenarios, test_tabs {
   (shown, saved) = (standings[each(0..5)], standings[each(0..5)])
   play(() => {
-    (cast, _, _) = (open_school(limit: 15), joined("bo"), joined("cy"))
-    set_second(cast, shown)
-    user = remover(cast, shown)
-    tab = user.open_tab("/children/{cast.isla}")
+    (People { tom, ann, .. }, isla) = isla_enrolled(limit: 15)
+    _ = joined("cy")
+    set_second(ann, isla, shown)
+    user = remover(ann, shown)
+    tab = user.open_tab("/children/{isla}")
     tab.set_network(:offline)
-    user.send(Server.parents.remove_second(cast.isla, second_seen_by(user, cast.isla)))
-    set_second(cast, saved)
+    user.send(Server.parents.remove_second(isla, second_seen_by(user, isla)))
+    set_second(ann, isla, saved)
     tab.click(if shown is :invited(_) { "Withdraw" } else { "Leave" })
     tab.click("Yes")
     tab.set_network(:ok)
     wait(30s)
-    expect (sailor(cast.tom, cast.isla).second_address is none) == (shown == saved)
+    expect (sailor(tom, isla).second_address is none) == (shown == saved)
   })
 }

@@ -10,7 +10,7 @@ import ./helpers/accounts { id_of, invited, mailed_code, signed_in }
 import ./helpers/families {
   enrolled, invite_parent, listing_seen_by, put_on_roll, sailor, second_seen_by, take_off_roll,
 }
-import ./helpers/schools { Crew, new_school }
+import ./helpers/schools { People, empty_school }
 
 test "an admin invites someone as staff, demotes them, and disables them"
     with scenarios, test_tabs {
@@ -59,7 +59,7 @@ test "an admin can disable another, even the first, but not themselves" with sce
 test "neither parent can be disabled while their child is enrolled, or the other way round"
     with scenarios, test_tabs {
   play(() => {
-    Crew { admin, tom, ann, bo, .. } = new_school()
+    People { admin, tom, ann, bo, .. } = empty_school()
     isla = enrolled(tom, ann, "Isla", 15, "Topper")
     invite_parent(ann, isla, "bo")
     bo.send(Server.parents.accept(isla, 10))
@@ -94,7 +94,7 @@ test "neither parent can be disabled while their child is enrolled, or the other
 
 test "someone who is only invited to be a parent can be disabled" with scenarios {
   play(() => {
-    Crew { tom, ann, bo, .. } = new_school()
+    People { tom, ann, bo, .. } = empty_school()
     isla = enrolled(tom, ann, "Isla", 15, "Topper")
     invite_parent(ann, isla, "bo")
     ann.send(Server.parents.remove_second(isla, second_seen_by(ann, isla)))
@@ -110,7 +110,7 @@ test "someone who is only invited to be a parent can be disabled" with scenarios
 test "a refusal names each child to take off the roll, or each parent who is disabled"
     with scenarios {
   play(() => {
-    Crew { admin, tom, una, ann, bo } = new_school()
+    People { admin, tom, una, ann, bo, .. } = empty_school()
     (isla, kit) = (enrolled(tom, ann, "Isla", 15), enrolled(tom, bo, "Kit", 15))
     _ = ann.send(Server.children.register("Finn", 8))
     invite_parent(bo, kit, "ann")
@@ -133,7 +133,7 @@ test "a refusal names each child to take off the roll, or each parent who is dis
 
 test "no other change to an account locks a parent out" with scenarios {
   play(() => {
-    Crew { admin, tom, ann, .. } = new_school()
+    People { admin, tom, ann, .. } = empty_school()
     isla = enrolled(tom, ann, "Isla", 15)
     expect admin.send(Server.people.invite("Ann", "ann@example.com", :parent)) fails _
     expect admin.send(Server.people.withdraw(id_of(tom, "ann"))) fails _
@@ -149,7 +149,7 @@ test "a parent who is disabled just as they get an enrolled child ends up with o
     with scenarios {
   is_accepting = each(false, true)
   play(() => {
-    Crew { tom, una, ann, bo, .. } = new_school()
+    People { tom, una, ann, bo, .. } = empty_school()
     isla = enrolled(tom, ann, "Isla", 15)
     invite_parent(ann, isla, "bo")
     if not is_accepting {

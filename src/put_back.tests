@@ -14,7 +14,7 @@ import ./helpers/sailing {
   bring_in, enter_wind, hand_to, landings_of, send_back, send_out, stints_of, trips_of,
   waiting_names, went, who_is_out,
 }
-import ./helpers/schools { Slipway, on_the_slipway, two_afloat, with_five_out }
+import ./helpers/schools { Children, People, three_placed, two_afloat, with_five_out }
 import ./helpers/screens { afloat_on, alerts_on, open_form, reasons_on, whereabouts_on }
 
 fn put_back_once(before: Sailor) -> Sailor {
@@ -35,7 +35,7 @@ fn refusal_of(instructor: TestClient, shown: List<ShownLanding>) -> Text {
 
 test "a child is put back on the very trip that was landed, which is logged once" with scenarios {
   play(() => {
-    Slipway { tom, ann, bo, una_id, isla, maya, .. } = on_the_slipway()
+    (People { tom, ann, bo, una_id, .. }, Children { isla, maya, .. }) = three_placed()
     send_out(tom, [isla, maya], una_id)
     afloat = sailor(bo, maya)
     wait(30m)
@@ -66,7 +66,7 @@ test "a child is put back on the very trip that was landed, which is logged once
 test "a landing from before a child was put back skips them, however often that was"
     with scenarios {
   play(() => {
-    Slipway { tom, una, maya, .. } = two_afloat()
+    (People { tom, una, .. }, Children { maya, .. }) = two_afloat()
     var shown = List<Stint>()
     for _ in 0..3 {
       shown += stints_of(tom, [maya])
@@ -79,7 +79,7 @@ test "a landing from before a child was put back skips them, however often that 
 
 test "a stronger wind or a lower limit gives an alert, and doesn't stop it" with scenarios {
   play(() => {
-    Slipway { tom, ann, isla, .. } = two_afloat()
+    (People { tom, ann, .. }, Children { isla, .. }) = two_afloat()
     trips = bring_in(tom, [isla])
     enter_wind(tom, 16)
     send_back(tom, trips)
@@ -93,7 +93,7 @@ test "a stronger wind or a lower limit gives an alert, and doesn't stop it" with
 
 test "only the latest trip is put back, and the landing before it shows again" with scenarios {
   play(() => {
-    Slipway { tom, ann, isla, .. } = two_afloat()
+    (People { tom, ann, .. }, Children { isla, .. }) = two_afloat()
     superseded = "Isla has launched again since that trip."
     wait(30m)
     first = bring_in(tom, [isla])
@@ -120,7 +120,7 @@ test "only the latest trip is put back, and the landing before it shows again" w
 
 test "a screen that's behind puts nobody back, and is told who and why" with scenarios {
   play(() => {
-    Slipway { tom, una, isla, maya, .. } = two_afloat()
+    (People { tom, una, .. }, Children { isla, maya, .. }) = two_afloat()
     trips = bring_in(tom, [isla, maya])
     shown = landings_of(tom, trips)
     una.send(Server.landed.log(12, [went(trips[1])]))
@@ -140,7 +140,7 @@ test "a screen that's behind puts nobody back, and is told who and why" with sce
 // The store's time stands still for a while after the clock is put back a little.
 test "landings at the same time by the clock are told apart" with scenarios {
   play(() => {
-    Slipway { tom, isla, .. } = two_afloat()
+    (People { tom, .. }, Children { isla, .. }) = two_afloat()
     move_clock(-50s)
     first = landings_of(tom, bring_in(tom, [isla]))
     send_out(tom, [isla])
@@ -157,8 +157,8 @@ test "landings at the same time by the clock are told apart" with scenarios {
 
 test "nobody is put back with an escort who would have more than six" with scenarios {
   play(() => {
-    school = on_the_slipway()
-    (Slipway { tom, tom_id, una_id, isla, .. }, kits) = (school, with_five_out(school))
+    (people, Children { isla, .. }) = three_placed()
+    (People { tom, tom_id, una_id, .. }, kits) = (people, with_five_out(people))
     send_out(tom, [isla])
     trips = bring_in(tom, [isla, kits[0], kits[1]])
     send_out(tom, kits[5..], una_id)
@@ -173,7 +173,7 @@ test "nobody is put back with an escort who would have more than six" with scena
 test "nobody is put back with an escort who has left, and namesakes are told apart" with scenarios {
   is_disabled = each(false, true)
   play(() => {
-    Slipway { admin, tom, ann, tom_id, una_id, maya, .. } = two_afloat()
+    (People { admin, tom, ann, tom_id, una_id, .. }, Children { maya, .. }) = two_afloat()
     double = enrolled(tom, ann, "Maya", 20, "Topper")
     send_out(tom, [double], tom_id)
     trips = bring_in(tom, [double, maya])
@@ -192,8 +192,8 @@ test "nobody is put back with an escort who has left, and namesakes are told apa
 test "of putting a child back and a rival change at once, just one is saved" with scenarios {
   rival = each(0..4)
   play(() => {
-    school = on_the_slipway()
-    (Slipway { tom, una, una_id, tom_id, maya, .. }, kits) = (school, with_five_out(school))
+    (people, Children { maya, .. }) = three_placed()
+    (People { tom, una, una_id, tom_id, .. }, kits) = (people, with_five_out(people))
     send_out(tom, [maya], una_id)
     keys = bring_in(tom, [maya])
     putting_back = Server.put_back.still_afloat(landings_of(tom, keys))
@@ -246,7 +246,7 @@ test "any run of launches, landings and corrections matches a plain model" (step
     with scenarios {
   set_time_limit(2m)
   play(() => {
-    Slipway { tom, ann, isla, .. } = on_the_slipway()
+    (People { tom, ann, .. }, Children { isla, .. }) = three_placed()
     var history = List<Sailed>()
     for step in steps {
       is_afloat = history.any(it => it.landed_at is none)
@@ -299,7 +299,7 @@ fn press_still_afloat(tab: BrowserTab, name: Str) {
 test "the board and the parent see a child afloat again, and no landing" with scenarios, test_tabs {
   set_time_limit(2m)
   play(() => {
-    Slipway { tom, bo, una_id, isla, maya, .. } = on_the_slipway()
+    (People { tom, bo, una_id, .. }, Children { isla, maya, .. }) = three_placed()
     send_out(tom, [isla, maya], una_id)
     wait(30m)
     (toms, bos) = (tom.open_tab("/"), bo.open_tab("/"))
@@ -322,7 +322,7 @@ test "the board and the parent see a child afloat again, and no landing" with sc
 
 test "a tick doesn't come back with a child, or with their next landing" with scenarios, test_tabs {
   play(() => {
-    Slipway { tom, una, isla, .. } = two_afloat()
+    (People { tom, una, .. }, Children { isla, .. }) = two_afloat()
     tab = tom.open_tab("/")
     for target in ["Afloat: Isla", "Afloat: Maya"] { tab.click(target) }
     trips = bring_in(una, [isla])
@@ -340,7 +340,7 @@ test "a tick doesn't come back with a child, or with their next landing" with sc
 test "a tick goes even if the screen missed the landing" with scenarios, test_tabs {
   is_hidden = each(false, true)
   play(() => {
-    Slipway { tom, una, una_id, isla, maya, .. } = on_the_slipway()
+    (People { tom, una, una_id, .. }, Children { isla, maya, .. }) = three_placed()
     send_out(tom, [isla, maya], una_id)
     tab = tom.open_tab("/")
     tab.click("Afloat: Maya")
@@ -360,7 +360,7 @@ test "a tick goes even if the screen missed the landing" with scenarios, test_ta
 
 test "a child is put back on closed water, and is called in" with scenarios, test_tabs {
   play(() => {
-    Slipway { tom, ann, isla, .. } = on_the_slipway()
+    (People { tom, ann, .. }, Children { isla, .. }) = three_placed()
     send_out(tom, [isla])
     tom.send(Server.water.close("Thunder"))
     _ = bring_in(tom, [isla])
@@ -377,7 +377,7 @@ test "a child is put back on closed water, and is called in" with scenarios, tes
 test "a child is put back after midnight, with no wind, and is called in"
     with scenarios, test_tabs {
   play(() => {
-    Slipway { tom, ann, isla, .. } = on_the_slipway()
+    (People { tom, ann, .. }, Children { isla, .. }) = three_placed()
     send_out(tom, [isla])
     tom.send(Server.landed.dismiss(bring_in(tom, [isla])))
     wait(12h)  // It's 23:00 in Helsinki. The tabs show UTC.
@@ -394,7 +394,7 @@ test "a child is put back after midnight, with no wind, and is called in"
 
 test "an old screen is refused until it has shown the latest landing" with scenarios, test_tabs {
   play(() => {
-    Slipway { tom, una, isla, .. } = two_afloat()
+    (People { tom, una, .. }, Children { isla, .. }) = two_afloat()
     trips = bring_in(tom, [isla])
     tab = tom.open_tab("/")
     tab.set_network(:offline)
@@ -418,7 +418,7 @@ test "an old screen is refused until it has shown the latest landing" with scena
 
 test "a form that's open for a trip drops a landing that's taken back" with scenarios, test_tabs {
   play(() => {
-    Slipway { tom, una, maya, .. } = two_afloat()
+    (People { tom, una, .. }, Children { maya, .. }) = two_afloat()
     trips = bring_in(tom, [maya])
     tab = open_form(tom)
     tab.type("Wind during the trips", "12")
@@ -437,7 +437,7 @@ test "a form that's open for a trip drops a landing that's taken back" with scen
 
 test "a call that arrives twice doesn't undo what was done in between" with scenarios, test_tabs {
   play(() => {
-    Slipway { tom, una, isla, .. } = two_afloat()
+    (People { tom, una, .. }, Children { isla, .. }) = two_afloat()
     (tab, trips) = (tom.open_tab("/"), trips_of(tom, [isla]))
     tab.click("Afloat: Isla")
     tab.set_network(:repeat(20s))
@@ -459,7 +459,7 @@ test "a call that arrives twice doesn't undo what was done in between" with scen
 test "the three buttons for the ticked trips fit a small phone" with scenarios, test_tabs {
   set_time_limit(2m)
   play(() => {
-    Slipway { tom, isla, .. } = two_afloat()
+    (People { tom, .. }, Children { isla, .. }) = two_afloat()
     _ = bring_in(tom, [isla])
     tab = tom.open_tab("/")
     tab.resize(320, 700)

@@ -7,11 +7,11 @@ import ./roll
 import ./helpers/families { listing_seen_by }
 import ./helpers/logbooks { log_all, unaided }
 import ./helpers/sailing { enter_wind, placing_of, readings_seen_by }
-import ./helpers/schools { Cast, choose_zone, open_school }
+import ./helpers/schools { People, choose_zone, isla_enrolled }
 
 test "a child is placed by the latest wind, which lasts through a restart" with scenarios {
   play(() => {
-    Cast { tom, ann, isla, .. } = open_school(limit: 15)
+    (People { tom, ann, .. }, isla) = isla_enrolled(limit: 15)
     log_all(tom, isla, [unaided(10, 7), unaided(12, 1)])
     expect placing_of(ann, isla) is none
     for (wind, placing) in [
@@ -31,7 +31,7 @@ test "a child is placed by the latest wind, which lasts through a restart" with 
 
 test "the wind stops counting at the school's midnight" with scenarios {
   play(() => {
-    Cast { admin, tom, ann, isla } = open_school()
+    (People { admin, tom, ann, .. }, isla) = isla_enrolled()
     choose_zone(admin, "Pacific/Auckland")  // It's just after 22:00 there.
     enter_wind(tom, 8)
     wait(110m)
@@ -93,7 +93,7 @@ test "a day ends at the first moment of the next, on every day of a year" {
 
 test "a child who isn't enrolled isn't placed" with scenarios {
   play(() => {
-    Cast { tom, ann, isla, .. } = open_school()
+    (People { tom, ann, .. }, isla) = isla_enrolled()
     finn = ann.send(Server.children.register("Finn", 20))
     tom.send(Server.roll.take_off(isla, listing_seen_by(tom, isla)))
     enter_wind(tom, 8)
@@ -103,18 +103,20 @@ test "a child who isn't enrolled isn't placed" with scenarios {
 
 test "a parent can't enter the wind" with scenarios {
   play(() => {
-    expect enter_wind(open_school().ann, 5) fails e and e.kind is :forbidden
+    (People { ann, .. }, _) = isla_enrolled()
+    expect enter_wind(ann, 5) fails e and e.kind is :forbidden
   })
 }
 
 test "of two instructors who enter the wind at once, the second is told" with scenarios {
+  first = each(0, 1)
   play(() => {
-    Cast { admin, tom, ann, .. } = open_school()
+    (People { admin, tom, ann, .. }, _) = isla_enrolled()
     (staff, nothing_yet) = ([admin, tom], Seen<Reading?>.of(none))
-    replies = simulate(
-      only: [],
-      () => tasks.map_index(2, i => staff[i].post_call(Server.readings.enter(nothing_yet, 10 + i))),
-    )
+    replies = simulate(only: [], () => tasks.map_index(2, i => {
+      staff[(first + i) % 2].post_call(Server.readings.enter(nothing_yet, 10 + i))
+    }))
+
     expect replies.count(reply => reply.contains("wind has just changed")) == 1
     expect readings_seen_by(ann).size == 1
   })

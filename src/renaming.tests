@@ -10,25 +10,25 @@ import ./roll
 import ./helpers/families { enrolled, listing_seen_by, put_on_roll, sailor, take_off_roll }
 import ./helpers/logbooks { log_all, logbook, unaided }
 import ./helpers/sailing { enter_wind, placing_of }
-import ./helpers/schools { Crew, new_school }
+import ./helpers/schools { People, empty_school }
 
 fn rename(parent: TestClient, child_id: Str, name: Text) {
   _ = parent.send(Server.children.rename(child_id, Edit.of(sailor(parent, child_id).name, name)))
 }
 
 // Ann's daughter, who has proved herself in 18 knots and has been taken off the roll.
-fn former_sailor(crew: Crew) -> Text {
-  isla = enrolled(crew.tom, crew.ann, "Isla", 20, "Topper")
-  log_all(crew.tom, isla, [unaided(18, 2, "Topper"), unaided(18, 1, "Topper")])
-  take_off_roll(crew.tom, isla)
+fn former_sailor(people: People) -> Text {
+  isla = enrolled(people.tom, people.ann, "Isla", 20, "Topper")
+  log_all(people.tom, isla, [unaided(18, 2, "Topper"), unaided(18, 1, "Topper")])
+  take_off_roll(people.tom, isla)
   isla
 }
 
 test "a renamed child gets their outings only once an instructor says it's the same child"
     with scenarios, test_tabs {
   play(() => {
-    crew = new_school()
-    (Crew { tom, ann, .. }, id) = (crew, former_sailor(crew))
+    people = empty_school()
+    (People { tom, ann, .. }, id) = (people, former_sailor(people))
     enter_wind(tom, 15)
     for name in ["Spare", "Rory"] { rename(ann, id, name) }
     expect put_on_roll(tom, id) fails e
@@ -50,8 +50,8 @@ test "a renamed child gets their outings only once an instructor says it's the s
 
 test "a child who has no outings, or has their old name back, needs no confirming" with scenarios {
   play(() => {
-    crew = new_school()
-    (Crew { tom, ann, .. }, isla) = (crew, former_sailor(crew))
+    people = empty_school()
+    (People { tom, ann, .. }, isla) = (people, former_sailor(people))
     finn = ann.send(Server.children.register("Fin", 8))
     rename(ann, finn, "Finn")
     for name in ["Rory", "Isla"] { rename(ann, isla, name) }
@@ -63,8 +63,8 @@ test "a confirmation doesn't cover a name that's given while the question is ope
     with scenarios, test_tabs {
   is_offline = each(false, true)
   play(() => {
-    crew = new_school()
-    (Crew { tom, ann, .. }, id) = (crew, former_sailor(crew))
+    people = empty_school()
+    (People { tom, ann, .. }, id) = (people, former_sailor(people))
     rename(ann, id, "Isla Reid")
     tab = tom.open_tab("/children")
     tab.click("Enroll: Isla Reid")
@@ -82,8 +82,8 @@ test "a confirmation doesn't cover a name that's given while the question is ope
 test "no outing is logged for a renamed child until they have their name back"
     with scenarios, test_tabs {
   play(() => {
-    crew = new_school()
-    (Crew { tom, ann, .. }, id) = (crew, former_sailor(crew))
+    people = empty_school()
+    (People { tom, ann, .. }, id) = (people, former_sailor(people))
     rename(ann, id, "Rory")
     refusal = "Rory was called Isla before. Enroll them, and confirm that it's the same child, before logging an outing."
     expect log_all(tom, id, [unaided(9)]) fails e and e.message == refusal
@@ -117,8 +117,8 @@ test "enrolling asks about the name before the first rename, just until that's s
 ) with scenarios {
   set_time_limit(3m)
   play(() => {
-    crew = new_school()
-    (Crew { tom, ann, .. }, id) = (crew, former_sailor(crew))
+    people = empty_school()
+    (People { tom, ann, .. }, id) = (people, former_sailor(people))
     var name = "Isla", earlier: Text? = none
     for step in steps + [Step.enroll] {
       match step {

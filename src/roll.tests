@@ -7,12 +7,12 @@ import ./sailors
 import ./helpers/families {
   Slip, enrolled, invite_parent, listing_seen_by, put_on_roll, retyped, sailor, take_off_roll,
 }
-import ./helpers/schools { Cast, Crew, busy_school, new_school, open_school }
+import ./helpers/schools { People, empty_school, five_enrolled, isla_enrolled }
 
 test "an instructor enrolls a child, moves another, and takes one off the roll"
     with scenarios, test_tabs {
   play(() => {
-    Cast { tom, ann, isla, .. } = open_school()
+    (People { tom, ann, .. }, isla) = isla_enrolled()
     _ = ann.send(Server.children.register("Finn", 8))
     tab = tom.open_tab("/children")
     expect tab.texts(css("td:nth-child(2)")) == ["Waiting to be enrolled", "Optimist"]
@@ -29,7 +29,7 @@ test "an instructor enrolls a child, moves another, and takes one off the roll"
 
 test "a parent can't open the roll, or choose their child's boat" with scenarios {
   play(() => {
-    Cast { ann, isla, .. } = open_school()
+    (People { ann, .. }, isla) = isla_enrolled()
     seen = listing_seen_by(ann, isla)
     expect ann.send(Server.sailors.roll()) fails e and e.kind is :forbidden
     expect ann.send(Server.roll.enroll(isla, seen, "Topper")) fails e and e.kind is :forbidden
@@ -39,7 +39,7 @@ test "a parent can't open the roll, or choose their child's boat" with scenarios
 
 test "a screen that's behind can't enroll a child who has just been taken off" with scenarios {
   play(() => {
-    Cast { admin, tom, isla, .. } = open_school()
+    (People { admin, tom, .. }, isla) = isla_enrolled()
     seen = listing_seen_by(tom, isla)
     admin.send(Server.roll.take_off(isla, seen))
     expect tom.send(Server.roll.enroll(isla, seen, "Topper")) fails e
@@ -49,7 +49,7 @@ test "a screen that's behind can't enroll a child who has just been taken off" w
 
 test "an enrolled child's boat type is always one of the school's" with scenarios {
   play(() => {
-    Cast { admin, tom, isla, .. } = open_school()
+    (People { admin, tom, .. }, isla) = isla_enrolled()
     expect admin.send(Server.school.remove_boat("Optimist")) fails e
       and e.message == "Move the children who sail the Optimist to another boat type first."
     admin.send(Server.school.remove_boat("Topper"))
@@ -61,7 +61,8 @@ test "an enrolled child's boat type is always one of the school's" with scenario
 test "the roll has each child's limit, and the wind that they may sail alone in"
     with scenarios, test_tabs {
   play(() => {
-    tab = busy_school().tom.open_tab("/children")
+    (People { tom, .. }, _) = five_enrolled()
+    tab = tom.open_tab("/children")
     rows = [1, 2, 3, 4, 5].map(row => tab.texts(css("tr:nth-child({row}) td"))[..6].join(" | "))
     expect rows == [
       "Finn | Optimist | ann | 11 knots | 11 knots | Feb 22, 2027",
@@ -77,7 +78,7 @@ test "the roll has each child's limit, and the wind that they may sail alone in"
 
 test "an instructor can't replace a child with a copy of their own" with scenarios, test_tabs {
   play(() => {
-    Crew { tom, una, ann, .. } = new_school()
+    People { tom, una, ann, .. } = empty_school()
     take_off_roll(tom, enrolled(tom, ann, "Finn", 8, "Topper"))
     double = tom.send(Server.children.register("finn", 30))
     refusal = "Another instructor has to enroll your own child."
@@ -107,7 +108,7 @@ test "an instructor can't replace a child with a copy of their own" with scenari
 test "staff can enroll a child just if they aren't one of the parents" with scenarios {
   (is_admin, has_accepted) = (each(false, true), each(false, true))
   play(() => {
-    Crew { admin, tom, ann, .. } = new_school()
+    People { admin, tom, ann, .. } = empty_school()
     (staff, name) = if is_admin { (admin, "admin") } else { (tom, "tom") }
     expect enrolled(staff, staff, "Kit", 30) fails e and e.kind is :forbidden
     isla = ann.send(Server.children.register("Isla", 8))
@@ -126,7 +127,7 @@ test "the waiting list says whose each namesake is, wherever they are and howeve
   name = "Zoë-Ann O'Neill"
   typed = retyped(name, each(Slip.all))
   play(() => {
-    Crew { admin, tom, una, ann, bo } = new_school()
+    People { admin, tom, una, ann, bo, .. } = empty_school()
     invite_parent(ann, enrolled(una, ann, name, 8, "Topper"), "bo")
     bo.send(Server.parents.accept(bo.send(Server.parents.invitations())[0].id, 8))
     take_off_roll(una, enrolled(una, admin, name, 8))
@@ -153,7 +154,7 @@ test "the waiting list says whose each namesake is, wherever they are and howeve
 test "other copies can't push the child whom the school knows out of sight"
     with scenarios, test_tabs {
   play(() => {
-    Crew { admin, tom, una, ann, bo } = new_school()
+    People { admin, tom, una, ann, bo, .. } = empty_school()
     for parent in [admin, tom, copy una, bo] {
       _ = parent.send(Server.children.register("Finn", 30))
     }
@@ -171,7 +172,7 @@ test "enrolling a namesake from any screen first says whose the other is"
     with scenarios, test_tabs {
   screen = each(0..3)
   play(() => {
-    Crew { tom, una, ann, bo, .. } = new_school()
+    People { tom, una, ann, bo, .. } = empty_school()
     _ = enrolled(tom, ann, "Finn", 10, "Topper")
     id = bo.send(Server.children.register("finn", 30))
     if screen > 0 {
@@ -197,7 +198,7 @@ test "enrolling a namesake from any screen first says whose the other is"
 test "going on doesn't cover a namesake who is registered while the question is open"
     with scenarios, test_tabs {
   play(() => {
-    Crew { tom, una, ann, bo, .. } = new_school()
+    People { tom, una, ann, bo, .. } = empty_school()
     _ = tom.send(Server.children.register("Finn", 30))
     id = bo.send(Server.children.register("finn", 30))
     tab = una.open_tab("/children/{id}")

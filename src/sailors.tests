@@ -6,7 +6,7 @@ import ./school
 import ./helpers/accounts { invited, joined }
 import ./helpers/families { Slip, enrolled, names_seen_by, retyped }
 import ./helpers/sailing { enter_wind }
-import ./helpers/schools { Cast, open_school }
+import ./helpers/schools { People, isla_enrolled }
 
 test "parents see only their own children, and instructors see them all" with scenarios, test_tabs {
   play(() => {
@@ -29,9 +29,9 @@ test "a name that's typed another way is the same name, for namesakes, siblings 
   name = "Zoë-Ann O'Neill"
   other = retyped(name, each(Slip.all))
   play(() => {
-    Cast { admin, tom, ann, .. } = open_school()
+    (People { admin, tom, ann, bo, .. }, _) = isla_enrolled()
     _ = enrolled(tom, ann, name, 20)
-    _ = enrolled(tom, joined("bo"), other, 5)
+    _ = enrolled(tom, bo, other, 5)
     enter_wind(tom, 12)
     expect tom.open_tab("/").count(css(".namesake")) == 2
     expect ann.send(Server.children.register(other, 5)) fails e

@@ -6,7 +6,7 @@ import ./helpers/accounts { invited, signed_in }
 import ./helpers/families { Slip, listing_seen_by, retyped }
 import ./helpers/logbooks { log_all, unaided }
 import ./helpers/sailing { enter_wind, placing_of }
-import ./helpers/schools { Cast, choose_zone, open_school }
+import ./helpers/schools { People, choose_zone, isla_enrolled }
 
 test "an admin lists the boat types, and each can be there only once" with scenarios, test_tabs {
   play(() => {
@@ -25,7 +25,7 @@ test "an admin lists the boat types, and each can be there only once" with scena
 
 test "experience in a boat type counts again once it's put back" with scenarios {
   play(() => {
-    Cast { admin, tom, isla, .. } = open_school()
+    (People { admin, tom, .. }, isla) = isla_enrolled()
     log_all(tom, isla, [unaided(12, 2, "Topper"), unaided(12, 1, "Topper")])
     admin.send(Server.school.remove_boat("Topper"))
     admin.send(Server.school.add_boat("topper"))
@@ -41,7 +41,7 @@ test "a boat type that's put back is spelled as in the logbooks, however it's ty
   name = "Zoë-Ann's Nacra"
   (typed, is_off_roll) = (retyped(name, each(Slip.all)), each(false, true))
   play(() => {
-    Cast { admin, tom, isla, .. } = open_school()
+    (People { admin, tom, .. }, isla) = isla_enrolled()
     admin.send(Server.school.add_boat(name))
     log_all(tom, isla, [unaided(12, 2, name), unaided(12, 1)])
     if is_off_roll {

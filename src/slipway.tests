@@ -4,13 +4,14 @@ import server/scenarios { becomes_true, wait }
 import ./main { play }
 import ./helpers/families { change_limit, enrolled }
 import ./helpers/sailing { bring_in, send_out, who_is_out }
-import ./helpers/schools { Slipway, on_the_slipway, with_five_out }
+import ./helpers/schools { Children, People, three_placed, with_five_out }
 import ./helpers/screens { afloat_on, pick_escort, stale_notice }
 
 test "an instructor launches the ticked children, or is told who can't go"
     with scenarios, test_tabs {
   play(() => {
-    tab = on_the_slipway().tom.open_tab("/")
+    (People { tom, .. }, _) = three_placed()
+    tab = tom.open_tab("/")
     for name in ["Isla", "Maya", "Finn"] { tab.click("Launch {name}") }
     expect tab.texts(css(".tick-bar p")) == ["3 ticked: Finn, Isla, and Maya"]
     pick_escort(tab, "Launch with", "una · 0 of 6")
@@ -37,7 +38,7 @@ test "a launch is refused if a limit was lowered first, whether or not the scree
     with scenarios, test_tabs {
   is_behind = each(false, true)
   play(() => {
-    Slipway { tom, ann, isla, .. } = on_the_slipway()
+    (People { tom, ann, .. }, Children { isla, .. }) = three_placed()
     tab = tom.open_tab("/")
     tab.click("Launch Isla")
     if is_behind { tab.set_network(:offline) }
@@ -53,9 +54,9 @@ test "a launch is refused if a limit was lowered first, whether or not the scree
 
 test "an escort's children are handed on or landed together" with scenarios, test_tabs {
   play(() => {
-    school = on_the_slipway()
-    _ = with_five_out(school)
-    tab = school.tom.open_tab("/")
+    (people, _) = three_placed()
+    _ = with_five_out(people)
+    tab = people.tom.open_tab("/")
     for name in ["Kit 2", "Kit 4"] { tab.click("Afloat: {name}") }
     pick_escort(tab, "Give an escort", "tom · 0 of 6")
     expect afloat_on(tab)
@@ -71,7 +72,7 @@ test "landing from an old screen, or with an old tick, never ends a later trip"
     with scenarios, test_tabs {
   is_behind = each(false, true)
   play(() => {
-    Slipway { tom, una, una_id, isla, maya, .. } = on_the_slipway()
+    (People { tom, una, una_id, .. }, Children { isla, maya, .. }) = three_placed()
     send_out(tom, [isla, maya], una_id)
     tab = tom.open_tab("/")
     tab.click("Tick all: With una")
@@ -90,7 +91,7 @@ test "landing from an old screen, or with an old tick, never ends a later trip"
 test "a launch or a landing is saved once, whatever the network does" with scenarios, test_tabs {
   fault = each(0..3)
   play(() => {
-    tom = on_the_slipway().tom
+    (People { tom, .. }, _) = three_placed()
     tab = tom.open_tab("/")
     for (tick, button, out) in [("Launch Isla", "Launch alone", 1), ("Afloat: Isla", "Land", 0)] {
       tab.click(tick)
@@ -110,7 +111,7 @@ test "a launch or a landing is saved once, whatever the network does" with scena
 
 test "namesakes who are afloat are told apart" with scenarios, test_tabs {
   play(() => {
-    Slipway { tom, bo, una_id, isla, .. } = on_the_slipway()
+    (People { tom, bo, una_id, .. }, Children { isla, .. }) = three_placed()
     send_out(tom, [isla, enrolled(tom, bo, "isla", 20)], una_id)
     expect tom.open_tab("/").texts(css(".afloat .namesake")).sorted()
       == ["Child of ann (ann@example.com)", "Child of bo (bo@example.com)"]
@@ -121,9 +122,9 @@ test "on a phone, the buttons for the ticked children are in view, and no messag
     with scenarios, test_tabs {
   set_time_limit(2m)
   play(() => {
-    school = on_the_slipway()
-    _ = with_five_out(school)
-    tab = school.tom.open_tab("/")
+    (people, _) = three_placed()
+    _ = with_five_out(people)
+    tab = people.tom.open_tab("/")
     tab.resize(360, 700)
     for target in ["Launch Maya", "Tick all: With una", "Land", "Launch alone"] {
       tab.click(target)

@@ -3,7 +3,7 @@ import test_tabs { css }
 import server/scenarios { wait }
 import ./main { play }
 import ./helpers/sailing { bring_in, hand_to, send_back, send_out, who_is_out }
-import ./helpers/schools { Slipway, on_the_slipway }
+import ./helpers/schools { Children, People, three_placed }
 
 // What Una does with Maya, who is afloat again after each.
 type Step = nothing | hand_on | put_back | relaunch
@@ -18,10 +18,10 @@ test "a tick lands a child just if nobody has landed them since it was made"
   (before_tick, after_tick) =
     (each(Step.nothing, :put_back), each(Step.hand_on, :put_back, :relaunch))
   play(() => {
-    school = on_the_slipway()
-    Slipway { tom, una_id, isla, maya, .. } = school
+    (people, Children { isla, maya, .. }) = three_placed()
+    People { tom, una_id, .. } = people
     send_out(tom, [isla, maya], una_id)
-    take_step(school, before_tick)
+    take_step(people, maya, before_tick)
     tab = tom.open_tab("/")
     for name in ["Isla", "Maya"] { tab.click("Afloat: {name}") }
     match lag {
@@ -33,7 +33,7 @@ test "a tick lands a child just if nobody has landed them since it was made"
 
     is_pressed = lag is :pressed_offline | :press_held_up
     if is_pressed { tab.click("Land") }
-    take_step(school, after_tick)
+    take_step(people, maya, after_tick)
     if lag is :hidden { tab.show() } else { tab.set_network(:ok) }
     wait(10s)
 
@@ -50,8 +50,8 @@ test "a tick lands a child just if nobody has landed them since it was made"
   })
 }
 
-fn take_step(school: Slipway, step: Step) {
-  Slipway { una, tom_id, una_id, maya, .. } = school
+fn take_step(people: People, maya: Text, step: Step) {
+  People { una, tom_id, una_id, .. } = people
   match step {
     :nothing => {}
     :hand_on => hand_to(una, [maya], tom_id)

@@ -6,11 +6,11 @@ import ./roles { Role }
 import ./helpers/accounts { id_of, invited }
 import ./helpers/families { change_limit, enrolled, put_on_roll, sailor, take_off_roll }
 import ./helpers/sailing { bring_in, escorted, hand_to, send_out, stints_of, who_is_out }
-import ./helpers/schools { Slipway, on_the_slipway, with_five_out }
+import ./helpers/schools { Children, People, three_placed, with_five_out }
 
 test "if any child can't go then none does, and the refusal says who and why" with scenarios {
   play(() => {
-    Slipway { tom, ann, bo, una_id, isla, finn, maya, .. } = on_the_slipway()
+    (People { tom, ann, bo, una_id, .. }, Children { isla, finn, maya }) = three_placed()
     ashore = "Finn has to stay ashore, since the parent's limit is 10 knots."
     unescorted = "Maya needs an escort in 12 knots."
     expect send_out(tom, [isla, finn, maya], una_id) fails e
@@ -33,7 +33,7 @@ test "if any child can't go then none does, and the refusal says who and why" wi
 
 test "a launch goes by the placing when it's saved" with scenarios {
   play(() => {
-    Slipway { tom, ann, bo, una_id, isla, maya, .. } = on_the_slipway()
+    (People { tom, ann, bo, una_id, .. }, Children { isla, maya, .. }) = three_placed()
     change_limit(ann, isla, 11)
     take_off_roll(tom, maya)
     double = enrolled(tom, bo, "isla", 20)
@@ -47,7 +47,7 @@ test "a launch goes by the placing when it's saved" with scenarios {
 
 test "an escort is an instructor or an admin who can sign in" with scenarios {
   play(() => {
-    Slipway { admin, tom, isla, maya, .. } = on_the_slipway()
+    (People { admin, tom, .. }, Children { isla, maya, .. }) = three_placed()
     admin.send(Server.people.set_disabled(invited("dee", :instructor).1, true))
     admin.send(Server.people.invite("eve", "eve@example.com", :instructor))
     expect tom.send(Server.trips.escorts()).map(it => it.name) == ["Admin", "tom", "una"]
@@ -66,8 +66,8 @@ test "an escort is an instructor or an admin who can sign in" with scenarios {
 test "of two instructors who launch an escort's sixth child at once, one is refused"
     with scenarios {
   play(() => {
-    school = on_the_slipway()
-    (Slipway { admin, tom, una_id, .. }, kits) = (school, with_five_out(school))
+    (people, _) = three_placed()
+    (People { admin, tom, una_id, .. }, kits) = (people, with_five_out(people))
     expect send_out(tom, kits[5..], una_id) fails e
       and e.message
         == "una can't take Kit 6, Kit 7. That would make 7 afloat, and an escort has at most 6."
@@ -86,7 +86,7 @@ test "of two instructors who launch an escort's sixth child at once, one is refu
 
 test "landing ends just the trips that were shown" with scenarios {
   play(() => {
-    Slipway { tom, una, ann, una_id, isla, maya, .. } = on_the_slipway()
+    (People { tom, una, ann, una_id, .. }, Children { isla, maya, .. }) = three_placed()
     send_out(tom, [isla, maya], una_id)
     shown = stints_of(tom, [isla, maya])
     expect ann.send(Server.trips.land(shown[..1])) fails e and e.kind is :forbidden
@@ -99,7 +99,7 @@ test "landing ends just the trips that were shown" with scenarios {
 
 test "a child's latest landing is sent until the school's midnight" with scenarios {
   play(() => {
-    Slipway { tom, ann, isla, finn, .. } = on_the_slipway()
+    (People { tom, ann, .. }, Children { isla, finn, .. }) = three_placed()
     for hour in ["10", "11"] {
       send_out(tom, [isla])
       wait(1h)
@@ -119,7 +119,7 @@ test "a child's latest landing is sent until the school's midnight" with scenari
 test "a child who is afloat or has a trip waiting keeps their boat, and stays on the roll"
     with scenarios {
   play(() => {
-    Slipway { tom, una_id, maya, .. } = on_the_slipway()
+    (People { tom, una_id, .. }, Children { maya, .. }) = three_placed()
     send_out(tom, [maya], una_id)
     for refusal in ["is afloat. Land them first.", "has a trip waiting. Log or dismiss it first."] {
       expect put_on_roll(tom, maya, "Optimist") fails e and e.message == "Maya {refusal}"
@@ -135,8 +135,8 @@ test "a child who is afloat or has a trip waiting keeps their boat, and stays on
 
 test "an escort who has six takes no more until one is landed" with scenarios {
   play(() => {
-    school = on_the_slipway()
-    (Slipway { tom, ann, una_id, isla, .. }, kits) = (school, with_five_out(school))
+    (people, Children { isla, .. }) = three_placed()
+    (People { tom, ann, una_id, .. }, kits) = (people, with_five_out(people))
     send_out(tom, [kits[5]], una_id)
     send_out(tom, [isla])
     expect hand_to(tom, [isla], una_id) fails e
@@ -153,7 +153,7 @@ test "an escort who has six takes no more until one is landed" with scenarios {
 
 test "a screen that's behind changes no escort" with scenarios {
   play(() => {
-    Slipway { admin, tom, una, tom_id, una_id, isla, maya, .. } = on_the_slipway()
+    (People { admin, tom, una, tom_id, una_id, .. }, Children { isla, maya, .. }) = three_placed()
     send_out(tom, [maya, isla], una_id)
     late = Server.trips.set_escort(escorted(tom, [maya, isla]), tom_id)
     hand_to(una, [isla], id_of(admin, "admin"))
@@ -170,8 +170,8 @@ test "a screen that's behind changes no escort" with scenarios {
 test "an escort isn't disabled or made a parent until all of theirs are landed or handed on"
     with scenarios {
   play(() => {
-    school = on_the_slipway()
-    (Slipway { admin, tom, tom_id, una_id, .. }, kits) = (school, with_five_out(school))
+    (people, _) = three_placed()
+    (People { admin, tom, tom_id, una_id, .. }, kits) = (people, with_five_out(people))
     changes = [Server.people.set_disabled(una_id, true), Server.people.set_role(una_id, :parent)]
     for role in [Role.admin, :instructor] { admin.send(Server.people.set_role(una_id, role)) }
     _ = bring_in(tom, kits[..4])
@@ -190,7 +190,7 @@ test "an instructor who leaves just as they're made an escort does only one of t
     with scenarios {
   is_disabled = each(false, true)
   play(() => {
-    Slipway { admin, tom, una_id, maya, .. } = on_the_slipway()
+    (People { admin, tom, una_id, .. }, Children { maya, .. }) = three_placed()
     _ = simulate(only: [], () => tasks.map_index(2, i => match (i, is_disabled) {
       (0, _) => tom.post_call(Server.trips.launch([maya], una_id))
       (_, true) => admin.post_call(Server.people.set_disabled(una_id, true))

@@ -5,12 +5,12 @@ import ./helpers/accounts { joined }
 import ./helpers/sailing {
   closure_seen_by, enter_wind, placing_of, reopen_water, send_out, who_is_out,
 }
-import ./helpers/schools { Slipway, on_the_slipway }
+import ./helpers/schools { Children, People, three_placed }
 
 test "an instructor closes the water, every parent sees why, and nobody launches until it's reopened"
     with scenarios, test_tabs {
   play(() => {
-    Slipway { tom, una, ann, bo, isla, finn, maya, .. } = on_the_slipway()
+    (People { tom, una, ann, bo, .. }, Children { isla, finn, maya }) = three_placed()
     expect ann.send(Server.water.close("Thunder")) fails e and e.kind is :forbidden
     expect tom.post("/_calls/water/close", `{"reason":" "}`).status() == 400
     tab = tom.open_tab("/")
@@ -47,7 +47,7 @@ test "an instructor closes the water, every parent sees why, and nobody launches
 test "a closure lasts through a restart, and until the school's midnight on every screen"
     with scenarios, test_tabs {
   play(() => {
-    Slipway { tom, ann, isla, .. } = on_the_slipway()
+    (People { tom, ann, .. }, Children { isla, .. }) = three_placed()
     wait(12h)
     tom.send(Server.water.close("Thunder"))
     kill()
@@ -67,7 +67,7 @@ test "a closure lasts through a restart, and until the school's midnight on ever
 test "a late press doesn't lift a newer closure, even one for the same reason" with scenarios {
   is_reopened = each(false, true)
   play(() => {
-    Slipway { tom, una, .. } = on_the_slipway()
+    (People { tom, una, .. }, _) = three_placed()
     tom.send(Server.water.close("Thunder"))
     late = Server.water.reopen(Seen.of(closure_seen_by(una) else panic("it's closed")))
     if is_reopened { reopen_water(tom) }
@@ -80,7 +80,7 @@ test "a late press doesn't lift a newer closure, even one for the same reason" w
 test "a reason has at most 200 characters" with scenarios, test_tabs {
   letter = each("a", "ä", "🌩")
   play(() => {
-    Slipway { tom, ann, .. } = on_the_slipway()
+    (People { tom, ann, .. }, _) = three_placed()
     for length in [201, 100_000] {
       expect tom.post("/_calls/water/close", "\{\"reason\":\"{letter.repeat(length)}\"}").status()
         == 400

@@ -4,54 +4,14 @@ import server/scenarios { TestClient }
 import ../../share/wind { Knots }
 import ../school
 import ../trips { TripKey }
-import ./accounts { id_of, invited, joined, signed_in }
+import ./accounts { invited, joined, signed_in }
 import ./families { enrolled }
 import ./logbooks { helped, log_all, unaided }
 import ./sailing { bring_in, enter_wind, send_out }
 
-// A school with no children yet. Tom and Una are instructors, and Ann and Bo are parents.
-pub data Crew {
-  admin: TestClient,
-  tom: TestClient,
-  una: TestClient,
-  ann: TestClient,
-  bo: TestClient,
-}
-
-pub fn new_school() -> Crew {
-  (admin, (tom, _), (una, _)) =
-    (signed_in("admin"), invited("tom", :instructor), invited("una", :instructor))
-  for boat in ["Optimist", "Topper"] { admin.send(Server.school.add_boat(boat)) }
-  Crew { admin, tom, una, ann: joined("ann"), bo: joined("bo") }
-}
-
-// Most scenes start from this. Tom is an instructor, and Ann's daughter Isla sails an Optimist.
-pub data Cast { admin: TestClient, tom: TestClient, ann: TestClient, isla: Text }
-
-pub fn open_school(limit: Knots = 15) -> Cast {
-  (admin, (tom, _), ann) = (signed_in("admin"), invited("tom", :instructor), joined("ann"))
-  for boat in ["Optimist", "Topper"] { admin.send(Server.school.add_boat(boat)) }
-  isla = enrolled(tom, ann, "Isla", limit)
-  Cast { admin, tom, ann, isla }
-}
-
-// Ann's children are Isla and Finn, and the rest are Bo's. In 12 knots, each is on a different edge
-// of the rule.
-pub fn busy_school() -> Cast {
-  cast = open_school(limit: 15)
-  Cast { tom, ann, isla, .. } = cast
-  bo = joined("bo")
-  log_all(tom, isla, [unaided(18, 21), unaided(13, 14), helped(15, 7)])
-  log_all(tom, enrolled(tom, ann, "Finn", 11), [unaided(14, 14), unaided(14, 7)])
-  log_all(tom, enrolled(tom, bo, "Kit", 12), [unaided(16, 14), unaided(16, 7)])
-  log_all(tom, enrolled(tom, bo, "Maya", 20), [unaided(12, 21), unaided(11, 14), helped(14, 7)])
-  log_all(tom, enrolled(tom, bo, "Noah", 20, "Topper"), [unaided(20, 14), unaided(20, 7)])
-  cast
-}
-
-// A school in Helsinki, where it's just after 11:00 and the wind is 12 knots. Ann's Isla sails
-// alone, Bo's Maya sails with an instructor, and Ann's Finn is ashore.
-pub data Slipway {
+// Every school here has these people, and the Optimist and the Topper. Tom and Una are instructors,
+// and Ann and Bo are parents.
+pub data People {
   admin: TestClient,
   tom: TestClient,
   una: TestClient,
@@ -59,13 +19,44 @@ pub data Slipway {
   bo: TestClient,
   tom_id: Text,
   una_id: Text,
-  isla: Text,
-  finn: Text,
-  maya: Text,
 }
 
-pub fn on_the_slipway() -> Slipway {
-  Crew { admin, tom, una, ann, bo } = new_school()
+// It has no children, time zone or wind yet.
+pub fn empty_school() -> People {
+  (admin, (tom, tom_id), (una, una_id)) =
+    (signed_in("admin"), invited("tom", :instructor), invited("una", :instructor))
+  for boat in ["Optimist", "Topper"] { admin.send(Server.school.add_boat(boat)) }
+  People { admin, tom, una, ann: joined("ann"), bo: joined("bo"), tom_id, una_id }
+}
+
+// Ann's Isla sails an Optimist, and has no outings. This returns her id too.
+pub fn isla_enrolled(limit: Knots = 15) -> (People, Text) {
+  people = empty_school()
+  isla = enrolled(people.tom, people.ann, "Isla", limit)
+  (people, isla)
+}
+
+// Ann's children are Isla and Finn, and the rest are Bo's. In 12 knots, each is on a different edge
+// of the rule. This returns Isla's id too.
+pub fn five_enrolled() -> (People, Text) {
+  (people, isla) = isla_enrolled(limit: 15)
+  People { tom, ann, bo, .. } = people
+  log_all(tom, isla, [unaided(18, 21), unaided(13, 14), helped(15, 7)])
+  log_all(tom, enrolled(tom, ann, "Finn", 11), [unaided(14, 14), unaided(14, 7)])
+  log_all(tom, enrolled(tom, bo, "Kit", 12), [unaided(16, 14), unaided(16, 7)])
+  log_all(tom, enrolled(tom, bo, "Maya", 20), [unaided(12, 21), unaided(11, 14), helped(14, 7)])
+  log_all(tom, enrolled(tom, bo, "Noah", 20, "Topper"), [unaided(20, 14), unaided(20, 7)])
+  (people, isla)
+}
+
+// Each field is a child's id.
+pub data Children { isla: Text, finn: Text, maya: Text }
+
+// The school is in Helsinki, where it's just after 11:00 and the wind is 12 knots. Ann's Isla sails
+// alone, Bo's Maya sails with an instructor, and Ann's Finn is ashore.
+pub fn three_placed() -> (People, Children) {
+  people = empty_school()
+  People { admin, tom, ann, bo, .. } = people
   choose_zone(admin, "Europe/Helsinki")
   isla = enrolled(tom, ann, "Isla", 20, "Topper")
   finn = enrolled(tom, ann, "Finn", 10, "Topper")
@@ -73,16 +64,15 @@ pub fn on_the_slipway() -> Slipway {
   log_all(tom, isla, [unaided(15, 7, "Topper"), unaided(15, 6, "Topper")])
   log_all(tom, maya, [unaided(14, 7, "Topper")])
   enter_wind(tom, 12)
-  (tom_id, una_id) = (id_of(tom, "tom"), id_of(tom, "una"))
-  Slipway { admin, tom, una, ann, bo, tom_id, una_id, isla, finn, maya }
+  (people, Children { isla, finn, maya })
 }
 
-// Isla is afloat alone, and Maya with Una.
-pub fn two_afloat() -> Slipway {
-  school = on_the_slipway()
-  send_out(school.tom, [school.isla])
-  send_out(school.tom, [school.maya], school.una_id)
-  school
+// As in `three_placed`, but Isla is afloat alone, and Maya with Una.
+pub fn two_afloat() -> (People, Children) {
+  (people, children) = three_placed()
+  send_out(people.tom, [children.isla])
+  send_out(people.tom, [children.maya], people.una_id)
+  (people, children)
 }
 
 // ## Adding to a school
@@ -93,15 +83,15 @@ pub fn choose_zone(admin: TestClient, zone: Text) {
 }
 
 // Seven more children who sail with an instructor, of whom Una has the first five afloat.
-pub fn with_five_out(school: Slipway) -> List<Text> {
-  ids = [1, 2, 3, 4, 5, 6, 7].map(n => enrolled(school.tom, school.bo, "Kit {n}", 20, "Topper"))
-  send_out(school.tom, ids[..5], school.una_id)
+pub fn with_five_out(people: People) -> List<Text> {
+  ids = [1, 2, 3, 4, 5, 6, 7].map(n => enrolled(people.tom, people.bo, "Kit {n}", 20, "Topper"))
+  send_out(people.tom, ids[..5], people.una_id)
   ids
 }
 
 // Enters the wind, and takes a child out with Una and back in.
-pub fn sail(school: Slipway, child_id: Text, wind: Knots = 12) -> TripKey {
-  enter_wind(school.una, wind)
-  send_out(school.una, [child_id], school.una_id)
-  bring_in(school.una, [child_id])[0]
+pub fn sail(people: People, child_id: Text, wind: Knots = 12) -> TripKey {
+  enter_wind(people.una, wind)
+  send_out(people.una, [child_id], people.una_id)
+  bring_in(people.una, [child_id])[0]
 }
