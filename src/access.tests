@@ -19,7 +19,9 @@ import ./school
 import ./trips { TripKey }
 import ./water
 import ./helpers/accounts { id_of, invited, joined, mailed_code, signed_in }
-import ./helpers/families { address_of, enrolled, invite_parent, listing_seen_by, second_seen_by }
+import ./helpers/families {
+  address_of, enrolled, invite_parent, listing_seen_by, second_seen_by, take_off_roll,
+}
 import ./helpers/logbooks { log_all, logbook, unaided }
 import ./helpers/sailing {
   bring_in, enter_wind, escorted, hand_to, landings_of, reopen_water, send_back, send_out,
@@ -123,7 +125,7 @@ fn make_secret(people: People, isla: Str, secret: Secret) -> Reply {
     :boat => tom.post_call(Server.roll.enroll(isla, listing_seen_by(tom, isla), "Topper"))
     :sibling => ann.post_call(Server.children.register("Finn", 8))
     :name => {
-      tom.send(Server.roll.take_off(isla, listing_seen_by(tom, isla)))
+      take_off_roll(tom, isla)
       ann.post_call(Server.children.rename(isla, Edit.of("Isla", "Isla Reid")))
     }
     :invitation => ann.post_call(Server.parents.invite(isla, address_of("cy")))
@@ -277,7 +279,7 @@ fn share_children(user: TestClient, name: Str) -> TestClient {
 // last two calls as the parents if the set-up ends with them.
 fn mend_mistakes(clerk: TestClient, user: TestClient, child: Text, name: Str) {
   id = user.send(Server.children.register("Typo {name}", 12))
-  clerk.send(Server.roll.take_off(id, listing_seen_by(clerk, id)))
+  take_off_roll(clerk, id)
   _ = user.send(Server.children.rename(id, Edit.of("Typo {name}", "Spare {name}")))
   user.send(Server.children.delete(id, Seen.of("Spare {name}")))
 

@@ -7,11 +7,11 @@ import ./main { play }
 import ./outings
 import ./school
 import ./helpers/accounts { invited, joined, signed_in }
-import ./helpers/families { enrolled }
+import ./helpers/families { change_limit, enrolled }
 import ./helpers/logbooks { log_all, logbook, unaided }
 import ./helpers/sailing { enter_wind, send_out }
 import ./helpers/schools { People, choose_zone, five_enrolled, isla_enrolled }
-import ./helpers/screens { alerts_on, lists, stale_notice, type_wind }
+import ./helpers/screens { alerts_on, lists, pick_boat, stale_notice, type_wind }
 
 test "entering the wind puts each child in one list, with the reason" with scenarios, test_tabs {
   play(() => {
@@ -63,7 +63,7 @@ test "a lowered limit brings a child ashore on an open board, with an alert if t
     type_wind(tab, "12")
     send_out(tom, [isla])
     wait(1m)
-    _ = ann.send(Server.children.set_limit(isla, Edit.of(15, 10)))
+    change_limit(ann, isla, 10)
     expect becomes_true(5s, () => lists(tab) == ["Kit", "Maya Noah", "Finn Isla"])
     expect alerts_on(tab) == ["Bring in: Isla"] and tab.texts(css(".board .badge")) == ["Afloat"]
   })
@@ -172,8 +172,7 @@ test "a child isn't enrolled under a name that the instructor hasn't seen"
     tab = tom.open_tab("/")
     tab.set_network(:offline)
     _ = bo.send(Server.children.rename(kit, Edit.of("Kit", "Isla")))
-    tab.click("Enroll: Kit")
-    tab.click(css("[role=menuitemradio]", text: "Optimist"))
+    pick_boat(tab, "Enroll: Kit", "Optimist")
     tab.set_network(:ok)
     wait(30s)
     expect lists(tab) == ["", "", "Isla"] and tab.is_visible("Enroll: Isla")
@@ -206,7 +205,7 @@ test "an offline board says that it's behind, until it shows the limit that was 
     expect not tab.is_visible(stale_notice)
 
     tab.set_network(:offline)
-    _ = ann.send(Server.children.set_limit(isla, Edit.of(15, 10)))
+    change_limit(ann, isla, 10)
     for outage in [5s, 10m] {
       wait(outage)
       expect tab.is_visible(stale_notice) and lists(tab) == ["Isla Kit", "Maya Noah", "Finn"]
@@ -266,7 +265,7 @@ test "a board that's behind can't be made to look up to date" with scenarios, te
     tab.set_network(:offline)
     wait(5s)
     if tab.is_visible("Dismiss") { tab.click("Dismiss") }
-    _ = ann.send(Server.children.set_limit(isla, Edit.of(15, 10)))
+    change_limit(ann, isla, 10)
     wait(10m)
     expect tab.is_visible(stale_notice)
   })

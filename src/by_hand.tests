@@ -9,14 +9,9 @@ import ./helpers/families { enrolled }
 import ./helpers/logbooks { logbook, unaided }
 import ./helpers/sailing { bring_in, enter_wind, send_back, send_out, waiting_names, who_is_out }
 import ./helpers/schools { Children, People, sail, three_placed }
+import ./helpers/screens { fill_in_outing }
 
 const confirming = "This is a different sail"
-
-fn fill_in(tab: BrowserTab, opener: Str) {
-  tab.click(opener)
-  tab.type("Wind during the outing", "12")
-  tab.click("Yes, unaided")
-}
 
 fn trips_on(tab: BrowserTab) -> List<Text> { tab.texts(css(".unlogged li")) }
 
@@ -32,7 +27,7 @@ test "logging by hand shows yesterday's trip, and is saved only once it's confir
     wait(24h)
     enter_wind(tom, 12)
     tab = tom.open_tab("/")
-    fill_in(tab, "Log an outing for Kit")
+    fill_in_outing(tab, opener: "Log an outing for Kit")
     tab.click("Save outing")
     expect logbook(tom, kit).is_empty()
     ending = if is_landed { "waiting to be logged" } else { "still afloat" }
@@ -43,7 +38,7 @@ test "logging by hand shows yesterday's trip, and is saved only once it's confir
     expect (waiting_names(tom).size, who_is_out(tom).size)
       == if is_landed { (1, 0) } else { (0, 1) }
 
-    fill_in(tab, "Log an outing for Maya")
+    fill_in_outing(tab, opener: "Log an outing for Maya")
     expect not tab.is_visible(confirming)
     tab.click("Save outing")
     expect logbook(tom, maya).size == 2
@@ -87,7 +82,7 @@ test "a trip that starts while the form is open has to be seen and confirmed"
     People { tom, una, una_id, .. } = people
     if had_another { _ = sail(people, maya) }
     tab = tom.open_tab(if is_from_board { "/" } else { "/children/{maya}" })
-    fill_in(tab, if is_from_board { "Log an outing for Maya" } else { "Log outing" })
+    fill_in_outing(tab, opener: if is_from_board { "Log an outing for Maya" } else { "Log outing" })
     if had_another { tab.click(confirming) }
 
     tab.set_network(:offline)

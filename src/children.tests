@@ -1,10 +1,9 @@
 import test_tabs { css, open_tab }
 import server/scenarios { becomes_true, kill, start }
 import ./main { play }
-import ./roll
 import ./sailors
 import ./helpers/accounts { invited, join_by_form, joined, signed_in }
-import ./helpers/families { listing_seen_by, names_seen_by, sailor }
+import ./helpers/families { change_limit, names_seen_by, sailor, take_off_roll }
 import ./helpers/logbooks { log_all, unaided }
 import ./helpers/schools { People, isla_enrolled }
 
@@ -88,7 +87,7 @@ test "a raise that arrives late doesn't undo a lower limit that was saved since"
   play(() => {
     ann = joined("ann")
     isla = ann.send(Server.children.register("Isla", 12))
-    _ = ann.send(Server.children.set_limit(isla, Edit.of(12, 8)))
+    change_limit(ann, isla, 8)
     expect ann.send(Server.children.set_limit(isla, Edit.of(12, 20))) fails e
       and e.code == "changed_elsewhere"
     expect sailor(ann, isla).limit == 8
@@ -118,7 +117,7 @@ test "a parent corrects a child's name once they're off the roll, but not to a s
     tab.type("Child's full name", "Finn")
     tab.click("Save name")
     expect tab.has_text(css("dialog"), "Ask an instructor to take Isla off the roll first.")
-    tom.send(Server.roll.take_off(isla, listing_seen_by(tom, isla)))
+    take_off_roll(tom, isla)
     tab.click("Save name")
     expect tab.has_text(css("dialog"), "You already have a child with that name.")
     tab.type("Child's full name", "Isla Reid")
@@ -139,7 +138,7 @@ test "only their parent can delete a child, and only once they're off the roll"
     expect ann.send(deleting) fails e
       and e.message == "Ask an instructor to take Isla off the roll first."
 
-    tom.send(Server.roll.take_off(isla, listing_seen_by(tom, isla)))
+    take_off_roll(tom, isla)
     expect admin.send(deleting) fails e and e.kind is :forbidden
     tab = ann.open_tab("/children/{isla}")
     tab.click("Delete child")

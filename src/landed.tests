@@ -4,14 +4,13 @@ import test_tabs { css }
 import server/scenarios { wait }
 import ./children
 import ./main { play }
-import ./helpers/accounts { id_of }
 import ./helpers/families { enrolled, sailor, take_off_roll }
 import ./helpers/logbooks { days_ago, log_all, logbook, unaided }
 import ./helpers/sailing {
   bring_in, enter_wind, placing_of, send_back, send_out, trips_of, waiting_names, went,
 }
 import ./helpers/schools { Children, People, sail, three_placed, two_afloat }
-import ./helpers/screens { open_form }
+import ./helpers/screens { open_trips_form }
 
 test "each trip becomes one outing, with its launch's date and boat" with scenarios {
   play(() => {
@@ -84,11 +83,11 @@ test "a dismissed trip adds no outing, and frees the child to leave the roll" wi
 test "a trip that's landed the next day is dated by its launch, in the school's zone"
     with scenarios {
   play(() => {
-    (People { tom, .. }, Children { isla, maya, .. }) = two_afloat()
+    (People { tom, tom_id, .. }, Children { isla, maya, .. }) = two_afloat()
     wait(13h + 30m)  // It's past midnight in Helsinki, but not in UTC.
     _ = bring_in(tom, [maya])
     enter_wind(tom, 12)
-    send_out(tom, [maya], id_of(tom, "tom"))
+    send_out(tom, [maya], tom_id)
     for trip in bring_in(tom, [isla, maya]) { tom.send(Server.landed.log(12, [went(trip)])) }
     expect logbook(tom, isla)[0].report.day == days_ago(0)
     expect logbook(tom, maya)[0].report.day == days_ago(-1)
@@ -122,7 +121,7 @@ test "one form logs the ticked trips, and a colleague's copy of it is then refus
     enter_wind(tom, 14)
     wait(45m)
     _ = bring_in(tom, [isla, maya])
-    (toms, unas) = (open_form(tom), open_form(una))
+    (toms, unas) = (open_trips_form(tom), open_trips_form(una))
     expect toms.texts(css(".landed li small"))
       == List.filled(2, Text("Topper · 9:00 AM to 9:45 AM"))
     expect toms.value("Wind during the trips") == "" and toms.count(css(".line :checked")) == 0
@@ -159,7 +158,7 @@ test "the form asks about a second outing on one day, whether the first is saved
     _ = bring_in(tom, [isla])
     send_out(tom, [isla])
     _ = bring_in(tom, [isla])
-    tab = open_form(tom)
+    tab = open_trips_form(tom)
     tab.type("Wind during the trips", "12")
     for line in [1, 2] { tab.click(css(".line:nth-of-type({line}) [value=helped]")) }
     expect tab.texts(css(".already-logged p"))
@@ -223,7 +222,7 @@ test "a trip is logged once, whatever the network does" with scenarios, test_tab
   play(() => {
     (People { tom, .. }, Children { maya, .. }) = two_afloat()
     _ = bring_in(tom, [maya])
-    tab = open_form(tom)
+    tab = open_trips_form(tom)
     tab.type("Wind during the trips", "12")
     tab.click("Maya: Unaided")
     tab.set_network(each(:lost_request(1), :lost_reply(1), :repeat(5s)))
@@ -249,7 +248,7 @@ test "Monday's light sail isn't logged in Tuesday's wind" with scenarios, test_t
     refusal = mixed_days("Monday, March 1, 2027 and Tuesday, March 2, 2027")
     expect tom.send(Server.landed.log(18, [went(mondays), went(tuesdays)])) fails e
       and e.message == refusal
-    tab = open_form(tom)
+    tab = open_trips_form(tom)
     expect tab.is_visible(refusal) and not tab.is_visible("Wind during the trips")
     expect logbook(tom, kit).is_empty() and waiting_names(tom) == ["Kit", "Kit"]
 

@@ -6,7 +6,7 @@ import ./helpers/families { enrolled }
 import ./helpers/logbooks { log_all, unaided }
 import ./helpers/sailing { enter_wind }
 import ./helpers/schools { People, choose_zone, empty_school }
-import ./helpers/screens { stale_notice }
+import ./helpers/screens { stale_notice, type_wind }
 
 // Ann's daughter sails alone in 12 knots. No other figure on her screens is 12.
 fn sailing_alone(people: People) -> Text {
@@ -108,8 +108,7 @@ test "a screen that wakes up offline the next morning clears nobody, and then ta
 
     tab.set_network(:ok)
     expect becomes_true(30s, () => tab.is_visible("Tuesday, March 2, 2027"))
-    tab.type("Wind now", "12")
-    tab.click("Enter wind")
+    type_wind(tab, "12")
     expect shows_clearance(tab)
   })
 }

@@ -1,11 +1,12 @@
 import tasks
-import test_tabs { BrowserTab, css, in_row }
+import test_tabs { css, in_row }
 import server/scenarios { becomes_true, wait }
 import ./main { play }
 import ./helpers/families { enrolled, sailor }
 import ./helpers/logbooks { days_ago, helped, log_all, logbook, unaided }
 import ./helpers/sailing { enter_wind, placing_of }
 import ./helpers/schools { People, choose_zone, empty_school, isla_enrolled }
+import ./helpers/screens { fill_in_outing }
 
 test "a parent reads the reports, latest first, but can't write one" with scenarios {
   play(() => {
@@ -124,9 +125,7 @@ test "an outing is logged once, whatever the network does" with scenarios, test_
   play(() => {
     (People { tom, .. }, isla) = isla_enrolled()
     tab = tom.open_tab("/children/{isla}")
-    tab.click("Log outing")
-    tab.type("Wind during the outing", "12")
-    tab.click("Yes, unaided")
+    fill_in_outing(tab)
     tab.set_network(each(:lost_request(1), :lost_reply(1), :repeat(5s)))
     tab.click("Save outing")
     wait(45s)
@@ -178,9 +177,7 @@ test "a new outing has no wind until one is typed for it" with scenarios, test_t
       :latest_reading => enter_wind(tom, 17)
       :last_outing => log_all(tom, isla, [unaided(17, 2)])
       :just_saved | :just_canceled => {
-        tab.click(open)
-        tab.type("Wind during the outing", "17")
-        tab.click("Yes, unaided")
+        fill_in_outing(tab, opener: open, wind: "17")
         tab.click(if other is :just_saved { "Save outing" } else { "Cancel" })
       }
     }
@@ -282,7 +279,14 @@ test "a day gets another outing only once each that's there has been confirmed a
     log_all(tom, isla, [unaided(12, 7)])
     if had_another { log_all(admin, isla, [helped(5)]) }
     tab = tom.open_tab("/children/{isla}")
-    save = fill_in_todays_outing(tab, is_correction)
+    if is_correction {
+      for target in ["Change the outing on Feb 22, 2027", "Correct"] { tab.click(target) }
+      tab.type("Date", "2027-03-01")
+    } else {
+      fill_in_outing(tab)
+    }
+
+    save = if is_correction { "Save correction" } else { "Save outing" }
     if had_another { tab.click("This is a different outing") }
 
     tab.set_network(:offline)
@@ -301,19 +305,4 @@ test "a day gets another outing only once each that's there has been confirmed a
     tab.click(save)
     expect logbook(tom, isla).count(entry => entry.report.day == days_ago(0)) == 2
   })
-}
-
-// Returns the label of the button that saves it.
-fn fill_in_todays_outing(tab: BrowserTab, is_correction: Bool) -> Text {
-  if is_correction {
-    tab.click("Change the outing on Feb 22, 2027")
-    tab.click("Correct")
-    tab.type("Date", "2027-03-01")
-    return "Save correction"
-  }
-
-  tab.click("Log outing")
-  tab.type("Wind during the outing", "12")
-  tab.click("Yes, unaided")
-  "Save outing"
 }

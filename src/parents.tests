@@ -6,8 +6,8 @@ import ./main { play }
 import ./roll
 import ./helpers/accounts { invited, joined, signed_in }
 import ./helpers/families {
-  enrolled, invite_parent, listing_seen_by, names_seen_by, put_on_roll, sailor, second_seen_by,
-  take_off_roll,
+  change_limit, enrolled, invite_parent, listing_seen_by, names_seen_by, put_on_roll, sailor,
+  second_seen_by, take_off_roll,
 }
 import ./helpers/logbooks { log_all, unaided }
 import ./helpers/sailing { enter_wind, placing_of }
@@ -27,9 +27,9 @@ test "each parent has their own limit, and the lower one applies" with scenarios
     cy = with_cy(ann, isla, 10)
     enter_wind(tom, 12)
     expect placing_of(tom, isla) == :ashore
-    _ = ann.send(Server.children.set_limit(isla, Edit.of(15, 18)))
+    change_limit(ann, isla, 18)
     expect sailor(tom, isla).limit == 10
-    _ = cy.send(Server.children.set_limit(isla, Edit.of(10, 25)))
+    change_limit(cy, isla, 25)
     expect sailor(tom, isla).limit == 18 and placing_of(tom, isla) == :with_instructor
   })
 }
@@ -105,12 +105,12 @@ test "a second parent's limit goes only when they leave" with scenarios, test_ta
     expect tom.send(removing) fails e
       and e.message == "A parent who has accepted can't be removed. Only they can leave."
     expect tom.open_tab("/children/{maya}").count(css(".family li button")) == 0
-    _ = tom.send(Server.children.set_limit(maya, Edit.of(25, 5)))
+    change_limit(tom, maya, 5)
     expect tom.send(removing) fails e and e.kind is :forbidden
     take_off_roll(tom, maya)
     expect tom.send(removing) fails e and e.kind is :forbidden
 
-    _ = tom.send(Server.children.set_limit(maya, Edit.of(5, 25)))
+    change_limit(tom, maya, 25)
     put_on_roll(una, maya)
     expect placing_of(una, maya) == :ashore
     bo.send(removing)

@@ -1,5 +1,5 @@
 import tasks
-import test_tabs { css }
+import test_tabs
 import server/scenarios { anonymous, checkpoint }
 import ./children
 import ./main { play }
@@ -11,6 +11,7 @@ import ./helpers/families {
   enrolled, invite_parent, listing_seen_by, put_on_roll, sailor, second_seen_by, take_off_roll,
 }
 import ./helpers/schools { People, empty_school }
+import ./helpers/screens { pick_boat }
 
 test "an admin invites someone as staff, demotes them, and disables them"
     with scenarios, test_tabs {
@@ -79,8 +80,7 @@ test "neither parent can be disabled while their child is enrolled, or the other
     take_off_roll(tom, isla)
     tom.send(Server.people.set_disabled(id_of(tom, "bo"), true))
     dock = tom.open_tab("/children/{isla}")
-    dock.click("Enroll: Isla")
-    dock.click(css("[role=menuitemradio]", text: "Topper"))
+    pick_boat(dock, "Enroll: Isla", "Topper")
     expect dock.is_visible(
       "Isla can't be enrolled while a parent is disabled: bo (bo@example.com)."
     )

@@ -15,7 +15,7 @@ import ./helpers/sailing {
   waiting_names, went, who_is_out,
 }
 import ./helpers/schools { Children, People, three_placed, two_afloat, with_five_out }
-import ./helpers/screens { afloat_on, alerts_on, open_form, reasons_on, whereabouts_on }
+import ./helpers/screens { afloat_on, alerts_on, open_trips_form, reasons_on, whereabouts_on }
 
 fn put_back_once(before: Sailor) -> Sailor {
   Sailor { ..before, afloat: before.afloat.map(trip => Afloat { ..trip, times_put_back: 1 }) }
@@ -420,7 +420,7 @@ test "a form that's open for a trip drops a landing that's taken back" with scen
   play(() => {
     (People { tom, una, .. }, Children { maya, .. }) = two_afloat()
     trips = bring_in(tom, [maya])
-    tab = open_form(tom)
+    tab = open_trips_form(tom)
     tab.type("Wind during the trips", "12")
     tab.click("Maya: Unaided")
     send_back(una, trips)

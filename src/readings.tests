@@ -3,8 +3,7 @@ import server/scenarios { kill, start, wait }
 import ../share/placing { Placing }
 import ./children
 import ./main { play }
-import ./roll
-import ./helpers/families { listing_seen_by }
+import ./helpers/families { take_off_roll }
 import ./helpers/logbooks { log_all, unaided }
 import ./helpers/sailing { enter_wind, placing_of, readings_seen_by }
 import ./helpers/schools { People, choose_zone, isla_enrolled }
@@ -95,7 +94,7 @@ test "a child who isn't enrolled isn't placed" with scenarios {
   play(() => {
     (People { tom, ann, .. }, isla) = isla_enrolled()
     finn = ann.send(Server.children.register("Finn", 20))
-    tom.send(Server.roll.take_off(isla, listing_seen_by(tom, isla)))
+    take_off_roll(tom, isla)
     enter_wind(tom, 8)
     expect placing_of(ann, isla) is none and placing_of(ann, finn) is none
   })

@@ -1,6 +1,6 @@
 // Enrolling a child who has been renamed.
 import calls { Edit, Seen }
-import test_tabs { css }
+import test_tabs
 import server/scenarios { TestClient, wait }
 import ../share/placing { Placing }
 import ./children
@@ -11,6 +11,7 @@ import ./helpers/families { enrolled, listing_seen_by, put_on_roll, sailor, take
 import ./helpers/logbooks { log_all, logbook, unaided }
 import ./helpers/sailing { enter_wind, placing_of }
 import ./helpers/schools { People, empty_school }
+import ./helpers/screens { fill_in_outing, pick_boat }
 
 fn rename(parent: TestClient, child_id: Str, name: Text) {
   _ = parent.send(Server.children.rename(child_id, Edit.of(sailor(parent, child_id).name, name)))
@@ -36,8 +37,7 @@ test "a renamed child gets their outings only once an instructor says it's the s
 
     tab = tom.open_tab("/children/{id}")
     for (answer, placing) in [("Cancel", none), ("It's the same child", some(Placing.alone))] {
-      tab.click("Enroll: Rory")
-      tab.click(css("[role=menuitemradio]", text: "Topper"))
+      pick_boat(tab, "Enroll: Rory", "Topper")
       expect tab.is_visible("Is Rory the child who was called Isla?")
       tab.click(answer)
       expect placing_of(tom, id) == placing
@@ -67,8 +67,7 @@ test "a confirmation doesn't cover a name that's given while the question is ope
     (People { tom, ann, .. }, id) = (people, former_sailor(people))
     rename(ann, id, "Isla Reid")
     tab = tom.open_tab("/children")
-    tab.click("Enroll: Isla Reid")
-    tab.click(css("[role=menuitemradio]", text: "Topper"))
+    pick_boat(tab, "Enroll: Isla Reid", "Topper")
     if is_offline { tab.set_network(:offline) }
     rename(ann, id, "Rory")
     wait(5s)
@@ -89,10 +88,8 @@ test "no outing is logged for a renamed child until they have their name back"
     expect log_all(tom, id, [unaided(9)]) fails e and e.message == refusal
 
     tab = tom.open_tab("/children/{id}")
-    tab.click("Log outing")
+    fill_in_outing(tab, wind: "9")
     tab.type("Boat type", "Topper")
-    tab.type("Wind during the outing", "9")
-    tab.click("Yes, unaided")
     tab.click("Save outing")
     expect tab.is_visible(refusal) and logbook(tom, id).size == 2
 

@@ -8,6 +8,7 @@ import ./helpers/families {
   Slip, enrolled, invite_parent, listing_seen_by, put_on_roll, retyped, sailor, take_off_roll,
 }
 import ./helpers/schools { People, empty_school, five_enrolled, isla_enrolled }
+import ./helpers/screens { pick_boat }
 
 test "an instructor enrolls a child, moves another, and takes one off the roll"
     with scenarios, test_tabs {
@@ -16,10 +17,8 @@ test "an instructor enrolls a child, moves another, and takes one off the roll"
     _ = ann.send(Server.children.register("Finn", 8))
     tab = tom.open_tab("/children")
     expect tab.texts(css("td:nth-child(2)")) == ["Waiting to be enrolled", "Optimist"]
-    tab.click("Enroll: Finn")
-    tab.click(css("[role=menuitemradio]", text: "Optimist"))
-    tab.click("Change boat: Isla")
-    tab.click(css("[role=menuitemradio]", text: "Topper"))
+    pick_boat(tab, "Enroll: Finn", "Optimist")
+    pick_boat(tab, "Change boat: Isla", "Topper")
     expect tab.texts(css("td:nth-child(2)")) == ["Optimist", "Topper"]
     tab.click("Change boat: Isla")
     tab.click("Take off the roll")
@@ -53,7 +52,7 @@ test "an enrolled child's boat type is always one of the school's" with scenario
     expect admin.send(Server.school.remove_boat("Optimist")) fails e
       and e.message == "Move the children who sail the Optimist to another boat type first."
     admin.send(Server.school.remove_boat("Topper"))
-    expect tom.send(Server.roll.enroll(isla, listing_seen_by(tom, isla), "Topper")) fails e
+    expect put_on_roll(tom, isla, "Topper") fails e
       and e.message == "The school has no boat type called Topper."
   })
 }
@@ -90,13 +89,11 @@ test "an instructor can't replace a child with a copy of their own" with scenari
     unas = una.open_tab("/")
     expect unas.texts(css(".new-children .namesake"))
       == ["ann (ann@example.com) has a child of that name · Off the roll"]
-    unas.click("Enroll: finn")
-    unas.click(css("[role=menuitemradio]", text: "Topper"))
+    pick_boat(unas, "Enroll: finn", "Topper")
     unas.click("Enroll anyway")
 
     toms.visit("/children/{double}")
-    toms.click("Change boat: finn")
-    toms.click(css("[role=menuitemradio]", text: "Optimist"))
+    pick_boat(toms, "Change boat: finn", "Optimist")
     expect sailor(una, double).enrollment == :enrolled("Optimist")
     toms.click("Change boat: finn")
     toms.click("Take off the roll")
@@ -186,8 +183,7 @@ test "enrolling a namesake from any screen first says whose the other is"
       and e.message == "{whose} Confirm that this is a different child."
     tab = una.open_tab(["/", "/children", "/children/{id}"][screen])
     for (answer, then) in [("Cancel", before.enrollment), ("Enroll anyway", :enrolled("Topper"))] {
-      tab.click("Enroll: finn")
-      tab.click(css("[role=menuitemradio]", text: "Topper"))
+      pick_boat(tab, "Enroll: finn", "Topper")
       expect tab.is_visible(whose) and sailor(una, id) == before
       tab.click(answer)
       expect sailor(una, id).enrollment == then
@@ -202,8 +198,7 @@ test "going on doesn't cover a namesake who is registered while the question is 
     _ = tom.send(Server.children.register("Finn", 30))
     id = bo.send(Server.children.register("finn", 30))
     tab = una.open_tab("/children/{id}")
-    tab.click("Enroll: finn")
-    tab.click(css("[role=menuitemradio]", text: "Topper"))
+    pick_boat(tab, "Enroll: finn", "Topper")
     _ = ann.send(Server.children.register("FINN", 8))
     tab.click("Enroll anyway")
     expect tab.screen().contains("ann (ann@example.com) has a child of that name")

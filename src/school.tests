@@ -1,9 +1,8 @@
 import test_tabs { css }
 import server/scenarios
 import ./main { play }
-import ./roll
 import ./helpers/accounts { invited, signed_in }
-import ./helpers/families { Slip, listing_seen_by, retyped }
+import ./helpers/families { Slip, put_on_roll, retyped, take_off_roll }
 import ./helpers/logbooks { log_all, unaided }
 import ./helpers/sailing { enter_wind, placing_of }
 import ./helpers/schools { People, choose_zone, isla_enrolled }
@@ -30,7 +29,7 @@ test "experience in a boat type counts again once it's put back" with scenarios 
     admin.send(Server.school.remove_boat("Topper"))
     admin.send(Server.school.add_boat("topper"))
     put_back = admin.send(Server.school.settings()).boats[1]
-    tom.send(Server.roll.enroll(isla, listing_seen_by(tom, isla), put_back))
+    put_on_roll(tom, isla, put_back)
     enter_wind(tom, 12)
     expect placing_of(tom, isla) == :alone
   })
@@ -44,10 +43,7 @@ test "a boat type that's put back is spelled as in the logbooks, however it's ty
     (People { admin, tom, .. }, isla) = isla_enrolled()
     admin.send(Server.school.add_boat(name))
     log_all(tom, isla, [unaided(12, 2, name), unaided(12, 1)])
-    if is_off_roll {
-      tom.send(Server.roll.take_off(isla, listing_seen_by(tom, isla)))
-    }
-
+    if is_off_roll { take_off_roll(tom, isla) }
     admin.send(Server.school.remove_boat(name))
     admin.send(Server.school.add_boat(typed))
     expect admin.send(Server.school.settings()).boats == ["Optimist", "Topper", name]

@@ -52,10 +52,10 @@ pub fn take_off_roll(instructor: TestClient, child_id: Str) {
 
 // ## Parents
 
+// Changes this parent's own limit, from a screen that's up to date.
 pub fn change_limit(parent: TestClient, child_id: Str, limit: Int) {
-  _ = parent.send(
-    Server.children.set_limit(child_id, Edit.of(sailor(parent, child_id).limit, limit))
-  )
+  own = sailor(parent, child_id).parents.first_where(it => it.is_me)?.limit else panic("not theirs")
+  _ = parent.send(Server.children.set_limit(child_id, Edit.of(own, limit)))
 }
 
 pub fn address_of(name: Str) -> Email {

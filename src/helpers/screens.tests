@@ -39,7 +39,19 @@ pub fn pick_escort(tab: BrowserTab, menu: Str, choice: Str) {
   tab.click(css("[role=menuitem]", text: choice))
 }
 
-pub fn open_form(instructor: TestClient) -> BrowserTab {
+pub fn pick_boat(tab: BrowserTab, menu: Str, boat: Str) {
+  tab.click(menu)
+  tab.click(css("[role=menuitemradio]", text: boat))
+}
+
+// Opens the form for logging by hand, and fills in an unaided outing without saving it.
+pub fn fill_in_outing(tab: BrowserTab, opener: Str = "Log outing", wind: Str = "12") {
+  tab.click(opener)
+  tab.type("Wind during the outing", wind)
+  tab.click("Yes, unaided")
+}
+
+pub fn open_trips_form(instructor: TestClient) -> BrowserTab {
   tab = instructor.open_tab("/")
   tab.click("Tick all trips")
   tab.click("Log trips")
