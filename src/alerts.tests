@@ -149,20 +149,3 @@ test "a placing is worded as a clearance, and not as where the child is" with sc
     expect not tab.screen().contains("Sailing with") and not tab.screen().contains("Staying ashore")
   })
 }
-
-test "past midnight, a parent's cut-off screen drops the landing and keeps the trip"
-    with scenarios, test_tabs {
-  play(() => {
-    (People { tom, ann, .. }, Children { isla, .. }) = two_afloat()
-    _ = bring_in(tom, [isla])
-    send_out(tom, [isla])
-    wait(12h + 58m)
-    tabs = [ann.open_tab("/"), ann.open_tab("/children/{isla}")]
-    tabs[0].set_network(:offline)
-    wait(3m)
-    for tab in tabs {
-      expect whereabouts_on(tab) == ["Afloat since Mar 1, 2027, 9:00 AM, alone"]
-      expect alerts_on(tab) == ["Bring in: Isla"]
-    }
-  })
-}

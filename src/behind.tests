@@ -1,14 +1,17 @@
 // A screen that has lost the server says that it's behind until it has caught up, whatever is
 // pressed.
+import calls { Seen }
 import test_server
 import test_tabs { BrowserTab, css, role }
 import server/scenarios { becomes_true, kill, main_host, start, wait }
 import ./children
 import ./main { play }
+import ./outings
 import ./helpers/families { change_limit }
-import ./helpers/sailing { bring_in, waiting_names }
-import ./helpers/schools { Children, People, two_afloat }
-import ./helpers/screens { alerts_on, stale_notice }
+import ./helpers/logbooks { log_all, logbook, unaided }
+import ./helpers/sailing { bring_in, enter_wind, send_out, waiting_names }
+import ./helpers/schools { Children, People, five_enrolled, isla_enrolled, two_afloat }
+import ./helpers/screens { alerts_on, lists, stale_notice, type_wind }
 
 // Presses each notice's Dismiss, whether the page drew it or Stet did.
 fn dismiss_notices(tab: BrowserTab) {
@@ -21,6 +24,129 @@ fn dismiss_notices(tab: BrowserTab) {
       }
     }
   }
+}
+
+// ## Left alone
+
+test "an offline board says that it's behind, until it shows the limit that was lowered"
+    with scenarios, test_tabs {
+  set_time_limit(2m)
+  play(() => {
+    (People { tom, ann, .. }, isla) = five_enrolled()
+    tab = tom.open_tab("/")
+    type_wind(tab, "12")
+    send_out(tom, [isla])
+    wait(1m)
+    expect not tab.is_visible(stale_notice)
+
+    tab.set_network(:offline)
+    change_limit(ann, isla, 10)
+    for outage in [5s, 10m] {
+      wait(outage)
+      expect tab.is_visible(stale_notice) and lists(tab) == ["Isla Kit", "Maya Noah", "Finn"]
+    }
+
+    tab.set_network(:ok)
+    expect becomes_true(30s, () => not tab.is_visible(stale_notice))
+    expect lists(tab) == ["Kit", "Maya Noah", "Finn Isla"]
+    expect alerts_on(tab) == ["Bring in: Isla"] and tab.texts(css(".board .badge")) == ["Afloat"]
+  })
+}
+
+test "an offline board says that it's behind, until it shows whom the wind has moved"
+    with scenarios, test_tabs {
+  play(() => {
+    (People { admin, tom, .. }, isla) = five_enrolled()
+    tab = tom.open_tab("/")
+    type_wind(tab, "12")
+    send_out(tom, [isla])
+    tab.set_network(:offline)
+    enter_wind(admin, 14)
+    wait(5s)
+    expect tab.is_visible(stale_notice) and tab.texts(css(".knots")) == ["12 knots"]
+
+    tab.set_network(:ok)
+    expect becomes_true(30s, () => not tab.is_visible(stale_notice))
+    expect tab.texts(css(".knots")) == ["14 knots"]
+    expect lists(tab) == ["", "Isla Maya Noah", "Finn Kit"]
+    expect alerts_on(tab) == ["Needs an instructor: Isla"]
+  })
+}
+
+test "a board says that it's behind while the server is down, and drops yesterday's wind"
+    with scenarios, test_tabs {
+  play(() => {
+    (People { tom, .. }, _) = isla_enrolled()
+    enter_wind(tom, 12)
+    wait(14h + 59m)
+    tab = tom.open_tab("/")
+    kill()
+    wait(2m)
+    expect tab.is_visible(stale_notice) and lists(tab) == ["", "", ""]
+    expect tab.is_visible("Today's wind hasn't reached this screen")
+
+    start([])
+    expect becomes_true(30s, () => not tab.is_visible(stale_notice))
+    expect lists(tab) == ["", "", ""] and tab.is_visible("Today's wind hasn't been entered yet")
+  })
+}
+
+test "a board that's behind can't be made to look up to date" with scenarios, test_tabs {
+  set_time_limit(2m)
+  play(() => {
+    (People { tom, ann, .. }, isla) = five_enrolled()
+    tab = tom.open_tab("/")
+    type_wind(tab, "12")
+    tab.set_network(:offline)
+    wait(5s)
+    if tab.is_visible("Dismiss") { tab.click("Dismiss") }
+    change_limit(ann, isla, 10)
+    wait(10m)
+    expect tab.is_visible(stale_notice)
+  })
+}
+
+test "each screen that shows a clearance says that it's behind, for just as long as it is"
+    with scenarios, test_tabs {
+  set_time_limit(3m)
+  (screen, is_server_down) = (each(0..4), each(false, true))
+  play(() => {
+    (People { tom, ann, .. }, isla) = isla_enrolled()
+    enter_wind(tom, 12)
+    tab = match screen {
+      0 => tom.open_tab("/")
+      1 => tom.open_tab("/children")
+      2 => ann.open_tab("/")
+      else => ann.open_tab("/children/{isla}")
+    }
+
+    for _ in 0..2 {
+      if is_server_down { kill() } else { tab.set_network(:offline) }
+      expect becomes_true(5s, () => tab.is_visible(stale_notice))
+      tab.press("escape")
+      wait(2m)
+      expect tab.is_visible(stale_notice) and not tab.is_visible("Dismiss")
+      if is_server_down { start([]) } else { tab.set_network(:ok) }
+      expect becomes_true(30s, () => not tab.is_visible(stale_notice))
+      wait(1m)
+    }
+  })
+}
+
+test "another notice still quotes what was typed, and can be dismissed" with scenarios, test_tabs {
+  play(() => {
+    (People { admin, tom, .. }, isla) = isla_enrolled()
+    log_all(tom, isla, [unaided(9)])
+    tab = tom.open_tab("/children/{isla}")
+    tab.click("Change the outing on Mar 1, 2027")
+    tab.click("Correct")
+    tab.type("Note for the parents", "Tidy tacks.")
+    admin.send(Server.outings.delete(isla, Seen.of(logbook(admin, isla)[0])))
+    expect becomes_true(5s, () => tab.texts(css(".status-notices q")) == ["Tidy tacks."])
+    wait(1s)
+    tab.click("Dismiss")
+    expect tab.count(css(".status-notices q")) == 0
+  })
 }
 
 // ## With a dialog open

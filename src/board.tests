@@ -1,17 +1,16 @@
 // The instructors' board, read back through the page.
-import calls { Edit, Seen }
+import calls { Edit }
 import test_tabs { css }
-import server/scenarios { becomes_true, kill, start, wait }
+import server/scenarios { becomes_true, wait }
 import ./children
 import ./main { play }
-import ./outings
 import ./school
 import ./helpers/accounts { invited, joined, signed_in }
 import ./helpers/families { change_limit, enrolled }
-import ./helpers/logbooks { log_all, logbook, unaided }
+import ./helpers/logbooks { log_all, unaided }
 import ./helpers/sailing { enter_wind, send_out }
 import ./helpers/schools { People, choose_zone, five_enrolled, isla_enrolled }
-import ./helpers/screens { alerts_on, lists, pick_boat, stale_notice, type_wind }
+import ./helpers/screens { alerts_on, lists, pick_boat, type_wind }
 
 test "entering the wind puts each child in one list, with the reason" with scenarios, test_tabs {
   play(() => {
@@ -83,18 +82,6 @@ test "the outing that a child was missing clears them as soon as it's logged"
     tab.click("Save outing")
     expect lists(tab) == ["Isla Kit Maya", "Noah", "Finn"]
     expect tab.texts(css(".board .badge")) == ["Logged today"]
-  })
-}
-
-test "a board that's left open is cleared at midnight" with scenarios, test_tabs {
-  play(() => {
-    (People { tom, .. }, _) = isla_enrolled()
-    enter_wind(tom, 12)
-    wait(14h + 59m)
-    tab = tom.open_tab("/")
-    expect lists(tab) == ["", "Isla", ""]
-    wait(70s)
-    expect lists(tab) == ["", "", ""] and tab.is_visible("Today's wind hasn't been entered yet")
   })
 }
 
@@ -188,128 +175,5 @@ test "every screen goes by the latest reading, and not the first, lightest or st
     expect tab.texts(css(".knots")) == ["9 knots"] and tab.has_text(css(".force"), "Force 3")
     tab.click("Isla")
     expect tab.is_visible("Today, in 9 knots") and tab.count(css(".today:nth-child(10)")) == 1
-  })
-}
-
-// ## A board that's cut off
-
-test "an offline board says that it's behind, until it shows the limit that was lowered"
-    with scenarios, test_tabs {
-  set_time_limit(2m)
-  play(() => {
-    (People { tom, ann, .. }, isla) = five_enrolled()
-    tab = tom.open_tab("/")
-    type_wind(tab, "12")
-    send_out(tom, [isla])
-    wait(1m)
-    expect not tab.is_visible(stale_notice)
-
-    tab.set_network(:offline)
-    change_limit(ann, isla, 10)
-    for outage in [5s, 10m] {
-      wait(outage)
-      expect tab.is_visible(stale_notice) and lists(tab) == ["Isla Kit", "Maya Noah", "Finn"]
-    }
-
-    tab.set_network(:ok)
-    expect becomes_true(30s, () => not tab.is_visible(stale_notice))
-    expect lists(tab) == ["Kit", "Maya Noah", "Finn Isla"]
-    expect alerts_on(tab) == ["Bring in: Isla"] and tab.texts(css(".board .badge")) == ["Afloat"]
-  })
-}
-
-test "an offline board says that it's behind, until it shows whom the wind has moved"
-    with scenarios, test_tabs {
-  play(() => {
-    (People { admin, tom, .. }, isla) = five_enrolled()
-    tab = tom.open_tab("/")
-    type_wind(tab, "12")
-    send_out(tom, [isla])
-    tab.set_network(:offline)
-    enter_wind(admin, 14)
-    wait(5s)
-    expect tab.is_visible(stale_notice) and tab.texts(css(".knots")) == ["12 knots"]
-
-    tab.set_network(:ok)
-    expect becomes_true(30s, () => not tab.is_visible(stale_notice))
-    expect tab.texts(css(".knots")) == ["14 knots"]
-    expect lists(tab) == ["", "Isla Maya Noah", "Finn Kit"]
-    expect alerts_on(tab) == ["Needs an instructor: Isla"]
-  })
-}
-
-test "a board says that it's behind while the server is down, and drops yesterday's wind"
-    with scenarios, test_tabs {
-  play(() => {
-    (People { tom, .. }, _) = isla_enrolled()
-    enter_wind(tom, 12)
-    wait(14h + 59m)
-    tab = tom.open_tab("/")
-    kill()
-    wait(2m)
-    expect tab.is_visible(stale_notice) and lists(tab) == ["", "", ""]
-    expect tab.is_visible("Today's wind hasn't reached this screen")
-
-    start([])
-    expect becomes_true(30s, () => not tab.is_visible(stale_notice))
-    expect lists(tab) == ["", "", ""] and tab.is_visible("Today's wind hasn't been entered yet")
-  })
-}
-
-test "a board that's behind can't be made to look up to date" with scenarios, test_tabs {
-  set_time_limit(2m)
-  play(() => {
-    (People { tom, ann, .. }, isla) = five_enrolled()
-    tab = tom.open_tab("/")
-    type_wind(tab, "12")
-    tab.set_network(:offline)
-    wait(5s)
-    if tab.is_visible("Dismiss") { tab.click("Dismiss") }
-    change_limit(ann, isla, 10)
-    wait(10m)
-    expect tab.is_visible(stale_notice)
-  })
-}
-
-test "each screen that shows a clearance says that it's behind, for just as long as it is"
-    with scenarios, test_tabs {
-  set_time_limit(3m)
-  (screen, is_server_down) = (each(0..4), each(false, true))
-  play(() => {
-    (People { tom, ann, .. }, isla) = isla_enrolled()
-    enter_wind(tom, 12)
-    tab = match screen {
-      0 => tom.open_tab("/")
-      1 => tom.open_tab("/children")
-      2 => ann.open_tab("/")
-      else => ann.open_tab("/children/{isla}")
-    }
-
-    for _ in 0..2 {
-      if is_server_down { kill() } else { tab.set_network(:offline) }
-      expect becomes_true(5s, () => tab.is_visible(stale_notice))
-      tab.press("escape")
-      wait(2m)
-      expect tab.is_visible(stale_notice) and not tab.is_visible("Dismiss")
-      if is_server_down { start([]) } else { tab.set_network(:ok) }
-      expect becomes_true(30s, () => not tab.is_visible(stale_notice))
-      wait(1m)
-    }
-  })
-}
-
-test "another notice still quotes what was typed, and can be dismissed" with scenarios, test_tabs {
-  play(() => {
-    (People { admin, tom, .. }, isla) = isla_enrolled()
-    log_all(tom, isla, [unaided(9)])
-    tab = tom.open_tab("/children/{isla}")
-    tab.click("Change the outing on Mar 1, 2027")
-    tab.click("Correct")
-    tab.type("Note for the parents", "Tidy tacks.")
-    admin.send(Server.outings.delete(isla, Seen.of(logbook(admin, isla)[0])))
-    expect becomes_true(5s, () => tab.texts(css(".status-notices q")) == ["Tidy tacks."])
-    wait(1s)
-    tab.click("Dismiss")
-    expect tab.count(css(".status-notices q")) == 0
   })
 }

@@ -1,12 +1,12 @@
-// What a screen that's cut off shows once the school's day is over.
+// What a screen shows once the school's day is over, above all if it's cut off.
 import test_tabs { BrowserTab, css }
 import server/scenarios { becomes_true, checkpoint, kill, main_host, move_clock, wait }
 import ./main { play }
 import ./helpers/families { enrolled }
 import ./helpers/logbooks { log_all, unaided }
-import ./helpers/sailing { enter_wind }
-import ./helpers/schools { People, choose_zone, empty_school }
-import ./helpers/screens { stale_notice, type_wind }
+import ./helpers/sailing { bring_in, enter_wind, send_out }
+import ./helpers/schools { Children, People, choose_zone, empty_school, isla_enrolled, two_afloat }
+import ./helpers/screens { alerts_on, lists, stale_notice, type_wind, whereabouts_on }
 
 // Ann's daughter sails alone in 12 knots. No other figure on her screens is 12.
 fn sailing_alone(people: People) -> Text {
@@ -23,6 +23,18 @@ fn shows_clearance(tab: BrowserTab) -> Bool {
 // The chart's "Today" marker is a wind too.
 fn shows_no_wind_or_placing(tab: BrowserTab) -> Bool {
   not tab.screen().contains("12 knots") and tab.count(css(".placing-label, .knot.today")) == 0
+}
+
+test "a board that's left open is cleared at midnight" with scenarios, test_tabs {
+  play(() => {
+    (People { tom, .. }, _) = isla_enrolled()
+    enter_wind(tom, 12)
+    wait(14h + 59m)
+    tab = tom.open_tab("/")
+    expect lists(tab) == ["", "Isla", ""]
+    wait(70s)
+    expect lists(tab) == ["", "", ""] and tab.is_visible("Today's wind hasn't been entered yet")
+  })
 }
 
 test "screens that are cut off keep their placings until the school's midnight, and no longer"
@@ -110,5 +122,22 @@ test "a screen that wakes up offline the next morning clears nobody, and then ta
     expect becomes_true(30s, () => tab.is_visible("Tuesday, March 2, 2027"))
     type_wind(tab, "12")
     expect shows_clearance(tab)
+  })
+}
+
+test "past midnight, a parent's cut-off screen drops the landing and keeps the trip"
+    with scenarios, test_tabs {
+  play(() => {
+    (People { tom, ann, .. }, Children { isla, .. }) = two_afloat()
+    _ = bring_in(tom, [isla])
+    send_out(tom, [isla])
+    wait(12h + 58m)
+    tabs = [ann.open_tab("/"), ann.open_tab("/children/{isla}")]
+    tabs[0].set_network(:offline)
+    wait(3m)
+    for tab in tabs {
+      expect whereabouts_on(tab) == ["Afloat since Mar 1, 2027, 9:00 AM, alone"]
+      expect alerts_on(tab) == ["Bring in: Isla"]
+    }
   })
 }

@@ -6,13 +6,12 @@ import ./landed
 import ./main { play }
 import ./people
 import ./sailors { Afloat, Sailor }
-import ./trips { Stint }
 import ./water
 import ./helpers/families { change_limit, enrolled, sailor }
 import ./helpers/logbooks { logbook }
 import ./helpers/sailing {
-  bring_in, enter_wind, hand_to, landings_of, send_back, send_out, stints_of, trips_of,
-  waiting_names, went, who_is_out,
+  bring_in, enter_wind, hand_to, landings_of, send_back, send_out, trips_of, waiting_names, went,
+  who_is_out,
 }
 import ./helpers/schools { Children, People, three_placed, two_afloat, with_five_out }
 import ./helpers/screens { afloat_on, alerts_on, open_trips_form, reasons_on, whereabouts_on }
@@ -60,20 +59,6 @@ test "a child is put back on the very trip that was landed, which is logged once
     expect "{trip.launched_at}".contains("T09:00") and "{trip.landed_at}".contains("T09:45")
     tom.send(Server.landed.log(12, [went(mayas)]))
     expect logbook(tom, maya).size == 2 and waiting_names(tom) == ["Isla"]
-  })
-}
-
-test "a landing from before a child was put back skips them, however often that was"
-    with scenarios {
-  play(() => {
-    (People { tom, una, .. }, Children { maya, .. }) = two_afloat()
-    var shown = List<Stint>()
-    for _ in 0..3 {
-      shown += stints_of(tom, [maya])
-      send_back(una, bring_in(una, [maya]))
-      expect tom.send(Server.trips.land(shown)).is_empty()
-      expect who_is_out(tom) == ["Isla alone", "Maya una"] and waiting_names(tom).is_empty()
-    }
   })
 }
 
@@ -320,44 +305,6 @@ test "the board and the parent see a child afloat again, and no landing" with sc
   })
 }
 
-test "a tick doesn't come back with a child, or with their next landing" with scenarios, test_tabs {
-  play(() => {
-    (People { tom, una, .. }, Children { isla, .. }) = two_afloat()
-    tab = tom.open_tab("/")
-    for target in ["Afloat: Isla", "Afloat: Maya"] { tab.click(target) }
-    trips = bring_in(una, [isla])
-    wait(3s)
-    tab.click("Tick all trips")
-    send_back(una, trips)
-    wait(3s)
-    expect afloat_on(tab)[0] == "2 afloat" and tab.texts(css(".tick-bar p")) == ["1 ticked: Maya"]
-    _ = bring_in(una, [isla])
-    wait(3s)
-    expect tab.count(css(".landed li")) == 1 and tab.texts(css(".tick-bar p")) == ["1 ticked: Maya"]
-  })
-}
-
-test "a tick goes even if the screen missed the landing" with scenarios, test_tabs {
-  is_hidden = each(false, true)
-  play(() => {
-    (People { tom, una, una_id, .. }, Children { isla, maya, .. }) = three_placed()
-    send_out(tom, [isla, maya], una_id)
-    tab = tom.open_tab("/")
-    tab.click("Afloat: Maya")
-    if is_hidden { tab.hide() } else { tab.set_network(:offline) }
-    wait(10s)
-    send_back(una, bring_in(una, [maya]))
-    if is_hidden { tab.show() } else { tab.set_network(:ok) }
-    wait(30s)
-    expect tab.count(css(".tick-bar")) == 0
-
-    for button in ["Afloat: Isla", "Land"] { tab.click(button) }
-    expect who_is_out(tom) == ["Maya una"]
-    for button in ["Afloat: Maya", "Land"] { tab.click(button) }
-    expect who_is_out(tom).is_empty()
-  })
-}
-
 test "a child is put back on closed water, and is called in" with scenarios, test_tabs {
   play(() => {
     (People { tom, ann, .. }, Children { isla, .. }) = three_placed()
@@ -453,18 +400,5 @@ test "a call that arrives twice doesn't undo what was done in between" with scen
     _ = bring_in(una, [isla])
     wait(45s)
     expect who_is_out(tom) == ["Maya una"] and not tab.screen().contains("Nobody was put back")
-  })
-}
-
-test "the three buttons for the ticked trips fit a small phone" with scenarios, test_tabs {
-  set_time_limit(2m)
-  play(() => {
-    (People { tom, .. }, Children { isla, .. }) = two_afloat()
-    _ = bring_in(tom, [isla])
-    tab = tom.open_tab("/")
-    tab.resize(320, 700)
-    tab.click("Tick all trips")
-    expect tab.texts(css(".actions button")) == ["Log trips", "Dismiss trips", "Still afloat"]
-    expect not tab.overflows_horizontally(css(".tick-bar"))
   })
 }

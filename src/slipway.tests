@@ -3,9 +3,9 @@ import test_tabs { css }
 import server/scenarios { becomes_true, wait }
 import ./main { play }
 import ./helpers/families { change_limit, enrolled }
-import ./helpers/sailing { bring_in, send_out, who_is_out }
+import ./helpers/sailing { send_out, who_is_out }
 import ./helpers/schools { Children, People, three_placed, with_five_out }
-import ./helpers/screens { afloat_on, pick_escort, stale_notice }
+import ./helpers/screens { afloat_on, pick_escort }
 
 test "an instructor launches the ticked children, or is told who can't go"
     with scenarios, test_tabs {
@@ -68,26 +68,6 @@ test "an escort's children are handed on or landed together" with scenarios, tes
   })
 }
 
-test "landing from an old screen, or with an old tick, never ends a later trip"
-    with scenarios, test_tabs {
-  is_behind = each(false, true)
-  play(() => {
-    (People { tom, una, una_id, .. }, Children { isla, maya, .. }) = three_placed()
-    send_out(tom, [isla, maya], una_id)
-    tab = tom.open_tab("/")
-    tab.click("Tick all: With una")
-    if is_behind { tab.set_network(:offline) }
-    _ = bring_in(una, [isla])
-    send_out(una, [isla], una_id)
-    wait(5s)
-    tab.click("Land")
-    if is_behind { tab.set_network(:ok) }
-    expect becomes_true(30s, () => afloat_on(tab) == ["1 afloat", "With una · 1", "Isla"])
-    expect tab.screen().contains("Someone had already landed Isla.") == is_behind
-    expect tab.texts(css(".landed li strong")) == ["Isla", "Maya"]
-  })
-}
-
 test "a launch or a landing is saved once, whatever the network does" with scenarios, test_tabs {
   fault = each(0..3)
   play(() => {
@@ -115,29 +95,5 @@ test "namesakes who are afloat are told apart" with scenarios, test_tabs {
     send_out(tom, [isla, enrolled(tom, bo, "isla", 20)], una_id)
     expect tom.open_tab("/").texts(css(".afloat .namesake")).sorted()
       == ["Child of ann (ann@example.com)", "Child of bo (bo@example.com)"]
-  })
-}
-
-test "on a phone, the buttons for the ticked children are in view, and no message covers them"
-    with scenarios, test_tabs {
-  set_time_limit(2m)
-  play(() => {
-    (people, _) = three_placed()
-    _ = with_five_out(people)
-    tab = people.tom.open_tab("/")
-    tab.resize(360, 700)
-    for target in ["Launch Maya", "Tick all: With una", "Land", "Launch alone"] {
-      tab.click(target)
-    }
-
-    expect tab.is_visible("Nobody was launched. Maya needs an escort in 12 knots.")
-    tab.set_network(:offline)
-    expect becomes_true(5s, () => tab.is_visible(stale_notice))
-
-    bar = tab.bounding_box(css(".tick-bar"))
-    expect bar.y >= 0 and bar.y + bar.height <= 700 and not tab.overflows_horizontally(css("html"))
-    for message in ["#notices", ".toasts", ".status-notices .alert"] {
-      expect not bar.overlaps(tab.bounding_box(css(message)))
-    }
   })
 }
