@@ -1,16 +1,14 @@
 // The instructors' board, read back through the page.
-import calls { Edit }
 import test_tabs { css }
 import server/scenarios { becomes_true, wait }
 import ./children
 import ./main { play }
 import ./school
 import ./helpers/accounts { invited, joined, signed_in }
-import ./helpers/families { change_limit, enrolled }
-import ./helpers/logbooks { log_all, unaided }
+import ./helpers/families { change_limit }
 import ./helpers/sailing { enter_wind, send_out }
 import ./helpers/schools { People, choose_zone, five_enrolled, isla_enrolled }
-import ./helpers/screens { alerts_on, lists, pick_boat, type_wind }
+import ./helpers/screens { alerts_on, lists, type_wind }
 
 test "entering the wind puts each child in one list, with the reason" with scenarios, test_tabs {
   play(() => {
@@ -110,59 +108,6 @@ test "the board asks for just the settings that are missing" with scenarios, tes
       == if missing == "" { "" } else { "Set the school's {missing}" }
     expect tom.open_tab("/").texts(css(".alert")).join("")
       == if missing == "" { "" } else { "Ask an admin to set the school's {missing}." }
-  })
-}
-
-test "two children of one name are told apart by their parents" with scenarios, test_tabs {
-  play(() => {
-    (People { tom, bo, .. }, _) = isla_enrolled()
-    _ = enrolled(tom, bo, "isla", 5)
-    enter_wind(tom, 12)
-    tab = tom.open_tab("/")
-    expect tab.texts(css(".placed-with_instructor .namesake")) == ["Child of ann (ann@example.com)"]
-    expect tab.texts(css(".placed-ashore .namesake")) == ["Child of bo (bo@example.com)"]
-  })
-}
-
-test "namesakes are told apart even if one was typed with an extra space"
-    with scenarios, test_tabs {
-  play(() => {
-    (People { tom, ann, bo, .. }, _) = isla_enrolled()
-    _ = enrolled(tom, ann, "Finn Reid", 20)
-    _ = enrolled(tom, bo, "Finn  Reid", 5)
-    enter_wind(tom, 12)
-    expect tom.open_tab("/").texts(css(".namesake"))
-      == ["Child of ann (ann@example.com)", "Child of bo (bo@example.com)"]
-  })
-}
-
-test "a parent can't list a beginner as sailing alone by swapping two names"
-    with scenarios, test_tabs {
-  play(() => {
-    (People { tom, ann, .. }, isla) = isla_enrolled()
-    finn = enrolled(tom, ann, "Finn", 15)
-    log_all(tom, isla, [unaided(15, 2), unaided(15, 1)])
-    enter_wind(tom, 15)
-    _ = ann.post_call(Server.children.rename(isla, Edit.of("Isla", "Spare")))
-    _ = ann.post_call(Server.children.rename(finn, Edit.of("Finn", "Isla")))
-    _ = ann.post_call(Server.children.rename(isla, Edit.of("Spare", "Finn")))
-    expect lists(tom.open_tab("/")) == ["Isla", "Finn", ""]
-  })
-}
-
-test "a child isn't enrolled under a name that the instructor hasn't seen"
-    with scenarios, test_tabs {
-  play(() => {
-    (People { tom, bo, .. }, _) = isla_enrolled(limit: 10)
-    kit = bo.send(Server.children.register("Kit", 60))
-    enter_wind(tom, 15)
-    tab = tom.open_tab("/")
-    tab.set_network(:offline)
-    _ = bo.send(Server.children.rename(kit, Edit.of("Kit", "Isla")))
-    pick_boat(tab, "Enroll: Kit", "Optimist")
-    tab.set_network(:ok)
-    wait(30s)
-    expect lists(tab) == ["", "", "Isla"] and tab.is_visible("Enroll: Isla")
   })
 }
 

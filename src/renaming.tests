@@ -1,4 +1,4 @@
-// Enrolling a child who has been renamed.
+// A new name never gives one child another's outings or clearance.
 import calls { Edit, Seen }
 import test_tabs
 import server/scenarios { TestClient, wait }
@@ -10,8 +10,8 @@ import ./roll
 import ./helpers/families { enrolled, listing_seen_by, put_on_roll, sailor, take_off_roll }
 import ./helpers/logbooks { log_all, logbook, unaided }
 import ./helpers/sailing { enter_wind, placing_of }
-import ./helpers/schools { People, empty_school }
-import ./helpers/screens { fill_in_outing, pick_boat }
+import ./helpers/schools { People, empty_school, isla_enrolled }
+import ./helpers/screens { fill_in_outing, lists, pick_boat }
 
 fn rename(parent: TestClient, child_id: Str, name: Text) {
   _ = parent.send(Server.children.rename(child_id, Edit.of(sailor(parent, child_id).name, name)))
@@ -23,6 +23,36 @@ fn former_sailor(people: People) -> Text {
   log_all(people.tom, isla, [unaided(18, 2, "Topper"), unaided(18, 1, "Topper")])
   take_off_roll(people.tom, isla)
   isla
+}
+
+test "a parent can't list a beginner as sailing alone by swapping two names"
+    with scenarios, test_tabs {
+  play(() => {
+    (People { tom, ann, .. }, isla) = isla_enrolled()
+    finn = enrolled(tom, ann, "Finn", 15)
+    log_all(tom, isla, [unaided(15, 2), unaided(15, 1)])
+    enter_wind(tom, 15)
+    _ = ann.post_call(Server.children.rename(isla, Edit.of("Isla", "Spare")))
+    _ = ann.post_call(Server.children.rename(finn, Edit.of("Finn", "Isla")))
+    _ = ann.post_call(Server.children.rename(isla, Edit.of("Spare", "Finn")))
+    expect lists(tom.open_tab("/")) == ["Isla", "Finn", ""]
+  })
+}
+
+test "a child isn't enrolled under a name that the instructor hasn't seen"
+    with scenarios, test_tabs {
+  play(() => {
+    (People { tom, bo, .. }, _) = isla_enrolled(limit: 10)
+    kit = bo.send(Server.children.register("Kit", 60))
+    enter_wind(tom, 15)
+    tab = tom.open_tab("/")
+    tab.set_network(:offline)
+    _ = bo.send(Server.children.rename(kit, Edit.of("Kit", "Isla")))
+    pick_boat(tab, "Enroll: Kit", "Optimist")
+    tab.set_network(:ok)
+    wait(30s)
+    expect lists(tab) == ["", "", "Isla"] and tab.is_visible("Enroll: Isla")
+  })
 }
 
 test "a renamed child gets their outings only once an instructor says it's the same child"

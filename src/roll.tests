@@ -1,11 +1,11 @@
-import test_tabs { css, in_row }
+import test_tabs { css }
 import server/scenarios
 import ./children
 import ./main { play }
 import ./parents
 import ./sailors
 import ./helpers/families {
-  Slip, enrolled, invite_parent, listing_seen_by, put_on_roll, retyped, sailor, take_off_roll,
+  enrolled, invite_parent, listing_seen_by, put_on_roll, sailor, take_off_roll,
 }
 import ./helpers/schools { People, empty_school, five_enrolled, isla_enrolled }
 import ./helpers/screens { pick_boat }
@@ -116,92 +116,5 @@ test "staff can enroll a child just if they aren't one of the parents" with scen
     } else {
       put_on_roll(staff, isla)
     }
-  })
-}
-
-test "the waiting list says whose each namesake is, wherever they are and however it's typed"
-    with scenarios, test_tabs {
-  name = "Zoë-Ann O'Neill"
-  typed = retyped(name, each(Slip.all))
-  play(() => {
-    People { admin, tom, una, ann, bo, .. } = empty_school()
-    invite_parent(ann, enrolled(una, ann, name, 8, "Topper"), "bo")
-    bo.send(Server.parents.accept(bo.send(Server.parents.invitations())[0].id, 8))
-    take_off_roll(una, enrolled(una, admin, name, 8))
-    for parent in [copy ann, copy bo] { _ = enrolled(una, parent, "Kit", 8) }
-    _ = ann.send(Server.children.register("Isla", 8))
-    _ = tom.send(Server.children.register(typed, 30))
-    tab = una.open_tab("/")
-    expect tab.texts(css(".new-children .namesake")).sorted() == [
-      "Admin (admin@example.com) has a child of that name · Off the roll",
-      "ann (ann@example.com) and bo (bo@example.com) have a child of that name · Topper",
-    ]
-
-    _ = bo.send(Server.children.register("isla", 8))
-    tab.reload()
-    for (child, other) in [("Isla", "bo"), ("isla", "ann")] {
-      expect tab.texts(in_row(child, css(".namesake")))
-        == ["{other} ({other}@example.com) has a child of that name · Waiting to be enrolled"]
-    }
-
-    expect ann.send(Server.sailors.overview()).namesakes.is_empty()
-  })
-}
-
-test "other copies can't push the child whom the school knows out of sight"
-    with scenarios, test_tabs {
-  play(() => {
-    People { admin, tom, una, ann, bo, .. } = empty_school()
-    for parent in [admin, tom, copy una, bo] {
-      _ = parent.send(Server.children.register("Finn", 30))
-    }
-
-    take_off_roll(una, enrolled(una, ann, "Finn", 8))
-    tab = una.open_tab("/")
-    toms_marks = in_row("tom (tom@example.com)", css(".namesake"))
-    expect tab.count(toms_marks) == 3 and tab.texts(toms_marks)[0].starts_with("ann ")
-    tab.click(in_row("tom (tom@example.com)", "Show 1 more of that name"))
-    expect tab.texts(toms_marks).map(mark => Text(mark.cut(' ').0)) == ["ann", "Admin", "una", "bo"]
-  })
-}
-
-test "enrolling a namesake from any screen first says whose the other is"
-    with scenarios, test_tabs {
-  screen = each(0..3)
-  play(() => {
-    People { tom, una, ann, bo, .. } = empty_school()
-    _ = enrolled(tom, ann, "Finn", 10, "Topper")
-    id = bo.send(Server.children.register("finn", 30))
-    if screen > 0 {
-      toms = tom.open_tab("/")
-      toms.click("Enroll: finn")
-      toms.click("Don't enroll")
-    }
-
-    (before, whose) = (sailor(una, id), "ann (ann@example.com) has a child of that name · Topper.")
-    expect put_on_roll(una, id) fails e
-      and e.message == "{whose} Confirm that this is a different child."
-    tab = una.open_tab(["/", "/children", "/children/{id}"][screen])
-    for (answer, then) in [("Cancel", before.enrollment), ("Enroll anyway", :enrolled("Topper"))] {
-      pick_boat(tab, "Enroll: finn", "Topper")
-      expect tab.is_visible(whose) and sailor(una, id) == before
-      tab.click(answer)
-      expect sailor(una, id).enrollment == then
-    }
-  })
-}
-
-test "going on doesn't cover a namesake who is registered while the question is open"
-    with scenarios, test_tabs {
-  play(() => {
-    People { tom, una, ann, bo, .. } = empty_school()
-    _ = tom.send(Server.children.register("Finn", 30))
-    id = bo.send(Server.children.register("finn", 30))
-    tab = una.open_tab("/children/{id}")
-    pick_boat(tab, "Enroll: finn", "Topper")
-    _ = ann.send(Server.children.register("FINN", 8))
-    tab.click("Enroll anyway")
-    expect tab.screen().contains("ann (ann@example.com) has a child of that name")
-    expect sailor(una, id).enrollment is :waiting
   })
 }

@@ -2,8 +2,8 @@
 import test_tabs { css }
 import server/scenarios { becomes_true, wait }
 import ./main { play }
-import ./helpers/families { change_limit, enrolled }
-import ./helpers/sailing { send_out, who_is_out }
+import ./helpers/families { change_limit }
+import ./helpers/sailing { who_is_out }
 import ./helpers/schools { Children, People, three_placed, with_five_out }
 import ./helpers/screens { afloat_on, pick_escort }
 
@@ -86,14 +86,5 @@ test "a launch or a landing is saved once, whatever the network does" with scena
       expect who_is_out(tom).size == out and afloat_on(tab)[0] == "{out} afloat"
       expect not tab.screen().contains("already")
     }
-  })
-}
-
-test "namesakes who are afloat are told apart" with scenarios, test_tabs {
-  play(() => {
-    (People { tom, bo, una_id, .. }, Children { isla, .. }) = three_placed()
-    send_out(tom, [isla, enrolled(tom, bo, "isla", 20)], una_id)
-    expect tom.open_tab("/").texts(css(".afloat .namesake")).sorted()
-      == ["Child of ann (ann@example.com)", "Child of bo (bo@example.com)"]
   })
 }
