@@ -5,7 +5,7 @@ import ./children
 import ./main { play }
 import ./helpers/logbooks { log_all, unaided }
 import ./helpers/sailing { enter_wind }
-import ./helpers/schools { People, five_enrolled, isla_enrolled }
+import ./helpers/schools { People, five_enrolled, isla_enrolled, three_placed }
 
 test "a parent's first screen explains each of their children, and no others"
     with scenarios, test_tabs {
@@ -55,6 +55,22 @@ test "the outings that a parent is told of are just those that change the placin
     wait(5s)
     expect tab.texts(css(".verdict dd"))[1]
       == "No experience can override a parent's limit. If it allowed this wind, Isla would sail with an instructor. One more unaided outing in the Optimist at 16 knots or more would then be needed to sail alone."
+  })
+}
+
+test "a parent sees the latest wind, and the four before it" with scenarios, test_tabs {
+  play(() => {
+    (People { tom, ann, .. }, _) = three_placed()
+    for wind in [13, 14, 15, 16, 17] {
+      wait(10m)
+      enter_wind(tom, wind)
+    }
+
+    tab = ann.open_tab("/")
+    expect tab.texts(css(".knots")) == ["17 knots"]
+    expect tab.texts(css(".earlier")) == [
+      "Earlier: 16 knots at 9:40 AM, 15 knots at 9:30 AM, 14 knots at 9:20 AM, 13 knots at 9:10 AM",
+    ]
   })
 }
 

@@ -266,6 +266,23 @@ test "Monday's light sail isn't logged in Tuesday's wind" with scenarios, test_t
   })
 }
 
+test "a refusal names each of the days once, in order" with scenarios, test_tabs {
+  play(() => {
+    (people, Children { isla, maya, .. }) = three_placed()
+    _ = sail(people, isla)
+    for pause in [0h, 24h, 24h] {
+      wait(pause)
+      _ = sail(people, maya)
+    }
+
+    tab = open_trips_form(people.tom)
+    expect tab.texts(css(".tick-bar strong")) == ["4 ticked:"]
+    expect tab.is_visible(
+      mixed_days("Monday, March 1, 2027 and Tuesday, March 2, 2027 and Wednesday, March 3, 2027")
+    )
+  })
+}
+
 // The scene starts at 11:00 on Monday in Helsinki, which is two hours ahead of UTC.
 test "a day is the school's, and not the one in UTC" with scenarios {
   play(() => {

@@ -107,6 +107,24 @@ test "every screen drops the wind at midnight, however it's cut off, and even if
   })
 }
 
+test "a fast clock is put right even if every answer is slow enough to bring the warning"
+    with scenarios, test_tabs {
+  play(() => {
+    people = empty_school()
+    _ = sailing_alone(people)
+    wait_until(1h)
+    tab = people.tom.open_tab("/")
+    wait(1s)
+    move_clock(-3h)
+    for _ in 0..1_500 {
+      tab.set_network(:late_reply(4s), only: "/sailors/clock", optional: true)
+      wait(50ms)
+    }
+
+    expect tab.is_visible(stale_notice) and shows_clearance(tab)
+  })
+}
+
 test "a screen that wakes up offline the next morning clears nobody, and then takes the new wind"
     with scenarios, test_tabs {
   play(() => {

@@ -1,6 +1,8 @@
 // Children who share a name are told apart by whose they are.
+import calls { Edit }
 import test_tabs { css, in_row }
 import server/scenarios
+import ./account
 import ./children
 import ./main { play }
 import ./parents
@@ -9,9 +11,11 @@ import ./school
 import ./helpers/families {
   Slip, enrolled, invite_parent, put_on_roll, retyped, sailor, take_off_roll,
 }
-import ./helpers/sailing { enter_wind, send_out }
-import ./helpers/schools { Children, People, empty_school, isla_enrolled, three_placed }
-import ./helpers/screens { pick_boat }
+import ./helpers/sailing { bring_in, enter_wind, send_out }
+import ./helpers/schools {
+  Children, People, empty_school, isla_enrolled, three_placed, with_five_out,
+}
+import ./helpers/screens { open_trips_form, pick_boat }
 
 test "a name that's typed another way is the same name, for namesakes, siblings and boat types"
     with scenarios, test_tabs {
@@ -63,6 +67,55 @@ test "namesakes who are afloat are told apart" with scenarios, test_tabs {
     send_out(tom, [isla, enrolled(tom, bo, "isla", 20)], una_id)
     expect tom.open_tab("/").texts(css(".afloat .namesake")).sorted()
       == ["Child of ann (ann@example.com)", "Child of bo (bo@example.com)"]
+  })
+}
+
+test "a namesake's trip names just the parent who registered them" with scenarios, test_tabs {
+  play(() => {
+    (People { tom, ann, bo, .. }, Children { isla, .. }) = three_placed()
+    _ = enrolled(tom, bo, "Isla", 20, "Topper")
+    invite_parent(ann, isla, "bo")
+    bo.send(Server.parents.accept(isla, 20))
+    send_out(tom, [isla])
+    _ = bring_in(tom, [isla])
+    tab = open_trips_form(tom)
+    for list in [".landed", "dialog"] {
+      expect tab.texts(css("{list} .namesake")) == ["Child of ann (ann@example.com)"]
+    }
+  })
+}
+
+test "two escorts of one name are told apart by their addresses" with scenarios, test_tabs {
+  play(() => {
+    (People { tom, .. }, _) = three_placed()
+    _ = tom.send(Server.account.rename(Edit.of("tom", "una")))
+    tab = tom.open_tab("/")
+    for target in ["Launch Maya", "Launch with"] { tab.click(target) }
+    expect tab.texts(css(".escorts [role=menuitem]"))
+      == ["Admin · 0 of 6", "una (tom@example.com) · 0 of 6", "una (una@example.com) · 0 of 6"]
+  })
+}
+
+// ## In a refusal
+
+test "an escort who can't take two namesakes is told whose each is" with scenarios {
+  play(() => {
+    (people, Children { isla, .. }) = three_placed()
+    People { tom, bo, una_id, .. } = people
+    _ = with_five_out(people)
+    expect send_out(tom, [isla, enrolled(tom, bo, "Isla", 20, "Topper")], una_id) fails e
+      and e.message
+        == "una can't take Isla (child of ann@example.com), Isla (child of bo@example.com). That would make 7 afloat, and an escort has at most 6."
+  })
+}
+
+test "a refusal names no parent unless the call is about both namesakes" with scenarios {
+  play(() => {
+    (People { tom, ann, .. }, Children { maya, .. }) = three_placed()
+    _ = enrolled(tom, ann, "Maya", 20, "Topper")
+    unescorted = "Maya needs an escort in 12 knots."
+    expect send_out(tom, [maya, maya]) fails e
+      and e.message == "Nobody was launched. {unescorted} {unescorted}"
   })
 }
 

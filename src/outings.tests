@@ -1,6 +1,6 @@
 import tasks
 import test_tabs { BrowserTab, css, in_row }
-import server/scenarios { becomes_true, wait }
+import server/scenarios { TestClient, becomes_true, wait }
 import ./landed
 import ./main { play }
 import ./helpers/families { enrolled, sailor }
@@ -291,6 +291,40 @@ test "a trip that starts while the form is open has to be seen and confirmed"
   })
 }
 
+// Tom's form for Maya, who is afloat and already has an outing today.
+fn form_with_both_questions() -> (TestClient, Text, BrowserTab) {
+  (People { tom, una, una_id, .. }, Children { maya, .. }) = three_placed()
+  send_out(una, [maya], una_id)
+  log_all(una, maya, [unaided(12, 0, "Topper")])
+  tab = tom.open_tab("/")
+  fill_in_outing(tab, opener: "Log an outing for Maya")
+  (tom, maya, tab)
+}
+
+test "a day's second outing beside a trip takes both confirmations" with scenarios, test_tabs {
+  outing = "This is a different outing"
+  (first, second) = each((outing, confirming), (confirming, outing))
+  play(() => {
+    (tom, maya, tab) = form_with_both_questions()
+    for target in [first, "Save outing"] { tab.click(target) }
+    expect logbook(tom, maya).size == 2
+    for target in [second, "Save outing"] { tab.click(target) }
+    expect logbook(tom, maya).size == 3 and who_is_out(tom) == ["Maya una"]
+  })
+}
+
+test "a date that has no outing leaves just the question about the trip" with scenarios, test_tabs {
+  play(() => {
+    (tom, maya, tab) = form_with_both_questions()
+    tab.type("Date", "2027-02-28")
+    expect not tab.is_visible("This is a different outing")
+    tab.click("Save outing")
+    expect logbook(tom, maya).size == 2
+    for target in [confirming, "Save outing"] { tab.click(target) }
+    expect logbook(tom, maya).size == 3
+  })
+}
+
 // ## Mending mistakes
 
 test "a correction or a deletion takes back the clearance that a mistake gave"
@@ -335,6 +369,24 @@ test "an outing can't be changed by a parent, from a stale screen, or into the f
     expect tom.send(deleting) fails e and e.code == "changed_elsewhere"
     admin.send(Server.outings.delete(isla, Seen.of(logbook(tom, isla)[0])))
     expect tom.send(correcting) fails e and e.message == "That outing has been deleted."
+  })
+}
+
+test "a correction may keep a boat type that has been removed, but not choose one"
+    with scenarios, test_tabs {
+  play(() => {
+    (People { admin, tom, .. }, Children { maya, .. }) = three_placed()
+    log_all(tom, maya, [unaided(9, 3, "Optimist")])
+    admin.send(Server.school.remove_boat("Optimist"))
+    tab = tom.open_tab("/children/{maya}")
+    for target in ["Change the outing on Feb 26, 2027", "Correct"] { tab.click(target) }
+    expect tab.texts(css("dialog option")) == ["Choose…", "Optimist", "Topper"]
+    tab.type("Wind during the outing", "11")
+    tab.click("Save correction")
+    expect logbook(tom, maya)[0].report == unaided(11, 3, "Optimist")
+
+    for target in ["Change the outing on Feb 22, 2027", "Correct"] { tab.click(target) }
+    expect tab.texts(css("dialog option")) == ["Choose…", "Topper"]
   })
 }
 

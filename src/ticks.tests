@@ -140,6 +140,24 @@ fn take_step(people: People, maya: Text, step: Step) {
   }
 }
 
+test "a late change of escort is saved, though the child has been landed and put back since"
+    with scenarios, test_tabs {
+  play(() => {
+    (People { tom, una, una_id, .. }, Children { maya, .. }) = three_placed()
+    send_out(una, [maya], una_id)
+    tab = tom.open_tab("/")
+    for target in ["Afloat: Maya", "Give an escort"] { tab.click(target) }
+    tab.set_network(:offline)
+    tab.click("tom · 0 of 6")
+    send_back(una, bring_in(una, [maya]))
+    expect who_is_out(una) == ["Maya una"]
+
+    tab.set_network(:ok)
+    expect becomes_true(30s, () => afloat_on(tab) == ["1 afloat", "With tom · 1", "Maya"])
+    expect who_is_out(una) == ["Maya tom"]
+  })
+}
+
 // ## On a phone
 
 test "on a phone, the buttons for the ticked children are in view, and no message covers them"
