@@ -120,259 +120,215 @@ pub State is saved_state.Stored {
   staff_role = Role.instructor.rank()  // The lowest rank for an export that takes `Staff`.
 
   // This runs after every change, whichever mutation, job or sign-up made it. If a rule is broken,
-  // nothing is saved. To add a rule, copy one of these, and test it in state.tests.
+  // nothing is saved. To add a rule, copy one of these under its heading, put its condition in
+  // rules.stet, and break it on purpose in state.tests.
   fn rules(before: State, after: State, edit tx: saved_state.Tx) {
-    // A new table won't compile until it's listed here. Give it a rule, or write `name: _`.
+    // A new table won't compile until it's listed here. Give it its rules below.
     State {
-      names,
-      children,
-      outings,
-      readings,
-      boats,
-      time_zone,
-      afloat,
-      trips_to_log,
-      landings,
-      last_trips,
-      closure,
+      names: _,
+      children: _,
+      outings: _,
+      readings: _,
+      boats: _,
+      time_zone: _,
+      afloat: _,
+      trips_to_log: _,
+      landings: _,
+      last_trips: _,
+      closure: _,
     } = after
 
     is_staff = roles.is_staff(tx.role)
 
-    only_own_name = names.all_changes(before.names, (member_id, _, _) => member_id == tx.user_id)
-    kept_names = tx.keeps_rule("only staff can set someone else's name", only_own_name or is_staff)
+    // ## The school
+
+    kept_names = tx.keeps_rule(
+      "only staff can set someone else's name",
+      is_staff or sets_only_own_name(before, after, tx.user_id),
+    )
     proved require kept_names
 
-    same_settings =
-      boats.all_changes(before.boats, (_, _, _) => false) and time_zone == before.time_zone
     kept_settings = tx.keeps_rule(
       "only an admin changes the school's settings",
-      same_settings or tx.role >= Role.admin.rank(),
+      tx.role >= Role.admin.rank() or keeps_settings(before, after),
     )
     proved require kept_settings
 
-    only_own_limit = children.all_changes(before.children, (_, old_row, new_row) => {
-      keeps_others_limits(unsealed(old_row), unsealed(new_row), tx.user_id)
-    })
+    // ## Parents and their limits
 
-    kept_limits = tx.keeps_rule("only a parent sets their own limit", only_own_limit)
+    kept_limits = tx.keeps_rule(
+      "only a parent sets their own limit",
+      keeps_others_limits(before, after, tx.user_id),
+    )
     proved require kept_limits
 
-    never_raised = children.all_changes(before.children, (_, old_row, new_row) => {
-      is_only_raised_by_family(unsealed(old_row), unsealed(new_row), tx.user_id)
-    })
-
-    kept_from_raising = tx.keeps_rule("nobody outside the family can raise a limit", never_raised)
+    kept_from_raising = tx.keeps_rule(
+      "nobody outside the family can raise a limit",
+      is_only_raised_by_family(before, after, tx.user_id),
+    )
     proved require kept_from_raising
 
-    address = email_key_of(tx.members, tx.user_id)
-    only_invited = children.all_changes(before.children, (_, old_row, new_row) => {
-      adds_only_invited_parents(unsealed(old_row), unsealed(new_row), tx.user_id, address)
-    })
-
-    kept_parents = tx.keeps_rule("nobody becomes a parent uninvited", only_invited)
+    kept_parents = tx.keeps_rule(
+      "nobody becomes a parent uninvited",
+      adds_only_invited_parents(before, after, tx),
+    )
     proved require kept_parents
 
-    never_lifted = children.all_changes(before.children, (_, old_row, new_row) => {
-      lifts_only_own_limit(unsealed(old_row), unsealed(new_row), tx.user_id)
-    })
-
-    kept_from_lifting = tx.keeps_rule("only the parent who set a limit lifts it", never_lifted)
+    kept_from_lifting = tx.keeps_rule(
+      "only the parent who set a limit lifts it",
+      lifts_only_own_limit(before, after, tx.user_id),
+    )
     proved require kept_from_lifting
 
-    staff_enroll = children.all_changes(before.children, (_, old_row, new_row) => {
-      is_staff or keeps_enrollment(unsealed(old_row), unsealed(new_row))
-    })
+    // ## The roll
 
-    kept_roll = tx.keeps_rule("only instructors enroll children", staff_enroll)
+    kept_roll = tx.keeps_rule(
+      "only instructors enroll children",
+      is_staff or keeps_enrollments(before, after),
+    )
     proved require kept_roll
 
-    // Otherwise one instructor could replace a child with a copy that has a higher limit.
-    not_own_child = children.all_changes(before.children, (_, old_row, new_row) => {
-      child = newly_enrolled(unsealed(old_row), unsealed(new_row)) else return true
-      not child.has_parent(tx.user_id) and unsealed(old_row)?.has_parent(tx.user_id) != true
-    })
-
-    kept_apart = tx.keeps_rule("nobody enrolls their own child", not_own_child)
+    kept_apart = tx.keeps_rule(
+      "nobody enrolls their own child",
+      enrolls_no_own_child(before, after, tx.user_id),
+    )
     proved require kept_apart
 
-    can_sign_in = children.all_changes(before.children, (_, old_row, new_row) => {
-      child = newly_enrolled(unsealed(old_row), unsealed(new_row)) else return true
-      child.parents().all(parent => tx.members.get(parent.id)?.disabled != true)
-    })
-
-    kept_access = tx.keeps_rule("no child is enrolled while a parent is disabled", can_sign_in)
+    kept_access = tx.keeps_rule(
+      "no child is enrolled while a parent is disabled",
+      enrolls_no_locked_out_child(before, after, tx.members),
+    )
     proved require kept_access
 
-    // Instructors go by the name, so a new one would give this child's clearance to another.
-    same_names = children.all_changes(before.children, (_, old_row, new_row) => {
-      keeps_enrolled_name(unsealed(old_row), unsealed(new_row))
-    })
-
-    kept_enrolled_names = tx.keeps_rule("an enrolled child keeps their name", same_names)
+    kept_enrolled_names =
+      tx.keeps_rule("an enrolled child keeps their name", keeps_enrolled_names(before, after))
     proved require kept_enrolled_names
 
-    // Off the roll, a new name would give this child's outings to another.
-    same_logbooks = children.all_changes(before.children, (id, old_row, new_row) => {
-      (old_child, new_child) = (unsealed(old_row), unsealed(new_row))
-      newly_enrolled(old_child, new_child) is not none
-        or keeps_logbook_name(old_child, new_child, before.outings.count_under(id) > 0)
-    })
-
-    kept_logbook_names = tx.keeps_rule("only enrolling gives a logbook a new name", same_logbooks)
+    kept_logbook_names =
+      tx.keeps_rule("only enrolling gives a logbook a new name", keeps_logbook_names(before, after))
     proved require kept_logbook_names
 
-    staff_enter_wind = readings.all_changes(before.readings, (_, _, _) => is_staff)
-    kept_wind = tx.keeps_rule("only instructors enter the wind", staff_enter_wind)
-    proved require kept_wind
+    kept_boats = tx.keeps_rule(
+      "a child keeps their boat until their trips are logged",
+      keeps_boats_of_open_trips(before, after),
+    )
+    proved require kept_boats
 
-    // Otherwise an old wind could be given a later time, and would pass for that day's.
-    are_stamped = readings.all_changes(before.readings, (_, old_row, new_row) => {
-      reading = new_row else return true
-      old_row is none and reading.at == tx.now and reading.entered_by == tx.user_id
-    })
+    // ## Logbooks
 
-    kept_stamps = tx.keeps_rule("a reading says when it was entered, and by whom", are_stamped)
-    proved require kept_stamps
-
-    // When a parent deletes a child, the logbook goes too.
-    staff_log = outings.all_changes(before.outings, (key, _, new_row) => {
-      is_staff or (new_row is none and not children.has(key.0))
-    })
-
-    kept_logbook = tx.keeps_rule("only instructors write in a logbook", staff_log)
+    kept_logbook = tx.keeps_rule(
+      "only instructors write in a logbook",
+      is_staff or keeps_logbooks(before, after),
+    )
     proved require kept_logbook
 
-    none_left = children.all_changes(
-      before.children,
-      (id, _, _) => children.has(id) or outings.count_under(id) == 0,
+    kept_tidy = tx.keeps_rule(
+      "a deleted child leaves no outings behind",
+      leaves_no_outings_behind(before, after),
     )
-    kept_tidy = tx.keeps_rule("a deleted child leaves no outings behind", none_left)
     proved require kept_tidy
 
-    are_signed = outings.all_changes(before.outings, (_, old_row, new_row) => {
-      is_signed(unsealed(old_row), unsealed(new_row), tx.user_id)
-    })
-
-    kept_signatures =
-      tx.keeps_rule("an outing says who logged it, and who corrected it", are_signed)
+    kept_signatures = tx.keeps_rule(
+      "an outing says who logged it, and who corrected it",
+      signs_outings(before, after, tx.user_id),
+    )
     proved require kept_signatures
 
-    have_happened = outings.all_changes(before.outings, (_, _, new_row) => {
-      outing = unsealed(new_row) else return true
-      outing.report.day <= before.date_at(tx.now)
-    })
-
-    kept_dates = tx.keeps_rule("no outing is dated in the future", have_happened)
+    kept_dates = tx.keeps_rule(
+      "no outing is dated in the future",
+      dates_no_outing_ahead(before, after, tx.now),
+    )
     proved require kept_dates
 
-    // An earlier release may have saved such a date, and that can stay.
-    are_recent = outings.all_changes(before.outings, (_, old_row, new_row) => {
-      outing = unsealed(new_row) else return true
-      outing.report.day.year >= 2000 or unsealed(old_row)?.report.day == outing.report.day
-    })
-
-    kept_years = tx.keeps_rule("no outing is given a date before 2000", are_recent)
+    kept_years = tx.keeps_rule(
+      "no outing is given a date before 2000",
+      dates_no_outing_before_2000(before, after),
+    )
     proved require kept_years
 
-    are_settled = outings.all_changes(before.outings, (key, old_row, _) => {
-      old_row is not none or unsealed(children.get(key.0))?.earlier_name is none
-    })
-
-    kept_settled = tx.keeps_rule("no outing is logged while a name is in doubt", are_settled)
+    kept_settled = tx.keeps_rule(
+      "no outing is logged while a name is in doubt",
+      logs_only_under_settled_names(before, after),
+    )
     proved require kept_settled
 
-    same_trips = afloat.all_changes(before.afloat, (_, _, _) => false)
-      and trips_to_log.all_changes(before.trips_to_log, (_, _, _) => false)
-      and landings.all_changes(
-        before.landings,
-        (id, _, new_row) => new_row is none and not children.has(id),
-      )
-      and last_trips.all_changes(
-        before.last_trips,
-        (id, _, new_row) => new_row is none and not children.has(id),
-      )
-    kept_trips = tx.keeps_rule("only instructors say who is on the water", same_trips or is_staff)
-    proved require kept_trips
+    // ## The wind
 
-    are_cleared = afloat.all_changes(before.afloat, (id, old_row, new_row) => {
-      trip = unsealed(new_row) else return true
-      old_row is not none
-        or is_put_back(before, after, id)
-        or is_cleared_to_launch(before, id, trip, tx.now)
-    })
+    kept_wind =
+      tx.keeps_rule("only instructors enter the wind", is_staff or keeps_readings(before, after))
+    proved require kept_wind
 
-    kept_placings = tx.keeps_rule("nobody is launched against their placing", are_cleared)
-    proved require kept_placings
+    kept_stamps = tx.keeps_rule(
+      "a reading says when it was entered, and by whom",
+      stamps_readings(before, after, tx.user_id, tx.now),
+    )
+    proved require kept_stamps
+
+    // ## Closing the water
 
     kept_closure = tx.keeps_rule(
       "only instructors close or reopen the water",
-      closure == before.closure or is_staff,
+      is_staff or keeps_closure(before, after),
     )
     proved require kept_closure
 
-    is_brief = closure == before.closure or (closure?.reason.char_count() else 0) <= 200
-    kept_reasons = tx.keeps_rule("a new reason for closing has at most 200 characters", is_brief)
+    kept_reasons = tx.keeps_rule(
+      "a new reason for closing has at most 200 characters",
+      gives_no_long_reason(before, after),
+    )
     proved require kept_reasons
 
-    is_open = afloat.all_changes(before.afloat, (id, old_row, _) => {
-      old_row is not none or is_put_back(before, after, id) or before.closure_at(tx.now) is none
-    })
+    // ## Going afloat
 
-    kept_off_water = tx.keeps_rule("nobody is launched onto closed water", is_open)
+    kept_trips = tx.keeps_rule(
+      "only instructors say who is on the water",
+      is_staff or keeps_trips(before, after),
+    )
+    proved require kept_trips
+
+    kept_placings = tx.keeps_rule(
+      "nobody is launched against their placing",
+      launches_only_as_placed(before, after, tx.now),
+    )
+    proved require kept_placings
+
+    kept_off_water = tx.keeps_rule(
+      "nobody is launched onto closed water",
+      launches_only_on_open_water(before, after, tx.now),
+    )
     proved require kept_off_water
 
-    are_escorted = afloat.all_changes(before.afloat, (_, _, new_row) => {
-      escort = unsealed(new_row)?.escort else return true
-      tx.members.get(escort) is some(member)
-        and can_escort(member)
-        and after.count_escorted_by(escort) <= max_escorted
-    })
+    // ## Escorts
 
-    kept_escorts = tx.keeps_rule("an escort is on the staff, and has at most six", are_escorted)
+    kept_escorts = tx.keeps_rule(
+      "an escort is on the staff, and has at most six",
+      gives_only_able_escorts(before, after, tx.members),
+    )
     proved require kept_escorts
 
     // A proof doesn't know that a change begins with no new roles, so main.stet has a claim
     // instead.
-    stay_staff = tx.members.new_roles()
-      .all(given => roles.is_staff(given.role) or after.count_escorted_by(given.id) == 0)
-    tx.guard_rule("an escort with children afloat isn't made a parent", stay_staff)
+    tx.guard_rule(
+      "an escort with children afloat isn't made a parent",
+      keeps_escorts_on_staff(after, tx.members),
+    )
 
-    stay_afloat = afloat.all_changes(before.afloat, (id, old_row, new_row) => {
-      trip = unsealed(old_row) else return true
-      same = unsealed(new_row) else return unsealed(trips_to_log.get((id, trip.id)))?.trip == trip
-      same == Trip { ..trip, escort: same.escort }
-    })
+    // ## Landing
 
-    kept_afloat = tx.keeps_rule("a trip only ends by being landed", stay_afloat)
+    kept_afloat =
+      tx.keeps_rule("a trip only ends by being landed", ends_trips_only_by_landing(before, after))
     proved require kept_afloat
 
-    // Otherwise a trip that has been logged could wait, and be logged, again.
-    have_landed = trips_to_log.all_changes(before.trips_to_log, (key, _, new_row) => {
-      new_row is none or (unsealed(before.afloat.get(key.0))?.id == key.1 and not afloat.has(key.0))
-    })
-
-    kept_landings = tx.keeps_rule("a trip only starts waiting as it's landed", have_landed)
+    kept_landings = tx.keeps_rule(
+      "a trip only starts waiting as it's landed",
+      starts_waits_only_by_landing(before, after),
+    )
     proved require kept_landings
 
-    // Putting a child back goes by these, to tell their latest trip and which landing to show.
-    are_latest = trips_to_log.all_changes(before.trips_to_log, (key, _, new_row) => {
-      landed = unsealed(new_row) else return true
-      landed.at == tx.now
-        and unsealed(landings.get(key.0)) == landed.at
-        and unsealed(last_trips.get(key.0)) == key.1
-        and unsealed(before.landings.get(key.0)) == landed.earlier
-    })
-
-    kept_latest = tx.keeps_rule("a new landing follows the child's last", are_latest)
+    kept_latest = tx.keeps_rule(
+      "a new landing follows the child's last",
+      follows_last_landings(before, after, tx.now),
+    )
     proved require kept_latest
-
-    same_boats = children.all_changes(before.children, (id, old_row, new_row) => {
-      some(:enrolled(boat)) = unsealed(old_row)?.enrollment else return true
-      unsealed(new_row)?.enrollment == :enrolled(boat) or not after.has_open_trip(id)
-    })
-
-    kept_boats = tx.keeps_rule("a child keeps their boat until their trips are logged", same_boats)
-    proved require kept_boats
   }
 }
