@@ -22,7 +22,7 @@ table role_of(user_id: Str) -> Role {
 
 // Returns the first rule that this user would break by this edit, or "" if they'd break none.
 fn broken_rule(user_id: Str, from: Child = isla(), make_edit: fn(edit State)) -> Text {
-  rule_broken_in(saved_state.fake_tx(user_id, now, role_of(user_id).rank()), from, make_edit)
+  rule_broken_in(tx_of(user_id), from, make_edit)
 }
 
 fn rule_broken_in(take tx: saved_state.Tx, from: Child, make_edit: fn(edit State)) -> Text {
@@ -41,11 +41,80 @@ fn rule_broken_from(before: State, take tx: saved_state.Tx, make_edit: fn(edit S
   tx.broken_rule.map(rule => "{rule.text()}") else ""
 }
 
+fn tx_of(user_id: Str) -> saved_state.Tx {
+  saved_state.fake_tx(user_id, now, role_of(user_id).rank())
+}
+
+fn renamed(name: Text, earlier_name: ChildName? = "Isla") -> Child {
+  Child { ..isla(), name, earlier_name }
+}
+
+// Tom logged this on the day that these tests' changes are made.
+fn outing() -> Outing {
+  report = Report { day: time.date(now), boat: "Topper", wind: 9, outcome: :unaided }
+  Outing { report, logged_by: "tom" }
+}
+
+// Isla is in the Topper, and has two unaided outings in 9 knots.
+fn sailing_day(wind: Knots = 9) -> State {
+  var db = State {}
+  save(edit db, Child { ..isla(), enrollment: :enrolled("Topper") })
+  for id in ["1", "2"] { db.add_outing("isla", id, outing()) }
+  db.readings.put("today's", Reading { wind, at: now, entered_by: "tom" })
+  db
+}
+
+fn trip(escort: Text? = none) -> Trip { Trip { id: "3", boat: "Topper", launched_at: now, escort } }
+
+fn put_afloat(edit db: State, trip: Trip, child_id: Str = "isla") {
+  db.afloat.put(child_id, Private(child_id, trip))
+}
+
+fn launched() -> State {
+  var db = sailing_day()
+  put_afloat(edit db, trip())
+  db
+}
+
+fn landing() -> Landed { Landed { trip: trip(), at: now, landing_id: "4" } }
+
+fn start_waiting(edit db: State, saved: Landed = landing()) {
+  db.trips_to_log.put(("isla", "3"), Private("isla", saved))
+}
+
+fn save_landing(edit db: State, at: Moment) { db.landings.put("isla", Private("isla", at)) }
+
+fn land(edit db: State, saved: Landed = landing()) {
+  db.afloat.remove("isla")
+  start_waiting(edit db, saved)
+  save_landing(edit db, saved.at)
+  db.last_trips.put("isla", Private("isla", "3"))
+}
+
+fn landed() -> State {
+  var db = launched()
+  land(edit db)
+  db
+}
+
+fn thunder() -> Closure { Closure { id: "1", reason: "Thunder", at: now } }
+
+// ## The school
+
 test "only staff can set someone else's name" {
   expect broken_rule(each("ann", "tom"), db => db.names.put("ann", "Ann")) == ""
   expect broken_rule("bo", db => db.names.put("ann", "Ann"))
     == "only staff can set someone else's name"
 }
+
+test "only an admin changes the school's settings" {
+  rule = "only an admin changes the school's settings"
+  expect broken_rule("admin", db => db.boats.put("Pico", Boat {})) == ""
+  expect broken_rule("tom", db => db.boats.put("Pico", Boat {})) == rule
+  expect broken_rule("tom", db => { db.time_zone = "UTC" }) == rule
+}
+
+// ## Parents and their limits
 
 test "only a parent sets their own limit" {
   raised = Child { ..isla(), first_parent: parent("ann", 20) }
@@ -104,12 +173,7 @@ test "some rule refuses each edit that changes or drops another parent's limit" 
   }
 }
 
-test "only an admin changes the school's settings" {
-  rule = "only an admin changes the school's settings"
-  expect broken_rule("admin", db => db.boats.put("Pico", Boat {})) == ""
-  expect broken_rule("tom", db => db.boats.put("Pico", Boat {})) == rule
-  expect broken_rule("tom", db => { db.time_zone = "UTC" }) == rule
-}
+// ## The roll
 
 test "only instructors enroll children" {
   enrolled = Child { ..isla(), enrollment: :enrolled("Topper") }
@@ -134,7 +198,7 @@ test "nobody enrolls their own child" {
 }
 
 test "no child is enrolled while a parent is disabled" {
-  var tx = saved_state.fake_tx("tom", now, Role.instructor.rank())
+  var tx = tx_of("tom")
   dee = members.add_account(edit tx, "dee@example.com", members.no_password(), database).id
   members.disable(edit tx, dee, members.allowed_by_app(), database)
   waiting = each(
@@ -160,10 +224,6 @@ test "an enrolled child keeps their name" {
   })) == "an enrolled child keeps their name"
 }
 
-fn renamed(name: Text, earlier_name: ChildName? = "Isla") -> Child {
-  Child { ..isla(), name, earlier_name }
-}
-
 test "only enrolling gives a logbook a new name" {
   (rule, rory) = ("only enrolling gives a logbook a new name", renamed("Rory"))
   expect broken_rule("ann", db => save(edit db, renamed("Rory", none))) == rule
@@ -179,11 +239,13 @@ test "only enrolling gives a logbook a new name" {
   })) == ""
 }
 
-// Tom logged this on the day that these tests' changes are made.
-fn outing() -> Outing {
-  report = Report { day: time.date(now), boat: "Topper", wind: 9, outcome: :unaided }
-  Outing { report, logged_by: "tom" }
+test "a child keeps their boat until their trips are logged" {
+  moved = Child { ..isla(), enrollment: each(Enrollment.enrolled("Pico"), :off_roll) }
+  expect rule_broken_from(each(launched(), landed()), tx_of("tom"), db => save(edit db, moved))
+    == "a child keeps their boat until their trips are logged"
 }
+
+// ## Logbooks
 
 test "only instructors write in a logbook, under their own names" {
   expect broken_rule("tom", db => db.add_outing("isla", "2", outing())) == ""
@@ -193,6 +255,11 @@ test "only instructors write in a logbook, under their own names" {
     == "only instructors write in a logbook"
   expect broken_rule("admin", db => db.add_outing("isla", "2", outing()))
     == "an outing says who logged it, and who corrected it"
+}
+
+test "a deleted child leaves no outings behind" {
+  expect broken_rule("ann", db => db.children.remove("isla"))
+    == "a deleted child leaves no outings behind"
 }
 
 test "a correction says who made it" {
@@ -231,6 +298,8 @@ test "no outing is logged while a name is in doubt" {
   expect broken_rule("tom", renamed("Rory"), db => db.save_outing("isla", "1", corrected)) == ""
 }
 
+// ## The wind
+
 test "only instructors enter the wind" {
   reading = Reading { wind: 5, at: now, entered_by: "tom" }
   expect broken_rule("tom", db => db.readings.put("1", reading)) == ""
@@ -247,80 +316,29 @@ test "a reading says when it was entered, and by whom" {
   expect broken_rule("tom", db => db.readings.put("yesterday's", toms)) == rule
 }
 
-test "a deleted child leaves no outings behind" {
-  expect broken_rule("ann", db => db.children.remove("isla"))
-    == "a deleted child leaves no outings behind"
+// ## Closing the water
+
+test "only instructors close or reopen the water" {
+  rule = "only instructors close or reopen the water"
+  var closed = sailing_day()
+  closed.closure = thunder()
+  expect rule_broken_from(sailing_day(), tx_of("ann"), db => { db.closure = thunder() }) == rule
+  expect rule_broken_from(closed, tx_of("ann"), db => { db.closure = none }) == rule
+  expect rule_broken_from(closed, tx_of("tom"), db => { db.closure = none }) == ""
 }
 
-// ## On the water
-
-// Isla is in the Topper, and has two unaided outings in 9 knots.
-fn sailing_day(wind: Knots = 9) -> State {
-  var db = State {}
-  save(edit db, Child { ..isla(), enrollment: :enrolled("Topper") })
-  for id in ["1", "2"] { db.add_outing("isla", id, outing()) }
-  db.readings.put("today's", Reading { wind, at: now, entered_by: "tom" })
-  db
+test "a new reason for closing has at most 200 characters" {
+  length = each(200, 201)
+  closure = Closure { ..thunder(), reason: "ä".repeat(length) }
+  var closed = sailing_day()
+  closed.closure = closure
+  expect rule_broken_from(sailing_day(), tx_of("tom"), db => { db.closure = closure })
+    == if length == 200 { "" } else { "a new reason for closing has at most 200 characters" }
+  expect rule_broken_from(closed, tx_of("tom"), db => db.names.put("tom", "Tom")) == ""
+  expect rule_broken_from(closed, tx_of("tom"), db => { db.closure = none }) == ""
 }
 
-fn trip(escort: Text? = none) -> Trip { Trip { id: "3", boat: "Topper", launched_at: now, escort } }
-
-fn put_afloat(edit db: State, trip: Trip, child_id: Str = "isla") {
-  db.afloat.put(child_id, Private(child_id, trip))
-}
-
-fn launched() -> State {
-  var db = sailing_day()
-  put_afloat(edit db, trip())
-  db
-}
-
-fn landing() -> Landed { Landed { trip: trip(), at: now, landing_id: "4" } }
-
-fn start_waiting(edit db: State, saved: Landed = landing()) {
-  db.trips_to_log.put(("isla", "3"), Private("isla", saved))
-}
-
-fn save_landing(edit db: State, at: Moment) { db.landings.put("isla", Private("isla", at)) }
-
-fn land(edit db: State, saved: Landed = landing()) {
-  db.afloat.remove("isla")
-  start_waiting(edit db, saved)
-  save_landing(edit db, saved.at)
-  db.last_trips.put("isla", Private("isla", "3"))
-}
-
-fn landed() -> State {
-  var db = launched()
-  land(edit db)
-  db
-}
-
-fn tx_of(user_id: Str) -> saved_state.Tx {
-  saved_state.fake_tx(user_id, now, role_of(user_id).rank())
-}
-
-fn hashed_password() -> members.PasswordHash {
-  with Fs, Disk, FileInfo, FileControl = system.FakeDisk.new() {
-    with saved_state.Store = database.open(store_options) {
-      members.hash_password("a-password", database)
-    }
-  }
-}
-
-type Standing = active | invited | disabled
-
-// Adds an account, and returns its id.
-fn add_member(edit tx: saved_state.Tx, role: Role, standing: Standing = :active) -> Text {
-  password = if standing is :invited { members.no_password() } else { hashed_password() }
-  id = members.add_account(edit tx, "una@example.com", password, database).id
-  members.set_role(edit tx, id, role.rank(), members.allowed_by_app(), database)
-  if standing is :disabled {
-    members.disable(edit tx, id, members.allowed_by_app(), database)
-  }
-
-  id
-}
+// ## Going afloat
 
 test "only instructors say who is on the water" {
   expect rule_broken_from(sailing_day(), tx_of("tom"), db => put_afloat(edit db, trip())) == ""
@@ -350,28 +368,6 @@ test "nobody is launched against their placing" {
   )
   expect rule_broken_from(before, tx_of("tom"), db => put_afloat(edit db, new_trip))
     == "nobody is launched against their placing"
-}
-
-fn thunder() -> Closure { Closure { id: "1", reason: "Thunder", at: now } }
-
-test "only instructors close or reopen the water" {
-  rule = "only instructors close or reopen the water"
-  var closed = sailing_day()
-  closed.closure = thunder()
-  expect rule_broken_from(sailing_day(), tx_of("ann"), db => { db.closure = thunder() }) == rule
-  expect rule_broken_from(closed, tx_of("ann"), db => { db.closure = none }) == rule
-  expect rule_broken_from(closed, tx_of("tom"), db => { db.closure = none }) == ""
-}
-
-test "a new reason for closing has at most 200 characters" {
-  length = each(200, 201)
-  closure = Closure { ..thunder(), reason: "ä".repeat(length) }
-  var closed = sailing_day()
-  closed.closure = closure
-  expect rule_broken_from(sailing_day(), tx_of("tom"), db => { db.closure = closure })
-    == if length == 200 { "" } else { "a new reason for closing has at most 200 characters" }
-  expect rule_broken_from(closed, tx_of("tom"), db => db.names.put("tom", "Tom")) == ""
-  expect rule_broken_from(closed, tx_of("tom"), db => { db.closure = none }) == ""
 }
 
 test "nobody is launched onto closed water" {
@@ -423,6 +419,30 @@ test "only taking back a child's latest landing gets past their placing, or clos
   }
 }
 
+// ## Escorts
+
+fn hashed_password() -> members.PasswordHash {
+  with Fs, Disk, FileInfo, FileControl = system.FakeDisk.new() {
+    with saved_state.Store = database.open(store_options) {
+      members.hash_password("a-password", database)
+    }
+  }
+}
+
+type Standing = active | invited | disabled
+
+// Adds an account, and returns its id.
+fn add_member(edit tx: saved_state.Tx, role: Role, standing: Standing = :active) -> Text {
+  password = if standing is :invited { members.no_password() } else { hashed_password() }
+  id = members.add_account(edit tx, "una@example.com", password, database).id
+  members.set_role(edit tx, id, role.rank(), members.allowed_by_app(), database)
+  if standing is :disabled {
+    members.disable(edit tx, id, members.allowed_by_app(), database)
+  }
+
+  id
+}
+
 test "an escort is on the staff, and has at most six" {
   (role, standing, already) = (each(Role.all), each(Standing.all), each(5, 6))
   var tx = tx_of("tom"), before = sailing_day(10)
@@ -439,6 +459,8 @@ test "an escort with children afloat isn't made a parent" {
   expect rule_broken_from(before, tx, _ => {})
     == "an escort with children afloat isn't made a parent"
 }
+
+// ## Landing
 
 test "a trip only ends by being landed" {
   rule = "a trip only ends by being landed"
@@ -471,10 +493,4 @@ test "a new landing follows the child's last" {
     land(edit db, second)
     if keeps_old_time { save_landing(edit db, earlier) } else { db.last_trips.remove("isla") }
   }) == rule
-}
-
-test "a child keeps their boat until their trips are logged" {
-  moved = Child { ..isla(), enrollment: each(Enrollment.enrolled("Pico"), :off_roll) }
-  expect rule_broken_from(each(launched(), landed()), tx_of("tom"), db => save(edit db, moved))
-    == "a child keeps their boat until their trips are logged"
 }
