@@ -1,4 +1,5 @@
 // What an instructor writes about one outing.
+import fields
 import time
 import ./wind { Knots, in_knots }
 
@@ -17,3 +18,7 @@ pub data Report { day: time.Date, boat: BoatType, wind: Knots, outcome: Outcome,
 pub fn Report.summary(self) -> Text {
   "{@boat} in {in_knots(@wind)}, {@outcome.label.lower_ascii()}"
 }
+
+pub data LogEntry { key id: Text, report: Report, logged_by: Text, corrected_by: Text? }
+
+pub LogEntry is fields.Fields

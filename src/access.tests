@@ -3,6 +3,7 @@ import server/access_test { Customer }
 import server/request_search
 import server/scenarios { Reply, TestClient, anonymous, checkpoint }
 import server/two_worlds
+import ../share/shown_trip { TripKey }
 import ./account
 import ./children
 import ./landed
@@ -16,7 +17,7 @@ import ./reset
 import ./roll
 import ./sailors
 import ./school
-import ./trips { TripKey }
+import ./trips
 import ./water
 import ./helpers/accounts { id_of, invited, joined, mailed_code, signed_in }
 import ./helpers/families {

@@ -4,24 +4,12 @@ import time
 import server/backend { Staff, Tx, User }
 import ../share/one_day
 import ../share/report { Note, Outcome, Report }
+import ../share/shown_trip { TripKey, WaitingTrip }
 import ../share/wind { Knots }
 import ./access { ChildFile }
 import ./outings
-import ./sailors { LogEntry }
+import ./sailors
 import ./state { Outing, State }
-import ./trips { TripKey }
-
-// `same_day` has the outings that the child already has on the day of the launch.
-pub data WaitingTrip {
-  key key: TripKey,
-  name: Text,
-  boat: Text,
-  day: time.Date,
-  launched_at: Moment,
-  landed_at: Moment,
-  landing_id: Text,
-  same_day: List<LogEntry>,
-}
 
 // In the order of their launches.
 export query waiting(staff: Staff, db: State) -> List<WaitingTrip> {

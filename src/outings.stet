@@ -2,9 +2,9 @@
 import calls { Edit, Seen }
 import time
 import server/backend { Staff, Tx, User }
-import ../share/report { Report }
+import ../share/report { LogEntry, Report }
 import ./access
-import ./sailors { LogEntry }
+import ./sailors
 import ./school
 import ./state { Child, Outing, State, Trip }
 

@@ -5,13 +5,11 @@ import server/backend { Staff, Tx, User }
 import server/members { Members }
 import server/private_rows { Private }
 import ../share/afloat { max_escorted }
+import ../share/shown_trip { ShownLanding, TripKey }
 import ./access { ChildFile }
 import ./account
 import ./state { Landed, State, Trip }
-import ./trips { TripKey, name_among }
-
-// A waiting trip and its landing, as the screen showed them.
-pub data ShownLanding { trip: TripKey, landing_id: Text }
+import ./trips { name_among }
 
 // Puts all of these children back on these trips, or none of them.
 export mutation still_afloat(staff: Staff, edit db: State, edit tx: Tx, shown: List<ShownLanding>) {

@@ -2,10 +2,11 @@ import tasks
 import test_tabs { BrowserTab, css }
 import server/backend { fake_user }
 import server/scenarios { TestClient, becomes_true, kill, move_clock, start, wait }
+import ../share/shown_trip { Afloat }
 import ./landed
 import ./main { play }
 import ./people
-import ./sailors { Afloat, Sailor }
+import ./sailors { Sailor }
 import ./water
 import ./helpers/families { change_limit, enrolled, sailor }
 import ./helpers/logbooks { logbook }

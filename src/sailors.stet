@@ -2,13 +2,13 @@
 // be told different things.
 part sailors_spec
 
-import fields
 import extra/text_order
 import server/backend { Now, Staff, User }
 import ../share/afloat { Alert, alert_for }
 import ../share/enrollment { Enrollment }
 import ../share/placing { Verdict, cleared_up_to, decide, next_step }
-import ../share/report { Report }
+import ../share/report { LogEntry, Report }
+import ../share/shown_trip { Afloat, Escort }
 import ../share/wind { Knots }
 import ./access { ChildFile }
 import ./account
@@ -17,22 +17,6 @@ import ./spelling
 import ./state { Child, Outing, Parent, State, Trip }
 
 pub data ParentLimit { name: Text, email: Text, is_me: Bool, limit: Knots, set_at: Moment }
-
-pub data LogEntry { key id: Text, report: Report, logged_by: Text, corrected_by: Text? }
-
-pub LogEntry is fields.Fields
-
-pub data Escort { key id: Text, name: Text }
-
-// The trip that a child is on.
-pub data Afloat {
-  trip_id: Text,
-  times_put_back: Int,
-  boat: Text,
-  launched_at: Moment,
-  escort: Escort?,
-  alert: Alert?,
-}
 
 pub data Sailor {
   key id: Text,

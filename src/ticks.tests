@@ -2,8 +2,9 @@
 // landed never lands them once they've been put back or launched again.
 import test_tabs { css }
 import server/scenarios { becomes_true, wait }
+import ../share/shown_trip { Stint }
 import ./main { play }
-import ./trips { Stint }
+import ./trips
 import ./helpers/sailing {
   bring_in, hand_to, send_back, send_out, stints_of, waiting_names, who_is_out,
 }

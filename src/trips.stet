@@ -6,6 +6,7 @@ import server/members { Members }
 import server/private_rows { Private }
 import ../share/afloat { max_escorted, may_be_out }
 import ../share/placing
+import ../share/shown_trip { Escorted, Stint }
 import ../share/wind { in_knots }
 import ./access { ChildFile }
 import ./account
@@ -13,8 +14,6 @@ import ./readings { Day }
 import ./sailors
 import ./spelling
 import ./state { Landed, State, Trip, database }
-
-pub data TripKey { child_id: Text, trip_id: Text }
 
 // Someone who can be an escort, and how many children they have afloat.
 pub data Candidate { key id: Text, name: Text, email: Text, afloat: Int }
@@ -81,9 +80,6 @@ export mutation launch(
   if escort is some(user_id) { check_escort(db, tx.members, user_id, files) }
 }
 
-// A trip and its escort, as the screen showed them.
-pub data Escorted { trip: TripKey, escort: Text? }
-
 // Gives all of these children this escort, or none of them.
 export mutation set_escort(
   staff: Staff,
@@ -119,10 +115,6 @@ export mutation set_escort(
 
   check_escort(db, tx.members, escort, files)
 }
-
-// A child's unbroken time afloat, from their launch or from being put back. It ends as they're
-// landed, and never comes again.
-pub data Stint { child_id: Text, trip_id: Text, times_put_back: Int = 0 }
 
 // Lands each child who hasn't been landed since the screen showed them, and returns those stints.
 export mutation land(staff: Staff, edit db: State, edit tx: Tx, shown: List<Stint>) -> List<Stint> {

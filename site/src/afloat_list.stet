@@ -1,8 +1,9 @@
 // Everyone who is on the water, by escort. This is where they're landed.
 import icons { Icon }
 import widgets/toasts
-import ../../src/sailors { Afloat, Escort, Overview, Sailor }
-import ../../src/trips { Escorted, Stint, TripKey }
+import ../../share/shown_trip { Afloat, Escort, Stint }
+import ../../src/sailors { Overview, Sailor }
+import ../../src/trips
 import ./alerts
 import ./escort_menu { EscortMenu }
 import ./ticks { Tick, TickBar, Whose }
@@ -11,13 +12,7 @@ data Row { key key: Stint, sailor: Sailor, trip: Afloat }
 
 fn row_of(sailor: Sailor) -> Row? {
   trip = try sailor.afloat
-  key = Stint { child_id: sailor.id, trip_id: trip.trip_id, times_put_back: trip.times_put_back }
-  Row { key, sailor, trip }
-}
-
-fn escorted(row: Row) -> Escorted {
-  trip = TripKey { child_id: row.sailor.id, trip_id: row.trip.trip_id }
-  Escorted { trip, escort: row.trip.escort?.id }
+  Row { key: trip.stint(sailor.id), sailor, trip }
 }
 
 // Those who have no escort come first.
@@ -46,7 +41,7 @@ pub view AfloatList(overview: Overview) {
 
   fn hand_to(escort: Text) {
     shown = @chosen
-    await Server.trips.set_escort(shown.map(row => escorted(row)), escort)
+    await Server.trips.set_escort(shown.map(row => row.trip.escorted(row.sailor.id)), escort)
     ticks.set(edit @ticked, shown.map(row => row.key), false)
   }
 

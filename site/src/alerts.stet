@@ -2,8 +2,9 @@
 import icons { Icon }
 import locale
 import ../../share/afloat { Alert }
+import ../../share/shown_trip { Afloat }
 import ../../share/wind { in_knots }
-import ../../src/sailors { Afloat, Sailor }
+import ../../src/sailors { Sailor }
 
 // Children who share a reason share a box, so that closing the water doesn't fill a phone's screen.
 data Group { key reason: Text, alert: Alert, names: List<Text> }

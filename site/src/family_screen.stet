@@ -2,8 +2,9 @@
 import avatar { Avatar }
 import icons { Icon }
 import locale
+import ../../share/report { LogEntry }
 import ../../share/wind { in_knots }
-import ../../src/sailors { LogEntry, Overview, Sailor }
+import ../../src/sailors { Overview, Sailor }
 import ./alerts { Alerts }
 import ./closure { ClosedNotice }
 import ./invitations { Invitations }

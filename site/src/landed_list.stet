@@ -5,22 +5,19 @@ import locale
 import widgets/dialog
 import widgets/toasts
 import ../../share/one_day
-import ../../src/landed { WaitingTrip }
-import ../../src/put_back { ShownLanding }
+import ../../share/shown_trip { ShownLanding, WaitingTrip }
+import ../../src/landed
+import ../../src/put_back
 import ../../src/sailors { Overview }
 import ./ticks { Tick, TickBar }
 import ./trips_form { TripLabel, TripsDialog }
-
-fn landing_of(trip: WaitingTrip) -> ShownLanding {
-  ShownLanding { trip: trip.key, landing_id: trip.landing_id }
-}
 
 // A tick is for one landing, so it doesn't carry over to the trip's next.
 pub view LandedList(overview: Overview) {
   live sent = Server.landed.waiting()
   live waiting = @sent else []
   var ticked: List<ShownLanding> = []
-  live chosen = @waiting.filter(trip => @ticked.has(landing_of(trip)))
+  live chosen = @waiting.filter(trip => @ticked.has(trip.landing()))
 
   // The form keeps the trips that it was opened for, even if a colleague logs one meanwhile.
   var logging: List<WaitingTrip> = []
@@ -44,7 +41,7 @@ pub view LandedList(overview: Overview) {
 
   fn put_back() {
     trips = @chosen
-    await Server.put_back.still_afloat(trips.map(trip => landing_of(trip)))
+    await Server.put_back.still_afloat(trips.map(trip => trip.landing()))
     toasts.show("Put {ticks.briefly(trips.map(trip => trip.name))} back afloat.", kind: :success)
   }
 
@@ -57,7 +54,7 @@ pub view LandedList(overview: Overview) {
         <Tick
           aria-label="Tick all trips"
           checked={@chosen.size == @waiting.size}
-          on.change={@ticked = if checked { @waiting.map(trip => landing_of(trip)) } else { [] }}
+          on.change={@ticked = if checked { @waiting.map(trip => trip.landing()) } else { [] }}
         >
           "All"
         </Tick>
@@ -65,8 +62,8 @@ pub view LandedList(overview: Overview) {
           for trip in @waiting {
             <li>
               <Tick
-                checked={@ticked.has(landing_of(trip))}
-                on.change={ticks.set(edit @ticked, [landing_of(trip)], checked)}
+                checked={@ticked.has(trip.landing())}
+                on.change={ticks.set(edit @ticked, [trip.landing()], checked)}
               >
                 <TripLabel trip={trip} landed_at={trip.landed_at} overview={overview}/>
               </Tick>

@@ -1,8 +1,9 @@
 // The table of a child's outings.
 import locale
 import extra/data_table { column }
+import ../../share/report { LogEntry }
 import ../../share/wind { in_knots }
-import ../../src/sailors { LogEntry, Profile }
+import ../../src/sailors { Profile }
 import ./outing_menu { CorrectionDialog, OutingMenu }
 
 pub view Logbook(profile: Profile, may_change: Bool) {

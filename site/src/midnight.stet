@@ -1,8 +1,9 @@
 // Takes the wind and the placings off a screen at the school's midnight. The server does that too,
 // but a screen that's cut off wouldn't hear of it.
 import tab
+import ../../share/shown_trip { Afloat }
 import ../../src/readings { Day }
-import ../../src/sailors { Afloat, Overview, Profile, Sailor }
+import ../../src/sailors { Overview, Profile, Sailor }
 
 // The time at the server, since the device's own clock may be hours out.
 var now = Clock.now()

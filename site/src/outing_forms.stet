@@ -3,9 +3,9 @@ import editing { Draft }
 import locale
 import widgets/dialog
 import widgets/toasts
-import ../../share/report { Report }
+import ../../share/report { LogEntry, Report }
 import ../../src/outings { UnloggedTrip }
-import ../../src/sailors { LogEntry, Profile, Sailor }
+import ../../src/sailors { Profile, Sailor }
 import ../../src/school
 import ./layout { Field }
 import ./wind_field { WindField }

@@ -5,8 +5,9 @@ import icons { Icon }
 import locale
 import widgets/dialog
 import widgets/menus
+import ../../share/report { LogEntry }
 import ../../src/outings
-import ../../src/sailors { LogEntry }
+import ../../src/sailors
 import ../../src/school
 import ./outing_forms { AlreadyLogged, ReportFields }
 

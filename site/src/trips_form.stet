@@ -3,10 +3,11 @@ import editing { Draft }
 import locale
 import widgets/dialog
 import widgets/toasts
-import ../../share/report { Note, Outcome }
+import ../../share/report { LogEntry, Note, Outcome }
+import ../../share/shown_trip { WaitingTrip }
 import ../../share/wind { Knots }
-import ../../src/landed { TripReport, WaitingTrip }
-import ../../src/sailors { LogEntry, Overview }
+import ../../src/landed { TripReport }
+import ../../src/sailors { Overview }
 import ./midnight
 import ./outing_forms { AlreadyLogged }
 import ./ticks { Whose }

@@ -1,9 +1,9 @@
 // Reports of outings, and calls that log and read them.
 import time
 import server/scenarios { TestClient }
-import ../../share/report { Report }
+import ../../share/report { LogEntry, Report }
 import ../outings
-import ../sailors { LogEntry }
+import ../sailors
 
 // Scenes start on 1 March 2027.
 pub fn days_ago(days: Int) -> time.Date {

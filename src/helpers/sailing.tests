@@ -3,12 +3,13 @@ import calls { Seen }
 import server/scenarios { TestClient }
 import ../../share/placing { Placing }
 import ../../share/report { Outcome }
+import ../../share/shown_trip { Afloat, Escorted, ShownLanding, Stint, TripKey }
 import ../../share/wind { Knots }
 import ../landed { TripReport }
-import ../put_back { ShownLanding }
+import ../put_back
 import ../readings { Closure, Reading }
 import ../sailors
-import ../trips { Escorted, Stint, TripKey }
+import ../trips
 import ../water
 import ./families { sailor }
 
@@ -46,30 +47,26 @@ pub fn who_is_out(viewer: TestClient) -> List<Text> {
     .filter_map(it => it.afloat.map(trip => Text("{it.name} {trip.escort?.name else "alone"}")))
 }
 
-// The trips that these children are on.
-pub fn trips_of(viewer: TestClient, child_ids: List<Text>) -> List<TripKey> {
-  child_ids.map(id => TripKey {
-    child_id: id,
-    trip_id: sailor(viewer, id).afloat?.trip_id else panic("not afloat"),
-  })
+fn trip_of(viewer: TestClient, child_id: Str) -> Afloat {
+  sailor(viewer, child_id).afloat else panic("not afloat")
 }
 
 pub fn stints_of(viewer: TestClient, child_ids: List<Text>) -> List<Stint> {
-  child_ids.map(id => {
-    trip = sailor(viewer, id).afloat else panic("not afloat")
-    Stint { child_id: id, trip_id: trip.trip_id, times_put_back: trip.times_put_back }
-  })
+  child_ids.map(id => trip_of(viewer, id).stint(id))
+}
+
+// The trips that these children are on.
+pub fn trips_of(viewer: TestClient, child_ids: List<Text>) -> List<TripKey> {
+  stints_of(viewer, child_ids).map(stint => stint.trip())
+}
+
+pub fn escorted(viewer: TestClient, child_ids: List<Text>) -> List<Escorted> {
+  child_ids.map(id => trip_of(viewer, id).escorted(id))
 }
 
 // Lands these children, and returns the trips that they were on.
 pub fn bring_in(instructor: TestClient, child_ids: List<Text>) -> List<TripKey> {
-  instructor.send(Server.trips.land(stints_of(instructor, child_ids)))
-    .map(ended => TripKey { child_id: ended.child_id, trip_id: ended.trip_id })
-}
-
-pub fn escorted(viewer: TestClient, child_ids: List<Text>) -> List<Escorted> {
-  trips_of(viewer, child_ids)
-    .map(trip => Escorted { trip, escort: sailor(viewer, trip.child_id).afloat?.escort?.id })
+  instructor.send(Server.trips.land(stints_of(instructor, child_ids))).map(ended => ended.trip())
 }
 
 pub fn hand_to(instructor: TestClient, child_ids: List<Text>, escort: Text) {
@@ -93,10 +90,7 @@ pub fn went(
 // These trips' landings, as a screen would show them now.
 pub fn landings_of(viewer: TestClient, keys: List<TripKey>) -> List<ShownLanding> {
   waiting = viewer.send(Server.landed.waiting())
-  keys.map(trip => ShownLanding {
-    trip,
-    landing_id: waiting.first_where(it => it.key == trip)?.landing_id else panic("not waiting"),
-  })
+  keys.map(key => waiting.first_where(it => it.key == key)?.landing() else panic("not waiting"))
 }
 
 pub fn send_back(instructor: TestClient, keys: List<TripKey>) {

@@ -1,9 +1,9 @@
 // The schools that scenes start from.
 import calls { Edit }
 import server/scenarios { TestClient }
+import ../../share/shown_trip { TripKey }
 import ../../share/wind { Knots }
 import ../school
-import ../trips { TripKey }
 import ./accounts { invited, joined, signed_in }
 import ./families { enrolled }
 import ./logbooks { helped, log_all, unaided }
