@@ -92,14 +92,12 @@ fn is_latest(db: State, file: ChildFile, landed: Landed) -> Bool {
 
 // Returns none if this escort may have the children who are now with them.
 fn why_not_with(db: State, accounts: Members, escort: Str) -> Text? {
-  name = account.name_of(db, escort)
-  if not (accounts.get(escort) is some(member) and state.can_escort(member)) {
-    return "was with {name}, who is no longer an instructor or an admin who can sign in"
+  who = match try trips.escort_fault(db, accounts, escort) {
+    :unable => "is no longer an instructor or an admin who can sign in"
+    :too_many(count) => "would have {count} afloat, and an escort has at most {max_escorted}"
   }
 
-  count = db.count_escorted_by(escort)
-  if count <= max_escorted { return none }
-  "was with {name}, who would have {count} afloat, and an escort has at most {max_escorted}"
+  "was with {account.name_of(db, escort)}, who {who}"
 }
 
 fn take_back_landing(edit db: State, file: ChildFile, trip_id: Str) {

@@ -211,20 +211,26 @@ fn why_not(db: State, today: Day, file: ChildFile, has_escort: Bool) -> Text? {
   "has to stay ashore, since the parent's limit is {in_knots(file.child.limit())}"
 }
 
-// This is called once `added` are with the escort, so that nobody is counted twice. A refusal saves
-// nothing.
-fn check_escort(db: State, accounts: Members, user_id: Str, added: [ChildFile]) {
-  if not (accounts.get(user_id) is some(member) and state.can_escort(member)) {
-    fail calls.invalid("An escort has to be an instructor or an admin who can sign in.")
-  }
+// `too_many` has how many children they'd have afloat.
+pub type EscortFault = unable | too_many(Int)
 
+// Returns none if this user may escort the children who are now with them. It's called once those
+// have been added, so that nobody is counted twice. A refusal then saves nothing.
+pub fn escort_fault(db: State, accounts: Members, user_id: Str) -> EscortFault? {
+  if not (accounts.get(user_id) is some(member) and state.can_escort(member)) { return :unable }
   count = db.count_escorted_by(user_id)
-  if count > max_escorted {
-    names = added.map(file => name_among(added, file)).join(", ")
-    fail calls.invalid(
-      "{account.name_of(db, user_id)} can't take {names}. That would make {count} afloat, and an escort has at most {max_escorted}."
-    )
-  }
+  if count > max_escorted { :too_many(count) } else { none }
+}
+
+fn check_escort(db: State, accounts: Members, user_id: Str, added: [ChildFile]) {
+  fault = escort_fault(db, accounts, user_id) else return
+  :too_many(count) =
+    fault else fail calls.invalid("An escort has to be an instructor or an admin who can sign in.")
+
+  names = added.map(file => name_among(added, file)).join(", ")
+  fail calls.invalid(
+    "{account.name_of(db, user_id)} can't take {names}. That would make {count} afloat, and an escort has at most {max_escorted}."
+  )
 }
 
 // A child's name, and whose they are if another of these has that name too.
