@@ -174,11 +174,20 @@ pub fn trips_to_log(db: State, file: ChildFile) -> List<Landed> {
   db.trips_to_log.all().under(file.id).values().map(stored => file.unlock(stored))
 }
 
-// The ids of the trips that are waiting, and of the one that the child is on.
-pub fn unlogged_trip_ids(db: State, file: ChildFile) -> List<Text> {
-  var ids = db.trips_to_log.all().under(file.id).keys().map(key => key.1)
-  if trip(db, file) is some(current) { ids.push(current.id) }
-  ids
+// `id` is the trip's, as its row is saved.
+pub data Unlogged { id: Text, trip: Trip, is_afloat: Bool }
+
+// The trips that are waiting, oldest first, and then the one that the child is on.
+pub fn unlogged_trips(db: State, file: ChildFile) -> List<Unlogged> {
+  var trips = db.trips_to_log.all().under(file.id).to_list().map(((key, stored)) => {
+    Unlogged { id: key.1, trip: file.unlock(stored).trip, is_afloat: false }
+  })
+
+  if trip(db, file) is some(current) {
+    trips.push(Unlogged { id: current.id, trip: current, is_afloat: true })
+  }
+
+  trips
 }
 
 // Returns none unless that trip is waiting.

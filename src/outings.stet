@@ -6,7 +6,7 @@ import ../share/report { LogEntry, Report }
 import ./access
 import ./sailors
 import ./school
-import ./state { Child, Outing, State, Trip }
+import ./state { Child, Outing, State }
 
 pub data UnloggedTrip {
   key id: Text,
@@ -19,14 +19,11 @@ pub data UnloggedTrip {
 // The child's trips that are waiting, oldest first, and then the one that they're on.
 export query unlogged_trips(staff: Staff, db: State, child_id: Text) -> List<UnloggedTrip> {
   file = access.child(db, User.of_staff(staff), child_id)
-  var trips = access.trips_to_log(db, file).map(landed => unlogged(db, landed.trip, false))
-  if access.trip(db, file) is some(trip) { trips.push(unlogged(db, trip, true)) }
-  trips
-}
-
-fn unlogged(db: State, trip: Trip, is_afloat: Bool) -> UnloggedTrip {
-  Trip { id, boat, launched_at, .. } = trip
-  UnloggedTrip { id, boat, day: db.date_at(launched_at), launched_at, is_afloat }
+  access.unlogged_trips(db, file).map(unlogged => {
+    access.Unlogged { id, trip, is_afloat } = unlogged
+    launched_at = trip.launched_at
+    UnloggedTrip { id, boat: trip.boat, day: db.date_at(launched_at), launched_at, is_afloat }
+  })
 }
 
 // If two instructors both logged one outing, it would clear the child by itself. So the page says
@@ -160,7 +157,7 @@ fn check_is_different(db: State, file: access.ChildFile, report: Report, known: 
 }
 
 fn check_is_another_sail(db: State, file: access.ChildFile, known: [Text]) {
-  if access.unlogged_trip_ids(db, file).any(id => not known.has(id)) {
+  if access.unlogged_trips(db, file).any(unlogged => not known.has(unlogged.id)) {
     fail calls.invalid(
       "{file.child.name} has a trip that hasn't been logged. Check that this is a different sail."
     )

@@ -62,23 +62,20 @@ view LogForm(profile: Profile, boats: List<Text>, trips: List<UnloggedTrip>, on.
 }
 
 pub view AlreadyLogged(entries: List<LogEntry>, children: view()) {
-  <div class="already-logged stack">
+  <Confirmation
+    class="already-logged"
+    label="This is a different outing"
+    ids={entries.map(entry => entry.id)}
+  >
     children()
     for entry in entries {
       <p>"{entry.logged_by} has logged one for that day: {entry.report.summary()}."</p>
     }
-    // The key clears the tick if a colleague logs yet another meanwhile.
-    <div>
-      <label>
-        <input key={entries.map(entry => entry.id).join(" ")} type="checkbox" required/>
-        "This is a different outing"
-      </label>
-    </div>
-  </div>
+  </Confirmation>
 }
 
 view NotYetLogged(name: Str, trips: List<UnloggedTrip>) {
-  <div class="unlogged stack">
+  <Confirmation class="unlogged" label="This is a different sail" ids={trips.map(trip => trip.id)}>
     <p>"{name} has {trips.size.with_noun("trip", "trips")} still to be logged from the board:"</p>
     <ul>
       for trip in trips {
@@ -87,13 +84,15 @@ view NotYetLogged(name: Str, trips: List<UnloggedTrip>) {
         <li>"{trip.boat} · {launch} · {state}"</li>
       }
     </ul>
-    // The key clears the tick if the child is launched again meanwhile.
-    <div>
-      <label>
-        <input key={trips.map(trip => trip.id).join(" ")} type="checkbox" required/>
-        "This is a different sail"
-      </label>
-    </div>
+  </Confirmation>
+}
+
+// Shows what a new outing may repeat, with a box that has to be ticked before it's saved. The tick
+// is cleared if their `ids` change, as when a colleague logs another or launches the child again.
+view Confirmation(label: Str, ids: List<Text>, children: view(), ...div) {
+  <div class="confirmation stack" ...>
+    children()
+    <div><label><input key={ids.join(" ")} type="checkbox" required/>{label}</label></div>
   </div>
 }
 
