@@ -8,7 +8,7 @@ import ../share/afloat { max_escorted }
 import ../share/shown_trip { ShownLanding, TripKey }
 import ./access { ChildFile }
 import ./account
-import ./state { Landed, State, Trip }
+import ./state { Landed, State, Trip, from_earlier_release }
 import ./trips { name_among }
 
 // Puts all of these children back on these trips, or none of them.
@@ -109,7 +109,7 @@ fn take_back_landing(edit db: State, file: ChildFile, trip_id: Str) {
   db.afloat.put(id, Private(id, Trip { ..landed.trip, times_put_back }))
 
   // An earlier release didn't save the landing before, but that trip may still be waiting.
-  earlier = if landed.landing_id == "" {
+  earlier = if landed.landing_id == from_earlier_release {
     access.trips_to_log(db, file).last()?.at
   } else {
     landed.earlier
@@ -132,7 +132,7 @@ spec fn is_taken_back(seen: ShownLanding, before: State, after: State) -> Bool {
     and Trip { ..trip, times_put_back: landed.trip.times_put_back } == landed.trip
     and trip.times_put_back == landed.trip.times_put_back + 1
     and after.trips_to_log.row((child_id, trip_id)) is none
-    and (landed.landing_id == ""
+    and (landed.landing_id == from_earlier_release
       or after.landings.row(child_id) == landed.earlier.map(at => Private(child_id, at)))
 }
 

@@ -213,7 +213,7 @@ test "a trip that an earlier release landed can be put back" {
   file = access.child(db, fake_user("ann"), "isla")
   shown = ["1", "2"].map(trip_id => ShownLanding {
     trip: TripKey { child_id: "isla", trip_id },
-    landing_id: "",
+    landing_id: from_earlier_release,
   })
 
   expect shown.map(seen => why_not(db, file, seen))

@@ -254,7 +254,8 @@ fn is_put_back(before: State, after: State, child_id: Str) -> Bool {
     and landed.trip.times_put_back < trip.times_put_back
     and is_latest
     and not after.trips_to_log.has((child_id, trip.id))
-    and (landed.landing_id == "" or unsealed(after.landings.get(child_id)) == landed.earlier)
+    and (landed.landing_id == from_earlier_release
+      or unsealed(after.landings.get(child_id)) == landed.earlier)
 }
 
 fn unsealed_reports(db: State, child_id: Str) -> List<Report> {

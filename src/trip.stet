@@ -6,9 +6,17 @@ part of state
 // since it last looked, though they're on the same trip.
 pub data Trip { id: Text, boat: Text, launched_at: Moment, escort: Text?, times_put_back: Int = 0 }
 
+// The id of a landing that an earlier release saved. Its `earlier` is none, since that wasn't kept.
+pub const from_earlier_release = ""
+
 // A trip can be landed more than once, even at the same time by the clock, so each landing has an
-// id. It's "" if an earlier release saved the landing. `earlier` is the child's landing before it.
-pub data Landed { trip: Trip, at: Moment, landing_id: Text = "", earlier: Moment? = none }
+// id. `earlier` is the child's landing before it.
+pub data Landed {
+  trip: Trip,
+  at: Moment,
+  landing_id: Text = from_earlier_release,
+  earlier: Moment? = none,
+}
 
 pub data AfloatIndexes { escort: store.Index<Text> }
 

@@ -22,7 +22,7 @@ fn add_lines(edit sheet: Draft<Sheet>, count: Int) {
   for _ in 0..count { _ = sheet.lines.add() }
 }
 
-// `waiting` is the latest word on every trip that's still waiting.
+// `trips` are all from one day. `waiting` is the latest word on every trip that's still waiting.
 pub view TripsDialog(
   trips: List<WaitingTrip>,
   waiting: List<WaitingTrip>,
@@ -36,8 +36,7 @@ pub view TripsDialog(
   fn save(sheet: Sheet) {
     var reports = List<TripReport>()
     for i, line in sheet.lines {
-      known_that_day =
-        logged_that_day(@latest[i]).map(entry => entry.id) + earlier_that_day(trips, i)
+      known_that_day = logged_that_day(@latest[i]).map(entry => entry.id) + earlier_trips(trips, i)
       reports.push(TripReport {
         trip: trips[i].key,
         known_that_day,
@@ -67,7 +66,7 @@ pub view TripsDialog(
           // allow(old-index): No line is added, removed or moved while the form is open.
           <LineFields line={edit @draft.lines[i]} name={trip.name}/>
           logged = logged_that_day(@latest[i])
-          is_repeated = not earlier_that_day(trips, i).is_empty()
+          is_repeated = not earlier_trips(trips, i).is_empty()
           if @latest[i] is none {
             <p class="alert warning">
               "This trip has just been logged, dismissed or put back afloat."
@@ -91,12 +90,10 @@ pub view TripsDialog(
 
 fn logged_that_day(trip: WaitingTrip?) -> List<LogEntry> { trip?.same_day else [] }
 
-// The ids of the trips before this one that the same child made on the same day.
-fn earlier_that_day(trips: [WaitingTrip], at: Int) -> List<Text> {
-  (child_id, day) = (trips[at].key.child_id, trips[at].day)
-  trips[..at]
-    .filter(other => other.key.child_id == child_id and other.day == day)
-    .map(other => other.key.trip_id)
+// The ids of the trips before this one that the same child made.
+fn earlier_trips(trips: [WaitingTrip], at: Int) -> List<Text> {
+  child_id = trips[at].key.child_id
+  trips[..at].filter(other => other.key.child_id == child_id).map(other => other.key.trip_id)
 }
 
 view LineFields(edit line: Draft<Line>, name: Str) {
