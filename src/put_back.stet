@@ -9,7 +9,8 @@ import ../share/shown_trip { ShownLanding, TripKey }
 import ./access { ChildFile }
 import ./account
 import ./state { Landed, State, Trip, from_earlier_release }
-import ./trips { name_among }
+import ./trips
+import ./whose { Refusal }
 
 // Puts all of these children back on these trips, or none of them.
 export mutation still_afloat(staff: Staff, edit db: State, edit tx: Tx, shown: List<ShownLanding>) {
@@ -34,7 +35,7 @@ export mutation still_afloat(staff: Staff, edit db: State, edit tx: Tx, shown: L
   }
 
   files = shown.map(seen => access.child(db, User.of_staff(staff), seen.trip.child_id))
-  var refusals = List<Text>(), restored = List<ChildFile>()
+  var refusals = List<Refusal>(), restored = List<ChildFile>()
   for i, seen in shown {
     invariant refusals.size > 0
       or every earlier in shown[..i] { is_taken_back(earlier, old db, db) }
@@ -55,7 +56,7 @@ export mutation still_afloat(staff: Staff, edit db: State, edit tx: Tx, shown: L
     }
 
     if why_not(db, files[i], seen) is some(reason) {
-      refusals.push("{name_among(files, files[i])} {reason}.")
+      refusals.push(Refusal { child_id: files[i].id, reason })
     } else {
       take_back_landing(edit db, files[i], seen.trip.trip_id)
       restored.push(files[i])
@@ -65,11 +66,11 @@ export mutation still_afloat(staff: Staff, edit db: State, edit tx: Tx, shown: L
   // Escorts are counted once everyone is back with them. A refusal saves nothing.
   refusals += restored.filter_map(file => {
     reason = try why_not_with(db, tx.members, try access.trip(db, file)?.escort)
-    some(Text("{name_among(files, file)} {reason}."))
+    some(Refusal { child_id: file.id, reason })
   })
 
   if not refusals.is_empty() {
-    fail calls.invalid("Nobody was put back. {refusals.join(" ")}")
+    fail calls.invalid("Nobody was put back. {whose.sentences(db, files, refusals)}")
   }
 }
 

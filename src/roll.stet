@@ -3,31 +3,19 @@ import calls { Seen }
 import server/backend { Staff, Tx, User }
 import server/members { Members }
 import ../share/enrollment { Enrollment }
-import ../share/namesake
+import ../share/namesake { Namesake }
 import ./access
-import ./account
 import ./school
-import ./spelling
-import ./state { Child, Parent, State }
+import ./state { Child, State }
+import ./whose
 
 // A child as the instructor saw them. Their parent can change the name until they're enrolled.
 pub data Listing { name: Text, enrollment: Enrollment }
 
-// Another child of the same name. `parents` has their names and addresses.
-pub data Namesake { id: Text, parents: List<Text>, enrollment: Enrollment }
-
 // The children who have this name, apart from the one with this id. Those who are waiting come
 // last.
 export query namesakes(staff: Staff, db: State, id: Text, name: Text) -> List<Namesake> {
-  name_key = spelling.key_of(name)
-  access.visible_children(db, User.of_staff(staff))
-    .filter(file => file.id != id and spelling.key_of(file.child.name) == name_key)
-    .map(file => Namesake {
-      id: file.id,
-      parents: file.child.parents().map(parent => with_address(db, parent)),
-      enrollment: file.child.enrollment,
-    })
-    .sorted_by(other => other.enrollment is :waiting)
+  whose.others_named(db, access.visible_children(db, User.of_staff(staff)), id, name)
 }
 
 // This also moves a child who is already enrolled to another boat type. `same_child_as` is the
@@ -96,7 +84,7 @@ fn check_has_no_open_trip(db: State, id: Str, child: Child) {
 fn check_no_parent_is_disabled(db: State, accounts: Members, child: Child) {
   disabled = child.parents().filter(parent => accounts.get(parent.id)?.disabled == true)
   if not disabled.is_empty() {
-    names = disabled.map(parent => with_address(db, parent)).join(", ")
+    names = disabled.map(parent => whose.parent_of(db, parent).with_address()).join(", ")
     fail calls.invalid("{child.name} can't be enrolled while a parent is disabled: {names}.")
   }
 }
@@ -112,12 +100,6 @@ fn check_is_same_child(child: Child, same_child_as: Text?) {
 fn check_namesakes_are_known(others: [Namesake], known: [Text]) {
   known_ids = Set.of(known)
   if others.first_where(other => not known_ids.has(other.id)) is some(other) {
-    fail calls.invalid(
-      "{namesake.whose(other.parents, other.enrollment)}. Confirm that this is a different child."
-    )
+    fail calls.invalid("{other.sentence()}. Confirm that this is a different child.")
   }
-}
-
-fn with_address(db: State, parent: Parent) -> Text {
-  "{account.name_of(db, parent.id)} ({parent.email})"
 }

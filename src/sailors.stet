@@ -13,8 +13,8 @@ import ../share/wind { Knots }
 import ./access { ChildFile }
 import ./account
 import ./readings { Day }
-import ./spelling
 import ./state { Child, Outing, Parent, State, Trip }
+import ./whose
 
 pub data ParentLimit { name: Text, email: Text, is_me: Bool, limit: Knots, set_at: Moment }
 
@@ -69,29 +69,8 @@ export query overview(user: User, db: State, now: Now) -> Overview {
   var sailors = access.visible_children(db, user).map(file => describe(db, user, today, file))
   prove sailors.all_distinct(sailor => sailor.id)
   sort_by_name(edit sailors)
-  Overview { today, namesakes: namesakes_among(sailors), sailors }
-}
-
-// Two children of one name have to be told apart, or one could sail on the other's limit.
-fn namesakes_among(sailors: [Sailor]) -> List<List<Text>> {
-  claim every group in result {
-    every id in group {
-      any sailor in sailors { sailor.id == id }
-    }
-  }
-
-  var groups = Map<Text, List<Text>>()
-  for sailor in sailors {
-    invariant every _, group in groups {
-      every id in group {
-        any other in sailors { other.id == id }
-      }
-    }
-
-    groups.get_or_insert(spelling.key_of(sailor.name), []).push(sailor.id)
-  }
-
-  groups.values().filter(group => group.size > 1)
+  namesakes = whose.groups_among(Map.of(sailors, sailor => (sailor.id, Text(sailor.name))))
+  Overview { today, namesakes, sailors }
 }
 
 fn sort_by_name(edit sailors: List<Sailor>) {

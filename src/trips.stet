@@ -12,8 +12,8 @@ import ./access { ChildFile }
 import ./account
 import ./readings { Day }
 import ./sailors
-import ./spelling
 import ./state { Landed, State, Trip, database }
+import ./whose { Refusal }
 
 // Someone who can be an escort, and how many children they have afloat.
 pub data Candidate { key id: Text, name: Text, email: Text, afloat: Int }
@@ -189,12 +189,11 @@ fn trip_under_way(db: State, file: ChildFile, trip_id: Str) -> Trip? {
 
 fn check_all_may_go(db: State, today: Day, files: [ChildFile], has_escort: Bool) {
   refusals = files.filter_map(file => {
-    reason = try why_not(db, today, file, has_escort)
-    some(Text("{name_among(files, file)} {reason}."))
+    some(Refusal { child_id: file.id, reason: try why_not(db, today, file, has_escort) })
   })
 
   if not refusals.is_empty() {
-    fail calls.invalid("Nobody was launched. {refusals.join(" ")}")
+    fail calls.invalid("Nobody was launched. {whose.sentences(db, files, refusals)}")
   }
 }
 
@@ -227,20 +226,11 @@ fn check_escort(db: State, accounts: Members, user_id: Str, added: [ChildFile]) 
   :too_many(count) =
     fault else fail calls.invalid("An escort has to be an instructor or an admin who can sign in.")
 
-  names = added.map(file => name_among(added, file)).join(", ")
+  name_by_id = whose.names_in_refusal(db, added)
+  names = added.map(file => name_by_id[file.id]).join(", ")
   fail calls.invalid(
     "{account.name_of(db, user_id)} can't take {names}. That would make {count} afloat, and an escort has at most {max_escorted}."
   )
-}
-
-// A child's name, and whose they are if another of these has that name too.
-pub fn name_among(files: [ChildFile], file: ChildFile) -> Text {
-  name_key = spelling.key_of(file.child.name)
-  if files.any(other => other.id != file.id and spelling.key_of(other.child.name) == name_key) {
-    "{file.child.name} (child of {file.child.first_parent.email})"
-  } else {
-    file.child.name
-  }
 }
 
 // The ticket's own words, in terms of the saved rows. This calls none of the code that launches.

@@ -6,7 +6,8 @@ import ../../src/sailors { Overview, Sailor }
 import ../../src/trips
 import ./alerts
 import ./escort_menu { EscortMenu }
-import ./ticks { Tick, TickBar, Whose }
+import ./ticks { Tick, TickBar }
+import ./whose { Whose }
 
 data Row { key key: Stint, sailor: Sailor, trip: Afloat }
 

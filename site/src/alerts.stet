@@ -5,6 +5,7 @@ import ../../share/afloat { Alert }
 import ../../share/shown_trip { Afloat }
 import ../../share/wind { in_knots }
 import ../../src/sailors { Sailor }
+import ./whose
 
 // Children who share a reason share a box, so that closing the water doesn't fill a phone's screen.
 data Group { key reason: Text, alert: Alert, names: List<Text> }
@@ -34,18 +35,10 @@ fn groups_of(sailors: [Sailor], namesakes: [List<Text>]) -> List<Group> {
     alert = sailor.afloat?.alert else continue
     reason = reason_for(alert, sailor)
     groups.get_or_insert(reason, Group { reason, alert, names: [] }).names
-      .push(name_of(sailor, namesakes))
+      .push(whose.child_of(sailor).name_in_alert(namesakes))
   }
 
   groups.values().sorted_by(group => Int(group.alert))
-}
-
-fn name_of(sailor: Sailor, namesakes: [List<Text>]) -> Text {
-  if namesakes.any(ids => ids.has(sailor.id)) and sailor.parents.first() is some(parent) {
-    "{sailor.name} (child of {parent.name}, {parent.email})"
-  } else {
-    sailor.name
-  }
 }
 
 pub fn tone(alert: Alert) -> Literal {

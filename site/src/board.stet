@@ -15,7 +15,8 @@ import ./invitations { Invitations }
 import ./landed_list { LandedList }
 import ./outing_forms { LogDialog }
 import ./placing_label { PlacingLabel }
-import ./ticks { Tick, TickBar, Whose }
+import ./ticks { Tick, TickBar }
+import ./whose { Whose }
 import ./wind_banner { WindBanner, WindForm }
 
 pub view Board(overview: Overview) {

@@ -1,10 +1,10 @@
 // What the board asks instructors to deal with.
 import icons { Icon }
-import ../../share/namesake
 import ../../src/account
-import ../../src/sailors { Overview, Sailor }
+import ../../src/sailors { Overview }
 import ../../src/school
 import ./boat_menu { BoatMenu }
+import ./whose { Namesakes }
 
 pub view SetUpNotice() {
   live settings = Server.school.settings()
@@ -45,8 +45,8 @@ pub view NewChildren(overview: Overview) {
           <li>
             <div>
               <a href="/children/{sailor.id}">{sailor.name}</a>
-              <small>{parents_of(sailor).join(", ")}</small>
-              <Namesakes others={namesakes_of(sailor, overview)}/>
+              <small>{whose.child_of(sailor).parents_with_addresses().join(", ")}</small>
+              <Namesakes sailor={sailor} overview={overview}/>
             </div>
             <BoatMenu sailor={sailor}/>
           </li>
@@ -54,38 +54,4 @@ pub view NewChildren(overview: Overview) {
       </ul>
     </section>
   }
-}
-
-const namesakes_shown = 3
-
-// A new child may be a copy of another, with a higher limit. Anyone can register a namesake, and
-// listing them all under each other would slow the board.
-view Namesakes(others: List<Sailor>) {
-  var shows_all = false
-  live count = if @shows_all { others.size } else { min(others.size, namesakes_shown) }
-
-  for other in others[..@count] { <Namesake other={other}/> }
-  if @count < others.size {
-    <button class="link" on.click={@shows_all = true}>
-      "Show {others.size - @count} more of that name"
-    </button>
-  }
-}
-
-view Namesake(other: Sailor) {
-  <small class="namesake">
-    <Icon name={icons.triangle_alert}/>
-    {namesake.whose(parents_of(other), other.enrollment)}
-  </small>
-}
-
-// Those who are waiting come last, since a copy is likelier to be of a child whom the school knows.
-fn namesakes_of(sailor: Sailor, overview: Overview) -> List<Sailor> {
-  group = Set.of(overview.namesakes.first_where(ids => ids.has(sailor.id)) else return [])
-  others = overview.sailors.filter(other => other.id != sailor.id and group.has(other.id))
-  others.sorted_by(other => other.enrollment is :waiting)
-}
-
-fn parents_of(sailor: Sailor) -> List<Text> {
-  sailor.parents.map(parent => "{parent.name} ({parent.email})")
 }

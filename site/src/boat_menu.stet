@@ -3,8 +3,8 @@ import calls
 import icons { Icon }
 import widgets/dialog
 import widgets/menus
-import ../../share/namesake
-import ../../src/roll { Listing, Namesake }
+import ../../share/namesake { Namesake }
+import ../../src/roll { Listing }
 import ../../src/sailors { Sailor }
 import ../../src/school
 
@@ -49,7 +49,7 @@ pub view BoatMenu(sailor: Sailor) {
 fn is_different_child(name: Str, others: [Namesake]) -> Bool {
   await dialog.confirm(
     "Is this {name} a different child?",
-    detail: others.map(other => "{namesake.whose(other.parents, other.enrollment)}.").join(" "),
+    detail: others.map(other => "{other.sentence()}.").join(" "),
     accept: "Enroll anyway",
   )
 }

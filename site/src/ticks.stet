@@ -1,6 +1,5 @@
 // What the board's lists share, for ticking children and then acting on them all.
 import locale
-import ../../src/sailors { Overview, Sailor }
 
 pub fn set<T: Equal + Copy + Owned>(edit ticked: List<T>, items: [T], is_ticked: Bool) {
   ticked.retain(other => not items.has(other))
@@ -26,13 +25,5 @@ pub view TickBar(names: List<Text>, on.clear, children: view()) {
       <button class="link" on.click={on.clear()}>"Clear"</button>
       <div class="actions">children()</div>
     </div>
-  }
-}
-
-// Says whose a child is, if another has the same name.
-pub view Whose(sailor: Sailor, overview: Overview) {
-  if overview.namesakes.any(group => group.has(sailor.id))
-      and sailor.parents.first() is some(parent) {
-    <small class="namesake">"Child of {parent.name} ({parent.email})"</small>
   }
 }

@@ -10,7 +10,7 @@ import ../../src/landed { TripReport }
 import ../../src/sailors { Overview }
 import ./midnight
 import ./outing_forms { AlreadyLogged }
-import ./ticks { Whose }
+import ./whose { Whose }
 import ./wind_field { WindField }
 
 data Line { outcome: Outcome, note: Note = "" }

@@ -1,3 +1,0 @@
-.list .namesake { display: flex; gap: 0.375rem; font-weight: 600; color: var(--warning); overflow-wrap: anywhere }
-.namesake svg { flex: none; margin-top: 0.2em }
-li .link { justify-self: start; font-size: 0.875rem }
