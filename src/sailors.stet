@@ -102,7 +102,8 @@ export query profile(user: User, db: State, now: Now, id: Text) -> Profile {
   Profile { sailor: describe(db, user, today, file), today, logbook: logbook_of(db, file) }
 }
 
-// A screen that's cut off goes by this time, and not its device's, to tell when the day has ended.
+// Each visible screen keeps asking this, and says that it's behind if no answer comes. Once it's
+// cut off, it goes by this time, and not its device's, to tell when the day has ended.
 export query clock(_: User, now: Now) -> Moment { now }
 
 fn describe(db: State, user: User, today: Day, file: ChildFile) -> Sailor {

@@ -6,7 +6,6 @@ import widgets/dialog
 import widgets/menus
 import widgets/toasts
 import ../../src/account
-import ./midnight { ServerClock }
 import ./sign_in { SignInAgain }
 import ./status_notices { StatusNotices }
 
@@ -47,7 +46,6 @@ pub view Shell(children: view()) in Layout {
     children()
   </div>
   <StatusNotices/>
-  <ServerClock/>
 }
 
 view StaffNav(is_admin: Bool) {

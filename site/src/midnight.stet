@@ -1,18 +1,22 @@
 // Takes the wind and the placings off a screen at the school's midnight. The server does that too,
 // but a screen that's cut off wouldn't hear of it.
-import tab
 import ../../share/shown_trip { Afloat }
 import ../../src/readings { Day }
 import ../../src/sailors { Overview, Profile, Sailor }
 
-// The time at the server, since the device's own clock may be hours out.
+// The time at the server, since the device's own clock may be hours out. contact.stet sets it.
 var now = Clock.now()
 
 // Days end on the minute, so screens needn't follow each second.
 live this_minute = @now - Duration.from_ms(@now.ms() % 1m.ms())
 
+var last_heard: Moment? = none
+
 // A device's timers stop while it sleeps, and its clock can be put back, so this takes the longer.
+// It counts from the last answer, or else the clock would run ahead and be put back by the next.
 task tick {
+  restart on @last_heard
+
   loop {
     started = Clock.now()
     await sleep(1s)
@@ -20,20 +24,9 @@ task tick {
   }
 }
 
-// Sets the time by the server's, for as long as it's drawn.
-pub view ServerClock() {
-  task ask {
-    run while tab.visible
-
-    loop {
-      asked = Clock.now()
-      answer = some(await Server.sailors.clock()) catch _ { none }  // It asks again in a minute.
-
-      // Counting all of the wait makes midnight come early, if anything.
-      if answer is some(time) { @now = time + (Clock.now() - asked) }
-      await sleep(1m)
-    }
-  }
+pub fn set_clock(server_time: Moment) {
+  @now = server_time
+  @last_heard = server_time
 }
 
 pub fn has_ended(day: Day) -> Bool { @this_minute >= day.ends_at }
