@@ -5,6 +5,7 @@
 
 :root {
   --font-size: 0.9375rem;
+  --foot-links-height: 3.5rem; /* On a phone, the shell's links are at the foot of the screen. */
   --sea: url(/waves.svg) repeat-x bottom, linear-gradient(115deg, #0a2a4d, #0d5c9e);
 }
 
@@ -38,23 +39,8 @@ main.flow > section { border-top: 1px solid var(--border) }
 .trip-list .about { display: grid; justify-items: start; min-width: 0 }
 .escorts [role=menuitem] { min-height: 3rem }
 
-/* These stay in view wherever a long board is scrolled to, and clear of the links at the foot of a phone. */
-.status-notices:has(.alert) { --gap: 0.5rem; position: sticky; bottom: 3.5rem; z-index: 10; display: grid; gap: var(--gap); max-width: 44rem; max-height: 50vh; margin: 0 auto 3.5rem; padding: 1rem; overflow-y: auto }
-.status-notices .alert { flex-wrap: wrap; align-items: center; max-width: none; margin: 0; border: 2px solid; font-weight: 600 }
-
-/* In a dialog they stay at the top, and a long form's buttons then stay at the foot. */
-dialog:has(.status-notices .alert) { display: flex; flex-direction: column; scroll-padding-block: 7rem }
-dialog:has(.status-notices .alert) form { background: inherit }
-dialog:has(.status-notices .alert) footer { position: sticky; bottom: -1.5rem; margin-bottom: -0.75rem; padding-bottom: 0.75rem; background: inherit }
-dialog .status-notices:has(.alert) { inset-block: -0.75rem auto; order: -1; flex: none; max-height: 30vh; margin: -0.75rem 0 0.5rem; padding: 0 }
-dialog .status-notices .alert { padding-block: 0.375rem }
+/* The status notices may follow these, and shouldn't add a gap. */
 dialog > :is(form, .confirm-buttons) { margin-bottom: 0 }
-
-/* A refusal, the status notices and the buttons for the children who are ticked don't cover each other. */
-:root:has(.tick-bar, .shell ~ .status-notices .alert) { --refusal-inset: 4rem auto }
-#notices { inset-block: var(--refusal-inset, revert-layer) }
-:root:has(.status-notices .alert) { --notices-height: 7rem }
-:root:has(.status-notices .alert + *) { --notices-height: 14rem }
 
 /* On a phone, this cell gets the whole width of its card. */
 td.whole-line { grid-column: 1 / -1; flex-basis: 100% }
