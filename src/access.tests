@@ -12,7 +12,7 @@ import ./outings
 import ./parents { Second }
 import ./people
 import ./put_back
-import ./readings { Reading }
+import ./readings { ShownReading }
 import ./reset
 import ./roll
 import ./sailors
@@ -54,7 +54,7 @@ test "only staff can tell what a member's email address is" with scenarios {
     )
 
     // The test can't make up arguments for these.
-    latest: Reading? = bo.send(Server.sailors.overview()).today.readings.first()
+    latest: ShownReading? = bo.send(Server.sailors.overview()).today.readings.first()
     for outsider in [bo, anonymous()] {
       _ = outsider.post_call(
         Server.outings.correct("isla", "1", [], Edit.of(unaided(9), unaided(7)))

@@ -119,7 +119,8 @@ fn take_back_landing(edit db: State, file: ChildFile, trip_id: Str) {
   if earlier is some(at) { db.landings.put(id, Private(id, at)) } else { db.landings.remove(id) }
 }
 
-// The ticket's own words, in terms of the saved rows. This calls none of the code that puts back.
+// Whether the child is back on the trip that they were last landed from, and that landing is
+// undone. This calls none of the code that puts back.
 spec fn is_taken_back(seen: ShownLanding, before: State, after: State) -> Bool {
   TripKey { child_id, trip_id } = seen.trip
   landed = before.saved_landed(child_id, trip_id) else return false

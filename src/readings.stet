@@ -4,14 +4,20 @@ import time
 import server/backend { Staff, Tx }
 import ../share/wind { Knots }
 import ./account
-import ./state { State }
+import ./state { Reading, State }
 
-pub data Reading { key id: Text, wind: Knots, at: Moment, entered_by: Text }
+// A screen is sent these two in place of what's saved. `entered_by` is a name here, and not an id.
+pub data ShownReading { key id: Text, wind: Knots, at: Moment, entered_by: Text }
 
-pub data Closure { id: Text, reason: Text, at: Moment }
+pub data ShownClosure { id: Text, reason: Text, at: Moment }
 
 // A day at the school. Its latest reading comes first.
-pub data Day { date: time.Date, ends_at: Moment, readings: List<Reading>, closure: Closure? }
+pub data Day {
+  date: time.Date,
+  ends_at: Moment,
+  readings: List<ShownReading>,
+  closure: ShownClosure?,
+}
 
 pub fn today(db: State, now: Moment) -> Day {
   // Yesterday's wind clears nobody for today.
@@ -33,7 +39,7 @@ pub fn today(db: State, now: Moment) -> Day {
   claim every reading in result.readings { reading.id <= result.readings[0].id }
 
   date = db.date_at(now)
-  var readings = List<Reading>()
+  var readings = List<ShownReading>()
   for row in db.readings.all().reversed() {
     invariant every reading in readings { reading.id <= readings[0].id }
     invariant every id: Text {
@@ -44,12 +50,17 @@ pub fn today(db: State, now: Moment) -> Day {
       }
     }
 
-    state.Reading { wind, at, entered_by } = row.value()
+    Reading { wind, at, entered_by } = row.value()
     if db.date_at(at) != date { break }
-    readings.push(Reading { id: row.key(), wind, at, entered_by: account.name_of(db, entered_by) })
+    readings.push(ShownReading {
+      id: row.key(),
+      wind,
+      at,
+      entered_by: account.name_of(db, entered_by),
+    })
   }
 
-  closure = db.closure_at(now).map(it => Closure { id: it.id, reason: it.reason, at: it.at })
+  closure = db.closure_at(now).map(it => ShownClosure { id: it.id, reason: it.reason, at: it.at })
   Day { date, ends_at: db.end_of(date), readings, closure }
 }
 
@@ -77,7 +88,7 @@ export mutation enter(
   _: Staff,
   edit db: State,
   edit tx: Tx,
-  replacing: Seen<Reading?>,
+  replacing: Seen<ShownReading?>,
   wind: Knots,
 ) {
   // This adds one reading, of the wind that was entered.
@@ -93,5 +104,5 @@ export mutation enter(
     today(db, tx.now).readings.first(),
     message: "Today's wind has just changed. Enter yours again if it's newer.",
   )
-  db.readings.insert(tx.new_id(), state.Reading { wind, at: tx.now, entered_by: tx.user_id })
+  db.readings.insert(tx.new_id(), Reading { wind, at: tx.now, entered_by: tx.user_id })
 }

@@ -58,7 +58,7 @@ test "a day has all of its readings, latest first" (
   var hour = 24, entered = List<(Int, Knots)>()
   for number, (gap, wind) in entries {
     hour += gap
-    db.readings.put(number.zero_pad(9), state.Reading {
+    db.readings.put(number.zero_pad(9), Reading {
       wind,
       at: Moment.epoch() + 1h * hour,
       entered_by: "tom",
@@ -111,7 +111,7 @@ test "of two instructors who enter the wind at once, the second is told" with sc
   first = each(0, 1)
   play(() => {
     (People { admin, tom, ann, .. }, _) = isla_enrolled()
-    (staff, nothing_yet) = ([admin, tom], Seen<Reading?>.of(none))
+    (staff, nothing_yet) = ([admin, tom], Seen<ShownReading?>.of(none))
     replies = simulate(only: [], () => tasks.map_index(2, i => {
       staff[(first + i) % 2].post_call(Server.readings.enter(nothing_yet, 10 + i))
     }))

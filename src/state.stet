@@ -38,7 +38,7 @@ pub data Boat {}
 
 // A private row's owner is the id of the child that it's about. access.stet says who may read it.
 pub type State {
-  // By user id. Show these to others, and not email addresses.
+  // By user id. Anyone can type any name, so the board gives a parent's address too.
   pub names: store.Table<Text, UserName> = store.Table(),
   pub children: store.Table<Text, Private<Child>, store.InMemory, ChildIndexes> = store.Table(),
   // By the child's id and the outing's.
@@ -109,7 +109,7 @@ pub const store_options: saved_state.Options = saved_state.Options {
     token_transport: :cookie,
     names: :confirmed_emails,
     // So that an admin who leaves can be removed by another. Any admin can then demote or disable
-    // the rest, so say that in your README.
+    // the rest.
     top_role: Role.admin.rank(),
   },
 }

@@ -233,7 +233,7 @@ fn check_escort(db: State, accounts: Members, user_id: Str, added: [ChildFile]) 
   )
 }
 
-// The ticket's own words, in terms of the saved rows. This calls none of the code that launches.
+// Whether the saved rows allow this launch. This calls none of the code that launches.
 spec fn was_free_to_go(db: State, child_id: Str, has_escort: Bool, now: Moment) -> Bool {
   child = db.saved_child(child_id) else return false
   :enrolled(boat) = child.enrollment else return false

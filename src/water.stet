@@ -1,8 +1,8 @@
 // Instructors close the water, and reopen it.
 import calls { Seen }
 import server/backend { Staff, Tx }
-import ./readings { Closure }
-import ./state { Reason, State }
+import ./readings { ShownClosure }
+import ./state { Closure, Reason, State }
 
 // The limit isn't on `Reason`, since an earlier release may have saved a longer one.
 pub type NewReason = Reason where it.char_count() <= 200, "Keep the reason to 200 characters."
@@ -11,11 +11,11 @@ pub type NewReason = Reason where it.char_count() <= 200, "Keep the reason to 20
 export mutation close(_: Staff, edit db: State, edit tx: Tx, reason: NewReason) {
   claim succeeds and db.is_closed_at(tx.now) and db.closure?.reason == reason
 
-  db.closure = state.Closure { id: tx.new_id(), reason, at: tx.now }
+  db.closure = Closure { id: tx.new_id(), reason, at: tx.now }
 }
 
 // Each closure has its own id, so a late press can't lift a newer one.
-export mutation reopen(_: Staff, edit db: State, edit tx: Tx, seen: Seen<Closure>) {
+export mutation reopen(_: Staff, edit db: State, edit tx: Tx, seen: Seen<ShownClosure>) {
   claim if succeeds { db.closure is none }
   claim if succeeds and (old db).is_closed_at(tx.now) { (old db).closure?.id == seen.value.id }
 

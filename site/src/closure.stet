@@ -3,7 +3,7 @@ import calls
 import icons { Icon }
 import locale
 import widgets/dialog
-import ../../src/readings { Closure, Day }
+import ../../src/readings { Day, ShownClosure }
 import ../../src/water
 import ./layout { Field }
 
@@ -20,7 +20,7 @@ pub view ClosedNotice(today: Day, may_reopen: Bool = false) {
   }
 }
 
-view ReopenButton(closure: Closure) {
+view ReopenButton(closure: ShownClosure) {
   live decision = calls.deciding_on(closure)
 
   <button

@@ -4,7 +4,7 @@ import icons { Icon }
 import locale
 import widgets/relative_time { RelativeTime }
 import ../../share/wind { force_of, in_knots }
-import ../../src/readings { Day, Reading }
+import ../../src/readings { Day, ShownReading }
 import ./midnight
 
 // `children` goes beside the wind, and is where instructors get their form.
@@ -39,13 +39,13 @@ pub view WindBanner(today: Day, children: view()) {
 
 const readings_shown = 4
 
-fn history(earlier: [Reading]) -> Text {
+fn history(earlier: [ShownReading]) -> Text {
   recent = earlier[..min(earlier.size, readings_shown)]
   recent.map(reading => "{in_knots(reading.wind)} at {locale.moment_time(reading.at)}").join(", ")
 }
 
 pub view WindForm(today: Day) {
-  live latest: Reading? = today.readings.first()
+  live latest: ShownReading? = today.readings.first()
 
   <form
     class="wind-form"

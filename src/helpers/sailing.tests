@@ -7,18 +7,18 @@ import ../../share/shown_trip { Afloat, Escorted, ShownLanding, Stint, TripKey }
 import ../../share/wind { Knots }
 import ../landed { TripReport }
 import ../put_back
-import ../readings { Closure, Reading }
+import ../readings { ShownClosure, ShownReading }
 import ../sailors
 import ../trips
 import ../water
 import ./families { sailor }
 
-pub fn readings_seen_by(viewer: TestClient) -> List<Reading> {
+pub fn readings_seen_by(viewer: TestClient) -> List<ShownReading> {
   viewer.send(Server.sailors.overview()).today.readings
 }
 
 pub fn enter_wind(instructor: TestClient, wind: Knots) {
-  latest: Reading? = readings_seen_by(instructor).first()
+  latest: ShownReading? = readings_seen_by(instructor).first()
   instructor.send(Server.readings.enter(Seen.of(latest), wind))
 }
 
@@ -26,7 +26,7 @@ pub fn placing_of(viewer: TestClient, child_id: Str) -> Placing? {
   sailor(viewer, child_id).verdict?.placing
 }
 
-pub fn closure_seen_by(viewer: TestClient) -> Closure? {
+pub fn closure_seen_by(viewer: TestClient) -> ShownClosure? {
   viewer.send(Server.sailors.overview()).today.closure
 }
 
