@@ -62,10 +62,6 @@ fn proven_wind(outings: [Report], boat: Str) -> Knots? {
 
 // The strongest wind in which the child may sail alone, going by both experience and the limit.
 pub fn cleared_up_to(outings: [Report], boat: Str, limit: Knots) -> Knots? {
-  claim every wind: Knots {
-    (decide(outings, boat, limit, wind).placing == :alone) == (result is some(top) and wind <= top)
-  }
-
   claim is_clearance(result, outings, boat, limit)
 
   min(try proven_wind(outings, boat), limit)

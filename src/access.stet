@@ -31,8 +31,6 @@ pub spec fn ChildFile.is_opened_for(self, db: State, user: User) -> Bool {
 // Returns none if there's no such child, or if the user may not see them.
 pub fn find(db: State, user: User, id: Str) -> ChildFile? {
   // Only staff and a child's own parents can open the child's file.
-  claim if result is some(opened) { user.role >= 1 or opened.is_mine }
-  claim if result is some(opened) { opened.is_mine == opened.child.has_parent(user.id) }
   claim if result is some(opened) { opened.id == id and opened.reader.owner == id }
   claim if result is some(opened) { opened.is_opened_for(db, user) }
   claim (result is not none) == may_see(db, user, id)

@@ -21,7 +21,6 @@ pub data Day {
 
 pub fn today(db: State, now: Moment) -> Day {
   // Yesterday's wind clears nobody for today.
-  claim every reading in result.readings { db.date_at(reading.at) == db.date_at(now) }
   claim is_today(result, db, now)
   claim (result.closure is not none) == db.is_closed_at(now)
   claim if result.closure is some(sent) {

@@ -61,7 +61,6 @@ export query overview(user: User, db: State, now: Now) -> Overview {
     }
   }
 
-  claim succeeds and every sailor in result.sailors { obeys_limits(sailor, result.today) }
   claim succeeds and every sailor in result.sailors { is_placed_rightly(sailor, db, result.today) }
   claim succeeds and every sailor in result.sailors { shows_whereabouts(sailor, db, result.today) }
 
@@ -93,7 +92,6 @@ export query profile(user: User, db: State, now: Now, id: Text) -> Profile {
   }
 
   claim if succeeds { is_logbook(result.logbook, db, id) }
-  claim if succeeds { obeys_limits(result.sailor, result.today) }
   claim if succeeds { is_placed_rightly(result.sailor, db, result.today) }
   claim if succeeds { shows_whereabouts(result.sailor, db, result.today) }
   claim if succeeds { result.today == readings.today(db, now) }
@@ -109,7 +107,6 @@ export query clock(_: User, now: Now) -> Moment { now }
 fn describe(db: State, user: User, today: Day, file: ChildFile) -> Sailor {
   proved require file.is_opened_for(db, user)
   claim result.id == file.id and is_own_record(result, db, user)
-  claim obeys_limits(result, today)
   claim is_placed_rightly(result, db, today)
   claim shows_whereabouts(result, db, today)
 

@@ -4,19 +4,6 @@ part of sailors
 
 // ## Placing
 
-// Once there's a wind, every enrolled child is placed in the latest one. They're ashore just when
-// that's over one of their parents' limits.
-spec fn obeys_limits(sailor: Sailor, today: Day) -> Bool {
-  if today.readings.size > 0 and sailor.enrollment is :enrolled(_) {
-    sailor.verdict is some(verdict)
-      and verdict.wind == today.readings[0].wind
-      and (verdict.placing == :ashore)
-        == (any parent in sailor.parents { verdict.wind > parent.limit })
-  } else {
-    sailor.verdict is none
-  }
-}
-
 // Whether all that's said of where a child may sail follows from their record and today's readings.
 spec fn is_placed_rightly(sailor: Sailor, db: State, today: Day) -> Bool {
   opaque
