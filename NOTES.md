@@ -27,7 +27,7 @@ None.
 
 ## Other rules
 Who may do what:
-- Anyone may create an account, and is then a parent. A visitor sees only the sign-in screen.
+- Whoever creates an account is a parent. A visitor sees only the sign-in screen.
 - Instructors see every child, with their limits, their outings and their parents' names and email addresses.
 - An admin is an instructor who also gives out roles, and sets the school's boat types and time zone. The board asks for whichever of those is missing.
 - Staff may register children of their own, and are ordinary parents to those. Once a colleague has enrolled such a child, they may change the boat, take them off the roll, launch them and escort them.
@@ -35,7 +35,7 @@ Who may do what:
 
 Wind:
 - It's in whole knots, from 0 to 60. A wind that equals a limit is allowed.
-- The latest reading counts, until midnight in the school's time zone. That's UTC until an admin chooses one. The four before it are listed under "Earlier".
+- The latest reading counts, until midnight in the school's time zone. The four before it are listed under "Earlier".
 - There's no wind in which the app stops everyone. Instructors call off sailing by closing the water.
 - Nobody is placed until today's wind has been entered.
 - A reading is refused if someone has entered another that the screen hadn't shown yet.
@@ -49,7 +49,7 @@ On the water:
 - A launch is all or none, and goes by the placings and the boats when it's saved. A refusal names each child who can't go, and why. A tick stays if its child is placed anew, so nobody is quietly left out.
 - Any child afloat can be given an escort or another one, whatever their alert. That's refused if the screen hadn't shown their present trip and escort, but not because they've been landed and put back since.
 - "Bring in" is for a child afloat who launched before today, is on closed water, or is now ashore or unplaced. It gives the first of those reasons that applies. Otherwise "Needs an instructor" is for one who has no escort and is no longer placed as sailing alone.
-- Closing the water takes a reason of up to 200 characters, which every parent sees. It lasts until an instructor reopens it or the school's midnight.
+- Closing the water takes a reason of up to 200 characters, which every parent sees. It lasts until an instructor reopens it or the school's midnight, and changes no placing.
 - Closing it again replaces the reason. Reopening asks first, and is refused if the screen hadn't shown the latest closure.
 - Parents see that their child is afloat, since when and with whom, and any alert. They see the day's latest landing, even once the trip is logged or dismissed. Times are in the device's zone.
 - A mistaken launch is landed and dismissed. A child leaves an escort only by landing or being given another.
@@ -81,7 +81,7 @@ Names:
 A second parent:
 - The parent who registered a child may invite one more, by email address. No mail is sent: the invitation shows when that person signs in. It can be withdrawn until it's accepted.
 - Each parent has a limit of their own, and the lower one applies, even in the chart that previews a new limit.
-- Nobody can remove a second parent who has accepted, and the invitation form warns of it. They may leave, and their limit goes with them, so that's refused if the screen hadn't shown that limit.
+- The invitation form warns that a second parent can't be removed. They may leave, and their limit goes with them, so that's refused if the screen hadn't shown that limit.
 
 Outings and boats:
 - A new outing's wind starts blank, and has to be typed. A correction starts from the saved wind.

@@ -1,90 +1,93 @@
 # Cleared for This Wind
 
-A sailing school's parent portal. Instructors log each child's outings and enter today's wind, and a board lists who sails alone, who sails with an instructor and who stays ashore. From the board they launch children, see who is afloat and who needs attention, land them, put back one who was landed by mistake, log their trips and close the water. Parents read the reports, set the strongest wind that they allow, and see why their child is placed as they are, what would change it and whether they're afloat. NOTES.md has the rules.
+This is a sailing school's parent portal, which shows who may sail in today's wind. Instructors log each child's outings, and parents set the strongest wind that they allow. When an instructor enters the wind, a board lists who sails alone, who sails with an instructor and who stays ashore. Sailing alone takes two unaided outings in the child's boat type, in that wind or stronger, and a parent's limit overrides any experience.
+
+From the board, instructors also launch children, see who needs attention, land them, log their trips and close the water. Parents see why their own child is placed as they are, what would change it and whether they're afloat. NOTES.md has the detailed rules.
+
+## Try it
+You need Stet, and Node 22.15 or later. This command starts an empty school, and prints any mail in place of sending it.
 
     ADMIN_EMAIL=you@example.com ADMIN_PASSWORD=a-long-password stet run --watch
 
-That needs Node 22.15 or later, and prints any mail in place of sending it. Open http://127.0.0.1:8081, and then:
+1. Open http://127.0.0.1:8081, and sign in with that address and password. You are the admin, who is also an instructor.
+2. Under **School**, add the boat type Topper, and save your time zone.
+3. Open the same address in a private window, and press **Create an account**. Join as Ann, with ann@example.com and a password. Enter the code that's printed in the terminal.
+4. As Ann, press **Register a child**, and register Isla with a limit of 20 knots.
+5. As the admin, go to **Today**. Press **Enroll** beside Isla, and choose Topper.
+6. Enter a wind of 12 knots. Isla is listed under **Sailing with an instructor**, since she has no outings.
+7. Press **Log** beside her, enter 15 knots, choose **Yes, unaided** and save. Do that again, and this time also tick **This is a different outing**. Isla is now under **Sailing alone**.
+8. Enter a wind of 22 knots. Isla moves to **Staying ashore**, and Ann's screen says "Today's wind of 22 knots is over the parent's limit of 20 knots."
 
-1. Sign in as the admin. Add the boat types and the time zone under **School**, and invite instructors under **People**. Any admin can demote or disable another.
-2. A parent creates an account, and registers a child with a limit.
-3. An instructor who isn't the child's parent enrolls them and enters the wind, under **Today**.
-4. There, tick children to launch them. Tick them under **afloat** to land them or change their escort, and under **trips to log** to log one day's trips, or to dismiss any. If a child was landed by mistake, tick their trip and press **Still afloat**.
+On a sailing day, tick children on the board to launch them. Tick them under **afloat** to land them or change their escort, and under **trips to log** to log or dismiss their trips. If a child was landed by mistake, tick their trip and press **Still afloat**.
+
+Admins invite instructors under **People**. Any admin can demote or disable another.
 
 ## What the school should know
-- **The app can't tell who is behind an address.** An instructor who has a second address can register a child as someone else. So before enrolling a child, check that you know the parent's address, above all if you're told that another child has that name.
-- **An alert only shows on an open screen.** Nothing rings, and no mail is sent. A screen that can't reach the server says so within five seconds, and can't launch, land or hear of a new alert until it's back.
-- **A child is put back only with the escort that they had.** If that would give the escort more than six, tick one of the others under **afloat** and press **Give an escort** first. If the escort has since been disabled or made a parent, an admin has to undo that under **People** first. Then press **Still afloat** again. Until then the board counts one too few and has no alert for that child, so tell the other instructors.
-- **Once a trip is logged, only the date can show a repeat.** Logging by hand shows the child's trips that haven't been logged, and asks whether this is a different sail. But if the trip has been logged already, it only asks if both have the same date. So check the logbook, and give the day of the sail.
-- **A second parent who has accepted can't be removed.** If the wrong person has accepted and won't leave, have an instructor take the child off the roll. The parent who registered the child can then delete them, and register them again. The logbook and both limits are lost.
-- **There's no rate limit.** Anyone may join, and one account that saved as fast as it could added about 70 MB of memory and 90 MB of disk in half a minute. `calls_per_tenant_per_second` in src/routes.stet would slow that.
+### Before enrolling a child
+- **The app can't tell who is behind an address.** An instructor who has a second address can register a child as someone else. Check that you know the parent's address, above all if another child has that name.
+- **A parent's name can contain someone else's address, and Sailors shows no address.** A stranger who calls herself "Ann (ann@example.com), Dan" looks like two parents on the board. Before you enroll a child, open their own screen and read **Family**, which has each real address under its parent's name.
+- **Some spellings of one name aren't matched.** Names count as different if they differ by an unusual hyphen or apostrophe, an added or missing space, or Turkish capitals, as "Al McDonald" and "Al Mc Donald" do. Nothing then warns of a namesake or of a repeated boat type, so look through the list for a similar name first.
+- **Deleting a child sheds the second parent's limit.** The first parent can delete a child who is off the roll and register them again, and the second parent isn't told. If a child you know is waiting again, ask whether both parents have set a limit.
+- **A second parent who has accepted can't be removed.** If the wrong person has accepted and won't leave, take the child off the roll, so that the first parent can delete them and register them again. The logbook and both limits are lost.
+
+### On the water
+- **The day ends at midnight in UTC until a time zone is chosen.** That can lift a closure during sailing hours, or keep yesterday's wind. Choose the zone before anyone sails.
+- **An alert only shows on an open screen.** Nothing rings, and no mail is sent. Alerts aren't on **Sailors**, **People** or another child's screen, and they can be scrolled away. Have someone watch the top of **Today** while children are afloat.
+- **A cut-off screen can't launch, land or hear of a new alert.** It says that it's behind within five seconds. Following a link then loses its list of who is afloat, and Back doesn't restore it, so stay on **Today** until it has caught up.
+- **A tick for launching outlasts a trip that a colleague launched.** Your next launch could then list a child as afloat who isn't. Read the ticked names before you launch, or press **Clear**.
+- **A device whose clock is slow makes an old wind look new.** It can say that the wind was entered "now", so keep each device's clock right.
+- **A child is put back only with the escort that they had.** If that would give the escort more than six, first give one of the others another escort. If the escort has been disabled or made a parent, an admin has to undo that first. Until then the board has no alert for that child and counts one too few, so tell the other instructors.
+- **Putting back a trip from before "Still afloat" existed can show too early a landing.** It only happens on the day of that upgrade. Tell the parent to go by the line that says their child is afloat.
+
+### Logging
+- **A "Log trips" form can't be saved once one of its trips is gone.** That happens if a colleague logs it, dismisses it or puts the child back. Copy any notes before you cancel, and then tick the remaining trips again.
+- **Once a trip is logged, only the date can show a repeat.** Logging the same sail by hand under another date asks nothing, and counts it twice. Check the logbook, and give the day of the sail.
 
 ## What's proved
-`stet prove` shows these of the server. It takes on trust Stet's store and sign-in, and that Stet never gives out an id twice. "The screens" here are the board, the roll and a child's own screen.
+`stet prove` shows the following of the server. It takes on trust Stet's store and sign-in, and that Stet never gives out an id twice.
 
-- **Placing.** Once there's a wind, an enrolled child is ashore just when it's over one of their parents' limits. Otherwise they sail alone just when they have two unaided outings in their boat type, in that wind or stronger. The wind is the last that was entered today.
-- **Figures.** The screens are sent the lower of the parents' limits, and the strongest wind in which the child would sail alone.
-- **What would change it.** The count of missing outings is exact: within the limit, that many more clear the child, and fewer don't. The next step is the lightest wind that their experience doesn't cover.
-- **No surprises.** More wind never gives a child more freedom, and one unaided outing is never enough. Each child whom someone may see is listed just once.
-- **Launching.** Nobody is launched who is ashore, unplaced or already afloat, who needs an escort and has none, or while the water is closed. A launch sends out each child that it names, in their own boat and with the chosen escort, and changes nobody else's trip. The only other way onto the water is to be put back.
-- **Escorts.** No child is given an escort who isn't staff, is disabled or has only been invited. Nobody is given a seventh child, or is disabled or made a parent while they have children afloat. Counting an escort's children is only tested, and both of those rules rest on it.
-- **Afloat.** A trip ends only by being landed, and until then only its escort can change. The screens are sent a child as afloat just while they're on a trip, with its boat, launch time and escort. There's an alert just when one is due, and its reason is true.
-- **Landing.** Landing ends each trip that it names, and no other. It skips a child who has been put back since the screen was sent their trip. That a tick keeps what the screen was sent when it was made is only tested. It saves the time as the child's latest landing, and remembers the one before. The screens are sent that latest landing just if it was today.
-- **Putting back.** A child is put back only on the very trip that they were last landed from, with its boat, launch time and escort. The trip has to be waiting, and the screen has to have shown its latest landing. The trip then stops waiting, and the child's landing goes back to the one before, if any. Nobody else's trip or landing changes, nor any outing or closure. For a landing that an earlier release saved, which landing it goes back to is only tested.
-- **Closing the water.** The screens are sent a closure, with its reason, just if it's saved and is from today, or from a later date if the clock was wrong. No new reason has more than 200 characters. Reopening lifts only the closure that the screen showed.
-- **Logging trips.** A trip starts waiting only as it's landed, and can be logged only while it waits. Logging ends the wait and adds one outing, with the launch's date and boat, and the wind, outcome and note that were given. It changes no other outing, and dismissing changes none. So one trip is never logged twice. Trips are logged together only if they were launched on the same day.
-- **Logging by hand.** An outing is logged by hand only if the call confirms it as different from the trip that the child is on, and from each that's waiting. That the form shows those trips and asks is only tested.
-- **Boats.** A child is enrolled in the boat type that was chosen. While they're afloat or have a trip waiting, they keep it and stay on the roll. Finding a child's waiting trips is only tested, for this rule and for the lists on the board and in the log form.
-- **Privacy.** The screens' replies send a child only to staff and that child's parents, and with that child's own name, parents, outings and trip. A logbook has each outing once. That nothing leaks by another call, by the order of a list or in a refusal is only tested.
-- **Invitations.** Nobody becomes a second parent unless the first has invited their address. An invitation is listed only for that address, with just the child's id and name and who sent it. Saving the address that was typed, and matching it to an account, are only tested.
-- **Limits.** As long as a child is registered, nobody can set, change or lift another person's limit, and only a parent can delete the child. A parent whose screen is up to date always gets the limit that they ask for. Renaming, inviting and declining change no limit. A second parent's limit goes when they leave, which is refused unless their screen showed that limit.
-- **Parents' accounts.** No child is enrolled while a parent is disabled, and no parent of an enrolled child can be disabled. That someone who is disabled can't accept an invitation is only tested.
-- **Who may do what.** Only staff enroll children, enter the wind, launch, land, put a child back, change an escort, dismiss a trip, close or reopen the water, or set another person's name. Only they change a logbook, except that a deleted child's goes with them. Nobody enrolls their own child. Only an admin changes the boat types or the time zone.
-- **Records.** A new outing, a correction or a wind is saved as it was sent, and says who entered it. Correcting or deleting an outing changes no other. Before an outing is logged or moved to another day, each that the child already has on that day has to be confirmed as a different one. For two trips that are logged together, that's only tested.
-- **Names.** An enrolled child keeps their name. If a child who has outings is renamed, the earlier name is kept until they're enrolled or have it back. Until then no outing is logged for them, and enrolling them needs that name to be confirmed. Which names count as the same is only tested. So is that other children need no confirming.
-- **Dates.** No outing is saved with a date after today, or is given one before 2000. A reading keeps the time at which it was entered, and only today's are used. None of those is left out, unless a wrong clock gave a later reading another date.
+- **Each enrolled child is placed by the rule above,** in the last wind that was entered today, and by the lower of their parents' limits. What's said to be missing is exact, and more wind never gives a child more freedom.
+- **A limit belongs to the parent who set it.** While the child is registered, nobody else can change or lift it. Nobody becomes a second parent uninvited. No child is enrolled while a parent is disabled, and no parent of an enrolled child can be disabled.
+- **Parents are sent only their own children** by the board, the roll and a child's own screen. Each child whom someone may see is listed once, and an invitation is listed only for its address.
+- **Only staff run the school's day.** Only they enroll children, enter the wind, write in logbooks, say who is on the water and close it. A deleted child's logbook goes with them, though. Nobody enrolls their own child, and only an admin changes the boat types or the time zone.
+- **Nobody is launched against their placing or onto closed water.** An escort is an instructor or an admin who can sign in, and has at most six children. Counting an escort's children is only tested.
+- **The screens are sent a closure until it's reopened or its day ends,** and reopening lifts only the one that the screen showed.
+- **A child is sent as afloat until they're landed,** with an alert just when one is due. A late landing skips a child who has been put back, and a child is put back only on the very trip that they were last landed from.
+- **One trip never becomes two outings,** and trips from different days never share a wind. A second outing on one day, or one that's logged by hand beside an unlogged trip, has to be confirmed. For two trips that are logged together, that's only tested.
+- **An outing or a wind is saved as it was sent,** and says who entered it. No outing is given a date in the future or before 2000.
+- **A new name doesn't hand over a child's experience unnoticed.** An enrolled child keeps their name, and a renamed child who has outings is enrolled only once the earlier name is confirmed. Which names count as the same is only tested.
+- **A child keeps their boat and stays on the roll** while they're afloat or have a trip waiting. Finding their waiting trips is only tested.
 
-These gaps apply to all of the above:
-- **The page isn't proved.** That includes its sentences, the questions that it asks, and what a cut-off screen shows. Nor are the words of a refusal, or a call that panics.
-- **Most rules say what's refused, and not what's allowed.** For instance, it's only tested that closed water, a placing or a new day doesn't stop a child from being put back.
-- **What's said of one action is proved of the call that does it now.** A new call would need its own claims. Nor is it proved that staff's other calls leave those rows alone: that entering the wind doesn't lift a closure, say, or that nothing else drops a landing, a waiting trip, a reading or an outing. But who may do what, who may be launched and who may change a limit are proved of every change that this build makes.
-- **Working out the school's date,** and when it ends, is only tested.
-- **To a proof, a child is a record.** Nothing shows that it has the right child's name, or that a child has only one. Nor is it shown that rows which another build saved kept these rules.
-
-## What's only checked at run time
-- **The limits on values,** such as a wind of 0 to 60 knots, the length of a name or a reason for closing, are checked as each call is read.
-- **Some refusals are made only by the call that needs them,** so a new call could leave one out. Each is tested. They refuse:
-  - a thirteenth child, or a sibling's name;
-  - a save from a screen that's behind;
-  - enrolling a child when the instructor hasn't been told of each namesake;
-  - an unknown boat type or time zone, a second spelling of a boat type, or removing one that's in use;
-  - a second parent who tries to rename or delete the child;
-  - a role that's given by anyone but an admin.
-- **Sessions, and who may disable whom,** are checked by Stet's accounts on each call.
-- **That an outing's or a trip's row belongs to its child, that a trip that's put back was saved under its own id, and that the saved time zone exists,** are checked as they're read. The request panics if not.
-
-Every rule in `State.rules` is checked after each change. All are also proved, apart from the one that an escort isn't made a parent, which is proved of the function that sets a role instead. No call skips the proof.
+The proofs have these limits.
+- Most of them say what's refused, and not that the rest is allowed. They say nothing of a call that panics.
+- What's said of one action is proved of the call that does it now, so a new call needs its own claims. It isn't proved that staff's other calls leave those rows alone, such as that entering the wind doesn't lift a closure.
+- The rules in `State.rules` do cover every change, and are checked after each. One of them, that an escort isn't made a parent, is proved only of the function that sets a role.
+- A day's earlier readings may be left out if a wrong clock gave a later one another date.
+- To a proof, a child is a record. Nothing shows that a real child has only one, that it has their name, or that rows which another build saved kept these rules.
 
 ## What's only tested
-Everything else, including all of the page, and that the other calls which should succeed do.
+Everything else is only tested, and that includes the whole page: its words, its questions, its ticks and what a cut-off screen shows. On the server it includes the words of each refusal, working out the school's date, matching an invitation to an account, that a disabled person can't accept one, and which landing a child from an earlier release goes back to. It's also only tested that nothing leaks by another call, by the order of a list or in a refusal.
 
-- **Scenes** play each screen as several people, with stale screens, races, lost replies and crashes. They cut a board off while a limit is lowered or the wind rises, and see that it says so until it catches up. They do that during four kinds of save and in four kinds of outage, and with each form's dialog and two questions open. They cut each screen off before midnight, and see that it then drops the wind and the placings, even if its clock is fast. No scene has a slow clock. They launch, land, put back and log from screens that are behind, try old ticks on children who were put back, and race two instructors for an escort's sixth place and for one trip. They draw launches, landings, corrections and dismissals, and compare what a parent is sent with a plain model. Four check the layout at a phone's size, and need Chromium. They draw renames, outings and enrollments, and compare the name to confirm with a plain model. They also retype a name in eight ways, to see that namesakes are told apart, on the waiting list too, and that a boat type keeps one spelling.
-- **Two-worlds tests** change a secret about a child, and compare all that outsiders are sent. Those are a visitor, another parent, someone who is only invited, a second parent who has left and a former instructor. One launches a child, gives them an escort, lands them and puts them back, and compares what's sent to the parent of another child afloat. They don't compare timing.
-- **Two request searches** look for a call that breaks a rule or gets a 500. Between them they get every mutation to save a change. One runs 6 fixed seeds, and the other 4.
-- **`stet test --scripts`** compares the built server's board with a plain model, for 200 children and 20,000 outings. It launches them all, compares their alerts in five winds, and lands them, puts them back and logs them. That needs Python 3. The board reads every outing, and took about 40 ms at that size.
+The limits on values and people's sessions are checked on every call. Some refusals are made only by the call that needs them, so a new call could leave one out. Those refuse a thirteenth child or a sibling's name, most saves from a screen that's behind, an unconfirmed namesake, a bad change of boat types or time zone, a second parent's renaming or deleting, and a role that isn't given by an admin. A request panics if a saved row isn't under its own child or id, or if the saved time zone doesn't exist.
+
+- Scenes play each screen as several people, with stale screens, races, lost replies and crashes. One follows the example above. None has a slow clock, and those that check a phone's layout need Chromium.
+- src/access.tests changes a secret about a child, and compares all that outsiders are sent, though not its timing. It also searches for a call that breaks a rule or gets a 500.
+- test/large_school.py needs Python 3. It compares the built server with a plain model, for 200 children and 20,000 outings. The board reads every outing, and takes about 40 ms at that size.
+
+Before a change lands, run `stet prove --thorough` and then `stet test --thorough --scripts`. Together they take about ten minutes.
 
 ## Finding your way
-- share/placing.stet is the rule that places a child, and share/afloat.stet says who may be out and who has an alert.
-- src/ is the server. state.stet has what's saved and the rules for changing it, access.stet says who may see what, and sailors.stet is what the screens are sent. trips.stet launches and lands, put_back.stet takes a landing back, landed.stet logs trips, and water.stet closes the water.
-- src/sailors_spec.stet says what those replies have to be, in terms of the saved rows that src/records.stet reads. Only proofs use these two.
-- site/src/ is the page, which starts in app.stet. status_notices.stet draws the warning that a screen is behind, and contact.stet asks the server every second and a half whether it's still there.
+- share/ has what both sides use. placing.stet places a child, afloat.stet says who may be out, namesake.stet says whose a child is, and shown_trip.stet has the ways in which a call names a trip.
+- src/ is the server. state.stet has what's saved and lists the rules for changing it, and rules.stet has their conditions. access.stet says who may see what, and sailors.stet is what the screens are sent. Only proofs use records.stet and sailors_spec.stet.
+- The tests are in src/, by subject, and share the helpers in src/helpers/.
+- site/src/ is the page, which starts in app.stet.
 
-The page uses Stet's look, data tables, dialogs, menus, toasts, combobox and icons. The wind chart is drawn by hand, since Stet has no part for charts. The board is three plain lists and not a grouped data table, so that all three placings show side by side. Those afloat and the trips to log are plain lists too, and not selectable data tables, since they have no columns to sort and a whole row has to be one tap on a phone.
+The page uses Stet's look, data tables, dialogs, menus, toasts, combobox and icons. The wind chart is drawn by hand, since Stet has no part for charts. The board's lists aren't data tables, since the three placings have to show side by side, and a whole row has to be one tap on a phone.
 
 After changing a saved type, run `stet accept` and commit what it writes.
 
 ## Putting it online
-Stet's pages are experimental.
+Stet's pages are experimental. There's also no rate limit, and anyone may join. One account that saved as fast as it could added about 70 MB of memory and 90 MB of disk in half a minute. Setting `calls_per_tenant_per_second` in src/routes.stet would slow that.
 
 For a hosting service, run `stet release --verify --target x86_64-linux-gnu` and then `stet deploy docker`, which adds a Dockerfile and out/backup. Ship everything in out/, and give it these settings. `stet doc DEPLOY BACKUPS` has the rest.
 - HOST=0.0.0.0 serves other machines, and PORT is 8080 by default. HOSTS lists the names that people call it by, separated by commas, such as sailing.example.com or a router's nas.lan or nas.fritz.box. The server refuses any other, apart from an address or a local name such as localhost.
