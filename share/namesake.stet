@@ -51,7 +51,5 @@ pub fn Namesake.sentence(self) -> Text {
   "{@parents.join(" and ")} {verb} a child of that name · {@enrollment.label()}"
 }
 
-// Those who are waiting come last, since a copy is likelier to be of a child whom the school knows.
-pub fn in_order<T: Copy + Owned>(others: [T], enrollment_of: fn(T) -> Enrollment) -> List<T> {
-  others.sorted_by(other => enrollment_of(other) is :waiting)
-}
+// Namesakes are sorted by this, since a copy is likelier to be of a child whom the school knows.
+pub fn comes_last(enrollment: Enrollment) -> Bool { enrollment is :waiting }

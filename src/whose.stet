@@ -26,10 +26,10 @@ pub fn groups_among(names: Map<Text, Text>) -> List<List<Text>> {
 // Those of these children who have this name, apart from the one with this id.
 pub fn others_named(db: State, files: [ChildFile], id: Str, name: Str) -> List<Namesake> {
   name_key = spelling.key_of(name)
-  others = files
+  files
     .filter(file => file.id != id and spelling.key_of(file.child.name) == name_key)
     .map(file => child_of(db, file).as_namesake())
-  namesake.in_order(others, other => other.enrollment)
+    .sorted_by(other => namesake.comes_last(other.enrollment))
 }
 
 // What the refusal of a call about these children calls each of them, by id.

@@ -41,5 +41,5 @@ pub view Namesakes(sailor: Sailor, overview: Overview) {
 fn others_named_like(sailor: Sailor, overview: Overview) -> List<Sailor> {
   group = Set.of(overview.namesakes.first_where(ids => ids.has(sailor.id)) else return [])
   others = overview.sailors.filter(other => other.id != sailor.id and group.has(other.id))
-  namesake.in_order(others, other => other.enrollment)
+  others.sorted_by(other => namesake.comes_last(other.enrollment))
 }
